@@ -1,0 +1,42 @@
+// The frame around the screens that need an account.
+import avatar { Avatar }
+import icons { Icon }
+import router
+import ../../src/account
+import ./layout { Layout }
+
+pub view Shell(children: view()) in Layout {
+  live name = await Server.account.my_name()
+  live is_curator = await Server.account.is_curator()
+
+  // Shows what other people have done meanwhile.
+  task live { await Server.follow_changes() }
+
+  <div class="shell side">
+    <header>
+      <a class="brand" href="/"><Icon name={icons.sprout}/>"New Branches"</a>
+      <nav>
+        <NavLink section=""><Icon name={icons.trophy}/>"Credit"</NavLink>
+        if @is_curator {
+          <NavLink section="people"><Icon name={icons.users}/>"Labs"</NavLink>
+        }
+      </nav>
+      <div class="row me">
+        <a href="/account" aria-label="Your account">
+          <Avatar name={@name}/>
+          <span class="wide-only">{@name}</span>
+        </a>
+        <button class="ghost small" on.click={Server.sign_out("/")}>"Sign out"</button>
+      </div>
+    </header>
+    <main class="flow">children()</main>
+  </div>
+}
+
+view NavLink(section: Str, children: view()) {
+  live is_current = (router.segments().first() else "") == section
+
+  <a href="/{section}" aria-current={if @is_current { "page" }}>
+    children()
+  </a>
+}

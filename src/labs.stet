@@ -1,0 +1,37 @@
+// The consortium's member labs, which a curator adds and names.
+import calls { Edit }
+import unicode
+import server/backend { Staff, Tx }
+import ./access
+import ./state { State }
+
+pub type LabName = state.LabName
+
+pub data Lab { key id: Text, name: LabName }
+
+// In the order that they joined.
+export query list(_: Staff, db: State) -> List<Lab> {
+  db.labs.all().map(row => Lab { id: row.key(), name: row.value().name })
+}
+
+export mutation add(_: Staff, edit db: State, edit tx: Tx, name: LabName) -> Text {
+  id = tx.new_id()
+  check_name_is_free(db, id, name)
+  db.labs.insert(id, state.Lab { name })
+  id
+}
+
+export mutation rename(_: Staff, edit db: State, id: Text, change: Edit<LabName>) -> LabName {
+  name = change.over(access.lab(db, id).name)
+  check_name_is_free(db, id, name)
+  db.labs.put(id, state.Lab { name })
+  name
+}
+
+fn check_name_is_free(db: State, id: Str, name: Str) {
+  for row in db.labs.all() {
+    if row.key() != id and unicode.name_key(row.value().name) == unicode.name_key(name) {
+      fail calls.invalid("There's already a lab with that name.", field: "name")
+    }
+  }
+}
