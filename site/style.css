@@ -9,6 +9,7 @@
 }
 
 .short { max-width: 28rem }
+.below { display: block; color: var(--muted-foreground); font-weight: normal }
 
 /* Signing in */
 .doorway { display: grid; grid-template-columns: 1fr 1fr; min-height: 100dvh }

@@ -4,6 +4,7 @@ import server/two_worlds
 import ./account { joined, signed_in }
 import ./main { play }
 import ./people { invited }
+import ./labs
 
 // This fails if a user can see or change what's another's, or use what's only for curators. It
 // finds each export by itself. What the app is meant to share is listed here.
@@ -24,8 +25,8 @@ test "only curators can tell what a member's email address is" with scenarios {
     _ = worlds.secretly_either(
       owner: curator,
       outsiders: [bo, anonymous()],
-      () => curator.post_call(Server.people.invite("Ann", "ann@example.com", :member)),
-      () => curator.post_call(Server.people.invite("Ann", "amy@example.com", :member)),
+      () => curator.post_call(Server.people.invite("Ann", "ann@example.com", :outside)),
+      () => curator.post_call(Server.people.invite("Ann", "amy@example.com", :outside)),
     )
   })
 }
@@ -33,9 +34,11 @@ test "only curators can tell what a member's email address is" with scenarios {
 // This is called for each of two users, on one server. If the test can't make an export work, it
 // prints a line to add here, and a release waits for that.
 fn set_up_users(name: Str) -> Customer {
-  (user, signed_out, curator) = (joined(name), joined("old-{name}"), signed_in("curator"))
+  (signed_out, curator) = (joined("old-{name}"), signed_in("curator"))
   expect signed_out.post("/_calls/sign_out", "").status() == 204
-  (leaver, leaver_id) = invited("left-{name}", :curator)
+  lab_id = curator.send(Server.labs.add("Lab of {name}"))
+  ((user, _), (leaver, leaver_id)) =
+    (invited(name, :lab(lab_id)), invited("left-{name}", :lab(lab_id)))
   Customer {
     people: [user],
     staff: [copy curator],

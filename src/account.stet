@@ -1,18 +1,35 @@
 // Joining, signing in, and a user's own account.
-import calls
+import calls { Edit }
 import server/backend { Password, Session, User }
 import ../share/joining { anyone_may_join }
+import ./access
 import ./account_mail
-import ./roles
 import ./state { database, State }
 
 pub type UserName = state.UserName
 
 pub fn name_of(db: State, user_id: Str) -> Text { db.names.get(user_id) else "" }
 
-export query my_name(user: User, db: State) -> Text { name_of(db, user.id) }
+// `lab` is the name of the user's lab, and is none for a curator.
+pub data Me { name: Text, is_curator: Bool, lab: Text? }
 
-export query is_curator(user: User) -> Bool { roles.is_curator(user.role) }
+export query me(user: User, db: State) -> Me {
+  access.check_inside(db, user)
+  seat = access.seat_of(db, user.id, user.role)
+  lab: Text? = if seat is :lab(id) { access.lab(db, id).name } else { none }
+  Me { name: name_of(db, user.id), is_curator: seat is :curator, lab }
+}
+
+// This is all that someone may see until they're in a lab.
+export query my_name(user: User, db: State) -> UserName {
+  db.names.get(user.id) else panic("every account has a name")
+}
+
+export mutation set_name(user: User, edit db: State, change: Edit<UserName>) -> UserName {
+  name = change.over(my_name(user, db))
+  db.names.put(user.id, name)
+  name
+}
 
 // The page calls this twice: the first call mails a code, and the second brings it. Without that, a
 // stranger could take someone's address, and be given their records by a curator who go by it. The

@@ -6,10 +6,11 @@
 import server/backend { After, Staff, Tx }
 import server/members
 import server/password_reset
+import ./access
+import ./access { Seat }
 import ./account
 import ./account { UserName }
 import ./account_mail
-import ./roles
 import ./roles { Role }
 import ./state { database, State }
 
@@ -29,7 +30,7 @@ pub data Person {
   key id: Text,
   name: Text,
   email: Text,
-  role: Role,
+  seat: Seat,
   is_invited: Bool,
   is_disabled: Bool,
   may_change: Bool,
@@ -40,7 +41,7 @@ export query list(staff: Staff) -> List<Person> {
     id: member.id,
     name: account.name_of(database.state(), member.id),
     email: member.name,
-    role: roles.with_rank(member.role),
+    seat: access.seat_of(database.state(), member.id, member.role),
     is_invited: member.invited,
     is_disabled: member.disabled,
     may_change: member.id != staff.id,
@@ -50,17 +51,17 @@ export query list(staff: Staff) -> List<Person> {
 // Adds a member, and mails them a link. Until they've used it, inviting them again sends a new one.
 // Checking the mail settings needs a port, which a transaction can't use. So this returns `After`,
 // and Invitation's `save` is the transaction.
-export mutation invite(_: Staff, name: UserName, email: Text, role: Role) -> After<Invitation, ()> {
+export mutation invite(_: Staff, name: UserName, email: Text, seat: Seat) -> After<Invitation, ()> {
   account_mail.check_can_send()
-  After(Invitation { name, email, role })
+  After(Invitation { name, email, seat })
 }
 
-data Invitation { name: UserName, email: Text, role: Role }
+data Invitation { name: UserName, email: Text, seat: Seat }
 
 Invitation is backend.Change {
   fn save(self, staff: Staff, edit db: State, edit tx: Tx) {
     member = password_reset.invite(edit tx, @email, members.as_staff(staff), database)
-    members.set_role(edit tx, member.id, @role.rank(), members.as_staff(staff), database)
+    give_seat(staff, edit db, edit tx, member.id, @seat)
     db.names.put(member.id, @name)
   }
 }
@@ -69,10 +70,24 @@ Invitation is backend.Change {
 export mutation withdraw(staff: Staff, edit db: State, edit tx: Tx, id: Text) {
   members.withdraw_invitation(edit tx, id, members.as_staff(staff), database)
   db.names.remove(id)
+  db.seats.remove(id)
 }
 
-export mutation set_role(staff: Staff, edit _db: State, edit tx: Tx, id: Text, role: Role) {
+// Lines belong to a lab, so they stay there when someone moves.
+export mutation set_seat(staff: Staff, edit db: State, edit tx: Tx, id: Text, seat: Seat) {
+  give_seat(staff, edit db, edit tx, id, seat)
+  tx.withhold_stored_responses(id)
+}
+
+fn give_seat(staff: Staff, edit db: State, edit tx: Tx, id: Str, seat: Seat) {
+  role = if seat is :curator { Role.curator } else { Role.member }
   members.set_role(edit tx, id, role.rank(), members.as_staff(staff), database)
+  if seat is :lab(lab_id) {
+    _ = access.lab(db, lab_id)
+    db.seats.put(id, lab_id)
+  } else {
+    db.seats.remove(id)
+  }
 }
 
 // For someone who has left. They're signed out and can't sign in, and their rows stay.

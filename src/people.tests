@@ -1,20 +1,21 @@
-import test_tabs { open_tab }
-import server/scenarios { TestClient, anonymous, checkpoint }
-import ./account { mailed_code, signed_in }
+import test_tabs { css }
+import server/scenarios { TestClient, anonymous, becomes_true, checkpoint }
+import ./access { Seat }
+import ./account { joined, mailed_code, signed_in }
+import ./labs
 import ./main { play }
 import ./people
 import ./reset
-import ./roles { Role }
 
 // Returns someone whom the curator has invited, and their account's id.
-pub fn invited(name: Str, role: Role = :member) -> (TestClient, Text) {
+pub fn invited(name: Str, seat: Seat = :outside) -> (TestClient, Text) {
   (curator, since) = (signed_in("curator"), checkpoint())
-  curator.send(Server.people.invite(name, "{name}@example.com", role))
+  curator.send(Server.people.invite(name, "{name}@example.com", seat))
   anonymous().send(Server.reset.set_password(mailed_code(name, since), "a-password"))
   (signed_in(name), id_of(curator, name))
 }
 
-fn id_of(staff: TestClient, name: Str) -> Text {
+pub fn id_of(staff: TestClient, name: Str) -> Text {
   everyone = staff.send(Server.people.list())
   copy (everyone.first_where(it => it.email == "{name}@example.com") else panic("not listed")).id
 }
@@ -22,17 +23,20 @@ fn id_of(staff: TestClient, name: Str) -> Text {
 test "a curator invites another, demotes them, and disables them" with scenarios, test_tabs {
   play(() => {
     (office, since) = (signed_in("curator").open_tab("/people"), checkpoint())
+    office.click("Invite someone")
     office.type("Their name", "ann")
     office.type("Their email", "ann@example.com")
-    office.type("Their role", "curator")
-    office.click("Invite")
+    office.type("Their place", "Curator")
+    office.click("Send invitation")
     anonymous().send(Server.reset.set_password(mailed_code("ann", since), "a-password"))
 
     ann = signed_in("ann")
     expect ann.send(Server.people.list()).size == 2
-    office.click("Make ann@example.com member")
+    office.click("Change ann@example.com")
+    office.click("No lab")
     expect ann.send(Server.people.list()) fails e and e.kind is :forbidden
-    office.click("Disable ann@example.com")
+    office.click("Change ann@example.com")
+    office.click("Disable")
     expect ann.send(Server.people.list()) fails e and e.kind is :signed_out
   })
 }
@@ -43,5 +47,43 @@ test "a curator can disable another, even the first, but not themselves" with sc
     ann.send(Server.people.set_disabled(id_of(ann, "curator"), true))
     expect first.send(Server.people.list()) fails e and e.kind is :signed_out
     expect ann.send(Server.people.set_disabled(ann_id, true)) fails e and e.kind is :forbidden
+  })
+}
+
+test "someone who joins sees nothing until a curator puts them in a lab" with scenarios, test_tabs {
+  play(() => {
+    (curator, ann) = (signed_in("curator"), joined("ann"))
+    kew = curator.send(Server.labs.add("Kew"))
+    expect ann.send(Server.people.set_seat(id_of(curator, "ann"), :lab(kew))) fails e
+      and e.kind is :forbidden
+    tab = ann.open_tab("/")
+    expect tab.is_visible("You've joined. Now ask the curator to add you to your lab.")
+
+    office = curator.open_tab("/people")
+    expect office.texts(css("tbody .seat")) == ["Waiting for a lab", "Curator"]
+    office.click("Change ann@example.com")
+    office.click("Kew")
+    expect office.texts(css("tbody .seat")) == ["Kew", "Curator"]
+    expect becomes_true(15s, () => tab.texts(css(".me small")) == ["Kew"])
+  })
+}
+
+test "a curator can't join a lab, or put anyone in one that doesn't exist" with scenarios {
+  play(() => {
+    (curator, (_, ann_id)) = (signed_in("curator"), invited("ann"))
+    kew = curator.send(Server.labs.add("Kew"))
+    expect curator.send(Server.people.set_seat(id_of(curator, "curator"), :lab(kew))) fails e
+      and e.kind is :forbidden
+    expect curator.send(Server.people.set_seat(ann_id, :lab("nowhere"))) fails e
+      and e.message == "There's no such lab."
+  })
+}
+
+test "people change their own name" with scenarios, test_tabs {
+  play(() => {
+    tab = signed_in("curator").open_tab("/account")
+    tab.type("Your name", "Ines Okafor")
+    tab.click("Save name")
+    expect tab.texts(css(".me b")) == ["Ines Okafor"]
   })
 }

@@ -10,7 +10,3 @@ pub table Role.rank(self) -> Int {
 }
 
 pub fn is_curator(rank: Int) -> Bool { rank >= Role.curator.rank() }
-
-pub fn with_rank(rank: Int) -> Role {
-  if is_curator(rank) { :curator } else { :member }
-}

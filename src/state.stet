@@ -18,7 +18,8 @@ pub data Lab { name: LabName }
 pub type State {
   // By user id. Show these to others, and not email addresses.
   pub names: store.Table<Text, UserName> = store.Table(),
-  pub labs: store.Table<Text, Lab> = store.Table(),  // by id
+  pub labs: store.Table<Text, Lab> = store.Table(),    // by id
+  pub seats: store.Table<Text, Text> = store.Table(),  // the id of each person's lab, by user id
 }
 
 pub State is store.Tables
@@ -42,14 +43,16 @@ pub State is saved_state.Stored {
   // This runs after every change, whichever mutation, job or sign-up made it. If a rule is broken,
   // nothing is saved. `stet prove` shows that no mutation breaks one that has a `proved require`.
   fn rules(before: State, after: State, edit tx: saved_state.Tx) {
-    State { names, labs } = after
+    State { names, labs, seats } = after
     is_curator = roles.is_curator(tx.role)
 
     only_own_name = names.all_changes(before.names, (member_id, _, _) => member_id == tx.user_id)
     tx.guard_rule("only a curator can set someone else's name", only_own_name or is_curator)
 
     same_labs = labs.all_changes(before.labs, (_, _, _) => false)
-    kept_labs = tx.keeps_rule("only a curator changes the labs", same_labs or is_curator)
+      and seats.all_changes(before.seats, (_, _, _) => false)
+    kept_labs =
+      tx.keeps_rule("only a curator changes the labs, or who is in them", same_labs or is_curator)
     proved require kept_labs
   }
 }

@@ -22,8 +22,10 @@ test "only a curator can set someone else's name" {
   expect not is_allowed("bo", db => db.names.put("ann", "Ann"))
 }
 
-test "only a curator changes the labs" {
+test "only a curator changes the labs, or who is in them" {
   id = each("kew", "new")
   expect is_allowed("curator", db => db.labs.put(id, Lab { name: "Other" }))
   expect not is_allowed("ann", db => db.labs.put(id, Lab { name: "Other" }))
+  expect is_allowed("curator", db => db.seats.put("bo", "kew"))
+  expect not is_allowed("bo", db => db.seats.put("bo", "kew"))
 }

@@ -1,13 +1,25 @@
 // A user's own account.
+import editing { Draft }
 import ../../src/account
 import ./layout { Field }
 import ./shell { Shell }
 
 view AccountScreen() at "/account" in Shell {
+  live name = await Server.account.my_name()
+  var draft = Draft.of(@name)
   var is_changed = false
 
   <title>"Your account"</title>
   <h1>"Your account"</h1>
+  <form
+    class="card short"
+    edits={edit @draft}
+    key={1}
+    on.submit={await Server.account.set_name(form)}
+  >
+    <Field label="Your name" value={edit @draft} required autocomplete="name"/>
+    <button>"Save name"</button>
+  </form>
   <form
     class="card short"
     on.submit={

@@ -20,8 +20,18 @@ view ErrorPage(error: CallError) at else in Layout {
     <Doorway><SignInForm/></Doorway>
   } else {
     <Doorway>
-      <h1>{error.message}</h1>
-      <a href="/">"Go to the overview"</a>
+      <Refusal message={error.message}/>
     </Doorway>
   }
+}
+
+view Refusal(message: Str) {
+  // Someone who is waiting for a lab gets in as soon as they have one.
+  task live { await Server.follow_changes() }
+
+  <h1>{message}</h1>
+  <div class="row">
+    <a class="button" href="/">"Go to the first screen"</a>
+    <button class="ghost" on.click={Server.sign_out("/")}>"Sign out"</button>
+  </div>
 }

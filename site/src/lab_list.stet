@@ -2,7 +2,7 @@
 import editing { Draft }
 import widgets/dialog
 import ../../src/labs { Lab }
-import ./layout { Field }
+import ./layout { DialogButtons, Field }
 
 pub view LabList(labs: [Lab]) {
   <section class="stack">
@@ -54,10 +54,7 @@ view RenameDialog(lab: Lab, on.close) {
     >
       <h2>"Rename {lab.name}"</h2>
       <Field label="Lab's name" value={edit @draft} required autofocus/>
-      <footer>
-        <button type="button" on.click={on.close()}>"Cancel"</button>
-        <button class="primary">"Save"</button>
-      </footer>
+      <DialogButtons submit="Save" on.cancel={on.close()}/>
     </form>
   </dialog.Dialog>
 }

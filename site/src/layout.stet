@@ -37,3 +37,11 @@ pub view Doorway(children: view()) {
 // An input and its label. If what's typed is refused, Stet puts the reason after the label, inside
 // the div.
 pub view Field(label: Str, ...input) {<div><label>{label} <input .../></label></div>}
+
+// The end of a dialog's form.
+pub view DialogButtons(submit: Str, on.cancel) {
+  <footer>
+    <button type="button" on.click={on.cancel()}>"Cancel"</button>
+    <button class="primary">{submit}</button>
+  </footer>
+}

@@ -1,78 +1,114 @@
-// The curator's lists of labs and accounts. For anyone else the query is refused, and they get the
-// error page.
+// The curator's lists of labs and accounts. Anyone else gets the error page.
+import fields
+import icons { Icon }
+import extra/data_table
+import widgets/menus
+import ../../src/access { Seat }
+import ../../src/labs { Lab }
 import ../../src/people { Person }
-import ../../src/roles { Role }
+import ./invitation { InvitationDialog }
 import ./lab_list { LabList }
-import ./layout { Field }
 import ./shell { Shell }
-import ../../src/labs
+
+data Row { id: Text, name: Text, email: Text, seat: Text }
+Row is fields.Fields
 
 view PeopleScreen() at "/people" in Shell {
   live everyone = await Server.people.list()
   live labs = await Server.labs.list()
+  var is_inviting = false
 
   <title>"Labs and people"</title>
-  <h1>"Labs and people"</h1>
-  <LabList labs={@labs}/>
-  <ul class="list">
-    for person in @everyone { <PersonRow person={person}/> }
-  </ul>
-  <h2>"Invite someone"</h2>
-  <form
-    class="card"
-    on.submit={
-      await Server.people.invite(form)
-      form.reset()
-    }
-  >
-    <Field label="Their name" name="name" required autocomplete="off"/>
-    <Field label="Their email" name="email" type="email" required autocomplete="off"/>
-    <label>
-      "Their role"
-      <select name="role">
-        for role in Role.all key role {
-          <option value={role}>{role.name}</option>
-        }
-      </select>
-    </label>
-    <p class="muted">"A curator can demote or disable any other curator, including you."</p>
-    <button class="primary">"Invite"</button>
-  </form>
+  <header>
+    <hgroup>
+      <h1>"Labs and people"</h1>
+      <p>"Everyone in a lab can edit its lists. A curator is in no lab."</p>
+    </hgroup>
+    <button class="primary" on.click={@is_inviting = true}>"Invite someone"</button>
+  </header>
+  <div class="columns">
+    <section class="wide stack">
+      <h2>"People"</h2>
+      <PeopleTable everyone={@everyone} labs={@labs}/>
+    </section>
+    <LabList labs={@labs}/>
+  </div>
+  if @is_inviting {
+    <InvitationDialog labs={@labs} on.close={@is_inviting = false}/>
+  }
 }
 
-view PersonRow(person: Person) {
-  <li tabindex="-1">
-    <div>
-      "{person.name} ({person.email})"
-      <small>
-        {person.role.name}
-        if person.is_invited { ", invited" }
-      </small>
-    </div>
-    if person.may_change {
-      for role in Role.all.filter(it => it != person.role) key role {
-        <button
-          aria-label="Make {person.email} {role.name}"
-          on.click={await Server.people.set_role(person.id, role)}
-        >
-          "Make {role.name}"
-        </button>
-      }
-      verb = if person.is_disabled { "Enable" } else { "Disable" }
-      <button
-        aria-label="{verb} {person.email}"
-        on.click={await Server.people.set_disabled(person.id, not person.is_disabled)}
-      >
-        {verb}
-      </button>
-      if person.is_invited {
-        <button
-          aria-label="Delete {person.email}"
-          on.click={await Server.people.withdraw(person.id)}
-        >
-          "Delete"
-        </button>
+fn seat_name(seat: Seat, labs: [Lab]) -> Text {
+  match seat {
+    :outside => "Waiting for a lab"
+    :lab(id) => labs.first_where(lab => lab.id == id)?.name else ""
+    :curator => "Curator"
+  }
+}
+
+view PeopleTable(everyone: [Person], labs: [Lab]) {
+  live rows = everyone.map(person => {
+    Row {
+      id: person.id,
+      name: person.name,
+      email: person.email,
+      seat: seat_name(person.seat, labs),
+    }
+  })
+
+  live columns = [
+    data_table.column("name", "Name", also_shows: ["email"]),
+    data_table.column("seat", "Lab", filter: true),
+    data_table.actions_column("Change"),
+  ]
+  live table = data_table.table(@rows, row => row.id, @columns, default_sort: "name")
+
+  <data_table.DataTable table={@table} label="People">
+    view cell(row, field) {
+      person = everyone.first_where(it => it.id == row.id) else return
+      match field {
+        "name" => <PersonName person={person}/>
+        "seat" => <span class="seat" class.warning={person.seat is :outside}>{row.seat}</span>
+        else => if person.may_change { <PersonMenu person={person} labs={labs}/> }
       }
     }
-  </li>
+  </data_table.DataTable>
+}
+
+view PersonName(person: Person) {
+  <div>
+    "{person.name} "
+    if person.is_invited { <span class="badge">"Invited"</span> }
+    if person.is_disabled { <span class="badge danger">"Disabled"</span> }
+    <small class="below">{person.email}</small>
+  </div>
+}
+
+view PersonMenu(person: Person, labs: [Lab]) {
+  <menus.Menu class="ghost icon small" aria-label="Change {person.email}">
+    view label() { <Icon name={icons.ellipsis}/> }
+    for lab in labs {
+      <SeatItem person={person} seat={:lab(lab.id)} label={lab.name}/>
+    }
+    <SeatItem person={person} seat={:outside} label="No lab"/>
+    <SeatItem person={person} seat={:curator} label="Curator"/>
+    <hr/>
+    <menus.MenuItem on.click={await Server.people.set_disabled(person.id, not person.is_disabled)}>
+      if person.is_disabled { "Enable" } else { "Disable" }
+    </menus.MenuItem>
+    if person.is_invited {
+      <menus.MenuItem on.click={await Server.people.withdraw(person.id)}>
+        "Withdraw invitation"
+      </menus.MenuItem>
+    }
+  </menus.Menu>
+}
+
+view SeatItem(person: Person, seat: Seat, label: Str) {
+  <menus.RadioItem
+    checked={person.seat == seat}
+    on.click={await Server.people.set_seat(person.id, seat)}
+  >
+    {label}
+  </menus.RadioItem>
 }

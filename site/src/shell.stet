@@ -6,8 +6,7 @@ import ../../src/account
 import ./layout { Layout }
 
 pub view Shell(children: view()) in Layout {
-  live name = await Server.account.my_name()
-  live is_curator = await Server.account.is_curator()
+  live me = await Server.account.me()
 
   // Shows what other people have done meanwhile.
   task live { await Server.follow_changes() }
@@ -17,14 +16,14 @@ pub view Shell(children: view()) in Layout {
       <a class="brand" href="/"><Icon name={icons.sprout}/>"New Branches"</a>
       <nav>
         <NavLink section=""><Icon name={icons.trophy}/>"Credit"</NavLink>
-        if @is_curator {
+        if @me.is_curator {
           <NavLink section="people"><Icon name={icons.users}/>"Labs"</NavLink>
         }
       </nav>
       <div class="row me">
         <a href="/account" aria-label="Your account">
-          <Avatar name={@name}/>
-          <span class="wide-only">{@name}</span>
+          <Avatar name={@me.name}/>
+          <span class="wide-only"><b>{@me.name}</b><small>{@me.lab else "Curator"}</small></span>
         </a>
         <button class="ghost small" on.click={Server.sign_out("/")}>"Sign out"</button>
       </div>
