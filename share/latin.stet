@@ -1,0 +1,65 @@
+// Latin names. Each is saved in one spelling, so that a change of case or spacing can't make a
+// repeated species look new.
+import unicode
+
+pub table Rank | title: Str | plural: Str {
+  order        | "Order"    | "orders"
+  family       | "Family"   | "families"
+  genus        | "Genus"    | "genera"
+}
+
+pub table Rank.below(self) -> Rank? {
+  :order  => :family
+  :family => :genus
+  :genus  => none
+}
+
+// A capitalized word. A plant and an animal may have the same one, so it can be followed by a tag
+// that tells them apart, as in "Morus [plant]".
+pub type BranchName = Text where is_branch_name(it), "Enter one Latin word, such as Felidae."
+
+pub type Epithet = Text where is_epithet(it)
+
+pub data Species { genus: BranchName, epithet: Epithet }
+
+pub fn Species.name(self) -> Text { "{@genus} {@epithet}" }
+
+const max_word_size = 60
+
+fn is_lower_word(word: [u8]) -> Bool {
+  1 <= word.size <= max_word_size and word.all(letter => letter is 'a'..='z')
+}
+
+fn is_branch_name(name: Str) -> Bool {
+  (word, rest) = name.bytes.cut(' ')
+  if rest is some(tag) and not is_tag(tag) { return false }
+  word.size >= 2 and word[0] is 'A'..='Z' and is_lower_word(word[1..])
+}
+
+fn is_tag(tag: [u8]) -> Bool {
+  tag.strip_prefix("[")?.strip_suffix("]") is some(word) and is_lower_word(word)
+}
+
+// "sp" and its like stand for a species that hasn't been identified.
+fn is_epithet(word: Str) -> Bool {
+  2 <= word.size <= max_word_size
+    and word is not "sp" | "spp" | "cf" | "aff"
+    and word.split('-').list().all(piece => is_lower_word(piece))
+}
+
+// Text that's pasted from a document often has no-break spaces.
+fn tidy(typed: Str) -> Text {
+  unicode.trim(typed).replace("\u{a0}", " ").lower_ascii().words().list().join(" ")
+}
+
+pub fn read_branch_name(typed: Str) -> BranchName? {
+  lower = tidy(typed)
+  initial = lower.first_bytes(1)
+  BranchName.of("{initial.upper_ascii()}{try lower.strip_prefix(initial)}")
+}
+
+pub fn read_species(typed: Str) -> Species? {
+  lower = tidy(typed)
+  (genus, epithet) = lower.cut_last(' ')
+  Species { genus: try read_branch_name(genus), epithet: try Epithet.of("{try epithet}") }
+}
