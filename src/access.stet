@@ -3,7 +3,7 @@
 import calls
 import server/backend { User }
 import ./roles
-import ./state { Lab, State }
+import ./state { Branch, Lab, State }
 
 // Where someone sits in the consortium. Those who join by themselves start outside it.
 pub type Seat = outside | lab(Text) | curator
@@ -24,4 +24,8 @@ pub fn check_inside(db: State, user: User) {
 
 pub fn lab(db: State, id: Str) -> Lab {
   db.labs.get(id) else fail calls.not_found("There's no such lab.")
+}
+
+pub fn branch(db: State, id: Str) -> Branch {
+  db.branches.get(id) else fail calls.not_found("That branch is no longer in the tree.")
 }

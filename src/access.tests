@@ -13,6 +13,7 @@ test "each route keeps users apart" with scenarios {
   access_test.run(play, set_up_users, [
     :shared("/_calls/account/join"),
     :shared("/_calls/reset/*"),
+    :shared("/_calls/tree/*"),
   ])
 }
 
@@ -42,7 +43,7 @@ fn set_up_users(name: Str) -> Customer {
   Customer {
     people: [user],
     staff: [copy curator],
-    staff_only: ["/_calls/people/*", "/_calls/labs/*"],
+    staff_only: ["/_calls/people/*", "/_calls/labs/*", "/_calls/tree_edits/*"],
     refused: [(signed_out, "/_calls/account/my_name")],
     leavers: [(leaver, curator.new_call(Server.people.set_disabled(leaver_id, true)))],
   }

@@ -7,6 +7,8 @@ import ./labs
 import ./people
 import ./reset
 import ./state { database }
+import ./tree
+import ./tree_edits
 
 // To keep one user from filling the server, add `calls_per_tenant` (`stet doc OVERLOAD`).
 pub fn config() -> http.Config {
@@ -21,6 +23,8 @@ pub fn add(edit router: backend.Router) {
   labs.add_routes(edit router)
   people.add_routes(edit router)
   reset.add_routes(edit router)
+  tree.add_routes(edit router)
+  tree_edits.add_routes(edit router)
   backend.add_sign_out(edit router, database)
   router.background(() => account_mail.send_codes(database))
   router.background(() => account_mail.send_links(database))

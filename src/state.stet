@@ -1,8 +1,11 @@
 // What the server saves. Rows are held in memory, and each change is synced to a log on disk before
 // the reply is sent.
+part rules
+
 import server/members
 import server/saved_state
 import server/store
+import ../share/latin { BranchName, Rank }
 import ./roles
 import ./roles { Role }
 
@@ -15,14 +18,39 @@ pub type LabName = Text
 
 pub data Lab { name: LabName }
 
+// An order, a family or a genus.
+pub data Branch { rank: Rank, name: BranchName, parent_id: Text? }
+  where (parent_id is none) == (rank is :order)
+
+pub data BranchIndexes { name: store.Index<(Int, Text)>, parent: store.Index<Text> }
+
+pub BranchIndexes is store.Indexes<Text, Branch> {
+  fn add_keys(edit self, _id: Text, branch: Branch) {
+    @name.add_unique((Int(branch.rank), branch.name))
+    if branch.parent_id is some(parent_id) { @parent.add(parent_id) }
+  }
+}
+
 pub type State {
   // By user id. Show these to others, and not email addresses.
   pub names: store.Table<Text, UserName> = store.Table(),
-  pub labs: store.Table<Text, Lab> = store.Table(),    // by id
+  pub labs: store.Table<Text, Lab> = store.Table(),  // by id
   pub seats: store.Table<Text, Text> = store.Table(),  // the id of each person's lab, by user id
+  pub branches: store.Table<Text, Branch, store.InMemory, BranchIndexes> = store.Table(),  // by id
 }
 
 pub State is store.Tables
+
+// Returns the branch's id too.
+pub fn State.branch_named(self, rank: Rank, name: Str) -> (Text, Branch)? {
+  @branches.find(it => it.name, (Int(rank), Text(name)))
+}
+
+pub fn State.children_of(self, id: Str) -> List<Text> {
+  @branches.all_with_key(it => it.parent, id).keys()
+}
+
+pub fn State.parent_of(self, branch: Branch) -> Branch? { @branches.get(try branch.parent_id) }
 
 pub const database = saved_state.Database<State>.new()
 
@@ -33,26 +61,4 @@ pub const store_options: saved_state.Options = saved_state.Options {
     names: :confirmed_emails,
     top_role: Role.curator.rank(),  // So that a curator who leaves can be removed by another.
   },
-}
-
-pub State is saved_state.Stored {
-  keeps_members = true
-  keeps_jobs = true
-  staff_role = Role.curator.rank()
-
-  // This runs after every change, whichever mutation, job or sign-up made it. If a rule is broken,
-  // nothing is saved. `stet prove` shows that no mutation breaks one that has a `proved require`.
-  fn rules(before: State, after: State, edit tx: saved_state.Tx) {
-    State { names, labs, seats } = after
-    is_curator = roles.is_curator(tx.role)
-
-    only_own_name = names.all_changes(before.names, (member_id, _, _) => member_id == tx.user_id)
-    tx.guard_rule("only a curator can set someone else's name", only_own_name or is_curator)
-
-    same_labs = labs.all_changes(before.labs, (_, _, _) => false)
-      and seats.all_changes(before.seats, (_, _, _) => false)
-    kept_labs =
-      tx.keeps_rule("only a curator changes the labs, or who is in them", same_labs or is_curator)
-    proved require kept_labs
-  }
 }

@@ -4,7 +4,14 @@
 fn sample_state() -> State {
   var sample = State {}
   sample.labs.insert("kew", Lab { name: "Kew" })
+  sample.branches.insert("o", Branch { rank: :order, name: "Carnivora", parent_id: none })
+  sample.branches.insert("f", Branch { rank: :family, name: "Felidae", parent_id: "o" })
+  sample.branches.insert("g", genus_in("f", "Felis"))
   sample
+}
+
+fn genus_in(parent_id: Str, name: BranchName) -> Branch {
+  Branch { rank: :genus, name, parent_id: Text(parent_id) }
 }
 
 // Returns whether the rules let `user_id` make this edit to the sample.
@@ -28,4 +35,19 @@ test "only a curator changes the labs, or who is in them" {
   expect not is_allowed("ann", db => db.labs.put(id, Lab { name: "Other" }))
   expect is_allowed("curator", db => db.seats.put("bo", "kew"))
   expect not is_allowed("bo", db => db.seats.put("bo", "kew"))
+}
+
+test "only a curator changes the tree" {
+  expect is_allowed("curator", db => db.branches.put("new", genus_in("f", "Lynx")))
+  expect not is_allowed("ann", db => db.branches.put("new", genus_in("f", "Lynx")))
+}
+
+test "a genus is in a family, and a family is in an order" {
+  expect not is_allowed("curator", db => db.branches.put("g", genus_in(each("o", "x"), "Felis")))
+  expect not is_allowed("curator", db => db.branches.remove(each("o", "f")))
+}
+
+test "a branch keeps its rank" {
+  as_order = Branch { rank: :order, name: "Felidae", parent_id: none }
+  expect not is_allowed("curator", db => db.branches.put("f", as_order))
 }

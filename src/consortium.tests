@@ -1,0 +1,44 @@
+// A small consortium for the scenes to share.
+import calls { Seen }
+import server/scenarios { TestClient }
+import ./account { signed_in }
+import ./labs
+import ./people { invited }
+import ./tree
+import ./tree_edits
+
+const small_tree = """
+  Carnivora, Felidae, Felis
+  Carnivora, Felidae, Lynx
+  Carnivora, Canidae, Canis
+  Carnivora, Ursidae, Ursus
+  Rodentia, Muridae, Mus
+  Rodentia, Muridae, Rattus
+  Sirenia, Dugongidae, Dugong
+  """
+
+// Ann works at Kew, and Bo at Sanger.
+pub data Consortium {
+  curator: TestClient,
+  ann: TestClient,
+  bo: TestClient,
+  kew: Text,
+  sanger: Text,
+}
+
+pub fn founded() -> Consortium {
+  curator = signed_in("curator")
+  _ = curator.send(Server.tree_edits.add_rows(small_tree))
+  (kew, sanger) = (curator.send(Server.labs.add("Kew")), curator.send(Server.labs.add("Sanger")))
+  (ann, bo) = (invited("ann", :lab(kew)).0, invited("bo", :lab(sanger)).0)
+  Consortium { curator, ann, bo, kew, sanger }
+}
+
+pub fn Consortium.branch(self, name: Str) -> tree.Branch {
+  outline = @curator.send(Server.tree.outline())
+  copy (outline.first_where(branch => branch.name == name) else panic("it's not in the tree"))
+}
+
+pub fn Consortium.move(self, name: Str, parent: Str) {
+  @curator.send(Server.tree_edits.move(Seen.of(@branch(name)), @branch(parent).id))
+}

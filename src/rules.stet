@@ -1,0 +1,52 @@
+// The rules that every change to the saved data has to follow. state.tests breaks each of them.
+part of state
+
+pub State is saved_state.Stored {
+  keeps_members = true
+  keeps_jobs = true
+  staff_role = Role.curator.rank()
+
+  // This runs after every change, whichever mutation, job or sign-up made it. If a rule is broken,
+  // nothing is saved. `stet prove` shows that no mutation breaks one that has a `proved require`.
+  fn rules(before: State, after: State, edit tx: saved_state.Tx) {
+    State { names, labs, seats, branches } = after
+    is_curator = roles.is_curator(tx.role)
+
+    only_own_name = names.all_changes(before.names, (member_id, _, _) => member_id == tx.user_id)
+    tx.guard_rule("only a curator can set someone else's name", only_own_name or is_curator)
+
+    same_labs = labs.all_changes(before.labs, (_, _, _) => false)
+      and seats.all_changes(before.seats, (_, _, _) => false)
+    kept_labs =
+      tx.keeps_rule("only a curator changes the labs, or who is in them", same_labs or is_curator)
+    proved require kept_labs
+
+    same_tree = branches.all_changes(before.branches, (_, _, _) => false)
+    kept_tree = tx.keeps_rule("only a curator changes the tree", same_tree or is_curator)
+    proved require kept_tree
+
+    same_ranks = branches.all_changes(before.branches, (_, earlier, later) => {
+      earlier is none or later is none or earlier?.rank == later?.rank
+    })
+
+    kept_ranks = tx.keeps_rule("a branch keeps its rank", same_ranks)
+    proved require kept_ranks
+  }
+
+  // These are true of all the rows. A new release tests them before it starts.
+  fn invariants(before: State, after: State, edit checks: saved_state.Checks) {
+    branches = after.branches
+    has_parent = branches.all_new_values(
+      before.branches,
+      branch => (branch.rank, branch.parent_id),
+      ((rank, parent_id)) => parent_id is not some(id) or branches.get(id)?.rank.below() == rank,
+    )
+    checks.guard_rule("a genus is in a family, and a family is in an order", has_parent)
+
+    no_orphans = branches.all_changes(before.branches, (id, _, later) => {
+      later is not none or branches.count_by(it => it.parent, id) == 0
+    })
+
+    checks.guard_rule("a branch isn't removed from under its children", no_orphans)
+  }
+}

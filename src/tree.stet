@@ -1,0 +1,17 @@
+// The tree, as everyone in the consortium sees it.
+import server/backend { User }
+import ../share/latin { Rank }
+import ./access
+import ./state { State }
+
+pub data Branch { key id: Text, rank: Rank, name: Text, parent_id: Text? }
+
+pub fn shown(id: Str, saved: state.Branch) -> Branch {
+  Branch { id, rank: saved.rank, name: saved.name, parent_id: saved.parent_id }
+}
+
+// Every branch, in order of name.
+export query outline(user: User, db: State) -> List<Branch> {
+  access.check_inside(db, user)
+  db.branches.all_by(it => it.name).map(row => shown(row.key(), row.value()))
+}

@@ -1,0 +1,133 @@
+// What a curator does to the tree. Credit isn't saved, but is worked out from the tree whenever
+// it's shown, so nothing here has to bring it up to date.
+import calls { Edit, Seen }
+import server/backend { Staff, Tx }
+import ../share/latin { BranchName, Rank }
+import ../share/pasted
+import ./access
+import ./state { Branch, State }
+import ./tree
+
+const max_pasted_rows = 5_000
+
+// Each row is an order, and perhaps a family and a genus. Returns how many branches were new. If
+// any row is refused, none is saved.
+export mutation add_rows(_: Staff, edit db: State, edit tx: Tx, text: Text) -> Int {
+  rows = pasted.rows(text, heading: "order")
+  if rows.is_empty() or rows.size > max_pasted_rows {
+    fail calls.invalid("Enter from 1 to {max_pasted_rows.with_commas()} rows.", field: "text")
+  }
+
+  size_before = db.branches.size()
+  for row in rows {
+    graft(edit db, edit tx, row.cells) catch refusal {
+      fail calls.invalid("Line {row.number}: {refusal.message}", field: "text")
+    }
+  }
+
+  db.branches.size() - size_before
+}
+
+// Adds a genus that a lab has handed in, and its family and order too if those are new.
+export mutation place_genus(
+  _: Staff,
+  edit db: State,
+  edit tx: Tx,
+  genus: Text,
+  order: Text,
+  family: Text,
+) {
+  graft(edit db, edit tx, [order, family, genus])
+}
+
+// `path` has the names from an order down. Those that the tree already has are left as they are.
+fn graft(edit db: State, edit tx: Tx, path: [Text]) {
+  if path.size > Rank.all.size {
+    fail calls.invalid("Give just an order, a family and a genus.")
+  }
+
+  var parent_id: Text? = none
+  for depth, typed in path {
+    parent_id = find_or_add(edit db, edit tx, Rank.all[depth], read_name(typed), parent_id)
+  }
+}
+
+fn find_or_add(
+  edit db: State,
+  edit tx: Tx,
+  rank: Rank,
+  name: BranchName,
+  parent_id: Text?,
+) -> Text {
+  if db.branch_named(rank, name) is some((id, branch)) {
+    if branch.parent_id != parent_id { fail name_taken(db, branch) }
+    return id
+  }
+
+  id = tx.new_id()
+  db.branches.insert(id, Branch { rank, name, parent_id })
+  id
+}
+
+export mutation add_child(_: Staff, edit db: State, edit tx: Tx, parent_id: Text, name: Text) {
+  rank = access.branch(db, parent_id).rank.below()
+    else fail calls.invalid("The tree stops at genera. Labs hand in the species.")
+  new_name = read_name(name)
+  if db.branch_named(rank, new_name) is some((_, other)) { fail name_taken(db, other) }
+  db.branches.insert(tx.new_id(), Branch { rank, name: new_name, parent_id })
+}
+
+export mutation rename(_: Staff, edit db: State, id: Text, change: Edit<Text>) -> Text {
+  var branch = access.branch(db, id)
+  if branch.rank is :genus {
+    fail calls.invalid("A genus can't be renamed, since its name is part of its species' names.")
+  }
+
+  branch.name = read_name(change.over(Text(branch.name)))
+  if db.branch_named(branch.rank, branch.name) is some((other_id, other)) and other_id != id {
+    fail name_taken(db, other)
+  }
+
+  db.branches.put(id, branch)
+  branch.name
+}
+
+// Moves a genus to another family, or a family to another order.
+export mutation move(_: Staff, edit db: State, seen: Seen<tree.Branch>, parent_id: Text) {
+  id = seen.value.id
+  var branch = access.branch(db, id)
+  seen.check_unchanged(tree.shown(id, branch))
+  if access.branch(db, parent_id).rank.below() != branch.rank {
+    fail calls.invalid("A genus can only move to a family, and a family to an order.")
+  }
+
+  branch.parent_id = parent_id
+  db.branches.put(id, branch)
+}
+
+// Removes a branch with all that's in it. `size` is how many branches the curator was told that is.
+export mutation remove(_: Staff, edit db: State, seen: Seen<tree.Branch>, size: Int) {
+  id = seen.value.id
+  seen.check_unchanged(tree.shown(id, access.branch(db, id)))
+  doomed = with_descendants(db, id)
+  if doomed.size != size {
+    fail calls.invalid("What's in that branch has changed since you saw it. Look again first.")
+  }
+
+  for doomed_id in doomed { db.branches.remove(doomed_id) }
+}
+
+fn with_descendants(db: State, id: Str) -> List<Text> {
+  children = db.children_of(id)
+  [Text(id)] + children + children.flat_map(child => db.children_of(child))
+}
+
+fn read_name(typed: Str) -> BranchName {
+  latin.read_branch_name(typed)
+    else fail calls.invalid("{pasted.quoted(typed)} isn't one Latin word, such as Felidae.")
+}
+
+fn name_taken(db: State, other: Branch) -> calls.CallError {
+  place = db.parent_of(other)?.name else "the tree"
+  calls.invalid("The {other.rank.name} {other.name} is already in {place}.")
+}

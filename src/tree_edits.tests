@@ -1,0 +1,78 @@
+import server/scenarios
+import ./consortium { Consortium, founded }
+import ./main { play }
+
+with scenarios
+
+fn children(all: Consortium, name: Str) -> List<Text> {
+  id = all.branch(name).id
+  all.ann.send(Server.tree.outline()).filter(it => it.parent_id == id).map(it => it.name)
+}
+
+test "pasted rows add only the branches that are new" {
+  play(() => {
+    all = founded()
+    rows = "Order\tFamily\tGenus\ncarnivora\tFELIDAE\tPuma\nCarnivora, Felidae, Felis\nPilosa"
+    expect all.curator.send(Server.tree_edits.add_rows(rows)) == 2
+    expect children(all, "Felidae") == ["Felis", "Lynx", "Puma"]
+    expect all.branch("Pilosa").rank is :order
+  })
+}
+
+test "one bad row refuses them all, and the message says which" {
+  play(() => {
+    all = founded()
+    for (row, message) in [
+      ("Rodentia, Felidae", "Line 2: The family Felidae is already in Carnivora."),
+      ("Rodentia, , Mus", "Line 2: “” isn't one Latin word, such as Felidae."),
+      ("Rodentia, Muridae, Mus, musculus", "Line 2: Give just an order, a family and a genus."),
+    ] {
+      expect all.curator.send(Server.tree_edits.add_rows("Pilosa\n{row}")) fails e
+        and e.message == message
+    }
+
+    expect all.ann.send(Server.tree.outline()).size == 15
+  })
+}
+
+test "a genus moves to a family, and a family to an order, and nothing else does" {
+  play(() => {
+    all = founded()
+    all.move("Lynx", "Canidae")
+    all.move("Ursidae", "Sirenia")
+    expect children(all, "Canidae") == ["Canis", "Lynx"]
+    expect children(all, "Sirenia") == ["Dugongidae", "Ursidae"]
+    for (name, parent) in [("Lynx", "Sirenia"), ("Felidae", "Felidae"), ("Sirenia", "Rodentia")] {
+      expect all.move(name, parent) fails e and e.message.starts_with("A genus can only move")
+    }
+  })
+}
+
+test "a branch isn't moved or removed from a screen that's out of date" {
+  play(() => {
+    all = founded()
+    (lynx, dogs) = (Seen.of(all.branch("Lynx")), all.branch("Canidae"))
+    all.move("Lynx", "Canidae")
+    expect all.curator.send(Server.tree_edits.move(lynx, all.branch("Muridae").id)) fails e
+      and e.code == "changed_elsewhere"
+    expect all.curator.send(Server.tree_edits.remove(Seen.of(dogs), 2)) fails e
+      and e.message.contains("has changed since you saw it")
+    all.curator.send(Server.tree_edits.remove(Seen.of(dogs), 3))
+    expect all.ann.send(Server.tree.outline()).size == 12
+  })
+}
+
+test "a name is used once in each rank, and a genus keeps its own" {
+  play(() => {
+    all = founded()
+    (cats, felis) = (all.branch("Felidae").id, all.branch("Felis").id)
+    expect all.curator.send(Server.tree_edits.add_child(cats, "mus")) fails e
+      and e.message == "The genus Mus is already in Muridae."
+    expect all.curator.send(Server.tree_edits.rename(cats, Edit.of("Felidae", "Canidae"))) fails e
+      and e.message == "The family Canidae is already in Carnivora."
+    expect all.curator.send(Server.tree_edits.rename(felis, Edit.of("Felis", "Catus"))) fails e
+      and e.message.starts_with("A genus can't be renamed")
+    all.curator.send(Server.tree_edits.add_child(cats, "Sirenia"))
+    expect children(all, "Felidae") == ["Felis", "Lynx", "Sirenia"]
+  })
+}
