@@ -10,8 +10,11 @@ pub table Novelty | points: Int | label: Str {
 }
 
 // The figures are ours to choose, but their order is the consortium's.
-claim Novelty.new_order.points > Novelty.new_family.points
-  > Novelty.new_genus.points > Novelty.familiar_genus.points > Novelty.repeat.points
+claim Novelty.new_order.points
+  > Novelty.new_family.points
+  > Novelty.new_genus.points
+  > Novelty.familiar_genus.points
+  > Novelty.repeat.points
 
 pub table opening(rank: Rank) -> Novelty {
   :order  => :new_order

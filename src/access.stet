@@ -2,8 +2,9 @@
 // asks here.
 import calls
 import server/backend { User }
+import server/private_rows { Private }
 import ./roles
-import ./state { Branch, Lab, State }
+import ./state { Branch, Lab, Line, State }
 
 // Where someone sits in the consortium. Those who join by themselves start outside it.
 pub type Seat = outside | lab(Text) | curator
@@ -28,4 +29,36 @@ pub fn lab(db: State, id: Str) -> Lab {
 
 pub fn branch(db: State, id: Str) -> Branch {
   db.branches.get(id) else fail calls.not_found("That branch is no longer in the tree.")
+}
+
+// ## A lab's own lines
+
+// A line that someone has been allowed to read.
+pub data OpenLine { id: Text, lab_id: Text, line: Line }
+
+pub fn own_lab(db: State, user: User) -> Text {
+  db.seats.get(user.id) else fail calls.forbidden("Only someone in a lab has lists.")
+}
+
+// Returns none if the line is another lab's.
+pub fn read_for_lab(db: State, user: User, id: Str, stored: Private<Line>) -> OpenLine? {
+  claim if result is not none { db.seats.row(user.id) == stored.owner }
+
+  reader = private_rows.read_as(try db.seats.get(user.id))
+  OpenLine { id, lab_id: stored.owner, line: try stored.read(reader) }
+}
+
+// In the order that they were added.
+pub fn own_lines(db: State, user: User) -> List<OpenLine> {
+  rows = db.lines.all_with_key(it => it.lab, own_lab(db, user)).to_list()
+  rows.filter_map(((id, stored)) => read_for_lab(db, user, id, stored))
+}
+
+// Another lab's line gets the same answer as one that doesn't exist.
+pub fn own_line(db: State, user: User, id: Str) -> OpenLine {
+  if db.lines.get(id) is some(stored) and read_for_lab(db, user, id, stored) is some(found) {
+    return found
+  }
+
+  fail calls.not_found("That line is no longer on your lab's list.")
 }

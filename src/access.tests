@@ -1,9 +1,12 @@
+import calls { Seen }
 import server/access_test { Customer }
-import server/scenarios { anonymous }
+import server/scenarios { TestClient, anonymous }
 import server/two_worlds
 import ./account { joined, signed_in }
 import ./main { play }
 import ./people { invited }
+import ./consortium { draft, line_of }
+import ./lists { renamed }
 import ./labs
 
 // This fails if a user can see or change what's another's, or use what's only for curators. It
@@ -40,6 +43,7 @@ fn set_up_users(name: Str) -> Customer {
   lab_id = curator.send(Server.labs.add("Lab of {name}"))
   ((user, _), (leaver, leaver_id)) =
     (invited(name, :lab(lab_id)), invited("left-{name}", :lab(lab_id)))
+  keep_a_list(user, name)
   Customer {
     people: [user],
     staff: [copy curator],
@@ -47,4 +51,12 @@ fn set_up_users(name: Str) -> Customer {
     refused: [(signed_out, "/_calls/account/my_name")],
     leavers: [(leaver, curator.new_call(Server.people.set_disabled(leaver_id, true)))],
   }
+}
+
+// The test can't make up a Latin name, so this sends each call once for it to copy.
+fn keep_a_list(member: TestClient, name: Str) {
+  draft(member, "Felis {name}, GCA_{name}\nMus {name}\nLynx {name}")
+  cat = line_of(member, "Felis {name}")
+  _ = member.send(Server.lists.edit_draft(cat.id, renamed(cat, "Canis {name}")))
+  member.send(Server.lists.remove(Seen.of([line_of(member, "Mus {name}")])))
 }

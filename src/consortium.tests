@@ -1,11 +1,17 @@
 // A small consortium for the scenes to share.
 import calls { Seen }
 import server/scenarios { TestClient }
+import ../share/quarter { Quarter }
 import ./account { signed_in }
 import ./labs
+import ./lines { Line }
+import ./lists
 import ./people { invited }
 import ./tree
 import ./tree_edits
+
+// Scenes start in this quarter.
+pub const this_quarter = Quarter { year: 2027, number: 1 }
 
 const small_tree = """
   Carnivora, Felidae, Felis
@@ -41,4 +47,16 @@ pub fn Consortium.branch(self, name: Str) -> tree.Branch {
 
 pub fn Consortium.move(self, name: Str, parent: Str) {
   @curator.send(Server.tree_edits.move(Seen.of(@branch(name)), @branch(parent).id))
+}
+
+pub fn draft(member: TestClient, text: Str, quarter: Quarter = this_quarter) {
+  member.send(Server.lists.add_drafts(quarter, text))
+}
+
+pub fn lines_of(member: TestClient, quarter: Quarter = this_quarter) -> List<Line> {
+  member.send(Server.lists.lines_in(quarter))
+}
+
+pub fn line_of(member: TestClient, species: Str) -> Line {
+  copy (lines_of(member).first_where(it => it.species == species) else panic("it's not listed"))
 }

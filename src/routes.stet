@@ -4,6 +4,7 @@ import server/http
 import ./account
 import ./account_mail
 import ./labs
+import ./lists
 import ./people
 import ./reset
 import ./state { database }
@@ -21,6 +22,7 @@ pub fn config() -> http.Config {
 pub fn add(edit router: backend.Router) {
   account.add_routes(edit router)
   labs.add_routes(edit router)
+  lists.add_routes(edit router)
   people.add_routes(edit router)
   reset.add_routes(edit router)
   tree.add_routes(edit router)

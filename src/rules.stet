@@ -9,7 +9,7 @@ pub State is saved_state.Stored {
   // This runs after every change, whichever mutation, job or sign-up made it. If a rule is broken,
   // nothing is saved. `stet prove` shows that no mutation breaks one that has a `proved require`.
   fn rules(before: State, after: State, edit tx: saved_state.Tx) {
-    State { names, labs, seats, branches } = after
+    State { names, labs, seats, branches, lines } = after
     is_curator = roles.is_curator(tx.role)
 
     only_own_name = names.all_changes(before.names, (member_id, _, _) => member_id == tx.user_id)
@@ -31,6 +31,14 @@ pub State is saved_state.Stored {
 
     kept_ranks = tx.keeps_rule("a branch keeps its rank", same_ranks)
     proved require kept_ranks
+
+    own_lab = before.seats.get(tx.user_id)
+    only_own_lines = lines.all_changes(before.lines, (_, earlier, later) => {
+      is_absent_or_owned(earlier, own_lab) and is_absent_or_owned(later, own_lab)
+    })
+
+    kept_own_lines = tx.keeps_rule("a lab edits only its own lines", only_own_lines)
+    proved require kept_own_lines
   }
 
   // These are true of all the rows. A new release tests them before it starts.
@@ -49,4 +57,8 @@ pub State is saved_state.Stored {
 
     checks.guard_rule("a branch isn't removed from under its children", no_orphans)
   }
+}
+
+fn is_absent_or_owned(stored: Private<Line>?, lab_id: Text?) -> Bool {
+  stored is not some(line) or lab_id == line.owner
 }

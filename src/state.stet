@@ -3,9 +3,11 @@
 part rules
 
 import server/members
+import server/private_rows { Private }
 import server/saved_state
 import server/store
-import ../share/latin { BranchName, Rank }
+import ../share/latin { BranchName, Rank, Species }
+import ../share/quarter { Quarter }
 import ./roles
 import ./roles { Role }
 
@@ -31,12 +33,40 @@ pub BranchIndexes is store.Indexes<Text, Branch> {
   }
 }
 
+pub type Status = draft | waiting | accepted | returned
+
+// Where the curator can find the genome, such as its accession. It may be empty.
+pub type Assembly = Text where it.char_count() <= 100
+
+// When a line was last handed in. Priority goes by `turn`, which counts every line that the server
+// has received, since two clock readings can tie or go backward.
+pub data Stamp { turn: Int, at: Moment }
+
+// One species on a lab's list. `reason` is why a curator last returned it.
+pub data Line {
+  quarter: Quarter,
+  species: Species,
+  assembly: Assembly,
+  status: Status = :draft,
+  stamp: Stamp? = none,
+  reason: Text = "",
+} where (stamp is none) == (status is :draft)
+
+pub data LineIndexes { lab: store.Index<Text> }
+
+pub LineIndexes is store.Indexes<Text, Private<Line>> {
+  fn add_keys(edit self, _id: Text, stored: Private<Line>) { @lab.add(stored.owner) }
+}
+
 pub type State {
   // By user id. Show these to others, and not email addresses.
   pub names: store.Table<Text, UserName> = store.Table(),
   pub labs: store.Table<Text, Lab> = store.Table(),  // by id
   pub seats: store.Table<Text, Text> = store.Table(),  // the id of each person's lab, by user id
   pub branches: store.Table<Text, Branch, store.InMemory, BranchIndexes> = store.Table(),  // by id
+
+  // By id. A line's owner is its lab, since a rival that saw it could hand the species in first.
+  pub lines: store.Table<Text, Private<Line>, store.InMemory, LineIndexes> = store.Table(),
 }
 
 pub State is store.Tables

@@ -1,12 +1,22 @@
 // These tests break each rule on purpose. The mutations never do, so nothing else would notice if a
 // rule were weakened or removed.
 
+const cat = Line {
+  quarter: Quarter { year: 2027, number: 1 },
+  species: Species { genus: "Felis", epithet: "catus" },
+  assembly: "",
+}
+
+// Ann works at Kew, which has all the lines, and Bo works at Sanger.
 fn sample_state() -> State {
   var sample = State {}
   sample.labs.insert("kew", Lab { name: "Kew" })
   sample.branches.insert("o", Branch { rank: :order, name: "Carnivora", parent_id: none })
   sample.branches.insert("f", Branch { rank: :family, name: "Felidae", parent_id: "o" })
   sample.branches.insert("g", genus_in("f", "Felis"))
+  sample.seats.insert("ann", "kew")
+  sample.seats.insert("bo", "sanger")
+  sample.lines.insert("draft", Private("kew", cat))
   sample
 }
 
@@ -50,4 +60,13 @@ test "a genus is in a family, and a family is in an order" {
 test "a branch keeps its rank" {
   as_order = Branch { rank: :order, name: "Felidae", parent_id: none }
   expect not is_allowed("curator", db => db.branches.put("f", as_order))
+}
+
+test "a lab edits only its own lines" {
+  edited = Line { ..cat, assembly: "GCA_1" }
+  (id, other) = (each("draft", "new"), each("bo", "curator", "stranger"))
+  expect is_allowed("ann", db => db.lines.put(id, Private("kew", edited)))
+  expect not is_allowed(other, db => db.lines.put(id, Private("kew", edited)))
+  expect not is_allowed(other, db => db.lines.remove("draft"))
+  expect not is_allowed(each("ann", "bo"), db => db.lines.put("draft", Private("sanger", cat)))
 }

@@ -1,0 +1,101 @@
+// What a lab does to its own quarterly lists.
+import calls { Edit, Seen }
+import server/backend { Tx, User }
+import server/private_rows { Private }
+import ../share/latin { Species }
+import ../share/pasted
+import ../share/quarter { Quarter, containing }
+import ./access
+import ./lines
+import ./state { Assembly, Line, State }
+
+const max_pasted_rows = 1_000
+
+pub data Details { species: Text, assembly: Text }
+
+export query lines_in(user: User, db: State, quarter: Quarter) -> List<lines.Line> {
+  access.own_lines(db, user)
+    .filter(it => it.line.quarter == quarter)
+    .map(it => { lines.shown(it.id, it.line) })
+}
+
+// Each row is a species, and perhaps its assembly. If any row is refused, none is saved.
+export mutation add_drafts(user: User, edit db: State, edit tx: Tx, quarter: Quarter, text: Text) {
+  lab_id = access.own_lab(db, user)
+  if quarter > containing(tx.now) { fail calls.invalid("{quarter.label()} hasn't begun yet.") }
+  rows = pasted.rows(text, heading: "species")
+  if rows.is_empty() or rows.size > max_pasted_rows {
+    fail calls.invalid("Enter from 1 to {max_pasted_rows.with_commas()} species.", field: "text")
+  }
+
+  var listed = species_listed(db, user, quarter)
+  for row in rows {
+    (species, assembly) = read_row(row, listed) catch refusal {
+      fail calls.invalid("Line {row.number}: {refusal.message}", field: "text")
+    }
+
+    listed.add(species)
+    db.lines.insert(tx.new_id(), Private(lab_id, Line { quarter, species, assembly }))
+  }
+}
+
+export mutation edit_draft(user: User, edit db: State, id: Text, change: Edit<Details>) -> Details {
+  line = access.own_line(db, user, id).line
+  edited = with_change(db, user, line, change)
+  db.lines.put(id, Private(access.own_lab(db, user), edited))
+  details_of(edited)
+}
+
+export mutation remove(user: User, edit db: State, seen: Seen<List<lines.Line>>) {
+  check_unchanged(db, user, seen)
+  for shown in seen.value { db.lines.remove(shown.id) }
+}
+
+fn check_unchanged(db: State, user: User, seen: Seen<List<lines.Line>>) {
+  _ = access.own_lab(db, user)
+  seen.check_unchanged(
+    seen.value.map(it => lines.shown(it.id, access.own_line(db, user, it.id).line))
+  )
+}
+
+// ## Reading what was typed
+
+fn details_of(line: Line) -> Details {
+  Details { species: line.species.name(), assembly: line.assembly }
+}
+
+fn with_change(db: State, user: User, line: Line, change: Edit<Details>) -> Line {
+  var others = species_listed(db, user, line.quarter)
+  _ = others.swap_remove(line.species)
+  (species, assembly) = read_details(change.over(details_of(line)), others)
+  Line { ..line, species, assembly }
+}
+
+fn species_listed(db: State, user: User, quarter: Quarter) -> Set<Species> {
+  Set.of(
+    access.own_lines(db, user).filter(it => it.line.quarter == quarter).map(it => it.line.species)
+  )
+}
+
+fn read_row(row: pasted.Row, listed: Set<Species>) -> (Species, Assembly) {
+  if row.cells.size > 2 {
+    fail calls.invalid("Give just one species, and perhaps its assembly.")
+  }
+
+  read_details(Details { species: row.cells[0], assembly: row.cells.get(1) else "" }, listed)
+}
+
+// `listed` has the species on the list's other lines.
+fn read_details(typed: Details, listed: Set<Species>) -> (Species, Assembly) {
+  species = latin.read_species(typed.species) else fail calls.invalid(
+    "{pasted.quoted(typed.species)} isn't a genus and a species, such as Lynx pardinus."
+  )
+
+  if listed.has(species) {
+    fail calls.invalid("{species.name()} is already on this list.")
+  }
+
+  assembly = Assembly.of(Text(typed.assembly.trim()))
+    else fail calls.invalid("Keep the assembly to 100 characters.")
+  (species, assembly)
+}

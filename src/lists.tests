@@ -1,0 +1,68 @@
+import server/scenarios
+import ./consortium { draft, founded, line_of, lines_of, this_quarter }
+import ./main { play }
+import ./people { invited }
+
+with scenarios
+
+// An edit that gives the line another species.
+pub fn renamed(line: lines.Line, species: Str) -> Edit<Details> {
+  Edit.of(
+    Details { species: line.species, assembly: line.assembly },
+    Details { species, assembly: line.assembly },
+  )
+}
+
+test "a lab's people share its drafts, which are kept by quarter" {
+  play(() => {
+    all = founded()
+    last_quarter = Quarter { year: 2026, number: 4 }
+    draft(all.ann, "Species\tAssembly\nfelis CATUS\tGCA_1\n\nMus musculus")
+    draft(all.ann, "Felis catus", last_quarter)
+    (colleague, _) = invited("cy", :lab(all.kew))
+    expect lines_of(colleague).map(it => "{it.species}|{it.assembly}")
+      == ["Felis catus|GCA_1", "Mus musculus|"]
+    expect lines_of(colleague, last_quarter).size == 1 and lines_of(all.bo).is_empty()
+  })
+}
+
+test "one bad row refuses them all, and the message says which" {
+  play(() => {
+    ann = founded().ann
+    draft(ann, "Felis catus")
+    for (row, message) in [
+      ("Lynx", "“Lynx” isn't a genus and a species, such as Lynx pardinus."),
+      ("felis catus", "Felis catus is already on this list."),
+      ("Mus musculus", "Mus musculus is already on this list."),
+      ("Lynx lynx, GCA_1, 2027", "Give just one species, and perhaps its assembly."),
+      ("Lynx lynx, {"x".repeat(101)}", "Keep the assembly to 100 characters."),
+    ] {
+      expect draft(ann, "Mus musculus\n{row}") fails e and e.message == "Line 2: {message}"
+    }
+
+    expect draft(ann, "Lynx lynx", Quarter { year: 2027, number: 2 }) fails e
+      and e.message == "Q2 2027 hasn't begun yet."
+    expect lines_of(ann).size == 1
+  })
+}
+
+test "a lab edits and removes its own lines, and nobody else can" {
+  play(() => {
+    all = founded()
+    draft(all.ann, "Felis catus\nMus musculus")
+    line = line_of(all.ann, "Felis catus")
+    editing = Server.lists.edit_draft(line.id, renamed(line, "Felis chaus"))
+    for other in [copy all.bo, copy all.curator] {
+      expect other.send(editing) fails e and e.kind is :not_found
+      expect other.send(Server.lists.remove(Seen.of([copy line]))) fails _
+    }
+
+    expect all.ann.send(Server.lists.edit_draft(line.id, renamed(line, "Mus musculus"))) fails e
+      and e.message == "Mus musculus is already on this list."
+    _ = all.ann.send(editing)
+    expect all.ann.send(Server.lists.remove(Seen.of([line]))) fails e
+      and e.code == "changed_elsewhere"
+    all.ann.send(Server.lists.remove(Seen.of([line_of(all.ann, "Felis chaus")])))
+    expect lines_of(all.ann).map(it => it.species) == ["Mus musculus"]
+  })
+}
