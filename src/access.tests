@@ -59,4 +59,7 @@ fn keep_a_list(member: TestClient, name: Str) {
   cat = line_of(member, "Felis {name}")
   _ = member.send(Server.lists.edit_draft(cat.id, renamed(cat, "Canis {name}")))
   member.send(Server.lists.remove(Seen.of([line_of(member, "Mus {name}")])))
+  member.send(Server.lists.hand_in(Seen.of([line_of(member, "Lynx {name}")])))
+  lynx = line_of(member, "Lynx {name}")
+  _ = member.send(Server.lists.resubmit(lynx.id, renamed(lynx, "Ursus {name}")))
 }

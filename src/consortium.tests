@@ -60,3 +60,12 @@ pub fn lines_of(member: TestClient, quarter: Quarter = this_quarter) -> List<Lin
 pub fn line_of(member: TestClient, species: Str) -> Line {
   copy (lines_of(member).first_where(it => it.species == species) else panic("it's not listed"))
 }
+
+pub fn drafts_of(member: TestClient, quarter: Quarter = this_quarter) -> Seen<List<Line>> {
+  Seen.of(lines_of(member, quarter).filter(it => it.status is :draft))
+}
+
+pub fn hand_in(member: TestClient, text: Str, quarter: Quarter = this_quarter) {
+  draft(member, text, quarter)
+  member.send(Server.lists.hand_in(drafts_of(member, quarter)))
+}

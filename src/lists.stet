@@ -5,9 +5,9 @@ import server/private_rows { Private }
 import ../share/latin { Species }
 import ../share/pasted
 import ../share/quarter { Quarter, containing }
-import ./access
+import ./access { OpenLine }
 import ./lines
-import ./state { Assembly, Line, State }
+import ./state { Assembly, Line, Stamp, State }
 
 const max_pasted_rows = 1_000
 
@@ -40,10 +40,50 @@ export mutation add_drafts(user: User, edit db: State, edit tx: Tx, quarter: Qua
 }
 
 export mutation edit_draft(user: User, edit db: State, id: Text, change: Edit<Details>) -> Details {
-  line = access.own_line(db, user, id).line
+  OpenLine { lab_id, line, .. } = access.own_line(db, user, id)
+  if line.status is not :draft {
+    fail calls.invalid("That line has been handed in, so editing it now would give it a new time.")
+  }
+
   edited = with_change(db, user, line, change)
-  db.lines.put(id, Private(access.own_lab(db, user), edited))
+  db.lines.put(id, Private(lab_id, edited))
   details_of(edited)
+}
+
+// Hands in just the drafts that the person saw, and not any that a colleague has added since.
+export mutation hand_in(user: User, edit db: State, edit tx: Tx, seen: Seen<List<lines.Line>>) {
+  check_unchanged(db, user, seen)
+  for id in seen.value.map(it => it.id).sorted() {
+    OpenLine { lab_id, line, .. } = access.own_line(db, user, id)
+    if line.status is not :draft {
+      fail calls.invalid("{line.species.name()} has already been handed in.")
+    }
+
+    submit(edit db, tx, id, lab_id, line)
+  }
+}
+
+export mutation resubmit(
+  user: User,
+  edit db: State,
+  edit tx: Tx,
+  id: Text,
+  change: Edit<Details>,
+) -> Details {
+  OpenLine { lab_id, line, .. } = access.own_line(db, user, id)
+  if line.status is :draft { fail calls.invalid("That line hasn't been handed in yet.") }
+  edited = with_change(db, user, line, change)
+
+  // Saving a waiting line as it was mustn't cost it its place.
+  if line.status is :returned or edited != line { submit(edit db, tx, id, lab_id, edited) }
+  details_of(edited)
+}
+
+// Puts a line at the back of the curator's queue.
+fn submit(edit db: State, tx: Tx, id: Str, lab_id: Str, line: Line) {
+  db.last_turn += 1
+  stamp = Stamp { turn: db.last_turn, at: tx.now }
+  db.lines.put(id, Private(lab_id, Line { ..line, status: :waiting, stamp }))
 }
 
 export mutation remove(user: User, edit db: State, seen: Seen<List<lines.Line>>) {

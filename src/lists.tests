@@ -1,5 +1,5 @@
-import server/scenarios
-import ./consortium { draft, founded, line_of, lines_of, this_quarter }
+import server/scenarios { kill, start, wait }
+import ./consortium { draft, drafts_of, founded, hand_in, line_of, lines_of, this_quarter }
 import ./main { play }
 import ./people { invited }
 
@@ -64,5 +64,53 @@ test "a lab edits and removes its own lines, and nobody else can" {
       and e.code == "changed_elsewhere"
     all.ann.send(Server.lists.remove(Seen.of([line_of(all.ann, "Felis chaus")])))
     expect lines_of(all.ann).map(it => it.species) == ["Mus musculus"]
+  })
+}
+
+test "only the drafts that were seen are handed in, and only once" {
+  play(() => {
+    all = founded()
+    draft(all.ann, "Felis catus")
+    seen = drafts_of(all.ann)
+    draft(all.ann, "Mus musculus")
+    expect all.bo.send(Server.lists.hand_in(seen)) fails e and e.kind is :not_found
+    all.ann.send(Server.lists.hand_in(seen))
+    expect lines_of(all.ann).map(it => it.status.name) == ["waiting", "draft"]
+    expect all.ann.send(Server.lists.hand_in(seen)) fails e and e.code == "changed_elsewhere"
+    expect all.ann.send(Server.lists.hand_in(Seen.of([line_of(all.ann, "Felis catus")]))) fails e
+      and e.message == "Felis catus has already been handed in."
+  })
+}
+
+test "a waiting line gets a new time if it's changed, and keeps its own if it isn't" {
+  play(() => {
+    ann = founded().ann
+    hand_in(ann, "Felis catus")
+    line = line_of(ann, "Felis catus")
+    first_time = line.handed_in else panic("it was handed in")
+    wait(1h)
+    _ = ann.send(Server.lists.resubmit(line.id, renamed(line, "felis  catus")))
+    expect line_of(ann, "Felis catus").handed_in == first_time
+
+    // This is what an editor sends if it was opened while the line was a draft.
+    expect ann.send(Server.lists.edit_draft(line.id, renamed(line, "Felis chaus"))) fails e
+      and e.message.contains("would give it a new time")
+    _ = ann.send(Server.lists.resubmit(line.id, renamed(line, "Felis chaus")))
+    expect line_of(ann, "Felis chaus").handed_in is some(later) and later >= first_time + 1h
+  })
+}
+
+test "a list that's sent again after a crash is handed in once, at its first time" {
+  play(() => {
+    ann = founded().ann
+    draft(ann, "Felis catus")
+    (same_call, seen) = (ann.with_header("idempotency-key", "k1"), drafts_of(ann))
+    same_call.send(Server.lists.hand_in(seen))
+    handed_in = lines_of(ann)
+    kill()
+    wait(1m)
+    start([])
+    same_call.send(Server.lists.hand_in(seen))
+    expect lines_of(ann) == handed_in
   })
 }

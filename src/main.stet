@@ -17,8 +17,9 @@ import ./people
 import ./routes
 import ./state { database }
 
-// Only these can look inside a saved line, and each has a claim about whom it lets in.
-claim never uses private_rows.read_as except [access.read_for_lab]
+// Only the rules and these functions can look inside a saved line. Each function has a claim about
+// whom it lets in.
+claim never uses private_rows.read_as except [access.read_for_lab, state.State.rules]
 
 fn main() {
   system.private_file_modes()  // so that this machine's other users can't read what it saves

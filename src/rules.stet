@@ -9,7 +9,7 @@ pub State is saved_state.Stored {
   // This runs after every change, whichever mutation, job or sign-up made it. If a rule is broken,
   // nothing is saved. `stet prove` shows that no mutation breaks one that has a `proved require`.
   fn rules(before: State, after: State, edit tx: saved_state.Tx) {
-    State { names, labs, seats, branches, lines } = after
+    State { names, labs, seats, branches, lines, last_turn } = after
     is_curator = roles.is_curator(tx.role)
 
     only_own_name = names.all_changes(before.names, (member_id, _, _) => member_id == tx.user_id)
@@ -39,6 +39,18 @@ pub State is saved_state.Stored {
 
     kept_own_lines = tx.keeps_rule("a lab edits only its own lines", only_own_lines)
     proved require kept_own_lines
+
+    no_backdating = last_turn >= before.last_turn
+      and lines.all_changes(before.lines, (_, earlier, later) => {
+        line = opened(later) else return true
+        stamp = line.stamp else return true
+        is_new_time = stamp.at == tx.now and before.last_turn < stamp.turn <= last_turn
+        is_new_time or (opened(earlier) is some(was) and is_same_submission(was, line))
+      })
+
+    kept_times =
+      tx.keeps_rule("a line that's changed or resubmitted gets a new time", no_backdating)
+    proved require kept_times
   }
 
   // These are true of all the rows. A new release tests them before it starts.
@@ -61,4 +73,17 @@ pub State is saved_state.Stored {
 
 fn is_absent_or_owned(stored: Private<Line>?, lab_id: Text?) -> Bool {
   stored is not some(line) or lab_id == line.owner
+}
+
+fn is_same_submission(a: Line, b: Line) -> Bool {
+  a.stamp == b.stamp
+    and a.species == b.species
+    and a.assembly == b.assembly
+    and a.quarter == b.quarter
+}
+
+// The rules read every lab's lines. A claim in main.stet keeps other code from calling this.
+fn opened(stored: Private<Line>?) -> Line? {
+  line = try stored
+  line.read(private_rows.read_as(line.owner))
 }

@@ -52,10 +52,13 @@ pub data Line {
   reason: Text = "",
 } where (stamp is none) == (status is :draft)
 
-pub data LineIndexes { lab: store.Index<Text> }
+pub data LineIndexes { lab: store.Index<Text>, turn: store.Index<Int> }
 
 pub LineIndexes is store.Indexes<Text, Private<Line>> {
-  fn add_keys(edit self, _id: Text, stored: Private<Line>) { @lab.add(stored.owner) }
+  fn add_keys(edit self, _id: Text, stored: Private<Line>) {
+    @lab.add(stored.owner)
+    if stored.read_for_index(@turn).stamp is some(stamp) { @turn.add_unique(stamp.turn) }
+  }
 }
 
 pub type State {
@@ -67,6 +70,7 @@ pub type State {
 
   // By id. A line's owner is its lab, since a rival that saw it could hand the species in first.
   pub lines: store.Table<Text, Private<Line>, store.InMemory, LineIndexes> = store.Table(),
+  pub last_turn: Int = 0,
 }
 
 pub State is store.Tables

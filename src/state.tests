@@ -7,6 +7,9 @@ const cat = Line {
   assembly: "",
 }
 
+const now = Moment.epoch() + 24h
+const waiting_cat = Line { ..cat, status: :waiting, stamp: Stamp { turn: 1, at: Moment.epoch() } }
+
 // Ann works at Kew, which has all the lines, and Bo works at Sanger.
 fn sample_state() -> State {
   var sample = State {}
@@ -17,6 +20,8 @@ fn sample_state() -> State {
   sample.seats.insert("ann", "kew")
   sample.seats.insert("bo", "sanger")
   sample.lines.insert("draft", Private("kew", cat))
+  sample.lines.insert("waiting", Private("kew", waiting_cat))
+  sample.last_turn = 5
   sample
 }
 
@@ -28,7 +33,7 @@ fn genus_in(parent_id: Str, name: BranchName) -> Branch {
 fn is_allowed(user_id: Str, make_edit: fn(edit State)) -> Bool {
   role = if user_id == "curator" { Role.curator } else { Role.member }
   before = sample_state()
-  var after = copy before, tx = saved_state.fake_tx(user_id, Moment.epoch(), role.rank())
+  var after = copy before, tx = saved_state.fake_tx(user_id, now, role.rank())
   make_edit(edit after)
   saved_state.run_rules(before, after, edit tx)
   tx.broken_rule is none
@@ -69,4 +74,30 @@ test "a lab edits only its own lines" {
   expect not is_allowed(other, db => db.lines.put(id, Private("kew", edited)))
   expect not is_allowed(other, db => db.lines.remove("draft"))
   expect not is_allowed(each("ann", "bo"), db => db.lines.put("draft", Private("sanger", cat)))
+}
+
+// Saves a line of Kew's, and moves the count of turns on by one.
+fn save(edit db: State, id: Str, line: Line) {
+  db.lines.put(id, Private("kew", line))
+  db.last_turn += 1
+}
+
+test "a line that's changed or resubmitted gets a new time" {
+  edited = Line { ..waiting_cat, species: Species { genus: "Felis", epithet: "chaus" } }
+  id = each("draft", "waiting", "new")
+  expect is_allowed("ann", db => save(edit db, id, Line {
+    ..edited,
+    stamp: Stamp { turn: 6, at: now },
+  }))
+
+  for stamp in [
+    Stamp { turn: 5, at: now },
+    Stamp { turn: 7, at: now },
+    Stamp { turn: 6, at: now - 1s },
+  ] {
+    expect not is_allowed("ann", db => save(edit db, id, Line { ..edited, stamp }))
+  }
+
+  expect not is_allowed("ann", db => save(edit db, "waiting", edited))
+  expect not is_allowed("ann", db => db.last_turn = 4)
 }
