@@ -1,10 +1,10 @@
 // Who may see and do what. An export that takes `Staff` is for curators only, and every other one
 // asks here.
 import calls
-import server/backend { User }
+import server/backend { Staff, User }
 import server/private_rows { Private }
 import ./roles
-import ./state { Branch, Lab, Line, State }
+import ./state { Branch, Lab, Line, State, Status }
 
 // Where someone sits in the consortium. Those who join by themselves start outside it.
 pub type Seat = outside | lab(Text) | curator
@@ -36,6 +36,9 @@ pub fn branch(db: State, id: Str) -> Branch {
 // A line that someone has been allowed to read.
 pub data OpenLine { id: Text, lab_id: Text, line: Line }
 
+// A draft would come after all that has been handed in.
+pub fn OpenLine.turn(self) -> Int { @line.stamp?.turn else Int.max_value() }
+
 pub fn own_lab(db: State, user: User) -> Text {
   db.seats.get(user.id) else fail calls.forbidden("Only someone in a lab has lists.")
 }
@@ -61,4 +64,37 @@ pub fn own_line(db: State, user: User, id: Str) -> OpenLine {
   }
 
   fail calls.not_found("That line is no longer on your lab's list.")
+}
+
+pub fn line_to_change(db: State, user: User, id: Str) -> OpenLine {
+  found = own_line(db, user, id)
+  if found.line.status is :accepted {
+    fail calls.forbidden("{found.line.species.name()} has been accepted, so it can't be changed.")
+  }
+
+  found
+}
+
+// ## Lines that have been handed in
+
+// Returns none for a draft.
+pub fn read_for_curator(_: Staff, id: Str, stored: Private<Line>) -> OpenLine? {
+  claim result?.line.status != :draft
+
+  line = try stored.read(private_rows.read_as(stored.owner))
+  if line.status is :draft { none } else { OpenLine { id, lab_id: stored.owner, line } }
+}
+
+// In the order that they were handed in.
+pub fn lines_to_review(db: State, staff: Staff, status: Status) -> List<OpenLine> {
+  rows = db.lines.all_with_key(it => it.status, Int(status)).to_list()
+  rows.filter_map(((id, stored)) => read_for_curator(staff, id, stored)).sorted_by(it => it.turn())
+}
+
+pub fn line_to_review(db: State, staff: Staff, id: Str) -> OpenLine {
+  if db.lines.get(id) is some(stored) and read_for_curator(staff, id, stored) is some(found) {
+    return found
+  }
+
+  fail calls.not_found("Its lab has withdrawn that line.")
 }

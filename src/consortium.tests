@@ -7,6 +7,7 @@ import ./labs
 import ./lines { Line }
 import ./lists
 import ./people { invited }
+import ./review
 import ./tree
 import ./tree_edits
 
@@ -68,4 +69,16 @@ pub fn drafts_of(member: TestClient, quarter: Quarter = this_quarter) -> Seen<Li
 pub fn hand_in(member: TestClient, text: Str, quarter: Quarter = this_quarter) {
   draft(member, text, quarter)
   member.send(Server.lists.hand_in(drafts_of(member, quarter)))
+}
+
+pub fn Consortium.accept(self, member: TestClient, species: Str) {
+  @curator.send(Server.review.accept(Seen.of([line_of(member, species)])))
+}
+
+pub fn Consortium.send_back(self, member: TestClient, species: Str) {
+  @curator.send(Server.review.send_back(Seen.of([line_of(member, species)]), "It isn't public."))
+}
+
+pub fn Consortium.reopen(self, member: TestClient, species: Str) {
+  @curator.send(Server.review.reopen(Seen.of(line_of(member, species))))
 }

@@ -40,7 +40,7 @@ export mutation add_drafts(user: User, edit db: State, edit tx: Tx, quarter: Qua
 }
 
 export mutation edit_draft(user: User, edit db: State, id: Text, change: Edit<Details>) -> Details {
-  OpenLine { lab_id, line, .. } = access.own_line(db, user, id)
+  OpenLine { lab_id, line, .. } = access.line_to_change(db, user, id)
   if line.status is not :draft {
     fail calls.invalid("That line has been handed in, so editing it now would give it a new time.")
   }
@@ -54,7 +54,7 @@ export mutation edit_draft(user: User, edit db: State, id: Text, change: Edit<De
 export mutation hand_in(user: User, edit db: State, edit tx: Tx, seen: Seen<List<lines.Line>>) {
   check_unchanged(db, user, seen)
   for id in seen.value.map(it => it.id).sorted() {
-    OpenLine { lab_id, line, .. } = access.own_line(db, user, id)
+    OpenLine { lab_id, line, .. } = access.line_to_change(db, user, id)
     if line.status is not :draft {
       fail calls.invalid("{line.species.name()} has already been handed in.")
     }
@@ -70,7 +70,7 @@ export mutation resubmit(
   id: Text,
   change: Edit<Details>,
 ) -> Details {
-  OpenLine { lab_id, line, .. } = access.own_line(db, user, id)
+  OpenLine { lab_id, line, .. } = access.line_to_change(db, user, id)
   if line.status is :draft { fail calls.invalid("That line hasn't been handed in yet.") }
   edited = with_change(db, user, line, change)
 
@@ -88,7 +88,10 @@ fn submit(edit db: State, tx: Tx, id: Str, lab_id: Str, line: Line) {
 
 export mutation remove(user: User, edit db: State, seen: Seen<List<lines.Line>>) {
   check_unchanged(db, user, seen)
-  for shown in seen.value { db.lines.remove(shown.id) }
+  for id in Set.of(seen.value.map(it => it.id)) {
+    _ = access.line_to_change(db, user, id)
+    db.lines.remove(id)
+  }
 }
 
 fn check_unchanged(db: State, user: User, seen: Seen<List<lines.Line>>) {

@@ -19,7 +19,12 @@ import ./state { database }
 
 // Only the rules and these functions can look inside a saved line. Each function has a claim about
 // whom it lets in.
-claim never uses private_rows.read_as except [access.read_for_lab, state.State.rules]
+claim never uses private_rows.read_as except [
+  access.read_for_lab,
+  access.read_for_curator,
+  state.State.rules,
+  state.State.invariants,
+]
 
 fn main() {
   system.private_file_modes()  // so that this machine's other users can't read what it saves

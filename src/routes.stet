@@ -7,6 +7,7 @@ import ./labs
 import ./lists
 import ./people
 import ./reset
+import ./review
 import ./state { database }
 import ./tree
 import ./tree_edits
@@ -25,6 +26,7 @@ pub fn add(edit router: backend.Router) {
   lists.add_routes(edit router)
   people.add_routes(edit router)
   reset.add_routes(edit router)
+  review.add_routes(edit router)
   tree.add_routes(edit router)
   tree_edits.add_routes(edit router)
   backend.add_sign_out(edit router, database)

@@ -34,18 +34,31 @@ pub State is saved_state.Stored {
 
     own_lab = before.seats.get(tx.user_id)
     only_own_lines = lines.all_changes(before.lines, (_, earlier, later) => {
-      is_absent_or_owned(earlier, own_lab) and is_absent_or_owned(later, own_lab)
+      (is_absent_or_owned(earlier, own_lab) and is_absent_or_owned(later, own_lab))
+        or (is_curator and is_only_a_decision(earlier, later))
     })
 
-    kept_own_lines = tx.keeps_rule("a lab edits only its own lines", only_own_lines)
+    kept_own_lines =
+      tx.keeps_rule("only a line's own lab edits it, or changes its time", only_own_lines)
     proved require kept_own_lines
+
+    no_decisions = lines.all_changes(before.lines, (_, earlier, later) => {
+      opened(earlier)?.status != :accepted
+        and opened(later)?.status is not some(:accepted | :returned)
+    })
+
+    kept_decisions = tx.keeps_rule(
+      "only a curator accepts, returns or unaccepts a line",
+      no_decisions or is_curator,
+    )
+    proved require kept_decisions
 
     no_backdating = last_turn >= before.last_turn
       and lines.all_changes(before.lines, (_, earlier, later) => {
         line = opened(later) else return true
         stamp = line.stamp else return true
         is_new_time = stamp.at == tx.now and before.last_turn < stamp.turn <= last_turn
-        is_new_time or (opened(earlier) is some(was) and is_same_submission(was, line))
+        is_new_time or (is_curator and is_only_a_decision(earlier, later))
       })
 
     kept_times =
@@ -68,6 +81,17 @@ pub State is saved_state.Stored {
     })
 
     checks.guard_rule("a branch isn't removed from under its children", no_orphans)
+
+    is_placed = after.lines.all_changes(before.lines, (_, _, later) => {
+      line = opened(later) else return true
+      line.status is not :accepted or after.branch_named(:genus, line.species.genus) is not none
+    })
+
+    stays_placed = branches.all_old_rows(before.branches, branch => {
+      not after.has_species(branch) or after.branch_named(:genus, branch.name) is not none
+    })
+
+    checks.guard_rule("an accepted species has its genus in the tree", is_placed and stays_placed)
   }
 }
 
@@ -75,11 +99,13 @@ fn is_absent_or_owned(stored: Private<Line>?, lab_id: Text?) -> Bool {
   stored is not some(line) or lab_id == line.owner
 }
 
-fn is_same_submission(a: Line, b: Line) -> Bool {
-  a.stamp == b.stamp
-    and a.species == b.species
-    and a.assembly == b.assembly
-    and a.quarter == b.quarter
+// Whether a line that had been handed in is the same but for its status and its reason.
+fn is_only_a_decision(earlier: Private<Line>?, later: Private<Line>?) -> Bool {
+  (some(was), some(line)) = (opened(earlier), opened(later)) else return false
+  earlier?.owner == later?.owner
+    and was.stamp is not none
+    and was.stamp == line.stamp
+    and (was.species, was.assembly, was.quarter) == (line.species, line.assembly, line.quarter)
 }
 
 // The rules read every lab's lines. A claim in main.stet keeps other code from calling this.

@@ -52,12 +52,20 @@ pub data Line {
   reason: Text = "",
 } where (stamp is none) == (status is :draft)
 
-pub data LineIndexes { lab: store.Index<Text>, turn: store.Index<Int> }
+pub data LineIndexes {
+  lab: store.Index<Text>,
+  status: store.Index<Int>,
+  turn: store.Index<Int>,
+  accepted_genus: store.Index<Text>,
+}
 
 pub LineIndexes is store.Indexes<Text, Private<Line>> {
   fn add_keys(edit self, _id: Text, stored: Private<Line>) {
     @lab.add(stored.owner)
-    if stored.read_for_index(@turn).stamp is some(stamp) { @turn.add_unique(stamp.turn) }
+    line = copy stored.read_for_index(@status)
+    @status.add(Int(line.status))
+    if line.stamp is some(stamp) { @turn.add_unique(stamp.turn) }
+    if line.status is :accepted { @accepted_genus.add(line.species.genus) }
   }
 }
 
@@ -95,4 +103,8 @@ pub const store_options: saved_state.Options = saved_state.Options {
     names: :confirmed_emails,
     top_role: Role.curator.rank(),  // So that a curator who leaves can be removed by another.
   },
+}
+
+pub fn State.has_species(self, branch: Branch) -> Bool {
+  branch.rank is :genus and @lines.count_by(it => it.accepted_genus, branch.name) > 0
 }

@@ -10,6 +10,10 @@ const cat = Line {
 const now = Moment.epoch() + 24h
 const waiting_cat = Line { ..cat, status: :waiting, stamp: Stamp { turn: 1, at: Moment.epoch() } }
 
+fn decided(status: Status, turn: Int) -> Line {
+  Line { ..cat, status, stamp: Stamp { turn, at: Moment.epoch() } }
+}
+
 // Ann works at Kew, which has all the lines, and Bo works at Sanger.
 fn sample_state() -> State {
   var sample = State {}
@@ -21,6 +25,8 @@ fn sample_state() -> State {
   sample.seats.insert("bo", "sanger")
   sample.lines.insert("draft", Private("kew", cat))
   sample.lines.insert("waiting", Private("kew", waiting_cat))
+  sample.lines.insert("accepted", Private("kew", decided(:accepted, 2)))
+  sample.lines.insert("returned", Private("kew", decided(:returned, 3)))
   sample.last_turn = 5
   sample
 }
@@ -99,5 +105,34 @@ test "a line that's changed or resubmitted gets a new time" {
   }
 
   expect not is_allowed("ann", db => save(edit db, "waiting", edited))
+  expect not is_allowed("ann", db => save(edit db, "returned", decided(:waiting, 3)))
   expect not is_allowed("ann", db => db.last_turn = 4)
+}
+
+test "only a curator accepts, returns or unaccepts a line" {
+  status = each(Status.accepted, Status.returned)
+  expect is_allowed("curator", db => save(edit db, "waiting", decided(status, 1)))
+  expect is_allowed("curator", db => save(edit db, "accepted", decided(:waiting, 2)))
+  fresh = Line { ..cat, status, stamp: Stamp { turn: 6, at: now } }
+  expect not is_allowed("ann", db => save(edit db, "waiting", fresh))
+  expect not is_allowed("ann", db => save(edit db, "accepted", cat))
+  expect not is_allowed("ann", db => db.lines.remove("accepted"))
+}
+
+test "a curator changes nothing of a line but its status" {
+  accepted = decided(:accepted, 1)
+  for line in [
+    Line { ..accepted, assembly: "x" },
+    Line { ..accepted, stamp: Stamp { turn: 6, at: now } },
+    cat,
+  ] {
+    expect not is_allowed("curator", db => save(edit db, "waiting", line))
+  }
+
+  expect not is_allowed("curator", db => db.lines.put("waiting", Private("sanger", accepted)))
+}
+
+test "an accepted species has its genus in the tree" {
+  expect not is_allowed("curator", db => db.branches.remove("g"))
+  expect not is_allowed("curator", db => db.branches.put("g", genus_in("f", "Lynx")))
 }

@@ -114,7 +114,14 @@ export mutation remove(_: Staff, edit db: State, seen: Seen<tree.Branch>, size: 
     fail calls.invalid("What's in that branch has changed since you saw it. Look again first.")
   }
 
-  for doomed_id in doomed { db.branches.remove(doomed_id) }
+  for doomed_id in doomed {
+    branch = access.branch(db, doomed_id)
+    if db.has_species(branch) {
+      fail calls.invalid("{branch.name} has accepted species, so it has to stay in the tree.")
+    }
+
+    db.branches.remove(doomed_id)
+  }
 }
 
 fn with_descendants(db: State, id: Str) -> List<Text> {
