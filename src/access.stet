@@ -98,3 +98,17 @@ pub fn line_to_review(db: State, staff: Staff, id: Str) -> OpenLine {
 
   fail calls.not_found("Its lab has withdrawn that line.")
 }
+
+// ## Accepted lines, which the whole consortium may see
+
+pub fn read_accepted(id: Str, stored: Private<Line>) -> OpenLine? {
+  claim if result is some(found) { found.line.status is :accepted }
+
+  line = try stored.read(private_rows.read_as(stored.owner))
+  if line.status is :accepted { OpenLine { id, lab_id: stored.owner, line } } else { none }
+}
+
+pub fn accepted_lines(db: State) -> List<OpenLine> {
+  rows = db.lines.all_with_key(it => it.status, Int(Status.accepted)).to_list()
+  rows.filter_map(((id, stored)) => read_accepted(id, stored))
+}

@@ -9,6 +9,19 @@ pub type LabName = state.LabName
 
 pub data Lab { key id: Text, name: LabName }
 
+// A lab as it's shown beside its species. The page picks its color by `number`.
+pub data LabTag { id: Text, name: Text, number: Int }
+
+// By id.
+pub fn tags(db: State) -> Map<Text, LabTag> {
+  var found = Map<Text, LabTag>()
+  for row in db.labs.all() {
+    found[row.key()] = LabTag { id: row.key(), name: row.value().name, number: found.size }
+  }
+
+  found
+}
+
 // In the order that they joined.
 export query list(_: Staff, db: State) -> List<Lab> {
   db.labs.all().map(row => Lab { id: row.key(), name: row.value().name })

@@ -22,6 +22,7 @@ import ./state { database }
 claim never uses private_rows.read_as except [
   access.read_for_lab,
   access.read_for_curator,
+  access.read_accepted,
   state.State.rules,
   state.State.invariants,
 ]

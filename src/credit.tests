@@ -1,0 +1,116 @@
+import calls { Seen }
+import tasks
+import server/scenarios { anonymous, kill, start }
+import ./account { joined }
+import ./consortium { draft, drafts_of, founded, hand_in, line_of, lines_of, this_quarter }
+import ./consortium { Consortium }
+import ./lists { renamed }
+import ./main { play }
+import ./review
+
+with scenarios
+
+// Returns Kew's credit and then Sanger's.
+pub fn points(all: Consortium, quarter: Quarter? = none) -> (Int, Int) {
+  rows = all.bo.send(Server.credit.standings(quarter)).rows
+  (points_of(rows, all.kew), points_of(rows, all.sanger))
+}
+
+fn points_of(rows: [Standing], lab_id: Str) -> Int {
+  (rows.first_where(it => it.lab.id == lab_id) else panic("every lab is listed")).points
+}
+
+test "priority goes to the earliest submission, whatever order the curator checks them in" {
+  play(() => {
+    all = founded()
+    hand_in(all.ann, "Felis catus")
+    hand_in(all.bo, "Canis lupus\nFelis catus")
+    queue = all.curator.send(Server.review.queue())
+    order = each([0, 1, 2], [0, 2, 1], [1, 0, 2], [1, 2, 0], [2, 0, 1], [2, 1, 0])
+    for i in order {
+      all.curator.send(Server.review.accept(Seen.of([copy queue[i]])))
+    }
+
+    expect points(all) == (100, 30)
+  })
+}
+
+test "only accepted species count, and an earlier one takes over when it's accepted" {
+  play(() => {
+    all = founded()
+    hand_in(all.ann, "Felis catus")
+    hand_in(all.bo, "Felis chaus")
+    expect points(all) == (0, 0)
+    all.accept(all.bo, "Felis chaus")
+    expect points(all) == (0, 100)
+    all.accept(all.ann, "Felis catus")
+    expect points(all) == (100, 3)
+    all.reopen(all.ann, "Felis catus")
+    expect points(all) == (0, 100)
+  })
+}
+
+test "a resubmitted line goes behind a rival's, even after a restart" {
+  play(() => {
+    all = founded()
+    hand_in(all.ann, "Felis catus")
+    hand_in(all.bo, "Lynx lynx")
+    all.send_back(all.ann, "Felis catus")
+    kill()
+    start([])
+    line = line_of(all.ann, "Felis catus")
+    _ = all.ann.send(Server.lists.resubmit(line.id, renamed(line, "Felis catus")))
+    all.accept(all.ann, "Felis catus")
+    all.accept(all.bo, "Lynx lynx")
+    expect points(all) == (10, 100)
+  })
+}
+
+test "a late list for an earlier quarter gets no head start" {
+  play(() => {
+    all = founded()
+    last_year = Quarter { year: 2026, number: 2 }
+    hand_in(all.ann, "Felis catus")
+    hand_in(all.bo, "Lynx lynx", last_year)
+    all.curator.send(Server.review.accept(Seen.of(lines_of(all.bo, last_year) + lines_of(all.ann))))
+    expect points(all) == (100, 10)
+    expect points(all, last_year) == (0, 10) and points(all, this_quarter) == (100, 0)
+  })
+}
+
+test "moving a genus or a family recalculates the credit" {
+  play(() => {
+    all = founded()
+    hand_in(all.ann, "Felis catus")
+    hand_in(all.bo, "Lynx lynx")
+    all.curator.send(Server.review.accept(Seen.of(lines_of(all.ann) + lines_of(all.bo))))
+    expect points(all) == (100, 10)
+    all.move("Lynx", "Ursidae")
+    expect points(all) == (100, 30)
+    all.move("Ursidae", "Sirenia")
+    expect points(all) == (100, 100)
+    all.move("Felis", "Ursidae")
+    expect points(all) == (100, 10)
+  })
+}
+
+test "two labs hand in one species at the same moment, and just one is paid" {
+  play(() => {
+    all = founded()
+    members = [copy all.ann, copy all.bo]
+    for member in members { draft(member, "Dugong dugon") }
+    drafts = members.map(member => drafts_of(member))
+    simulate(only: [], () => {
+      _ = tasks.map_index(2, i => members[i].post_call(Server.lists.hand_in(drafts[i])))
+      for member in members { all.accept(member, "Dugong dugon") }
+      expect points(all) is (100, 0) | (0, 100)
+    })
+  })
+}
+
+test "nobody outside the consortium sees the credit" {
+  play(() => {
+    expect joined("mal").send(Server.credit.standings(none)) fails e and e.kind is :forbidden
+    expect anonymous().send(Server.credit.standings(none)) fails e and e.kind is :signed_out
+  })
+}
