@@ -34,3 +34,24 @@ fieldset[name=code] { display: contents }
 .brand { font-family: var(--font-heading) }
 .me > a { display: flex; align-items: center; gap: 0.5rem; color: inherit; text-decoration: none }
 .me small { display: block; color: var(--muted-foreground) }
+
+/* Species and what they earn */
+.latin { font-family: var(--font-heading); font-size: 1.1em }
+.below.warning { color: var(--warning) }
+.earning {
+  display: inline-block; padding: 0.1rem 0.6rem; border: 1px solid transparent; border-radius: 1rem;
+  background: var(--muted); font-size: 0.85em; white-space: nowrap;
+}
+.earning.new_order { background: var(--primary); color: var(--primary-foreground) }
+.earning.new_family { background: color-mix(in oklab, var(--primary) 35%, var(--background)) }
+.earning.new_genus { background: color-mix(in oklab, var(--primary) 15%, var(--background)) }
+.earning.repeat { color: var(--muted-foreground) }
+.earning.forecast { border: 1px dashed var(--muted-foreground); background: none; color: inherit }
+
+/* Lists */
+.hand-in {
+  padding: 0.75rem 1rem; border-radius: var(--radius);
+  background: color-mix(in oklab, var(--primary) 10%, var(--background));
+}
+.reason { max-width: 18rem }
+.pasted { min-height: 10rem; max-height: 50dvh }

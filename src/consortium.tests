@@ -8,6 +8,7 @@ import ./lines { Line }
 import ./lists
 import ./people { invited }
 import ./review
+import ./sheets
 import ./tree
 import ./tree_edits
 
@@ -55,7 +56,7 @@ pub fn draft(member: TestClient, text: Str, quarter: Quarter = this_quarter) {
 }
 
 pub fn lines_of(member: TestClient, quarter: Quarter = this_quarter) -> List<Line> {
-  member.send(Server.lists.lines_in(quarter))
+  member.send(Server.sheets.sheet(quarter)).rows.map(it => it.line)
 }
 
 pub fn line_of(member: TestClient, species: Str) -> Line {

@@ -13,12 +13,6 @@ const max_pasted_rows = 1_000
 
 pub data Details { species: Text, assembly: Text }
 
-export query lines_in(user: User, db: State, quarter: Quarter) -> List<lines.Line> {
-  access.own_lines(db, user)
-    .filter(it => it.line.quarter == quarter)
-    .map(it => { lines.shown(it.id, it.line) })
-}
-
 // Each row is a species, and perhaps its assembly. If any row is refused, none is saved.
 export mutation add_drafts(user: User, edit db: State, edit tx: Tx, quarter: Quarter, text: Text) {
   lab_id = access.own_lab(db, user)

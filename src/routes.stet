@@ -9,6 +9,7 @@ import ./lists
 import ./people
 import ./reset
 import ./review
+import ./sheets
 import ./state { database }
 import ./tree
 import ./tree_edits
@@ -29,6 +30,7 @@ pub fn add(edit router: backend.Router) {
   people.add_routes(edit router)
   reset.add_routes(edit router)
   review.add_routes(edit router)
+  sheets.add_routes(edit router)
   tree.add_routes(edit router)
   tree_edits.add_routes(edit router)
   backend.add_sign_out(edit router, database)

@@ -33,7 +33,12 @@ pub BranchIndexes is store.Indexes<Text, Branch> {
   }
 }
 
-pub type Status = draft | waiting | accepted | returned
+pub table Status | label: Str {
+  draft          | "Draft"
+  waiting        | "Waiting"
+  accepted       | "Accepted"
+  returned       | "Returned"
+}
 
 // Where the curator can find the genome, such as its accession. It may be empty.
 pub type Assembly = Text where it.char_count() <= 100

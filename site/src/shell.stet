@@ -18,6 +18,8 @@ pub view Shell(children: view()) in Layout {
         <NavLink section=""><Icon name={icons.trophy}/>"Credit"</NavLink>
         if @me.is_curator {
           <NavLink section="people"><Icon name={icons.users}/>"Labs"</NavLink>
+        } else {
+          <NavLink section="lists"><Icon name={icons.clipboard_list}/>"Our lists"</NavLink>
         }
       </nav>
       <div class="row me">

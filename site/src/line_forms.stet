@@ -1,0 +1,76 @@
+// Adding species to a list, and editing one.
+import editing { Draft }
+import widgets/dialog
+import ../../share/quarter { Quarter }
+import ../../src/lines { Line }
+import ../../src/lists { Details }
+import ./layout { DialogButtons, Field }
+
+const example = "Lynx pardinus, GCA_900661375.1\nManis javanica"
+
+pub view AddSpeciesDialog(quarter: Quarter, on.close) {
+  <dialog.Dialog aria-label="Add species" on.close={on.close()}>
+    <form
+      on.submit={
+        await Server.lists.add_drafts(quarter, form)
+        on.close()
+      }
+    >
+      <h2>"Add species to {quarter.label()}"</h2>
+      <div>
+        <label>
+          "Species, one to a line"
+          <textarea
+            name="text"
+            class="pasted"
+            placeholder={example}
+            spellcheck="false"
+            required
+            autofocus
+          ></textarea>
+        </label>
+      </div>
+      <p class="muted">
+        "Put the assembly's accession after a comma, or paste both columns from a spreadsheet."
+      </p>
+      <DialogButtons submit="Add as drafts" on.cancel={on.close()}/>
+    </form>
+  </dialog.Dialog>
+}
+
+pub view LineEditor(line: Line, on.close) {
+  var draft = Draft.of(Details { species: line.species, assembly: line.assembly })
+
+  // This doesn't follow the line. If a colleague hands it in meanwhile, Save is refused, and
+  // doesn't quietly cost the line its place.
+  var is_draft = line.status is :draft
+
+  <dialog.Dialog aria-label="Edit a line" on.close={on.close()}>
+    <form
+      edits={edit @draft}
+      key={line.id}
+      on.submit={
+        if @is_draft {
+          await Server.lists.edit_draft(line.id, form)
+        } else {
+          await Server.lists.resubmit(line.id, form)
+        }
+
+        on.close()
+      }
+    >
+      <h2>"Edit " <i>{line.species}</i></h2>
+      if line.status is :returned {
+        <p class="alert danger">"The curator returned it: {line.reason}"</p>
+      }
+      <Field label="Species" value={edit @draft.species} required autofocus/>
+      <Field label="Assembly" value={edit @draft.assembly}/>
+      if not @is_draft {
+        <p class="alert warning">
+          "Resubmitting gives this line a new time, behind everything handed in so far."
+        </p>
+      }
+      <DialogButtons submit={if @is_draft { "Save" } else { "Resubmit" }} on.cancel={on.close()}/>
+    </form>
+  </dialog.Dialog>
+}

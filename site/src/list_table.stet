@@ -1,0 +1,88 @@
+// The lines of a lab's list, with the buttons to change them.
+import calls
+import icons { Icon }
+import extra/data_table
+import widgets/dialog
+import ../../src/lines { Line }
+import ../../src/lists
+import ../../src/sheets { Listed }
+import ./line_forms { LineEditor }
+import ./parts { Earning, SpeciesName, When }
+
+pub view ListTable(rows: List<Listed>) {
+  live columns = [
+    data_table.column("line.species", "Species"),
+    data_table.column("line.assembly", "Assembly", cell_class: "wrap"),
+    data_table.column("line.status", "Status", filter: true, cell_class: "wrap"),
+    data_table.column("line.handed_in", "Handed in"),
+    data_table.column("novelty", "Credit"),
+    data_table.actions_column("Change", width: 96),
+  ]
+  live table = data_table.table(rows, row => row.line.id, @columns)
+
+  // The editor is drawn outside the table, so that it stays if its row is filtered or paged away.
+  var editing_id: Text? = none
+
+  <data_table.DataTable table={@table} label="Lines">
+    view cell(row, field) {
+      line = row.line
+      match field {
+        "line.species" => <SpeciesName name={line.species} lineage={row.lineage}/>
+        "line.assembly" => "{line.assembly}"
+        "line.status" => <LineStatus line={line}/>
+        "line.handed_in" => <When at={line.handed_in}/>
+        "novelty" => if row.novelty is some(novelty) {
+          <Earning novelty={novelty} is_forecast={line.status is not :accepted}/>
+        }
+        else => if line.status is not :accepted {
+          <LineButtons line={line} on.edit={@editing_id = line.id}/>
+        }
+      }
+    }
+  </data_table.DataTable>
+  <p class="muted">
+    "A dashed figure is a forecast. Another lab may have handed in something earlier that hasn't been checked yet."
+  </p>
+  if rows.first_where(it => @editing_id == it.line.id) is some(row) {
+    <LineEditor line={row.line} key={row.line.id} on.close={@editing_id = none}/>
+  }
+}
+
+view LineStatus(line: Line) {
+  <div>
+    <span
+      class="status"
+      class.success={line.status is :accepted}
+      class.warning={line.status is :waiting}
+      class.danger={line.status is :returned}
+    >
+      {line.status.label}
+    </span>
+    if line.status is :returned { <small class="below reason">{line.reason}</small> }
+  </div>
+}
+
+view LineButtons(line: Line, on.edit) {
+  live decision = calls.deciding_on(List.filled(1, line))
+  live warning = if line.status is :waiting { "It will lose its place in line." } else { "" }
+
+  <button class="ghost icon small" aria-label="Edit {line.species}" on.click={on.edit()}>
+    <Icon name={icons.pencil}/>
+  </button>
+  <button
+    class="ghost icon small"
+    aria-label="Remove {line.species}"
+    on.click={
+      if await dialog.confirm(
+        "Remove {line.species}?",
+        detail: @warning,
+        accept: "Remove",
+        is_destructive: true,
+      ) {
+        await Server.lists.remove(@decision.seen)
+      }
+    }
+  >
+    <Icon name={icons.trash_2}/>
+  </button>
+}

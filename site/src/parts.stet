@@ -1,0 +1,35 @@
+// Small pieces that several screens draw.
+import locale
+import ../../share/novelty { Novelty }
+import ../../src/ledger { Lineage }
+
+// A species over its order and family.
+pub view SpeciesName(name: Str, lineage: Lineage?) {
+  <div>
+    <i class="latin">{name}</i>
+    if lineage is some(place) {
+      <small class="below">"{place.order} › {place.family}"</small>
+    } else {
+      <small class="below warning">"Its genus isn't in the tree yet"</small>
+    }
+  </div>
+}
+
+// A forecast is drawn in outline, so that nobody takes it for credit.
+pub view Earning(novelty: Novelty, is_forecast: Bool = false) {
+  <span class="earning {novelty.name}" class.forecast={is_forecast}>
+    <b>"{novelty.points}"</b>
+    " {novelty.label}"
+    if is_forecast { <span class="sr-only">", if accepted"</span> }
+  </span>
+}
+
+pub view When(at: Moment?) {
+  if at is some(moment) { <span class="muted">{locale.date_time(moment)}</span> }
+}
+
+pub view Stat(label: Str, figure: Str, note: Str) {
+  <div><dt>{label}</dt><dd>{figure}</dd><dd class="muted">{note}</dd></div>
+}
+
+pub fn count_species(count: Int) -> Text { count.with_noun("species", "species") }
