@@ -55,3 +55,19 @@ fieldset[name=code] { display: contents }
 }
 .reason { max-width: 18rem }
 .pasted { min-height: 10rem; max-height: 50dvh }
+
+/* Each lab has a color, which marks its name and the branches that it opened. */
+.color-1 { --lab: var(--chart-1) }
+.color-2 { --lab: var(--chart-2) }
+.color-3 { --lab: var(--chart-3) }
+.color-4 { --lab: var(--chart-4) }
+.color-5 { --lab: var(--chart-5) }
+.color-6 { --lab: var(--chart-6) }
+.color-7 { --lab: var(--chart-7) }
+.color-8 { --lab: var(--chart-8) }
+.lab::before {
+  content: ""; display: inline-block; width: 0.6em; height: 0.6em; margin-inline-end: 0.5em;
+  border-radius: 50%; background: var(--lab);
+}
+nav .badge { margin-inline-start: auto }
+dialog.confirm p { max-height: 40dvh; overflow: auto }

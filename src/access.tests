@@ -48,7 +48,10 @@ fn set_up_users(name: Str) -> Customer {
   Customer {
     people: [user],
     staff: [copy curator],
-    staff_only: ["/_calls/people/*", "/_calls/labs/*", "/_calls/review/*", "/_calls/tree_edits/*"],
+    staff_only: [
+      "/_calls/people/*", "/_calls/labs/*", "/_calls/queue/*", "/_calls/review/*",
+      "/_calls/tree_edits/*",
+    ],
     refused: [(signed_out, "/_calls/account/my_name")],
     leavers: [(leaver, curator.new_call(Server.people.set_disabled(leaver_id, true)))],
   }

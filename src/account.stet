@@ -4,20 +4,26 @@ import server/backend { Password, Session, User }
 import ../share/joining { anyone_may_join }
 import ./access
 import ./account_mail
-import ./state { database, State }
+import ./state { database, State, Status }
 
 pub type UserName = state.UserName
 
 pub fn name_of(db: State, user_id: Str) -> Text { db.names.get(user_id) else "" }
 
-// `lab` is the name of the user's lab, and is none for a curator.
-pub data Me { name: Text, is_curator: Bool, lab: Text? }
+// `lab` is the name of the user's lab, and is none for a curator. `to_do` counts the lines that are
+// waiting for a curator, or that were returned to the user's lab.
+pub data Me { name: Text, is_curator: Bool, lab: Text?, to_do: Int }
 
 export query me(user: User, db: State) -> Me {
   access.check_inside(db, user)
-  seat = access.seat_of(db, user.id, user.role)
-  lab: Text? = if seat is :lab(id) { access.lab(db, id).name } else { none }
-  Me { name: name_of(db, user.id), is_curator: seat is :curator, lab }
+  name = name_of(db, user.id)
+  if access.seat_of(db, user.id, user.role) is :lab(id) {
+    to_do = access.own_lines(db, user).count(it => it.line.status is :returned)
+    return Me { name, is_curator: false, lab: access.lab(db, id).name, to_do }
+  }
+
+  to_do = db.lines.count_by(it => it.status, Int(Status.waiting))
+  Me { name, is_curator: true, lab: none, to_do }
 }
 
 // This is all that someone may see until they're in a lab.

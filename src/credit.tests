@@ -25,7 +25,7 @@ test "priority goes to the earliest submission, whatever order the curator check
     all = founded()
     hand_in(all.ann, "Felis catus")
     hand_in(all.bo, "Canis lupus\nFelis catus")
-    queue = all.curator.send(Server.review.queue())
+    queue = lines_of(all.ann) + lines_of(all.bo)
     order = each([0, 1, 2], [0, 2, 1], [1, 0, 2], [1, 2, 0], [2, 0, 1], [2, 1, 0])
     for i in order {
       all.curator.send(Server.review.accept(Seen.of([copy queue[i]])))

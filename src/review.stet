@@ -9,11 +9,6 @@ import ./state { State, Status }
 pub type Reason = Text
   where not it.is_blank() and it.char_count() <= 500, "Say why, in up to 500 characters."
 
-export query queue(staff: Staff, db: State) -> List<Line> {
-  waiting = access.lines_to_review(db, staff, :waiting)
-  (waiting + access.lines_to_review(db, staff, :returned)).map(it => lines.shown(it.id, it.line))
-}
-
 export mutation accept(staff: Staff, edit db: State, seen: Seen<List<Line>>) {
   for found in still_waiting(db, staff, seen) {
     genus = found.line.species.genus

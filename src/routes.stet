@@ -7,6 +7,7 @@ import ./credit
 import ./labs
 import ./lists
 import ./people
+import ./queue
 import ./reset
 import ./review
 import ./sheets
@@ -28,6 +29,7 @@ pub fn add(edit router: backend.Router) {
   labs.add_routes(edit router)
   lists.add_routes(edit router)
   people.add_routes(edit router)
+  queue.add_routes(edit router)
   reset.add_routes(edit router)
   review.add_routes(edit router)
   sheets.add_routes(edit router)

@@ -15,3 +15,10 @@ export query outline(user: User, db: State) -> List<Branch> {
   access.check_inside(db, user)
   db.branches.all_by(it => it.name).map(row => shown(row.key(), row.value()))
 }
+
+// The branches that others can be put in.
+export query orders_and_families(user: User, db: State) -> List<Branch> {
+  access.check_inside(db, user)
+  above_genera = db.branches.all_by(it => it.name).before((Int(Rank.genus), ""))
+  above_genera.map(row => shown(row.key(), row.value()))
+}

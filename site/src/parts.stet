@@ -1,6 +1,7 @@
 // Small pieces that several screens draw.
 import locale
 import ../../share/novelty { Novelty }
+import ../../src/labs { LabTag }
 import ../../src/ledger { Lineage }
 
 // A species over its order and family.
@@ -22,6 +23,13 @@ pub view Earning(novelty: Novelty, is_forecast: Bool = false) {
     " {novelty.label}"
     if is_forecast { <span class="sr-only">", if accepted"</span> }
   </span>
+}
+
+// The palette has eight colors for series, so a ninth lab shares the first one's.
+pub fn color_number(lab_number: Int) -> Int { 1 + lab_number % 8 }
+
+pub view LabName(lab: LabTag) {
+  <span class="lab color-{color_number(lab.number)}">{lab.name}</span>
 }
 
 pub view When(at: Moment?) {

@@ -17,9 +17,12 @@ pub view Shell(children: view()) in Layout {
       <nav>
         <NavLink section=""><Icon name={icons.trophy}/>"Credit"</NavLink>
         if @me.is_curator {
+          <NavLink section="review" count={@me.to_do}><Icon name={icons.inbox}/>"Review"</NavLink>
           <NavLink section="people"><Icon name={icons.users}/>"Labs"</NavLink>
         } else {
-          <NavLink section="lists"><Icon name={icons.clipboard_list}/>"Our lists"</NavLink>
+          <NavLink section="lists" count={@me.to_do}>
+            <Icon name={icons.clipboard_list}/>"Our lists"
+          </NavLink>
         }
       </nav>
       <div class="row me">
@@ -34,10 +37,11 @@ pub view Shell(children: view()) in Layout {
   </div>
 }
 
-view NavLink(section: Str, children: view()) {
+view NavLink(section: Str, count: Int = 0, children: view()) {
   live is_current = (router.segments().first() else "") == section
 
   <a href="/{section}" aria-current={if @is_current { "page" }}>
     children()
+    if count > 0 { <span class="badge warning">"{count}"</span> }
   </a>
 }

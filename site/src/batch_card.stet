@@ -1,0 +1,121 @@
+// One lab's list in the curator's queue.
+import calls { Seen }
+import locale
+import extra/data_table
+import widgets/dialog
+import ../../src/lines { Line }
+import ../../src/queue { Batch, Submitted }
+import ../../src/review
+import ./parts { Earning, LabName, SpeciesName, When, count_species }
+import ./review_forms { PlaceGenusDialog, ReturnDialog }
+
+pub view BatchCard(batch: Batch) {
+  live title = "{batch.lab.name}, {batch.quarter.label()}"
+  live placed = batch.rows.filter(row => row.lineage is not none).map(row => row.line)
+  live columns = [
+    data_table.column("line.species", "Species"),
+    data_table.column("line.assembly", "Assembly", cell_class: "wrap"),
+    data_table.column("line.handed_in", "Handed in"),
+    data_table.column("novelty", "Would earn"),
+    data_table.actions_column("Decide", width: 200),
+  ]
+  live table = data_table.table(batch.rows, row => row.line.id, @columns)
+
+  // These hold what was shown when a dialog opened, and the server refuses if that has changed.
+  var returning: List<Line>? = none
+  var placing: Text? = none
+
+  <article class="card stack batch" aria-label={@title}>
+    <header class="row">
+      <h2><LabName lab={batch.lab}/></h2>
+      <span class="muted">"{batch.quarter.label()} · {count_species(batch.rows.size)}"</span>
+      <button
+        class="ghost end"
+        aria-label="Return all of {@title}"
+        on.click={@returning = batch.rows.map(row => row.line)}
+      >
+        "Return all"
+      </button>
+      if not @placed.is_empty() {
+        <button class="primary" aria-label="Accept {@title}" on.click={await accept_all(@placed)}>
+          if @placed.size == batch.rows.size {
+            "Accept all"
+          } else {
+            "Accept the {@placed.size} in the tree"
+          }
+        </button>
+      }
+    </header>
+    <data_table.Table table={@table} label={@title}>
+      view cell(row, field) {
+        match field {
+          "line.species" => <SpeciesName name={row.line.species} lineage={row.lineage}/>
+          "line.assembly" => <Evidence line={row.line}/>
+          "line.handed_in" => <When at={row.line.handed_in}/>
+          "novelty" => if row.novelty is some(novelty) {
+            <Earning novelty={novelty} is_forecast={true}/>
+          }
+          else => <Decision
+            row={row}
+            on.place={@placing = row.genus}
+            on.send_back={@returning = [row.line]}
+          />
+        }
+      }
+    </data_table.Table>
+    if @table.page_count > 1 { <data_table.Footer table={@table} label={@title}/> }
+    if @returning is some(lines) {
+      <ReturnDialog lines={lines} on.close={@returning = none}/>
+    }
+    if @placing is some(genus) {
+      <PlaceGenusDialog genus={genus} on.close={@placing = none}/>
+    }
+  </article>
+}
+
+// The question names the species, since a lab may have changed one just before the press.
+fn accept_all(take lines: List<Line>) {
+  names = locale.list(lines.map(line => line.species))
+  if await dialog.confirm(
+    "Accept {count_species(lines.size)}?",
+    detail: names,
+    accept: "Accept them",
+  ) {
+    await Server.review.accept(Seen.of(lines))
+  }
+}
+
+view Evidence(line: Line) {
+  <div>
+    if line.assembly.is_empty() {
+      <span class="muted">"None given"</span>
+    } else {
+      "{line.assembly}"
+    }
+    if not line.reason.is_empty() {
+      <small class="below reason">"Returned before: {line.reason}"</small>
+    }
+  </div>
+}
+
+view Decision(row: Submitted, on.place, on.send_back) {
+  live decision = calls.deciding_on(List.filled(1, row.line))
+  live species = row.line.species
+
+  <button class="ghost small" aria-label="Return {@species}" on.click={on.send_back()}>
+    "Return"
+  </button>
+  if row.lineage is none {
+    <button class="small" aria-label="Place the genus of {@species}" on.click={on.place()}>
+      "Place genus"
+    </button>
+  } else {
+    <button
+      class="small"
+      aria-label="Accept {@species}"
+      on.click={await Server.review.accept(@decision.seen)}
+    >
+      "Accept"
+    </button>
+  }
+}

@@ -1,0 +1,88 @@
+// The curator's queue.
+import calls
+import extra/data_table
+import widgets/tabs
+import ../../src/lines { Line }
+import ../../src/queue { Submitted }
+import ../../src/review
+import ./batch_card { BatchCard }
+import ./parts { LabName, SpeciesName, When }
+import ./shell { Shell }
+
+type Pile = waiting | returned
+
+view ReviewScreen(edit pile: Pile = :waiting) at "/review" in Shell {
+  live batches = await Server.queue.waiting()
+  live returned = await Server.queue.returned()
+
+  <title>"Review"</title>
+  <hgroup>
+    <h1>"Review"</h1>
+    <p>"Check these in any order. Priority goes by when each line was handed in."</p>
+  </hgroup>
+  <tabs.Tabs
+    id="piles"
+    aria-label="Lines"
+    items={Pile.all}
+    selected={@pile}
+    on.select={@pile = value}
+  >
+    view label(tab) {
+      match tab {
+        :waiting => "Waiting ({@batches.sum(batch => batch.rows.size)})"
+        :returned => "Returned ({@returned.size})"
+      }
+    }
+  </tabs.Tabs>
+  <tabs.Panel id="piles" class="stack">
+    if @pile is :returned {
+      <ReturnedTable rows={@returned}/>
+    } else if @batches.is_empty() {
+      <p class="empty">"Nothing is waiting. A list appears here as soon as a lab hands it in."</p>
+    } else {
+      for batch in @batches { <BatchCard batch={batch}/> }
+      <p class="muted">
+        "Each figure is what the line would earn if everything here were accepted."
+      </p>
+    }
+  </tabs.Panel>
+}
+
+view ReturnedTable(rows: List<Submitted>) {
+  live columns = [
+    data_table.column("line.species", "Species"),
+    data_table.column("lab.name", "Lab", filter: true),
+    data_table.column("line.handed_in", "Handed in"),
+    data_table.column("line.reason", "Reason", cell_class: "wrap"),
+    data_table.actions_column("Undo", width: 130),
+  ]
+  live table = data_table.table(rows, row => row.line.id, @columns)
+
+  <data_table.DataTable
+    table={@table}
+    label="Returned lines"
+    empty="No lines are with their labs to correct."
+  >
+    view cell(row, field) {
+      match field {
+        "line.species" => <SpeciesName name={row.line.species} lineage={row.lineage}/>
+        "lab.name" => <LabName lab={row.lab}/>
+        "line.handed_in" => <When at={row.line.handed_in}/>
+        "line.reason" => "{row.line.reason}"
+        else => <UndoReturn line={row.line}/>
+      }
+    }
+  </data_table.DataTable>
+}
+
+view UndoReturn(line: Line) {
+  live decision = calls.deciding_on(line)
+
+  <button
+    class="ghost small"
+    aria-label="Undo the return of {line.species}"
+    on.click={await Server.review.reopen(@decision.seen)}
+  >
+    "Undo return"
+  </button>
+}

@@ -1,0 +1,79 @@
+import test_tabs { css }
+import server/scenarios { becomes_true, wait }
+import ./consortium { draft, founded, hand_in, line_of, lines_of }
+import ./credit { points }
+import ./lists { renamed }
+import ./main { play }
+
+with scenarios, test_tabs
+
+test "the curator sees each list in turn with what it would earn, and accepts them" {
+  play(() => {
+    all = founded()
+    hand_in(all.bo, "Felis catus\nMus musculus")
+    hand_in(all.ann, "Canis lupus\nFelis catus")
+    draft(all.ann, "Dugong dugon")
+    tab = all.curator.open_tab("/review")
+    expect tab.texts(css(".batch h2")) == ["Sanger", "Kew"] and tab.is_visible("Waiting (4)")
+    expect tab.texts(css(".earning b")) == ["100", "100", "30", "0"]
+    expect tab.texts(css("nav .badge")) == ["4"]
+
+    tab.click("Accept Mus musculus")
+    tab.click("Accept Sanger, Q1 2027")
+    tab.click("Accept them")
+    tab.click("Accept Kew, Q1 2027")
+    expect tab.has_text(css("dialog"), "Canis lupus and Felis catus")
+    tab.click("Accept them")
+    expect tab.has_text(css(".empty"), "Nothing is waiting.") and points(all) == (30, 200)
+  })
+}
+
+test "the curator returns a list with a reason, and undoes that for one line" {
+  play(() => {
+    all = founded()
+    hand_in(all.ann, "Felis catus\nMus musculus")
+    tab = all.curator.open_tab("/review")
+    tab.click("Return all of Kew, Q1 2027")
+    tab.type("What should the lab correct?", " ")
+    tab.click(css("dialog button.primary"))
+    expect tab.is_visible("Say why, in up to 500 characters.")
+    tab.type("What should the lab correct?", "No accessions.")
+    tab.click(css("dialog button.primary"))
+    expect lines_of(all.ann).all(line => line.reason == "No accessions.")
+    expect all.ann.open_tab("/").texts(css("nav .badge")) == ["2"]
+
+    tab.click("Returned (2)")
+    tab.click("Undo the return of Mus musculus")
+    expect tab.texts(css(".latin")) == ["Felis catus"] and tab.is_visible("Waiting (1)")
+  })
+}
+
+test "the curator places a genus that's missing, and the rest of the list needn't wait" {
+  play(() => {
+    all = founded()
+    hand_in(all.ann, "Puma concolor\nMus musculus")
+    tab = all.curator.open_tab("/review")
+    expect tab.has_text(css(".batch header"), "Accept the 1 in the tree")
+    tab.click("Place the genus of Puma concolor")
+    tab.type("Family", "felidae")
+    expect tab.value("Order") == "Carnivora"
+    tab.click("Add to the tree")
+    expect tab.is_visible("Carnivora › Felidae")
+    tab.click("Accept Puma concolor")
+    expect points(all) == (100, 0)
+  })
+}
+
+test "a species that's swapped in as the curator watches isn't accepted unseen" {
+  play(() => {
+    all = founded()
+    hand_in(all.ann, "Felis catus")
+    (tab, line) = (all.curator.open_tab("/review"), line_of(all.ann, "Felis catus"))
+    tab.click("Accept Kew, Q1 2027")
+    _ = all.ann.send(Server.lists.resubmit(line.id, renamed(line, "Dugong dugon")))
+    expect becomes_true(15s, () => tab.screen().contains("Dugong dugon"))
+    tab.click("Accept them")
+    wait(1s)
+    expect tab.has_text(css("body"), "changed since") and points(all) == (0, 0)
+  })
+}
