@@ -71,3 +71,15 @@ fieldset[name=code] { display: contents }
 }
 nav .badge { margin-inline-start: auto }
 dialog.confirm p { max-height: 40dvh; overflow: auto }
+
+/* History */
+.stories { max-width: 48rem; margin-inline: 0; padding: 0; list-style: none }
+.stories > li { position: relative; margin: 0; padding: 0 0 1.5rem 1.5rem; border-inline-start: 2px solid var(--border) }
+.stories > li::before {
+  content: ""; position: absolute; inset: 0.4rem auto auto -6px; width: 10px; height: 10px;
+  border-radius: 50%; background: var(--primary);
+}
+.stories h2 { font: 600 1rem var(--font-sans) }
+.effect { padding: 0; border: 0 }
+.effect summary { padding-block: 0.3rem; font-weight: normal }
+.effect ul { display: grid; gap: 0.35rem; margin: 0.25rem 0 0.5rem; padding-inline-start: 1.1rem; list-style: none }

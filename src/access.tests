@@ -16,6 +16,7 @@ test "each route keeps users apart" with scenarios {
   access_test.run(play, set_up_users, [
     :shared("/_calls/account/join"),
     :shared("/_calls/reset/*"),
+    :shared("/_calls/history/list"),
     :shared("/_calls/tree/*"),
     :shared("/_calls/credit/*"),
   ])
@@ -49,8 +50,8 @@ fn set_up_users(name: Str) -> Customer {
     people: [user],
     staff: [copy curator],
     staff_only: [
-      "/_calls/people/*", "/_calls/labs/*", "/_calls/queue/*", "/_calls/review/*",
-      "/_calls/tree_edits/*",
+      "/_calls/people/*", "/_calls/history/preview_move", "/_calls/labs/*", "/_calls/queue/*",
+      "/_calls/review/*", "/_calls/tree_edits/*",
     ],
     refused: [(signed_out, "/_calls/account/my_name")],
     leavers: [(leaver, curator.new_call(Server.people.set_disabled(leaver_id, true)))],

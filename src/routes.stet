@@ -4,6 +4,7 @@ import server/http
 import ./account
 import ./account_mail
 import ./credit
+import ./history
 import ./labs
 import ./lists
 import ./people
@@ -26,6 +27,7 @@ pub fn config() -> http.Config {
 pub fn add(edit router: backend.Router) {
   account.add_routes(edit router)
   credit.add_routes(edit router)
+  history.add_routes(edit router)
   labs.add_routes(edit router)
   lists.add_routes(edit router)
   people.add_routes(edit router)

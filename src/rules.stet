@@ -9,7 +9,7 @@ pub State is saved_state.Stored {
   // This runs after every change, whichever mutation, job or sign-up made it. If a rule is broken,
   // nothing is saved. `stet prove` shows that no mutation breaks one that has a `proved require`.
   fn rules(before: State, after: State, edit tx: saved_state.Tx) {
-    State { names, labs, seats, branches, lines, last_turn } = after
+    State { names, labs, seats, branches, lines, last_turn, history } = after
     is_curator = roles.is_curator(tx.role)
 
     only_own_name = names.all_changes(before.names, (member_id, _, _) => member_id == tx.user_id)
@@ -64,6 +64,12 @@ pub State is saved_state.Stored {
     kept_times =
       tx.keeps_rule("a line that's changed or resubmitted gets a new time", no_backdating)
     proved require kept_times
+
+    only_added =
+      history.all_changes(before.history, (_, earlier, _) => earlier is none and is_curator)
+    kept_history =
+      tx.keeps_rule("only a curator adds to the history, and nobody rewrites it", only_added)
+    proved require kept_history
   }
 
   // These are true of all the rows. A new release tests them before it starts.

@@ -7,6 +7,7 @@ import server/private_rows { Private }
 import server/saved_state
 import server/store
 import ../share/latin { BranchName, Rank, Species }
+import ../share/novelty { Novelty }
 import ../share/quarter { Quarter }
 import ./roles
 import ./roles { Role }
@@ -74,6 +75,17 @@ pub LineIndexes is store.Indexes<Text, Private<Line>> {
   }
 }
 
+// Something that a curator did, which may have changed the credit.
+pub type Deed =
+  | accepted(count: Int)
+  | unaccepted(species: Text)
+  | moved(name: Text, from: Text, to: Text)
+
+// A change in what one species earns. It's none while the species isn't accepted.
+pub data Shift { species: Text, lab_id: Text, before: Novelty?, after: Novelty? }
+
+pub data Event { at: Moment, curator_id: Text, deed: Deed, shifts: List<Shift> }
+
 pub type State {
   // By user id. Show these to others, and not email addresses.
   pub names: store.Table<Text, UserName> = store.Table(),
@@ -84,6 +96,7 @@ pub type State {
   // By id. A line's owner is its lab, since a rival that saw it could hand the species in first.
   pub lines: store.Table<Text, Private<Line>, store.InMemory, LineIndexes> = store.Table(),
   pub last_turn: Int = 0,
+  pub history: store.Table<Text, Event> = store.Table(),  // oldest first
 }
 
 pub State is store.Tables

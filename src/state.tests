@@ -8,6 +8,7 @@ const cat = Line {
 }
 
 const now = Moment.epoch() + 24h
+const acceptance = Event { at: now, curator_id: "curator", deed: :accepted(1), shifts: [] }
 const waiting_cat = Line { ..cat, status: :waiting, stamp: Stamp { turn: 1, at: Moment.epoch() } }
 
 fn decided(status: Status, turn: Int) -> Line {
@@ -27,6 +28,7 @@ fn sample_state() -> State {
   sample.lines.insert("waiting", Private("kew", waiting_cat))
   sample.lines.insert("accepted", Private("kew", decided(:accepted, 2)))
   sample.lines.insert("returned", Private("kew", decided(:returned, 3)))
+  sample.history.insert("first", acceptance)
   sample.last_turn = 5
   sample
 }
@@ -135,4 +137,10 @@ test "a curator changes nothing of a line but its status" {
 test "an accepted species has its genus in the tree" {
   expect not is_allowed("curator", db => db.branches.remove("g"))
   expect not is_allowed("curator", db => db.branches.put("g", genus_in("f", "Lynx")))
+}
+
+test "only a curator adds to the history, and nobody rewrites it" {
+  expect is_allowed("curator", db => db.history.put("second", acceptance))
+  expect not is_allowed("ann", db => db.history.put("second", acceptance))
+  expect not is_allowed("curator", db => db.history.remove("first"))
 }

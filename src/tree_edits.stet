@@ -5,6 +5,8 @@ import server/backend { Staff, Tx }
 import ../share/latin { BranchName, Rank }
 import ../share/pasted
 import ./access
+import ./history
+import ./ledger
 import ./state { Branch, State }
 import ./tree
 
@@ -93,16 +95,32 @@ export mutation rename(_: Staff, edit db: State, id: Text, change: Edit<Text>) -
 }
 
 // Moves a genus to another family, or a family to another order.
-export mutation move(_: Staff, edit db: State, seen: Seen<tree.Branch>, parent_id: Text) {
+export mutation move(
+  _: Staff,
+  edit db: State,
+  edit tx: Tx,
+  seen: Seen<tree.Branch>,
+  parent_id: Text,
+) {
   id = seen.value.id
-  var branch = access.branch(db, id)
+  branch = access.branch(db, id)
   seen.check_unchanged(tree.shown(id, branch))
+  moved = moved_to(db, id, parent_id)
+  if moved == branch { return }
+
+  before = ledger.accepted(db)
+  (from, to) = (db.parent_of(branch)?.name else "", db.parent_of(moved)?.name else "")
+  db.branches.put(id, moved)
+  history.record(edit db, edit tx, :moved(branch.name, from, to), before)
+}
+
+pub fn moved_to(db: State, id: Str, parent_id: Str) -> Branch {
+  branch = access.branch(db, id)
   if access.branch(db, parent_id).rank.below() != branch.rank {
     fail calls.invalid("A genus can only move to a family, and a family to an order.")
   }
 
-  branch.parent_id = parent_id
-  db.branches.put(id, branch)
+  Branch { ..branch, parent_id: Text(parent_id) }
 }
 
 // Removes a branch with all that's in it. `size` is how many branches the curator was told that is.

@@ -1,0 +1,83 @@
+// Every decision that could change someone's credit.
+import ../../share/novelty { Novelty }
+import ../../src/history { Effect, Story }
+import ../../src/state { Deed }
+import ./parts { Earning, LabName, When, count_species }
+import ./shell { Shell }
+
+view HistoryScreen(before: Text? = none) at "/history" in Shell {
+  live page = await Server.history.list(before)
+
+  <title>"History"</title>
+  <hgroup>
+    <h1>"History"</h1>
+    <p>
+      "Credit changes when an earlier submission is accepted, or a branch is moved. Here's every change."
+    </p>
+  </hgroup>
+  if @page.stories.is_empty() { <p class="empty">"Nothing has been accepted yet."</p> }
+  <ol class="stories">
+    for story in @page.stories { <StoryItem story={story}/> }
+  </ol>
+  <nav class="row">
+    if before is not none { <a href="/history">"Newest"</a> }
+    if @page.next is some(next) { <a class="end" href="/history?before={next}">"Older"</a> }
+  </nav>
+}
+
+fn sentence(deed: Deed) -> Text {
+  match deed {
+    :accepted(count) => "accepted {count_species(count)}"
+    :unaccepted(species) => "undid the acceptance of {species}"
+    :moved(name, from, to) => "moved {name} from {from} to {to}"
+  }
+}
+
+view StoryItem(story: Story) {
+  <li>
+    <header class="row">
+      <h2>"{story.curator} {sentence(story.deed)}"</h2>
+      <small class="end"><When at={story.at}/></small>
+    </header>
+    <Effects effects={story.effects}/>
+  </li>
+}
+
+// Each lab's gain or loss, which opens to show the species behind it.
+pub view Effects(effects: [Effect]) {
+  if effects.is_empty() { <p class="muted">"No change to anyone's credit."</p> }
+  for effect in effects key effect.lab.id {
+    <details class="effect">
+      <summary>
+        <LabName lab={effect.lab}/>
+        " "
+        <b class.success={effect.points > 0} class.danger={effect.points < 0}>
+          {signed(effect.points)}
+        </b>
+      </summary>
+      <ul>
+        for i, shift in effect.shifts key i {
+          <li>
+            <i class="latin">"{shift.species} "</i>
+            <Worth novelty={shift.before}/>
+            " → "
+            <Worth novelty={shift.after}/>
+          </li>
+        }
+      </ul>
+    </details>
+  }
+}
+
+view Worth(novelty: Novelty?) {
+  if novelty is some(earned) {
+    <Earning novelty={earned}/>
+  } else {
+    <small class="muted">"waiting"</small>
+  }
+}
+
+fn signed(points: Int) -> Text {
+  sign = if points < 0 { "−" } else { "+" }
+  "{sign}{points.abs().with_commas()}"
+}

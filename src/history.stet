@@ -1,0 +1,78 @@
+// Why each lab's credit is what it is. A late acceptance or a move can take credit from a lab that
+// did nothing, so each such decision is saved with the species that it affected.
+import server/backend { Staff, Tx, User }
+import ../share/novelty { Novelty }
+import ./access
+import ./account
+import ./labs { LabTag }
+import ./ledger { Scored }
+import ./state { Deed, Event, Shift, State }
+import ./tree_edits
+
+// `before` is the ledger from before the deed was done.
+pub fn record(edit db: State, edit tx: Tx, deed: Deed, before: [Scored]) {
+  event = Event {
+    at: tx.now,
+    curator_id: tx.user_id,
+    deed,
+    shifts: shifts(before, ledger.accepted(db)),
+  }
+
+  db.history.insert(tx.new_id(), event)
+}
+
+fn shifts(before: [Scored], after: [Scored]) -> List<Shift> {
+  var by_line = Map.of(before, it => (it.found.id, Shift { ..blank_shift(it), before: it.novelty }))
+  for scored in after {
+    by_line.get_or_insert(scored.found.id, blank_shift(scored)).after = scored.novelty
+  }
+
+  by_line.values().filter(shift => shift.before != shift.after)
+}
+
+fn blank_shift(scored: Scored) -> Shift {
+  Shift { species: scored.entry.species, lab_id: scored.found.lab_id, before: none, after: none }
+}
+
+// ## What's shown
+
+// What a deed did to one lab. `points` is what it gained, and is negative for a loss.
+pub data Effect { lab: LabTag, points: Int, shifts: List<Shift> }
+
+pub data Story { key id: Text, at: Moment, curator: Text, deed: Deed, effects: List<Effect> }
+
+// `next` is what to pass as `before` for the following page, if there is one.
+pub data StoryPage { stories: List<Story>, next: Text? }
+
+const page_size = 20
+
+// Newest first.
+export query list(user: User, db: State, before: Text?) -> StoryPage {
+  access.check_inside(db, user)
+  page = db.history.all().reversed().page(before else "", page_size, (id, event) => Story {
+    id,
+    at: event.at,
+    curator: account.name_of(db, event.curator_id),
+    deed: event.deed,
+    effects: effects(db, event.shifts),
+  })
+
+  StoryPage { stories: page.items, next: page.next }
+}
+
+// What moving a branch would do, without moving it.
+export query preview_move(_: Staff, db: State, id: Text, parent_id: Text) -> List<Effect> {
+  var moved = copy db
+  moved.branches.put(id, tree_edits.moved_to(db, id, parent_id))
+  effects(db, shifts(ledger.accepted(db), ledger.accepted(moved)))
+}
+
+fn effects(db: State, all_shifts: [Shift]) -> List<Effect> {
+  labs.tags(db).values().filter_map(lab => {
+    own = all_shifts.filter(shift => shift.lab_id == lab.id)
+    points = own.sum(shift => worth(shift.after) - worth(shift.before))
+    if own.is_empty() { none } else { Effect { lab, points, shifts: own } }
+  })
+}
+
+fn worth(novelty: Novelty?) -> Int { novelty?.points else 0 }

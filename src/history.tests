@@ -1,0 +1,61 @@
+import test_tabs { css }
+import server/scenarios
+import ./consortium { founded, hand_in }
+import ./credit { points }
+import ./main { play }
+
+with scenarios
+
+test "a lab can see why its credit went down" with test_tabs {
+  play(() => {
+    all = founded()
+    tab = all.bo.open_tab("/history")
+    expect tab.is_visible("Nothing has been accepted yet.")
+    hand_in(all.ann, "Felis catus")
+    hand_in(all.bo, "Lynx lynx")
+    all.accept(all.bo, "Lynx lynx")
+    all.accept(all.ann, "Felis catus")
+    all.move("Lynx", "Canidae")
+    all.move("Mus", "Dugongidae")
+    all.reopen(all.ann, "Felis catus")
+    tab.reload()
+    expect tab.texts(css(".stories h2")) == [
+      "Curator undid the acceptance of Felis catus",
+      "Curator moved Mus from Muridae to Dugongidae",
+      "Curator moved Lynx from Felidae to Canidae",
+      "Curator accepted 1 species",
+      "Curator accepted 1 species",
+    ]
+    expect tab.texts(css("summary"))
+      == ["Kew −100", "Sanger +70", "Sanger +20", "Kew +100", "Sanger −90", "Sanger +100"]
+    tab.click("Sanger −90")
+    expect tab.is_visible("Lynx lynx 100 New order → 10 New genus")
+  })
+}
+
+test "a preview says what a move would do, and doesn't do it" {
+  play(() => {
+    all = founded()
+    hand_in(all.ann, "Felis catus\nLynx lynx")
+    for species in ["Felis catus", "Lynx lynx"] { all.accept(all.ann, species) }
+    preview = Server.history.preview_move(all.branch("Lynx").id, all.branch("Muridae").id)
+    expect all.curator.send(preview).map(it => it.points) == [90] and points(all) == (110, 0)
+    expect all.bo.send(preview) fails e and e.kind is :forbidden
+  })
+}
+
+test "the history goes on over pages, and adds up to each lab's credit" {
+  play(() => {
+    all = founded()
+    hand_in(all.ann, "Felis catus\nLynx lynx")
+    for species in ["Lynx lynx", "Felis catus"] { all.accept(all.ann, species) }
+    for i in 0..20 {
+      all.move("Lynx", if i % 2 == 0 { "Muridae" } else { "Canidae" })
+    }
+
+    first = all.bo.send(Server.history.list(none))
+    stories = first.stories + all.bo.send(Server.history.list(first.next)).stories
+    expect stories.size == 22 and points(all) == (130, 0)
+    expect stories.sum(story => story.effects.sum(it => it.points)) == 130
+  })
+}
