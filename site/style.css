@@ -83,3 +83,30 @@ dialog.confirm p { max-height: 40dvh; overflow: auto }
 .effect { padding: 0; border: 0 }
 .effect summary { padding-block: 0.3rem; font-weight: normal }
 .effect ul { display: grid; gap: 0.35rem; margin: 0.25rem 0 0.5rem; padding-inline-start: 1.1rem; list-style: none }
+
+/* The first screen */
+.capital::first-letter { text-transform: uppercase }
+.overview { display: grid; grid-template-columns: 1fr 1fr; gap: 2rem; align-items: start }
+.overview > * { min-width: 0; margin: 0 }
+.overview figcaption { text-align: center }
+@media (max-width: 75rem) { .overview { grid-template-columns: 1fr } }
+.contender { display: grid; grid-template-columns: 1.25rem 1fr; gap: 0.25rem; min-width: 9rem }
+.contender a { color: inherit; text-decoration: none }
+.contender a:hover { text-decoration: underline }
+.contender .bar { grid-column: 2; min-width: 6px; height: 6px; border-radius: 3px; background: var(--lab) }
+.rules { --gap: 0.5rem }
+
+.fan { width: 100%; --width: 2px; --tip: 3.5px }
+.fan .order { --width: 5px; --tip: 6px }
+.fan .family { --width: 3px; --tip: 4px }
+.fan path { fill: none; stroke: var(--lab); stroke-width: var(--width); stroke-linecap: round }
+.fan circle { fill: var(--lab); r: var(--tip) }
+.fan .root { fill: var(--foreground); r: 9px }
+.fan .band { stroke-width: 6px; stroke-linecap: butt }
+.fan text { fill: var(--foreground); font: 600 18px var(--font-heading); dominant-baseline: central }
+.fan a { text-decoration: none }
+.fan .bare { --lab: var(--input); --width: 1.5px; --tip: 2.5px }
+.fan .bare path { stroke-dasharray: 0.1 5 }
+.fan .bare .band { stroke: var(--border); stroke-dasharray: none }
+.fan .bare circle { fill: var(--background); stroke: var(--lab) }
+.fan .bare text { fill: var(--muted-foreground); font-weight: normal }

@@ -18,6 +18,7 @@ test "each route keeps users apart" with scenarios {
     :shared("/_calls/reset/*"),
     :shared("/_calls/history/list"),
     :shared("/_calls/tree/*"),
+    :shared("/_calls/coverage/*"),
     :shared("/_calls/credit/*"),
   ])
 }

@@ -3,6 +3,7 @@ import calls { Seen }
 import server/scenarios { TestClient }
 import ../share/quarter { Quarter }
 import ./account { signed_in }
+import ./coverage
 import ./labs
 import ./lines { Line }
 import ./lists
@@ -43,7 +44,7 @@ pub fn founded() -> Consortium {
 }
 
 pub fn Consortium.branch(self, name: Str) -> tree.Branch {
-  outline = @curator.send(Server.tree.outline())
+  outline = @curator.send(Server.coverage.outline()).map(it => it.branch)
   copy (outline.first_where(branch => branch.name == name) else panic("it's not in the tree"))
 }
 

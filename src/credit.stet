@@ -1,4 +1,5 @@
 // Each lab's credit.
+import fields
 import server/backend { User }
 import ../share/novelty { Novelty }
 import ../share/quarter { Quarter }
@@ -18,8 +19,9 @@ pub data Standing {
   new_families: Int,
   new_genera: Int,
   familiar: Int,
-  repeats: Int,
 }
+
+pub Standing is fields.Fields
 
 // `quarters` are those that have accepted species, newest first.
 pub data Standings { rows: List<Standing>, quarters: List<Quarter> }
@@ -52,6 +54,5 @@ fn standing(lab: LabTag, is_mine: Bool, counted: [Scored]) -> Standing {
     new_families: earned.count(it => it is :new_family),
     new_genera: earned.count(it => it is :new_genus),
     familiar: earned.count(it => it is :familiar_genus),
-    repeats: earned.count(it => it is :repeat),
   }
 }

@@ -63,6 +63,8 @@ export query list(user: User, db: State, before: Text?) -> StoryPage {
 // What moving a branch would do, without moving it.
 export query preview_move(_: Staff, db: State, id: Text, parent_id: Text) -> List<Effect> {
   var moved = copy db
+
+  // allow(lost-edit): This is a dry run.
   moved.branches.put(id, tree_edits.moved_to(db, id, parent_id))
   effects(db, shifts(ledger.accepted(db), ledger.accepted(moved)))
 }

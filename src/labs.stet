@@ -22,6 +22,10 @@ pub fn tags(db: State) -> Map<Text, LabTag> {
   found
 }
 
+pub fn tag(all: Map<Text, LabTag>, id: Str) -> LabTag {
+  all.get(id) else panic("a lab is never removed")
+}
+
 // In the order that they joined.
 export query list(_: Staff, db: State) -> List<Lab> {
   db.labs.all().map(row => Lab { id: row.key(), name: row.value().name })

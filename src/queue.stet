@@ -37,7 +37,7 @@ fn described(db: State, found: [OpenLine], forecast: Map<Text, Novelty>) -> List
   tags = labs.tags(db)
   found.map(it => Submitted {
     line: lines.shown(it.id, it.line),
-    lab: tags.get(it.lab_id) else panic("a lab is never removed"),
+    lab: labs.tag(tags, it.lab_id),
     genus: it.line.species.genus,
     lineage: ledger.lineage(db, it.line.species.genus),
     novelty: forecast.get(it.id),

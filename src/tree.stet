@@ -1,4 +1,4 @@
-// The tree, as everyone in the consortium sees it.
+// A branch, as everyone in the consortium sees it.
 import server/backend { User }
 import ../share/latin { Rank }
 import ./access
@@ -8,12 +8,6 @@ pub data Branch { key id: Text, rank: Rank, name: Text, parent_id: Text? }
 
 pub fn shown(id: Str, saved: state.Branch) -> Branch {
   Branch { id, rank: saved.rank, name: saved.name, parent_id: saved.parent_id }
-}
-
-// Every branch, in order of name.
-export query outline(user: User, db: State) -> List<Branch> {
-  access.check_inside(db, user)
-  db.branches.all_by(it => it.name).map(row => shown(row.key(), row.value()))
 }
 
 // The branches that others can be put in.

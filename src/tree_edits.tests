@@ -1,12 +1,16 @@
 import server/scenarios
 import ./consortium { Consortium, founded }
+import ./coverage
 import ./main { play }
 
 with scenarios
 
 fn children(all: Consortium, name: Str) -> List<Text> {
   id = all.branch(name).id
-  all.ann.send(Server.tree.outline()).filter(it => it.parent_id == id).map(it => it.name)
+  all.ann.send(Server.coverage.outline())
+    .map(it => it.branch)
+    .filter(it => it.parent_id == id)
+    .map(it => it.name)
 }
 
 test "pasted rows add only the branches that are new" {
@@ -31,7 +35,7 @@ test "one bad row refuses them all, and the message says which" {
         and e.message == message
     }
 
-    expect all.ann.send(Server.tree.outline()).size == 15
+    expect all.ann.send(Server.coverage.outline()).size == 15
   })
 }
 
@@ -58,7 +62,7 @@ test "a branch isn't moved or removed from a screen that's out of date" {
     expect all.curator.send(Server.tree_edits.remove(Seen.of(dogs), 2)) fails e
       and e.message.contains("has changed since you saw it")
     all.curator.send(Server.tree_edits.remove(Seen.of(dogs), 3))
-    expect all.ann.send(Server.tree.outline()).size == 12
+    expect all.ann.send(Server.coverage.outline()).size == 12
   })
 }
 

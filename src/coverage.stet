@@ -1,0 +1,64 @@
+// Which branches have been reached, and which are still bare.
+import server/backend { User }
+import ../share/latin { Rank }
+import ./access
+import ./labs { LabTag }
+import ./ledger { Scored }
+import ./priority { Entry }
+import ./state { State }
+import ./tree { Branch }
+
+// `species` leaves out repeats. A branch is bare if nobody has opened it.
+pub data Node { branch: Branch, species: Int, opened_by: LabTag? }
+
+// Every branch, with the orders first and the genera last, and each rank in order of name.
+export query outline(user: User, db: State) -> List<Node> {
+  access.check_inside(db, user)
+  var counts = Map<(Rank, Text), Int>(), openers = Map<(Rank, Text), LabTag>()
+  tags = labs.tags(db)
+  for scored in ledger.accepted(db) {
+    if scored.novelty is :repeat { continue }
+    for rank in Rank.all {
+      key = (rank, Text(name_in(scored.entry, rank)))
+      counts.get_or_insert(key, 0) += 1
+      if scored.novelty.opens(rank) { openers[key] = labs.tag(tags, scored.found.lab_id) }
+    }
+  }
+
+  db.branches.all_by(it => it.name).map(row => {
+    branch = tree.shown(row.key(), row.value())
+    key = (branch.rank, branch.name)
+    Node { branch, species: counts.get(key) else 0, opened_by: openers.get(key) }
+  })
+}
+
+pub fn name_in(entry: Entry, rank: Rank) -> Str {
+  match rank {
+    :order => entry.order
+    :family => entry.family
+    :genus => entry.genus
+  }
+}
+
+pub data Tally { key rank: Rank, reached: Int, total: Int }
+
+// `drawn` leaves out any rank that has too many branches to draw.
+pub data Summary { tallies: List<Tally>, species: Int, drawn: List<Node> }
+
+const max_drawn_in_rank = 500
+
+export query summary(user: User, db: State) -> Summary {
+  nodes = outline(user, db)
+  tallies = Rank.all.map(rank => Tally {
+    rank,
+    reached: nodes.count(it => it.branch.rank == rank and it.species > 0),
+    total: nodes.count(it => it.branch.rank == rank),
+  })
+
+  ranks_drawn = max(1, tallies.find_where(it => it.total > max_drawn_in_rank) else tallies.size)
+  Summary {
+    tallies,
+    species: nodes.sum(it => if it.branch.rank is :order { it.species } else { 0 }),
+    drawn: nodes.filter(it => Int(it.branch.rank) < ranks_drawn),
+  }
+}

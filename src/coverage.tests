@@ -1,0 +1,75 @@
+import calls { Seen }
+import test_tabs { css }
+import server/scenarios { becomes_true }
+import ./account { signed_in }
+import ./consortium { Consortium, founded, hand_in, lines_of }
+import ./main { play }
+import ./review
+import ./tree_edits
+import ../share/quarter
+
+with scenarios
+
+// Kew has 100 + 3 + 0, and Sanger has 30 + 10 + 100, of which the last is from last year. Sanger's
+// dugong is still waiting.
+pub fn under_way() -> Consortium {
+  all = founded()
+  last_year = quarter.Quarter { year: 2026, number: 4 }
+  hand_in(all.ann, "Felis catus\nFelis chaus")
+  hand_in(all.bo, "Canis lupus, GCA_1\nLynx lynx")
+  hand_in(all.bo, "Mus musculus", last_year)
+  hand_in(all.ann, "Canis lupus")
+  lines = lines_of(all.bo) + lines_of(all.bo, last_year) + lines_of(all.ann)
+  all.curator.send(Server.review.accept(Seen.of(lines)))
+  hand_in(all.bo, "Dugong dugon")
+  all
+}
+
+test "the first screen shows each lab's credit and how much is covered" with test_tabs {
+  play(() => {
+    all = under_way()
+    tab = all.ann.open_tab("/")
+    expect tab.texts(css(".stats dd:first-of-type")) == ["2 of 3", "3 of 5", "4 of 7", "5"]
+    expect tab.texts(css(".standings td"))
+      == ["1 Sanger", "140", "1", "1", "1", "0", "2 Kew Us", "103", "1", "0", "0", "1"]
+    expect tab.attribute(css(".contender.color-1 .bar"), "style")?.contains("73%") == true
+    tab.type("Lists counted", "Q1 2027")
+    expect tab.texts(css(".standings td b")) == ["103", "40"]
+
+    all.accept(all.bo, "Dugong dugon")
+    expect becomes_true(15s, () => tab.texts(css(".standings td b")) == ["140", "103"])
+  })
+}
+
+test "the drawing colors each branch by the lab that opened it" with test_tabs {
+  play(() => {
+    tab = under_way().bo.open_tab("/")
+    expect tab.texts(css(".fan .order.color-1:not(.bare) text")) == ["Carnivora"]
+    expect tab.texts(css(".fan .order.color-2 text")) == ["Rodentia"]
+    expect tab.texts(css(".fan .order.bare text")) == ["Sirenia"]
+    expect tab.count(css(".fan .bare")) == 6 and tab.count(css(".fan .color-2")) == 6
+    expect tab.attribute(css(".fan .family.color-1:not(.bare) a"), "aria-label")
+      == "Felidae, opened by Kew"
+  })
+}
+
+test "labs with the same credit share a place, and a new server has nothing to draw"
+    with test_tabs {
+  play(() => {
+    expect signed_in("curator").open_tab("/").has_text(css("main"), "The tree is empty.")
+    expect founded().bo.open_tab("/").texts(css(".contender")) == ["1 Kew", "1 Sanger Us"]
+  })
+}
+
+test "a rank that has too many branches is counted, but isn't drawn" {
+  play(() => {
+    curator = signed_in("curator")
+    genera = List.filled_by(
+      501,
+      i => "Araneae, Lycosidae, G{Char('a' + u8(i / 26))}{Char('a' + u8(i % 26))}",
+    )
+    _ = curator.send(Server.tree_edits.add_rows(genera.join("\n")))
+    found = curator.send(Server.coverage.summary())
+    expect found.tallies.map(it => it.total) == [1, 1, 501] and found.drawn.size == 2
+  })
+}
