@@ -8,6 +8,7 @@
   --radius: 0.5rem;
 }
 
+.stack > header { margin-bottom: 0 }
 .short { max-width: 28rem }
 .below { display: block; color: var(--muted-foreground); font-weight: normal }
 
@@ -33,7 +34,10 @@ fieldset[name=code] { display: contents }
 /* The frame */
 .brand { font-family: var(--font-heading) }
 .me > a { display: flex; align-items: center; gap: 0.5rem; color: inherit; text-decoration: none }
-.me small { display: block; color: var(--muted-foreground) }
+.me { flex-wrap: nowrap; min-width: 0; max-width: 13.5rem; --gap: 0.25rem }
+.me > a, .me .wide-only { flex: 1; min-width: 0 }
+.me :is(b, small) { display: block; overflow: hidden; text-overflow: ellipsis; white-space: nowrap }
+.me small { color: var(--muted-foreground) }
 
 /* Species and what they earn */
 .latin { font-family: var(--font-heading); font-size: 1.1em }
@@ -57,14 +61,14 @@ fieldset[name=code] { display: contents }
 .pasted { min-height: 10rem; max-height: 50dvh }
 
 /* Each lab has a color, which marks its name and the branches that it opened. */
-.color-1 { --lab: var(--chart-1) }
-.color-2 { --lab: var(--chart-2) }
-.color-3 { --lab: var(--chart-3) }
-.color-4 { --lab: var(--chart-4) }
-.color-5 { --lab: var(--chart-5) }
-.color-6 { --lab: var(--chart-6) }
-.color-7 { --lab: var(--chart-7) }
-.color-8 { --lab: var(--chart-8) }
+.color-1 { --lab: light-dark(#c2571a, #f0904f) }
+.color-2 { --lab: light-dark(#1f6fc5, #6aaef5) }
+.color-3 { --lab: light-dark(#3c8a3f, #79c97c) }
+.color-4 { --lab: light-dark(#9340a8, #d08be0) }
+.color-5 { --lab: light-dark(#0e8f94, #4ecfd4) }
+.color-6 { --lab: light-dark(#c23060, #f57fa4) }
+.color-7 { --lab: light-dark(#9a7b0a, #e0c04a) }
+.color-8 { --lab: light-dark(#4b4fa8, #a3a6f0) }
 .lab::before {
   content: ""; display: inline-block; width: 0.6em; height: 0.6em; margin-inline-end: 0.5em;
   border-radius: 50%; background: var(--lab);
@@ -73,7 +77,7 @@ nav .badge { margin-inline-start: auto }
 dialog.confirm p { max-height: 40dvh; overflow: auto }
 
 /* History */
-.stories { max-width: 48rem; margin-inline: 0; padding: 0; list-style: none }
+.stories { max-width: 44rem; margin: 2rem 0 0; padding: 0; list-style: none }
 .stories > li { position: relative; margin: 0; padding: 0 0 1.5rem 1.5rem; border-inline-start: 2px solid var(--border) }
 .stories > li::before {
   content: ""; position: absolute; inset: 0.4rem auto auto -6px; width: 10px; height: 10px;
@@ -87,13 +91,17 @@ dialog.confirm p { max-height: 40dvh; overflow: auto }
 /* The first screen */
 .capital::first-letter { text-transform: uppercase }
 .overview { display: grid; grid-template-columns: 1fr 1fr; gap: 2rem; align-items: start }
+.overview { margin-top: 2rem }
 .overview > * { min-width: 0; margin: 0 }
 .overview figcaption { text-align: center }
 @media (max-width: 75rem) { .overview { grid-template-columns: 1fr } }
-.contender { display: grid; grid-template-columns: 1.25rem 1fr; gap: 0.25rem; min-width: 9rem }
+.contender { display: grid; grid-template-columns: 1.25rem 1fr; gap: 0.25rem; padding-block: 0.4rem }
 .contender a { color: inherit; text-decoration: none }
 .contender a:hover { text-decoration: underline }
-.contender .bar { grid-column: 2; min-width: 6px; height: 6px; border-radius: 3px; background: var(--lab) }
+.contender :is(.bar, small) { grid-column: 2 }
+.contender .bar { min-width: 6px; height: 6px; border-radius: 3px; background: var(--lab) }
+.total { font: 600 1.5rem var(--font-heading) }
+.out-of { color: var(--muted-foreground); font: 1rem var(--font-sans) }
 .rules { --gap: 0.5rem }
 
 .fan { width: 100%; --width: 2px; --tip: 3.5px }

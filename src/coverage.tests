@@ -30,8 +30,12 @@ test "the first screen shows each lab's credit and how much is covered" with tes
     all = under_way()
     tab = all.ann.open_tab("/")
     expect tab.texts(css(".stats dd:first-of-type")) == ["2 of 3", "3 of 5", "4 of 7", "5"]
-    expect tab.texts(css(".standings td"))
-      == ["1 Sanger", "140", "1", "1", "1", "0", "2 Kew Us", "103", "1", "0", "0", "1"]
+    expect tab.texts(css(".standings td")) == [
+      "1 Sanger 1 new order · 1 new family · 1 new genus",
+      "140",
+      "2 Kew Us 1 new order · 1 in a familiar genus",
+      "103",
+    ]
     expect tab.attribute(css(".contender.color-1 .bar"), "style")?.contains("73%") == true
     tab.type("Lists counted", "Q1 2027")
     expect tab.texts(css(".standings td b")) == ["103", "40"]
@@ -57,7 +61,8 @@ test "labs with the same credit share a place, and a new server has nothing to d
     with test_tabs {
   play(() => {
     expect signed_in("curator").open_tab("/").has_text(css("main"), "The tree is empty.")
-    expect founded().bo.open_tab("/").texts(css(".contender")) == ["1 Kew", "1 Sanger Us"]
+    expect founded().bo.open_tab("/").texts(css(".contender"))
+      == ["1 Kew No credit yet", "1 Sanger Us No credit yet"]
   })
 }
 

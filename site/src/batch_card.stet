@@ -27,8 +27,10 @@ pub view BatchCard(batch: Batch) {
 
   <article class="card stack batch" aria-label={@title}>
     <header class="row">
-      <h2><LabName lab={batch.lab}/></h2>
-      <span class="muted">"{batch.quarter.label()} · {count_species(batch.rows.size)}"</span>
+      <hgroup>
+        <h2><LabName lab={batch.lab}/></h2>
+        <p>"{batch.quarter.label()} · {count_species(batch.rows.size)}"</p>
+      </hgroup>
       <button
         class="ghost end"
         aria-label="Return all of {@title}"

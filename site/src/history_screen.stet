@@ -11,9 +11,7 @@ view HistoryScreen(before: Text? = none) at "/history" in Shell {
   <title>"History"</title>
   <hgroup>
     <h1>"History"</h1>
-    <p>
-      "Credit changes when an earlier submission is accepted, or a branch is moved. Here's every change."
-    </p>
+    <p>"Every change in credit. Open a lab to see the species behind it."</p>
   </hgroup>
   if @page.stories.is_empty() { <p class="empty">"Nothing has been accepted yet."</p> }
   <ol class="stories">

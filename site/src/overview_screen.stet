@@ -47,7 +47,7 @@ view Reach(tally: Tally) {
   <div>
     <dt class="capital">"{tally.rank.plural} reached"</dt>
     <dd>
-      "{tally.reached.with_commas()} " <small class="muted">"of {tally.total.with_commas()}"</small>
+      "{tally.reached.with_commas()} " <span class="out-of">"of {tally.total.with_commas()}"</span>
     </dd>
     <dd>
       <progress
@@ -75,10 +75,6 @@ view StandingsTable(rows: List<Standing>) {
   live columns = [
     data_table.column("lab.name", "Lab", cell_class: "wrap"),
     data_table.column("points", "Credit"),
-    data_table.column("new_orders", "Orders"),
-    data_table.column("new_families", "Families"),
-    data_table.column("new_genera", "Genera"),
-    data_table.column("familiar", "Familiar"),
   ]
   live table = data_table.table(rows, row => row.lab.id, @columns)
   live most = max(1, rows.first()?.points else 0)
@@ -91,10 +87,10 @@ view StandingsTable(rows: List<Standing>) {
     empty="There are no labs yet."
   >
     view cell(row, field) {
-      match field {
-        "lab.name" => <Contender row={row} most={@most}/>
-        "points" => <b>{row.points.with_commas()}</b>
-        else => "{@table.cell_text(row, field)}"
+      if field == "points" {
+        <b class="total">{row.points.with_commas()}</b>
+      } else {
+        <Contender row={row} most={@most}/>
       }
     }
   </data_table.Table>
@@ -110,7 +106,21 @@ view Contender(row: Standing, most: Int) {
       if row.is_mine { " " <span class="badge">"Us"</span> }
     </span>
     <span class="bar" style.width="{100 * row.points / most}%"></span>
+    <small class="muted">{breakdown(row)}</small>
   </div>
+}
+
+fn breakdown(row: Standing) -> Text {
+  parts = [
+    (row.new_orders, "new order", "new orders"),
+    (row.new_families, "new family", "new families"),
+    (row.new_genera, "new genus", "new genera"),
+    (row.familiar, "in a familiar genus", "in familiar genera"),
+  ]
+
+  earned = parts.filter(((count, _, _)) => count > 0)
+  if earned.is_empty() { return "No credit yet" }
+  earned.map(((count, one, many)) => count.with_noun(one, many)).join(" · ")
 }
 
 view Rules() {

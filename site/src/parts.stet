@@ -25,7 +25,7 @@ pub view Earning(novelty: Novelty, is_forecast: Bool = false) {
   </span>
 }
 
-// The palette has eight colors for series, so a ninth lab shares the first one's.
+// style.css has eight colors for labs, so a ninth lab shares the first one's.
 pub fn color_number(lab_number: Int) -> Int { 1 + lab_number % 8 }
 
 pub view LabName(lab: LabTag) {

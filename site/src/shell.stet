@@ -31,7 +31,14 @@ pub view Shell(children: view()) in Layout {
           <Avatar name={@me.name}/>
           <span class="wide-only"><b>{@me.name}</b><small>{@me.lab else "Curator"}</small></span>
         </a>
-        <button class="ghost small" on.click={Server.sign_out("/")}>"Sign out"</button>
+        <button
+          class="ghost icon"
+          aria-label="Sign out"
+          data-tip="Sign out"
+          on.click={Server.sign_out("/")}
+        >
+          <Icon name={icons.log_out}/>
+        </button>
       </div>
     </header>
     <main class="flow">children()</main>
