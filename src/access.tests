@@ -17,6 +17,7 @@ test "each route keeps users apart" with scenarios {
     :shared("/_calls/account/join"),
     :shared("/_calls/reset/*"),
     :shared("/_calls/history/list"),
+    :shared("/_calls/register/*"),
     :shared("/_calls/tree/*"),
     :shared("/_calls/coverage/*"),
     :shared("/_calls/credit/*"),

@@ -10,6 +10,7 @@ import ./labs
 import ./lists
 import ./people
 import ./queue
+import ./register
 import ./reset
 import ./review
 import ./sheets
@@ -34,6 +35,7 @@ pub fn add(edit router: backend.Router) {
   lists.add_routes(edit router)
   people.add_routes(edit router)
   queue.add_routes(edit router)
+  register.add_routes(edit router)
   reset.add_routes(edit router)
   review.add_routes(edit router)
   sheets.add_routes(edit router)

@@ -1,0 +1,73 @@
+// The accepted species, to page through or to download.
+import csv
+import fields
+import text_search
+import extra/data_table { Query, ServerPage }
+import server/backend { User }
+import ../share/novelty { Novelty }
+import ./access
+import ./labs { LabTag }
+import ./ledger { Lineage }
+import ./lines { Line }
+import ./state { State }
+
+pub data Accepted { line: Line, lab: LabTag, lineage: Lineage, novelty: Novelty }
+
+pub Accepted is fields.Fields
+
+// `labs` is for the filter.
+pub data Register { page: ServerPage<Accepted>, labs: List<LabTag> }
+
+// From the earliest submission on.
+fn all_accepted(db: State) -> List<Accepted> {
+  tags = labs.tags(db)
+  ledger.accepted(db).map(it => Accepted {
+    line: lines.shown(it.found.id, it.found.line),
+    lab: labs.tag(tags, it.found.lab_id),
+    lineage: Lineage { order: it.entry.order, family: it.entry.family },
+    novelty: it.novelty,
+  })
+}
+
+export query list(user: User, db: State, query: Query) -> Register {
+  access.check_inside(db, user)
+  var found = all_accepted(db)
+  (words, lab_ids, novelties) =
+    (query.search_words(), query.filter_values("lab"), query.filter_values("novelty"))
+  found.retain(it => words.all(word => text_search.contains(searched_text(it), word)))
+  found.retain(it => lab_ids.is_empty() or lab_ids.has(it.lab.id))
+  found.retain(it => novelties.is_empty() or novelties.has(it.novelty.name))
+
+  order = query.order("-handed_in")
+  match order.field {
+    "species" => found.sort_by(it => it.line.species[..])
+    "lab" => found.sort_by(it => text_search.fold(it.lab.name))
+    "novelty" => found.sort_by(it => it.novelty.points)
+    else => {}  // They're already in the order that they were handed in.
+  }
+
+  if order.is_descending { found.reverse() }
+  Register { page: query.page_of(found), labs: labs.tags(db).values() }
+}
+
+fn searched_text(row: Accepted) -> Text {
+  "{row.line.species} {row.lineage.order} {row.lineage.family} {row.line.assembly}"
+}
+
+// The page makes a file of this.
+export query as_csv(user: User, db: State) -> Text {
+  access.check_inside(db, user)
+  var sheet = csv.Writer.for_people(',')
+  sheet.write_row([
+    "Species", "Order", "Family", "Assembly", "Lab", "Quarter", "Handed in", "Earned for", "Points",
+  ])
+  for Accepted { line, lab, lineage, novelty } in all_accepted(db) {
+    handed_in = line.handed_in else panic("an accepted line was handed in")
+    sheet.write_row([
+      line.species, lineage.order, lineage.family, line.assembly, lab.name, "{line.quarter}",
+      "{handed_in}", novelty.label, "{novelty.points}",
+    ])
+  }
+
+  sheet.take_text()
+}

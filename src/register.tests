@@ -1,0 +1,48 @@
+import test_tabs { css }
+import server/scenarios { wait }
+import ./consortium { line_of }
+import ./coverage { under_way }
+import ./credit { points }
+import ./main { play }
+
+with scenarios
+
+test "the accepted species are listed newest first, to search and filter" with test_tabs {
+  play(() => {
+    all = under_way()
+    tab = all.ann.open_tab("/species")
+    expect tab.texts(css(".latin"))
+      == ["Canis lupus", "Mus musculus", "Lynx lynx", "Canis lupus", "Felis chaus", "Felis catus"]
+    expect tab.texts(css(".earning b")) == ["0", "100", "10", "30", "3", "100"]
+    expect tab.texts(css("td .lab")) == ["Kew", "Sanger", "Sanger", "Sanger", "Kew", "Kew"]
+    expect not tab.is_visible("Undo the acceptance of Felis catus")
+    tab.type("Search", "felidae")
+    wait(2s)
+    expect tab.texts(css(".latin")) == ["Lynx lynx", "Felis chaus", "Felis catus"]
+
+    tab.visit("/species?filter=lab:{all.sanger}&sort=novelty")
+    expect tab.texts(css(".latin")) == ["Lynx lynx", "Canis lupus", "Mus musculus"]
+    tab.visit("/species?filter=novelty:new_order&sort=-species")
+    expect tab.texts(css(".latin")) == ["Mus musculus", "Felis catus"]
+  })
+}
+
+test "the curator undoes an acceptance, and the next in line gets the credit" with test_tabs {
+  play(() => {
+    all = under_way()
+    tab = all.curator.open_tab("/species")
+    tab.click("Undo the acceptance of Felis catus")
+    tab.click("Undo acceptance")
+    expect line_of(all.ann, "Felis catus").status is :waiting and points(all) == (100, 140)
+    tab.click("Download all")
+    expect tab.downloads().size == 1
+  })
+}
+
+test "the download has every accepted species, in order of priority" {
+  play(() => {
+    rows = csv.rows(under_way().bo.send(Server.register.as_csv()), ',')
+    expect rows.map(row => row[8]) == ["Points", "100", "3", "30", "10", "100", "0"]
+    expect rows[3][..6] == ["Canis lupus", "Carnivora", "Canidae", "GCA_1", "Sanger", "2027-Q1"]
+  })
+}
