@@ -41,6 +41,7 @@ fieldset[name=code] { display: contents }
 
 /* Species and what they earn */
 .latin { font-family: var(--font-heading); font-size: 1.1em }
+.clamped { display: -webkit-box; -webkit-box-orient: vertical; -webkit-line-clamp: 2; overflow: hidden }
 .below.warning { color: var(--warning) }
 .earning {
   display: inline-block; padding: 0.1rem 0.6rem; border: 1px solid transparent; border-radius: 1rem;

@@ -19,6 +19,7 @@ test "each route keeps users apart" with scenarios {
     :shared("/_calls/history/list"),
     :shared("/_calls/register/*"),
     :shared("/_calls/tree/*"),
+    :shared("/_calls/bare/*"),
     :shared("/_calls/coverage/*"),
     :shared("/_calls/credit/*"),
   ])

@@ -106,8 +106,13 @@ pub fn State.branch_named(self, rank: Rank, name: Str) -> (Text, Branch)? {
   @branches.find(it => it.name, (Int(rank), Text(name)))
 }
 
-pub fn State.children_of(self, id: Str) -> List<Text> {
+fn State.children_of(self, id: Str) -> List<Text> {
   @branches.all_with_key(it => it.parent, id).keys()
+}
+
+pub fn State.descendants_of(self, id: Str) -> List<Text> {
+  children = @children_of(id)
+  children + children.flat_map(child => @children_of(child))
 }
 
 pub fn State.parent_of(self, branch: Branch) -> Branch? { @branches.get(try branch.parent_id) }

@@ -127,7 +127,7 @@ pub fn moved_to(db: State, id: Str, parent_id: Str) -> Branch {
 export mutation remove(_: Staff, edit db: State, seen: Seen<tree.Branch>, size: Int) {
   id = seen.value.id
   seen.check_unchanged(tree.shown(id, access.branch(db, id)))
-  doomed = with_descendants(db, id)
+  doomed = db.descendants_of(id) + [copy id]
   if doomed.size != size {
     fail calls.invalid("What's in that branch has changed since you saw it. Look again first.")
   }
@@ -140,11 +140,6 @@ export mutation remove(_: Staff, edit db: State, seen: Seen<tree.Branch>, size: 
 
     db.branches.remove(doomed_id)
   }
-}
-
-fn with_descendants(db: State, id: Str) -> List<Text> {
-  children = db.children_of(id)
-  [Text(id)] + children + children.flat_map(child => db.children_of(child))
 }
 
 fn read_name(typed: Str) -> BranchName {

@@ -4,6 +4,7 @@ import calls { CallError }
 import site
 import ./layout { Doorway, Layout }
 import ./account_screen
+import ./bare_screen
 import ./history_screen
 import ./lists_screen
 import ./overview_screen
