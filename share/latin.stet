@@ -3,9 +3,9 @@
 import unicode
 
 pub table Rank | title: Str | plural: Str {
-  order        | "Order"    | "orders"
-  family       | "Family"   | "families"
-  genus        | "Genus"    | "genera"
+  order        | "Order"    | "Orders"
+  family       | "Family"   | "Families"
+  genus        | "Genus"    | "Genera"
 }
 
 pub table Rank.below(self) -> Rank? {

@@ -90,7 +90,6 @@ dialog.confirm p { max-height: 40dvh; overflow: auto }
 .effect ul { display: grid; gap: 0.35rem; margin: 0.25rem 0 0.5rem; padding-inline-start: 1.1rem; list-style: none }
 
 /* The first screen */
-.capital::first-letter { text-transform: uppercase }
 .overview { display: grid; grid-template-columns: 1fr 1fr; gap: 2rem; align-items: start }
 .overview { margin-top: 2rem }
 .overview > * { min-width: 0; margin: 0 }
@@ -119,3 +118,26 @@ dialog.confirm p { max-height: 40dvh; overflow: auto }
 .fan .bare .band { stroke: var(--border); stroke-dasharray: none }
 .fan .bare circle { fill: var(--background); stroke: var(--lab) }
 .fan .bare text { fill: var(--muted-foreground); font-weight: normal }
+
+/* Browsing the tree */
+.browser { display: grid; grid-template-columns: 20rem 1fr; gap: 2rem; align-items: start }
+.browser > * { min-width: 0 }
+.outline { max-height: calc(100dvh - 14rem) }
+@media (max-width: 62rem) {
+  .browser { grid-template-columns: 1fr }
+  .outline { max-height: 16rem }
+}
+.dot { display: inline-block; flex: none; width: 0.65em; height: 0.65em; border-radius: 50%; background: var(--lab) }
+.dot.hollow { border: 1.5px solid var(--input); background: none }
+.detail h2 { font: 600 1.9rem var(--font-heading) }
+.detail h2.genus { font-style: italic }
+.detail h3 { margin-top: 0.5rem }
+.detail .list { margin: 0 }
+.twigs { display: flex; flex-wrap: wrap; gap: 0.5rem; margin: 0; padding: 0; list-style: none }
+.twigs li { margin: 0 }
+.twigs a {
+  display: flex; align-items: center; gap: 0.45rem; padding: 0.25rem 0.75rem;
+  border: 1px solid var(--border); border-radius: 1rem; color: inherit; text-decoration: none;
+}
+.twigs a:hover { background: var(--secondary) }
+.twigs .bare { border-style: dashed; color: var(--muted-foreground) }

@@ -6,8 +6,9 @@ import extra/data_table { Query, ServerPage }
 import server/backend { User }
 import ../share/novelty { Novelty }
 import ./access
+import ./coverage
 import ./labs { LabTag }
-import ./ledger { Lineage }
+import ./ledger { Lineage, Scored }
 import ./lines { Line }
 import ./state { State }
 
@@ -18,10 +19,9 @@ pub Accepted is fields.Fields
 // `labs` is for the filter.
 pub data Register { page: ServerPage<Accepted>, labs: List<LabTag> }
 
-// From the earliest submission on.
-fn all_accepted(db: State) -> List<Accepted> {
+fn described(db: State, scored: [Scored]) -> List<Accepted> {
   tags = labs.tags(db)
-  ledger.accepted(db).map(it => Accepted {
+  scored.map(it => Accepted {
     line: lines.shown(it.found.id, it.found.line),
     lab: labs.tag(tags, it.found.lab_id),
     lineage: Lineage { order: it.entry.order, family: it.entry.family },
@@ -31,7 +31,7 @@ fn all_accepted(db: State) -> List<Accepted> {
 
 export query list(user: User, db: State, query: Query) -> Register {
   access.check_inside(db, user)
-  var found = all_accepted(db)
+  var found = described(db, ledger.accepted(db))
   (words, lab_ids, novelties) =
     (query.search_words(), query.filter_values("lab"), query.filter_values("novelty"))
   found.retain(it => words.all(word => text_search.contains(searched_text(it), word)))
@@ -54,6 +54,18 @@ fn searched_text(row: Accepted) -> Text {
   "{row.line.species} {row.lineage.order} {row.lineage.family} {row.line.assembly}"
 }
 
+const earliest_shown = 8
+
+// The first few species to have reached a branch. There are none if it has been removed.
+export query earliest_in(user: User, db: State, id: Text) -> List<Accepted> {
+  access.check_inside(db, user)
+  branch = db.branches.get(id) else return []
+  var found =
+    ledger.accepted(db).filter(it => coverage.name_in(it.entry, branch.rank) == branch.name)
+  found.truncate(earliest_shown)
+  described(db, found)
+}
+
 // The page makes a file of this.
 export query as_csv(user: User, db: State) -> Text {
   access.check_inside(db, user)
@@ -61,7 +73,7 @@ export query as_csv(user: User, db: State) -> Text {
   sheet.write_row([
     "Species", "Order", "Family", "Assembly", "Lab", "Quarter", "Handed in", "Earned for", "Points",
   ])
-  for Accepted { line, lab, lineage, novelty } in all_accepted(db) {
+  for Accepted { line, lab, lineage, novelty } in described(db, ledger.accepted(db)) {
     handed_in = line.handed_in else panic("an accepted line was handed in")
     sheet.write_row([
       line.species, lineage.order, lineage.family, line.assembly, lab.name, "{line.quarter}",

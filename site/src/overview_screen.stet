@@ -45,7 +45,7 @@ view OverviewScreen(quarter: Quarter? = none) at "/" in Shell {
 
 view Reach(tally: Tally) {
   <div>
-    <dt class="capital">"{tally.rank.plural} reached"</dt>
+    <dt>"{tally.rank.plural} reached"</dt>
     <dd>
       "{tally.reached.with_commas()} " <span class="out-of">"of {tally.total.with_commas()}"</span>
     </dd>

@@ -32,6 +32,14 @@ pub view LabName(lab: LabTag) {
   <span class="lab color-{color_number(lab.number)}">{lab.name}</span>
 }
 
+// It's filled with the color of the lab that opened the branch, or is hollow if that's bare.
+pub view BranchDot(opened_by: LabTag?) {
+  <span
+    class="dot color-{color_number(opened_by?.number else 0)}"
+    class.hollow={opened_by is none}
+  ></span>
+}
+
 pub view When(at: Moment?) {
   if at is some(moment) { <span class="muted">{locale.date_time(moment)}</span> }
 }

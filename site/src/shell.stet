@@ -16,6 +16,7 @@ pub view Shell(children: view()) in Layout {
       <a class="brand" href="/"><Icon name={icons.sprout}/>"New Branches"</a>
       <nav>
         <NavLink section=""><Icon name={icons.trophy}/>"Credit"</NavLink>
+        <NavLink section="tree"><Icon name={icons.network}/>"Tree"</NavLink>
         <NavLink section="bare"><Icon name={icons.circle_dashed}/>"Bare"</NavLink>
         <NavLink section="species"><Icon name={icons.dna}/>"Species"</NavLink>
         <NavLink section="history"><Icon name={icons.history}/>"History"</NavLink>

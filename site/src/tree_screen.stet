@@ -1,0 +1,88 @@
+// The tree, to browse a branch at a time.
+import text_search
+import extra/tree_view
+import extra/viewers/trees
+import widgets/combobox
+import ../../src/coverage { Node }
+import ./branch_detail { BranchDetail }
+import ./parts { BranchDot, count_species }
+import ./shell { Shell }
+
+view TreeScreen(edit branch: Text = "") at "/tree" in Shell {
+  live nodes = await Server.coverage.outline()
+  live by_id = Map.of(@nodes, node => (node.branch.id, node))
+  live chosen = @by_id.get(@branch) else @nodes.first()
+
+  <title>"The tree"</title>
+  <header>
+    <hgroup>
+      <h1>"The tree"</h1>
+      <p>"Orders, families and genera, as the curator keeps them."</p>
+    </hgroup>
+  </header>
+  if @chosen is some(node) {
+    <div class="browser">
+      <div class="stack">
+        <Finder nodes={@nodes} on.find={@branch = value}/>
+        <Outline
+          nodes={@nodes}
+          by_id={@by_id}
+          selected={node.branch.id}
+          on.select={@branch = value}
+        />
+      </div>
+      <BranchDetail node={node} nodes={@nodes} by_id={@by_id} key={node.branch.id}/>
+    </div>
+  } else {
+    <p class="empty">"The curator hasn't added any branches yet."</p>
+  }
+}
+
+fn item_of(node: Node) -> trees.Item {
+  detail = if node.species == 0 { "bare" } else { count_species(node.species) }
+  trees.Item { id: node.branch.id, label: node.branch.name, detail }
+}
+
+view Outline(nodes: [Node], by_id: Map<Text, Node>, selected: Text, on.select: Text) {
+  live content = trees.from_records(nodes, node => item_of(node), node => node.branch.parent_id)
+  live tree = tree_view.tree(
+    @content,
+    selected: selected,
+    selects_branches: true,
+    on.select: on.select(value),
+  )
+
+  <tree_view.Rows tree={@tree} label="Branches" class="outline">
+    view row(it) {
+      <tree_view.TreeRow tree={@tree} row={it}>
+        <BranchDot opened_by={by_id.get(it.id)?.opened_by}/>
+        <tree_view.Label row={it}/>
+      </tree_view.TreeRow>
+    }
+  </tree_view.Rows>
+}
+
+const max_found = 30
+
+view Finder(nodes: [Node], on.find: Text) {
+  var typed = ""
+  live matches =
+    nodes.filter(it => not @typed.is_blank() and text_search.contains(it.branch.name, @typed))
+
+  <combobox.Combobox
+    aria-label="Find a branch"
+    placeholder="Find a branch"
+    text={@typed}
+    options={@matches[..min(@matches.size, max_found)]}
+    mode={:auto_highlight}
+    on.input={@typed = value}
+    on.pick={
+      @typed = ""
+      on.find(value.branch.id)
+    }
+  >
+    view row(node) {
+      "{node.branch.name} " <small class="muted">{node.branch.rank.name}</small>
+    }
+  </combobox.Combobox>
+}
