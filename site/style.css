@@ -129,6 +129,7 @@ dialog.confirm p { max-height: 40dvh; overflow: auto }
 }
 .dot { display: inline-block; flex: none; width: 0.65em; height: 0.65em; border-radius: 50%; background: var(--lab) }
 .dot.hollow { border: 1.5px solid var(--input); background: none }
+.tools { --gap: 0.5rem }
 .detail h2 { font: 600 1.9rem var(--font-heading) }
 .detail h2.genus { font-style: italic }
 .detail h3 { margin-top: 0.5rem }

@@ -1,6 +1,8 @@
 import test_tabs { css }
 import server/scenarios
+import ./account { signed_in }
 import ./coverage { under_way }
+import ./credit { points }
 import ./main { play }
 
 with scenarios, test_tabs
@@ -18,6 +20,7 @@ test "a branch shows who opened it, what's in it, and its earliest species" {
     tab.click(css(".twigs a", text: "Canidae"))
     expect tab.texts(css(".verdict")) == ["Opened by Sanger, and has 1 species."]
     expect tab.texts(css(".earliest .lab")) == ["Sanger", "Kew"]
+    expect not tab.is_visible("Move") and not tab.is_visible("Add branches")
   })
 }
 
@@ -31,5 +34,47 @@ test "a bare genus is worth as much as the largest bare branch that it's in" {
     }
 
     expect tab.texts(css(".path")) == ["Sirenia › Dugongidae › Genus"]
+  })
+}
+
+test "a curator plants a tree, adds to it, renames a branch and removes it" {
+  play(() => {
+    tab = signed_in("curator").open_tab("/tree")
+    tab.click("Add branches")
+    tab.type(css("textarea"), "Carnivora, Felidea, Lynx\nSirenia")
+    tab.click("Add to the tree")
+    expect tab.is_visible("Added 4 new branches.")
+    tab.click(css(".twigs a"))
+    tab.click("Add a genus")
+    tab.type("Name", "felis")
+    tab.click("Add")
+    tab.click("Rename")
+    tab.type("Name", "Felidae")
+    tab.click("Save")
+    expect tab.texts(css(".detail h2, .twigs a")) == ["Felidae", "Felis", "Lynx"]
+
+    tab.click("Remove")
+    expect tab.has_text(css("dialog"), "That also removes the 2 branches in it.")
+    tab.click("Remove it")
+    expect tab.texts(css(".detail h2, .twigs a")) == ["Carnivora"]
+  })
+}
+
+test "a curator sees what a move would do to the credit, and then makes it" {
+  play(() => {
+    all = under_way()
+    tab = all.curator.open_tab("/tree?branch={all.branch("Felis").id}")
+    tab.click("Move")
+    tab.click("Move it")
+    expect tab.is_visible("Pick its new place from the list.")
+    tab.type("Its new family", "Muri")
+    tab.click(css("[role=option]"))
+
+    // Sanger's mouse would lose 90, but its wolf would gain 70, and its lynx 20.
+    expect tab.texts(css("dialog summary")) == ["Sanger +0"] and points(all) == (103, 140)
+    tab.type("Its new family", "Dugongidae")
+    expect tab.texts(css("dialog summary")) == ["Sanger +90"]
+    tab.press("enter")
+    expect points(all) == (103, 230) and tab.texts(css(".path")) == ["Sirenia › Dugongidae › Genus"]
   })
 }

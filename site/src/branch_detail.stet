@@ -4,9 +4,10 @@ import ../../share/latin { Rank }
 import ../../share/novelty { opening }
 import ../../src/coverage { Node }
 import ../../src/register
+import ./branch_tools { BranchTools }
 import ./parts { BranchDot, Earning, LabName, count_species }
 
-pub view BranchDetail(node: Node, nodes: [Node], by_id: Map<Text, Node>) {
+pub view BranchDetail(node: Node, nodes: [Node], by_id: Map<Text, Node>, may_edit: Bool) {
   live branch = node.branch
   live above = ancestors(node, by_id)
   live children = nodes.filter(it => it.branch.parent_id == @branch.id)
@@ -23,6 +24,7 @@ pub view BranchDetail(node: Node, nodes: [Node], by_id: Map<Text, Node>) {
         </p>
         <h2 class.genus={@branch.rank is :genus}>{@branch.name}</h2>
       </hgroup>
+      if may_edit { <BranchTools node={node} nodes={nodes}/> }
     </header>
     if node.opened_by is some(lab) {
       <p class="verdict">

@@ -3,15 +3,19 @@ import text_search
 import extra/tree_view
 import extra/viewers/trees
 import widgets/combobox
+import ../../src/account
 import ../../src/coverage { Node }
 import ./branch_detail { BranchDetail }
+import ./branch_forms { AddRowsDialog }
 import ./parts { BranchDot, count_species }
 import ./shell { Shell }
 
 view TreeScreen(edit branch: Text = "") at "/tree" in Shell {
+  live me = await Server.account.me()
   live nodes = await Server.coverage.outline()
   live by_id = Map.of(@nodes, node => (node.branch.id, node))
   live chosen = @by_id.get(@branch) else @nodes.first()
+  var is_adding = false
 
   <title>"The tree"</title>
   <header>
@@ -19,7 +23,11 @@ view TreeScreen(edit branch: Text = "") at "/tree" in Shell {
       <h1>"The tree"</h1>
       <p>"Orders, families and genera, as the curator keeps them."</p>
     </hgroup>
+    if @me.is_curator {
+      <button class="primary" on.click={@is_adding = true}>"Add branches"</button>
+    }
   </header>
+  if @is_adding { <AddRowsDialog on.close={@is_adding = false}/> }
   if @chosen is some(node) {
     <div class="browser">
       <div class="stack">
@@ -31,10 +39,16 @@ view TreeScreen(edit branch: Text = "") at "/tree" in Shell {
           on.select={@branch = value}
         />
       </div>
-      <BranchDetail node={node} nodes={@nodes} by_id={@by_id} key={node.branch.id}/>
+      <BranchDetail
+        node={node}
+        nodes={@nodes}
+        by_id={@by_id}
+        may_edit={@me.is_curator}
+        key={node.branch.id}
+      />
     </div>
   } else {
-    <p class="empty">"The curator hasn't added any branches yet."</p>
+    <p class="empty">"The tree has no branches yet."</p>
   }
 }
 

@@ -1,0 +1,134 @@
+// The dialogs in which a curator changes the tree.
+import calls
+import editing { Draft }
+import text_search
+import widgets/combobox
+import widgets/dialog
+import widgets/toasts
+import ../../src/coverage { Node }
+import ../../src/history
+import ../../src/tree { Branch }
+import ../../src/tree_edits
+import ./history_screen { Effects }
+import ./layout { DialogButtons, Field }
+
+const example = "Carnivora, Felidae, Lynx\nCarnivora, Ursidae\nSirenia"
+
+pub view AddRowsDialog(on.close) {
+  <dialog.Dialog aria-label="Add branches" on.close={on.close()}>
+    <form
+      on.submit={
+        added = await Server.tree_edits.add_rows(form)
+        toasts.show("Added {added.with_noun("new branch", "new branches")}.", kind: :success)
+        on.close()
+      }
+    >
+      <h2>"Add branches"</h2>
+      <div>
+        <label>
+          "Order, family and genus, a row to a line"
+          <textarea
+            name="text"
+            class="pasted"
+            placeholder={example}
+            spellcheck="false"
+            required
+            autofocus
+          ></textarea>
+        </label>
+      </div>
+      <p class="muted">
+        "You can paste from a spreadsheet. If two genera have the same name, tag one, as in “Morus [plant]”."
+      </p>
+      <DialogButtons submit="Add to the tree" on.cancel={on.close()}/>
+    </form>
+  </dialog.Dialog>
+}
+
+pub view AddChildDialog(parent: Branch, on.close) {
+  <dialog.Dialog aria-label="Add to {parent.name}" on.close={on.close()}>
+    <form
+      on.submit={
+        await Server.tree_edits.add_child(parent.id, form)
+        on.close()
+      }
+    >
+      <h2>"Add to {parent.name}"</h2>
+      <Field label="Name" name="name" required autocomplete="off" autofocus/>
+      <DialogButtons submit="Add" on.cancel={on.close()}/>
+    </form>
+  </dialog.Dialog>
+}
+
+pub view RenameDialog(branch: Branch, on.close) {
+  var draft = Draft.of(branch.name)
+
+  <dialog.Dialog aria-label="Rename {branch.name}" on.close={on.close()}>
+    <form
+      edits={edit @draft}
+      key={branch.id}
+      on.submit={
+        await Server.tree_edits.rename(branch.id, form)
+        on.close()
+      }
+    >
+      <h2>"Rename {branch.name}"</h2>
+      <Field label="Name" value={edit @draft} required autofocus/>
+      <DialogButtons submit="Save" on.cancel={on.close()}/>
+    </form>
+  </dialog.Dialog>
+}
+
+const max_offered = 50
+
+pub view MoveDialog(branch: Branch, nodes: [Node], on.close) {
+  var typed = ""
+  live decision = calls.deciding_on(branch)
+  live homes = nodes.map(it => it.branch).filter(it => {
+    it.rank.below() == branch.rank
+      and branch.parent_id != it.id
+      and text_search.contains(it.name, @typed)
+  })
+
+  live chosen = @homes.first_where(it => text_search.equals_no_case(it.name, @typed))
+  live label = if branch.rank is :genus { "Its new family" } else { "Its new order" }
+
+  <dialog.Dialog aria-label="Move {branch.name}" on.close={on.close()}>
+    <form
+      on.submit={
+        home = @chosen else fail calls.invalid("Pick its new place from the list.")
+        await Server.tree_edits.move(@decision.seen, home.id)
+        on.close()
+      }
+    >
+      <h2>"Move {branch.name}"</h2>
+      <label>
+        {@label}
+        <combobox.Combobox
+          text={@typed}
+          options={@homes[..min(@homes.size, max_offered)]}
+          autofocus
+          on.input={@typed = value}
+          on.pick={@typed = value.name}
+        >
+          view row(home) { "{home.name}" }
+        </combobox.Combobox>
+      </label>
+      if @chosen is some(home) {
+        <MovePreview id={branch.id} parent_id={home.id}/>
+      } else {
+        <p class="muted">"You'll see what this does to each lab's credit before you move it."</p>
+      }
+      <DialogButtons submit="Move it" on.cancel={on.close()}/>
+    </form>
+  </dialog.Dialog>
+}
+
+view MovePreview(id: Text, parent_id: Text) {
+  live preview = Server.history.preview_move(id, parent_id)
+
+  <div role="status">
+    <h3>"What this would do"</h3>
+    if @preview is some(effects) { <Effects effects={effects}/> }
+  </div>
+}
