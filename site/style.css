@@ -9,6 +9,9 @@
 }
 
 .stack > header { margin-bottom: 0 }
+.flow > .stats { margin-bottom: 1.75rem }
+.buttons { display: inline-flex; gap: 0.25rem }
+.buttons > button { margin: 0 }
 .short { max-width: 28rem }
 .below { display: block; color: var(--muted-foreground); font-weight: normal }
 
@@ -19,6 +22,7 @@
   background: linear-gradient(160deg, #2f6b3c, #14301d); color: #eef5e9; font-size: 1.15rem;
 }
 .doorway > aside svg { width: 3.5rem; height: 3.5rem; color: #b9e08f }
+.doorway > aside p { margin: 0 }
 .doorway-title { font: 600 clamp(1.75rem, 4vw, 3rem) / 1.1 var(--font-heading) }
 .doorway > main { place-self: center; width: 100%; max-width: 27rem; padding: 1.5rem }
 @media (max-width: 48rem) { .doorway { grid-template: auto 1fr / 1fr } }
@@ -78,7 +82,7 @@ nav .badge { margin-inline-start: auto }
 dialog.confirm p { max-height: 40dvh; overflow: auto }
 
 /* History */
-.stories { max-width: 44rem; margin: 2rem 0 0; padding: 0; list-style: none }
+.stories { max-width: 44rem; margin-inline: 0; padding: 0; list-style: none }
 .stories > li { position: relative; margin: 0; padding: 0 0 1.5rem 1.5rem; border-inline-start: 2px solid var(--border) }
 .stories > li::before {
   content: ""; position: absolute; inset: 0.4rem auto auto -6px; width: 10px; height: 10px;
@@ -122,7 +126,7 @@ dialog.confirm p { max-height: 40dvh; overflow: auto }
 /* Browsing the tree */
 .browser { display: grid; grid-template-columns: 20rem 1fr; gap: 2rem; align-items: start }
 .browser > * { min-width: 0 }
-.outline { max-height: calc(100dvh - 14rem) }
+.outline { max-height: calc(100dvh - 14rem); margin: 0 }
 @media (max-width: 62rem) {
   .browser { grid-template-columns: 1fr }
   .outline { max-height: 16rem }
@@ -130,10 +134,11 @@ dialog.confirm p { max-height: 40dvh; overflow: auto }
 .dot { display: inline-block; flex: none; width: 0.65em; height: 0.65em; border-radius: 50%; background: var(--lab) }
 .dot.hollow { border: 1.5px solid var(--input); background: none }
 .tools { --gap: 0.5rem }
-.detail h2 { font: 600 1.9rem var(--font-heading) }
-.detail h2.genus { font-style: italic }
-.detail h3 { margin-top: 0.5rem }
-.detail .list { margin: 0 }
+.detail > header h2 { font: 600 1.9rem var(--font-heading) }
+.detail > header h2.genus { font-style: italic }
+.detail > :is(p, h3, ul, ol) { margin: 0 }
+.detail > h3 { margin-top: 0.75rem }
+.outline .dot { margin-inline-end: 0.25rem }
 .twigs { display: flex; flex-wrap: wrap; gap: 0.5rem; margin: 0; padding: 0; list-style: none }
 .twigs li { margin: 0 }
 .twigs a {
@@ -141,4 +146,4 @@ dialog.confirm p { max-height: 40dvh; overflow: auto }
   border: 1px solid var(--border); border-radius: 1rem; color: inherit; text-decoration: none;
 }
 .twigs a:hover { background: var(--secondary) }
-.twigs .bare { border-style: dashed; color: var(--muted-foreground) }
+.twigs .bare { border: 1px dashed var(--input); color: var(--muted-foreground) }

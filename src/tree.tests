@@ -12,13 +12,13 @@ test "a branch shows who opened it, what's in it, and its earliest species" {
     tab = under_way().bo.open_tab("/tree")
     expect tab.texts(css("[role=treeitem]"))
       == ["Carnivora 4 species", "Rodentia 1 species", "Sirenia bare"]
-    expect tab.texts(css(".verdict")) == ["Opened by Kew, and has 4 species."]
+    expect tab.texts(css(".verdict")) == ["Opened by Kew. It has 4 species."]
     expect tab.is_visible("Families: 2 of 3 reached")
       and tab.texts(css(".twigs .bare")) == ["Ursidae"]
     expect tab.texts(css(".earliest .earning b")) == ["100", "3", "30", "10", "0"]
 
     tab.click(css(".twigs a", text: "Canidae"))
-    expect tab.texts(css(".verdict")) == ["Opened by Sanger, and has 1 species."]
+    expect tab.texts(css(".verdict")) == ["Opened by Sanger. It has 1 species."]
     expect tab.texts(css(".earliest .lab")) == ["Sanger", "Kew"]
     expect not tab.is_visible("Move") and not tab.is_visible("Add branches")
   })

@@ -18,10 +18,12 @@ view BareScreen() at "/bare" in Shell {
   live table = data_table.table(@rows, row => row.id, @columns)
 
   <title>"Bare branches"</title>
-  <hgroup>
-    <h1>"Bare branches"</h1>
-    <p>"No species has been accepted on these, though one may be waiting for the curator."</p>
-  </hgroup>
+  <header>
+    <hgroup>
+      <h1>"Bare branches"</h1>
+      <p>"No species has been accepted on these, though one may be waiting for the curator."</p>
+    </hgroup>
+  </header>
   <dl class="stats">
     for rank in Rank.all {
       count = @rows.count(row => row.rank == rank).with_commas()

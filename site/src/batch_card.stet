@@ -75,7 +75,6 @@ pub view BatchCard(batch: Batch) {
   </article>
 }
 
-// The question names the species, since a lab may have changed one just before the press.
 fn accept_all(take lines: List<Line>) {
   names = locale.list(lines.map(line => line.species))
   if await dialog.confirm(
@@ -83,6 +82,7 @@ fn accept_all(take lines: List<Line>) {
     detail: names,
     accept: "Accept them",
   ) {
+    // allow(unchecked-edit): The question named these very lines, and a refresh can't change them.
     await Server.review.accept(Seen.of(lines))
   }
 }

@@ -28,7 +28,7 @@ pub view BranchDetail(node: Node, nodes: [Node], by_id: Map<Text, Node>, may_edi
     </header>
     if node.opened_by is some(lab) {
       <p class="verdict">
-        "Opened by " <LabName lab={lab}/> ", and has {count_species(node.species)}."
+        "Opened by " <LabName lab={lab}/> ". It has {count_species(node.species)}."
       </p>
     } else {
       largest_bare = @above.first_where(it => it.species == 0) else node

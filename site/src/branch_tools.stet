@@ -1,8 +1,9 @@
 // A curator's buttons for one branch.
-import calls { Seen }
+import calls
 import router
 import widgets/dialog
 import ../../src/coverage { Node }
+import ../../src/tree { Branch }
 import ../../src/tree_edits
 import ./branch_forms { AddChildDialog, MoveDialog, RenameDialog }
 
@@ -21,7 +22,7 @@ pub view BranchTools(node: Node, nodes: [Node]) {
       <button class="small" on.click={@open = :move}>"Move"</button>
     }
     if node.species == 0 {
-      <button class="small" on.click={await remove(node, nodes)}>"Remove"</button>
+      <RemoveButton branch={@branch} nodes={nodes}/>
     }
   </div>
   if @open == :add {
@@ -38,22 +39,28 @@ fn count_descendants(id: Str, nodes: [Node]) -> Int {
   children.size + nodes.count(it => children.has(it.branch.parent_id else ""))
 }
 
-fn remove(take node: Node, nodes: [Node]) {
-  branch = node.branch
-  inside = count_descendants(branch.id, nodes)
-  detail = if inside == 0 {
-    ""
-  } else {
-    "That also removes the {inside.with_noun("branch", "branches")} in it."
+view RemoveButton(branch: Branch, nodes: [Node]) {
+  live decision = calls.deciding_on(branch)
+
+  fn remove() {
+    inside = count_descendants(branch.id, nodes)
+    detail = if inside == 0 {
+      ""
+    } else {
+      "That also removes the {inside.with_noun("branch", "branches")} in it."
+    }
+
+    parent_id = branch.parent_id else ""
+    if await dialog.confirm(
+      "Remove {branch.name}?",
+      detail: detail,
+      accept: "Remove it",
+      is_destructive: true,
+    ) {
+      await Server.tree_edits.remove(@decision.seen, inside + 1)
+      router.replace("/tree?branch={parent_id}")
+    }
   }
 
-  if await dialog.confirm(
-    "Remove {branch.name}?",
-    detail: detail,
-    accept: "Remove it",
-    is_destructive: true,
-  ) {
-    await Server.tree_edits.remove(Seen.of(branch), inside + 1)
-    router.replace("/tree?branch={branch.parent_id else ""}")
-  }
+  <button class="small" on.click={await remove()}>"Remove"</button>
 }

@@ -9,10 +9,12 @@ view HistoryScreen(before: Text? = none) at "/history" in Shell {
   live page = await Server.history.list(before)
 
   <title>"History"</title>
-  <hgroup>
-    <h1>"History"</h1>
-    <p>"Every change in credit. Open a lab to see the species behind it."</p>
-  </hgroup>
+  <header>
+    <hgroup>
+      <h1>"History"</h1>
+      <p>"Every change in credit. Open a lab to see the species behind it."</p>
+    </hgroup>
+  </header>
   if @page.stories.is_empty() { <p class="empty">"Nothing has been accepted yet."</p> }
   <ol class="stories">
     for story in @page.stories { <StoryItem story={story}/> }

@@ -66,23 +66,25 @@ view LineButtons(line: Line, on.edit) {
   live decision = calls.deciding_on(List.filled(1, line))
   live warning = if line.status is :waiting { "It will lose its place in line." } else { "" }
 
-  <button class="ghost icon small" aria-label="Edit {line.species}" on.click={on.edit()}>
-    <Icon name={icons.pencil}/>
-  </button>
-  <button
-    class="ghost icon small"
-    aria-label="Remove {line.species}"
-    on.click={
-      if await dialog.confirm(
-        "Remove {line.species}?",
-        detail: @warning,
-        accept: "Remove",
-        is_destructive: true,
-      ) {
-        await Server.lists.remove(@decision.seen)
+  <span class="buttons">
+    <button class="ghost icon small" aria-label="Edit {line.species}" on.click={on.edit()}>
+      <Icon name={icons.pencil}/>
+    </button>
+    <button
+      class="ghost icon small"
+      aria-label="Remove {line.species}"
+      on.click={
+        if await dialog.confirm(
+          "Remove {line.species}?",
+          detail: @warning,
+          accept: "Remove",
+          is_destructive: true,
+        ) {
+          await Server.lists.remove(@decision.seen)
+        }
       }
-    }
-  >
-    <Icon name={icons.trash_2}/>
-  </button>
+    >
+      <Icon name={icons.trash_2}/>
+    </button>
+  </span>
 }

@@ -77,7 +77,6 @@ view Figures(rows: [Listed]) {
   </dl>
 }
 
-// The drafts keep changing as the person works on them, so only the server checks what was seen.
 view HandInBar(drafts: List<Line>) {
   live amount = count_species(drafts.size)
 
@@ -89,6 +88,7 @@ view HandInBar(drafts: List<Line>) {
     <button
       class="ghost end"
       on.click={
+        // allow(unchecked-edit): These are the drafts that the question counts.
         seen = Seen.of(drafts)
         if await dialog.confirm(
           "Discard the drafts of {@amount}?",
@@ -104,6 +104,7 @@ view HandInBar(drafts: List<Line>) {
     <button
       class="primary"
       on.click={
+        // allow(unchecked-edit): The drafts keep changing as the person works on them.
         await Server.lists.hand_in(Seen.of(drafts))
         toasts.show("Handed in. The curator can see them now.", kind: :success)
       }

@@ -16,6 +16,7 @@ pub view ReturnDialog(lines: List<Line>, on.close) {
   <dialog.Dialog aria-label="Return to the lab" on.close={on.close()}>
     <form
       on.submit={
+        // allow(unchecked-edit): These are the lines from when the dialog opened.
         await Server.review.send_back(Seen.of(lines), form)
         on.close()
       }

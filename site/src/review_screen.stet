@@ -16,10 +16,12 @@ view ReviewScreen(edit pile: Pile = :waiting) at "/review" in Shell {
   live returned = await Server.queue.returned()
 
   <title>"Review"</title>
-  <hgroup>
-    <h1>"Review"</h1>
-    <p>"Check these in any order. Priority goes by when each line was handed in."</p>
-  </hgroup>
+  <header>
+    <hgroup>
+      <h1>"Review"</h1>
+      <p>"Check these in any order. Priority goes by when each line was handed in."</p>
+    </hgroup>
+  </header>
   <tabs.Tabs
     id="piles"
     aria-label="Lines"
