@@ -11,6 +11,8 @@ import ./tree_edits
 
 // `before` is the ledger from before the deed was done.
 pub fn record(edit db: State, edit tx: Tx, deed: Deed, before: [Scored]) {
+  claim identical(db.lines, old db.lines)
+
   event = Event {
     at: tx.now,
     curator_id: tx.user_id,

@@ -24,6 +24,8 @@ export mutation add_drafts(user: User, edit db: State, edit tx: Tx, quarter: Qua
 
   var listed = species_listed(db, user, quarter)
   for row in rows {
+    invariant db.has_only_added_drafts(old db)
+
     (species, assembly) = read_row(row, listed) catch refusal {
       fail calls.invalid("Line {row.number}: {refusal.message}", field: "text")
     }
@@ -48,6 +50,8 @@ export mutation edit_draft(user: User, edit db: State, id: Text, change: Edit<De
 export mutation hand_in(user: User, edit db: State, edit tx: Tx, seen: Seen<List<lines.Line>>) {
   check_unchanged(db, user, seen)
   for id in seen.value.map(it => it.id).sorted() {
+    invariant db.has_only_handed_in(old db, tx.now)
+
     OpenLine { lab_id, line, .. } = access.line_to_change(db, user, id)
     if line.status is not :draft {
       fail calls.invalid("{line.species.name()} has already been handed in.")

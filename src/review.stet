@@ -12,21 +12,22 @@ pub type Reason = Text
   where not it.is_blank() and it.char_count() <= 500, "Say why, in up to 500 characters."
 
 export mutation accept(staff: Staff, edit db: State, edit tx: Tx, seen: Seen<List<Line>>) {
-  (chosen, before) = (still_waiting(db, staff, seen), ledger.accepted(db))
-  for found in chosen {
-    genus = found.line.species.genus
+  check_unchanged(db, staff, seen)
+  for shown in seen.value {
+    genus = access.line_to_review(db, staff, shown.id).line.species.genus
     if db.branch_named(:genus, genus) is none {
       fail calls.invalid("{genus} isn't in the tree. Place it there first.")
     }
-
-    set_status(edit db, found, :accepted, "")
   }
 
-  history.record(edit db, edit tx, :accepted(chosen.size), before)
+  before = ledger.accepted(db)
+  decide(edit db, staff, seen.value, :accepted, "")
+  history.record(edit db, edit tx, :accepted(seen.value.size), before)
 }
 
 export mutation send_back(staff: Staff, edit db: State, seen: Seen<List<Line>>, reason: Reason) {
-  for found in still_waiting(db, staff, seen) { set_status(edit db, found, :returned, reason) }
+  check_unchanged(db, staff, seen)
+  decide(edit db, staff, seen.value, :returned, reason)
 }
 
 // Undoes a decision, so that the line waits again in its old place.
@@ -41,20 +42,26 @@ export mutation reopen(staff: Staff, edit db: State, edit tx: Tx, seen: Seen<Lin
   }
 }
 
-// Returns the saved lines, provided that they're as the curator saw them.
-fn still_waiting(db: State, staff: Staff, seen: Seen<List<Line>>) -> List<OpenLine> {
-  ids = seen.value.map(it => it.id)
-  if ids.is_empty() or Set.of(ids).size < ids.size {
-    fail calls.invalid("Choose some lines, each once.")
-  }
+fn check_unchanged(db: State, staff: Staff, seen: Seen<List<Line>>) {
+  if seen.value.is_empty() { fail calls.invalid("Choose at least one line.") }
+  seen.check_unchanged(
+    seen.value.map(it => lines.shown(it.id, access.line_to_review(db, staff, it.id).line))
+  )
+}
 
-  saved = ids.map(id => access.line_to_review(db, staff, id))
-  seen.check_unchanged(saved.map(it => lines.shown(it.id, it.line)))
-  if saved.first_where(it => it.line.status is not :waiting) is some(decided) {
-    fail calls.invalid("{decided.line.species.name()} has already been {decided.line.status.name}.")
-  }
+fn decide(edit db: State, staff: Staff, chosen: [Line], status: Status, reason: Str) {
+  claim db.has_only_decided(old db)
 
-  saved
+  for shown in chosen {
+    invariant db.has_only_decided(old db)
+
+    found = access.line_to_review(db, staff, shown.id)
+    if found.line.status is not :waiting {
+      fail calls.invalid("{found.line.species.name()} has already been {found.line.status.name}.")
+    }
+
+    set_status(edit db, found, status, reason)
+  }
 }
 
 fn set_status(edit db: State, found: OpenLine, status: Status, reason: Str) {

@@ -119,3 +119,32 @@ fn opened(stored: Private<Line>?) -> Line? {
   line = try stored
   line.read(private_rows.read_as(line.owner))
 }
+
+// ## For the proofs of mutations that change several lines
+// Each says what such a loop has done to the lines so far.
+
+pub spec fn State.has_only_added_drafts(self, before: State) -> Bool {
+  every id: Text {
+    (earlier, later) = (before.lines.row(id), @lines.row(id))
+    later == earlier or (earlier is none and opened(later)?.status == :draft)
+  }
+}
+
+pub spec fn State.has_only_handed_in(self, before: State, now: Moment) -> Bool {
+  @last_turn >= before.last_turn and every id: Text {
+    (earlier, later) = (before.lines.row(id), @lines.row(id))
+    later == earlier
+      or (opened(earlier)?.status == :draft
+        and opened(later)?.status == :waiting
+        and opened(later)?.stamp is some(stamp)
+        and stamp.at == now
+        and before.last_turn < stamp.turn <= @last_turn)
+  }
+}
+
+pub spec fn State.has_only_decided(self, before: State) -> Bool {
+  every id: Text {
+    (earlier, later) = (before.lines.row(id), @lines.row(id))
+    later == earlier or is_only_a_decision(earlier, later)
+  }
+}
