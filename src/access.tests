@@ -1,13 +1,16 @@
 import calls { Seen }
 import server/access_test { Customer }
-import server/scenarios { TestClient, anonymous }
+import server/scenarios { Reply, TestClient, anonymous }
 import server/two_worlds
 import ./account { joined, signed_in }
 import ./main { play }
 import ./people { invited }
-import ./consortium { draft, line_of }
+import ./consortium {
+  Consortium, draft, drafts_of, founded, hand_in, line_of, lines_of, this_quarter,
+}
 import ./lists { renamed }
 import ./labs
+import ./tree_edits
 
 // This fails if a user can see or change what's another's, or use what's only for curators. It
 // finds each export by itself. What the app is meant to share is listed here.
@@ -25,20 +28,78 @@ test "each route keeps users apart" with scenarios {
   ])
 }
 
-// The test above lets a `:shared` route send anything. This one plays a scene twice, changing only
-// a secret, and fails if any route then sends an outsider something different.
+// The test above lets a `:shared` route send anything. These play a scene twice, changing only a
+// secret, and fail if any route then sends an outsider something different.
 test "only curators can tell what a member's email address is" with scenarios {
   set_time_limit(5m)
   two_worlds.run(play, worlds => {
-    (curator, (bo, _)) = (signed_in("curator"), invited("bo"))
+    all = founded()
     _ = worlds.secretly_either(
-      owner: curator,
-      outsiders: [bo, anonymous()],
-      () => curator.post_call(Server.people.invite("Ann", "ann@example.com", :outside)),
-      () => curator.post_call(Server.people.invite("Ann", "amy@example.com", :outside)),
+      owner: all.curator,
+      outsiders: [copy all.bo, anonymous()],
+      () => all.curator.post_call(Server.people.invite("Cy", "cy@example.com", :lab(all.sanger))),
+      () => all.curator.post_call(Server.people.invite("Cy", "si@example.com", :lab(all.sanger))),
     )
+    try_list_calls(all.bo)
   })
 }
+
+test "a rival can't tell which species a lab has drafted, has waiting, or had returned"
+    with scenarios {
+  set_time_limit(5m)
+  two_worlds.run(play, worlds => {
+    all = founded()
+    _ = worlds.secretly_either(
+      owner: all.ann,
+      outsiders: [copy all.bo, anonymous()],
+      () => work_on(all, "Felis catus", "Mus musculus", "Canis lupus"),
+      () => work_on(all, "Lynx lynx", "Dugong dugon", "Ursus arctos"),
+    )
+    try_list_calls(all.bo)
+  })
+}
+
+test "a curator can't tell which species a lab has drafted" with scenarios {
+  set_time_limit(5m)
+  two_worlds.run(play, worlds => {
+    all = founded()
+    _ = worlds.secretly_either(
+      owner: all.ann,
+      outsiders: [copy all.curator],
+      () => all.ann.post_call(Server.lists.add_drafts(this_quarter, "Felis catus")),
+      () => all.ann.post_call(Server.lists.add_drafts(this_quarter, "Dugong dugon")),
+    )
+    hand_in(all.bo, "Felis catus\nMus musculus")
+    all.accept(all.bo, "Felis catus")
+    all.send_back(all.bo, "Mus musculus")
+    all.reopen(all.bo, "Felis catus")
+    _ = all.curator.post_call(Server.tree_edits.remove(Seen.of(all.branch("Dugong")), 1))
+  })
+}
+
+fn work_on(all: Consortium, returned: Str, waiting: Str, drafted: Str) -> Reply {
+  hand_in(all.ann, "{returned}\n{waiting}")
+  all.send_back(all.ann, returned)
+  all.ann.post_call(Server.lists.add_drafts(this_quarter, drafted))
+}
+
+// These tests can't make up a quarter, so this sends the calls that need one. A forecast for these
+// species would give the secret away, if anything did.
+fn try_list_calls(rival: TestClient) {
+  draft(rival, "Felis chaus\nMus musculus\nCanis lupus\nRattus rattus")
+  cat = line_of(rival, "Felis chaus")
+  _ = rival.send(Server.lists.edit_draft(cat.id, renamed(cat, "Felis catus")))
+  rival.send(Server.lists.remove(Seen.of([line_of(rival, "Rattus rattus")])))
+  rival.send(Server.lists.hand_in(drafts_of(rival)))
+  _ = lines_of(rival)
+}
+
+// What someone may use while they wait for a lab.
+const only_for_insiders = """
+  /_calls/* except /_calls/account/my_name /_calls/account/set_name /_calls/account/join
+  /_calls/account/sign_in /_calls/account/change_password /_calls/reset/* /_calls/session
+  /_calls/sign_out /_calls/live
+  """
 
 // This is called for each of two users, on one server. If the test can't make an export work, it
 // prints a line to add here, and a release waits for that.
@@ -48,6 +109,7 @@ fn set_up_users(name: Str) -> Customer {
   lab_id = curator.send(Server.labs.add("Lab of {name}"))
   ((user, _), (leaver, leaver_id)) =
     (invited(name, :lab(lab_id)), invited("left-{name}", :lab(lab_id)))
+  newcomer = joined("new-{name}")
   keep_a_list(user, name)
   Customer {
     people: [user],
@@ -56,7 +118,7 @@ fn set_up_users(name: Str) -> Customer {
       "/_calls/people/*", "/_calls/history/preview_move", "/_calls/labs/*", "/_calls/queue/*",
       "/_calls/review/*", "/_calls/tree_edits/*",
     ],
-    refused: [(signed_out, "/_calls/account/my_name")],
+    refused: [(signed_out, "/_calls/account/my_name"), (newcomer, only_for_insiders)],
     leavers: [(leaver, curator.new_call(Server.people.set_disabled(leaver_id, true)))],
   }
 }

@@ -1,7 +1,7 @@
 import server/scenarios { kill, start, wait }
 import ./consortium { draft, drafts_of, founded, hand_in, line_of, lines_of, this_quarter }
 import ./main { play }
-import ./people { invited }
+import ./people { id_of, invited }
 
 with scenarios
 
@@ -112,5 +112,20 @@ test "a list that's sent again after a crash is handed in once, at its first tim
     start([])
     same_call.send(Server.lists.hand_in(seen))
     expect lines_of(ann) == handed_in
+  })
+}
+
+test "someone who moves to another lab leaves the old lab's lines behind" {
+  play(() => {
+    all = founded()
+    draft(all.ann, "Felis catus")
+    (seen, ann_id) = (drafts_of(all.ann), id_of(all.curator, "ann"))
+    all.curator.send(Server.people.set_seat(ann_id, :lab(all.sanger)))
+    expect lines_of(all.ann).is_empty()
+    expect all.ann.send(Server.lists.hand_in(seen)) fails e and e.kind is :not_found
+
+    all.curator.send(Server.people.set_seat(ann_id, :curator))
+    expect draft(all.ann, "Mus musculus") fails e
+      and e.message == "Only someone in a lab has lists."
   })
 }
