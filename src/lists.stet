@@ -9,7 +9,8 @@ import ./access { OpenLine }
 import ./lines
 import ./state { Assembly, Line, Stamp, State }
 
-const max_pasted_rows = 1_000
+// A whole list is handed in or accepted by one request, which has to fit in `max_body`.
+const max_list_size = 2_000
 
 pub data Details { species: Text, assembly: Text }
 
@@ -18,11 +19,18 @@ export mutation add_drafts(user: User, edit db: State, edit tx: Tx, quarter: Qua
   lab_id = access.own_lab(db, user)
   if quarter > containing(tx.now) { fail calls.invalid("{quarter.label()} hasn't begun yet.") }
   rows = pasted.rows(text, heading: "species")
-  if rows.is_empty() or rows.size > max_pasted_rows {
-    fail calls.invalid("Enter from 1 to {max_pasted_rows.with_commas()} species.", field: "text")
+  if rows.is_empty() {
+    fail calls.invalid("Enter at least one species.", field: "text")
   }
 
   var listed = species_listed(db, user, quarter)
+  if listed.size + rows.size > max_list_size {
+    fail calls.invalid(
+      "A quarter's list can have up to {max_list_size.with_commas()} species.",
+      field: "text",
+    )
+  }
+
   for row in rows {
     invariant db.has_only_added_drafts(old db)
 

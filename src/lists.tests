@@ -42,6 +42,8 @@ test "one bad row refuses them all, and the message says which" {
 
     expect draft(ann, "Lynx lynx", Quarter { year: 2027, number: 2 }) fails e
       and e.message == "Q2 2027 hasn't begun yet."
+    expect draft(ann, "Lynx lynx\n".repeat(2_000)) fails e
+      and e.message == "A quarter's list can have up to 2,000 species."
     expect lines_of(ann).size == 1
   })
 }

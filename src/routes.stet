@@ -22,6 +22,7 @@ import ./tree_edits
 // To keep one user from filling the server, add `calls_per_tenant` (`stet doc OVERLOAD`).
 pub fn config() -> http.Config {
   http.Config {
+    max_body: 8_000_000,    // Enough for a full list, with a long reason on every line.
     logged_params: ["id"],  // The log shows each mutation's id, so it mustn't be a secret.
   }
 }

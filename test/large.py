@@ -1,0 +1,97 @@
+"""Hands in and accepts 10,000 species on a tree of 5,000 genera, and prints how long calls take."""
+import json, os, re, socket, subprocess, sys, tempfile, time, urllib.error, urllib.request, uuid
+
+GENERA, FAMILIES, ORDERS, LIST_SIZE = 5000, 500, 50, 2000
+PASSWORD = "a-long-password"
+slowest = {}
+
+
+class Client:
+    def __init__(self, base):
+        self.base = base
+        self.opener = urllib.request.build_opener(
+            urllib.request.ProxyHandler({}), urllib.request.HTTPCookieProcessor())
+
+    def call(self, export, **arguments):
+        headers = {"content-type": "application/json", "origin": self.base,
+                   "idempotency-key": str(uuid.uuid4())}
+        request = urllib.request.Request(
+            f"{self.base}/_calls/{export}", json.dumps(arguments).encode(), headers)
+        start = time.monotonic()
+        try:
+            body = self.opener.open(request, timeout=60).read()
+        except urllib.error.HTTPError as refusal:
+            sys.exit(f"{export}: {refusal.code} {refusal.read().decode()}")
+        slowest[export] = max(slowest.get(export, (0, 0)), (time.monotonic() - start, len(body)))
+        return json.loads(body) if body else None
+
+    def sign_in(self, name):
+        self.call("account/sign_in", email=f"{name}@example.com", password=PASSWORD)
+        return self
+
+
+def word(prefix, number):
+    return prefix + "".join(chr(ord("a") + int(digit)) for digit in f"{number:04}")
+
+
+def wait_for(find):
+    for _ in range(300):
+        if found := find():
+            return found
+        time.sleep(0.1)
+    sys.exit("gave up waiting for the server")
+
+
+def play(base, read_log):
+    curator = Client(base).sign_in("curator")
+    rows = (f"{word('Order', n % ORDERS)},{word('Family', n % FAMILIES)},{word('Genus', n)}"
+            for n in range(GENERA))
+    curator.call("tree_edits/add_rows", text="\n".join(rows))
+    lab_id = curator.call("labs/add", name="Kew")
+    curator.call("people/invite", name="Ann", email="ann@example.com", seat={"lab": lab_id})
+    code = wait_for(lambda: re.search(r"/reset#([\w.-]+)", read_log()))[1]
+    Client(base).call("reset/set_password", code=code, password=PASSWORD)
+    ann = Client(base).sign_in("ann")
+
+    for index, start in enumerate(range(0, 2 * GENERA, LIST_SIZE)):
+        quarter = f"{2020 + index // 4}-Q{index % 4 + 1}"
+        names = (f"{word('Genus', n % GENERA)} {word('species', n)}, GCA_{n:09}.1"
+                 for n in range(start, start + LIST_SIZE))
+        ann.call("lists/add_drafts", quarter=quarter, text="\n".join(names))
+        drafts = ann.call("sheets/sheet", wanted=quarter)["rows"]
+        ann.call("lists/hand_in", seen=[row["line"] for row in drafts])
+        [batch] = curator.call("queue/waiting")
+        curator.call("review/accept", seen=[row["line"] for row in batch["rows"]])
+
+    for export in ["account/me", "coverage/summary", "coverage/outline", "bare/openings",
+                   "history/list", "register/as_csv"]:
+        ann.call(export)
+    ann.call("register/list", query={"search": "genus"})
+    expected = 100 * ORDERS + 30 * (FAMILIES - ORDERS) + 10 * (GENERA - FAMILIES) + 3 * GENERA
+    points = ann.call("credit/standings")["rows"][0]["points"]
+    assert points == expected, (points, expected)
+
+
+def is_listening(port):
+    with socket.socket() as probe:
+        return probe.connect_ex(("127.0.0.1", port)) == 0
+
+
+def main():
+    port = int(os.environ["PORT"])
+    with tempfile.TemporaryDirectory() as folder, open(f"{folder}/log", "w") as log:
+        settings = {"DATA": f"{folder}/data", "SMTP": "log",
+                    "ADMIN_EMAIL": "curator@example.com", "ADMIN_PASSWORD": PASSWORD}
+        server = subprocess.Popen([sys.argv[1]], env=os.environ | settings, stdout=log, stderr=log)
+        try:
+            wait_for(lambda: is_listening(port))
+            play(f"http://127.0.0.1:{port}", lambda: open(log.name).read())
+        finally:
+            server.terminate()
+            server.wait()
+
+    for export, (seconds, size) in slowest.items():
+        print(f"{export}: {seconds * 1000:.0f} ms, {size // 1000} KB")
+
+
+main()
