@@ -23,8 +23,8 @@ test "a lab can see why its credit went down" with test_tabs {
       "Curator undid the acceptance of Felis catus",
       "Curator moved Mus from Muridae to Dugongidae",
       "Curator moved Lynx from Felidae to Canidae",
-      "Curator accepted 1 species",
-      "Curator accepted 1 species",
+      "Curator accepted Felis catus",
+      "Curator accepted Lynx lynx",
     ]
     expect tab.texts(css("summary"))
       == ["Kew −100", "Sanger +70", "Sanger +20", "Kew +100", "Sanger −90", "Sanger +100"]

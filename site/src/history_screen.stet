@@ -1,7 +1,6 @@
 // Every decision that could change someone's credit.
 import ../../share/novelty { Novelty }
 import ../../src/history { Effect, Story }
-import ../../src/state { Deed }
 import ./parts { Earning, LabName, When, count_species }
 import ./shell { Shell }
 
@@ -25,8 +24,11 @@ view HistoryScreen(before: Text? = none) at "/history" in Shell {
   </nav>
 }
 
-fn sentence(deed: Deed) -> Text {
-  match deed {
+fn sentence(story: Story) -> Text {
+  newcomer =
+    story.effects.flat_map(it => copy it.shifts).first_where(it => it.before is none)?.species
+  match story.deed {
+    :accepted(1) if newcomer is some(species) => "accepted {species}"
     :accepted(count) => "accepted {count_species(count)}"
     :unaccepted(species) => "undid the acceptance of {species}"
     :moved(name, from, to) => "moved {name} from {from} to {to}"
@@ -36,7 +38,7 @@ fn sentence(deed: Deed) -> Text {
 view StoryItem(story: Story) {
   <li>
     <header class="row">
-      <h2>"{story.curator} {sentence(story.deed)}"</h2>
+      <h2>"{story.curator} {sentence(story)}"</h2>
       <small class="end"><When at={story.at}/></small>
     </header>
     <Effects effects={story.effects}/>
@@ -46,27 +48,32 @@ view StoryItem(story: Story) {
 // Each lab's gain or loss, which opens to show the species behind it.
 pub view Effects(effects: [Effect]) {
   if effects.is_empty() { <p class="muted">"No change to anyone's credit."</p> }
-  for effect in effects key effect.lab.id {
-    <details class="effect">
-      <summary>
-        <LabName lab={effect.lab}/>
-        " "
-        <b class.success={effect.points > 0} class.danger={effect.points < 0}>
-          {signed(effect.points)}
-        </b>
-      </summary>
-      <ul>
-        for i, shift in effect.shifts key i {
-          <li>
-            <i class="latin">"{shift.species} "</i>
-            <Worth novelty={shift.before}/>
-            " → "
-            <Worth novelty={shift.after}/>
-          </li>
-        }
-      </ul>
-    </details>
-  }
+  for effect in effects key effect.lab.id { <LabEffect effect={effect}/> }
+}
+
+view LabEffect(effect: Effect) {
+  // A list may have thousands of species, so they aren't drawn until someone asks.
+  var was_opened = false
+
+  <details class="effect" on.toggle={@was_opened = true}>
+    <summary>
+      <LabName lab={effect.lab}/>
+      " "
+      <b class.success={effect.points > 0} class.danger={effect.points < 0}>
+        {signed(effect.points)}
+      </b>
+    </summary>
+    <ul>
+      for i, shift in effect.shifts if @was_opened key i {
+        <li>
+          <i class="latin">"{shift.species} "</i>
+          <Worth novelty={shift.before}/>
+          " → "
+          <Worth novelty={shift.after}/>
+        </li>
+      }
+    </ul>
+  </details>
 }
 
 view Worth(novelty: Novelty?) {
