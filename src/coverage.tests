@@ -54,6 +54,8 @@ test "the drawing colors each branch by the lab that opened it" with test_tabs {
     expect tab.count(css(".fan .bare")) == 6 and tab.count(css(".fan .color-2")) == 6
     expect tab.attribute(css(".fan .family.color-1:not(.bare) a"), "aria-label")
       == "Felidae, opened by Kew"
+    tab.click(css(".fan text", text: "Sirenia"))
+    expect tab.texts(css(".detail h2")) == ["Sirenia"]
   })
 }
 

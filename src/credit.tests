@@ -7,6 +7,7 @@ import ./consortium { Consortium }
 import ./lists { renamed }
 import ./main { play }
 import ./review
+import ./sheets
 
 with scenarios
 
@@ -112,5 +113,16 @@ test "nobody outside the consortium sees the credit" {
   play(() => {
     expect joined("mal").send(Server.credit.standings(none)) fails e and e.kind is :forbidden
     expect anonymous().send(Server.credit.standings(none)) fails e and e.kind is :signed_out
+  })
+}
+
+test "lines that are handed in together rank in the order that they were added" {
+  play(() => {
+    all = founded()
+    draft(all.ann, "Felis catus\nLynx lynx")
+    all.ann.send(Server.lists.hand_in(Seen.of(lines_of(all.ann).reversed())))
+    all.curator.send(Server.review.accept(Seen.of(lines_of(all.ann))))
+    expect all.ann.send(Server.sheets.sheet(none)).rows.map(it => it.novelty?.points else 0)
+      == [100, 10]
   })
 }

@@ -77,3 +77,17 @@ test "a species that's swapped in as the curator watches isn't accepted unseen" 
     expect tab.has_text(css("body"), "changed since") and points(all) == (0, 0)
   })
 }
+
+test "a lab's two quarters are two lists, and one line can be returned by itself" {
+  play(() => {
+    all = founded()
+    hand_in(all.ann, "Felis catus\nLynx lynx")
+    hand_in(all.ann, "Mus musculus", Quarter { year: 2026, number: 4 })
+    tab = all.curator.open_tab("/review")
+    expect tab.texts(css(".batch hgroup p")) == ["Q1 2027 · 2 species", "Q4 2026 · 1 species"]
+    tab.click("Return Lynx lynx")
+    tab.type("What should the lab correct?", "No accession.")
+    tab.click(css("dialog button.primary"))
+    expect lines_of(all.ann).map(it => it.status.name) == ["waiting", "returned"]
+  })
+}

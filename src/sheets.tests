@@ -1,6 +1,7 @@
 import test_tabs { css }
-import server/scenarios { wait }
-import ./consortium { draft, founded, hand_in, line_of, lines_of }
+import server/scenarios { becomes_true, wait }
+import ./consortium { draft, drafts_of, founded, hand_in, line_of, lines_of }
+import ./lists
 import ./main { play }
 
 with scenarios, test_tabs
@@ -31,6 +32,8 @@ test "a lab pastes a list, sees what it would earn, and hands it in" {
     tab.reload()
     expect tab.texts(css("td .status"))
       == ["Waiting", "Accepted", "Returned", "Waiting", "Waiting", "Draft"]
+    expect tab.texts(css(".forecast b")) == ["30", "100", "30"]
+    expect tab.is_visible("Hand in 1 species")
     expect tab.texts(css(".stats dd")) == [
       "1", "30 points", "3", "About 130 points if accepted", "1", "About 30 points if accepted",
       "1", "To correct and resubmit",
@@ -88,5 +91,34 @@ test "a list is handed in once, whatever the network does" {
     tab.click("Hand in 1 species")
     wait(45s)
     expect tab.texts(css("td .status")) == ["Waiting"] and not tab.screen().contains("changed")
+  })
+}
+
+test "a returned line is flagged on other quarters' lists, and has no part in a forecast" {
+  play(() => {
+    all = founded()
+    hand_in(all.ann, "Felis catus")
+    all.send_back(all.ann, "Felis catus")
+    last_quarter = Quarter { year: 2026, number: 4 }
+    draft(all.ann, "Lynx lynx", last_quarter)
+    tab = all.ann.open_tab("/lists?quarter=2026-Q4")
+    expect tab.texts(css(".earning b")) == ["100"]
+    expect tab.is_visible("Your list for Q1 2027 has 1 line to hand in or resubmit.")
+  })
+}
+
+test "saving a draft that a colleague has just handed in doesn't cost it its place" {
+  play(() => {
+    ann = founded().ann
+    draft(ann, "Felis catus")
+    tab = ann.open_tab("/lists")
+    tab.click("Edit Felis catus")
+    tab.type("Assembly", "GCA_1")
+    ann.send(Server.lists.hand_in(drafts_of(ann)))
+    handed_in = lines_of(ann)
+    expect becomes_true(15s, () => tab.count(css("td .status.warning")) == 1)
+    tab.click("Save")
+    expect tab.has_text(css("dialog"), "That line has been handed in")
+      and lines_of(ann) == handed_in
   })
 }
