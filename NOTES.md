@@ -30,3 +30,20 @@ Credit:
 The tree:
 - Every genus is in a family, and every family is in an order. No two branches of one rank have the same name.
 - Every accepted species has its genus in the tree.
+
+## Other rules
+- A species is two Latin words in plain letters, and case and spacing are ignored. Subspecies and "sp." are refused. Its assembly is optional.
+- If two genera or other branches of one rank share a name, one takes a tag, as in "Morus [plant]", and its species are written "Morus [plant] alba".
+- A quarter's list has up to 2,000 species, each only once. A lab may list a species again in another quarter, where it's a repeat.
+- Quarters go by UTC. A list can be for any quarter from 2000 to the present one, and the page offers the last eight.
+- A paste is saved whole or not at all. The tree takes up to 5,000 rows at a time.
+- Saving a waiting line without changing it keeps its time. Changing only its assembly gives it a new one.
+- A lab may hand in a species whose genus isn't in the tree. It keeps its time while the curator places the genus, which everyone can then see.
+- Returning a line takes a reason. Undoing an acceptance or a return puts the line back in the queue, with its time.
+- A lab's forecast supposes that all its own drafts and waiting lines are accepted, and leaves out other labs'. The curator's supposes that everything waiting is.
+- A branch is bare until a species on it is accepted. The list of bare branches leaves out those inside a larger bare one.
+- A genus can't be renamed, since its name is part of its species' names. A branch can be removed, with all that's in it, while it has no accepted species.
+- A quarter's credit is what the species on that quarter's lists earn now. Labs with the same credit share a place.
+- The history keeps a species' name even after its acceptance is undone.
+- A lab can be renamed, but not removed. Its lines stay with it when someone leaves.
+- The drawing leaves out the genera if there are over 500, and the families too if there are over 500 of those. Labs' colors repeat after the eighth.

@@ -63,6 +63,7 @@ fieldset[name=code] { display: contents }
   background: color-mix(in oklab, var(--primary) 10%, var(--background));
 }
 .reason { max-width: 18rem }
+dialog .alert { margin: 0 }
 .pasted { min-height: 10rem; max-height: 50dvh }
 
 /* Each lab has a color, which marks its name and the branches that it opened. */
@@ -91,6 +92,7 @@ dialog.confirm p { max-height: 40dvh; overflow: auto }
 .stories h2 { font: 600 1rem var(--font-sans) }
 .effect { padding: 0; border: 0 }
 .effect summary { padding-block: 0.3rem; font-weight: normal }
+.effect .latin { display: inline-block; min-width: 11rem }
 .effect ul { display: grid; gap: 0.35rem; margin: 0.25rem 0 0.5rem; padding-inline-start: 1.1rem; list-style: none }
 
 /* The first screen */
@@ -137,6 +139,7 @@ dialog.confirm p { max-height: 40dvh; overflow: auto }
 .detail > header h2 { font: 600 1.9rem var(--font-heading) }
 .detail > header h2.genus { font-style: italic }
 .detail > :is(p, h3, ul, ol) { margin: 0 }
+.earliest small { white-space: normal }
 .detail > h3 { margin-top: 0.75rem }
 .outline .dot { margin-inline-end: 0.25rem }
 .twigs { display: flex; flex-wrap: wrap; gap: 0.5rem; margin: 0; padding: 0; list-style: none }

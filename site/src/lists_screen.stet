@@ -32,7 +32,7 @@ view ListsScreen(quarter: Quarter? = none) at "/lists" in Shell {
     </button>
   </header>
   for other in @sheet.choices if other.unfinished > 0 and other.quarter != @sheet.quarter {
-    <p class="alert warning reminder">
+    <p class="alert warning">
       <a href="/lists?quarter={other.quarter}">
         "Your list for {other.quarter.label()} has {other.unfinished.with_noun("line", "lines")} to hand in or resubmit."
       </a>

@@ -100,7 +100,11 @@ view NameField(label: Str, known: [Branch], edit text: Text, on.enter) {
       view row(name) { "{name}" }
     </combobox.Combobox>
     <small>
-      if @is_new { "This will be added to the tree too." } else { "Pick one, or type a new name." }
+      if @is_new {
+        "That name is new, so it will be added too."
+      } else {
+        "Pick one, or type a new name."
+      }
     </small>
   </label>
 }
