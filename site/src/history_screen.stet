@@ -66,7 +66,8 @@ view LabEffect(effect: Effect) {
     <ul>
       for i, shift in effect.shifts if @was_opened key i {
         <li>
-          <i class="latin">"{shift.species} "</i>
+          <i class="latin">{shift.species}</i>
+          " "
           <Worth novelty={shift.before}/>
           " → "
           <Worth novelty={shift.after}/>
