@@ -40,14 +40,19 @@ pub data OpenLine { id: Text, lab_id: Text, line: Line }
 pub fn OpenLine.turn(self) -> Int { @line.stamp?.turn else Int.max_value() }
 
 pub fn own_lab(db: State, user: User) -> Text {
-  db.seats.get(user.id) else fail calls.forbidden("Only someone in a lab has lists.")
+  :lab(lab_id) =
+    seat_of(db, user.id, user.role) else fail calls.forbidden("Only someone in a lab has lists.")
+  lab_id
 }
 
 // Returns none if the line is another lab's.
 pub fn read_for_lab(db: State, user: User, id: Str, stored: Private<Line>) -> OpenLine? {
-  claim if result is not none { db.seats.row(user.id) == stored.owner }
+  claim if result is not none {
+    db.seats.row(user.id) == stored.owner and not roles.is_curator(user.role)
+  }
 
-  reader = private_rows.read_as(try db.seats.get(user.id))
+  :lab(lab_id) = seat_of(db, user.id, user.role) else return none
+  reader = private_rows.read_as(lab_id)
   OpenLine { id, lab_id: stored.owner, line: try stored.read(reader) }
 }
 

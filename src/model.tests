@@ -1,6 +1,6 @@
-// The consortium as it would be kept on paper, for drawn_runs.tests to compare the server with. It's
-// written from SPEC.md and NOTES.md, and calls none of the server's code. It has no clock and no
-// count of turns, just a pile of lines in the order that they came.
+// The consortium as it would be kept on paper, for drawn_runs.tests to compare the server with.
+// It's written from SPEC.md and NOTES.md, and calls none of the server's code. It has no clock and
+// no count of turns, just a pile of lines in the order that they came.
 
 pub type Stage = draft | waiting | accepted | returned
 

@@ -1,5 +1,5 @@
 import test_tabs { css }
-import server/scenarios { TestClient, anonymous, becomes_true, checkpoint }
+import server/scenarios { TestClient, anonymous, becomes_true, checkpoint, stored_rows }
 import ./access { Seat }
 import ./account { joined, mailed_code, signed_in }
 import ./labs
@@ -76,6 +76,15 @@ test "a curator can't join a lab, or put anyone in one that doesn't exist" with 
       and e.kind is :forbidden
     expect curator.send(Server.people.set_seat(ann_id, :lab("nowhere"))) fails e
       and e.message == "There's no such lab."
+  })
+}
+
+test "someone who is made a curator gives up their seat" with scenarios {
+  play(() => {
+    curator = signed_in("curator")
+    (_, ann_id) = invited("ann", :lab(curator.send(Server.labs.add("Kew"))))
+    curator.send(Server.people.set_seat(ann_id, :curator))
+    expect stored_rows("seats").is_empty()
   })
 }
 

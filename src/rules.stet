@@ -21,6 +21,11 @@ pub State is saved_state.Stored {
       tx.keeps_rule("only a curator changes the labs, or who is in them", same_labs or is_curator)
     proved require kept_labs
 
+    // The prover doesn't follow the library's table of accounts, so this is only guarded.
+    sits_apart = seats.all_changes(before.seats, (id, _, _) => not is_seated_curator(after, tx, id))
+      and tx.members.new_roles().all(given => not is_seated_curator(after, tx, given.id))
+    tx.guard_rule("a curator is in no lab", sits_apart)
+
     same_tree = branches.all_changes(before.branches, (_, _, _) => false)
     kept_tree = tx.keeps_rule("only a curator changes the tree", same_tree or is_curator)
     proved require kept_tree
@@ -32,7 +37,8 @@ pub State is saved_state.Stored {
     kept_ranks = tx.keeps_rule("a branch keeps its rank", same_ranks)
     proved require kept_ranks
 
-    own_lab = before.seats.get(tx.user_id)
+    // So that these rules needn't rest on the one above, a curator's seat would count for nothing.
+    own_lab = if is_curator { none } else { before.seats.get(tx.user_id) }
     only_own_lines = lines.all_changes(before.lines, (_, earlier, later) => {
       (is_absent_or_owned(earlier, own_lab) and is_absent_or_owned(later, own_lab))
         or (is_curator and is_only_a_decision(earlier, later))
@@ -53,12 +59,19 @@ pub State is saved_state.Stored {
     )
     proved require kept_decisions
 
+    stays_as_accepted = lines.all_changes(before.lines, (_, earlier, later) => {
+      opened(earlier)?.status != :accepted or is_only_a_decision(earlier, later)
+    })
+
+    kept_accepted = tx.keeps_rule("nobody edits or removes an accepted line", stays_as_accepted)
+    proved require kept_accepted
+
     no_backdating = last_turn >= before.last_turn
       and lines.all_changes(before.lines, (_, earlier, later) => {
         line = opened(later) else return true
         stamp = line.stamp else return true
         is_new_time = stamp.at == tx.now and before.last_turn < stamp.turn <= last_turn
-        is_new_time or (is_curator and is_only_a_decision(earlier, later))
+        if is_curator { is_only_a_decision(earlier, later) } else { is_new_time }
       })
 
     kept_times =
@@ -99,6 +112,12 @@ pub State is saved_state.Stored {
 
     checks.guard_rule("an accepted species has its genus in the tree", is_placed and stays_placed)
   }
+}
+
+fn is_seated_curator(db: State, tx: saved_state.Tx, user_id: Str) -> Bool {
+  db.seats.has(user_id)
+    and tx.members.get(user_id) is some(member)
+    and roles.is_curator(member.role)
 }
 
 fn is_absent_or_owned(stored: Private<Line>?, lab_id: Text?) -> Bool {

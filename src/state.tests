@@ -40,6 +40,10 @@ fn genus_in(parent_id: Str, name: BranchName) -> Branch {
 // Returns whether the rules let `user_id` make this edit to the sample.
 fn is_allowed(user_id: Str, make_edit: fn(edit State)) -> Bool {
   role = if user_id == "curator" { Role.curator } else { Role.member }
+  is_allowed_as(user_id, role, make_edit)
+}
+
+fn is_allowed_as(user_id: Str, role: Role, make_edit: fn(edit State)) -> Bool {
   before = sample_state()
   var after = copy before, tx = saved_state.fake_tx(user_id, now, role.rank())
   make_edit(edit after)
@@ -58,6 +62,24 @@ test "only a curator changes the labs, or who is in them" {
   expect not is_allowed("ann", db => db.labs.put(id, Lab { name: "Other" }))
   expect is_allowed("curator", db => db.seats.put("bo", "kew"))
   expect not is_allowed("bo", db => db.seats.put("bo", "kew"))
+}
+
+// Returns whether a curator may give someone this role, and leave them with a seat or without.
+fn may_place(role: Role, had_seat: Bool, has_seat: Bool) -> Bool {
+  var before = sample_state(), tx = saved_state.fake_tx("curator", now, Role.curator.rank())
+  id = members.add_account(edit tx, "cy@example.com", members.no_password(), database).id
+  if had_seat { before.seats.put(id, "kew") }
+  var after = copy before
+  if has_seat { after.seats.put(id, "kew") } else { after.seats.remove(id) }
+  members.set_role(edit tx, id, role.rank(), members.allowed_by_app(), database)
+  saved_state.run_rules(before, after, edit tx)
+  tx.broken_rule is none
+}
+
+test "a curator is in no lab" {
+  had_seat = each(false, true)
+  expect may_place(:member, had_seat, true) and may_place(:curator, had_seat, false)
+  expect not may_place(:curator, had_seat, true)
 }
 
 test "only a curator changes the tree" {
@@ -132,6 +154,16 @@ test "a curator changes nothing of a line but its status" {
   }
 
   expect not is_allowed("curator", db => db.lines.put("waiting", Private("sanger", accepted)))
+}
+
+test "a curator who somehow had a seat in a lab still couldn't edit its lines" {
+  (id, status) = (each("waiting", "accepted"), each(Status.waiting, Status.accepted))
+  restamped = Line { ..cat, status, stamp: Stamp { turn: 6, at: now } }
+  for line in [copy restamped, Line { ..restamped, assembly: "x" }, cat] {
+    expect not is_allowed_as("ann", :curator, db => save(edit db, id, line))
+  }
+
+  expect not is_allowed_as("ann", :curator, db => db.lines.remove(id))
 }
 
 test "an accepted species has its genus in the tree" {
