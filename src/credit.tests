@@ -1,6 +1,6 @@
 import calls { Seen }
 import tasks
-import server/scenarios { anonymous, kill, start }
+import server/scenarios { anonymous, kill, move_clock, start }
 import ./account { joined }
 import ./consortium { draft, drafts_of, founded, hand_in, line_of, lines_of, this_quarter }
 import ./consortium { Consortium }
@@ -64,6 +64,29 @@ test "a resubmitted line goes behind a rival's, even after a restart" {
     all.accept(all.ann, "Felis catus")
     all.accept(all.bo, "Lynx lynx")
     expect points(all) == (10, 100)
+  })
+}
+
+test "lines rank in the order that they came, even if the clock is set back" {
+  play(() => {
+    all = founded()
+    hand_in(all.bo, "Lynx lynx")
+    draft(all.bo, "Felis catus")
+    hand_in(all.ann, "Canis lupus")
+    move_clock(each(-1s, -1h, -720h))
+    if each(false, true) {
+      kill()
+      start([])
+    }
+
+    draft(all.bo, "Felis chaus")
+    all.bo.send(Server.lists.hand_in(drafts_of(all.bo)))
+    lynx = line_of(all.bo, "Lynx lynx")
+    _ = all.bo.send(Server.lists.resubmit(lynx.id, renamed(lynx, "Lynx rufus")))
+    all.curator.send(Server.review.accept(Seen.of(lines_of(all.bo) + lines_of(all.ann))))
+    expect points(all) == (100, 43)
+    expect all.bo.send(Server.sheets.sheet(none)).rows.map(it => it.novelty?.points else 0)
+      == [10, 30, 3]
   })
 }
 

@@ -51,6 +51,7 @@ export mutation edit_draft(user: User, edit db: State, id: Text, change: Edit<De
 
   edited = with_change(db, user, line, change)
   db.lines.put(id, Private(lab_id, edited))
+  proof db.keeps_turns(old db)
   details_of(edited)
 }
 
@@ -59,6 +60,7 @@ export mutation hand_in(user: User, edit db: State, edit tx: Tx, seen: Seen<List
   check_unchanged(db, user, seen)
   for id in seen.value.map(it => it.id).sorted() {
     invariant db.has_only_handed_in(old db, tx.now)
+    invariant if (old db).has_no_ties() { db.has_no_ties() }
 
     OpenLine { lab_id, line, .. } = access.line_to_change(db, user, id)
     if line.status is not :draft {
@@ -87,6 +89,8 @@ export mutation resubmit(
 
 // Puts a line at the back of the curator's queue.
 fn submit(edit db: State, tx: Tx, id: Str, lab_id: Str, line: Line) {
+  claim if (old db).has_no_ties() { db.has_no_ties() }
+
   db.last_turn += 1
   stamp = Stamp { turn: db.last_turn, at: tx.now }
   db.lines.put(id, Private(lab_id, Line { ..line, status: :waiting, stamp }))
@@ -114,6 +118,10 @@ fn details_of(line: Line) -> Details {
 }
 
 fn with_change(db: State, user: User, line: Line, change: Edit<Details>) -> Line {
+  claim if succeeds {
+    result == Line { ..line, species: result.species, assembly: result.assembly }
+  }
+
   var others = species_listed(db, user, line.quarter)
   _ = others.swap_remove(line.species)
   (species, assembly) = read_details(change.over(details_of(line)), others)

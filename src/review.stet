@@ -37,6 +37,7 @@ export mutation reopen(staff: Staff, edit db: State, edit tx: Tx, seen: Seen<Lin
   if found.line.status is :waiting { fail calls.invalid("That line is already waiting.") }
   before = ledger.accepted(db)
   set_status(edit db, found, :waiting, "")
+  proof db.keeps_turns(old db)
   if found.line.status is :accepted {
     history.record(edit db, edit tx, :unaccepted(found.line.species.name()), before)
   }

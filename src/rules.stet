@@ -78,6 +78,11 @@ pub State is saved_state.Stored {
       tx.keeps_rule("a line that's changed or resubmitted gets a new time", no_backdating)
     proved require kept_times
 
+    // No mutation makes a tie. `invariants` has the test of this, which covers older rows too.
+    if not tx.skips_proof {
+      proved require if before.has_no_ties() { after.has_no_ties() }
+    }
+
     only_added =
       history.all_changes(before.history, (_, earlier, _) => earlier is none and is_curator)
     kept_history =
@@ -111,6 +116,17 @@ pub State is saved_state.Stored {
     })
 
     checks.guard_rule("an accepted species has its genus in the tree", is_placed and stays_placed)
+
+    has_own_turn = after.last_turn >= before.last_turn
+      and after.lines.all_changes(before.lines, (_, _, later) => {
+        turn = opened(later)?.stamp?.turn else return true
+        turn <= after.last_turn and after.lines.count_by(it => it.turn, turn) == 1
+      })
+
+    // A start has no earlier rows to trust, and a proof can't learn enough from the index there.
+    is_tie_free = has_own_turn and (before.lines.size() > 0 or after.passes_test_for_ties())
+    checks.guard_rule("no two lines tie", is_tie_free)
+    proved require if before.has_no_ties() and checks.have_passed() { after.has_no_ties() }
   }
 }
 

@@ -133,6 +133,21 @@ test "a line that's changed or resubmitted gets a new time" {
   expect not is_allowed("ann", db => db.last_turn = 4)
 }
 
+test "no two lines tie" {
+  fresh = Line { ..waiting_cat, stamp: Stamp { turn: 6, at: now } }
+  expect not is_allowed("ann", db => {
+    save(edit db, "draft", fresh)
+    save(edit db, "new", Line { ..fresh, species: Species { genus: "Felis", epithet: "chaus" } })
+  })
+
+  expect sample_state().passes_test_for_ties()
+  expect not State { ..sample_state(), last_turn: 2 }.passes_test_for_ties()
+
+  // The store refuses a tie too, by its index.
+  expect sample_state().lines.has_conflict("new", Private("sanger", waiting_cat))
+  expect not sample_state().lines.has_conflict("new", Private("sanger", fresh))
+}
+
 test "only a curator accepts, returns or unaccepts a line" {
   status = each(Status.accepted, Status.returned)
   expect is_allowed("curator", db => save(edit db, "waiting", decided(status, 1)))
