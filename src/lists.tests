@@ -1,3 +1,4 @@
+import tasks
 import server/scenarios { kill, start, wait }
 import ./consortium { draft, drafts_of, founded, hand_in, line_of, lines_of, this_quarter }
 import ./main { play }
@@ -45,6 +46,20 @@ test "one bad row refuses them all, and the message says which" {
     expect draft(ann, "Lynx lynx\n".repeat(2_000)) fails e
       and e.message == "A quarter's list can have up to 2,000 species."
     expect lines_of(ann).size == 1
+  })
+}
+
+test "two colleagues add one species at the same moment, and it's listed once" {
+  play(() => {
+    all = founded()
+    colleagues = [copy all.ann, invited("cy", :lab(all.kew)).0]
+    adding = Server.lists.add_drafts(this_quarter, "Felis catus")
+    simulate(only: [], () => {
+      replies = tasks.map_index(2, i => colleagues[i].post_call(adding))
+      expect replies.count(it => it.status() == 200) == 1
+      expect replies.count(it => it.contains("Felis catus is already on this list.")) == 1
+      expect lines_of(all.ann).size == 1
+    })
   })
 }
 

@@ -59,11 +59,14 @@ pub data Line {
   reason: Text = "",
 } where (stamp is none) == (status is :draft)
 
-pub data LineIndexes {
-  lab: store.Index<Text>,
-  status: store.Index<Int>,
-  turn: store.Index<Int>,
-  accepted_genus: store.Index<Text>,
+// `listed` keeps a species from being twice on one list. It has to stay private, since any code
+// that could search it could find out what a lab is working on.
+pub type LineIndexes {
+  pub lab: store.Index<Text>,
+  pub status: store.Index<Int>,
+  pub turn: store.Index<Int>,
+  pub accepted_genus: store.Index<Text>,
+  listed: store.Index<(Text, Int, Int, Text, Text)>,
 }
 
 pub LineIndexes is store.Indexes<Text, Private<Line>> {
@@ -71,6 +74,8 @@ pub LineIndexes is store.Indexes<Text, Private<Line>> {
     @lab.add(stored.owner)
     line = copy stored.read_for_index(@status)
     @status.add(Int(line.status))
+    (quarter, species) = (line.quarter, line.species)
+    @listed.add_unique((stored.owner, quarter.year, quarter.number, species.genus, species.epithet))
     if line.stamp is some(stamp) { @turn.add_unique(stamp.turn) }
     if line.status is :accepted { @accepted_genus.add(line.species.genus) }
   }

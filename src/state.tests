@@ -148,6 +148,21 @@ test "no two lines tie" {
   expect not sample_state().lines.has_conflict("new", Private("sanger", fresh))
 }
 
+test "a species is on a list only once, whatever its status" {
+  var db = State {}
+  db.lines.insert("first", Private("kew", each(cat, decided(:accepted, 1), decided(:returned, 1))))
+  expect db.lines.has_conflict("again", Private("kew", Line { ..cat, assembly: "GCA_1" }))
+  expect not db.lines.has_conflict("again", Private("sanger", cat))
+  for line in [
+    Line { ..cat, quarter: Quarter { year: 2026, number: 1 } },
+    Line { ..cat, quarter: Quarter { year: 2027, number: 2 } },
+    Line { ..cat, species: Species { genus: "Felis", epithet: "chaus" } },
+    Line { ..cat, species: Species { genus: "Lemur", epithet: "catus" } },
+  ] {
+    expect not db.lines.has_conflict("again", Private("kew", line))
+  }
+}
+
 test "only a curator accepts, returns or unaccepts a line" {
   status = each(Status.accepted, Status.returned)
   expect is_allowed("curator", db => save(edit db, "waiting", decided(status, 1)))
