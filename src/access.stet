@@ -36,6 +36,10 @@ pub fn branch(db: State, id: Str) -> Branch {
 // A line that someone has been allowed to read.
 pub data OpenLine { id: Text, lab_id: Text, line: Line }
 
+pub spec fn OpenLine.is_saved_in(self, db: State) -> Bool {
+  db.line(@id) == @line and db.lines.row(@id)?.owner == @lab_id
+}
+
 // A draft would come after all that has been handed in.
 pub fn OpenLine.turn(self) -> Int { @line.stamp?.turn else Int.max_value() }
 
@@ -97,6 +101,8 @@ pub fn lines_to_review(db: State, staff: Staff, status: Status) -> List<OpenLine
 }
 
 pub fn line_to_review(db: State, staff: Staff, id: Str) -> OpenLine {
+  claim if succeeds { result.id == id and result.is_saved_in(db) and result.line.status is not :draft }
+
   if db.lines.get(id) is some(stored) and read_for_curator(staff, id, stored) is some(found) {
     return found
   }

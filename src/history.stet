@@ -12,6 +12,7 @@ import ./tree_edits
 // `before` is the ledger from before the deed was done.
 pub fn record(edit db: State, edit tx: Tx, deed: Deed, before: [Scored]) {
   claim identical(db.lines, old db.lines)
+  claim db.history.size() > (old db).history.size()
 
   event = Event {
     at: tx.now,

@@ -37,7 +37,6 @@ export mutation reopen(staff: Staff, edit db: State, edit tx: Tx, seen: Seen<Lin
   if found.line.status is :waiting { fail calls.invalid("That line is already waiting.") }
   before = ledger.accepted(db)
   set_status(edit db, found, :waiting, "")
-  proof db.keeps_turns(old db)
   if found.line.status is :accepted {
     history.record(edit db, edit tx, :unaccepted(found.line.species.name()), before)
   }
@@ -52,9 +51,11 @@ fn check_unchanged(db: State, staff: Staff, seen: Seen<List<Line>>) {
 
 fn decide(edit db: State, staff: Staff, chosen: [Line], status: Status, reason: Str) {
   claim db.has_only_decided(old db)
+  claim status is :accepted or db.has_same_accepted(old db)
 
   for shown in chosen {
     invariant db.has_only_decided(old db)
+    invariant status is :accepted or db.has_same_accepted(old db)
 
     found = access.line_to_review(db, staff, shown.id)
     if found.line.status is not :waiting {
@@ -66,5 +67,10 @@ fn decide(edit db: State, staff: Staff, chosen: [Line], status: Status, reason: 
 }
 
 fn set_status(edit db: State, found: OpenLine, status: Status, reason: Str) {
+  proved require found.is_saved_in(db) and found.line.status is not :draft
+  claim db.has_only_decided(old db)
+  claim found.line.status is :accepted or status is :accepted or db.has_same_accepted(old db)
+  claim if (old db).has_no_ties() { db.has_no_ties() }
+
   db.lines.put(found.id, Private(found.lab_id, state.Line { ..found.line, status, reason }))
 }

@@ -88,6 +88,22 @@ pub State is saved_state.Stored {
     kept_history =
       tx.keeps_rule("only a curator adds to the history, and nobody rewrites it", only_added)
     proved require kept_history
+
+    same_accepted = lines.all_changes(before.lines, (_, earlier, later) => {
+      (opened(earlier)?.status == :accepted) == (opened(later)?.status == :accepted)
+    })
+
+    same_places = branches.all_changes(before.branches, (_, earlier, later) => {
+      was = earlier else return true
+      branch = later else return not after.has_species(was)
+      was.parent_id == branch.parent_id and (was.rank is not :genus or was.name == branch.name)
+    })
+
+    kept_record = tx.keeps_rule(
+      "a change that could shift the credit adds to the history",
+      (same_accepted and same_places) or history.size() > before.history.size(),
+    )
+    proved require kept_record
   }
 
   // These are true of all the rows. A new release tests them before it starts.
@@ -181,5 +197,11 @@ pub spec fn State.has_only_decided(self, before: State) -> Bool {
   every id: Text {
     (earlier, later) = (before.lines.row(id), @lines.row(id))
     later == earlier or is_only_a_decision(earlier, later)
+  }
+}
+
+pub spec fn State.has_same_accepted(self, before: State) -> Bool {
+  every id: Text {
+    (@line(id)?.status == :accepted) == (before.line(id)?.status == :accepted)
   }
 }

@@ -20,8 +20,10 @@ fn sample_state() -> State {
   var sample = State {}
   sample.labs.insert("kew", Lab { name: "Kew" })
   sample.branches.insert("o", Branch { rank: :order, name: "Carnivora", parent_id: none })
-  sample.branches.insert("f", Branch { rank: :family, name: "Felidae", parent_id: "o" })
+  sample.branches.insert("f", family_in("o", "Felidae"))
   sample.branches.insert("g", genus_in("f", "Felis"))
+  sample.branches.insert("o2", Branch { rank: :order, name: "Rodentia", parent_id: none })
+  sample.branches.insert("f2", family_in("o2", "Muridae"))
   sample.seats.insert("ann", "kew")
   sample.seats.insert("bo", "sanger")
   sample.lines.insert("draft", Private("kew", cat))
@@ -31,6 +33,10 @@ fn sample_state() -> State {
   sample.history.insert("first", acceptance)
   sample.last_turn = 5
   sample
+}
+
+fn family_in(parent_id: Str, name: BranchName) -> Branch {
+  Branch { rank: :family, name, parent_id: Text(parent_id) }
 }
 
 fn genus_in(parent_id: Str, name: BranchName) -> Branch {
@@ -43,10 +49,17 @@ fn is_allowed(user_id: Str, make_edit: fn(edit State)) -> Bool {
   is_allowed_as(user_id, role, make_edit)
 }
 
-fn is_allowed_as(user_id: Str, role: Role, make_edit: fn(edit State)) -> Bool {
+// A curator's edit comes with a new row of history, unless `is_recorded` is false.
+fn is_allowed_as(
+  user_id: Str,
+  role: Role,
+  is_recorded: Bool = true,
+  make_edit: fn(edit State),
+) -> Bool {
   before = sample_state()
   var after = copy before, tx = saved_state.fake_tx(user_id, now, role.rank())
   make_edit(edit after)
+  if role is :curator and is_recorded { after.history.insert("latest", acceptance) }
   saved_state.run_rules(before, after, edit tx)
   tx.broken_rule is none
 }
@@ -205,4 +218,37 @@ test "only a curator adds to the history, and nobody rewrites it" {
   expect is_allowed("curator", db => db.history.put("second", acceptance))
   expect not is_allowed("ann", db => db.history.put("second", acceptance))
   expect not is_allowed("curator", db => db.history.remove("first"))
+}
+
+fn is_allowed_only_if_recorded(make_edit: fn(edit State)) -> Bool {
+  is_allowed("curator", make_edit) and not is_allowed_unrecorded(make_edit)
+}
+
+fn is_allowed_unrecorded(make_edit: fn(edit State)) -> Bool {
+  is_allowed_as("curator", :curator, is_recorded: false, make_edit)
+}
+
+test "accepting a line, or undoing that, adds to the history" {
+  expect is_allowed_only_if_recorded(db => save(edit db, "waiting", decided(:accepted, 1)))
+  undone = decided(each(Status.waiting, Status.returned), 2)
+  expect is_allowed_only_if_recorded(db => save(edit db, "accepted", undone))
+  expect is_allowed_unrecorded(db => save(edit db, "waiting", decided(:returned, 1)))
+}
+
+test "moving a branch adds to the history, however it's done" {
+  expect is_allowed_only_if_recorded(db => db.branches.put("g", genus_in("f2", "Felis")))
+  expect is_allowed_only_if_recorded(db => db.branches.put("f", family_in("o2", "Felidae")))
+  expect is_allowed_only_if_recorded(db => {
+    db.branches.remove("g")
+    db.branches.put("new", genus_in("f2", "Felis"))
+  })
+
+  expect is_allowed_only_if_recorded(db => {
+    db.branches.put("g", genus_in("f", "Lynx"))
+    db.branches.put("new", genus_in("f2", "Felis"))
+  })
+
+  expect is_allowed_unrecorded(db => db.branches.put("new", genus_in("f", "Lynx")))
+  expect is_allowed_unrecorded(db => db.branches.put("f", family_in("o", "Felinae")))
+  expect is_allowed_unrecorded(db => db.branches.remove("f2"))
 }
