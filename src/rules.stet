@@ -133,6 +133,12 @@ pub State is saved_state.Stored {
 
     checks.guard_rule("an accepted species has its genus in the tree", is_placed and stays_placed)
 
+    // A line without a lab would take credit from the others, and be in nobody's standing.
+    has_lab = after.lines.all_new_values(before.lines, line => line.owner, id => after.labs.has(id))
+      and after.seats.all_new_values(before.seats, id => id, id => after.labs.has(id))
+      and after.labs.all_changes(before.labs, (_, _, later) => later is not none)
+    checks.guard_rule("each line and seat has its lab, which is never removed", has_lab)
+
     has_own_turn = after.last_turn >= before.last_turn
       and after.lines.all_changes(before.lines, (_, _, later) => {
         turn = opened(later)?.stamp?.turn else return true

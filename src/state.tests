@@ -19,6 +19,7 @@ fn decided(status: Status, turn: Int) -> Line {
 fn sample_state() -> State {
   var sample = State {}
   sample.labs.insert("kew", Lab { name: "Kew" })
+  sample.labs.insert("sanger", Lab { name: "Sanger" })
   sample.branches.insert("o", Branch { rank: :order, name: "Carnivora", parent_id: none })
   sample.branches.insert("f", family_in("o", "Felidae"))
   sample.branches.insert("g", genus_in("f", "Felis"))
@@ -75,6 +76,11 @@ test "only a curator changes the labs, or who is in them" {
   expect not is_allowed("ann", db => db.labs.put(id, Lab { name: "Other" }))
   expect is_allowed("curator", db => db.seats.put("bo", "kew"))
   expect not is_allowed("bo", db => db.seats.put("bo", "kew"))
+}
+
+test "each line and seat has its lab, which is never removed" {
+  expect not is_allowed("curator", db => db.labs.remove(each("kew", "sanger")))
+  expect not is_allowed("curator", db => db.seats.put("bo", "nowhere"))
 }
 
 // Returns whether a curator may give someone this role, and leave them with a seat or without.
