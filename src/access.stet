@@ -40,6 +40,12 @@ pub spec fn OpenLine.is_saved_in(self, db: State) -> Bool {
   db.line(@id) == @line and db.lines.row(@id)?.owner == @lab_id
 }
 
+pub spec fn is_in_order_of_id(lines: [OpenLine]) -> Bool {
+  every j in 0..lines.size {
+    every i in 0..j { lines[i].id < lines[j].id }
+  }
+}
+
 // A draft would come after all that has been handed in.
 pub fn OpenLine.turn(self) -> Int { @line.stamp?.turn else Int.max_value() }
 
@@ -101,7 +107,9 @@ pub fn lines_to_review(db: State, staff: Staff, status: Status) -> List<OpenLine
 }
 
 pub fn line_to_review(db: State, staff: Staff, id: Str) -> OpenLine {
-  claim if succeeds { result.id == id and result.is_saved_in(db) and result.line.status is not :draft }
+  claim if succeeds {
+    result.id == id and result.is_saved_in(db) and result.line.status is not :draft
+  }
 
   if db.lines.get(id) is some(stored) and read_for_curator(staff, id, stored) is some(found) {
     return found
@@ -120,6 +128,37 @@ pub fn read_accepted(id: Str, stored: Private<Line>) -> OpenLine? {
 }
 
 pub fn accepted_lines(db: State) -> List<OpenLine> {
+  claim every found in result { found.is_saved_in(db) and found.line.status is :accepted }
+  claim every id: Text {
+    if db.line(id)?.status == :accepted {
+      any found in result { found.id == id }
+    }
+  }
+
+  claim is_in_order_of_id(result)
+
   rows = db.lines.all_with_key(it => it.status, Int(Status.accepted)).to_list()
-  rows.filter_map(((id, stored)) => read_accepted(id, stored))
+  prove every j in 0..rows.size {
+    every i in 0..j { rows[i].0 < rows[j].0 }
+  }
+
+  var lines = List<OpenLine>()
+  for done, (id, stored) in rows {
+    invariant every found in lines { found.is_saved_in(db) and found.line.status is :accepted }
+    invariant every i in 0..done {
+      if db.line(rows[i].0)?.status == :accepted {
+        any found in lines { found.id == rows[i].0 }
+      }
+    }
+
+    invariant every found in lines {
+      every j in done..rows.size { found.id < rows[j].0 }
+    }
+
+    invariant is_in_order_of_id(lines)
+
+    if read_accepted(id, stored) is some(found) { lines.push(found) }
+  }
+
+  lines
 }

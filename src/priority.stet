@@ -6,7 +6,7 @@ import ../share/novelty { Novelty }
 pub data Entry { turn: Int, order: Text, family: Text, genus: Text, species: Text }
 
 // The rule as the consortium would say it, by comparing one entry with every other.
-spec fn deserved(entry: Entry, entries: [Entry]) -> Novelty {
+pub spec fn deserved(entry: Entry, entries: [Entry]) -> Novelty {
   if any other in entries { other.turn < entry.turn and other.species == entry.species } {
     :repeat
   } else if any other in entries { other.turn < entry.turn and other.genus == entry.genus } {

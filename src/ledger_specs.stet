@@ -1,0 +1,71 @@
+// What the claims in ledger.stet mean, in terms of the saved rows. None of this runs.
+part of ledger
+
+// Whether the branch with this id is that genus, and is in that family and order.
+spec fn is_placed(db: State, id: Text, genus: Str, place: Lineage) -> Bool {
+  db.branches.row(id) is some(branch)
+    and branch.rank is :genus
+    and branch.name == genus
+    and branch.parent_id is some(family_id)
+    and db.branches.row(family_id) is some(family)
+    and family.name == place.family
+    and family.parent_id is some(order_id)
+    and db.branches.row(order_id) is some(order)
+    and order.name == place.order
+}
+
+// Whether the entry has the line's species and turn, and its place in the tree as that is now.
+spec fn stands_for(entry: Entry, line: state.Line, db: State) -> Bool {
+  entry.genus == line.species.genus
+    and entry.species == line.species.name()
+    and lineage(db, entry.genus) == Lineage { order: entry.order, family: entry.family }
+    and if line.stamp is some(stamp) { entry.turn == stamp.turn }
+}
+
+spec fn has_only_accepted(scored: [Scored], db: State) -> Bool {
+  every it in scored {
+    it.found.is_saved_in(db)
+      and it.found.line.status is :accepted
+      and stands_for(it.entry, it.found.line, db)
+  }
+}
+
+// That an accepted species does have a lineage is checked on every change, in rules.stet.
+spec fn has_all_accepted(scored: [Scored], db: State) -> Bool {
+  every id: Text {
+    if db.line(id) is some(line)
+        and line.status is :accepted
+        and lineage(db, line.species.genus) is not none {
+      any it in scored { it.found.id == id }
+    }
+  }
+}
+
+spec fn has_no_line_twice(scored: [Scored]) -> Bool {
+  every j in 0..scored.size {
+    every i in 0..j { scored[i].found.id != scored[j].found.id }
+  }
+}
+
+// Whether each earns what it deserves among the others, and they're in order of submission.
+spec fn is_ranked(scored: [Scored]) -> Bool {
+  entries = scored.map(it => it.entry)
+  is_in_order = every j in 0..scored.size {
+    every i in 0..j { scored[i].entry.turn <= scored[j].entry.turn }
+  }
+
+  is_in_order and every it in scored { it.novelty == priority.deserved(it.entry, entries) }
+}
+
+// Of any two on one branch, the second isn't paid for opening it. This doesn't look at their turns.
+spec fn pays_for_nothing_twice(scored: [Scored]) -> Bool {
+  every j in 0..scored.size {
+    every i in 0..j {
+      (first, second, novelty) = (scored[i].entry, scored[j].entry, scored[j].novelty)
+      (first.order != second.order or not novelty.opens(:order))
+        and (first.family != second.family or not novelty.opens(:family))
+        and (first.genus != second.genus or not novelty.opens(:genus))
+        and (first.species != second.species or novelty.points == 0)
+    }
+  }
+}
