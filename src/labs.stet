@@ -14,6 +14,12 @@ pub data LabTag { id: Text, name: Text, number: Int }
 
 // By id.
 pub fn tags(db: State) -> Map<Text, LabTag> {
+  claim every id, tag in result { tag.id == id }
+  claim every id: Text { result.has(id) == (db.labs.row(id) is not none) }
+  claim every id: Text {
+    result.values().count(tag => tag.id == id) == if result.has(id) { 1 } else { 0 }
+  }
+
   var found = Map<Text, LabTag>()
   for row in db.labs.all() {
     found[row.key()] = LabTag { id: row.key(), name: row.value().name, number: found.size }
