@@ -68,8 +68,25 @@ pub fn read_for_lab(db: State, user: User, id: Str, stored: Private<Line>) -> Op
 
 // In the order that they were added.
 pub fn own_lines(db: State, user: User) -> List<OpenLine> {
+  claim succeeds == (db.seats.row(user.id) is not none and not roles.is_curator(user.role))
+  claim if succeeds {
+    every found in result {
+      found.is_saved_in(db) and db.seats.row(user.id) == found.lab_id
+    }
+  }
+
+  claim if succeeds {
+    every id: Text {
+      if db.lines.row(id) is some(stored) and db.seats.row(user.id) == stored.owner {
+        any found in result { found.id == id }
+      }
+    }
+  }
+
+  claim if succeeds { is_in_order_of_id(result) }
+
   rows = db.lines.all_with_key(it => it.lab, own_lab(db, user)).to_list()
-  rows.filter_map(((id, stored)) => read_for_lab(db, user, id, stored))
+  open_each(rows, (id, stored) => read_for_lab(db, user, id, stored))
 }
 
 // Another lab's line gets the same answer as one that doesn't exist.
@@ -138,26 +155,47 @@ pub fn accepted_lines(db: State) -> List<OpenLine> {
   claim is_in_order_of_id(result)
 
   rows = db.lines.all_with_key(it => it.status, Int(Status.accepted)).to_list()
-  prove every j in 0..rows.size {
+  prove every id: Text {
+    if db.line(id)?.status == :accepted {
+      any row in rows { row.0 == id }
+    }
+  }
+
+  open_each(rows, (id, stored) => read_accepted(id, stored))
+}
+
+// This is `filter_map`, with what a proof needs to know of it.
+fn open_each(
+  rows: [(Text, Private<Line>)],
+  open: pure fn(Str, Private<Line>) -> OpenLine?,
+) -> List<OpenLine> {
+  proved require every j in 0..rows.size {
     every i in 0..j { rows[i].0 < rows[j].0 }
   }
 
+  proved require every (id, stored) in rows {
+    if open(id, stored) is some(found) { found.id == id }
+  }
+
+  claim every found in result {
+    any (id, stored) in rows { open(id, stored) == found }
+  }
+
+  claim every (id, stored) in rows {
+    if open(id, stored) is some(found) { result.has(found) }
+  }
+
+  claim is_in_order_of_id(result)
+
   var lines = List<OpenLine>()
   for done, (id, stored) in rows {
-    invariant every found in lines { found.is_saved_in(db) and found.line.status is :accepted }
-    invariant every i in 0..done {
-      if db.line(rows[i].0)?.status == :accepted {
-        any found in lines { found.id == rows[i].0 }
-      }
-    }
-
     invariant every found in lines {
       every j in done..rows.size { found.id < rows[j].0 }
     }
 
     invariant is_in_order_of_id(lines)
 
-    if read_accepted(id, stored) is some(found) { lines.push(found) }
+    if open(id, stored) is some(found) { lines.push(found) }
   }
 
   lines

@@ -14,9 +14,13 @@ pub data Node { branch: Branch, species: Int, opened_by: LabTag? }
 // Every branch, with the orders first and the genera last, and each rank in order of name.
 export query outline(user: User, db: State) -> List<Node> {
   access.check_inside(db, user)
+  nodes_of(db, ledger.accepted(db))
+}
+
+fn nodes_of(db: State, accepted: [Scored]) -> List<Node> {
   var counts = Map<(Rank, Text), Int>(), openers = Map<(Rank, Text), LabTag>()
   tags = labs.tags(db)
-  for scored in ledger.accepted(db) {
+  for scored in accepted {
     if scored.novelty is :repeat { continue }
     for rank in Rank.all {
       key = (rank, Text(name_in(scored.entry, rank)))

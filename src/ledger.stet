@@ -61,13 +61,14 @@ fn placed(db: State, lines: [OpenLine]) -> List<(OpenLine, Entry)> {
     }
   }
 
+  last_turn = lines.filter_map(it => it.line.stamp?.turn).max() else 0
   var pairs = List<(OpenLine, Entry)>()
   for position, found in lines {
     species = found.line.species
     Lineage { order, family } = lineage(db, species.genus) else continue
 
     // A draft is counted as if it were handed in now.
-    turn = found.line.stamp?.turn else (db.last_turn + 1 + position)
+    turn = found.line.stamp?.turn else (last_turn + 1 + position)
     pairs.push(
       (found, Entry { turn, order, family, genus: species.genus, species: species.name() })
     )

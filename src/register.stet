@@ -69,11 +69,15 @@ export query earliest_in(user: User, db: State, id: Text) -> List<Accepted> {
 // The page makes a file of this.
 export query as_csv(user: User, db: State) -> Text {
   access.check_inside(db, user)
+  csv_of(described(db, ledger.accepted(db)))
+}
+
+fn csv_of(rows: [Accepted]) -> Text {
   var sheet = csv.Writer.for_people(',')
   sheet.write_row([
     "Species", "Order", "Family", "Assembly", "Lab", "Quarter", "Handed in", "Earned for", "Points",
   ])
-  for Accepted { line, lab, lineage, novelty } in described(db, ledger.accepted(db)) {
+  for Accepted { line, lab, lineage, novelty } in rows {
     handed_in = line.handed_in else panic("an accepted line was handed in")
     sheet.write_row([
       line.species, lineage.order, lineage.family, line.assembly, lab.name, "{line.quarter}",
