@@ -1,6 +1,7 @@
-import calls { Seen }
+import calls { Edit, Seen }
+import test_tabs
 import server/access_test { Customer }
-import server/scenarios { Reply, TestClient, anonymous }
+import server/scenarios { Reply, TestClient, anonymous, becomes_true, wait }
 import server/two_worlds
 import ./account { joined, signed_in }
 import ./main { play }
@@ -9,7 +10,10 @@ import ./consortium {
   Consortium, draft, drafts_of, founded, hand_in, line_of, lines_of, this_quarter,
 }
 import ./lists { renamed }
+import ./history
 import ./labs
+import ./lines
+import ./review
 import ./tree_edits
 
 // This fails if a user can see or change what's another's, or use what's only for curators. It
@@ -29,7 +33,8 @@ test "each route keeps users apart" with scenarios {
 }
 
 // The test above lets a `:shared` route send anything. These play a scene twice, changing only a
-// secret, and fail if any route then sends an outsider something different.
+// secret, and fail if any route then sends an outsider something different. Unlike the proofs in
+// secrecy.stet, they cover mutations too, and find each new export by themselves.
 test "only curators can tell what a member's email address is" with scenarios {
   set_time_limit(5m)
   two_worlds.run(play, worlds => {
@@ -41,6 +46,7 @@ test "only curators can tell what a member's email address is" with scenarios {
       () => all.curator.post_call(Server.people.invite("Cy", "si@example.com", :lab(all.sanger))),
     )
     try_list_calls(all.bo)
+    try_curators_calls(all, [copy all.bo, anonymous()], line_of(all.bo, "Felis catus"))
   })
 }
 
@@ -56,6 +62,26 @@ test "a rival can't tell which species a lab has drafted, has waiting, or had re
       () => work_on(all, "Lynx lynx", "Dugong dugon", "Ursus arctos"),
     )
     try_list_calls(all.bo)
+    try_curators_calls(all, [copy all.bo, anonymous()], line_of(all.bo, "Felis catus"))
+  })
+}
+
+test "neither a rival nor a newcomer can tell whether a lab has any such lines" with scenarios {
+  set_time_limit(5m)
+  two_worlds.run(play, worlds => {
+    all = founded()
+    outsiders = [copy all.bo, joined("mal")]
+    _ = worlds.secretly(
+      owner: all.ann,
+      outsiders: outsiders,
+      () => work_on(all, "Felis catus", "Mus musculus", "Canis lupus"),
+    )
+    try_list_calls(all.bo)
+    try_curators_calls(all, outsiders, line_of(all.bo, "Felis catus"))
+
+    // A later decision mustn't carry the secret into the history or the standings.
+    all.accept(all.bo, "Felis catus")
+    all.move("Felis", "Muridae")
   })
 }
 
@@ -72,7 +98,11 @@ test "a curator can't tell which species a lab has drafted" with scenarios {
     hand_in(all.bo, "Felis catus\nMus musculus")
     all.accept(all.bo, "Felis catus")
     all.send_back(all.bo, "Mus musculus")
+    try_previews(all, all.curator)
     all.reopen(all.bo, "Felis catus")
+    all.move("Dugong", "Felidae")
+    renaming = Server.tree_edits.rename(all.branch("Felidae").id, Edit.of("Felidae", "Felinae"))
+    _ = all.curator.post_call(renaming)
     _ = all.curator.post_call(Server.tree_edits.remove(Seen.of(all.branch("Dugong")), 1))
   })
 }
@@ -81,6 +111,22 @@ fn work_on(all: Consortium, returned: Str, waiting: Str, drafted: Str) -> Reply 
   hand_in(all.ann, "{returned}\n{waiting}")
   all.send_back(all.ann, returned)
   all.ann.post_call(Server.lists.add_drafts(this_quarter, drafted))
+}
+
+// Each of these moves would shift the credit for a secret species, if that were counted.
+fn try_previews(all: Consortium, reader: TestClient) {
+  for (genus, family) in [("Felis", "Muridae"), ("Mus", "Felidae"), ("Dugong", "Felidae")] {
+    _ = reader.post_call(Server.history.preview_move(all.branch(genus).id, all.branch(family).id))
+  }
+}
+
+fn try_curators_calls(all: Consortium, outsiders: [TestClient], line: lines.Line) {
+  for outsider in outsiders {
+    try_previews(all, outsider)
+    _ = outsider.post_call(Server.review.accept(Seen.of([copy line])))
+    _ = outsider.post_call(Server.review.send_back(Seen.of([copy line]), "No."))
+    _ = outsider.post_call(Server.review.reopen(Seen.of(line)))
+  }
 }
 
 // These tests can't make up a quarter, so this sends the calls that need one. A forecast for these
@@ -92,6 +138,65 @@ fn try_list_calls(rival: TestClient) {
   rival.send(Server.lists.remove(Seen.of([line_of(rival, "Rattus rattus")])))
   rival.send(Server.lists.hand_in(drafts_of(rival)))
   _ = lines_of(rival)
+}
+
+// The first test can't try this, since each call that takes a line's id only works once.
+test "someone who has left a lab can't use its lines' ids, and their open page is sent no more"
+    with scenarios, test_tabs {
+  play(() => {
+    all = founded()
+    (leaver, id) = invited("cy", :lab(all.kew))
+    hand_in(leaver, "Felis catus")
+    draft(leaver, "Mus musculus")
+    (cat, mouse) = (line_of(leaver, "Felis catus"), line_of(leaver, "Mus musculus"))
+    tab = leaver.open_tab("/lists")
+    draft(all.ann, "Lynx lynx")
+    expect becomes_true(15s, () => tab.received_text().contains("Lynx lynx"))
+
+    all.curator.send(
+      each(
+        Server.people.set_disabled(id, true),
+        Server.people.set_seat(id, :outside),
+        Server.people.set_seat(id, :lab(all.sanger)),
+        Server.people.set_seat(id, :curator),
+      )
+    )
+    draft(all.ann, "Dugong dugon")
+    listed = lines_of(all.ann)
+    for reply in [
+      leaver.post_call(Server.lists.edit_draft(mouse.id, renamed(mouse, "Mus spretus"))),
+      leaver.post_call(Server.lists.resubmit(cat.id, renamed(cat, "Felis chaus"))),
+      leaver.post_call(Server.lists.hand_in(Seen.of([copy mouse]))),
+      leaver.post_call(Server.lists.remove(Seen.of([cat]))),
+    ] {
+      expect reply.status() is 401 | 403 | 404
+    }
+
+    wait(90s)
+    expect lines_of(all.ann) == listed and not tab.received_text().contains("Dugong dugon")
+  })
+}
+
+test "only its own lab and the curators can tell why a line was returned" with scenarios {
+  set_time_limit(5m)
+  two_worlds.run(play, worlds => {
+    all = founded()
+    hand_in(all.ann, "Felis catus")
+    seen = Seen.of(lines_of(all.ann))
+    _ = worlds.secretly_either(
+      owner: all.ann,
+      outsiders: [copy all.bo],
+      () => all.curator.post_call(Server.review.send_back(seen, "It's contaminated.")),
+      () => all.curator.post_call(Server.review.send_back(seen, "It isn't public.")),
+    )
+
+    // Accepting a line shows it to everyone.
+    cat = line_of(all.ann, "Felis catus")
+    _ = all.ann.send(Server.lists.resubmit(cat.id, renamed(cat, "Felis catus")))
+    all.accept(all.ann, "Felis catus")
+    try_list_calls(all.bo)
+    try_curators_calls(all, [copy all.bo], line_of(all.bo, "Felis catus"))
+  })
 }
 
 // What someone may use while they wait for a lab.
@@ -107,9 +212,14 @@ fn set_up_users(name: Str) -> Customer {
   (signed_out, curator) = (joined("old-{name}"), signed_in("curator"))
   expect signed_out.post("/_calls/sign_out", "").status() == 204
   lab_id = curator.send(Server.labs.add("Lab of {name}"))
-  ((user, _), (leaver, leaver_id)) =
-    (invited(name, :lab(lab_id)), invited("left-{name}", :lab(lab_id)))
+  ((user, _), (leaver, leaver_id)) = (invited(name, :lab(lab_id)), invited("left-{name}", :curator))
   newcomer = joined("new-{name}")
+
+  // `leavers` may go on using what's shared, so those who have left a lab are listed as `refused`.
+  (unseated, unseated_id) = invited("out-{name}", :lab(lab_id))
+  (disabled, disabled_id) = invited("gone-{name}", :lab(lab_id))
+  curator.send(Server.people.set_seat(unseated_id, :outside))
+  curator.send(Server.people.set_disabled(disabled_id, true))
   keep_a_list(user, name)
   Customer {
     people: [user],
@@ -118,7 +228,12 @@ fn set_up_users(name: Str) -> Customer {
       "/_calls/people/*", "/_calls/history/preview_move", "/_calls/labs/*", "/_calls/queue/*",
       "/_calls/review/*", "/_calls/tree_edits/*",
     ],
-    refused: [(signed_out, "/_calls/account/my_name"), (newcomer, only_for_insiders)],
+    refused: [
+      (signed_out, "/_calls/account/my_name"),
+      (newcomer, only_for_insiders),
+      (unseated, only_for_insiders),
+      (disabled, only_for_insiders),
+    ],
     leavers: [(leaver, curator.new_call(Server.people.set_disabled(leaver_id, true)))],
   }
 }
