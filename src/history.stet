@@ -13,6 +13,11 @@ import ./tree_edits
 pub fn record(edit db: State, edit tx: Tx, deed: Deed, before: [Scored]) {
   claim identical(db.lines, old db.lines)
   claim db.history.size() > (old db).history.size()
+  claim if ledger.accepted(db) returns now and shifts(before, now) returns all {
+    any id: Text {
+      (old db).history.row(id) is none and db.history.row(id)?.shifts == all
+    }
+  }
 
   event = Event {
     at: tx.now,
@@ -22,6 +27,17 @@ pub fn record(edit db: State, edit tx: Tx, deed: Deed, before: [Scored]) {
   }
 
   db.history.insert(tx.new_id(), event)
+}
+
+// Whether a new row of the history has all the shifts from one state's ledger to the other's.
+pub spec fn records_shifts(before: State, after: State) -> Bool {
+  if ledger.accepted(before) returns was
+      and ledger.accepted(after) returns now
+      and shifts(was, now) returns all {
+    any id: Text {
+      before.history.row(id) is none and after.history.row(id)?.shifts == all
+    }
+  }
 }
 
 fn shifts(before: [Scored], after: [Scored]) -> List<Shift> {

@@ -104,6 +104,11 @@ pub State is saved_state.Stored {
       (same_accepted and same_places) or history.size() > before.history.size(),
     )
     proved require kept_record
+
+    // The new row has to compare the right two ledgers. Checking that here would double the work.
+    if not tx.skips_proof {
+      proved require (same_accepted and same_places) or credit_history.records_shifts(before, after)
+    }
   }
 
   // These are true of all the rows. A new release tests them before it starts.

@@ -10,6 +10,7 @@ import server/store
 import ../share/latin { BranchName, Rank, Species }
 import ../share/novelty { Novelty }
 import ../share/quarter { Quarter }
+import ./history as credit_history
 import ./roles
 import ./roles { Role }
 
