@@ -13,14 +13,22 @@ pub data Node { branch: Branch, species: Int, opened_by: LabTag? }
 
 // Every branch, with the orders first and the genera last, and each rank in order of name.
 export query outline(user: User, db: State) -> List<Node> {
+  claim if succeeds { has_right_counts(result, ledger.accepted(db)) }
+
   access.check_inside(db, user)
   nodes_of(db, ledger.accepted(db))
 }
 
 fn nodes_of(db: State, accepted: [Scored]) -> List<Node> {
+  claim has_right_counts(result, accepted)
+
   var counts = Map<(Rank, Text), Int>(), openers = Map<(Rank, Text), LabTag>()
   tags = labs.tags(db)
-  for scored in accepted {
+  for done, scored in accepted {
+    invariant every key: (Rank, Text) {
+      (counts.get(key) else 0) == species_on(accepted[..done], key.0, key.1)
+    }
+
     if scored.novelty is :repeat { continue }
     for rank in Rank.all {
       key = (rank, Text(name_in(scored.entry, rank)))
@@ -34,6 +42,16 @@ fn nodes_of(db: State, accepted: [Scored]) -> List<Node> {
     key = (branch.rank, branch.name)
     Node { branch, species: counts.get(key) else 0, opened_by: openers.get(key) }
   })
+}
+
+spec fn species_on(accepted: [Scored], rank: Rank, name: Str) -> Int {
+  accepted.count(it => it.novelty is not :repeat and name_in(it.entry, rank) == name)
+}
+
+spec fn has_right_counts(nodes: [Node], accepted: [Scored]) -> Bool {
+  every node in nodes {
+    node.species == species_on(accepted, node.branch.rank, node.branch.name)
+  }
 }
 
 pub fn name_in(entry: Entry, rank: Rank) -> Str {
