@@ -37,7 +37,7 @@ pub State is saved_state.Stored {
     kept_ranks = tx.keeps_rule("a branch keeps its rank", same_ranks)
     proved require kept_ranks
 
-    // So that these rules needn't rest on the one above, a curator's seat would count for nothing.
+    // A curator's seat would count for nothing, so these proofs don't rest on their having none.
     own_lab = if is_curator { none } else { before.seats.get(tx.user_id) }
     only_own_lines = lines.all_changes(before.lines, (_, earlier, later) => {
       (is_absent_or_owned(earlier, own_lab) and is_absent_or_owned(later, own_lab))
@@ -182,8 +182,8 @@ fn opened(stored: Private<Line>?) -> Line? {
   line.read(private_rows.read_as(line.owner))
 }
 
-// ## For the proofs of mutations that change several lines
-// Each says what such a loop has done to the lines so far.
+// ## For the proofs of mutations that change lines
+// Each says what a loop or a helper has done to the lines so far.
 
 pub spec fn State.has_only_added_drafts(self, before: State) -> Bool {
   every id: Text {

@@ -15,7 +15,7 @@ fn decided(status: Status, turn: Int) -> Line {
   Line { ..cat, status, stamp: Stamp { turn, at: Moment.epoch() } }
 }
 
-// Ann works at Kew, which has all the lines, and Bo works at Sanger.
+// Ann works at Kew, which has all the lines, and Bo works at Sanger. Lost's lab doesn't exist.
 fn sample_state() -> State {
   var sample = State {}
   sample.labs.insert("kew", Lab { name: "Kew" })
@@ -27,6 +27,7 @@ fn sample_state() -> State {
   sample.branches.insert("f2", family_in("o2", "Muridae"))
   sample.seats.insert("ann", "kew")
   sample.seats.insert("bo", "sanger")
+  sample.seats.insert("lost", "nowhere")
   sample.lines.insert("draft", Private("kew", cat))
   sample.lines.insert("waiting", Private("kew", waiting_cat))
   sample.lines.insert("accepted", Private("kew", decided(:accepted, 2)))
@@ -81,6 +82,7 @@ test "only a curator changes the labs, or who is in them" {
 test "each line and seat has its lab, which is never removed" {
   expect not is_allowed("curator", db => db.labs.remove(each("kew", "sanger")))
   expect not is_allowed("curator", db => db.seats.put("bo", "nowhere"))
+  expect not is_allowed("lost", db => db.lines.put("new", Private("nowhere", cat)))
 }
 
 // Returns whether a curator may give someone this role, and leave them with a seat or without.
