@@ -26,6 +26,7 @@ Credit:
 - A repeated species earns nothing, whichever lab repeats it.
 - No two species are paid for opening the same branch, and a later submission never takes credit from an earlier one.
 - Credit always follows the tree as it is now, so moving a genus or a family recalculates it.
+- Every change to a lab's credit is in the history, which is never rewritten.
 
 The tree:
 - Every genus is in a family, and every family is in an order. No two branches of one rank have the same name.

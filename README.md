@@ -10,14 +10,27 @@ It's written in Stet, and needs Node 22.15 or later.
 Sign in with those as the curator. Paste some rows of order, family and genus under **Tree**, and then add labs and invite their people under **Labs**. `stet run` prints the mail that it would send. Anyone can also join by themselves, and then waits to be put in a lab. Curators can demote or disable each other.
 
 ## What's proved and what's tested
-`stet prove` proves these:
-- **What a species earns,** given the accepted species, their order of submission and their places in the tree (src/priority.stet). It depends only on the species that were handed in earlier. A repeat earns nothing, and a later species is never paid for opening a branch that an earlier one reached. Gathering those species, placing them and adding up each lab's total is only tested.
-- **Who may change what,** for every mutation (src/rules.stet). Only a line's own lab edits it, and never while it's accepted. A line that's edited and still handed in, or is resubmitted, gets the present time and the next place in the order. Only a curator accepts or returns a line, and that changes neither its species nor its time. Only a curator changes the tree, the labs or who is in them, and nobody rewrites the history. That allowed changes do go through is only tested.
-- **Who may open a saved line** (src/access.stet). Apart from the rules, only three functions can. One opens just the caller's own lab's lines, one never gives a curator a draft, and one gives only accepted lines. That no screen gives a secret away, or lets an outsider in, is only tested.
+`stet prove` proves these, taking the store's word for what its tables and indexes do:
+- **What a species earns** (src/priority.stet, src/ledger.stet). Credit is worked out from every accepted line whose genus is in the tree, once each, and from no other line. Each is placed as the tree is now, and earns by the accepted species that were handed in before it. No two are paid for opening one branch, and a repeat earns nothing. That a name is always read into one spelling is only tested.
+- **The standings** (src/credit.stet, src/coverage.stet). Each lab is listed once, with the total that its species earn, in all or in one quarter, and with its place. A branch that's shown has the right count of species. The standings' other columns, who opened a branch and the list of bare branches are only tested.
+- **No two lines tie** (src/valid.stet). No mutation makes a tie, whatever the clock says, and a new release doesn't start on data that has one. That lines handed in together keep the order that they were added in is only tested.
+- **Who may change what,** for every mutation (src/rules.stet). Only a line's own lab edits it, and nobody edits or removes it while it's accepted. A line that's edited and still handed in, or is resubmitted, gets the present time and goes behind all that came before. Only a curator accepts or returns a line, and a curator changes nothing of one but its status and its reason, even if they somehow had a seat in its lab. Only a curator changes the tree, the labs or who is in them. That allowed changes do go through is only tested.
+- **The history,** for every mutation (src/rules.stet). One that accepts a line, undoes that or moves a branch adds a row, made by comparing the credit before that change with the credit after it. Nobody rewrites a row. The comparing itself, and the row's words, are only tested.
+- **A rival's lines are secret from today's queries** (src/secrecy.stet). For anyone but a curator, no query's reply or refusal depends on another lab's drafts, waiting lines or returned lines, or on whether there are any. The proof covers just the queries that it lists, and says nothing of timing or panics. That no mutation gives them away, and that a curator learns nothing of a draft, is only tested.
+- **Who may open a saved line** (src/access.stet). Apart from the rules, only three functions can. One opens just the caller's own lab's lines, one never gives a curator a draft, and one gives only accepted lines. Other code can still count lines, or test a guess at one.
 
-These are checked on every change, and aren't proved: each genus is in a family and each family in an order, an accepted species has its genus in the tree, and no two lines tie.
+These are checked on every change, and aren't proved:
+- Each genus is in a family and each family in an order, and no two branches of one rank share a name.
+- An accepted species has its genus in the tree.
+- A species is on a list only once.
+- A curator is in no lab. Each line and seat has its lab, and no lab is removed.
+- Only a curator sets someone else's name.
 
-The rest is only tested, including the reading of names, the forecasts, the history's figures and all of the page. `stet test` plays scenes with several people, races, lost replies and restarts. With `--scripts`, it also opens the built app in Chromium, and runs it with 10,000 species, which needs Python 3.
+The rest is only tested, including the forecasts, keeping outsiders out, hiding email addresses and all of the page. `stet test` does these:
+- It plays drawn runs of drafting, handing in, resubmitting, accepting, returning, undoing and editing the tree, with restarts and with the clock set back. After each step it compares the standings, the bare branches, the lists, the queue and the history with a plain model (src/model.tests).
+- It tries every export as each kind of outsider, and plays scenes twice with only a secret changed (src/access.tests).
+- It plays scenes with several people, races, lost replies and restarts.
+- With `--scripts`, it also opens the built app in Chromium, and runs it with 10,000 species, which needs Python 3.
 
 ## Finding your way
 - src/ is the server. Start with state.stet, rules.stet, access.stet and priority.stet. ledger.stet joins the lines to the tree. Credit is worked out for each request, and only its history is saved.
