@@ -16,7 +16,7 @@ Sign in with those as the curator. Paste some rows of order, family and genus un
 - **No two lines tie** (src/valid.stet). No mutation makes a tie, whatever the clock says, and a new release doesn't start on data that has one. That lines handed in together keep the order that they were added in is only tested.
 - **Who may change what,** for every mutation (src/rules.stet). Only a line's own lab edits it, and nobody edits or removes it while it's accepted. A line that's edited and still handed in, or is resubmitted, gets the present time and goes behind all that came before. Only a curator accepts or returns a line, and a curator changes nothing of one but its status and its reason, even if they somehow had a seat in its lab. Only a curator changes the tree, the labs or who is in them. That allowed changes do go through is only tested.
 - **The history,** for every mutation (src/rules.stet). One that accepts a line, undoes that or moves a branch adds a row, made by comparing the credit before that change with the credit after it. Nobody rewrites a row. The comparing itself, and the row's words, are only tested.
-- **A rival's lines are secret from today's queries** (src/secrecy.stet). For anyone but a curator, no query's reply or refusal depends on another lab's drafts, waiting lines or returned lines, or on whether there are any. The proof covers just the queries that it lists, and says nothing of timing or panics. That no mutation gives them away, and that a curator learns nothing of a draft, is only tested.
+- **A rival's lines are secret from today's queries** (src/secrecy.stet). For anyone but a curator, no query's reply or refusal depends on another lab's drafts, waiting lines or returned lines, or on whether there are any. The proof covers just the queries that it lists, and says nothing of timing or panics. It's only tested that no mutation gives them away, that no reply shows the numbering of lines, whose gaps would count them, and that a curator learns nothing of a draft.
 - **Who may open a saved line** (src/access.stet). Apart from the rules, only three functions can. One opens just the caller's own lab's lines, one never gives a curator a draft, and one gives only accepted lines. Other code can still count lines, or test a guess at one.
 
 These are checked on every change, and aren't proved:
