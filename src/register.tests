@@ -1,6 +1,6 @@
 import test_tabs { css }
 import server/scenarios { wait }
-import ./consortium { line_of }
+import ./consortium { founded, hand_in, line_of, lines_of }
 import ./coverage { under_way }
 import ./credit { points }
 import ./main { play }
@@ -44,5 +44,21 @@ test "the download has every accepted species, in order of priority" {
     rows = csv.rows(under_way().bo.send(Server.register.as_csv()), ',')
     expect rows.map(row => row[8]) == ["Points", "100", "3", "30", "10", "100", "0"]
     expect rows[3][..6] == ["Canis lupus", "Carnivora", "Canidae", "GCA_1", "Sanger", "2027-Q1"]
+  })
+}
+
+// An id begins with 14 digits that go up by one for each line of a paste.
+test "a rival can't count a lab's waiting lines by the gaps between its accepted ones" {
+  play(() => {
+    all = founded()
+    hand_in(all.ann, "Felis catus\nLynx lynx\nLynx pardinus\nMus musculus")
+    for species in ["Felis catus", "Mus musculus"] { all.accept(all.ann, species) }
+    for reply in [
+      all.bo.post_call(Server.register.list(Query {})),
+      all.bo.post_call(Server.register.earliest_in(all.branch("Felis").id)),
+    ] {
+      expect reply.contains("Felis catus")
+      for line in lines_of(all.ann) { expect not reply.contains(line.id.first_bytes(14)) }
+    }
   })
 }
