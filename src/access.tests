@@ -85,6 +85,26 @@ test "neither a rival nor a newcomer can tell whether a lab has any such lines" 
   })
 }
 
+test "a rival can't tell whether accepted species came with others that are still hidden"
+    with scenarios {
+  set_time_limit(5m)
+  two_worlds.run(play, worlds => {
+    all = founded()
+    _ = worlds.secretly_either(
+      owner: all.ann,
+      outsiders: [copy all.bo],
+      () => all.ann.post_call(Server.lists.add_drafts(this_quarter, "Felis catus\nMus musculus")),
+      () => all.ann.post_call(
+        Server.lists.add_drafts(this_quarter, "Canis lupus\nFelis catus\nLynx lynx\nMus musculus")
+      ),
+    )
+    all.ann.send(Server.lists.hand_in(drafts_of(all.ann)))
+    for species in ["Felis catus", "Mus musculus"] { all.accept(all.ann, species) }
+    try_list_calls(all.bo)
+    try_curators_calls(all, [copy all.bo], line_of(all.bo, "Felis catus"))
+  })
+}
+
 test "a curator can't tell which species a lab has drafted" with scenarios {
   set_time_limit(5m)
   two_worlds.run(play, worlds => {
