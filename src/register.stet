@@ -5,6 +5,7 @@ import text_search
 import extra/data_table { Query, ServerPage }
 import server/backend { User }
 import ../share/novelty { Novelty }
+import ../share/quarter { Quarter }
 import ./access
 import ./coverage
 import ./labs { LabTag }
@@ -12,26 +13,47 @@ import ./ledger { Lineage, Scored }
 import ./lines { Line }
 import ./state { State }
 
-pub data Accepted { line: Line, lab: LabTag, lineage: Lineage, novelty: Novelty }
+// `id` isn't the line's own. Those of one paste are numbered in a row, so their gaps would count
+// the lines that are still hidden. Only a curator gets the line itself, in `to_undo`.
+pub data Accepted {
+  key id: Text,
+  species: Text,
+  assembly: Text,
+  quarter: Quarter,
+  handed_in: Moment,
+  lab: LabTag,
+  lineage: Lineage,
+  novelty: Novelty,
+  to_undo: Line?,
+}
 
 pub Accepted is fields.Fields
 
 // `labs` is for the filter.
 pub data Register { page: ServerPage<Accepted>, labs: List<LabTag> }
 
-fn described(db: State, scored: [Scored]) -> List<Accepted> {
+fn described(db: State, user: User, scored: [Scored]) -> List<Accepted> {
   tags = labs.tags(db)
-  scored.map(it => Accepted {
-    line: lines.shown(it.found.id, it.found.line),
-    lab: labs.tag(tags, it.found.lab_id),
-    lineage: Lineage { order: it.entry.order, family: it.entry.family },
-    novelty: it.novelty,
+  may_undo = access.seat_of(db, user.id, user.role) is :curator
+  scored.map(it => {
+    (line, species) = (it.found.line, it.found.line.species.name())
+    Accepted {
+      id: "{it.found.lab_id} {line.quarter} {species}",
+      species,
+      assembly: line.assembly,
+      quarter: line.quarter,
+      handed_in: line.stamp?.at else panic("an accepted line was handed in"),
+      lab: labs.tag(tags, it.found.lab_id),
+      lineage: Lineage { order: it.entry.order, family: it.entry.family },
+      novelty: it.novelty,
+      to_undo: if may_undo { lines.shown(it.found.id, line) } else { none },
+    }
   })
 }
 
 export query list(user: User, db: State, query: Query) -> Register {
   access.check_inside(db, user)
-  var found = described(db, ledger.accepted(db))
+  var found = described(db, user, ledger.accepted(db))
   (words, lab_ids, novelties) =
     (query.search_words(), query.filter_values("lab"), query.filter_values("novelty"))
   found.retain(it => words.all(word => text_search.contains(searched_text(it), word)))
@@ -40,7 +62,7 @@ export query list(user: User, db: State, query: Query) -> Register {
 
   order = query.order("-handed_in")
   match order.field {
-    "species" => found.sort_by(it => it.line.species[..])
+    "species" => found.sort_by(it => it.species[..])
     "lab" => found.sort_by(it => text_search.fold(it.lab.name))
     "novelty" => found.sort_by(it => it.novelty.points)
     else => {}  // They're already in the order that they were handed in.
@@ -51,7 +73,7 @@ export query list(user: User, db: State, query: Query) -> Register {
 }
 
 fn searched_text(row: Accepted) -> Text {
-  "{row.line.species} {row.lineage.order} {row.lineage.family} {row.line.assembly}"
+  "{row.species} {row.lineage.order} {row.lineage.family} {row.assembly}"
 }
 
 const earliest_shown = 8
@@ -63,13 +85,13 @@ export query earliest_in(user: User, db: State, id: Text) -> List<Accepted> {
   var found =
     ledger.accepted(db).filter(it => coverage.name_in(it.entry, branch.rank) == branch.name)
   found.truncate(earliest_shown)
-  described(db, found)
+  described(db, user, found)
 }
 
 // The page makes a file of this.
 export query as_csv(user: User, db: State) -> Text {
   access.check_inside(db, user)
-  csv_of(described(db, ledger.accepted(db)))
+  csv_of(described(db, user, ledger.accepted(db)))
 }
 
 fn csv_of(rows: [Accepted]) -> Text {
@@ -77,10 +99,9 @@ fn csv_of(rows: [Accepted]) -> Text {
   sheet.write_row([
     "Species", "Order", "Family", "Assembly", "Lab", "Quarter", "Handed in", "Earned for", "Points",
   ])
-  for Accepted { line, lab, lineage, novelty } in rows {
-    handed_in = line.handed_in else panic("an accepted line was handed in")
+  for Accepted { species, assembly, quarter, handed_in, lab, lineage, novelty, .. } in rows {
     sheet.write_row([
-      line.species, lineage.order, lineage.family, line.assembly, lab.name, "{line.quarter}",
+      species, lineage.order, lineage.family, assembly, lab.name, "{quarter}",
       "{handed_in}", novelty.label, "{novelty.points}",
     ])
   }

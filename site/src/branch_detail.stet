@@ -67,13 +67,13 @@ view EarliestSpecies(id: Text, name: Text) {
 
   <h3>"Earliest species"</h3>
   <ol class="list earliest">
-    for row in (@earliest else []) key row.line.id {
+    for row in (@earliest else []) {
       <li>
         <div>
-          <i class="latin">{row.line.species}</i>
+          <i class="latin">{row.species}</i>
           <small>
             <LabName lab={row.lab}/>
-            if row.line.handed_in is some(at) { " · {locale.date_time(at)}" }
+            " · {locale.date_time(row.handed_in)}"
           </small>
         </div>
         <Earning novelty={row.novelty}/>

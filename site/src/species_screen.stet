@@ -38,7 +38,7 @@ view SpeciesScreen(
 
   live table = data_table.table(
     @found.page.rows,
-    row => row.line.id,
+    row => row.id,
     columns(
       @found.labs.map(lab => FilterOption { value: lab.id, label: lab.name }),
       @me.is_curator,
@@ -83,14 +83,14 @@ fn columns(labs: [FilterOption], is_curator: Bool) -> List<data_table.Column> {
 
 view Cell(row: Accepted, field: Text) {
   match field {
-    "species" => <SpeciesName name={row.line.species} lineage={row.lineage}/>
+    "species" => <SpeciesName name={row.species} lineage={row.lineage}/>
     "lab" => <div>
-      <LabName lab={row.lab}/><small class="below">"List for {row.line.quarter.label()}"</small>
+      <LabName lab={row.lab}/><small class="below">"List for {row.quarter.label()}"</small>
     </div>
-    "assembly" => "{row.line.assembly}"
-    "handed_in" => <When at={row.line.handed_in}/>
+    "assembly" => "{row.assembly}"
+    "handed_in" => <When at={row.handed_in}/>
     "novelty" => <Earning novelty={row.novelty}/>
-    else => <UndoAcceptance line={row.line}/>
+    else => if row.to_undo is some(line) { <UndoAcceptance line={line}/> }
   }
 }
 
