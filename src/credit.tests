@@ -4,10 +4,12 @@ import server/scenarios { anonymous, kill, move_clock, start }
 import ./account { joined }
 import ./consortium { draft, drafts_of, founded, hand_in, line_of, lines_of, this_quarter }
 import ./consortium { Consortium }
+import ./history
 import ./lists { renamed }
 import ./main { play }
 import ./review
 import ./sheets
+import ./tree_edits
 
 with scenarios
 
@@ -48,6 +50,26 @@ test "only accepted species count, and an earlier one takes over when it's accep
     expect points(all) == (100, 3)
     all.reopen(all.ann, "Felis catus")
     expect points(all) == (0, 100)
+  })
+}
+
+// Both spellings of this grass are in common use.
+test "a repeated species earns nothing, with or without a hyphen" {
+  play(() => {
+    all = founded()
+    all.curator.send(Server.tree_edits.place_genus("Echinochloa", "Poales", "Poaceae"))
+    hand_in(all.ann, "Echinochloa crus-galli")
+    hand_in(all.bo, "Echinochloa crusgalli")
+    all.accept(all.bo, "Echinochloa crusgalli")
+    all.accept(all.ann, "Echinochloa crus-galli")
+    expect points(all) == (100, 0)
+    expect draft(all.ann, "Echinochloa crusgalli") fails e
+      and e.message == "Line 1: Echinochloa crusgalli is already on this list."
+
+    // Each is still shown as its lab wrote it.
+    effects = copy all.bo.send(Server.history.list(none)).stories[0].effects
+    expect effects.map(it => it.shifts[0].species)
+      == ["Echinochloa crus-galli", "Echinochloa crusgalli"]
   })
 }
 
