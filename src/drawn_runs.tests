@@ -83,7 +83,7 @@ fn quarter_of(text: Str) -> Quarter { Quarter.read(text) else panic("that's a qu
 
 fn Run.line(self, slip: Slip) -> Line {
   shown = lines_of(@member(slip.sheet), quarter_of(slip.sheet.quarter))
-  copy (shown.first_where(it => it.species == slip.species()) else panic("it's not listed"))
+  copy (shown.first_where(it => it.species == slip.written()) else panic("it's not listed"))
 }
 
 // A refusal has to be the app's own, and not a broken rule or a panic.
@@ -132,15 +132,22 @@ fn Run.take_step(edit self, action: Action) -> ()? {
 fn Run.new_slip(edit self) -> Slip? {
   @model.added += 1
   sheet = Sheet { lab: try @one_of(labs), quarter: try @one_of(quarters) }
-  epithet = if @rng.below(2) == 0 { "major" } else { "minor" }
-  Slip { number: @model.added, sheet, genus: try @one_of(genera), epithet }
+  epithet: Text = if @rng.below(2) == 0 { "major" } else { "minor" }
+  hyphen_at = @rng.below(epithet.size)
+  spelling = if hyphen_at == 0 {
+    copy epithet
+  } else {
+    "{epithet[..hyphen_at]}-{epithet[hyphen_at..]}"
+  }
+
+  Slip { number: @model.added, sheet, genus: try @one_of(genera), epithet, spelling }
 }
 
 // Returns the list that it was meant for.
 fn Run.add_draft(edit self) -> Sheet? {
   slip = try @new_slip()
   (member, quarter) = (@member(slip.sheet), quarter_of(slip.sheet.quarter))
-  if attempt(not @model.would_repeat(slip), () => draft(member, slip.species(), quarter)) {
+  if attempt(not @model.would_repeat(slip), () => draft(member, slip.written(), quarter)) {
     @model.put_last(slip)
   }
 
@@ -161,11 +168,11 @@ fn Run.change(edit self, slip: Slip, other: Slip) {
   changed = if @rng.below(3) == 0 {
     slip
   } else {
-    Slip { ..slip, genus: other.genus, epithet: other.epithet }
+    Slip { ..slip, genus: other.genus, epithet: other.epithet, spelling: other.spelling }
   }
 
   (member, line) = (@member(slip.sheet), @line(slip))
-  change = renamed(line, changed.species())
+  change = renamed(line, changed.written())
   is_allowed = slip.stage is not :accepted and not @model.would_repeat(changed)
   if slip.stage is :draft {
     if attempt(is_allowed, () => _ = member.send(Server.lists.edit_draft(line.id, change))) {
@@ -280,7 +287,7 @@ fn compare_register(reader: TestClient, model: Model) {
   expect rows[1..].map(row => "{row[0]} {row[2]} {row[1]} {row[4]} {row[5]} {row[8]}")
     == model.at_stage(:accepted).map(it => {
       above = model.path(it.genus)[1..].join(" ")
-      "{it.species()} {above} {it.sheet.lab} {it.sheet.quarter} {earned[it.number]}"
+      "{it.written()} {above} {it.sheet.lab} {it.sheet.quarter} {earned[it.number]}"
     })
 }
 
@@ -305,11 +312,11 @@ fn compare_queue(curator: TestClient, model: Model) {
     expect batch.rows.map(it => (it.line.species, it.novelty?.points))
       == waiting
         .filter(it => it.sheet == sheets[i])
-        .map(it => (it.species(), forecast.get(it.number)))
+        .map(it => (it.written(), forecast.get(it.number)))
   }
 
   expect curator.send(Server.queue.returned()).map(it => it.line.species)
-    == model.at_stage(:returned).reversed().map(it => it.species())
+    == model.at_stage(:returned).reversed().map(it => it.written())
 }
 
 fn compare_sheet(member: TestClient, model: Model, sheet: Sheet) {
@@ -318,6 +325,6 @@ fn compare_sheet(member: TestClient, model: Model, sheet: Sheet) {
   expect rows.map(it => (it.line.species, it.line.status.name, it.novelty?.points))
     == model.listed(sheet).map(it => {
       points = if it.stage is :accepted { earned.get(it.number) } else { forecast.get(it.number) }
-      (it.species(), it.stage.name, points)
+      (it.written(), it.stage.name, points)
     })
 }

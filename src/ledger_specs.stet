@@ -62,10 +62,17 @@ spec fn pays_for_nothing_twice(scored: [Scored]) -> Bool {
   every j in 0..scored.size {
     every i in 0..j {
       (first, second, novelty) = (scored[i].entry, scored[j].entry, scored[j].novelty)
+      is_repeat = are_one_species(scored[i].found.line, scored[j].found.line)
       (first.order != second.order or not novelty.opens(:order))
         and (first.family != second.family or not novelty.opens(:family))
         and (first.genus != second.genus or not novelty.opens(:genus))
-        and (first.species != second.species or novelty.points == 0)
+        and (not is_repeat or novelty.points == 0)
     }
   }
+}
+
+// This reads the saved lines, so a slip in how the code names a species can't change it too.
+spec fn are_one_species(line: state.Line, other: state.Line) -> Bool {
+  line.species.genus == other.species.genus
+    and line.species.epithet.replace("-", "") == other.species.epithet.replace("-", "")
 }

@@ -7,9 +7,19 @@ pub type Stage = draft | waiting | accepted | returned
 pub data Sheet { lab: Text, quarter: Text }
 
 // `number` tells lines apart, and is lower for one that was added earlier.
-pub data Slip { number: Int, sheet: Sheet, genus: Text, epithet: Text, stage: Stage = :draft }
+// `spelling` is how the lab wrote the epithet.
+pub data Slip {
+  number: Int,
+  sheet: Sheet,
+  genus: Text,
+  epithet: Text,
+  spelling: Text,
+  stage: Stage = :draft,
+}
 
 pub fn Slip.species(self) -> Text { "{@genus} {@epithet}" }
+
+pub fn Slip.written(self) -> Text { "{@genus} {@spelling}" }
 
 // Every branch has a name of its own here, whatever its rank. An order's parent is "".
 pub data Model { parents: Map<Text, Text>, pile: List<Slip> = [], added: Int = 0 }
