@@ -33,7 +33,7 @@ The tree:
 - Every accepted species has its genus in the tree.
 
 ## Other rules
-- A species is two Latin words in plain letters, and case and spacing are ignored. Subspecies and "sp." are refused. Its assembly is optional.
+- A species is two Latin words in plain letters, and case, spacing and hyphens are ignored, so "crus-galli" repeats "crusgalli". A genus is written without its hyphen. Subspecies and "sp." are refused. Its assembly is optional.
 - If two genera or other branches of one rank share a name, one takes a tag, as in "Morus [plant]", and its species are written "Morus [plant] alba".
 - A quarter's list has up to 2,000 species, each only once. A lab may list a species again in another quarter, where it's a repeat.
 - Quarters go by UTC. A list can be for any quarter from 2000 to the present one, and the page offers the last eight.

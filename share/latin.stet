@@ -1,5 +1,4 @@
-// Latin names. Each is saved in one spelling, so that a change of case or spacing can't make a
-// repeated species look new.
+// Latin names. A change of case, spacing or hyphens mustn't make a repeated species look new.
 import unicode
 
 pub table Rank | title: Str | plural: Str {
@@ -23,6 +22,9 @@ pub type Epithet = Text where is_epithet(it)
 pub data Species { genus: BranchName, epithet: Epithet }
 
 pub fn Species.name(self) -> Text { "{@genus} {@epithet}" }
+
+// Compare species by this. Authors differ over hyphens, as in crus-galli and crusgalli.
+pub fn Species.identity(self) -> Text { "{@genus} {@epithet.replace("-", "")}" }
 
 const max_word_size = 60
 

@@ -50,7 +50,8 @@ fn shifts(before: [Scored], after: [Scored]) -> List<Shift> {
 }
 
 fn blank_shift(scored: Scored) -> Shift {
-  Shift { species: scored.entry.species, lab_id: scored.found.lab_id, before: none, after: none }
+  species = scored.found.line.species.name()
+  Shift { species, lab_id: scored.found.lab_id, before: none, after: none }
 }
 
 // ## What's shown

@@ -70,7 +70,7 @@ fn placed(db: State, lines: [OpenLine]) -> List<(OpenLine, Entry)> {
     // A draft is counted as if it were handed in now.
     turn = found.line.stamp?.turn else (last_turn + 1 + position)
     pairs.push(
-      (found, Entry { turn, order, family, genus: species.genus, species: species.name() })
+      (found, Entry { turn, order, family, genus: species.genus, species: species.identity() })
     )
   }
 

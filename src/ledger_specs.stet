@@ -17,7 +17,7 @@ spec fn is_placed(db: State, id: Text, genus: Str, place: Lineage) -> Bool {
 // Whether the entry has the line's species and turn, and its place in the tree as that is now.
 spec fn stands_for(entry: Entry, line: state.Line, db: State) -> Bool {
   entry.genus == line.species.genus
-    and entry.species == line.species.name()
+    and entry.species == "{line.species.genus} {letters_of(line)}"
     and lineage(db, entry.genus) == Lineage { order: entry.order, family: entry.family }
     and if line.stamp is some(stamp) { entry.turn == stamp.turn }
 }
@@ -73,6 +73,7 @@ spec fn pays_for_nothing_twice(scored: [Scored]) -> Bool {
 
 // This reads the saved lines, so a slip in how the code names a species can't change it too.
 spec fn are_one_species(line: state.Line, other: state.Line) -> Bool {
-  line.species.genus == other.species.genus
-    and line.species.epithet.replace("-", "") == other.species.epithet.replace("-", "")
+  line.species.genus == other.species.genus and letters_of(line) == letters_of(other)
 }
+
+spec fn letters_of(line: state.Line) -> Text { line.species.epithet.replace("-", "") }

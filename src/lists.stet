@@ -38,7 +38,7 @@ export mutation add_drafts(user: User, edit db: State, edit tx: Tx, quarter: Qua
       fail calls.invalid("Line {row.number}: {refusal.message}", field: "text")
     }
 
-    listed.add(species)
+    listed.add(species.identity())
     db.lines.insert(tx.new_id(), Private(lab_id, Line { quarter, species, assembly }))
   }
 }
@@ -123,18 +123,17 @@ fn with_change(db: State, user: User, line: Line, change: Edit<Details>) -> Line
   }
 
   var others = species_listed(db, user, line.quarter)
-  _ = others.swap_remove(line.species)
+  _ = others.swap_remove(line.species.identity())
   (species, assembly) = read_details(change.over(details_of(line)), others)
   Line { ..line, species, assembly }
 }
 
-fn species_listed(db: State, user: User, quarter: Quarter) -> Set<Species> {
-  Set.of(
-    access.own_lines(db, user).filter(it => it.line.quarter == quarter).map(it => it.line.species)
-  )
+fn species_listed(db: State, user: User, quarter: Quarter) -> Set<Text> {
+  listed = access.own_lines(db, user).filter(it => it.line.quarter == quarter)
+  Set.of(listed.map(it => it.line.species.identity()))
 }
 
-fn read_row(row: pasted.Row, listed: Set<Species>) -> (Species, Assembly) {
+fn read_row(row: pasted.Row, listed: Set<Text>) -> (Species, Assembly) {
   if row.cells.size > 2 {
     fail calls.invalid("Give just one species, and perhaps its assembly.")
   }
@@ -142,13 +141,13 @@ fn read_row(row: pasted.Row, listed: Set<Species>) -> (Species, Assembly) {
   read_details(Details { species: row.cells[0], assembly: row.cells.get(1) else "" }, listed)
 }
 
-// `listed` has the species on the list's other lines.
-fn read_details(typed: Details, listed: Set<Species>) -> (Species, Assembly) {
+// `listed` has the identities of the species on the list's other lines.
+fn read_details(typed: Details, listed: Set<Text>) -> (Species, Assembly) {
   species = latin.read_species(typed.species) else fail calls.invalid(
     "{pasted.quoted(typed.species)} isn't a genus and a species, such as Lynx pardinus."
   )
 
-  if listed.has(species) {
+  if listed.has(species.identity()) {
     fail calls.invalid("{species.name()} is already on this list.")
   }
 
