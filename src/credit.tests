@@ -73,6 +73,24 @@ test "a repeated species earns nothing, with or without a hyphen" {
   })
 }
 
+test "a species isn't paid for again because a lab left out its genus's tag" {
+  play(() => {
+    all = founded()
+    all.curator.send(Server.tree_edits.place_genus("Morus [plant]", "Rosales", "Moraceae"))
+    hand_in(all.ann, "Morus [plant] alba")
+    all.accept(all.ann, "Morus [plant] alba")
+
+    // The queue says that this genus isn't in the tree, and offers to place it.
+    hand_in(all.bo, "Morus alba")
+    expect all.curator.send(Server.tree_edits.place_genus("Morus", "Rosales", "Moraceae")) fails e
+      and e.message == "Moraceae already has Morus [plant], so Morus would be the same genus again."
+    expect all.accept(all.bo, "Morus alba") fails e and e.kind is :invalid
+
+    // The gannets are another genus of that name.
+    all.curator.send(Server.tree_edits.place_genus("Morus", "Suliformes", "Sulidae"))
+  })
+}
+
 test "a resubmitted line goes behind a rival's, even after a restart" {
   play(() => {
     all = founded()
