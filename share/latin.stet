@@ -17,6 +17,8 @@ pub table Rank.below(self) -> Rank? {
 // that tells them apart, as in "Morus [plant]".
 pub type BranchName = Text where is_branch_name(it), "Enter one Latin word, such as Felidae."
 
+pub fn without_tag(name: Str) -> Str { name.cut(' ').0 }
+
 pub type Epithet = Text where is_epithet(it)
 
 pub data Species { genus: BranchName, epithet: Epithet }

@@ -37,6 +37,13 @@ pub State is saved_state.Stored {
     kept_ranks = tx.keeps_rule("a branch keeps its rank", same_ranks)
     proved require kept_ranks
 
+    // This isn't among the invariants, since an older tree that has twins still has to start.
+    no_twins = branches.all_changes(before.branches, (id, _, later) => {
+      later is not some(branch) or after.twin_of(id, branch) is none
+    })
+
+    tx.guard_rule("a tag doesn't put one branch in its family or order twice", no_twins)
+
     // A curator's seat would count for nothing, so these proofs don't rest on their having none.
     own_lab = if is_curator { none } else { before.seats.get(tx.user_id) }
     only_own_lines = lines.all_changes(before.lines, (_, earlier, later) => {

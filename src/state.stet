@@ -113,6 +113,19 @@ pub fn State.branch_named(self, rank: Rank, name: Str) -> (Text, Branch)? {
   @branches.find(it => it.name, (Int(rank), Text(name)))
 }
 
+// Another branch in the same family or order, whose name is the same but for a tag.
+pub fn State.twin_of(self, id: Str, branch: Branch) -> Branch? {
+  if branch.rank is :order { return none }
+  (rank, word) = (Int(branch.rank), latin.without_tag(branch.name))
+
+  // A tag follows a space, and "!" sorts between that and the letters.
+  for row in @branches.all_by(it => it.name).from((rank, Text(word))).before((rank, "{word}!")) {
+    if row.key() != id and row.value().parent_id == branch.parent_id { return row.value() }
+  }
+
+  none
+}
+
 fn State.children_of(self, id: Str) -> List<Text> {
   @branches.all_with_key(it => it.parent, id).keys()
 }

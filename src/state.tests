@@ -113,6 +113,20 @@ test "a genus is in a family, and a family is in an order" {
   expect not is_allowed("curator", db => db.branches.remove(each("o", "f")))
 }
 
+test "a tag doesn't put one branch in its family or order twice" {
+  expect not is_allowed("curator", db => db.branches.put("new", genus_in("f", "Felis [cat]")))
+  expect not is_allowed("curator", db => db.branches.put("f2", family_in("o", "Felidae [cat]")))
+  expect not is_allowed("curator", db => {
+    db.branches.put("one", genus_in("f2", "Mus [z]"))
+    db.branches.put("two", genus_in("f2", each("Mus", "Mus [a]")))
+  })
+
+  expect is_allowed("curator", db => db.branches.put("new", genus_in("f2", "Felis [plant]")))
+  expect is_allowed("curator", db => db.branches.put("new", genus_in("f", each("Feli", "Felisa"))))
+  namesake = Branch { rank: :order, name: "Carnivora [plant]", parent_id: none }
+  expect is_allowed("curator", db => db.branches.put("new", namesake))
+}
+
 test "a branch keeps its rank" {
   as_order = Branch { rank: :order, name: "Felidae", parent_id: none }
   expect not is_allowed("curator", db => db.branches.put("f", as_order))
