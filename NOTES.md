@@ -30,6 +30,7 @@ Credit:
 
 The tree:
 - Every genus is in a family, and every family is in an order. No two branches of one rank have the same name.
+- No change gives a family two genera, or an order two families, whose names differ only by a tag.
 - Every accepted species has its genus in the tree.
 
 ## Other rules

@@ -67,7 +67,9 @@ fn find_or_add(
   }
 
   id = tx.new_id()
-  db.branches.insert(id, Branch { rank, name, parent_id })
+  branch = Branch { rank, name, parent_id }
+  check_has_no_twin(db, id, branch)
+  db.branches.insert(id, branch)
   id
 }
 
@@ -76,7 +78,7 @@ export mutation add_child(_: Staff, edit db: State, edit tx: Tx, parent_id: Text
     else fail calls.invalid("The tree stops at genera. Labs hand in the species.")
   new_name = read_name(name)
   if db.branch_named(rank, new_name) is some((_, other)) { fail name_taken(db, other) }
-  db.branches.insert(tx.new_id(), Branch { rank, name: new_name, parent_id })
+  _ = find_or_add(edit db, edit tx, rank, new_name, parent_id)
 }
 
 export mutation rename(_: Staff, edit db: State, id: Text, change: Edit<Text>) -> Text {
@@ -90,6 +92,7 @@ export mutation rename(_: Staff, edit db: State, id: Text, change: Edit<Text>) -
     fail name_taken(db, other)
   }
 
+  check_has_no_twin(db, id, branch)
   db.branches.put(id, branch)
   branch.name
 }
@@ -120,7 +123,9 @@ pub fn moved_to(db: State, id: Str, parent_id: Str) -> Branch {
     fail calls.invalid("A genus can only move to a family, and a family to an order.")
   }
 
-  Branch { ..branch, parent_id: Text(parent_id) }
+  moved = Branch { ..branch, parent_id: Text(parent_id) }
+  check_has_no_twin(db, id, moved)
+  moved
 }
 
 // Removes a branch with all that's in it. `size` is how many branches the curator was told that is.
@@ -145,6 +150,14 @@ export mutation remove(_: Staff, edit db: State, seen: Seen<tree.Branch>, size: 
 fn read_name(typed: Str) -> BranchName {
   latin.read_branch_name(typed)
     else fail calls.invalid("{pasted.quoted(typed)} isn't one Latin word, such as Felidae.")
+}
+
+fn check_has_no_twin(db: State, id: Str, branch: Branch) {
+  twin = db.twin_of(id, branch) else return
+  place = db.parent_of(twin)?.name else panic("an order has no twin")
+  fail calls.invalid(
+    "{place} already has {twin.name}, so {branch.name} would be the same {branch.rank.name} again."
+  )
 }
 
 fn name_taken(db: State, other: Branch) -> calls.CallError {

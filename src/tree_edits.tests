@@ -80,3 +80,21 @@ test "a name is used once in each rank, and a genus keeps its own" {
     expect children(all, "Felidae") == ["Felis", "Lynx", "Sirenia"]
   })
 }
+
+test "no edit puts a branch beside one whose name differs only by a tag" {
+  play(() => {
+    all = founded()
+    _ = all.curator.send(Server.tree_edits.add_rows("Rodentia, Muridae, Felis [mouse]"))
+    (cats, dogs) = (all.branch("Felidae").id, all.branch("Canidae").id)
+    for reply in [
+      all.curator.post_call(Server.tree_edits.add_rows("Carnivora, Felidae, Felis [cat]")),
+      all.curator.post_call(Server.tree_edits.add_child(cats, "Felis [cat]")),
+      all.curator.post_call(Server.tree_edits.move(Seen.of(all.branch("Felis [mouse]")), cats)),
+      all.curator.post_call(Server.tree_edits.rename(dogs, Edit.of("Canidae", "Felidae [dog]"))),
+    ] {
+      expect reply.status() == 400 and reply.contains("would be the same")
+    }
+
+    _ = all.curator.send(Server.tree_edits.rename(cats, Edit.of("Felidae", "Felidae [cat]")))
+  })
+}
