@@ -1,9 +1,14 @@
-"""Hands in and accepts 10,000 species on a tree of 5,000 genera, and prints how long calls take."""
+"""Hands in and accepts 10,000 species on a tree of 5,000 genera, then has a lab flood the queue,
+and prints how long calls take."""
 import json, os, re, socket, subprocess, sys, tempfile, time, urllib.error, urllib.request, uuid
 
 GENERA, FAMILIES, ORDERS, LIST_SIZE = 5000, 500, 50, 2000
 PASSWORD = "a-long-password"
 slowest = {}
+
+
+class Refused(Exception):
+    pass
 
 
 class Client:
@@ -16,12 +21,13 @@ class Client:
         headers = {"content-type": "application/json", "origin": self.base,
                    "idempotency-key": str(uuid.uuid4())}
         request = urllib.request.Request(
-            f"{self.base}/_calls/{export}", json.dumps(arguments).encode(), headers)
+            f"{self.base}/_calls/{export}",
+            json.dumps(arguments, ensure_ascii=False).encode(), headers)
         start = time.monotonic()
         try:
             body = self.opener.open(request, timeout=60).read()
         except urllib.error.HTTPError as refusal:
-            sys.exit(f"{export}: {refusal.code} {refusal.read().decode()}")
+            raise Refused(f"{export}: {refusal.code} {refusal.read().decode()}") from None
         slowest[export] = max(slowest.get(export, (0, 0)), (time.monotonic() - start, len(body)))
         return json.loads(body) if body else None
 
@@ -42,6 +48,35 @@ def wait_for(find):
     sys.exit("gave up waiting for the server")
 
 
+def hand_in(member, index, rows):
+    quarter = f"{2000 + index // 4}-Q{index % 4 + 1}"
+    member.call("lists/add_drafts", quarter=quarter, text="\n".join(rows))
+    drafts = member.call("sheets/sheet", wanted=quarter)["rows"]
+    member.call("lists/hand_in", seen=[row["line"] for row in drafts])
+
+
+def flood(member, curator):
+    """Fills list after list with the longest lines. The lab and the curator can still work."""
+    genus = f"G{'g' * 60} [{'t' * 60}]"
+    curator.call("tree_edits/add_rows", text=f"Flood,Flood,{genus}")
+    rows = [f"{genus} {word('s' * 56, n)},{'🧬' * 100}" for n in range(LIST_SIZE)]
+    try:
+        for index in range(5, 100):
+            hand_in(member, index, rows)
+    except Refused as refusal:
+        assert str(refusal).startswith("lists/add_drafts: 400"), refusal
+
+    batches = curator.call("queue/waiting")
+    assert len(batches) == 5, len(batches)
+    for batch in batches:
+        curator.call("review/send_back", seen=[row["line"] for row in batch["rows"]],
+                     reason="🧬" * 500)
+    assert len(curator.call("queue/returned")) == 5 * LIST_SIZE
+    returned = member.call("sheets/sheet", wanted=batches[0]["quarter"])["rows"]
+    member.call("lists/remove", seen=[row["line"] for row in returned])
+    hand_in(member, 100, rows)
+
+
 def play(base, read_log):
     curator = Client(base).sign_in("curator")
     rows = (f"{word('Order', n % ORDERS)},{word('Family', n % FAMILIES)},{word('Genus', n)}"
@@ -54,12 +89,9 @@ def play(base, read_log):
     ann = Client(base).sign_in("ann")
 
     for index, start in enumerate(range(0, 2 * GENERA, LIST_SIZE)):
-        quarter = f"{2020 + index // 4}-Q{index % 4 + 1}"
         names = (f"{word('Genus', n % GENERA)} {word('species', n)}, GCA_{n:09}.1"
                  for n in range(start, start + LIST_SIZE))
-        ann.call("lists/add_drafts", quarter=quarter, text="\n".join(names))
-        drafts = ann.call("sheets/sheet", wanted=quarter)["rows"]
-        ann.call("lists/hand_in", seen=[row["line"] for row in drafts])
+        hand_in(ann, index, names)
         [batch] = curator.call("queue/waiting")
         curator.call("review/accept", seen=[row["line"] for row in batch["rows"]])
 
@@ -70,6 +102,7 @@ def play(base, read_log):
     expected = 100 * ORDERS + 30 * (FAMILIES - ORDERS) + 10 * (GENERA - FAMILIES) + 3 * GENERA
     points = ann.call("credit/standings")["rows"][0]["points"]
     assert points == expected, (points, expected)
+    flood(ann, curator)
 
 
 def is_listening(port):
