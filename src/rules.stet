@@ -55,6 +55,11 @@ pub State is saved_state.Stored {
       tx.keeps_rule("only a line's own lab edits it, or changes its time", only_own_lines)
     proved require kept_own_lines
 
+    // Undoing an acceptance may take a lab past its limit, and it can still edit and remove lines.
+    has_room = lines.all_changes(before.lines, (_, earlier, _) => earlier is not none)
+      or (own_lab is some(lab_id) and count_unaccepted(after, lab_id) <= max_unaccepted)
+    tx.guard_rule("a lab adds no line past its limit of unaccepted ones", has_room)
+
     no_decisions = lines.all_changes(before.lines, (_, earlier, later) => {
       opened(earlier)?.status != :accepted
         and opened(later)?.status is not some(:accepted | :returned)
@@ -168,6 +173,11 @@ fn is_seated_curator(db: State, tx: saved_state.Tx, user_id: Str) -> Bool {
   db.seats.has(user_id)
     and tx.members.get(user_id) is some(member)
     and roles.is_curator(member.role)
+}
+
+fn count_unaccepted(db: State, lab_id: Text) -> Int {
+  rows = db.lines.all_with_key(it => it.lab, lab_id).values()
+  rows.count(stored => opened(stored)?.status != :accepted)
 }
 
 fn is_absent_or_owned(stored: Private<Line>?, lab_id: Text?) -> Bool {

@@ -60,6 +60,10 @@ pub data Line {
   reason: Text = "",
 } where (stamp is none) == (status is :draft)
 
+// How many lines a lab may have that aren't accepted. Its own screen and the curator's each load
+// all of those in one request, and neither could clear them away if that ran out of memory.
+pub const max_unaccepted = 10_000
+
 // `listed` keeps a species from being twice on one list. It has to stay private, since any code
 // that could search it could find out what a lab is working on.
 pub type LineIndexes {

@@ -141,6 +141,22 @@ test "a lab edits only its own lines" {
   expect not is_allowed(each("ann", "bo"), db => db.lines.put("draft", Private("sanger", cat)))
 }
 
+// Adds drafts that each have their own species.
+fn add_drafts(edit db: State, lab_id: Str, count: Int) {
+  for n in 0..count {
+    letters = n.zero_pad(5).bytes.map(digit => "{Char(digit - '0' + 'a')}").join("")
+    species = latin.read_species("Felis {letters}") else panic("that's a species")
+    db.lines.put("new {n}", Private(Text(lab_id), Line { ..cat, species }))
+  }
+}
+
+test "a lab adds no line past its limit of unaccepted ones" {
+  // Kew already has a draft, a waiting line and a returned one, and its accepted one doesn't count.
+  expect is_allowed("ann", db => add_drafts(edit db, "kew", 9_997))
+  expect not is_allowed("ann", db => add_drafts(edit db, "kew", 9_998))
+  expect is_allowed("bo", db => add_drafts(edit db, "sanger", 10_000))
+}
+
 // Saves a line of Kew's, and moves the count of turns on by one.
 fn save(edit db: State, id: Str, line: Line) {
   db.lines.put(id, Private("kew", line))
