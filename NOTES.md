@@ -37,6 +37,7 @@ The tree:
 - A species is two Latin words in plain letters, and case, spacing and hyphens are ignored, so "crus-galli" repeats "crusgalli". A genus is written without its hyphen. Subspecies and "sp." are refused. Its assembly is optional.
 - If two genera or other branches of one rank share a name, one takes a tag, as in "Morus [plant]", and its species are written "Morus [plant] alba".
 - A quarter's list has up to 2,000 species, each only once. A lab may list a species again in another quarter, where it's a repeat.
+- A lab can have up to 10,000 lines that aren't accepted, over all its lists. To add more, it removes some or waits for the curator.
 - Quarters go by UTC. A list can be for any quarter from 2000 to the present one, and the page offers the last eight.
 - A paste is saved whole or not at all. The tree takes up to 5,000 rows at a time.
 - Saving a waiting line without changing it keeps its time. Changing only its assembly gives it a new one.

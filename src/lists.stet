@@ -7,7 +7,7 @@ import ../share/pasted
 import ../share/quarter { Quarter, containing }
 import ./access { OpenLine }
 import ./lines
-import ./state { Assembly, Line, Stamp, State }
+import ./state { Assembly, Line, Stamp, State, max_unaccepted }
 
 // A whole list is handed in or accepted by one request, which has to fit in `max_body`.
 const max_list_size = 2_000
@@ -27,6 +27,14 @@ export mutation add_drafts(user: User, edit db: State, edit tx: Tx, quarter: Qua
   if listed.size + rows.size > max_list_size {
     fail calls.invalid(
       "A quarter's list can have up to {max_list_size.with_commas()} species.",
+      field: "text",
+    )
+  }
+
+  unaccepted = access.own_lines(db, user).count(it => it.line.status is not :accepted)
+  if unaccepted + rows.size > max_unaccepted {
+    fail calls.invalid(
+      "A lab can have up to {max_unaccepted.with_commas()} lines that aren't accepted yet.",
       field: "text",
     )
   }
