@@ -62,3 +62,17 @@ test "a rival can't count a lab's waiting lines by the gaps between its accepted
     }
   })
 }
+
+test "a filter may tick hundreds of labs, but a longer query is refused" {
+  play(() => {
+    all = under_way()
+    others = List.filled_by(500, i => "lab:{i.zero_pad(32)}").join(",")
+    query = Query { filter: "{others},lab:{all.sanger}" }
+    expect all.ann.send(Server.register.list(query)).page.total == 3
+
+    long = "{others},{others}"
+    for too_long in [Query { filter: long }, Query { search: long }, Query { sort: long }] {
+      expect all.ann.send(Server.register.list(too_long)) fails e and e.kind is :invalid
+    }
+  })
+}
