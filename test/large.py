@@ -1,5 +1,5 @@
-"""Hands in and accepts 10,000 species on a tree of 5,000 genera, then has a lab flood the queue,
-and prints how long calls take."""
+"""Hands in and accepts 10,000 species on a tree of 5,000 genera, then has a lab send the most
+that it can, and prints how long calls take."""
 import json, os, re, socket, subprocess, sys, tempfile, time, urllib.error, urllib.request, uuid
 
 GENERA, FAMILIES, ORDERS, LIST_SIZE = 5000, 500, 50, 2000
@@ -77,6 +77,32 @@ def flood(member, curator):
     hand_in(member, 100, rows)
 
 
+def send_long_texts(member):
+    """Gives a megabyte to each text that a lab can send. None may exhaust a request's limits."""
+    quarter = "2026-Q1"
+    member.call("lists/add_drafts", quarter=quarter, text="Felis catus")
+    line = member.call("sheets/sheet", wanted=quarter)["rows"][0]["line"]
+    was = {"species": line["species"], "assembly": line["assembly"]}
+    for piece in ["lab:{},", "word{} ", "Felis {}\n"]:
+        text = "".join(piece.format(n) for n in range(100_000))
+        for export, arguments in [
+            *(("register/list", {"query": {part: text}}) for part in ["search", "filter", "sort"]),
+            *(("lists/edit_draft", {"id": line["id"], "change": {"was": was, "now": was | {part: text}}})
+              for part in was),
+            ("lists/add_drafts", {"quarter": quarter, "text": text}),
+            ("lists/hand_in", {"seen": [line | {"id": text}]}),
+            ("register/earliest_in", {"id": text}),
+            ("history/list", {"before": text}),
+            ("account/set_name", {"change": {"was": "Ann", "now": text}}),
+        ]:
+            try:
+                member.call(export, **arguments)
+            except Refused as refusal:
+                assert re.match(r"\S+ 40[04] ", str(refusal)), refusal
+
+    member.call("lists/remove", seen=[line])
+
+
 def play(base, read_log):
     curator = Client(base).sign_in("curator")
     rows = (f"{word('Order', n % ORDERS)},{word('Family', n % FAMILIES)},{word('Genus', n)}"
@@ -102,6 +128,7 @@ def play(base, read_log):
     expected = 100 * ORDERS + 30 * (FAMILIES - ORDERS) + 10 * (GENERA - FAMILIES) + 3 * GENERA
     points = ann.call("credit/standings")["rows"][0]["points"]
     assert points == expected, (points, expected)
+    send_long_texts(ann)
     flood(ann, curator)
 
 
