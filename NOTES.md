@@ -39,6 +39,7 @@ The tree:
 - A quarter's list has up to 2,000 species, each only once. A lab may list a species again in another quarter, where it's a repeat.
 - A lab can have up to 10,000 lines that aren't accepted, over all its lists. To add more, it removes some or waits for the curator.
 - Quarters go by UTC. A list can be for any quarter from 2000 to the present one, and the page offers the last eight.
+- A search of the accepted species is refused if it's over 20,000 bytes with its filters.
 - A paste is saved whole or not at all. The tree takes up to 5,000 rows at a time.
 - Saving a waiting line without changing it keeps its time. Changing only its assembly gives it a new one.
 - A lab may hand in a species whose genus isn't in the tree. It keeps its time while the curator places the genus, which everyone can then see.
