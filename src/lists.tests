@@ -117,6 +117,19 @@ test "a waiting line gets a new time if it's changed, and keeps its own if it is
   })
 }
 
+test "an assembly that's pasted again with a space after it doesn't cost a line its place" {
+  play(() => {
+    ann = founded().ann
+    assembly = "GCA_1{each(" ", "\u{a0}", "\u{3000}", "\u{feff}")}"
+    hand_in(ann, "Felis catus, {assembly}")
+    line = line_of(ann, "Felis catus")
+    wait(1h)
+    was = Details { species: "Felis catus", assembly: "GCA_1" }
+    _ = ann.send(Server.lists.resubmit(line.id, Edit.of(was, Details { ..was, assembly })))
+    expect line_of(ann, "Felis catus") == line
+  })
+}
+
 test "a list that's sent again after a crash is handed in once, at its first time" {
   play(() => {
     ann = founded().ann
