@@ -1,5 +1,6 @@
 // What a lab does to its own quarterly lists.
 import calls { Edit, Seen }
+import unicode
 import server/backend { Tx, User }
 import server/private_rows { Private }
 import ../share/latin { Species }
@@ -130,9 +131,13 @@ fn with_change(db: State, user: User, line: Line, change: Edit<Details>) -> Line
     result == Line { ..line, species: result.species, assembly: result.assembly }
   }
 
+  // An older release may have saved what would now be tidied, and that mustn't count as an edit.
+  typed = change.over(details_of(line))
+  if typed == details_of(line) { return line }
+
   var others = species_listed(db, user, line.quarter)
   _ = others.swap_remove(line.species.identity())
-  (species, assembly) = read_details(change.over(details_of(line)), others)
+  (species, assembly) = read_details(typed, others)
   Line { ..line, species, assembly }
 }
 
@@ -159,7 +164,7 @@ fn read_details(typed: Details, listed: Set<Text>) -> (Species, Assembly) {
     fail calls.invalid("{species.name()} is already on this list.")
   }
 
-  assembly = Assembly.of(Text(typed.assembly.trim()))
+  assembly = Assembly.of(Text(unicode.trim(typed.assembly)))
     else fail calls.invalid("Keep the assembly to 100 characters.")
   (species, assembly)
 }
