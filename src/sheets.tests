@@ -122,3 +122,23 @@ test "saving a draft that a colleague has just handed in doesn't cost it its pla
       and lines_of(ann) == handed_in
   })
 }
+
+// A click outside the dialog sends the same event as Escape.
+test "a list that's being typed isn't lost to a stray key" {
+  play(() => {
+    tab = founded().ann.open_tab("/lists")
+    tab.click("Add species")
+    tab.press("escape")
+    expect tab.count(css("dialog")) == 0
+
+    tab.click("Add species")
+    tab.type("Species, one to a line", "Felis catus\nLynx lynx")
+    tab.press("escape")
+    expect tab.is_visible("Discard what you've typed?")
+    tab.click("Keep it")
+    expect tab.value("Species, one to a line") == "Felis catus\nLynx lynx"
+    tab.press("escape")
+    tab.click("Discard")
+    expect tab.count(css("dialog")) == 0
+  })
+}
