@@ -13,6 +13,8 @@ limits src/main.stet
 // The sites that the page may load from or send to. It checks each address against this as it runs (stet doc NEEDS, Pages).
 limits site
   may connect to self
+  // Escape or a click outside would lose what's typed, so use layout.FormDialog, which asks first.
+  only site/src/layout may use widgets/dialog.Dialog, widgets/dialog.AlertDialog, widgets/dialog.Sheet
 
 ui site/
 shared share/  // Both the server and the page may import these files, so anyone can read them.
