@@ -3,19 +3,18 @@ import calls
 import editing { Draft }
 import text_search
 import widgets/combobox
-import widgets/dialog
 import widgets/toasts
 import ../../src/coverage { Node }
 import ../../src/history
 import ../../src/tree { Branch }
 import ../../src/tree_edits
 import ./history_screen { Effects }
-import ./layout { DialogButtons, Field }
+import ./layout { DialogButtons, Field, FormDialog }
 
 const example = "Carnivora, Felidae, Lynx\nCarnivora, Ursidae\nSirenia"
 
 pub view AddRowsDialog(on.close) {
-  <dialog.Dialog aria-label="Add branches" on.close={on.close()}>
+  <FormDialog label="Add branches" on.close={on.close()}>
     <form
       on.submit={
         added = await Server.tree_edits.add_rows(form)
@@ -42,11 +41,11 @@ pub view AddRowsDialog(on.close) {
       </p>
       <DialogButtons submit="Add to the tree" on.cancel={on.close()}/>
     </form>
-  </dialog.Dialog>
+  </FormDialog>
 }
 
 pub view AddChildDialog(parent: Branch, on.close) {
-  <dialog.Dialog aria-label="Add to {parent.name}" on.close={on.close()}>
+  <FormDialog label="Add to {parent.name}" on.close={on.close()}>
     <form
       on.submit={
         await Server.tree_edits.add_child(parent.id, form)
@@ -57,13 +56,13 @@ pub view AddChildDialog(parent: Branch, on.close) {
       <Field label="Name" name="name" required autocomplete="off" autofocus/>
       <DialogButtons submit="Add" on.cancel={on.close()}/>
     </form>
-  </dialog.Dialog>
+  </FormDialog>
 }
 
 pub view RenameDialog(branch: Branch, on.close) {
   var draft = Draft.of(branch.name)
 
-  <dialog.Dialog aria-label="Rename {branch.name}" on.close={on.close()}>
+  <FormDialog label="Rename {branch.name}" on.close={on.close()}>
     <form
       edits={edit @draft}
       key={branch.id}
@@ -76,7 +75,7 @@ pub view RenameDialog(branch: Branch, on.close) {
       <Field label="Name" value={edit @draft} required autofocus/>
       <DialogButtons submit="Save" on.cancel={on.close()}/>
     </form>
-  </dialog.Dialog>
+  </FormDialog>
 }
 
 const max_offered = 50
@@ -93,7 +92,7 @@ pub view MoveDialog(branch: Branch, nodes: [Node], on.close) {
   live chosen = @homes.first_where(it => text_search.equals_no_case(it.name, @typed))
   live label = if branch.rank is :genus { "Its new family" } else { "Its new order" }
 
-  <dialog.Dialog aria-label="Move {branch.name}" on.close={on.close()}>
+  <FormDialog label="Move {branch.name}" on.close={on.close()}>
     <form
       on.submit={
         home = @chosen else fail calls.invalid("Pick its new place from the list.")
@@ -121,7 +120,7 @@ pub view MoveDialog(branch: Branch, nodes: [Node], on.close) {
       }
       <DialogButtons submit="Move it" on.cancel={on.close()}/>
     </form>
-  </dialog.Dialog>
+  </FormDialog>
 }
 
 view MovePreview(id: Text, parent_id: Text) {

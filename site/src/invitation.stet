@@ -1,11 +1,10 @@
 // Inviting someone to a lab, or to be a curator.
-import widgets/dialog
 import widgets/toasts
 import ../../src/access { Seat }
 import ../../src/account { UserName }
 import ../../src/labs { Lab }
 import ../../src/people
-import ./layout { DialogButtons, Field }
+import ./layout { DialogButtons, Field, FormDialog }
 
 pub view InvitationDialog(labs: [Lab], on.close) {
   action invite(name: UserName, email: Text, place: Text) {
@@ -17,7 +16,7 @@ pub view InvitationDialog(labs: [Lab], on.close) {
     await on.close()
   }
 
-  <dialog.Dialog aria-label="Invite someone" on.close={on.close()}>
+  <FormDialog label="Invite someone" on.close={on.close()}>
     <form on.submit={invite(form)}>
       <h2>"Invite someone"</h2>
       <Field label="Their name" name="name" required autocomplete="off" autofocus/>
@@ -33,5 +32,5 @@ pub view InvitationDialog(labs: [Lab], on.close) {
       <p class="muted">"A curator can demote or disable any other curator, including you."</p>
       <DialogButtons submit="Send invitation" on.cancel={on.close()}/>
     </form>
-  </dialog.Dialog>
+  </FormDialog>
 }

@@ -1,8 +1,7 @@
 // The member labs, for a curator to add to and rename.
 import editing { Draft }
-import widgets/dialog
 import ../../src/labs { Lab }
-import ./layout { DialogButtons, Field }
+import ./layout { DialogButtons, Field, FormDialog }
 
 pub view LabList(labs: [Lab]) {
   <section class="stack">
@@ -43,7 +42,7 @@ view LabRow(lab: Lab) {
 view RenameDialog(lab: Lab, on.close) {
   var draft = Draft.of(lab.name)
 
-  <dialog.Dialog aria-label="Rename a lab" on.close={on.close()}>
+  <FormDialog label="Rename a lab" on.close={on.close()}>
     <form
       edits={edit @draft}
       key={lab.id}
@@ -56,5 +55,5 @@ view RenameDialog(lab: Lab, on.close) {
       <Field label="Lab's name" value={edit @draft} required autofocus/>
       <DialogButtons submit="Save" on.cancel={on.close()}/>
     </form>
-  </dialog.Dialog>
+  </FormDialog>
 }

@@ -40,6 +40,23 @@ pub view Doorway(children: view()) {
 // the div.
 pub view Field(label: Str, ...input) {<div><label>{label} <input .../></label></div>}
 
+// A dialog around a form. Escape or a click outside asks before it throws away what was typed.
+pub view FormDialog(label: Str, on.close, children: view()) {
+  var has_typing = false
+
+  <dialog.Dialog
+    aria-label={label}
+    on.input={@has_typing = true}
+    on.close={if not @has_typing or await confirm_discard() { await on.close() }}
+  >
+    children()
+  </dialog.Dialog>
+}
+
+fn confirm_discard() -> Bool {
+  await dialog.confirm("Discard what you've typed?", accept: "Discard", decline: "Keep it", is_destructive: true)
+}
+
 // The end of a dialog's form.
 pub view DialogButtons(submit: Str, on.cancel) {
   <footer>

@@ -1,15 +1,14 @@
 // Adding species to a list, and editing one.
 import editing { Draft }
-import widgets/dialog
 import ../../share/quarter { Quarter }
 import ../../src/lines { Line }
 import ../../src/lists { Details }
-import ./layout { DialogButtons, Field }
+import ./layout { DialogButtons, Field, FormDialog }
 
 const example = "Lynx pardinus, GCA_900661375.1\nManis javanica"
 
 pub view AddSpeciesDialog(quarter: Quarter, on.close) {
-  <dialog.Dialog aria-label="Add species" on.close={on.close()}>
+  <FormDialog label="Add species" on.close={on.close()}>
     <form
       on.submit={
         await Server.lists.add_drafts(quarter, form)
@@ -35,7 +34,7 @@ pub view AddSpeciesDialog(quarter: Quarter, on.close) {
       </p>
       <DialogButtons submit="Add as drafts" on.cancel={on.close()}/>
     </form>
-  </dialog.Dialog>
+  </FormDialog>
 }
 
 pub view LineEditor(line: Line, on.close) {
@@ -45,7 +44,7 @@ pub view LineEditor(line: Line, on.close) {
   // doesn't quietly cost the line its place.
   var is_draft = line.status is :draft
 
-  <dialog.Dialog aria-label="Edit a line" on.close={on.close()}>
+  <FormDialog label="Edit a line" on.close={on.close()}>
     <form
       edits={edit @draft}
       key={line.id}
@@ -72,5 +71,5 @@ pub view LineEditor(line: Line, on.close) {
       }
       <DialogButtons submit={if @is_draft { "Save" } else { "Resubmit" }} on.cancel={on.close()}/>
     </form>
-  </dialog.Dialog>
+  </FormDialog>
 }

@@ -2,18 +2,17 @@
 import calls { Seen }
 import text_search
 import widgets/combobox
-import widgets/dialog
 import ../../src/lines { Line }
 import ../../src/review
 import ../../src/tree { Branch }
 import ../../src/tree_edits
-import ./layout { DialogButtons }
+import ./layout { DialogButtons, FormDialog }
 import ./parts { count_species }
 
 pub view ReturnDialog(lines: List<Line>, on.close) {
   live subject = if lines.size == 1 { copy lines[0].species } else { count_species(lines.size) }
 
-  <dialog.Dialog aria-label="Return to the lab" on.close={on.close()}>
+  <FormDialog label="Return to the lab" on.close={on.close()}>
     <form
       on.submit={
         // allow(unchecked-edit): These are the lines from when the dialog opened.
@@ -32,7 +31,7 @@ pub view ReturnDialog(lines: List<Line>, on.close) {
       </p>
       <DialogButtons submit="Return to the lab" on.cancel={on.close()}/>
     </form>
-  </dialog.Dialog>
+  </FormDialog>
 }
 
 pub view PlaceGenusDialog(genus: Text, on.close) {
@@ -48,7 +47,7 @@ pub view PlaceGenusDialog(genus: Text, on.close) {
     if @known.first_where(it => chosen?.parent_id == it.id) is some(parent) { @order = parent.name }
   }
 
-  <dialog.Dialog aria-label="Place a genus" on.close={on.close()}>
+  <FormDialog label="Place a genus" on.close={on.close()}>
     <form
       on.submit={
         await Server.tree_edits.place_genus(genus, @order, @family)
@@ -70,7 +69,7 @@ pub view PlaceGenusDialog(genus: Text, on.close) {
       />
       <DialogButtons submit="Add to the tree" on.cancel={on.close()}/>
     </form>
-  </dialog.Dialog>
+  </FormDialog>
 }
 
 const max_suggestions = 50
