@@ -45,6 +45,16 @@ test "the first screen shows each lab's credit and how much is covered" with tes
   })
 }
 
+test "the standings say which quarter they count, even if it has no accepted species"
+    with test_tabs {
+  play(() => {
+    tab = under_way().bo.open_tab("/?quarter=2025-Q4")
+    expect tab.texts(css(".standings td b")) == ["0", "0"]
+    expect tab.texts(css("select option")) == ["All quarters", "Q1 2027", "Q4 2026", "Q4 2025"]
+    expect tab.value("Lists counted") == "2025-Q4"
+  })
+}
+
 test "the drawing colors each branch by the lab that opened it" with test_tabs {
   play(() => {
     tab = under_way().bo.open_tab("/")
