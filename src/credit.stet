@@ -33,6 +33,8 @@ export query standings(user: User, db: State, quarter: Quarter?) -> Standings {
     lists_each_lab_once(result.rows, db) and has_right_places(result.rows)
   }
 
+  claim if succeeds and quarter is some(counted) { result.quarters.has(counted) }
+
   access.check_inside(db, user)
   accepted = ledger.accepted(db)
   rows = in_places(each_standing(db, db.seats.get(user.id), accepted, quarter))
