@@ -23,7 +23,7 @@ pub data Standing {
 
 pub Standing is fields.Fields
 
-// `quarters` are those that have accepted species, newest first.
+// `quarters` are those that have accepted species, and the one that's counted, newest first.
 pub data Standings { rows: List<Standing>, quarters: List<Quarter> }
 
 // With a `quarter`, this adds up only that quarter's lists. They still compete with all the rest.
@@ -38,7 +38,8 @@ export query standings(user: User, db: State, quarter: Quarter?) -> Standings {
   access.check_inside(db, user)
   accepted = ledger.accepted(db)
   rows = in_places(each_standing(db, db.seats.get(user.id), accepted, quarter))
-  quarters = Set.of(accepted.map(it => it.found.line.quarter))
+  var quarters = Set.of(accepted.map(it => it.found.line.quarter))
+  if quarter is some(counted) { quarters.add(counted) }
   Standings { rows, quarters: quarters.into_list().sorted().reversed() }
 }
 
