@@ -1,6 +1,8 @@
 import test_tabs { css }
-import server/scenarios
+import server/scenarios { wait }
 import ./account { signed_in }
+import ./consortium { founded }
+import ./coverage
 import ./coverage { under_way }
 import ./credit { points }
 import ./main { play }
@@ -76,5 +78,19 @@ test "a curator sees what a move would do to the credit, and then makes it" {
     expect tab.texts(css("dialog summary")) == ["Sanger +90"]
     tab.press("enter")
     expect points(all) == (103, 230) and tab.texts(css(".path")) == ["Sirenia › Dugongidae › Genus"]
+  })
+}
+
+test "a genus that a colleague has just moved into a branch isn't removed with it, unseen" {
+  play(() => {
+    all = founded()
+    tab = all.curator.open_tab("/tree?branch={all.branch("Canidae").id}")
+    tab.click("Remove")
+    all.move("Canis", "Ursidae")
+    all.move("Lynx", "Canidae")
+    wait(1s)
+    tab.click("Remove it")
+    expect all.ann.send(Server.coverage.outline()).any(it => it.branch.name == "Lynx")
+    expect tab.has_text(css("body"), "changed")
   })
 }
