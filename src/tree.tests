@@ -1,3 +1,4 @@
+import calls { Edit }
 import test_tabs { css }
 import server/scenarios { wait }
 import ./account { signed_in }
@@ -6,6 +7,7 @@ import ./coverage
 import ./coverage { under_way }
 import ./credit { points }
 import ./main { play }
+import ./tree_edits
 
 with scenarios, test_tabs
 
@@ -92,5 +94,34 @@ test "a genus that a colleague has just moved into a branch isn't removed with i
     tab.click("Remove it")
     expect all.ann.send(Server.coverage.outline()).any(it => it.branch.name == "Lynx")
     expect tab.has_text(css("body"), "changed")
+  })
+}
+
+test "a branch is removed only if all that's in it is as it was when the curator was asked" {
+  set_time_limit(5m)
+  play(() => {
+    all = founded()
+    tab = all.curator.open_tab("/tree?branch={all.branch("Carnivora").id}")
+    tab.click("Remove")
+    (seen, cats) = (all.ann.send(Server.coverage.outline()), all.branch("Felidae").id)
+    match each("same", "genus out", "family out") {
+      "genus out" => all.move("Lynx", "Muridae")
+      "family out" => all.move("Ursidae", "Sirenia")
+      else => {}
+    }
+
+    match each("same", "genus in", "family in", "added", "renamed") {
+      "genus in" => all.move("Mus", "Felidae")
+      "family in" => all.move("Dugongidae", "Carnivora")
+      "added" => all.curator.send(Server.tree_edits.add_child(cats, "Puma"))
+      "renamed" => _ = all.curator.send(Server.tree_edits.rename(cats, Edit.of("Felidae", "Cats")))
+      else => {}
+    }
+
+    edited = all.ann.send(Server.coverage.outline())
+    wait(1s)
+    tab.click("Remove it")
+    left = all.ann.send(Server.coverage.outline())
+    expect if edited == seen { left.size == 7 } else { left == edited }
   })
 }
