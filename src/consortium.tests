@@ -48,6 +48,21 @@ pub fn Consortium.branch(self, name: Str) -> tree.Branch {
   copy (outline.first_where(branch => branch.name == name) else panic("it's not in the tree"))
 }
 
+// A branch and all that's in it, as a curator sees them before removing it.
+pub fn Consortium.subtree(self, name: Str) -> Seen<List<tree.Branch>> {
+  outline = @curator.send(Server.coverage.outline()).map(it => it.branch)
+  var found: List<tree.Branch> = [@branch(name)]
+  for branch in outline {
+    if found.any(it => branch.parent_id == it.id) { found.push(branch) }
+  }
+
+  Seen.of(found.sorted_by(it => it.id[..]))
+}
+
+pub fn Consortium.remove(self, name: Str) {
+  @curator.send(Server.tree_edits.remove(@branch(name).id, @subtree(name)))
+}
+
 pub fn Consortium.move(self, name: Str, parent: Str) {
   @curator.send(Server.tree_edits.move(Seen.of(@branch(name)), @branch(parent).id))
 }

@@ -235,8 +235,7 @@ fn Run.plant(edit self, genus: Text, family: Text) {
 
 fn Run.prune(edit self, name: Text) {
   doomed = @model.within(name)
-  removal = Server.tree_edits.remove(Seen.of(@all.branch(name)), doomed.size)
-  if attempt(@model.accepted_on(name).is_empty(), () => @all.curator.send(removal)) {
+  if attempt(@model.accepted_on(name).is_empty(), () => @all.remove(name)) {
     @model.parents.retain((branch, _) => not doomed.has(branch))
   }
 }

@@ -128,14 +128,13 @@ pub fn moved_to(db: State, id: Str, parent_id: Str) -> Branch {
   moved
 }
 
-// Removes a branch with all that's in it. `size` is how many branches the curator was told that is.
-export mutation remove(_: Staff, edit db: State, seen: Seen<tree.Branch>, size: Int) {
-  id = seen.value.id
-  seen.check_unchanged(tree.shown(id, access.branch(db, id)))
+// Removes a branch with all that's in it. `seen` has all of those, in order of id.
+export mutation remove(_: Staff, edit db: State, id: Text, seen: Seen<List<tree.Branch>>) {
   doomed = db.descendants_of(id) + [copy id]
-  if doomed.size != size {
-    fail calls.invalid("What's in that branch has changed since you saw it. Look again first.")
-  }
+  seen.check_unchanged(
+    doomed.sorted().map(it => tree.shown(it, access.branch(db, it))),
+    message: "What's in that branch has changed since you saw it. Look again first.",
+  )
 
   for doomed_id in doomed {
     branch = access.branch(db, doomed_id)

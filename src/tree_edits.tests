@@ -55,13 +55,13 @@ test "a genus moves to a family, and a family to an order, and nothing else does
 test "a branch isn't moved or removed from a screen that's out of date" {
   play(() => {
     all = founded()
-    (lynx, dogs) = (Seen.of(all.branch("Lynx")), all.branch("Canidae"))
+    (lynx, dogs) = (Seen.of(all.branch("Lynx")), all.subtree("Canidae"))
     all.move("Lynx", "Canidae")
     expect all.curator.send(Server.tree_edits.move(lynx, all.branch("Muridae").id)) fails e
       and e.code == "changed_elsewhere"
-    expect all.curator.send(Server.tree_edits.remove(Seen.of(dogs), 2)) fails e
+    expect all.curator.send(Server.tree_edits.remove(all.branch("Canidae").id, dogs)) fails e
       and e.message.contains("has changed since you saw it")
-    all.curator.send(Server.tree_edits.remove(Seen.of(dogs), 3))
+    all.remove("Canidae")
     expect all.ann.send(Server.coverage.outline()).size == 12
   })
 }

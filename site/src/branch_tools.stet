@@ -34,16 +34,18 @@ pub view BranchTools(node: Node, nodes: [Node]) {
   }
 }
 
-fn count_descendants(id: Str, nodes: [Node]) -> Int {
-  children = Set.of(nodes.filter(it => it.branch.parent_id == id).map(it => it.branch.id))
-  children.size + nodes.count(it => children.has(it.branch.parent_id else ""))
+// A branch and all that's in it, in order of id.
+fn subtree(id: Str, branches: [Branch]) -> List<Branch> {
+  upper = Set.of(branches.filter(it => it.id == id or it.parent_id == id).map(it => it.id))
+  branches.filter(it => it.id == id or upper.has(it.parent_id else "")).sorted_by(it => it.id[..])
 }
 
 view RemoveButton(branch: Branch, nodes: [Node]) {
-  live decision = calls.deciding_on(branch)
+  live doomed = subtree(branch.id, nodes.map(it => it.branch))
+  live decision = calls.deciding_on(@doomed)
 
   fn remove() {
-    inside = count_descendants(branch.id, nodes)
+    inside = @doomed.size - 1
     detail = if inside == 0 {
       ""
     } else {
@@ -57,7 +59,7 @@ view RemoveButton(branch: Branch, nodes: [Node]) {
       accept: "Remove it",
       is_destructive: true,
     ) {
-      await Server.tree_edits.remove(@decision.seen, inside + 1)
+      await Server.tree_edits.remove(branch.id, @decision.seen)
       router.replace("/tree?branch={parent_id}")
     }
   }
