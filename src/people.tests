@@ -1,3 +1,4 @@
+import tasks
 import test_tabs { css }
 import server/scenarios { TestClient, anonymous, becomes_true, checkpoint, stored_rows }
 import ./access { Seat }
@@ -47,6 +48,27 @@ test "a curator can disable another, even the first, but not themselves" with sc
     ann.send(Server.people.set_disabled(id_of(ann, "curator"), true))
     expect first.send(Server.people.list()) fails e and e.kind is :signed_out
     expect ann.send(Server.people.set_disabled(ann_id, true)) fails e and e.kind is :forbidden
+  })
+}
+
+test "two curators remove each other at the same moment, and one is left" with scenarios {
+  play(() => {
+    (ann, ann_id) = invited("ann", :curator)
+    pairs = [(copy ann, id_of(ann, "curator")), (signed_in("curator"), ann_id)]
+    is_disabling = each(true, false)
+    simulate(only: [], () => {
+      replies = tasks.map_index(2, i => {
+        (curator, other_id) = pairs[i]
+        if is_disabling {
+          curator.post_call(Server.people.set_disabled(other_id, true))
+        } else {
+          curator.post_call(Server.people.set_seat(other_id, :outside))
+        }
+      })
+
+      expect replies.count(it => it.status() == 200) == 1
+      expect pairs.count(it => it.0.post_call(Server.people.list()).status() == 200) == 1
+    })
   })
 }
 
