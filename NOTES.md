@@ -2,9 +2,14 @@
 
 ## Open questions
 - **What does a new genus in a familiar family earn?** The brief names a new order, a new family and a familiar genus, and gives no figures. Here a new order earns 100, a new family 30, a new genus 10, and a new species in a familiar genus 3. The figures are in share/novelty.stet, and changing them changes past credit too.
-- **Is a quarter a deadline?** Here it only says which list a species is on. A lab may hand in a list late, or in several goes, since only the time of handing in decides priority.
+- **Is a quarter a deadline?** Here it only says which list a species is on. A lab may hand in a list late, or in several goes, since only the time of handing in decides priority. So a past quarter's standings are never final.
 - **May a lab edit a line that's been accepted?** Here it may not, until a curator undoes the acceptance.
-- **Are two names for one species a repeat?** The app only compares names. Catching a synonym is left to the curator.
+- **Are two names for one species a repeat?** The app only compares names. Catching a synonym or a misspelling is left to the curator.
+- **Should a missing tag cost a lab its priority?** If the tree has "Morus [plant]" and a lab hands in "Morus alba", the curator can only return it, and resubmitting gives it a new time. If the tree also has a plain "Morus", the line lands there, and the curator has to notice. The alternative is to let a curator set the tag, and keep the time.
+- **Are curators trusted with every lab's lines?** Here they are. A curator can invite a second address of their own into a lab, and so read its drafts and change its lines. Someone who is made a curator can accept their old lab's lines. The history shows neither, and gives a curator's present name, which they can change. The alternative is to record changes of seat, or have a lab approve its newcomers.
+- **May a lab hand in a species with no assembly?** Here it may, so it can hold a place for one that isn't finished, until the curator returns it or it adds the assembly.
+- **Is pressing Resubmit on an unchanged waiting line a resubmission?** Here it isn't, and the line keeps its time, though the dialog warns of a new one.
+- **May rivals see a genus that's placed for a waiting line?** Here they do, which hints at the species. That matters if the line is then returned, since a rival could hand it in first.
 
 ## Rules that always hold
 Who may see and do what:
@@ -46,8 +51,9 @@ The tree:
 - Returning a line takes a reason. Undoing an acceptance or a return puts the line back in the queue, with its time.
 - A lab's forecast supposes that all its own drafts and waiting lines are accepted, and leaves out other labs'. The curator's supposes that everything waiting is.
 - A branch is bare until a species on it is accepted. The list of bare branches leaves out those inside a larger bare one.
-- A genus can't be renamed, since its name is part of its species' names. A branch can be removed, with all that's in it, while it has no accepted species.
+- A genus can't be renamed, since its name is part of its species' names. A branch can be removed, with all that's in it, while it has no accepted species, and only if nothing in it has changed since the curator was asked.
 - A quarter's credit is what the species on that quarter's lists earn now. Labs with the same credit share a place.
 - The history keeps a species' name even after its acceptance is undone.
 - A lab can be renamed, but not removed. Its lines stay with it when someone leaves.
+- Escape or a click outside a dialog asks before it throws away what was typed. Cancel doesn't ask.
 - The drawing leaves out the genera if there are over 500, and the families too if there are over 500 of those. Labs' colors repeat after the eighth.

@@ -11,18 +11,20 @@ Sign in with those as the curator. Paste some rows of order, family and genus un
 
 ## What's proved and what's tested
 `stet prove` proves these, taking the store's word for what its tables and indexes do:
-- **What a species earns** (src/priority.stet, src/ledger.stet). Credit is worked out from every accepted line whose genus is in the tree, once each, and from no other line. Each is placed as the tree is now, and earns by the accepted species that were handed in before it. No two are paid for opening one branch, and a repeat earns nothing. That a name is always read into one spelling is only tested.
-- **The standings** (src/credit.stet, src/coverage.stet). Each lab is listed once, with the total that its species earn, in all or in one quarter, and with its place. A branch that's shown has the right count of species. The standings' other columns, who opened a branch and the list of bare branches are only tested.
+- **What a species earns** (src/priority.stet, src/ledger.stet). Credit is worked out from every accepted line whose genus is in the tree, once each, and from no other line. Each is placed as the tree is now, and earns by the accepted species that were handed in before it. No two are paid for opening one branch, and a repeat earns nothing, wherever its hyphens are. That a name is always read into one case and spacing is only tested.
+- **The standings** (src/credit.stet, src/coverage.stet). Each lab is listed once, with the total that its species earn, in all or in one quarter, and with its place. A branch that's shown has the right count of species. The standings' other columns, who opened a branch, the list of bare branches, and that these queries answer at all, are only tested.
 - **No two lines tie** (src/valid.stet). No mutation makes a tie, whatever the clock says, and a new release doesn't start on data that has one. That lines handed in together keep the order that they were added in is only tested.
 - **Who may change what,** for every mutation (src/rules.stet). Only a line's own lab edits it, and nobody edits or removes it while it's accepted. A line that's edited and still handed in, or is resubmitted, gets the present time and goes behind all that came before. Only a curator accepts or returns a line, and a curator changes nothing of one but its status and its reason, even if they somehow had a seat in its lab. Only a curator changes the tree, the labs or who is in them. That allowed changes do go through is only tested.
-- **The history,** for every mutation (src/rules.stet). One that accepts a line, undoes that or moves a branch adds a row, made by comparing the credit before that change with the credit after it. Nobody rewrites a row. The comparing itself, and the row's words, are only tested.
-- **A rival's lines are secret from today's queries** (src/secrecy.stet). For anyone but a curator, no query's reply or refusal depends on another lab's drafts, waiting lines or returned lines, or on whether there are any. The proof covers just the queries that it lists, and says nothing of timing or panics. It's only tested that no mutation gives them away, that no reply shows the numbering of lines, whose gaps would count them, and that a curator learns nothing of a draft.
+- **The history,** for every mutation (src/rules.stet). One that accepts a line, undoes that or moves a branch adds a row, made by comparing the credit before that change with the credit after it. Nobody rewrites a row. The comparing itself, the row's words, and whom and when it names, are only tested. A release that changes how credit is worked out adds no row.
+- **A rival's lines are secret from today's queries** (src/secrecy.stet). For anyone but a curator, no query's reply or refusal depends on another lab's drafts, waiting lines or returned lines, or on whether there are any. The proof covers just the queries that it lists, and says nothing of timing or panics. It takes the tree, the history and the ids of the lines that someone may see as given. It's only tested that no mutation gives hidden lines away, that a rival is sent neither a line's turn nor its id, whose gaps would count them, and that a curator can't tell which species are drafted. A curator does get ids, and so can count the lines of a paste that weren't handed in. While the server's clock is set back, all new ids are numbered in a row, so anyone could count the rows added meanwhile.
 - **Who may open a saved line** (src/access.stet). Apart from the rules, only three functions can. One opens just the caller's own lab's lines, one never gives a curator a draft, and one gives only accepted lines. Other code can still count lines, or test a guess at one.
 
 These are checked on every change, and aren't proved:
 - Each genus is in a family and each family in an order, and no two branches of one rank share a name.
+- No change puts two branches whose names differ only by a tag in one family or order.
 - An accepted species has its genus in the tree.
-- A species is on a list only once.
+- A species is on a list only once in the same spelling. Refusing it with other hyphens is only tested.
+- A lab adds no line past 10,000 that aren't accepted.
 - A curator is in no lab. Each line and seat has its lab, and no lab is removed.
 - Only a curator sets someone else's name.
 
@@ -30,12 +32,15 @@ The rest is only tested, including the forecasts, keeping outsiders out, hiding 
 - It plays drawn runs of drafting, handing in, resubmitting, accepting, returning, undoing and editing the tree, with restarts and with the clock set back. After each step it compares the standings, the bare branches, the lists, the queue and the history with a plain model (src/model.tests).
 - It tries every export as each kind of outsider, and plays scenes twice with only a secret changed (src/access.tests).
 - It plays scenes with several people, races, lost replies and restarts.
-- With `--scripts`, it also opens the built app in Chromium, and runs it with 10,000 species, which needs Python 3.
+- With `--scripts`, it also opens the built app in Chromium, and runs it with 10,000 species and a lab that sends the most that it can, which needs Python 3.
 
 ## Finding your way
 - src/ is the server. Start with state.stet, rules.stet, access.stet and priority.stet. ledger.stet joins the lines to the tree. Credit is worked out for each request, and only its history is saved.
 - site/src/ is the page, with a file for each screen. share/ has what both sides use.
 - The page uses Stet's data table, tree view, zoomable frame, dialogs, menus, tabs, comboboxes, tooltips and toasts. It leaves out the tree view's moving by drag, since a move can shift credit between labs, and so needs a preview first. The round drawing is its own, since there's no part for charts.
+
+## How large it can grow
+Each request works out all the credit, within 256 MiB. That takes about 30 ms with 10,000 accepted species and 0.5 s with 160,000, and at about that size accepting more is refused. The review screen loads every waiting and returned line, so some ten labs at their limit at once could make it fail. For more room, raise `memory` in src/routes.stet. Nothing limits how often someone who is signed in may call.
 
 ## Putting it online
 Stet's pages are experimental, and `stet doc KNOWN.pages` lists their known bugs.
