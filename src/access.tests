@@ -123,7 +123,9 @@ test "a curator can't tell which species a lab has drafted" with scenarios {
     all.move("Dugong", "Felidae")
     renaming = Server.tree_edits.rename(all.branch("Felidae").id, Edit.of("Felidae", "Felinae"))
     _ = all.curator.post_call(renaming)
-    _ = all.curator.post_call(Server.tree_edits.remove(all.branch("Dugong").id, all.subtree("Dugong")))
+    _ = all.curator.post_call(
+      Server.tree_edits.remove(all.branch("Dugong").id, all.subtree("Dugong"))
+    )
   })
 }
 

@@ -54,7 +54,12 @@ pub view FormDialog(label: Str, on.close, children: view()) {
 }
 
 fn confirm_discard() -> Bool {
-  await dialog.confirm("Discard what you've typed?", accept: "Discard", decline: "Keep it", is_destructive: true)
+  await dialog.confirm(
+    "Discard what you've typed?",
+    accept: "Discard",
+    decline: "Keep it",
+    is_destructive: true,
+  )
 }
 
 // The end of a dialog's form.
