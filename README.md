@@ -40,7 +40,7 @@ The rest is only tested, including the forecasts, keeping outsiders out, hiding 
 - The page uses Stet's data table, tree view, zoomable frame, dialogs, menus, tabs, comboboxes, tooltips and toasts. It leaves out the tree view's moving by drag, since a move can shift credit between labs, and so needs a preview first. The round drawing is its own, since there's no part for charts.
 
 ## How large it can grow
-Each request works out all the credit, within 256 MiB. That takes about 30 ms with 10,000 accepted species and 0.5 s with 160,000, and at about that size accepting more is refused. The review screen loads every waiting and returned line, so some ten labs at their limit at once could make it fail. For more room, raise `memory` in src/routes.stet. Nothing limits how often someone who is signed in may call.
+Each request works out all the credit, within 256 MiB. That takes about 30 ms with 10,000 accepted species and 0.5 s with 160,000, and at about that size accepting more is refused. The review screen loads every waiting and returned line, so it can still fail if many labs are at their limit at once, as it did with 108,000 of the longest lines. For more room, raise `memory` in src/routes.stet. Nothing limits how often someone who is signed in may call.
 
 ## Putting it online
 Stet's pages are experimental, and `stet doc KNOWN.pages` lists their known bugs.
