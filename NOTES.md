@@ -1,15 +1,9 @@
 # Notes
 
 ## Open questions
-- **What does a new genus in a familiar family earn?** The brief names a new order, a new family and a familiar genus, and gives no figures. Here a new order earns 100, a new family 30, a new genus 10, and a new species in a familiar genus 3. The figures are in share/novelty.stet, and changing them changes past credit too.
-- **Is a quarter a deadline?** Here it only says which list a species is on. A lab may hand in a list late, or in several goes, since only the time of handing in decides priority. So a past quarter's standings are never final.
-- **May a lab edit a line that's been accepted?** Here it may not, until a curator undoes the acceptance.
 - **Are two names for one species a repeat?** The app only compares names. Catching a synonym or a misspelling is left to the curator.
 - **Should a missing tag cost a lab its priority?** If the tree has "Morus [plant]" and a lab hands in "Morus alba", the curator can only return it, and resubmitting gives it a new time. If the tree also has a plain "Morus", the line lands there, and the curator has to notice. The alternative is to let a curator set the tag, and keep the time.
-- **Are curators trusted with every lab's lines?** Here they are. A curator can invite a second address of their own into a lab, and so read its drafts and change its lines. Someone who is made a curator can accept their old lab's lines. The history shows neither, and gives a curator's present name, which they can change. The alternative is to record changes of seat, or have a lab approve its newcomers.
-- **May a lab hand in a species with no assembly?** Here it may, so it can hold a place for one that isn't finished, until the curator returns it or it adds the assembly.
 - **Is pressing Resubmit on an unchanged waiting line a resubmission?** Here it isn't, and the line keeps its time, though the dialog warns of a new one.
-- **May rivals see a genus that's placed for a waiting line?** Here they do, which hints at the species. That matters if the line is then returned, since a rival could hand it in first.
 
 ## Rules that always hold
 Who may see and do what:
@@ -17,8 +11,9 @@ Who may see and do what:
 - Everyone in the consortium sees the tree, the accepted species, each lab's credit and its history.
 - Only a lab's own people see its drafts. Only they and the curators see what's waiting or was returned, and why.
 - Only a lab's own people add, edit, hand in or remove its lines. A curator is in no lab, and can't.
-- Only a curator accepts or returns a line, or undoes that. A lab can't change or remove an accepted line.
+- Only a curator accepts or returns a line, or undoes that. An accepted line is locked: its lab can't change or remove it unless a curator undoes the acceptance.
 - Only a curator changes the tree, the labs, or who is in which lab. Only curators see email addresses.
+- Curators are trusted with every lab's lines. So nothing stops one from inviting a second address of their own into a lab, or from accepting the lines of a lab that they used to be in.
 
 Priority:
 - Priority goes to the earliest submission among accepted species, whatever order the curator checks them in.
@@ -28,6 +23,7 @@ Priority:
 
 Credit:
 - Only accepted species earn credit. Each earns once, for the largest branch that it was the first to reach.
+- A new order earns 100, a new family 30, a new genus 10, and a new species in a familiar genus 3.
 - A repeated species earns nothing, whichever lab repeats it.
 - No two species are paid for opening the same branch, and a later submission never takes credit from an earlier one.
 - Credit always follows the tree as it is now, so moving a genus or a family recalculates it.
@@ -39,21 +35,23 @@ The tree:
 - Every accepted species has its genus in the tree.
 
 ## Other rules
-- A species is two Latin words in plain letters, and case, spacing and hyphens are ignored, so "crus-galli" repeats "crusgalli". A genus is written without its hyphen. Subspecies and "sp." are refused. Its assembly is optional.
+- A species is two Latin words in plain letters, and case, spacing and hyphens are ignored, so "crus-galli" repeats "crusgalli". A genus is written without its hyphen. Subspecies and "sp." are refused.
+- An assembly is optional. The curator judges whether a species is finished.
 - If two genera or other branches of one rank share a name, one takes a tag, as in "Morus [plant]", and its species are written "Morus [plant] alba".
 - A quarter's list has up to 2,000 species, each only once. A lab may list a species again in another quarter, where it's a repeat.
 - A lab can have up to 10,000 lines that aren't accepted, over all its lists. To add more, it removes some or waits for the curator.
+- A quarter isn't a deadline, and only says which list a species is on. A lab may hand in a list late, or in several goes, so a past quarter's standings are never final.
 - Quarters go by UTC. A list can be for any quarter from 2000 to the present one, and the page offers the last eight.
 - A search of the accepted species is refused if it's over 20,000 bytes with its filters.
 - A paste is saved whole or not at all. The tree takes up to 5,000 rows at a time.
 - Saving a waiting line without changing it keeps its time. Changing only its assembly gives it a new one.
-- A lab may hand in a species whose genus isn't in the tree. It keeps its time while the curator places the genus, which everyone can then see.
+- A lab may hand in a species whose genus isn't in the tree. It keeps its time while the curator places the genus. Everyone sees a genus as soon as it's placed, though that may hint at a waiting species.
 - Returning a line takes a reason. Undoing an acceptance or a return puts the line back in the queue, with its time.
 - A lab's forecast supposes that all its own drafts and waiting lines are accepted, and leaves out other labs'. The curator's supposes that everything waiting is.
 - A branch is bare until a species on it is accepted. The list of bare branches leaves out those inside a larger bare one.
 - A genus can't be renamed, since its name is part of its species' names. A branch can be removed, with all that's in it, while it has no accepted species, and only if nothing in it has changed since the curator was asked.
 - A quarter's credit is what the species on that quarter's lists earn now. Labs with the same credit share a place.
-- The history keeps a species' name even after its acceptance is undone.
+- The history shows each curator's present name. It keeps a species' name even after its acceptance is undone.
 - A lab can be renamed, but not removed. Its lines stay with it when someone leaves.
 - Escape or a click outside a dialog asks before it throws away what was typed. Cancel doesn't ask.
 - The drawing leaves out the genera if there are over 500, and the families too if there are over 500 of those. Labs' colors repeat after the eighth.
