@@ -2,7 +2,7 @@
 
 ## Open questions
 - **Are two names for one species a repeat?** The app only compares names. Catching a synonym or a misspelling is left to the curator.
-- **Should a missing tag cost a lab its priority?** If the tree has "Morus [plant]" and a lab hands in "Morus alba", the curator can only return it, and resubmitting gives it a new time. If the tree also has a plain "Morus", the line lands there, and the curator has to notice. The alternative is to let a curator set the tag, and keep the time.
+- **Should a curator be able to set a lab's tag, and keep the line's time?** Here they can't. A lab that hands in "Morus alba" in spite of the note about "Morus [plant]", or before that genus is in the tree, has to resubmit it, and gets a new time.
 - **Is pressing Resubmit on an unchanged waiting line a resubmission?** Here it isn't, and the line keeps its time, though the dialog warns of a new one.
 
 ## Rules that always hold
@@ -38,6 +38,7 @@ The tree:
 - A species is two Latin words in plain letters, and case, spacing and hyphens are ignored, so "crus-galli" repeats "crusgalli". A genus is written without its hyphen. Subspecies and "sp." are refused.
 - An assembly is optional. The curator judges whether a species is finished.
 - If two genera or other branches of one rank share a name, one takes a tag, as in "Morus [plant]", and its species are written "Morus [plant] alba".
+- On a lab's list and in the curator's queue, a draft, waiting or returned line names every other genus in the tree that differs from its own only by a tag, with its order and family. That stops nobody from handing in or accepting, and changes no forecast.
 - A quarter's list has up to 2,000 species, each only once. A lab may list a species again in another quarter, where it's a repeat.
 - A lab can have up to 10,000 lines that aren't accepted, over all its lists. To add more, it removes some or waits for the curator.
 - A quarter isn't a deadline, and only says which list a species is on. A lab may hand in a list late, or in several goes, so a past quarter's standings are never final.

@@ -47,6 +47,7 @@ fieldset[name=code] { display: contents }
 .latin { font-family: var(--font-heading); font-size: 1.1em }
 .clamped { display: -webkit-box; -webkit-box-orient: vertical; -webkit-line-clamp: 2; overflow: hidden }
 .below.warning { color: var(--warning) }
+.namesake { min-width: 12rem; max-width: 18rem; white-space: normal }
 .earning {
   display: inline-block; padding: 0.1rem 0.6rem; border: 1px solid transparent; border-radius: 1rem;
   background: var(--muted); font-size: 0.85em; white-space: nowrap;

@@ -7,10 +7,11 @@ import ./access { OpenLine }
 import ./labs { LabTag }
 import ./ledger { Lineage }
 import ./lines { Line }
+import ./namesakes { Namesake }
 import ./state { State }
 
 // `novelty` is what the line would earn if everything that's waiting were accepted.
-pub data Submitted { line: Line, lab: LabTag, genus: Text, lineage: Lineage?, novelty: Novelty? }
+pub data Submitted { line: Line, lab: LabTag, genus: Text, lineage: Lineage?, namesakes: List<Namesake>, novelty: Novelty? }
 
 pub Submitted is fields.Fields
 
@@ -40,6 +41,7 @@ fn described(db: State, found: [OpenLine], forecast: Map<Text, Novelty>) -> List
     lab: labs.tag(tags, it.lab_id),
     genus: it.line.species.genus,
     lineage: ledger.lineage(db, it.line.species.genus),
+    namesakes: namesakes.of(db, it.line),
     novelty: forecast.get(it.id),
   })
 }

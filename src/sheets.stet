@@ -6,11 +6,12 @@ import ../share/quarter { Quarter, containing }
 import ./access { OpenLine }
 import ./ledger { Lineage }
 import ./lines { Line }
+import ./namesakes { Namesake }
 import ./state { State }
 
 // `novelty` is what an accepted line earns. For a draft or a waiting line, it's what that would
 // earn if all the lab's own were accepted. What other labs have waiting is left out, being secret.
-pub data Listed { line: Line, lineage: Lineage?, novelty: Novelty? }
+pub data Listed { line: Line, lineage: Lineage?, namesakes: List<Namesake>, novelty: Novelty? }
 
 pub Listed is fields.Fields
 
@@ -30,6 +31,7 @@ export query sheet(user: User, db: State, now: Now, wanted: Quarter?) -> Sheet {
   rows = own.filter(it => it.line.quarter == quarter).map(it => Listed {
     line: lines.shown(it.id, it.line),
     lineage: ledger.lineage(db, it.line.species.genus),
+    namesakes: namesakes.of(db, it.line),
     novelty: if it.line.status is :accepted { earned.get(it.id) } else { hoped.get(it.id) },
   })
 

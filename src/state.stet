@@ -117,13 +117,20 @@ pub fn State.branch_named(self, rank: Rank, name: Str) -> (Text, Branch)? {
   @branches.find(it => it.name, (Int(rank), Text(name)))
 }
 
+type BranchesByName = store.Iter<Text, Branch, store.InMemory, store.ByIndex<(Int, Text)>>
+
+// The branches that have this name, if every tag is ignored.
+pub fn State.branches_with_any_tag(self, rank: Rank, name: Str) -> BranchesByName {
+  word = latin.without_tag(name)
+
+  // A tag follows a space, and "!" sorts between that and the letters.
+  @branches.all_by(it => it.name).from((Int(rank), Text(word))).before((Int(rank), "{word}!"))
+}
+
 // Another branch in the same family or order, whose name is the same but for a tag.
 pub fn State.twin_of(self, id: Str, branch: Branch) -> Branch? {
   if branch.rank is :order { return none }
-  (rank, word) = (Int(branch.rank), latin.without_tag(branch.name))
-
-  // A tag follows a space, and "!" sorts between that and the letters.
-  for row in @branches.all_by(it => it.name).from((rank, Text(word))).before((rank, "{word}!")) {
+  for row in @branches_with_any_tag(branch.rank, branch.name) {
     if row.key() != id and row.value().parent_id == branch.parent_id { return row.value() }
   }
 

@@ -3,18 +3,26 @@ import locale
 import ../../share/novelty { Novelty }
 import ../../src/labs { LabTag }
 import ../../src/ledger { Lineage }
+import ../../src/namesakes { Namesake }
 
-// A species over its order and family.
-pub view SpeciesName(name: Str, lineage: Lineage?) {
+// A species over its order and family, and any other genera that it may have been meant for.
+pub view SpeciesName(name: Str, lineage: Lineage?, namesakes: [Namesake]) {
   <div>
     <i class="latin">{name}</i>
     if lineage is some(place) {
-      <small class="below">"{place.order} › {place.family}"</small>
+      <small class="below">{path_of(place)}</small>
     } else {
       <small class="below warning">"Its genus isn't in the tree yet"</small>
     }
+    for other in namesakes {
+      <small class="below warning namesake">
+        "Another genus has this name: {other.genus}, in {path_of(other.lineage)}"
+      </small>
+    }
   </div>
 }
+
+fn path_of(place: Lineage) -> Text { "{place.order} › {place.family}" }
 
 // A forecast is drawn in outline, so that nobody takes it for credit.
 pub view Earning(novelty: Novelty, is_forecast: Bool = false) {
