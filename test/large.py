@@ -137,21 +137,23 @@ def is_listening(port):
         return probe.connect_ex(("127.0.0.1", port)) == 0
 
 
-def main():
+def serve(scene, fill_data=lambda folder: None):
+    """Plays a scene on the built server, after `fill_data` has been given its data folder."""
     port = int(os.environ["PORT"])
     with tempfile.TemporaryDirectory() as folder, open(f"{folder}/log", "w") as log:
+        fill_data(f"{folder}/data")
         settings = {"DATA": f"{folder}/data", "SMTP": "log",
                     "ADMIN_EMAIL": "curator@example.com", "ADMIN_PASSWORD": PASSWORD}
         server = subprocess.Popen([sys.argv[1]], env=os.environ | settings, stdout=log, stderr=log)
         try:
             wait_for(lambda: is_listening(port))
-            play(f"http://127.0.0.1:{port}", lambda: open(log.name).read())
+            scene(f"http://127.0.0.1:{port}", lambda: open(log.name).read())
         finally:
             server.terminate()
             server.wait()
 
+
+if __name__ == "__main__":
+    serve(play)
     for export, (seconds, size) in slowest.items():
         print(f"{export}: {seconds * 1000:.0f} ms, {size // 1000} KB")
-
-
-main()
