@@ -1,6 +1,7 @@
 // What a lab's paste or edit saves, when its names aren't as plain as "Felis catus".
-import server/scenarios
-import ./consortium { draft, founded, line_of, lines_of }
+import calls { Seen }
+import server/scenarios { TestClient }
+import ./consortium { draft, founded, hand_in, line_of, lines_of, this_quarter }
 import ./lists { renamed }
 import ./main { play }
 
@@ -28,5 +29,68 @@ test "a heading further down, or an unnamed species, is refused" {
     expect ann.send(Server.lists.edit_draft(line.id, renamed(line, "Felis nov"))) fails e
       and e.kind is :invalid
     expect lines_of(ann) == [line]
+  })
+}
+
+// As it was written, in capitals, and with the spaces that come from a web page.
+fn spellings(text: Str) -> List<Text> {
+  [Text(text), text.upper_ascii(), "\u{feff} {text.replace(" ", "\u{a0}")}\u{a0}"]
+}
+
+// Pastes the text, and returns the species that were saved, which it then removes.
+fn saved_from(member: TestClient, text: Str) -> List<Text> {
+  draft(member, text)
+  saved = lines_of(member)
+  member.send(Server.lists.remove(Seen.of(copy saved)))
+  saved.map(it => it.species)
+}
+
+test "a heading is skipped as a list's first row, and refused as any other" {
+  play(() => {
+    ann = founded().ann
+    headings = ["Species", "Organism", "Taxon", "Name", "Latin name", "Full scientific name"]
+    for heading in headings.flat_map(it => spellings(it)) {
+      expect saved_from(ann, "\n{heading}, Accession, Date\nLynx lynx") == ["Lynx lynx"]
+      expect draft(ann, heading) fails e and e.message == "Enter at least one species."
+      for first in ["Lynx lynx", heading[..]] {
+        expect draft(ann, "{first}\n{heading}\nFelis catus") fails e
+          and e.message.starts_with("Line 2: ")
+      }
+    }
+  })
+}
+
+test "any other first row is saved or refused, and is never left out" {
+  play(() => {
+    ann = founded().ann
+    for species in ["Felis noname", "Felis no-name", "Felis names", "Name alba", "Taxon alba"] {
+      expect saved_from(ann, "{species}, Name\nLynx lynx") == [Text(species), "Lynx lynx"]
+    }
+
+    for cell in ["Order", "Surname", "Taxonomy", "organism_name", "Felis species", ""] {
+      expect draft(ann, "{cell}, Name\nLynx lynx") fails e and e.message.starts_with("Line 1: ")
+    }
+  })
+}
+
+test "no paste or edit saves an epithet that stands for an unnamed species" {
+  play(() => {
+    ann = founded().ann
+    hand_in(ann, "Felis catus")
+    draft(ann, "Felis chaus")
+    [waiting, drafted] = lines_of(ann)[..] else panic("there are two")
+    for epithet in ["sp", "spp", "cf", "aff", "name", "species", "ssp", "indet", "nov"] {
+      for typed in spellings("Felis {epithet}") + ["Morus [plant] {epithet}"] {
+        for reply in [
+          ann.post_call(Server.lists.add_drafts(this_quarter, "Lynx lynx\n{typed}")),
+          ann.post_call(Server.lists.edit_draft(drafted.id, renamed(drafted, typed))),
+          ann.post_call(Server.lists.resubmit(waiting.id, renamed(waiting, typed))),
+        ] {
+          expect reply.status() == 400 and reply.contains("isn't a genus and a species")
+        }
+      }
+    }
+
+    expect lines_of(ann) == [waiting, drafted]
   })
 }
