@@ -35,7 +35,8 @@ The tree:
 - Every accepted species has its genus in the tree.
 
 ## Other rules
-- A species is two Latin words in plain letters, and case, spacing and hyphens are ignored, so "crus-galli" repeats "crusgalli". A genus is written without its hyphen. Subspecies and "sp." are refused.
+- A species is two Latin words in plain letters, and case, spacing and hyphens are ignored, so "crus-galli" repeats "crusgalli". A genus is written without its hyphen. Subspecies are refused.
+- A paste or an edit refuses the epithets sp, spp, cf, aff, name, species, ssp, indet and nov. A line that already has one still opens and earns, and can be handed in or resubmitted as it is. Any edit of it, even of its assembly, has to correct the name.
 - An assembly is optional. The curator judges whether a species is finished.
 - If two genera or other branches of one rank share a name, one takes a tag, as in "Morus [plant]", and its species are written "Morus [plant] alba".
 - On a lab's list and in the curator's queue, a draft, waiting or returned line names every other genus in the tree that differs from its own only by a tag, with its order and family. That stops nobody from handing in or accepting, and changes no forecast.

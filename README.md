@@ -9,6 +9,8 @@ It's written in Stet, and needs Node 22.15 or later.
 
 Sign in with those as the curator. Paste some rows of order, family and genus under **Tree**, and then add labs and invite their people under **Labs**. `stet run` prints the mail that it would send. Anyone can also join by themselves, and then waits to be put in a lab. Curators can demote or disable each other.
 
+A lab's paste may begin with a heading. Its first row is skipped if the first cell, in any case, is Species, Organism or Taxon, or ends in the word "name", as "Scientific name" does and "organism_name" doesn't. No other heading is recognized, so one such as "Sequenced taxa" is read as a species.
+
 ## What's proved and what's tested
 `stet prove` proves these, taking the store's word for what its tables and indexes do:
 - **What a species earns** (src/priority.stet, src/ledger.stet). Credit is worked out from every accepted line whose genus is in the tree, once each, and from no other line. Each is placed as the tree is now, and earns by the accepted species that were handed in before it. No two are paid for opening one branch, and a repeat earns nothing, wherever its hyphens are. That a name is always read into one case and spacing is only tested.

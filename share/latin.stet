@@ -51,8 +51,8 @@ fn is_epithet(word: Str) -> Bool {
     and word.split('-').list().all(piece => is_lower_word(piece))
 }
 
-// Text that's pasted from a document often has no-break spaces.
-fn tidy(typed: Str) -> Text {
+// Gives lower-case words with one space between. Pasted text often has no-break spaces.
+pub fn tidy(typed: Str) -> Text {
   unicode.trim(typed).replace("\u{a0}", " ").lower_ascii().words().list().join(" ")
 }
 
@@ -64,6 +64,9 @@ pub fn read_branch_name(typed: Str) -> BranchName? {
 
 pub fn read_species(typed: Str) -> Species? {
   lower = tidy(typed)
-  (genus, epithet) = lower.cut_last(' ')
-  Species { genus: try read_branch_name(genus), epithet: try Epithet.of("{try epithet}") }
+  (genus, some(epithet)) = lower.cut_last(' ') else return none
+
+  // These come from a heading or an unnamed species. Epithet allows them, as saved lines have them.
+  if epithet is "name" | "species" | "ssp" | "indet" | "nov" { return none }
+  Species { genus: try read_branch_name(genus), epithet: try Epithet.of(Text(epithet)) }
 }

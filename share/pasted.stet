@@ -1,17 +1,36 @@
 // Rows that are typed with commas between their cells, or pasted from a spreadsheet.
 import unicode
+import ./latin
 
 // `number` counts blank lines too, so that it matches what the person sees.
 pub data Row { number: Int, cells: List<Text> }
 
-// Leaves out blank lines, blank cells at a row's end, and a first row that begins with `heading`.
-pub fn rows(text: Str, heading: Str) -> List<Row> {
+// Leaves out the rows at the top that begin with "Order".
+pub fn tree_rows(text: Str) -> List<Row> {
+  var found = rows(text)
+  start = found.find_where(row => not row.cells[0].equals_no_case_ascii("order")) else found.size
+  found.remove_range(0, start)
+  found
+}
+
+// Leaves out the first row if it's a heading.
+pub fn list_rows(text: Str) -> List<Row> {
+  var found = rows(text)
+  if found.first() is some(row) and is_list_heading(row.cells[0]) { _ = found.remove(0) }
+  found
+}
+
+fn is_list_heading(cell: Str) -> Bool {
+  words = latin.tidy(cell)
+  words is "species" | "organism" | "taxon" | "name" or words.ends_with(" name")
+}
+
+// Leaves out blank lines, and blank cells at a row's end.
+fn rows(text: Str) -> List<Row> {
   var found = List<Row>()
   for index, line in text.lines() {
     cells = cells_of(line)
-    first = cells.first() else continue
-    if found.is_empty() and first.equals_no_case_ascii(heading) { continue }
-    found.push(Row { number: index + 1, cells })
+    if not cells.is_empty() { found.push(Row { number: index + 1, cells }) }
   }
 
   found

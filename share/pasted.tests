@@ -1,9 +1,10 @@
 test "rows keep their line numbers, without the heading or the blanks" {
-  expect rows("Order\tFamily\r\n\r\n Carnivora , Felidae,,\nRodentia\t\tMus", "order") == [
+  expect tree_rows("Order\tFamily\r\n\r\n Carnivora , Felidae,,\nRodentia\t\tMus") == [
     Row { number: 3, cells: ["Carnivora", "Felidae"] },
     Row { number: 4, cells: ["Rodentia", "", "Mus"] },
   ]
 }
 
-expect rows(" \n,,\n", "order").is_empty()
+expect tree_rows(" \n,,\n").is_empty()
+expect tree_rows("Order\nORDER, Family\nTaxon\nOrder").map(row => row.number) == [3, 4]
 expect quoted("x".repeat(61)) == "“{"x".repeat(60)}…”"

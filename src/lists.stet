@@ -19,7 +19,7 @@ pub data Details { species: Text, assembly: Text }
 export mutation add_drafts(user: User, edit db: State, edit tx: Tx, quarter: Quarter, text: Text) {
   lab_id = access.own_lab(db, user)
   if quarter > containing(tx.now) { fail calls.invalid("{quarter.label()} hasn't begun yet.") }
-  rows = pasted.rows(text, heading: "species")
+  rows = pasted.list_rows(text)
   if rows.is_empty() {
     fail calls.invalid("Enter at least one species.", field: "text")
   }

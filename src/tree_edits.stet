@@ -15,7 +15,7 @@ const max_pasted_rows = 5_000
 // Each row is an order, and perhaps a family and a genus. Returns how many branches were new. If
 // any row is refused, none is saved.
 export mutation add_rows(_: Staff, edit db: State, edit tx: Tx, text: Text) -> Int {
-  rows = pasted.rows(text, heading: "order")
+  rows = pasted.tree_rows(text)
   if rows.is_empty() or rows.size > max_pasted_rows {
     fail calls.invalid("Enter from 1 to {max_pasted_rows.with_commas()} rows.", field: "text")
   }
