@@ -39,3 +39,17 @@ test "no text makes reading a name panic" (typed: Text) {
   _ = read_species(typed)
   _ = read_branch_name(typed)
 }
+
+test "a name is the same with a hyphen between any two letters, and is refused with one elsewhere" {
+  name = "Morus [plant]"
+  (first, second) = (each(0..=13), each(0..=13))
+  if first > second { return }
+  typed: Text = "{name[..first]}-{name[first..second]}-{name[second..]}"
+  between_letters = [1, 2, 3, 4, 8, 9, 10, 11]
+  if first != second and between_letters.has(first) and between_letters.has(second) {
+    expect read_branch_name(typed) == name
+    expect read_species("{typed} al-ba")?.name() == "Morus [plant] al-ba"
+  } else {
+    expect read_branch_name(typed) is none and read_species("{typed} alba") is none
+  }
+}

@@ -133,21 +133,23 @@ fn Run.new_slip(edit self) -> Slip? {
   @model.added += 1
   sheet = Sheet { lab: try @one_of(labs), quarter: try @one_of(quarters) }
   epithet: Text = if @rng.below(2) == 0 { "major" } else { "minor" }
-  hyphen_at = @rng.below(epithet.size)
-  spelling = if hyphen_at == 0 {
-    copy epithet
-  } else {
-    "{epithet[..hyphen_at]}-{epithet[hyphen_at..]}"
-  }
-
+  spelling = @perhaps_hyphenated(epithet)
   Slip { number: @model.added, sheet, genus: try @one_of(genera), epithet, spelling }
 }
+
+fn Run.perhaps_hyphenated(edit self, name: Str) -> Text {
+  at = @rng.below(name.cut(' ').0.size)
+  if at == 0 { Text(name) } else { "{name[..at]}-{name[at..]}" }
+}
+
+// A hyphen in the genus is never saved, so the model doesn't hear of it.
+fn Run.typed(edit self, slip: Slip) -> Text { "{@perhaps_hyphenated(slip.genus)} {slip.spelling}" }
 
 // Returns the list that it was meant for.
 fn Run.add_draft(edit self) -> Sheet? {
   slip = try @new_slip()
-  (member, quarter) = (@member(slip.sheet), quarter_of(slip.sheet.quarter))
-  if attempt(not @model.would_repeat(slip), () => draft(member, slip.written(), quarter)) {
+  (member, quarter, typed) = (@member(slip.sheet), quarter_of(slip.sheet.quarter), @typed(slip))
+  if attempt(not @model.would_repeat(slip), () => draft(member, typed, quarter)) {
     @model.put_last(slip)
   }
 
@@ -172,7 +174,7 @@ fn Run.change(edit self, slip: Slip, other: Slip) {
   }
 
   (member, line) = (@member(slip.sheet), @line(slip))
-  change = renamed(line, changed.written())
+  change = renamed(line, @typed(changed))
   is_allowed = slip.stage is not :accepted and not @model.would_repeat(changed)
   if slip.stage is :draft {
     if attempt(is_allowed, () => _ = member.send(Server.lists.edit_draft(line.id, change))) {
