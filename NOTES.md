@@ -24,7 +24,7 @@ Priority:
 Credit:
 - Only accepted species earn credit. Each earns once, for the largest branch that it was the first to reach.
 - A new order earns 100, a new family 30, a new genus 10, and a new species in a familiar genus 3.
-- A repeated species earns nothing, whichever lab repeats it.
+- A repeated species earns nothing, whichever lab repeats it, and wherever the hyphens are in its genus or its epithet.
 - No two species are paid for opening the same branch, and a later submission never takes credit from an earlier one.
 - Credit always follows the tree as it is now, so moving a genus or a family recalculates it.
 - Every change to a lab's credit is in the history, which is never rewritten.
@@ -35,8 +35,9 @@ The tree:
 - Every accepted species has its genus in the tree.
 
 ## Other rules
-- A species is two Latin words in plain letters, and case, spacing and hyphens are ignored, so "crus-galli" repeats "crusgalli". A genus is written without its hyphen. Subspecies are refused.
+- A species is two Latin words in plain letters, and case, spacing and hyphens are ignored, so "crus-galli" repeats "crusgalli". Subspecies are refused.
 - A paste or an edit refuses the epithets sp, spp, cf, aff, name, species, ssp, indet and nov. A line that already has one still opens and earns, and can be handed in or resubmitted as it is. Any edit of it, even of its assembly, has to correct the name.
+- Wherever a branch's name or a species' genus is entered, a hyphen between two letters is dropped, in a tag too. So "Pseudo-nitzschia" is saved and shown as Pseudonitzschia, and any other hyphen is refused. The tree's pickers and the search of accepted species find it either way, but the search boxes of a lab's list and of returned lines only match what's shown.
 - An assembly is optional. The curator judges whether a species is finished.
 - If two genera or other branches of one rank share a name, one takes a tag, as in "Morus [plant]", and its species are written "Morus [plant] alba".
 - On a lab's list and in the curator's queue, a draft, waiting or returned line names every other genus in the tree that differs from its own only by a tag, with its order and family. That stops nobody from handing in or accepting, and changes no forecast.

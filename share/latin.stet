@@ -56,8 +56,22 @@ pub fn tidy(typed: Str) -> Text {
   unicode.trim(typed).replace("\u{a0}", " ").lower_ascii().words().list().join(" ")
 }
 
+// Drops each hyphen that's between two letters, since a branch's name is saved without them.
+pub fn drop_hyphens(typed: Str) -> Text {
+  var kept = ""
+  for index, piece in typed.split('-') {
+    is_inside_word = is_letter(kept.bytes.last()) and is_letter(piece.bytes.first())
+    if index > 0 and not is_inside_word { kept.add("-") }
+    kept.add(piece)
+  }
+
+  kept
+}
+
+fn is_letter(byte: u8?) -> Bool { byte is some('a'..='z' | 'A'..='Z') }
+
 pub fn read_branch_name(typed: Str) -> BranchName? {
-  lower = tidy(typed)
+  lower = drop_hyphens(tidy(typed))
   initial = lower.first_bytes(1)
   BranchName.of("{initial.upper_ascii()}{try lower.strip_prefix(initial)}")
 }

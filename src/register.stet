@@ -5,6 +5,7 @@ import fields
 import text_search
 import extra/data_table { Query, ServerPage }
 import server/backend { User }
+import ../share/latin
 import ../share/novelty { Novelty }
 import ../share/quarter { Quarter }
 import ./access
@@ -64,7 +65,7 @@ export query list(user: User, db: State, query: Query) -> Register {
   var found = described(db, user, ledger.accepted(db))
   (words, lab_ids, novelties) =
     (query.search_words(), query.filter_values("lab"), query.filter_values("novelty"))
-  found.retain(it => words.all(word => text_search.contains(searched_text(it), word)))
+  found.retain(it => words.all(word => has_word(it, word)))
   found.retain(it => lab_ids.is_empty() or lab_ids.has(it.lab.id))
   found.retain(it => novelties.is_empty() or novelties.has(it.novelty.name))
 
@@ -80,8 +81,13 @@ export query list(user: User, db: State, query: Query) -> Register {
   Register { page: query.page_of(found), labs: labs.tags(db).values() }
 }
 
-fn searched_text(row: Accepted) -> Text {
-  "{row.species} {row.lineage.order} {row.lineage.family} {row.assembly}"
+// An epithet or an assembly keeps its hyphens, but a branch's name doesn't.
+fn has_word(row: Accepted, word: Str) -> Bool {
+  Lineage { order, family } = row.lineage
+  genus = row.species.cut_last(' ').0
+  text_search.contains("{row.species} {order} {family} {row.assembly}", word)
+    or (word.has('-')
+      and text_search.contains("{genus} {order} {family}", latin.drop_hyphens(word)))
 }
 
 const earliest_shown = 8

@@ -4,6 +4,7 @@ import editing { Draft }
 import text_search
 import widgets/combobox
 import widgets/toasts
+import ../../share/latin
 import ../../src/coverage { Node }
 import ../../src/history
 import ../../src/tree { Branch }
@@ -82,14 +83,15 @@ const max_offered = 50
 
 pub view MoveDialog(branch: Branch, nodes: [Node], on.close) {
   var typed = ""
+  live sought = latin.drop_hyphens(@typed)
   live decision = calls.deciding_on(branch)
   live homes = nodes.map(it => it.branch).filter(it => {
     it.rank.below() == branch.rank
       and branch.parent_id != it.id
-      and text_search.contains(it.name, @typed)
+      and text_search.contains(it.name, @sought)
   })
 
-  live chosen = @homes.first_where(it => text_search.equals_no_case(it.name, @typed))
+  live chosen = @homes.first_where(it => text_search.equals_no_case(it.name, @sought))
   live label = if branch.rank is :genus { "Its new family" } else { "Its new order" }
 
   <FormDialog label="Move {branch.name}" on.close={on.close()}>

@@ -2,6 +2,7 @@
 import calls { Seen }
 import text_search
 import widgets/combobox
+import ../../share/latin
 import ../../src/lines { Line }
 import ../../src/review
 import ../../src/tree { Branch }
@@ -42,8 +43,9 @@ pub view PlaceGenusDialog(genus: Text, on.close) {
 
   // A family that's in the tree already has its order.
   fn fill_in_order() {
+    name = latin.drop_hyphens(@family)
     chosen =
-      @known.first_where(it => it.rank is :family and text_search.equals_no_case(it.name, @family))
+      @known.first_where(it => it.rank is :family and text_search.equals_no_case(it.name, name))
     if @known.first_where(it => chosen?.parent_id == it.id) is some(parent) { @order = parent.name }
   }
 
@@ -76,9 +78,10 @@ const max_suggestions = 50
 
 // A name that may be one of `known`, or a new one.
 view NameField(label: Str, known: [Branch], edit text: Text, on.enter) {
-  live matches = known.map(it => it.name).filter(name => text_search.contains(name, @text))
+  live sought = latin.drop_hyphens(@text)
+  live matches = known.map(it => it.name).filter(name => text_search.contains(name, @sought))
   live is_new =
-    not @text.is_blank() and not @matches.any(name => text_search.equals_no_case(name, @text))
+    not @text.is_blank() and not @matches.any(name => text_search.equals_no_case(name, @sought))
 
   fn enter(typed: Text) {
     @text = typed

@@ -3,6 +3,7 @@ import text_search
 import extra/tree_view
 import extra/viewers/trees
 import widgets/combobox
+import ../../share/latin
 import ../../src/account
 import ../../src/coverage { Node }
 import ./branch_detail { BranchDetail }
@@ -80,8 +81,9 @@ const max_found = 30
 
 view Finder(nodes: [Node], on.find: Text) {
   var typed = ""
+  live sought = latin.drop_hyphens(@typed)
   live matches =
-    nodes.filter(it => not @typed.is_blank() and text_search.contains(it.branch.name, @typed))
+    nodes.filter(it => not @typed.is_blank() and text_search.contains(it.branch.name, @sought))
 
   <combobox.Combobox
     aria-label="Find a branch"
