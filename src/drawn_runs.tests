@@ -14,6 +14,7 @@ import ./lines { Line }
 import ./lists { renamed }
 import ./main { play }
 import ./model { Model, Sheet, Slip, Stage }
+import ./namesakes { Namesake }
 import ./queue
 import ./register
 import ./review
@@ -22,7 +23,7 @@ import ./tree_edits
 
 const labs: List<Text> = ["Kew", "Sanger"]
 const quarters: List<Text> = ["2026-Q4", "2027-Q1"]
-const genera: List<Text> = ["Felis", "Lynx", "Canis", "Mus", "Rattus", "Manis"]
+const genera: List<Text> = ["Felis", "Lynx", "Canis", "Mus", "Mus [plant]", "Rattus", "Manis"]
 
 const first_tree: List<(Text, Text)> = [
   ("Carnivora", ""), ("Rodentia", ""), ("Sirenia", ""), ("Felidae", "Carnivora"),
@@ -61,6 +62,7 @@ test "the server agrees with a plain model at each step of a drawn run" (seed: u
       rng: random.new(seed),
     }
 
+    run.plant("Mus [plant]", "Dugongidae")
     for _ in 0..steps_in_a_run {
       action = run.one_of(actions) else panic("there are some")
       _ = run.take_step(action)
@@ -217,6 +219,11 @@ fn Run.undo(edit self, slip: Slip) {
 
 // The preview has to foretell what the move does to each lab.
 fn Run.move(edit self, name: Text, parent: Text) {
+  if @model.has_namesake_in(parent, name) {
+    _ = attempt(false, () => @all.move(name, parent))
+    return
+  }
+
   preview = Server.history.preview_move(@all.branch(name).id, @all.branch(parent).id)
   (effects, earlier) = (@all.curator.send(preview), copy @model)
   @all.move(name, parent)
@@ -231,8 +238,10 @@ fn gain(effects: [history.Effect], lab: Str) -> Int {
 }
 
 fn Run.plant(edit self, genus: Text, family: Text) {
-  @all.curator.send(Server.tree_edits.place_genus(genus, @model.parents[family], family))
-  @model.parents[genus] = family
+  placing = Server.tree_edits.place_genus(genus, @model.parents[family], family)
+  if attempt(not @model.has_namesake_in(family, genus), () => @all.curator.send(placing)) {
+    @model.parents[genus] = family
+  }
 }
 
 fn Run.prune(edit self, name: Text) {
@@ -310,14 +319,18 @@ fn compare_queue(curator: TestClient, model: Model) {
   sheets = batches.map(it => Sheet { lab: it.lab.name, quarter: "{it.quarter}" })
   expect sheets == Set.of(waiting.map(it => it.sheet)).into_list()
   for i, batch in batches {
-    expect batch.rows.map(it => (it.line.species, it.novelty?.points))
+    expect batch.rows.map(it => (it.line.species, it.novelty?.points, paths(it.namesakes)))
       == waiting
         .filter(it => it.sheet == sheets[i])
-        .map(it => (it.written(), forecast.get(it.number)))
+        .map(it => (it.written(), forecast.get(it.number), model.notes_on(it)))
   }
 
-  expect curator.send(Server.queue.returned()).map(it => it.line.species)
-    == model.at_stage(:returned).reversed().map(it => it.written())
+  expect curator.send(Server.queue.returned()).map(it => (it.line.species, paths(it.namesakes)))
+    == model.at_stage(:returned).reversed().map(it => (it.written(), model.notes_on(it)))
+}
+
+fn paths(namesakes: [Namesake]) -> List<List<Text>> {
+  namesakes.map(it => [it.genus, it.lineage.family, it.lineage.order])
 }
 
 fn compare_sheet(member: TestClient, model: Model, sheet: Sheet) {
@@ -328,4 +341,6 @@ fn compare_sheet(member: TestClient, model: Model, sheet: Sheet) {
       points = if it.stage is :accepted { earned.get(it.number) } else { forecast.get(it.number) }
       (it.written(), it.stage.name, points)
     })
+
+  expect rows.map(it => paths(it.namesakes)) == model.listed(sheet).map(it => model.notes_on(it))
 }

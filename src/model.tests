@@ -44,7 +44,21 @@ pub fn Model.within(self, branch: Str) -> List<Text> {
   @branches().filter(name => @path(name).has(branch))
 }
 
+// The other genera that differ from this one only by a tag.
+fn Model.namesakes(self, genus: Str) -> List<Text> {
+  @branches_at(3).filter(name => name != genus and name.cut_text(" [").0 == genus.cut_text(" [").0)
+}
+
+pub fn Model.has_namesake_in(self, family: Str, genus: Str) -> Bool {
+  @namesakes(genus).any(name => @parents[name] == family)
+}
+
 // ## The lines
+
+// The path of each genus that's named beside a line.
+pub fn Model.notes_on(self, slip: Slip) -> List<List<Text>> {
+  if slip.stage is :accepted { [] } else { @namesakes(slip.genus).map(name => @path(name)) }
+}
 
 pub fn Model.at_stage(self, stage: Stage) -> List<Slip> { @pile.filter(it => it.stage == stage) }
 
