@@ -142,3 +142,29 @@ test "a list that's being typed isn't lost to a stray key" {
     expect tab.count(css("dialog")) == 0
   })
 }
+
+const waiting_warning = "A change gives this line a new time, behind everything handed in so far. Saving it unchanged doesn't."
+
+const returned_warning =
+  "Resubmitting gives this line a new time, behind everything handed in so far."
+
+test "the editor says that an unchanged line keeps its time, until it's returned" {
+  play(() => {
+    all = founded()
+    hand_in(all.ann, "Felis catus")
+    first_time = line_of(all.ann, "Felis catus").handed_in else panic("it was handed in")
+    wait(1h)
+    tab = all.ann.open_tab("/lists")
+    tab.click("Edit Felis catus")
+    expect tab.texts(css("dialog .warning")) == [waiting_warning]
+    tab.click("Resubmit")
+    expect tab.count(css("dialog")) == 0 and line_of(all.ann, "Felis catus").handed_in == first_time
+
+    all.send_back(all.ann, "Felis catus")
+    tab.reload()
+    tab.click("Edit Felis catus")
+    expect tab.texts(css("dialog .warning")) == [returned_warning]
+    tab.click("Resubmit")
+    expect line_of(all.ann, "Felis catus").handed_in is some(later) and later >= first_time + 1h
+  })
+}
