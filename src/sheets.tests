@@ -168,3 +168,35 @@ test "the editor says that an unchanged line keeps its time, until it's returned
     expect line_of(all.ann, "Felis catus").handed_in is some(later) and later >= first_time + 1h
   })
 }
+
+test "a line's time does what its editor says, even if the curator acts while that's open" {
+  set_time_limit(5m)
+  play(() => {
+    all = founded()
+    story = each("draft", "waiting", "returned", "returned while open", "reopened while open")
+    if story == "draft" { draft(all.ann, "Felis catus") } else { hand_in(all.ann, "Felis catus") }
+    if story is "returned" | "reopened while open" { all.send_back(all.ann, "Felis catus") }
+    first_time = line_of(all.ann, "Felis catus").handed_in
+    tab = all.ann.open_tab("/lists")
+    tab.click("Edit Felis catus")
+    if story == "returned while open" { all.send_back(all.ann, "Felis catus") }
+    if story == "reopened while open" { all.reopen(all.ann, "Felis catus") }
+    wait(15s)
+
+    (species, assembly) = each(
+      ("Felis catus", ""),
+      ("fe-lis  CATUS", ""),
+      ("Felis chaus", ""),
+      ("Felis catus", "GCA_1"),
+    )
+    tab.type("Species", species)
+    tab.type("Assembly", assembly)
+    warnings = tab.texts(css("dialog .warning"))
+    is_changed = species == "Felis chaus" or assembly == "GCA_1"
+    foretells_new_time =
+      warnings == [returned_warning] or (warnings == [waiting_warning] and is_changed)
+    tab.click(css("dialog button.primary"))
+    expect tab.count(css("dialog")) == 0
+    expect (lines_of(all.ann)[0].handed_in != first_time) == foretells_new_time
+  })
+}
