@@ -3,7 +3,6 @@
 ## Open questions
 - **Are two names for one species a repeat?** The app only compares names. Catching a synonym or a misspelling is left to the curator.
 - **Should a curator be able to set a lab's tag, and keep the line's time?** Here they can't. A lab that hands in "Morus alba" in spite of the note about "Morus [plant]", or before that genus is in the tree, has to resubmit it, and gets a new time.
-- **Is pressing Resubmit on an unchanged waiting line a resubmission?** Here it isn't, and the line keeps its time, though the dialog warns of a new one.
 
 ## Rules that always hold
 Who may see and do what:
@@ -47,7 +46,7 @@ The tree:
 - Quarters go by UTC. A list can be for any quarter from 2000 to the present one, and the page offers the last eight.
 - A search of the accepted species is refused if it's over 20,000 bytes with its filters.
 - A paste is saved whole or not at all. The tree takes up to 5,000 rows at a time.
-- Saving a waiting line without changing it keeps its time. Changing only its assembly gives it a new one.
+- Saving a waiting line without changing it keeps its time. Changing only its assembly gives it a new one, and so does resubmitting a returned line unchanged. The editor says which applies.
 - A lab may hand in a species whose genus isn't in the tree. It keeps its time while the curator places the genus. Everyone sees a genus as soon as it's placed, though that may hint at a waiting species.
 - Returning a line takes a reason. Undoing an acceptance or a return puts the line back in the queue, with its time.
 - A lab's forecast supposes that all its own drafts and waiting lines are accepted, and leaves out other labs'. The curator's supposes that everything waiting is.

@@ -66,7 +66,11 @@ pub view LineEditor(line: Line, on.close) {
       <Field label="Assembly" value={edit @draft.assembly}/>
       if not @is_draft {
         <p class="alert warning">
-          "Resubmitting gives this line a new time, behind everything handed in so far."
+          if line.status is :waiting {
+            "A change gives this line a new time, behind everything handed in so far. Saving it unchanged doesn't."
+          } else {
+            "Resubmitting gives this line a new time, behind everything handed in so far."
+          }
         </p>
       }
       <DialogButtons submit={if @is_draft { "Save" } else { "Resubmit" }} on.cancel={on.close()}/>
