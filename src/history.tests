@@ -1,8 +1,9 @@
 import test_tabs { css }
-import server/scenarios
-import ./consortium { founded, hand_in }
+import server/scenarios { kill, start, wait }
+import ./consortium { Consortium, founded, hand_in }
 import ./credit { points }
 import ./main { play }
+import ./people { invited }
 
 with scenarios
 
@@ -57,5 +58,34 @@ test "the history goes on over pages, and adds up to each lab's credit" {
     stories = first.stories + all.bo.send(Server.history.list(first.next)).stories
     expect stories.size == 22 and points(all) == (130, 0)
     expect stories.sum(story => story.effects.sum(it => it.points)) == 130
+  })
+}
+
+test "each row names the curator who acted and the time, also after a restart" with test_tabs {
+  play(() => {
+    all = founded()
+    ada = Consortium { ..all, curator: invited("ada", :curator).0 }
+    ben = Consortium { ..all, curator: invited("ben", :curator).0 }
+    hand_in(all.ann, "Felis catus")
+    wait(1h)
+    ada.accept(all.ann, "Felis catus")
+    wait(1h)
+    ben.move("Felis", "Canidae")
+    wait(1h)
+    ada.reopen(all.ann, "Felis catus")
+    if each(false, true) {
+      kill()
+      start([])
+    }
+
+    tab = all.bo.open_tab("/history")
+    expect tab.texts(css(".stories header :is(h2, small)")) == [
+      "ada undid the acceptance of Felis catus",
+      "Mar 1, 2027, 12:00 PM",
+      "ben moved Felis from Felidae to Canidae",
+      "Mar 1, 2027, 11:00 AM",
+      "ada accepted Felis catus",
+      "Mar 1, 2027, 10:00 AM",
+    ]
   })
 }
