@@ -27,6 +27,7 @@ Credit:
 - No two species are paid for opening the same branch, and a later submission never takes credit from an earlier one.
 - Credit always follows the tree as it is now, so moving a genus or a family recalculates it.
 - Every change to a lab's credit is in the history, which is never rewritten.
+- Each row of the history says which curator really did it, and when.
 
 The tree:
 - Every genus is in a family, and every family is in an order. No two branches of one rank have the same name.

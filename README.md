@@ -17,7 +17,7 @@ A lab's paste may begin with a heading. Its first row is skipped if the first ce
 - **The standings** (src/credit.stet, src/coverage.stet). Each lab is listed once, with the total that its species earn, in all or in one quarter, and with its place. A branch that's shown has the right count of species. The standings' other columns, who opened a branch, the list of bare branches, and that these queries answer at all, are only tested.
 - **No two lines tie** (src/valid.stet). No mutation makes a tie, whatever the clock says, and a new release doesn't start on data that has one. That lines handed in together keep the order that they were added in is only tested.
 - **Who may change what,** for every mutation (src/rules.stet). Only a line's own lab edits it, and nobody edits or removes it while it's accepted. A line that's edited and still handed in, or is resubmitted, gets the present time and goes behind all that came before. Only a curator accepts or returns a line, and a curator changes nothing of one but its status and its reason, even if they somehow had a seat in its lab. Only a curator changes the tree, the labs or who is in them. That allowed changes do go through is only tested.
-- **The history,** for every mutation (src/rules.stet). One that accepts a line, undoes that or moves a branch adds a row, made by comparing the credit before that change with the credit after it. Nobody rewrites a row. The comparing itself, the row's words, and whom and when it names, are only tested. A release that changes how credit is worked out adds no row.
+- **The history,** for every mutation (src/rules.stet). One that accepts a line, undoes that or moves a branch adds a row, made by comparing the credit before that change with the credit after it. Each new row has the id of the curator who made the change, and the server's time for it. Nobody rewrites a row, and the history's query gives each with its own time and that curator's present name (src/history.stet). The comparing itself, the row's words, and that the query leaves out no row, are only tested. A release that changes how credit is worked out adds no row.
 - **A rival's lines are secret from today's queries** (src/secrecy.stet). For anyone but a curator, no query's reply or refusal depends on another lab's drafts, waiting lines or returned lines, or on whether there are any. The proof covers just the queries that it lists, and says nothing of timing or panics. It takes the tree, the history and the ids of the lines that someone may see as given. It's only tested that no mutation gives hidden lines away, that a rival is sent neither a line's turn nor its id, whose gaps would count them, and that a curator can't tell which species are drafted. A curator does get ids, and so can count the lines of a paste that weren't handed in. While the server's clock is set back, all new ids are numbered in a row, so anyone could count the rows added meanwhile.
 - **Who may open a saved line** (src/access.stet). Apart from the rules, only three functions can. One opens just the caller's own lab's lines, one never gives a curator a draft, and one gives only accepted lines. Other code can still count lines, or test a guess at one.
 

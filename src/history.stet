@@ -68,6 +68,14 @@ const page_size = 20
 
 // Newest first.
 export query list(user: User, db: State, before: Text?) -> StoryPage {
+  claim if succeeds {
+    every story in result.stories {
+      db.history.row(story.id) is some(event)
+        and story.at == event.at
+        and story.curator == (db.names.row(event.curator_id) else "")
+    }
+  }
+
   access.check_inside(db, user)
   page = db.history.all().reversed().page(before else "", page_size, (id, event) => Story {
     id,

@@ -101,6 +101,14 @@ pub State is saved_state.Stored {
       tx.keeps_rule("only a curator adds to the history, and nobody rewrites it", only_added)
     proved require kept_history
 
+    names_its_author = history.all_changes(before.history, (_, _, later) => {
+      later is not some(event) or (event.curator_id == tx.user_id and event.at == tx.now)
+    })
+
+    kept_authors =
+      tx.keeps_rule("a row of the history says who added it, and when", names_its_author)
+    proved require kept_authors
+
     same_accepted = lines.all_changes(before.lines, (_, earlier, later) => {
       (opened(earlier)?.status == :accepted) == (opened(later)?.status == :accepted)
     })

@@ -8,8 +8,11 @@ const cat = Line {
 }
 
 const now = Moment.epoch() + 24h
-const acceptance = Event { at: now, curator_id: "curator", deed: :accepted(1), shifts: [] }
 const waiting_cat = Line { ..cat, status: :waiting, stamp: Stamp { turn: 1, at: Moment.epoch() } }
+
+fn acceptance(by: Str, at: Moment = now) -> Event {
+  Event { at, curator_id: by, deed: :accepted(1), shifts: [] }
+}
 
 fn decided(status: Status, turn: Int) -> Line {
   Line { ..cat, status, stamp: Stamp { turn, at: Moment.epoch() } }
@@ -32,7 +35,7 @@ fn sample_state() -> State {
   sample.lines.insert("waiting", Private("kew", waiting_cat))
   sample.lines.insert("accepted", Private("kew", decided(:accepted, 2)))
   sample.lines.insert("returned", Private("kew", decided(:returned, 3)))
-  sample.history.insert("first", acceptance)
+  sample.history.insert("first", acceptance("founder", at: now - 1h))
   sample.last_turn = 5
   sample
 }
@@ -61,7 +64,7 @@ fn is_allowed_as(
   before = sample_state()
   var after = copy before, tx = saved_state.fake_tx(user_id, now, role.rank())
   make_edit(edit after)
-  if role is :curator and is_recorded { after.history.insert("latest", acceptance) }
+  if role is :curator and is_recorded { after.history.insert("latest", acceptance(user_id)) }
   saved_state.run_rules(before, after, edit tx)
   tx.broken_rule is none
 }
@@ -253,9 +256,20 @@ test "an accepted species has its genus in the tree" {
 }
 
 test "only a curator adds to the history, and nobody rewrites it" {
-  expect is_allowed("curator", db => db.history.put("second", acceptance))
-  expect not is_allowed("ann", db => db.history.put("second", acceptance))
+  expect is_allowed("curator", db => db.history.put("second", acceptance("curator")))
+  expect not is_allowed("ann", db => db.history.put("second", acceptance("ann")))
   expect not is_allowed("curator", db => db.history.remove("first"))
+}
+
+test "a row of the history says who added it, and when" {
+  for event in [
+    acceptance("founder"),
+    acceptance(""),
+    acceptance("curator", at: now - 1h),
+    acceptance("curator", at: now + 1ms),
+  ] {
+    expect not is_allowed("curator", db => db.history.put("second", event))
+  }
 }
 
 fn is_allowed_only_if_recorded(make_edit: fn(edit State)) -> Bool {
