@@ -13,7 +13,7 @@ A lab's paste may begin with a heading. Its first row is skipped if the first ce
 
 ## What's proved and what's tested
 `stet prove` proves these, taking the store's word for what its tables and indexes do:
-- **What a species earns** (src/priority.stet, src/ledger.stet). Credit is worked out from every accepted line whose genus is in the tree, once each, and from no other line. Each is placed as the tree is now, and earns by the accepted species that were handed in before it. No two are paid for opening one branch, and a repeat earns nothing, wherever its hyphens are. That a name is always read into one case and spacing is only tested.
+- **What a species earns** (src/priority.stet, src/ledger.stet). Credit is worked out from every accepted line whose genus is in the tree, once each, and from no other line. Each is placed as the tree is now, and earns by the accepted species that were handed in before it. No two are paid for opening one branch, and a repeat earns nothing, wherever its epithet's hyphens are. A saved genus has none (share/latin.stet). That a name is always read into one case and spacing, with its genus's hyphens dropped, is only tested.
 - **The standings** (src/credit.stet, src/coverage.stet). Each lab is listed once, with the total that its species earn, in all or in one quarter, and with its place. A branch that's shown has the right count of species. The standings' other columns, who opened a branch, the list of bare branches, and that these queries answer at all, are only tested.
 - **No two lines tie** (src/valid.stet). No mutation makes a tie, whatever the clock says, and a new release doesn't start on data that has one. That lines handed in together keep the order that they were added in is only tested.
 - **Who may change what,** for every mutation (src/rules.stet). Only a line's own lab edits it, and nobody edits or removes it while it's accepted. A line that's edited and still handed in, or is resubmitted, gets the present time and goes behind all that came before. Only a curator accepts or returns a line, and a curator changes nothing of one but its status and its reason, even if they somehow had a seat in its lab. Only a curator changes the tree, the labs or who is in them. That allowed changes do go through is only tested.

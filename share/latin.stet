@@ -17,6 +17,9 @@ pub table Rank.below(self) -> Rank? {
 // that tells them apart, as in "Morus [plant]".
 pub type BranchName = Text where is_branch_name(it), "Enter one Latin word, such as Felidae."
 
+// So hyphens can't make two saved genera differ, and only an epithet's need to be ignored.
+pub proof fn no_branch_name_has_a_hyphen(name: BranchName) { claim not name.has('-') }
+
 pub fn without_tag(name: Str) -> Str { name.cut(' ').0 }
 
 pub type Epithet = Text where is_epithet(it)
