@@ -30,11 +30,11 @@ These are checked on every change, and aren't proved:
 - A curator is in no lab. Each line and seat has its lab, and no lab is removed.
 - Only a curator sets someone else's name.
 
-The rest is only tested, including the forecasts, keeping outsiders out, hiding email addresses and all of the page. `stet test` does these:
+The rest is only tested, including the forecasts, the notes that name a line's namesakes, keeping outsiders out, hiding email addresses and all of the page. `stet test` does these:
 - It plays drawn runs of drafting, handing in, resubmitting, accepting, returning, undoing and editing the tree, with restarts and with the clock set back. After each step it compares the standings, the bare branches, the lists, the queue and the history with a plain model (src/model.tests).
 - It tries every export as each kind of outsider, and plays scenes twice with only a secret changed (src/access.tests).
 - It plays scenes with several people, races, lost replies and restarts.
-- With `--scripts`, it also opens the built app in Chromium, and runs it with 10,000 species and a lab that sends the most that it can, which needs Python 3.
+- With `--scripts`, it also opens the built app in Chromium, runs it with 10,000 species and a lab that sends the most that it can, and starts it on data that an earlier release saved. Those last two need Python 3.
 
 ## Finding your way
 - src/ is the server. Start with state.stet, rules.stet, access.stet and priority.stet. ledger.stet joins the lines to the tree. Credit is worked out for each request, and only its history is saved.
@@ -42,7 +42,7 @@ The rest is only tested, including the forecasts, keeping outsiders out, hiding 
 - The page uses Stet's data table, tree view, zoomable frame, dialogs, menus, tabs, comboboxes, tooltips and toasts. It leaves out the tree view's moving by drag, since a move can shift credit between labs, and so needs a preview first. The round drawing is its own, since there's no part for charts.
 
 ## How large it can grow
-Each request works out all the credit, within 256 MiB. That takes about 30 ms with 10,000 accepted species and 0.5 s with 160,000, and at about that size accepting more is refused. The review screen loads every waiting and returned line, so it can still fail if many labs are at their limit at once, as it did with 108,000 of the longest lines. For more room, raise `memory` in src/routes.stet. Nothing limits how often someone who is signed in may call.
+Each request works out all the credit, within 256 MiB. That takes about 30 ms with 10,000 accepted species and 0.5 s with 160,000, and at about that size accepting more is refused. The review screen loads every waiting and returned line, so it can still fail if many labs are at their limit at once, as it did with 108,000 of the longest lines. Each line carries its namesakes too, so it also failed with 10,000 of those whose genus had 40 namesakes, though not with 20. For more room, raise `memory` in src/routes.stet. Nothing limits how often someone who is signed in may call.
 
 ## Putting it online
 Stet's pages are experimental, and `stet doc KNOWN.pages` lists their known bugs.

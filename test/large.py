@@ -56,9 +56,13 @@ def hand_in(member, index, rows):
 
 
 def flood(member, curator):
-    """Fills list after list with the longest lines. The lab and the curator can still work."""
+    """Fills list after list with the longest lines, each with three namesakes. The lab and the
+    curator can still work."""
     genus = f"G{'g' * 60} [{'t' * 60}]"
     curator.call("tree_edits/add_rows", text=f"Flood,Flood,{genus}")
+    for n in range(3):
+        curator.call("tree_edits/place_genus", genus=f"G{'g' * 60} [{word('t' * 56, n)}]",
+                     order=word("o" * 57, n), family=word("f" * 57, n))
     rows = [f"{genus} {word('s' * 56, n)},{'🧬' * 100}" for n in range(LIST_SIZE)]
     try:
         for index in range(5, 100):
@@ -68,6 +72,7 @@ def flood(member, curator):
 
     batches = curator.call("queue/waiting")
     assert len(batches) == 5, len(batches)
+    assert all(len(row["namesakes"]) == 3 for batch in batches for row in batch["rows"])
     for batch in batches:
         curator.call("review/send_back", seen=[row["line"] for row in batch["rows"]],
                      reason="🧬" * 500)
@@ -83,7 +88,7 @@ def send_long_texts(member):
     member.call("lists/add_drafts", quarter=quarter, text="Felis catus")
     line = member.call("sheets/sheet", wanted=quarter)["rows"][0]["line"]
     was = {"species": line["species"], "assembly": line["assembly"]}
-    for piece in ["lab:{},", "word{} ", "Felis {}\n"]:
+    for piece in ["lab:{},", "word{} ", "Felis {}\n", "ab-cd-ef-gh-"]:
         text = "".join(piece.format(n) for n in range(100_000))
         for export, arguments in [
             *(("register/list", {"query": {part: text}}) for part in ["search", "filter", "sort"]),
