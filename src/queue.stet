@@ -11,7 +11,14 @@ import ./namesakes { Namesake }
 import ./state { State }
 
 // `novelty` is what the line would earn if everything that's waiting were accepted.
-pub data Submitted { line: Line, lab: LabTag, genus: Text, lineage: Lineage?, namesakes: List<Namesake>, novelty: Novelty? }
+pub data Submitted {
+  line: Line,
+  lab: LabTag,
+  genus: Text,
+  lineage: Lineage?,
+  namesakes: List<Namesake>,
+  novelty: Novelty?,
+}
 
 pub Submitted is fields.Fields
 

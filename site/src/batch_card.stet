@@ -51,7 +51,11 @@ pub view BatchCard(batch: Batch) {
     <data_table.Table table={@table} label={@title}>
       view cell(row, field) {
         match field {
-          "line.species" => <SpeciesName name={row.line.species} lineage={row.lineage} namesakes={row.namesakes}/>
+          "line.species" => <SpeciesName
+            name={row.line.species}
+            lineage={row.lineage}
+            namesakes={row.namesakes}
+          />
           "line.assembly" => <Evidence line={row.line}/>
           "line.handed_in" => <When at={row.line.handed_in}/>
           "novelty" => if row.novelty is some(novelty) {

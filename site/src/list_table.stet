@@ -27,7 +27,11 @@ pub view ListTable(rows: List<Listed>) {
     view cell(row, field) {
       line = row.line
       match field {
-        "line.species" => <SpeciesName name={line.species} lineage={row.lineage} namesakes={row.namesakes}/>
+        "line.species" => <SpeciesName
+          name={line.species}
+          lineage={row.lineage}
+          namesakes={row.namesakes}
+        />
         "line.assembly" => "{line.assembly}"
         "line.status" => <LineStatus line={line}/>
         "line.handed_in" => <When at={line.handed_in}/>

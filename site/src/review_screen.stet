@@ -67,7 +67,11 @@ view ReturnedTable(rows: List<Submitted>) {
   >
     view cell(row, field) {
       match field {
-        "line.species" => <SpeciesName name={row.line.species} lineage={row.lineage} namesakes={row.namesakes}/>
+        "line.species" => <SpeciesName
+          name={row.line.species}
+          lineage={row.lineage}
+          namesakes={row.namesakes}
+        />
         "lab.name" => <LabName lab={row.lab}/>
         "line.handed_in" => <When at={row.line.handed_in}/>
         "line.reason" => "{row.line.reason}"
