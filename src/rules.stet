@@ -9,7 +9,7 @@ pub State is saved_state.Stored {
   // This runs after every change, whichever mutation, job or sign-up made it. If a rule is broken,
   // nothing is saved. `stet prove` shows that no mutation breaks one that has a `proved require`.
   fn rules(before: State, after: State, edit tx: saved_state.Tx) {
-    State { names, labs, seats, branches, lines, last_turn, history } = after
+    State { names, labs, seats, branches, lines, last_turn, synonyms, history } = after
     is_curator = roles.is_curator(tx.role)
 
     only_own_name = names.all_changes(before.names, (member_id, _, _) => member_id == tx.user_id)
@@ -29,6 +29,11 @@ pub State is saved_state.Stored {
     same_tree = branches.all_changes(before.branches, (_, _, _) => false)
     kept_tree = tx.keeps_rule("only a curator changes the tree", same_tree or is_curator)
     proved require kept_tree
+
+    same_synonyms = synonyms.all_changes(before.synonyms, (_, _, _) => false)
+    kept_synonyms =
+      tx.keeps_rule("only a curator changes the synonyms", same_synonyms or is_curator)
+    proved require kept_synonyms
 
     same_ranks = branches.all_changes(before.branches, (_, earlier, later) => {
       earlier is none or later is none or earlier?.rank == later?.rank
@@ -146,6 +151,16 @@ pub State is saved_state.Stored {
     })
 
     checks.guard_rule("a branch isn't removed from under its children", no_orphans)
+
+    is_filed_by_old_name = after.synonyms.all_changes(before.synonyms, (key, _, later) => {
+      later is not some(synonym) or key == synonym.old_name.identity()
+    })
+
+    checks.guard_rule("a name stands directly for only one other", is_filed_by_old_name)
+
+    same_synonyms = after.synonyms.all_changes(before.synonyms, (_, _, _) => false)
+    has_no_loop = same_synonyms or naming.follow_all(after.synonyms) is not none
+    checks.guard_rule("no name leads back to itself", has_no_loop)
 
     is_placed = after.lines.all_changes(before.lines, (_, _, later) => {
       line = opened(later) else return true

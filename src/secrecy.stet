@@ -121,6 +121,7 @@ spec fn look_alike(db: State, other: State, user_id: Text) -> Bool {
     and identical(db.labs, other.labs)
     and identical(db.seats, other.seats)
     and identical(db.branches, other.branches)
+    and identical(db.synonyms, other.synonyms)
     and identical(db.history, other.history)
     and every id: Text {
       if may_see(db, user_id, id) or may_see(other, user_id, id) {

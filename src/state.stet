@@ -11,6 +11,7 @@ import ../share/latin { BranchName, Rank, Species }
 import ../share/novelty { Novelty }
 import ../share/quarter { Quarter }
 import ./history as credit_history
+import ./naming { Synonyms }
 import ./roles
 import ./roles { Role }
 
@@ -107,6 +108,7 @@ pub type State {
   // By id. A line's owner is its lab, since a rival that saw it could hand the species in first.
   pub lines: store.Table<Text, Private<Line>, store.InMemory, LineIndexes> = store.Table(),
   pub last_turn: Int = 0,
+  pub synonyms: Synonyms = store.Table(),
   pub history: store.Table<Text, Event> = store.Table(),  // oldest first
 }
 

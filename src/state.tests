@@ -130,6 +130,31 @@ test "a tag doesn't put one branch in its family or order twice" {
   expect is_allowed("curator", db => db.branches.put("new", namesake))
 }
 
+fn add_synonym(edit db: State, old_name: Str, new_name: Str) {
+  naming.add(edit db.synonyms, old_name, new_name)
+}
+
+test "only a curator changes the synonyms" {
+  expect is_allowed("curator", db => add_synonym(edit db, "Felis uncia", "Uncia uncia"))
+  expect not is_allowed("ann", db => add_synonym(edit db, "Felis uncia", "Uncia uncia"))
+}
+
+test "a name stands directly for only one other" {
+  expect not is_allowed("curator", db => {
+    add_synonym(edit db, "Felis uncia", "Uncia uncia")
+    (old_name, new_name) = (naming.species("Felis un-cia"), naming.species("Lynx uncia"))
+    db.synonyms.put(old_name.name(), naming.Synonym { old_name, new_name })
+  })
+}
+
+test "no name leads back to itself" {
+  expect not is_allowed("curator", db => add_synonym(edit db, "Felis uncia", "Felis un-cia"))
+  expect not is_allowed("curator", db => {
+    add_synonym(edit db, "Felis uncia", "Uncia uncia")
+    add_synonym(edit db, "Uncia uncia", "Felis uncia")
+  })
+}
+
 test "a branch keeps its rank" {
   as_order = Branch { rank: :order, name: "Felidae", parent_id: none }
   expect not is_allowed("curator", db => db.branches.put("f", as_order))
@@ -147,8 +172,7 @@ test "a lab edits only its own lines" {
 // Adds drafts that each have their own species.
 fn add_drafts(edit db: State, lab_id: Str, count: Int) {
   for n in 0..count {
-    letters = n.zero_pad(5).bytes.map(digit => "{Char(digit - '0' + 'a')}").join("")
-    species = latin.read_species("Felis {letters}") else panic("that's a species")
+    species = naming.species(naming.numbered(n))
     db.lines.put("new {n}", Private(Text(lab_id), Line { ..cat, species }))
   }
 }

@@ -1,0 +1,55 @@
+import ../share/latin
+
+pub fn species(name: Str) -> Species { latin.read_species(name) else panic("that's a species") }
+
+pub fn add(edit synonyms: Synonyms, old_name: Str, new_name: Str) {
+  synonym = Synonym { old_name: species(old_name), new_name: species(new_name) }
+  synonyms.put(synonym.old_name.identity(), synonym)
+}
+
+// A different species for each number, in the same order.
+pub fn numbered(number: Int) -> Text {
+  letters = number.zero_pad(5).bytes.map(digit => "{Char(digit - '0' + 'a')}").join("")
+  "Felis {letters}"
+}
+
+test "a chain is followed to its end, wherever its names have hyphens" {
+  var synonyms: Synonyms = store.Table()
+  add(edit synonyms, "Felis un-cia", "Uncia unci-a")
+  add(edit synonyms, "Uncia u-ncia", "Panthera uncia")
+  found = names(synonyms)
+  expect found.current(species(each("Felis uncia", "Uncia unc-ia", "Panthera uncia"))).name()
+    == "Panthera uncia"
+  expect found.current(species("Felis ca-tus")).name() == "Felis ca-tus"
+}
+
+type Few = Int where 0 <= it < 6
+
+test "any steps are followed as they would be one at a time" (steps: List<(Few, Few)>) {
+  var synonyms: Synonyms = store.Table(), next = Map<Int, Int>()
+  for (from, to) in steps {
+    add(edit synonyms, numbered(from), numbered(to))
+    next[from] = to
+    ends = List.filled_by(6, start => {
+      var at: Int = start
+      for _ in 0..6 { at = next.get(at) else at }
+      at
+    })
+
+    found = follow_all(synonyms)
+    expect (found is none) == ends.any(end => next.has(end))
+    for start, end in ends {
+      expect found is none or found?.current(species(numbered(start))) == species(numbered(end))
+    }
+  }
+}
+
+test "a chain of 10,000 is followed, whichever way it runs" {
+  var synonyms: Synonyms = store.Table()
+  (step, end) = each((1, 10_001), (-1, 0))
+  for n in 1..=10_000 { add(edit synonyms, numbered(n), numbered(n + step)) }
+  found = names(synonyms)
+  for n in 1..=10_000 {
+    expect found.current(species(numbered(n))).name() == numbered(end)
+  }
+}
