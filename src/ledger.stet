@@ -1,15 +1,18 @@
-// Puts lines in their places in the tree, and asks priority.stet what they earn. Credit is never
-// saved, so it can't fall behind the tree or the curator's decisions.
+// Puts lines in their places in the tree, by their current names, and asks priority.stet what they
+// earn. Credit is never saved, so it can't fall behind the tree, the synonyms or a decision.
 part ledger_specs
 
+import ../share/latin { Species }
 import ../share/novelty { Novelty }
 import ./access { OpenLine }
+import ./naming
 import ./priority { Entry }
 import ./state { State }
 
 pub data Lineage { order: Text, family: Text }
 
-pub data Scored { found: OpenLine, entry: Entry, novelty: Novelty }
+// `current` is the name that the line counts under.
+pub data Scored { found: OpenLine, current: Species, entry: Entry, novelty: Novelty }
 
 // Returns none if the genus isn't in the tree.
 pub fn lineage(db: State, genus: Str) -> Lineage? {
@@ -49,10 +52,13 @@ pub fn forecast(db: State, pending: [OpenLine]) -> Map<Text, Novelty> {
   )
 }
 
-fn placed(db: State, lines: [OpenLine]) -> List<(OpenLine, Entry)> {
-  claim every (found, entry) in result { lines.has(found) and stands_for(entry, found.line, db) }
+fn placed(db: State, lines: [OpenLine]) -> List<(OpenLine, Species, Entry)> {
+  claim every (found, current, entry) in result {
+    lines.has(found) and stands_for(entry, found.line, current, db)
+  }
+
   claim every found in lines {
-    lineage(db, found.line.species.genus) is none or any it in result { it.0 == found }
+    not is_in_tree(found.line, db) or any it in result { it.0 == found }
   }
 
   claim if access.is_in_order_of_id(lines) {
@@ -62,30 +68,31 @@ fn placed(db: State, lines: [OpenLine]) -> List<(OpenLine, Entry)> {
   }
 
   last_turn = lines.filter_map(it => it.line.stamp?.turn).max() else 0
-  var pairs = List<(OpenLine, Entry)>()
+  names = naming.names(db.synonyms)
+  var rows = List<(OpenLine, Species, Entry)>()
   for position, found in lines {
-    species = found.line.species
+    species = names.current(found.line.species)
     Lineage { order, family } = lineage(db, species.genus) else continue
 
     // A draft is counted as if it were handed in now.
     turn = found.line.stamp?.turn else (last_turn + 1 + position)
-    pairs.push(
-      (found, Entry { turn, order, family, genus: species.genus, species: species.identity() })
-    )
+    entry = Entry { turn, order, family, genus: species.genus, species: species.identity() }
+    rows.push((found, species, entry))
   }
 
-  pairs
+  rows
 }
 
-fn ranked(take pairs: List<(OpenLine, Entry)>) -> List<Scored> {
-  claim is_permutation(result.map(it => (it.found, it.entry)), old pairs)
+fn ranked(take rows: List<(OpenLine, Species, Entry)>) -> List<Scored> {
+  claim is_permutation(result.map(it => (it.found, it.current, it.entry)), old rows)
   claim is_ranked(result)
 
-  pairs.sort_by(((_, entry)) => entry.turn)
-  novelties = priority.novelties(pairs.map(((_, entry)) => entry))
-  List.filled_by(pairs.size, i => Scored {
-    found: pairs[i].0,
-    entry: pairs[i].1,
+  rows.sort_by(((_, _, entry)) => entry.turn)
+  novelties = priority.novelties(rows.map(((_, _, entry)) => entry))
+  List.filled_by(rows.size, i => Scored {
+    found: rows[i].0,
+    current: rows[i].1,
+    entry: rows[i].2,
     novelty: novelties[i],
   })
 }

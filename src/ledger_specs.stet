@@ -14,10 +14,12 @@ spec fn is_placed(db: State, id: Text, genus: Str, place: Lineage) -> Bool {
     and order.name == place.order
 }
 
-// Whether the entry has the line's species and turn, and its place in the tree as that is now.
-spec fn stands_for(entry: Entry, line: state.Line, db: State) -> Bool {
-  entry.genus == line.species.genus
-    and entry.species == "{line.species.genus} {letters_of(line)}"
+// Whether the entry has the line's current name and its turn, and its place in the tree as it's
+// now.
+spec fn stands_for(entry: Entry, line: state.Line, current: Species, db: State) -> Bool {
+  naming.is_current_name(db.synonyms, line.species, current)
+    and entry.genus == current.genus
+    and entry.species == "{current.genus} {letters_of(current)}"
     and lineage(db, entry.genus) == Lineage { order: entry.order, family: entry.family }
     and if line.stamp is some(stamp) { entry.turn == stamp.turn }
 }
@@ -26,16 +28,21 @@ spec fn has_only_accepted(scored: [Scored], db: State) -> Bool {
   every it in scored {
     it.found.is_saved_in(db)
       and it.found.line.status is :accepted
-      and stands_for(it.entry, it.found.line, db)
+      and stands_for(it.entry, it.found.line, it.current, db)
   }
 }
 
-// That an accepted species does have a lineage is checked on every change, in rules.stet.
+spec fn is_in_tree(line: state.Line, db: State) -> Bool {
+  any current: Species {
+    naming.is_current_name(db.synonyms, line.species, current)
+      and lineage(db, current.genus) is not none
+  }
+}
+
+// That an accepted line is in the tree is checked on every change, in rules.stet.
 spec fn has_all_accepted(scored: [Scored], db: State) -> Bool {
   every id: Text {
-    if db.line(id) is some(line)
-        and line.status is :accepted
-        and lineage(db, line.species.genus) is not none {
+    if db.line(id) is some(line) and line.status is :accepted and is_in_tree(line, db) {
       any it in scored { it.found.id == id }
     }
   }
@@ -62,7 +69,7 @@ spec fn pays_for_nothing_twice(scored: [Scored]) -> Bool {
   every j in 0..scored.size {
     every i in 0..j {
       (first, second, novelty) = (scored[i].entry, scored[j].entry, scored[j].novelty)
-      is_repeat = are_one_species(scored[i].found.line, scored[j].found.line)
+      is_repeat = are_one_species(scored[i].current, scored[j].current)
       (first.order != second.order or not novelty.opens(:order))
         and (first.family != second.family or not novelty.opens(:family))
         and (first.genus != second.genus or not novelty.opens(:genus))
@@ -71,9 +78,9 @@ spec fn pays_for_nothing_twice(scored: [Scored]) -> Bool {
   }
 }
 
-// This reads the saved lines, so a slip in how the code names a species can't change it too.
-spec fn are_one_species(line: state.Line, other: state.Line) -> Bool {
-  line.species.genus == other.species.genus and letters_of(line) == letters_of(other)
+// This reads the saved names, so a slip in how the code compares species can't change it too.
+spec fn are_one_species(name: Species, other: Species) -> Bool {
+  name.genus == other.genus and letters_of(name) == letters_of(other)
 }
 
-spec fn letters_of(line: state.Line) -> Text { line.species.epithet.replace("-", "") }
+spec fn letters_of(name: Species) -> Text { name.epithet.replace("-", "") }

@@ -41,3 +41,22 @@ pub fn follow_all(synonyms: Synonyms) -> Names? {
 
   Names { ends }
 }
+
+// ## What the claims mean
+
+// Whether the saved steps lead from `name` to `current`, and no further.
+pub spec fn is_current_name(synonyms: Synonyms, name: Species, current: Species) -> Bool {
+  step_from(synonyms, current) is none
+    and any steps: Int { after_steps(synonyms, name, steps) == current }
+}
+
+spec fn after_steps(synonyms: Synonyms, name: Species, steps: Int) -> Species {
+  if steps <= 0 { return name }
+  next = step_from(synonyms, name) else return name
+  after_steps(synonyms, next, steps - 1)
+}
+
+// This doesn't call `identity`, so that a slip there can't change it too.
+spec fn step_from(synonyms: Synonyms, name: Species) -> Species? {
+  synonyms.row("{name.genus} {name.epithet.replace("-", "")}")?.new_name
+}

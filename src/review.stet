@@ -6,6 +6,7 @@ import ./access { OpenLine }
 import ./history
 import ./ledger
 import ./lines { Line }
+import ./naming
 import ./state { State, Status }
 
 pub type Reason = Text
@@ -13,8 +14,9 @@ pub type Reason = Text
 
 export mutation accept(staff: Staff, edit db: State, edit tx: Tx, seen: Seen<List<Line>>) {
   check_unchanged(db, staff, seen)
+  names = naming.names(db.synonyms)
   for shown in seen.value {
-    genus = access.line_to_review(db, staff, shown.id).line.species.genus
+    genus = names.current(access.line_to_review(db, staff, shown.id).line.species).genus
     if db.branch_named(:genus, genus) is none {
       fail calls.invalid("{genus} isn't in the tree. Place it there first.")
     }

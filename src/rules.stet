@@ -118,21 +118,25 @@ pub State is saved_state.Stored {
       (opened(earlier)?.status == :accepted) == (opened(later)?.status == :accepted)
     })
 
+    // Finding the reached genera reads every accepted line, and only matters to a removal.
+    removes_nothing = branches.all_changes(before.branches, (_, _, later) => later is not none)
+    reached = if removes_nothing { Set<Text>() } else { after.reached_genera() }
     same_places = branches.all_changes(before.branches, (_, earlier, later) => {
       was = earlier else return true
-      branch = later else return not after.has_species(was)
+      branch = later else return was.rank is not :genus or not reached.has(was.name)
       was.parent_id == branch.parent_id and (was.rank is not :genus or was.name == branch.name)
     })
 
+    same_credit = same_accepted and same_places and same_synonyms
     kept_record = tx.keeps_rule(
       "a change that could shift the credit adds to the history",
-      (same_accepted and same_places) or history.size() > before.history.size(),
+      same_credit or history.size() > before.history.size(),
     )
     proved require kept_record
 
     // The new row has to compare the right two ledgers. Checking that here would double the work.
     if not tx.skips_proof {
-      proved require (same_accepted and same_places) or credit_history.records_shifts(before, after)
+      proved require same_credit or credit_history.records_shifts(before, after)
     }
   }
 
@@ -162,16 +166,15 @@ pub State is saved_state.Stored {
     has_no_loop = same_synonyms or naming.follow_all(after.synonyms) is not none
     checks.guard_rule("no name leads back to itself", has_no_loop)
 
-    is_placed = after.lines.all_changes(before.lines, (_, _, later) => {
-      line = opened(later) else return true
-      line.status is not :accepted or after.branch_named(:genus, line.species.genus) is not none
+    accepts_nothing =
+      after.lines.all_changes(before.lines, (_, _, later) => opened(later)?.status != :accepted)
+    keeps_genera = branches.all_old_rows(before.branches, branch => {
+      branch.rank is not :genus or after.branch_named(:genus, branch.name) is not none
     })
 
-    stays_placed = branches.all_old_rows(before.branches, branch => {
-      not after.has_species(branch) or after.branch_named(:genus, branch.name) is not none
-    })
-
-    checks.guard_rule("an accepted species has its genus in the tree", is_placed and stays_placed)
+    is_placed = (accepts_nothing and keeps_genera and same_synonyms)
+      or (has_no_loop and after.missing_genus() is none)
+    checks.guard_rule("an accepted line counts in a genus that's in the tree", is_placed)
 
     // A line without a lab would take credit from the others, and be in nobody's standing.
     has_lab = after.lines.all_new_values(before.lines, line => line.owner, id => after.labs.has(id))

@@ -10,6 +10,7 @@ import server/store
 import ../share/latin { BranchName, Rank, Species }
 import ../share/novelty { Novelty }
 import ../share/quarter { Quarter }
+import ./access
 import ./history as credit_history
 import ./naming { Synonyms }
 import ./roles
@@ -71,7 +72,6 @@ pub type LineIndexes {
   pub lab: store.Index<Text>,
   pub status: store.Index<Int>,
   pub turn: store.Index<Int>,
-  pub accepted_genus: store.Index<Text>,
   listed: store.Index<(Text, Int, Int, Text, Text)>,
 }
 
@@ -83,7 +83,6 @@ pub LineIndexes is store.Indexes<Text, Private<Line>> {
     (quarter, species) = (line.quarter, line.species)
     @listed.add_unique((stored.owner, quarter.year, quarter.number, species.genus, species.epithet))
     if line.stamp is some(stamp) { @turn.add_unique(stamp.turn) }
-    if line.status is :accepted { @accepted_genus.add(line.species.genus) }
   }
 }
 
@@ -161,6 +160,13 @@ pub const store_options: saved_state.Options = saved_state.Options {
   },
 }
 
-pub fn State.has_species(self, branch: Branch) -> Bool {
-  branch.rank is :genus and @lines.count_by(it => it.accepted_genus, branch.name) > 0
+// The genera that accepted lines count in, by their current names.
+pub fn State.reached_genera(self) -> Set<Text> {
+  names = naming.names(@synonyms)
+  Set.of(access.accepted_lines(self).map(it => Text(names.current(it.line.species).genus)))
+}
+
+// A genus that an accepted line counts in, but that isn't in the tree.
+pub fn State.missing_genus(self) -> Text? {
+  @reached_genera().into_list().first_where(genus => @branch_named(:genus, genus) is none)
 }

@@ -274,9 +274,30 @@ test "a curator who somehow had a seat in a lab still couldn't edit its lines" {
   expect not is_allowed_as("ann", :curator, db => db.lines.remove(id))
 }
 
-test "an accepted species has its genus in the tree" {
+test "an accepted line counts in a genus that's in the tree" {
   expect not is_allowed("curator", db => db.branches.remove("g"))
   expect not is_allowed("curator", db => db.branches.put("g", genus_in("f", "Lynx")))
+  expect not is_allowed("curator", db => add_synonym(edit db, "Felis catus", "Lynx catus"))
+  expect is_allowed("curator", db => {
+    add_synonym(edit db, "Felis catus", "Lynx catus")
+    db.branches.put("g", genus_in("f", "Lynx"))
+  })
+
+  expect may_accept("Puma concolor", stands_for: "Felis concolor")
+  expect not may_accept("Felis concolor", stands_for: "Puma concolor")
+  expect not may_accept("Puma concolor")
+}
+
+fn may_accept(written: Str, stands_for: Str? = none) -> Bool {
+  var before = sample_state(), tx = saved_state.fake_tx("curator", now, Role.curator.rank())
+  stray = Line { ..waiting_cat, species: naming.species(written) }
+  before.lines.put("waiting", Private("kew", stray))
+  if stands_for is some(new_name) { add_synonym(edit before, written, new_name) }
+  var after = copy before
+  after.lines.put("waiting", Private("kew", Line { ..stray, status: :accepted }))
+  after.history.insert("latest", acceptance("curator"))
+  saved_state.run_rules(before, after, edit tx)
+  tx.broken_rule is none
 }
 
 test "only a curator adds to the history, and nobody rewrites it" {
@@ -309,6 +330,10 @@ test "accepting a line, or undoing that, adds to the history" {
   undone = decided(each(Status.waiting, Status.returned), 2)
   expect is_allowed_only_if_recorded(db => save(edit db, "accepted", undone))
   expect is_allowed_unrecorded(db => save(edit db, "waiting", decided(:returned, 1)))
+}
+
+test "a change of synonyms adds to the history" {
+  expect is_allowed_only_if_recorded(db => add_synonym(edit db, "Felis uncia", "Uncia uncia"))
 }
 
 test "moving a branch adds to the history, however it's done" {

@@ -136,9 +136,10 @@ export mutation remove(_: Staff, edit db: State, id: Text, seen: Seen<List<tree.
     message: "What's in that branch has changed since you saw it. Look again first.",
   )
 
+  reached = db.reached_genera()
   for doomed_id in doomed {
     branch = access.branch(db, doomed_id)
-    if db.has_species(branch) {
+    if branch.rank is :genus and reached.has(branch.name) {
       fail calls.invalid("{branch.name} has accepted species, so it has to stay in the tree.")
     }
 
