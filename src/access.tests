@@ -25,6 +25,7 @@ test "each route keeps users apart" with scenarios {
     :shared("/_calls/reset/*"),
     :shared("/_calls/history/list"),
     :shared("/_calls/register/*"),
+    :shared("/_calls/synonyms/*"),
     :shared("/_calls/tree/*"),
     :shared("/_calls/bare/*"),
     :shared("/_calls/coverage/*"),
@@ -248,7 +249,7 @@ fn set_up_users(name: Str) -> Customer {
     staff: [copy curator],
     staff_only: [
       "/_calls/people/*", "/_calls/history/preview_move", "/_calls/labs/*", "/_calls/queue/*",
-      "/_calls/review/*", "/_calls/tree_edits/*",
+      "/_calls/review/*", "/_calls/synonym_edits/*", "/_calls/tree_edits/*",
     ],
     refused: [
       (signed_out, "/_calls/account/my_name"),

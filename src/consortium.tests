@@ -1,5 +1,6 @@
 // A small consortium for the scenes to share.
 import calls { Seen }
+import extra/data_table { Query }
 import server/scenarios { TestClient }
 import ../share/quarter { Quarter }
 import ./account { signed_in }
@@ -10,6 +11,8 @@ import ./lists
 import ./people { invited }
 import ./review
 import ./sheets
+import ./synonym_edits
+import ./synonyms { Synonym }
 import ./tree
 import ./tree_edits
 
@@ -35,9 +38,18 @@ pub data Consortium {
   sanger: Text,
 }
 
-pub fn founded() -> Consortium {
+// The tree that the tests of synonyms start from.
+pub const five_cats = """
+  Carnivora, Felidae, Felis
+  Carnivora, Felidae, Lynx
+  Carnivora, Felidae, Panthera
+  Carnivora, Felidae, Puma
+  Carnivora, Felidae, Uncia
+  """
+
+pub fn founded(rows: Str = small_tree) -> Consortium {
   curator = signed_in("curator")
-  _ = curator.send(Server.tree_edits.add_rows(small_tree))
+  _ = curator.send(Server.tree_edits.add_rows(rows))
   (kew, sanger) = (curator.send(Server.labs.add("Kew")), curator.send(Server.labs.add("Sanger")))
   (ann, bo) = (invited("ann", :lab(kew)).0, invited("bo", :lab(sanger)).0)
   Consortium { curator, ann, bo, kew, sanger }
@@ -98,4 +110,30 @@ pub fn Consortium.send_back(self, member: TestClient, species: Str) {
 
 pub fn Consortium.reopen(self, member: TestClient, species: Str) {
   @curator.send(Server.review.reopen(Seen.of(line_of(member, species))))
+}
+
+pub fn Consortium.hand_in_and_accept(self, member: TestClient, species: Str) {
+  hand_in(member, species)
+  @accept(member, species)
+}
+
+// Returns how many were new.
+pub fn Consortium.paste_synonyms(self, text: Str) -> Int {
+  @curator.send(Server.synonym_edits.record(:paste(Text(text))))
+}
+
+pub fn Consortium.record(self, old_name: Str, new_name: Str) {
+  _ = @curator.send(Server.synonym_edits.record(:single(Text(old_name), Text(new_name))))
+}
+
+pub fn Consortium.synonyms(self) -> List<Synonym> {
+  @curator.send(Server.synonyms.list(Query { page_size: 100 })).rows.map(it => it.synonym)
+}
+
+pub fn Consortium.synonym(self, old_name: Str) -> Synonym {
+  copy (@synonyms().first_where(it => it.old_name == old_name) else panic("it's not recorded"))
+}
+
+pub fn Consortium.remove_synonym(self, old_name: Str) {
+  @curator.send(Server.synonym_edits.remove(Seen.of(@synonym(old_name))))
 }

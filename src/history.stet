@@ -1,5 +1,5 @@
-// Why each lab's credit is what it is. A late acceptance or a move can take credit from a lab that
-// did nothing, so each such decision is saved with the species that it affected.
+// Why each lab's credit is what it is. A late acceptance, a move or a synonym can take credit from
+// a lab that did nothing, so each such decision is saved with the species that it affected.
 import server/backend { Staff, Tx, User }
 import ../share/novelty { Novelty }
 import ./access
@@ -94,7 +94,11 @@ export query preview_move(_: Staff, db: State, id: Text, parent_id: Text) -> Lis
 
   // allow(lost-edit): This is a dry run.
   moved.branches.put(id, tree_edits.moved_to(db, id, parent_id))
-  effects(db, shifts(ledger.accepted(db), ledger.accepted(moved)))
+  effects_between(db, moved)
+}
+
+pub fn effects_between(db: State, trial: State) -> List<Effect> {
+  effects(db, shifts(ledger.accepted(db), ledger.accepted(trial)))
 }
 
 fn effects(db: State, all_shifts: [Shift]) -> List<Effect> {

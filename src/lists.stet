@@ -156,10 +156,7 @@ fn read_row(row: pasted.Row, listed: Set<Text>) -> (Species, Assembly) {
 
 // `listed` has the identities of the species on the list's other lines.
 fn read_details(typed: Details, listed: Set<Text>) -> (Species, Assembly) {
-  species = latin.read_species(typed.species) else fail calls.invalid(
-    "{pasted.quoted(typed.species)} isn't a genus and a species, such as Lynx pardinus."
-  )
-
+  species = read_species(typed.species)
   if listed.has(species.identity()) {
     fail calls.invalid("{species.name()} is already on this list.")
   }
@@ -167,4 +164,10 @@ fn read_details(typed: Details, listed: Set<Text>) -> (Species, Assembly) {
   assembly = Assembly.of(Text(unicode.trim(typed.assembly)))
     else fail calls.invalid("Keep the assembly to 100 characters.")
   (species, assembly)
+}
+
+pub fn read_species(typed: Str) -> Species {
+  latin.read_species(typed) else fail calls.invalid(
+    "{pasted.quoted(typed)} isn't a genus and a species, such as Lynx pardinus."
+  )
 }

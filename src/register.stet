@@ -56,12 +56,15 @@ fn described(db: State, user: User, scored: [Scored]) -> List<Accepted> {
 // Reading a query takes time that grows with the square of its size. This is room for 500 labs.
 const max_query_size = 20_000
 
-export query list(user: User, db: State, query: Query) -> Register {
-  access.check_inside(db, user)
+pub fn check_size(query: Query) {
   if query.search.size + query.filter.size + query.sort.size > max_query_size {
     fail calls.invalid("That search is too long.")
   }
+}
 
+export query list(user: User, db: State, query: Query) -> Register {
+  access.check_inside(db, user)
+  check_size(query)
   var found = described(db, user, ledger.accepted(db))
   (words, lab_ids, novelties) =
     (query.search_words(), query.filter_values("lab"), query.filter_values("novelty"))

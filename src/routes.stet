@@ -16,6 +16,8 @@ import ./reset
 import ./review
 import ./sheets
 import ./state { database }
+import ./synonym_edits
+import ./synonyms
 import ./tree
 import ./tree_edits
 
@@ -42,6 +44,8 @@ pub fn add(edit router: backend.Router) {
   reset.add_routes(edit router)
   review.add_routes(edit router)
   sheets.add_routes(edit router)
+  synonym_edits.add_routes(edit router)
+  synonyms.add_routes(edit router)
   tree.add_routes(edit router)
   tree_edits.add_routes(edit router)
   backend.add_sign_out(edit router, database)

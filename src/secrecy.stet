@@ -13,6 +13,7 @@ import ./register
 import ./roles
 import ./sheets
 import ./state { State }
+import ./synonyms
 import ./tree
 
 // Two states of the server, which differ only in what's hidden from the user.
@@ -113,6 +114,12 @@ pub fn history_list(worlds: Worlds, user: User, cursor: Text?) -> ProofOnly<Bool
   claim result
 
   worlds.agree(user, db => history.list(user, db, cursor))
+}
+
+pub fn synonyms_list(worlds: Worlds, user: User, query: Query) -> ProofOnly<Bool> {
+  claim result
+
+  worlds.agree(user, db => synonyms.list(user, db, query))
 }
 
 // The two may differ in any lines that the user may not see, and in their count of turns.

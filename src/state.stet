@@ -91,6 +91,8 @@ pub type Deed =
   | accepted(count: Int)
   | unaccepted(species: Text)
   | moved(name: Text, from: Text, to: Text)
+  | added_synonyms(old_and_new_names: List<(Text, Text)>)
+  | removed_synonym(old_name: Text, new_name: Text)
 
 // A change in what one species earns. It's none while the species isn't accepted.
 pub data Shift { species: Text, lab_id: Text, before: Novelty?, after: Novelty? }

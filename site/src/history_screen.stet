@@ -32,6 +32,9 @@ fn sentence(story: Story) -> Text {
     :accepted(count) => "accepted {count_species(count)}"
     :unaccepted(species) => "undid the acceptance of {species}"
     :moved(name, from, to) => "moved {name} from {from} to {to}"
+    :added_synonyms([(old_name, new_name)]) => "recorded that {old_name} stands for {new_name}"
+    :added_synonyms(pairs) => "recorded {pairs.size.with_commas()} synonyms"
+    :removed_synonym(old_name, new_name) => "removed the synonym of {old_name} for {new_name}"
   }
 }
 
@@ -41,8 +44,23 @@ view StoryItem(story: Story) {
       <h2>"{story.curator} {sentence(story)}"</h2>
       <small class="end"><When at={story.at}/></small>
     </header>
+    if story.deed is :added_synonyms(pairs) and pairs.size > 1 { <PastedNames pairs={pairs}/> }
     <Effects effects={story.effects}/>
   </li>
+}
+
+view PastedNames(pairs: [(Text, Text)]) {
+  // There may be thousands, so they aren't drawn until someone asks.
+  var was_opened = false
+
+  <details class="effect" on.toggle={@was_opened = true}>
+    <summary>"The names"</summary>
+    <ul>
+      for i, (old_name, new_name) in pairs if @was_opened key i {
+        <li><i class="latin">{old_name}</i> " stands for " <i class="latin">{new_name}</i></li>
+      }
+    </ul>
+  </details>
 }
 
 // Each lab's gain or loss, which opens to show the species behind it.

@@ -1,0 +1,138 @@
+// What a curator does to the synonyms. Nothing here changes a line, or looks at one that isn't
+// accepted.
+import calls { Seen }
+import server/backend { Staff, Tx }
+import ../share/pasted
+import ./history { Effect }
+import ./ledger
+import ./lists
+import ./naming { Synonym }
+import ./state { State }
+import ./synonyms
+
+const max_pasted_rows = 5_000
+
+// Each pasted row is an old name and then the new.
+pub type Typed = single(old_name: Text, new_name: Text) | paste(Text)
+
+// Returns how many were new. If any row is refused, none is saved.
+export mutation record(_: Staff, edit db: State, edit tx: Tx, typed: Typed) -> Int {
+  added = read_new(db, typed)
+  if added.is_empty() { return 0 }
+
+  before = ledger.accepted(db)
+  add_all(edit db, added)
+  pairs = added.map(it => (it.old_name.name(), it.new_name.name()))
+  history.record(edit db, edit tx, :added_synonyms(pairs), before)
+  added.size
+}
+
+export mutation remove(_: Staff, edit db: State, edit tx: Tx, seen: Seen<synonyms.Synonym>) {
+  found = synonyms.shown(saved(db, seen.value.id))
+  seen.check_unchanged(found)
+
+  before = ledger.accepted(db)
+  take_out(edit db, found.id)
+  history.record(edit db, edit tx, :removed_synonym(found.old_name, found.new_name), before)
+}
+
+// `added` counts the synonyms that are new.
+pub data Preview { added: Int, effects: List<Effect> }
+
+// These two refuse whatever the mutation would.
+export query preview_record(_: Staff, db: State, typed: Typed) -> Preview {
+  added = read_new(db, typed)
+  var trial = copy db
+
+  // allow(lost-edit): This is a dry run.
+  add_all(edit trial, added)
+  Preview { added: added.size, effects: history.effects_between(db, trial) }
+}
+
+export query preview_remove(_: Staff, db: State, id: Text) -> List<Effect> {
+  _ = saved(db, id)
+  var trial = copy db
+
+  // allow(lost-edit): This is a dry run.
+  take_out(edit trial, id)
+  history.effects_between(db, trial)
+}
+
+fn saved(db: State, id: Str) -> Synonym {
+  db.synonyms.get(id) else fail calls.not_found("That synonym has already been removed.")
+}
+
+fn add_all(edit db: State, added: [Synonym]) {
+  for synonym in added { db.synonyms.insert(synonym.old_name.identity(), synonym) }
+  check_all_are_placed(db)
+}
+
+fn take_out(edit db: State, id: Str) {
+  db.synonyms.remove(id)
+  check_all_are_placed(db)
+}
+
+fn check_all_are_placed(db: State) {
+  genus = db.missing_genus() else return
+  fail calls.invalid("{genus} isn't in the tree, and an accepted line would count in it.")
+}
+
+// ## Reading what was typed
+
+// Leaves out those that are already recorded.
+fn read_new(db: State, typed: Typed) -> List<Synonym> {
+  var reader = Reader { steps: db.synonyms.all().to_map() }
+  match typed {
+    :single(old_name, new_name) => reader.read([old_name, new_name])
+    :paste(text) => {
+      rows = pasted.list_rows(text)
+      if rows.is_empty() or rows.size > max_pasted_rows {
+        fail calls.invalid("Enter from 1 to {max_pasted_rows.with_commas()} rows.")
+      }
+
+      for row in rows {
+        reader.read(row.cells) catch refusal {
+          fail calls.invalid("Line {row.number}: {refusal.message}")
+        }
+      }
+    }
+  }
+
+  reader.added
+}
+
+// `steps` has the saved synonyms and those in `added`. A shortcut leads to a later name on the same
+// chain, so that a long chain isn't walked again for each row. Both go by identity.
+type Reader {
+  steps: Map<Text, Synonym>,
+  shortcuts: Map<Text, Text> = Map(),
+  added: List<Synonym> = [],
+}
+
+fn Reader.read(edit self, cells: [Text]) {
+  [first, second] = cells else fail calls.invalid("Give just the old name, and then the new.")
+  (old_name, new_name) = (lists.read_species(first), lists.read_species(second))
+  key = old_name.identity()
+  if @steps.get(key)?.new_name is some(recorded) {
+    if recorded.identity() == new_name.identity() { return }
+    fail calls.invalid("{old_name.name()} already stands for {recorded.name()}.")
+  }
+
+  if @end_of_chain(new_name.identity()) == key {
+    fail calls.invalid("That would lead {old_name.name()} back to itself.")
+  }
+
+  @steps[key] = Synonym { old_name, new_name }
+  @added.push(Synonym { old_name, new_name })
+}
+
+fn Reader.end_of_chain(edit self, take start: Text) -> Text {
+  var at = start, passed = List<Text>()
+  while @steps.get(at) is some(step) {
+    passed.push(at)
+    at = @shortcuts.get(at) else step.new_name.identity()
+  }
+
+  for key in passed { @shortcuts[key] = at }
+  at
+}

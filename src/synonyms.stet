@@ -1,0 +1,44 @@
+// The synonyms, as everyone in the consortium sees them.
+import fields
+import text_search
+import extra/data_table { Query, ServerPage }
+import server/backend { User }
+import ./access
+import ./naming
+import ./register
+import ./state { State }
+
+// The page passes this back to remove it, and the server refuses if it has changed since.
+pub data Synonym { key id: Text, old_name: Text, new_name: Text }
+
+// `current` differs from the new name if that stands for another in its turn.
+pub data Row { synonym: Synonym, current: Text }
+
+pub Row is fields.Fields
+
+pub fn shown(saved: naming.Synonym) -> Synonym {
+  naming.Synonym { old_name, new_name } = saved
+  Synonym { id: old_name.identity(), old_name: old_name.name(), new_name: new_name.name() }
+}
+
+export query list(user: User, db: State, query: Query) -> ServerPage<Row> {
+  access.check_inside(db, user)
+  register.check_size(query)
+  (names, words) = (naming.names(db.synonyms), query.search_words())
+  var found = db.synonyms.all().values().map(saved => {
+    Row { synonym: shown(saved), current: names.current(saved.old_name).name() }
+  })
+
+  found.retain(it => words.all(word => has_word(it.synonym, word)))
+
+  // They're already in the order of their old names.
+  order = query.order("old_name")
+  if order.field == "new_name" { found.sort_by(it => it.synonym.new_name[..]) }
+  if order.is_descending { found.reverse() }
+  query.page_of(found)
+}
+
+fn has_word(synonym: Synonym, word: Str) -> Bool {
+  both = "{synonym.old_name} {synonym.new_name}"
+  text_search.contains(both.replace("-", ""), word.replace("-", ""))
+}
