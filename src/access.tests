@@ -14,6 +14,8 @@ import ./history
 import ./labs
 import ./lines
 import ./review
+import ./synonym_edits { Typed }
+import ./synonyms { Synonym }
 import ./tree_edits
 
 // This fails if a user can see or change what's another's, or use what's only for curators. It
@@ -83,6 +85,8 @@ test "neither a rival nor a newcomer can tell whether a lab has any such lines" 
     // A later decision mustn't carry the secret into the history or the standings.
     all.accept(all.bo, "Felis catus")
     all.move("Felis", "Muridae")
+    all.record("Canis lupus", "Manis lupus")
+    all.record("Mus musculus", "Felis catus")
   })
 }
 
@@ -120,6 +124,7 @@ test "a curator can't tell which species a lab has drafted" with scenarios {
     all.accept(all.bo, "Felis catus")
     all.send_back(all.bo, "Mus musculus")
     try_previews(all, all.curator)
+    try_synonyms(all.curator)
     all.reopen(all.bo, "Felis catus")
     all.move("Dugong", "Felidae")
     renaming = Server.tree_edits.rename(all.branch("Felidae").id, Edit.of("Felidae", "Felinae"))
@@ -143,9 +148,22 @@ fn try_previews(all: Consortium, reader: TestClient) {
   }
 }
 
+// Each of these would move a secret species, or take it out of the tree, if that were counted.
+fn try_synonyms(caller: TestClient) {
+  for (old_name, new_name) in [("Felis catus", "Rattus catus"), ("Dugong dugon", "Manis dugon")] {
+    typed = Typed.single(old_name, new_name)
+    seen = Seen.of(Synonym { id: old_name, old_name, new_name })
+    _ = caller.post_call(Server.synonym_edits.preview_record(typed))
+    _ = caller.post_call(Server.synonym_edits.record(typed))
+    _ = caller.post_call(Server.synonym_edits.preview_remove(old_name))
+    _ = caller.post_call(Server.synonym_edits.remove(seen))
+  }
+}
+
 fn try_curators_calls(all: Consortium, outsiders: [TestClient], line: lines.Line) {
   for outsider in outsiders {
     try_previews(all, outsider)
+    try_synonyms(outsider)
     _ = outsider.post_call(Server.review.accept(Seen.of([copy line])))
     _ = outsider.post_call(Server.review.send_back(Seen.of([copy line]), "No."))
     _ = outsider.post_call(Server.review.reopen(Seen.of(line)))

@@ -1,3 +1,4 @@
+import tasks
 import test_tabs { css }
 import server/scenarios { wait }
 import ./bare
@@ -6,7 +7,10 @@ import ./coverage
 import ./credit { points }
 import ./main { play }
 import ./naming { numbered }
+import ./people { invited }
+import ./review
 import ./sheets
+import ./tree_edits
 
 with scenarios
 
@@ -160,5 +164,41 @@ test "a synonym that has been replaced since the curator saw it isn't removed" {
     all.record("Felis uncia", "Panthera uncia")
     expect all.curator.send(removal) fails e and e.message.contains("changed since")
     expect all.synonyms().size == 1
+  })
+}
+
+test "two curators record the two halves of a loop at the same moment, and one is refused" {
+  play(() => {
+    all = founded(five_cats)
+    curators = [copy all.curator, invited("ada", :curator).0]
+    names = ["Felis uncia", "Uncia uncia"]
+    simulate(only: [], () => {
+      replies = tasks.map_index(2, i => {
+        curators[i].post_call(Server.synonym_edits.record(:single(names[i], names[1 - i])))
+      })
+
+      expect replies.map(it => it.status()).sorted() == [200, 400]
+      expect all.synonyms().size == 1 and history_size(all) == 1
+    })
+  })
+}
+
+test "a synonym, an acceptance and the removal of a genus race, and no line is left unplaced" {
+  play(() => {
+    all = founded(five_cats)
+    hand_in(all.ann, "Felis concolor")
+    (line, puma, seen) = (Seen.of(lines_of(all.ann)), all.branch("Puma").id, all.subtree("Puma"))
+    simulate(only: [], () => {
+      replies = tasks.map_index(3, i => match i {
+        0 => all.curator.post_call(Server.review.accept(line))
+        1 => all.curator.post_call(Server.tree_edits.remove(puma, seen))
+        else => all.curator.post_call(
+          Server.synonym_edits.record(:single("Felis concolor", "Puma concolor"))
+        )
+      })
+
+      expect replies.map(it => it.status()).sorted() == [200, 200, 400]
+      expect points(all) == if replies[0].status() == 200 { (100, 0) } else { (0, 0) }
+    })
   })
 }
