@@ -8,6 +8,7 @@ import ../share/pasted
 import ../share/quarter { Quarter, containing }
 import ./access { OpenLine }
 import ./lines
+import ./naming { Names }
 import ./state { Assembly, Line, Stamp, State, max_unaccepted }
 
 // A whole list is handed in or accepted by one request, which has to fit in `max_body`.
@@ -24,8 +25,8 @@ export mutation add_drafts(user: User, edit db: State, edit tx: Tx, quarter: Qua
     fail calls.invalid("Enter at least one species.", field: "text")
   }
 
-  var listed = species_listed(db, user, quarter)
-  if listed.size + rows.size > max_list_size {
+  written = species_listed(db, user, quarter)
+  if written.size + rows.size > max_list_size {
     fail calls.invalid(
       "A quarter's list can have up to {max_list_size.with_commas()} species.",
       field: "text",
@@ -40,6 +41,7 @@ export mutation add_drafts(user: User, edit db: State, edit tx: Tx, quarter: Qua
     )
   }
 
+  var listed = Listed.of(db, written)
   for row in rows {
     invariant db.has_only_added_drafts(old db)
 
@@ -47,7 +49,7 @@ export mutation add_drafts(user: User, edit db: State, edit tx: Tx, quarter: Qua
       fail calls.invalid("Line {row.number}: {refusal.message}", field: "text")
     }
 
-    listed.add(species.identity())
+    listed.add(species)
     db.lines.insert(tx.new_id(), Private(lab_id, Line { quarter, species, assembly }))
   }
 }
@@ -135,35 +137,53 @@ fn with_change(db: State, user: User, line: Line, change: Edit<Details>) -> Line
   typed = change.over(details_of(line))
   if typed == details_of(line) { return line }
 
-  var others = species_listed(db, user, line.quarter)
-  _ = others.swap_remove(line.species.identity())
-  (species, assembly) = read_details(typed, others)
-  Line { ..line, species, assembly }
+  // A synonym may have joined this line to another, so only a new name is compared with the rest.
+  species = read_species(typed.species)
+  if species.identity() != line.species.identity() {
+    others = species_listed(db, user, line.quarter).filter(it => it != line.species)
+    Listed.of(db, others).check_lacks(species)
+  }
+
+  Line { ..line, species, assembly: read_assembly(typed.assembly) }
 }
 
-fn species_listed(db: State, user: User, quarter: Quarter) -> Set<Text> {
-  listed = access.own_lines(db, user).filter(it => it.line.quarter == quarter)
-  Set.of(listed.map(it => it.line.species.identity()))
+// As each line has it.
+fn species_listed(db: State, user: User, quarter: Quarter) -> List<Species> {
+  access.own_lines(db, user).filter(it => it.line.quarter == quarter).map(it => it.line.species)
 }
 
-fn read_row(row: pasted.Row, listed: Set<Text>) -> (Species, Assembly) {
+// How each species on a list is written there, by the identity of its current name.
+type Listed { names: Names, written: Map<Text, Species> = Map() }
+
+fn Listed.of(db: State, written: [Species]) -> Listed {
+  var listed = Listed { names: naming.names(db.synonyms) }
+  for species in written { listed.add(species) }
+  listed
+}
+
+fn Listed.add(edit self, species: Species) {
+  @written[@names.current(species).identity()] = species
+}
+
+fn Listed.check_lacks(self, species: Species) {
+  other = @written.get(@names.current(species).identity()) else return
+  as_other = if other.identity() == species.identity() { "" } else { ", as {other.name()}" }
+  fail calls.invalid("{species.name()} is already on this list{as_other}.")
+}
+
+fn read_row(row: pasted.Row, listed: Listed) -> (Species, Assembly) {
   if row.cells.size > 2 {
     fail calls.invalid("Give just one species, and perhaps its assembly.")
   }
 
-  read_details(Details { species: row.cells[0], assembly: row.cells.get(1) else "" }, listed)
+  species = read_species(row.cells[0])
+  listed.check_lacks(species)
+  (species, read_assembly(row.cells.get(1) else ""))
 }
 
-// `listed` has the identities of the species on the list's other lines.
-fn read_details(typed: Details, listed: Set<Text>) -> (Species, Assembly) {
-  species = read_species(typed.species)
-  if listed.has(species.identity()) {
-    fail calls.invalid("{species.name()} is already on this list.")
-  }
-
-  assembly = Assembly.of(Text(unicode.trim(typed.assembly)))
+fn read_assembly(typed: Str) -> Assembly {
+  Assembly.of(Text(unicode.trim(typed)))
     else fail calls.invalid("Keep the assembly to 100 characters.")
-  (species, assembly)
 }
 
 pub fn read_species(typed: Str) -> Species {
