@@ -3,7 +3,7 @@ import ../share/quarter { Quarter }
 import ./state { Status }
 
 // The page passes this back when someone acts on a line, and the server refuses if any of it has
-// changed since. `reason` is why the line was last returned.
+// changed since. `species` is what the lab wrote, and `reason` is why the line was last returned.
 pub data Line {
   key id: Text,
   quarter: Quarter,

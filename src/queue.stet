@@ -8,12 +8,15 @@ import ./labs { LabTag }
 import ./ledger { Lineage }
 import ./lines { Line }
 import ./namesakes { Namesake }
+import ./naming
 import ./state { State }
 
-// `novelty` is what the line would earn if everything that's waiting were accepted.
+// `current` is the name that the line counts under, and `genus` is that name's. `novelty` is what
+// it would earn if everything that's waiting were accepted.
 pub data Submitted {
   line: Line,
   lab: LabTag,
+  current: Text,
   genus: Text,
   lineage: Lineage?,
   namesakes: List<Namesake>,
@@ -42,13 +45,17 @@ export query returned(staff: Staff, db: State) -> List<Submitted> {
 }
 
 fn described(db: State, found: [OpenLine], forecast: Map<Text, Novelty>) -> List<Submitted> {
-  tags = labs.tags(db)
-  found.map(it => Submitted {
-    line: lines.shown(it.id, it.line),
-    lab: labs.tag(tags, it.lab_id),
-    genus: it.line.species.genus,
-    lineage: ledger.lineage(db, it.line.species.genus),
-    namesakes: namesakes.of(db, it.line),
-    novelty: forecast.get(it.id),
+  (tags, names) = (labs.tags(db), naming.names(db.synonyms))
+  found.map(it => {
+    current = names.current(it.line.species)
+    Submitted {
+      line: lines.shown(it.id, it.line),
+      lab: labs.tag(tags, it.lab_id),
+      current: current.name(),
+      genus: current.genus,
+      lineage: ledger.lineage(db, current.genus),
+      namesakes: namesakes.of(db, it.line.status, current.genus),
+      novelty: forecast.get(it.id),
+    }
   })
 }

@@ -17,9 +17,11 @@ import ./state { State }
 
 // `id` isn't the line's own. Those of one paste are numbered in a row, so their gaps would count
 // the lines that are still hidden. Only a curator gets the line itself, in `to_undo`.
+// `species` is the current name, and `written` is the lab's.
 pub data Accepted {
   key id: Text,
   species: Text,
+  written: Text,
   assembly: Text,
   quarter: Quarter,
   handed_in: Moment,
@@ -38,10 +40,11 @@ fn described(db: State, user: User, scored: [Scored]) -> List<Accepted> {
   tags = labs.tags(db)
   may_undo = access.seat_of(db, user.id, user.role) is :curator
   scored.map(it => {
-    (line, species) = (it.found.line, it.found.line.species.name())
+    (line, written) = (it.found.line, it.found.line.species.name())
     Accepted {
-      id: "{it.found.lab_id} {line.quarter} {species}",
-      species,
+      id: "{it.found.lab_id} {line.quarter} {written}",
+      species: it.current.name(),
+      written,
       assembly: line.assembly,
       quarter: line.quarter,
       handed_in: line.stamp?.at else panic("an accepted line was handed in"),
@@ -87,10 +90,13 @@ export query list(user: User, db: State, query: Query) -> Register {
 // An epithet or an assembly keeps its hyphens, but a branch's name doesn't.
 fn has_word(row: Accepted, word: Str) -> Bool {
   Lineage { order, family } = row.lineage
-  genus = row.species.cut_last(' ').0
-  text_search.contains("{row.species} {order} {family} {row.assembly}", word)
+  (genus, written_genus) = (row.species.cut_last(' ').0, row.written.cut_last(' ').0)
+  text_search.contains("{row.species} {row.written} {order} {family} {row.assembly}", word)
     or (word.has('-')
-      and text_search.contains("{genus} {order} {family}", latin.drop_hyphens(word)))
+      and text_search.contains(
+        "{genus} {written_genus} {order} {family}",
+        latin.drop_hyphens(word),
+      ))
 }
 
 const earliest_shown = 8
@@ -115,11 +121,22 @@ fn csv_of(rows: [Accepted]) -> Text {
   var sheet = csv.Writer.for_people(',')
   sheet.write_row([
     "Species", "Order", "Family", "Assembly", "Lab", "Quarter", "Handed in", "Earned for", "Points",
+    "Written as",
   ])
-  for Accepted { species, assembly, quarter, handed_in, lab, lineage, novelty, .. } in rows {
+  for Accepted {
+    species,
+    written,
+    assembly,
+    quarter,
+    handed_in,
+    lab,
+    lineage,
+    novelty,
+    ..,
+  } in rows {
     sheet.write_row([
       species, lineage.order, lineage.family, assembly, lab.name, "{quarter}",
-      "{handed_in}", novelty.label, "{novelty.points}",
+      "{handed_in}", novelty.label, "{novelty.points}", written,
     ])
   }
 

@@ -7,11 +7,19 @@ import ./access { OpenLine }
 import ./ledger { Lineage }
 import ./lines { Line }
 import ./namesakes { Namesake }
+import ./naming
 import ./state { State }
 
 // `novelty` is what an accepted line earns. For a draft or a waiting line, it's what that would
 // earn if all the lab's own were accepted. What other labs have waiting is left out, being secret.
-pub data Listed { line: Line, lineage: Lineage?, namesakes: List<Namesake>, novelty: Novelty? }
+// `current` is the name that it counts under.
+pub data Listed {
+  line: Line,
+  current: Text,
+  lineage: Lineage?,
+  namesakes: List<Namesake>,
+  novelty: Novelty?,
+}
 
 pub Listed is fields.Fields
 
@@ -28,11 +36,16 @@ export query sheet(user: User, db: State, now: Now, wanted: Quarter?) -> Sheet {
   quarter = wanted else containing(now)
   earned = Map.of(ledger.accepted(db), it => (it.found.id, it.novelty))
   hoped = ledger.forecast(db, own.filter(it => it.line.status is :draft | :waiting))
-  rows = own.filter(it => it.line.quarter == quarter).map(it => Listed {
-    line: lines.shown(it.id, it.line),
-    lineage: ledger.lineage(db, it.line.species.genus),
-    namesakes: namesakes.of(db, it.line),
-    novelty: if it.line.status is :accepted { earned.get(it.id) } else { hoped.get(it.id) },
+  names = naming.names(db.synonyms)
+  rows = own.filter(it => it.line.quarter == quarter).map(it => {
+    current = names.current(it.line.species)
+    Listed {
+      line: lines.shown(it.id, it.line),
+      current: current.name(),
+      lineage: ledger.lineage(db, current.genus),
+      namesakes: namesakes.of(db, it.line.status, current.genus),
+      novelty: if it.line.status is :accepted { earned.get(it.id) } else { hoped.get(it.id) },
+    }
   })
 
   Sheet { quarter, rows, choices: choices(own, quarter, containing(now)) }

@@ -11,9 +11,9 @@ import ./review_forms { PlaceGenusDialog, ReturnDialog }
 
 pub view BatchCard(batch: Batch) {
   live title = "{batch.lab.name}, {batch.quarter.label()}"
-  live placed = batch.rows.filter(row => row.lineage is not none).map(row => row.line)
+  live placed = batch.rows.filter(row => row.lineage is not none)
   live columns = [
-    data_table.column("line.species", "Species"),
+    data_table.column("current", "Species"),
     data_table.column("line.assembly", "Assembly", cell_class: "wrap"),
     data_table.column("line.handed_in", "Handed in"),
     data_table.column("novelty", "Would earn"),
@@ -51,8 +51,8 @@ pub view BatchCard(batch: Batch) {
     <data_table.Table table={@table} label={@title}>
       view cell(row, field) {
         match field {
-          "line.species" => <SpeciesName
-            name={row.line.species}
+          "current" => <SpeciesName
+            name={row.current} written={row.line.species}
             lineage={row.lineage}
             namesakes={row.namesakes}
           />
@@ -79,8 +79,13 @@ pub view BatchCard(batch: Batch) {
   </article>
 }
 
-fn accept_all(take lines: List<Line>) {
-  names = locale.list(lines.map(line => line.species))
+fn both_names(row: Submitted) -> Text {
+  written = row.line.species
+  if written == row.current { written } else { "{row.current} (written as {written})" }
+}
+
+fn accept_all(take rows: List<Submitted>) {
+  (lines, names) = (rows.map(row => row.line), locale.list(rows.map(both_names)))
   if await dialog.confirm(
     "Accept {count_species(lines.size)}?",
     detail: names,

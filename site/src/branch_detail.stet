@@ -5,7 +5,7 @@ import ../../share/novelty { opening }
 import ../../src/coverage { Node }
 import ../../src/register
 import ./branch_tools { BranchTools }
-import ./parts { BranchDot, Earning, LabName, count_species }
+import ./parts { BothNames, BranchDot, Earning, LabName, count_species }
 
 pub view BranchDetail(node: Node, nodes: [Node], by_id: Map<Text, Node>, may_edit: Bool) {
   live branch = node.branch
@@ -70,7 +70,7 @@ view EarliestSpecies(id: Text, name: Text) {
     for row in (@earliest else []) {
       <li>
         <div>
-          <i class="latin">{row.species}</i>
+          <BothNames name={row.species} written={row.written}/>
           <small>
             <LabName lab={row.lab}/>
             " · {locale.date_time(row.handed_in)}"

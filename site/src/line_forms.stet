@@ -37,7 +37,7 @@ pub view AddSpeciesDialog(quarter: Quarter, on.close) {
   </FormDialog>
 }
 
-pub view LineEditor(line: Line, on.close) {
+pub view LineEditor(line: Line, current: Text, on.close) {
   var draft = Draft.of(Details { species: line.species, assembly: line.assembly })
 
   // This doesn't follow the line. If a colleague hands it in meanwhile, Save is refused, and
@@ -63,6 +63,11 @@ pub view LineEditor(line: Line, on.close) {
         <p class="alert danger">"The curator returned it: {line.reason}"</p>
       }
       <Field label="Species" value={edit @draft.species} required autofocus/>
+      if current != line.species {
+        <p class="alert">
+          "{line.species} already counts as {current}, so there's no need to correct it."
+        </p>
+      }
       <Field label="Assembly" value={edit @draft.assembly}/>
       if not @is_draft {
         <p class="alert warning">

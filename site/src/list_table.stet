@@ -11,7 +11,7 @@ import ./parts { Earning, SpeciesName, When }
 
 pub view ListTable(rows: List<Listed>) {
   live columns = [
-    data_table.column("line.species", "Species"),
+    data_table.column("current", "Species", also_shows: ["line.species"]),
     data_table.column("line.assembly", "Assembly", cell_class: "wrap"),
     data_table.column("line.status", "Status", filter: true, cell_class: "wrap"),
     data_table.column("line.handed_in", "Handed in"),
@@ -27,8 +27,8 @@ pub view ListTable(rows: List<Listed>) {
     view cell(row, field) {
       line = row.line
       match field {
-        "line.species" => <SpeciesName
-          name={line.species}
+        "current" => <SpeciesName
+          name={row.current} written={line.species}
           lineage={row.lineage}
           namesakes={row.namesakes}
         />
@@ -48,7 +48,7 @@ pub view ListTable(rows: List<Listed>) {
     "A dashed figure is a forecast. Another lab may have handed in something earlier that hasn't been checked yet."
   </p>
   if rows.first_where(it => @editing_id == it.line.id) is some(row) {
-    <LineEditor line={row.line} key={row.line.id} on.close={@editing_id = none}/>
+    <LineEditor line={row.line} current={row.current} key={row.line.id} on.close={@editing_id = none}/>
   }
 }
 

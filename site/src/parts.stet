@@ -5,10 +5,16 @@ import ../../src/labs { LabTag }
 import ../../src/ledger { Lineage }
 import ../../src/namesakes { Namesake }
 
+// A line's current name, and what its lab wrote if that differs.
+pub view BothNames(name: Str, written: Str) {
+  <i class="latin">{name}</i>
+  if written != name { <small class="below written">"written as " <i>{written}</i></small> }
+}
+
 // A species over its order and family, and any other genera that it may have been meant for.
-pub view SpeciesName(name: Str, lineage: Lineage?, namesakes: [Namesake]) {
+pub view SpeciesName(name: Str, written: Str, lineage: Lineage?, namesakes: [Namesake]) {
   <div>
-    <i class="latin">{name}</i>
+    <BothNames name={name} written={written}/>
     if lineage is some(place) {
       <small class="below">{path_of(place)}</small>
     } else {

@@ -52,7 +52,7 @@ view ReviewScreen(edit pile: Pile = :waiting) at "/review" in Shell {
 
 view ReturnedTable(rows: List<Submitted>) {
   live columns = [
-    data_table.column("line.species", "Species"),
+    data_table.column("current", "Species", also_shows: ["line.species"]),
     data_table.column("lab.name", "Lab", filter: true),
     data_table.column("line.handed_in", "Handed in"),
     data_table.column("line.reason", "Reason", cell_class: "wrap"),
@@ -67,8 +67,8 @@ view ReturnedTable(rows: List<Submitted>) {
   >
     view cell(row, field) {
       match field {
-        "line.species" => <SpeciesName
-          name={row.line.species}
+        "current" => <SpeciesName
+          name={row.current} written={row.line.species}
           lineage={row.lineage}
           namesakes={row.namesakes}
         />
