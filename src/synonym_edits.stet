@@ -36,26 +36,32 @@ export mutation remove(_: Staff, edit db: State, edit tx: Tx, seen: Seen<synonym
   history.record(edit db, edit tx, :removed_synonym(found.old_name, found.new_name), before)
 }
 
-// `added` counts the synonyms that are new.
-pub data Preview { added: Int, effects: List<Effect> }
+// A refusal is an answer here, since a page that follows a query keeps the old result if it fails.
+// `count` is how many synonyms would be added or removed.
+pub type Preview = refused(why: Text) | allowed(count: Int, effects: List<Effect>)
 
-// These two refuse whatever the mutation would.
 export query preview_record(_: Staff, db: State, typed: Typed) -> Preview {
-  added = read_new(db, typed)
-  var trial = copy db
-
-  // allow(lost-edit): This is a dry run.
-  add_all(edit trial, added)
-  Preview { added: added.size, effects: history.effects_between(db, trial) }
+  dry_run(db, trial => {
+    added = read_new(trial, typed)
+    add_all(edit trial, added)
+    added.size
+  })
 }
 
-export query preview_remove(_: Staff, db: State, id: Text) -> List<Effect> {
-  _ = saved(db, id)
+export query preview_remove(_: Staff, db: State, id: Text) -> Preview {
+  dry_run(db, trial => {
+    _ = saved(trial, id)
+    take_out(edit trial, id)
+    1
+  })
+}
+
+fn dry_run(db: State, change: fn(edit State) -> Int fails calls.CallError) -> Preview {
   var trial = copy db
 
   // allow(lost-edit): This is a dry run.
-  take_out(edit trial, id)
-  history.effects_between(db, trial)
+  count = change(edit trial) catch refusal { return :refused(refusal.message) }
+  :allowed(count, history.effects_between(db, trial))
 }
 
 fn saved(db: State, id: Str) -> Synonym {

@@ -25,7 +25,7 @@ fn refusal_of(all: Consortium, text: Str) -> Text {
   before = (all.synonyms(), history_size(all))
   _ = all.paste_synonyms(text) catch refusal {
     preview = Server.synonym_edits.preview_record(:paste(Text(text)))
-    expect all.curator.send(preview) fails e and e.message == refusal.message
+    expect all.curator.send(preview) == :refused(refusal.message)
     expect refusal.kind is :invalid and (all.synonyms(), history_size(all)) == before
     return refusal.message
   }
@@ -42,7 +42,8 @@ test "a synonym makes two names one species, until it's removed" {
     wait(1h)
     typed = Typed.single("Felis concolor", "Puma concolor")
     preview = all.curator.send(Server.synonym_edits.preview_record(typed))
-    expect preview.effects.map(it => "{it.lab.name} {it.points}") == ["Sanger -3"]
+    expect preview is :allowed(1, effects)
+      and effects.map(it => "{it.lab.name} {it.points}") == ["Sanger -3"]
     expect points(all) == (100, 13) and history_size(all) == 3
 
     all.record("Felis concolor", "Puma concolor")

@@ -8,7 +8,7 @@ import ./lists { Details, renamed }
 import ./main { play }
 import ./naming { numbered }
 import ./sheets
-import ./synonym_edits { Preview }
+import ./synonym_edits
 
 with scenarios
 
@@ -26,7 +26,7 @@ test "two drafts that a synonym joins both stay, and the later is a repeat" {
     all = founded(five_cats)
     draft(all.ann, "Felis concolor\nPuma concolor")
     preview = Server.synonym_edits.preview_record(:single("Felis concolor", "Puma concolor"))
-    expect all.curator.send(preview) == Preview { added: 1, effects: [] }
+    expect all.curator.send(preview) == :allowed(1, [])
     all.record("Felis concolor", "Puma concolor")
     expect forecasts(all.ann) == [100, 0]
     for line in lines_of(all.ann) {

@@ -13,6 +13,7 @@ import ./reset_screens
 import ./review_screen
 import ./sign_in { SignInForm }
 import ./species_screen
+import ./synonyms_screen
 import ./tree_screen
 
 // The page's settings, which an ordinary app leaves as they are.

@@ -52,7 +52,8 @@ pub view BatchCard(batch: Batch) {
       view cell(row, field) {
         match field {
           "current" => <SpeciesName
-            name={row.current} written={row.line.species}
+            name={row.current}
+            written={row.line.species}
             lineage={row.lineage}
             namesakes={row.namesakes}
           />

@@ -28,7 +28,8 @@ pub view ListTable(rows: List<Listed>) {
       line = row.line
       match field {
         "current" => <SpeciesName
-          name={row.current} written={line.species}
+          name={row.current}
+          written={line.species}
           lineage={row.lineage}
           namesakes={row.namesakes}
         />
@@ -48,7 +49,12 @@ pub view ListTable(rows: List<Listed>) {
     "A dashed figure is a forecast. Another lab may have handed in something earlier that hasn't been checked yet."
   </p>
   if rows.first_where(it => @editing_id == it.line.id) is some(row) {
-    <LineEditor line={row.line} current={row.current} key={row.line.id} on.close={@editing_id = none}/>
+    <LineEditor
+      line={row.line}
+      current={row.current}
+      key={row.line.id}
+      on.close={@editing_id = none}
+    />
   }
 }
 

@@ -8,7 +8,9 @@ import ../../src/namesakes { Namesake }
 // A line's current name, and what its lab wrote if that differs.
 pub view BothNames(name: Str, written: Str) {
   <i class="latin">{name}</i>
-  if written != name { <small class="below written">"written as " <i>{written}</i></small> }
+  if written != name {
+    <small class="below written">"written as " <i>{written}</i></small>
+  }
 }
 
 // A species over its order and family, and any other genera that it may have been meant for.

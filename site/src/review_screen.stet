@@ -68,7 +68,8 @@ view ReturnedTable(rows: List<Submitted>) {
     view cell(row, field) {
       match field {
         "current" => <SpeciesName
-          name={row.current} written={row.line.species}
+          name={row.current}
+          written={row.line.species}
           lineage={row.lineage}
           namesakes={row.namesakes}
         />

@@ -83,7 +83,12 @@ fn columns(labs: [FilterOption], is_curator: Bool) -> List<data_table.Column> {
 
 view Cell(row: Accepted, field: Text) {
   match field {
-    "species" => <SpeciesName name={row.species} written={row.written} lineage={row.lineage} namesakes={[]}/>
+    "species" => <SpeciesName
+      name={row.species}
+      written={row.written}
+      lineage={row.lineage}
+      namesakes={[]}
+    />
     "lab" => <div>
       <LabName lab={row.lab}/><small class="below">"List for {row.quarter.label()}"</small>
     </div>

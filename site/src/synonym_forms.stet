@@ -1,0 +1,134 @@
+// The dialogs in which a curator changes the synonyms. Each shows what the change would do to the
+// credit before it offers to make it.
+import calls { CallError, Seen }
+import widgets/toasts
+import ../../src/synonym_edits { Preview, Typed }
+import ../../src/synonyms { Synonym }
+import ./history_screen { Effects }
+import ./layout { DialogButtons, Field, FormDialog }
+
+pub view SynonymDialog(name: Text = "", on.close) {
+  var old_name = name
+  var new_name = ""
+
+  <RecordDialog
+    title="Record a synonym"
+    typed={:single(@old_name, @new_name)}
+    on.close={on.close()}
+  >
+    <Field label="Old name" value={edit @old_name} required autofocus={name.is_empty()}/>
+    <Field label="Stands for" value={edit @new_name} required autofocus={not name.is_empty()}/>
+    <p class="muted">
+      "Every lab's lines with the old name will count under the new, and keep their times."
+    </p>
+  </RecordDialog>
+}
+
+const example = "Felis concolor, Puma concolor\nMorus alba, Morus [plant] alba"
+
+pub view PasteSynonymsDialog(on.close) {
+  var text = ""
+
+  <RecordDialog title="Paste synonyms" typed={:paste(@text)} on.close={on.close()}>
+    <label>
+      "The old name and then the new, a row to a line"
+      <textarea
+        value={edit @text}
+        class="pasted"
+        placeholder={example}
+        spellcheck="false"
+        required
+        autofocus
+      ></textarea>
+    </label>
+    <p class="muted">
+      "You can paste from a spreadsheet. Rows that are already recorded are skipped."
+    </p>
+  </RecordDialog>
+}
+
+view RecordDialog(title: Str, typed: Typed, on.close, children: view()) {
+  // Typing anything else takes the preview away, and its button with it.
+  var previewed: Typed? = none
+
+  <FormDialog label={title} on.close={on.close()}>
+    <form on.submit={@previewed = typed}>
+      <h2>{title}</h2>
+      children()
+      if @previewed == typed {
+        <RecordPreview typed={typed} on.close={on.close()}/>
+      } else {
+        <DialogButtons submit="Preview" on.cancel={on.close()}/>
+      }
+    </form>
+  </FormDialog>
+}
+
+view RecordPreview(typed: Typed, on.close) {
+  live preview = Server.synonym_edits.preview_record(typed)
+
+  <Outcome preview={@preview} failure={@preview.failure}>
+    if @preview is some(:allowed(count, _)) {
+      if count == 0 {
+        <p>"That's all recorded already."</p>
+      } else if typed is :paste(_) {
+        <p>"It adds {count_new(count)}."</p>
+      }
+    }
+  </Outcome>
+  <footer>
+    <button type="button" on.click={on.close()}>"Cancel"</button>
+    <button
+      type="button"
+      class="primary"
+      disabled={not can_go_ahead(@preview)}
+      on.click={
+        recorded = await Server.synonym_edits.record(typed)
+        toasts.show("Recorded {count_new(recorded)}.", kind: :success)
+        await on.close()
+      }
+    >
+      "Record"
+    </button>
+  </footer>
+}
+
+fn count_new(count: Int) -> Text { count.with_noun("new synonym", "new synonyms") }
+
+pub view RemoveSynonymDialog(synonym: Synonym, on.close) {
+  live preview = Server.synonym_edits.preview_remove(synonym.id)
+
+  <FormDialog label="Remove a synonym" on.close={on.close()}>
+    <form
+      on.submit={
+        // allow(unchecked-edit): This is the synonym from when the dialog opened.
+        await Server.synonym_edits.remove(Seen.of(synonym))
+        on.close()
+      }
+    >
+      <h2>"Remove a synonym"</h2>
+      <p><i>{synonym.old_name}</i> " will no longer stand for " <i>{synonym.new_name}</i> "."</p>
+      <Outcome preview={@preview} failure={@preview.failure}/>
+      <footer>
+        <button type="button" on.click={on.close()}>"Cancel"</button>
+        <button class="danger" disabled={not can_go_ahead(@preview)}>"Remove it"</button>
+      </footer>
+    </form>
+  </FormDialog>
+}
+
+fn can_go_ahead(preview: Preview?) -> Bool { preview is some(:allowed(count, _)) and count > 0 }
+
+view Outcome(preview: Preview?, failure: CallError?, children: view()) {
+  <div role="status">
+    match preview {
+      some(:allowed(_, effects)) => {
+        <h3>"What this would do"</h3>
+        children()
+        <Effects effects={effects}/>
+      }
+      some(:refused(why)) => <p class="alert danger">{why}</p>
+      none => if failure is some(error) { <p class="alert danger">{error.message}</p> }
+    }
+  </div>
+}

@@ -1,0 +1,96 @@
+// The names that stand for others.
+import icons { Icon }
+import extra/data_table { Query }
+import ../../src/account
+import ../../src/synonyms { Synonym }
+import ./shell { Shell }
+import ./synonym_forms { PasteSynonymsDialog, RemoveSynonymDialog, SynonymDialog }
+
+type Tool = record | paste | remove(Synonym)
+
+view SynonymsScreen(
+  edit search: Text = "",
+  edit filter: Text = "",
+  edit sort: Text = "",
+  edit page: Int = 1,
+  edit page_size: Int = 25,
+) at "/synonyms" in Shell {
+  live me = await Server.account.me()
+  live found = await Server.synonyms.list(Query {
+    search: @search,
+    filter: @filter,
+    sort: @sort,
+    page: @page,
+    page_size: @page_size,
+  })
+
+  live query = Query {
+    search: @search,
+    filter: @filter,
+    sort: @sort,
+    page: @page,
+    page_size: @page_size,
+  }
+
+  live table = data_table.table(
+    @found.rows,
+    row => row.synonym.id,
+    columns(@me.is_curator),
+    @query,
+    default_sort: "old_name",
+    server_total: @found.total,
+    is_loading: @found.query != @query,
+    on.query: (@search, @filter, @sort, @page, @page_size) = value.parts(),
+  )
+
+  var open: Tool? = none
+
+  <title>"Synonyms"</title>
+  <header>
+    <hgroup>
+      <h1>"Synonyms"</h1>
+      <p>"A line counts under its current name, whichever name its lab wrote."</p>
+    </hgroup>
+    if @me.is_curator {
+      <button on.click={@open = :paste}>"Paste synonyms"</button>
+      <button class="primary" on.click={@open = :record}>"Record a synonym"</button>
+    }
+  </header>
+  <data_table.DataTable table={@table} label="Synonyms" empty="No synonyms have been recorded.">
+    view cell(row, field) {
+      synonym = row.synonym
+      match field {
+        "old_name" => <i class="latin">{synonym.old_name}</i>
+        "new_name" => <div>
+          <i class="latin">{synonym.new_name}</i>
+          if row.current != synonym.new_name {
+            <small class="below">"which is now " <i>{row.current}</i></small>
+          }
+        </div>
+        else => <button
+          class="ghost icon small"
+          aria-label="Remove the synonym of {synonym.old_name}"
+          on.click={@open = :remove(synonym)}
+        >
+          <Icon name={icons.trash_2}/>
+        </button>
+      }
+    }
+  </data_table.DataTable>
+  if @open is some(tool) {
+    match tool {
+      :record => <SynonymDialog on.close={@open = none}/>
+      :paste => <PasteSynonymsDialog on.close={@open = none}/>
+      :remove(synonym) => <RemoveSynonymDialog synonym={synonym} on.close={@open = none}/>
+    }
+  }
+}
+
+fn columns(is_curator: Bool) -> List<data_table.Column> {
+  var all: List<data_table.Column> = [
+    data_table.column("old_name", "Old name"),
+    data_table.column("new_name", "Stands for"),
+  ]
+  if is_curator { all.push(data_table.actions_column("Remove")) }
+  all
+}
