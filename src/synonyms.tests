@@ -2,8 +2,9 @@ import calls { Seen }
 import test_tabs { BrowserTab, css, role }
 import server/scenarios { anonymous, becomes_true, kill, start, wait }
 import ./account { joined }
-import ./consortium { five_cats, founded }
+import ./consortium { five_cats, founded, hand_in, line_of, lines_of }
 import ./credit { points }
+import ./current_names { names_shown }
 import ./main { play }
 import ./synonym_edits { Typed, history_size }
 
@@ -115,5 +116,71 @@ test "after a restart, a lab finds a synonym by either name, and outsiders see n
       expect outsider.post_call(Server.synonyms.list(Query {})).status() == status
       expect not outsider.open_tab("/synonyms").received_text().contains("Puma concolor")
     }
+  })
+}
+
+test "the curator mends a misspelling from its row in the queue, and the line keeps its priority" {
+  play(() => {
+    all = founded(five_cats)
+    hand_in(all.ann, "Lnyx pardinus")
+    wait(1h)
+    all.hand_in_and_accept(all.bo, "Lynx pardinus")
+    line = line_of(all.ann, "Lnyx pardinus")
+    tab = all.curator.open_tab("/review")
+    tab.click("Record a synonym for Lnyx pardinus")
+    tab.type("Stands for", "Lynx pardinus")
+    tab.click("Preview")
+    expect tab.is_visible("No change to anyone's credit.")
+    tab.click("Record")
+    expect points(all) == (0, 100) and lines_of(all.ann) == [line] and history_size(all) == 2
+    expect all.bo.open_tab("/history").texts(css(".stories h2"))[0]
+      == "Curator recorded that Lnyx pardinus stands for Lynx pardinus"
+    for screen in [copy tab, all.ann.open_tab("/lists")] {
+      expect names_shown(screen) == ["Lynx pardinus", "written as Lnyx pardinus"]
+      expect screen.texts(css(".forecast b")) == ["100"]
+      expect screen.has_text(css("tbody"), "9:00 AM")
+    }
+
+    tab.click("Accept Lnyx pardinus")
+    expect points(all) == (100, 0)
+    expect all.remove_synonym("Lnyx pardinus") fails e and e.message.starts_with("Lnyx isn't in")
+    all.reopen(all.ann, "Lnyx pardinus")
+    all.remove_synonym("Lnyx pardinus")
+    expect all.synonyms().is_empty() and points(all) == (0, 100)
+  })
+}
+
+test "a synonym from a waiting, returned or accepted line starts at its current name" {
+  play(() => {
+    all = founded(five_cats)
+    hand_in(all.ann, "Felis uncia")
+    all.record("Felis uncia", "Uncia uncia")
+    address = each("/review", "/review?pile=returned", "/species")
+    if address == "/species" { all.accept(all.ann, "Felis uncia") }
+    if address.ends_with("returned") { all.send_back(all.ann, "Felis uncia") }
+    lines = lines_of(all.ann)
+    tab = all.curator.open_tab(address)
+    tab.click("Record a synonym for Felis uncia")
+    expect tab.value("Old name") == "Uncia uncia"
+    tab.type("Stands for", "Panthera uncia")
+    tab.click("Preview")
+    tab.click("Record")
+    expect names_shown(tab) == ["Panthera uncia", "written as Felis uncia"]
+    expect lines_of(all.ann) == lines
+    expect not all.ann.open_tab("/species").is_visible("Record a synonym for Felis uncia")
+  })
+}
+
+test "what's typed for one line's synonym doesn't come back for another's" {
+  play(() => {
+    all = founded(five_cats)
+    hand_in(all.ann, "Felis uncia\nFelis concolor")
+    tab = all.curator.open_tab("/review")
+    tab.click("Record a synonym for Felis uncia")
+    tab.type("Old name", "Uncia uncia")
+    tab.type("Stands for", "Panthera uncia")
+    if each(false, true) { tab.reload() } else { tab.click("Cancel") }
+    tab.click("Record a synonym for Felis concolor")
+    expect (tab.value("Old name"), tab.value("Stands for")) == ("Felis concolor", "")
   })
 }

@@ -8,6 +8,7 @@ import ../../src/queue { Batch, Submitted }
 import ../../src/review
 import ./parts { Earning, LabName, SpeciesName, When, count_species }
 import ./review_forms { PlaceGenusDialog, ReturnDialog }
+import ./synonym_forms { SynonymButton, SynonymDialog }
 
 pub view BatchCard(batch: Batch) {
   live title = "{batch.lab.name}, {batch.quarter.label()}"
@@ -17,13 +18,14 @@ pub view BatchCard(batch: Batch) {
     data_table.column("line.assembly", "Assembly", cell_class: "wrap"),
     data_table.column("line.handed_in", "Handed in"),
     data_table.column("novelty", "Would earn"),
-    data_table.actions_column("Decide", width: 200),
+    data_table.actions_column("Decide", width: 236),
   ]
   live table = data_table.table(batch.rows, row => row.line.id, @columns)
 
   // These hold what was shown when a dialog opened, and the server refuses if that has changed.
   var returning: List<Line>? = none
   var placing: Text? = none
+  var renaming: Text? = none
 
   <article class="card stack batch" aria-label={@title}>
     <header class="row">
@@ -65,6 +67,7 @@ pub view BatchCard(batch: Batch) {
           else => <Decision
             row={row}
             on.place={@placing = row.genus}
+            on.rename={@renaming = row.current}
             on.send_back={@returning = [row.line]}
           />
         }
@@ -77,6 +80,7 @@ pub view BatchCard(batch: Batch) {
     if @placing is some(genus) {
       <PlaceGenusDialog genus={genus} on.close={@placing = none}/>
     }
+    if @renaming is some(name) { <SynonymDialog name={name} on.close={@renaming = none}/> }
   </article>
 }
 
@@ -110,10 +114,11 @@ view Evidence(line: Line) {
   </div>
 }
 
-view Decision(row: Submitted, on.place, on.send_back) {
+view Decision(row: Submitted, on.place, on.rename, on.send_back) {
   live decision = calls.deciding_on(List.filled(1, row.line))
   live species = row.line.species
 
+  <SynonymButton written={@species} on.press={on.rename()}/>
   <button class="ghost small" aria-label="Return {@species}" on.click={on.send_back()}>
     "Return"
   </button>

@@ -8,6 +8,7 @@ import ../../src/review
 import ./batch_card { BatchCard }
 import ./parts { LabName, SpeciesName, When }
 import ./shell { Shell }
+import ./synonym_forms { SynonymButton, SynonymDialog }
 
 type Pile = waiting | returned
 
@@ -56,9 +57,10 @@ view ReturnedTable(rows: List<Submitted>) {
     data_table.column("lab.name", "Lab", filter: true),
     data_table.column("line.handed_in", "Handed in"),
     data_table.column("line.reason", "Reason", cell_class: "wrap"),
-    data_table.actions_column("Undo", width: 130),
+    data_table.actions_column("Change", width: 166),
   ]
   live table = data_table.table(rows, row => row.line.id, @columns)
+  var renaming: Text? = none
 
   <data_table.DataTable
     table={@table}
@@ -76,10 +78,14 @@ view ReturnedTable(rows: List<Submitted>) {
         "lab.name" => <LabName lab={row.lab}/>
         "line.handed_in" => <When at={row.line.handed_in}/>
         "line.reason" => "{row.line.reason}"
-        else => <UndoReturn line={row.line}/>
+        else => {
+          <SynonymButton written={row.line.species} on.press={@renaming = row.current}/>
+          <UndoReturn line={row.line}/>
+        }
       }
     }
   </data_table.DataTable>
+  if @renaming is some(name) { <SynonymDialog name={name} on.close={@renaming = none}/> }
 }
 
 view UndoReturn(line: Line) {

@@ -11,6 +11,7 @@ import ../../src/register { Accepted }
 import ../../src/review
 import ./parts { Earning, LabName, SpeciesName, When }
 import ./shell { Shell }
+import ./synonym_forms { SynonymButton, SynonymDialog }
 
 view SpeciesScreen(
   edit search: Text = "",
@@ -50,6 +51,8 @@ view SpeciesScreen(
     on.query: (@search, @filter, @sort, @page, @page_size) = value.parts(),
   )
 
+  var renaming: Text? = none
+
   <title>"Accepted species"</title>
   <header>
     <hgroup>
@@ -63,8 +66,9 @@ view SpeciesScreen(
     label="Accepted species"
     empty="Nothing has been accepted yet."
   >
-    view cell(row, field) { <Cell row={row} field={field}/> }
+    view cell(row, field) { <Cell row={row} field={field} on.rename={@renaming = row.species}/> }
   </data_table.DataTable>
+  if @renaming is some(name) { <SynonymDialog name={name} on.close={@renaming = none}/> }
 }
 
 fn columns(labs: [FilterOption], is_curator: Bool) -> List<data_table.Column> {
@@ -77,11 +81,11 @@ fn columns(labs: [FilterOption], is_curator: Bool) -> List<data_table.Column> {
     data_table.column("novelty", "Credit", options: novelties),
   ]
 
-  if is_curator { all.push(data_table.actions_column("Undo")) }
+  if is_curator { all.push(data_table.actions_column("Change", width: 96)) }
   all
 }
 
-view Cell(row: Accepted, field: Text) {
+view Cell(row: Accepted, field: Text, on.rename) {
   match field {
     "species" => <SpeciesName
       name={row.species}
@@ -95,7 +99,12 @@ view Cell(row: Accepted, field: Text) {
     "assembly" => "{row.assembly}"
     "handed_in" => <When at={row.handed_in}/>
     "novelty" => <Earning novelty={row.novelty}/>
-    else => if row.to_undo is some(line) { <UndoAcceptance line={line}/> }
+    else => if row.to_undo is some(line) {
+      <span class="buttons">
+        <SynonymButton written={row.written} on.press={on.rename()}/>
+        <UndoAcceptance line={line}/>
+      </span>
+    }
   }
 }
 

@@ -1,12 +1,26 @@
 // The dialogs in which a curator changes the synonyms. Each shows what the change would do to the
 // credit before it offers to make it.
 import calls { CallError, Seen }
+import icons { Icon }
 import widgets/toasts
 import ../../src/synonym_edits { Preview, Typed }
 import ../../src/synonyms { Synonym }
 import ./history_screen { Effects }
 import ./layout { DialogButtons, Field, FormDialog }
 
+// Goes on a line's row. Its table draws the dialog, so that it stays if the row moves.
+pub view SynonymButton(written: Str, on.press) {
+  <button
+    class="ghost icon small"
+    aria-label="Record a synonym for {written}"
+    data-tip="Record a synonym"
+    on.click={on.press()}
+  >
+    <Icon name={icons.replace}/>
+  </button>
+}
+
+// From a line, `name` is its current one, since no other can be given a synonym.
 pub view SynonymDialog(name: Text = "", on.close) {
   var old_name = name
   var new_name = ""
