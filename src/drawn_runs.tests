@@ -3,6 +3,7 @@
 import calls { Edit, Seen }
 import csv
 import random
+import extra/data_table { Query }
 import server/scenarios { TestClient, kill, move_clock, start }
 import ../share/quarter { Quarter }
 import ./bare
@@ -19,6 +20,8 @@ import ./queue
 import ./register
 import ./review
 import ./sheets
+import ./synonym_edits { Preview }
+import ./synonyms
 import ./tree_edits
 
 const labs: List<Text> = ["Kew", "Sanger"]
@@ -44,14 +47,18 @@ type Action =
   | move
   | plant
   | prune
+  | record
+  | record_and_remove
+  | remove_synonym
   | set_clock_back
   | restart
 
 // Some come more often, so that a run gathers enough accepted species for them to compete.
 const actions: List<Action> = Action.all.map(it => it)
   + [:draft, :hand_in, :hand_in, :hand_in, :hand_in, :change, :accept, :accept, :accept, :move]
+  + [:record, :record]
 
-const steps_in_a_run = 60
+const steps_in_a_run = 72
 
 test "the server agrees with a plain model at each step of a drawn run" (seed: u64) with scenarios {
   set_time_limit(5m)
@@ -121,6 +128,9 @@ fn Run.take_step(edit self, action: Action) -> ()? {
       try @one_of(@model.branches_at(2)),
     )
     :prune => @prune(try @one_of(@model.branches()))
+    :record => @record(try @new_rows(1 + @rng.below(3)))
+    :record_and_remove => @record_and_remove(try @new_rows(1))
+    :remove_synonym => @remove_synonym(try @one_of(@model.synonyms.keys()))
     :set_clock_back => move_clock(-1h)
     :restart => {
       kill()
@@ -177,7 +187,8 @@ fn Run.change(edit self, slip: Slip, other: Slip) {
 
   (member, line) = (@member(slip.sheet), @line(slip))
   change = renamed(line, @typed(changed))
-  is_allowed = slip.stage is not :accepted and not @model.would_repeat(changed)
+  is_allowed = slip.stage is not :accepted
+    and (changed.species() == slip.species() or not @model.would_repeat(changed))
   if slip.stage is :draft {
     if attempt(is_allowed, () => _ = member.send(Server.lists.edit_draft(line.id, change))) {
       @model.put_in_place(changed)
@@ -199,7 +210,7 @@ fn Run.withdraw(edit self, slip: Slip) {
 fn Run.decide(edit self, slips: [Slip], stage: Stage) {
   seen = Seen.of(slips.map(slip => @line(slip)))
   (decision, is_placed) = if stage is :accepted {
-    (Server.review.accept(seen), slips.all(it => @model.parents.has(it.genus)))
+    (Server.review.accept(seen), slips.all(it => @model.is_placed(it)))
   } else {
     (Server.review.send_back(seen, "It isn't public."), true)
   }
@@ -251,6 +262,66 @@ fn Run.prune(edit self, name: Text) {
   }
 }
 
+// Half of the names are on lines already.
+fn Run.new_rows(edit self, count: Int) -> List<(Slip, Slip)>? {
+  var rows = List<(Slip, Slip)>()
+  for _ in 0..count { rows.push((try @any_name(), try @any_name())) }
+  rows
+}
+
+fn Run.any_name(edit self) -> Slip? {
+  if @rng.below(2) == 0 { @new_slip() } else { @one_of(copy @model.pile) }
+}
+
+fn Run.record(edit self, rows: [(Slip, Slip)]) {
+  var changed = copy @model, text = "", has_good_rows = true
+  for (from, to) in rows {
+    text.add("{@typed(from)}, {@typed(to)}\n")
+    if not changed.add_synonym(from, to) { has_good_rows = false }
+  }
+
+  (all, preview) = (copy @all, @all.curator.send(Server.synonym_edits.preview_record(:paste(text))))
+  @change_synonyms(changed, has_good_rows, preview, () => _ = all.paste_synonyms(text))
+}
+
+fn Run.remove_synonym(edit self, species: Text) {
+  var changed = copy @model
+  _ = changed.synonyms.swap_remove(species)
+  synonym = copy (@all.synonyms().first_where(it => it.id == species) else panic("it's not listed"))
+  (all, preview) = (copy @all, @all.curator.send(Server.synonym_edits.preview_remove(synonym.id)))
+  @change_synonyms(changed, true, preview, () => all.remove_synonym(synonym.old_name))
+}
+
+// The preview has to foretell the change, and the history has to gain one row if there is any.
+fn Run.change_synonyms(
+  edit self,
+  changed: Model,
+  has_good_rows: Bool,
+  preview: Preview,
+  send: fn() fails calls.CallError,
+) {
+  (earlier, stories) = (copy @model, whole_history(@all.ann).size)
+  is_allowed = has_good_rows and changed.at_stage(:accepted).all(it => changed.is_placed(it))
+  if attempt(is_allowed, send) { @model = changed }
+  count = (@model.synonyms.size - earlier.synonyms.size).abs()
+  expect whole_history(@all.ann).size == stories + min(count, 1)
+  expect (preview is :allowed(_, _)) == is_allowed
+  if preview is :allowed(foretold, effects) {
+    expect foretold == count
+    for lab in labs {
+      expect gain(effects, lab) == @model.earnings(lab).sum() - earlier.earnings(lab).sum()
+    }
+  }
+}
+
+// This doesn't ask the model. The download has each accepted line's time and credit.
+fn Run.record_and_remove(edit self, rows: [(Slip, Slip)]) {
+  (download, count) = (@all.bo.send(Server.register.as_csv()), @all.synonyms().size)
+  @record(rows)
+  if @all.synonyms().size > count { @remove_synonym(rows[0].0.species()) }
+  expect @all.bo.send(Server.register.as_csv()) == download and @all.synonyms().size == count
+}
+
 // ## What's compared
 
 fn Run.compare(self) {
@@ -259,6 +330,7 @@ fn Run.compare(self) {
   compare_branches(@all.ann, @model)
   compare_register(@all.bo, @model)
   compare_history(@all.ann, @model)
+  compare_synonyms(@all.bo, @model)
   compare_queue(@all.curator, @model)
   for lab in labs {
     for quarter in quarters {
@@ -294,22 +366,33 @@ fn compare_branches(reader: TestClient, model: Model) {
 fn compare_register(reader: TestClient, model: Model) {
   rows = csv.rows(reader.send(Server.register.as_csv()), ',')
   earned = model.earned()
-  expect rows[1..].map(row => "{row[0]} {row[2]} {row[1]} {row[4]} {row[5]} {row[8]}")
+  expect rows[1..].map(row => "{row[0]} {row[2]} {row[1]} {row[4]} {row[5]} {row[8]} {row[9]}")
     == model.at_stage(:accepted).map(it => {
-      above = model.path(it.genus)[1..].join(" ")
-      "{it.written()} {above} {it.sheet.lab} {it.sheet.quarter} {earned[it.number]}"
+      current = model.current(it)
+      place = "{current.written()} {model.path(current.genus)[1..].join(" ")}"
+      "{place} {it.sheet.lab} {it.sheet.quarter} {earned[it.number]} {it.written()}"
     })
+}
+
+fn compare_synonyms(reader: TestClient, model: Model) {
+  rows = reader.send(Server.synonyms.list(Query {})).rows.map(it => it.synonym)
+  expect Map.of(rows, it => (it.old_name.replace("-", ""), it.new_name)) == model.synonyms
+}
+
+fn whole_history(reader: TestClient) -> List<history.Story> {
+  var stories = List<history.Story>(), cursor: Text? = none
+  loop {
+    page = reader.send(Server.history.list(cursor))
+    stories += page.stories
+    cursor = page.next else break
+  }
+
+  stories
 }
 
 // Since this is true after every step, no change to a lab's credit can be missing from the history.
 fn compare_history(reader: TestClient, model: Model) {
-  var effects = List<history.Effect>(), cursor: Text? = none
-  loop {
-    page = reader.send(Server.history.list(cursor))
-    effects += page.stories.flat_map(it => it.effects)
-    cursor = page.next else break
-  }
-
+  effects = whole_history(reader).flat_map(it => it.effects)
   for lab in labs { expect gain(effects, lab) == model.earnings(lab).sum() }
 }
 
@@ -323,6 +406,8 @@ fn compare_queue(curator: TestClient, model: Model) {
       == waiting
         .filter(it => it.sheet == sheets[i])
         .map(it => (it.written(), forecast.get(it.number), model.notes_on(it)))
+    expect batch.rows.map(it => it.current)
+      == waiting.filter(it => it.sheet == sheets[i]).map(it => model.current(it).written())
   }
 
   expect curator.send(Server.queue.returned()).map(it => (it.line.species, paths(it.namesakes)))
@@ -342,5 +427,6 @@ fn compare_sheet(member: TestClient, model: Model, sheet: Sheet) {
       (it.written(), it.stage.name, points)
     })
 
+  expect rows.map(it => it.current) == model.listed(sheet).map(it => model.current(it).written())
   expect rows.map(it => paths(it.namesakes)) == model.listed(sheet).map(it => model.notes_on(it))
 }

@@ -22,7 +22,36 @@ pub fn Slip.species(self) -> Text { "{@genus} {@epithet}" }
 pub fn Slip.written(self) -> Text { "{@genus} {@spelling}" }
 
 // Every branch has a name of its own here, whatever its rank. An order's parent is "".
-pub data Model { parents: Map<Text, Text>, pile: List<Slip> = [], added: Int = 0 }
+// `synonyms` gives each old species its new name, as the curator wrote that.
+pub data Model {
+  parents: Map<Text, Text>,
+  synonyms: Map<Text, Text> = Map(),
+  pile: List<Slip> = [],
+  added: Int = 0,
+}
+
+// ## The synonyms
+
+// The line as it would be if its lab had written the current name.
+pub fn Model.current(self, slip: Slip) -> Slip {
+  name = @synonyms.get(slip.species()) else return slip
+  (genus, some(spelling)) = name.cut_last(' ') else panic("it has two words")
+  @current(Slip { ..slip, genus, spelling, epithet: spelling.replace("-", "") })
+}
+
+fn Model.leads_to(self, from: Str, to: Str) -> Bool {
+  from == to or (@synonyms.get(from) is some(next) and @leads_to(next.replace("-", ""), to))
+}
+
+// Returns false if the row is refused.
+pub fn Model.add_synonym(edit self, from: Slip, to: Slip) -> Bool {
+  if @synonyms.get(from.species()) is some(name) { return name.replace("-", "") == to.species() }
+  if @leads_to(to.species(), from.species()) { return false }
+  @synonyms[from.species()] = to.written()
+  true
+}
+
+pub fn Model.is_placed(self, slip: Slip) -> Bool { @parents.has(@current(slip).genus) }
 
 // ## The tree
 
@@ -57,7 +86,8 @@ pub fn Model.has_namesake_in(self, family: Str, genus: Str) -> Bool {
 
 // The path of each genus that's named beside a line.
 pub fn Model.notes_on(self, slip: Slip) -> List<List<Text>> {
-  if slip.stage is :accepted { [] } else { @namesakes(slip.genus).map(name => @path(name)) }
+  if slip.stage is :accepted { return [] }
+  @namesakes(@current(slip).genus).map(name => @path(name))
 }
 
 pub fn Model.at_stage(self, stage: Stage) -> List<Slip> { @pile.filter(it => it.stage == stage) }
@@ -70,7 +100,9 @@ pub fn Model.listed(self, sheet: Sheet) -> List<Slip> {
 }
 
 pub fn Model.would_repeat(self, slip: Slip) -> Bool {
-  @listed(slip.sheet).any(it => it.number != slip.number and it.species() == slip.species())
+  @listed(slip.sheet).any(it => {
+    it.number != slip.number and @current(it).species() == @current(slip).species()
+  })
 }
 
 pub fn Model.remove(edit self, slip: Slip) { @pile.retain(it => it.number != slip.number) }
@@ -92,7 +124,7 @@ pub fn Model.put_in_place(edit self, slip: Slip) {
 // their numbers, without those whose genus isn't in the tree.
 pub fn Model.points_for(self, slips: [Slip]) -> Map<Int, Int> {
   var reached = Set<Text>(), points = Map<Int, Int>()
-  for slip in slips {
+  for slip in slips.map(it => @current(it)) {
     if not @parents.has(slip.genus) { continue }
     names = [slip.species()] + @path(slip.genus)
     points[slip.number] = [0, 3, 10, 30, 100][names.count(name => not reached.has(name))]
@@ -123,9 +155,9 @@ pub fn Model.forecast_for_curator(self) -> Map<Int, Int> {
   @points_for(@pile.filter(it => it.stage is :accepted | :waiting))
 }
 
-// The accepted species on a branch, earliest first.
+// The accepted species on a branch, earliest first, under their current names.
 pub fn Model.accepted_on(self, branch: Str) -> List<Slip> {
-  @at_stage(:accepted).filter(it => @path(it.genus).has(branch))
+  @at_stage(:accepted).map(it => @current(it)).filter(it => @path(it.genus).has(branch))
 }
 
 pub fn Model.largest_bare_branches(self) -> List<Text> {
