@@ -19,7 +19,7 @@ pub view Shell(children: view()) in Layout {
         <NavLink section="tree"><Icon name={icons.network}/>"Tree"</NavLink>
         <NavLink section="bare"><Icon name={icons.circle_dashed}/>"Bare"</NavLink>
         <NavLink section="species"><Icon name={icons.dna}/>"Species"</NavLink>
-        <NavLink section="synonyms"><Icon name={icons.replace}/>"Synonyms"</NavLink>
+        <NavLink section="synonyms"><Icon name={icons.arrow_right_left}/>"Synonyms"</NavLink>
         <NavLink section="history"><Icon name={icons.history}/>"History"</NavLink>
         if @me.is_curator {
           <NavLink section="review" count={@me.to_do}><Icon name={icons.inbox}/>"Review"</NavLink>

@@ -16,7 +16,7 @@ pub view SynonymButton(written: Str, on.press) {
     data-tip="Record a synonym"
     on.click={on.press()}
   >
-    <Icon name={icons.replace}/>
+    <Icon name={icons.arrow_right_left}/>
   </button>
 }
 
