@@ -67,6 +67,20 @@ fieldset[name=code] { display: contents }
 dialog .alert { margin: 0 }
 .pasted { min-height: 10rem; max-height: 50dvh }
 
+/* A review card's columns don't go by what's in them, so that all the cards line up. */
+.batch table { table-layout: fixed; width: 100% }
+.batch th:nth-child(2) { width: 21% }
+.batch th:nth-child(3) { width: 7rem }
+.batch th:nth-child(4) { width: 9rem }
+.batch th:nth-child(5) { width: 8.5rem !important }
+.batch td { white-space: normal; overflow-wrap: anywhere }
+.batch .namesake { min-width: 0 }
+.go-ahead { min-width: 6.25rem }
+@media (min-width: 78rem) {
+  .batch th:nth-child(3) { width: 11rem }
+  .batch th:nth-child(5) { width: 15rem !important }
+}
+
 /* Each lab has a color, which marks its name and the branches that it opened. */
 .color-1 { --lab: light-dark(#c2571a, #f0904f) }
 .color-2 { --lab: light-dark(#1f6fc5, #6aaef5) }

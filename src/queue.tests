@@ -53,7 +53,8 @@ test "the curator places a genus that's missing, and the rest of the list needn'
     all = founded()
     hand_in(all.ann, "Puma concolor\nMus musculus")
     tab = all.curator.open_tab("/review")
-    expect tab.has_text(css(".batch header"), "Accept the 1 in the tree")
+    expect tab.texts(css(".batch header :is(p, .primary)"))
+      == ["Q1 2027 · 2 species · 1 not in the tree yet", "Accept 1 of 2"]
     tab.click("Place the genus of Puma concolor")
     tab.type("Family", "felidae")
     expect tab.value("Order") == "Carnivora"
@@ -89,5 +90,23 @@ test "a lab's two quarters are two lists, and one line can be returned by itself
     tab.type("What should the lab correct?", "No accession.")
     tab.click(css("dialog button.primary"))
     expect lines_of(all.ann).map(it => it.status.name) == ["waiting", "returned"]
+  })
+}
+
+test "the cards' columns line up, whatever is in them, and no button is cut off" {
+  set_time_limit(2m)
+  play(() => {
+    all = founded()
+    hand_in(all.ann, "Manis {"j".repeat(60)}, GCA_900661375.1\nFelis catus")
+    hand_in(all.bo, "Mus musculus, {"A long story. ".repeat(7)}")
+    tab = all.curator.open_tab("/review")
+    for width in [1440, 1200, 1024, 390] {
+      tab.resize(width, 900)
+      edges = tab.bounding_boxes(css(".batch tbody tr:first-child td")).map(box => box.x)
+      expect edges.size == 10 and edges[..5] == edges[5..]
+      card = tab.bounding_boxes(css(".batch"))[0]
+      buttons = tab.bounding_boxes(css(".batch td button"))
+      expect buttons.all(box => box.x + box.width <= card.x + card.width)
+    }
   })
 }

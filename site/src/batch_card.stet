@@ -13,12 +13,13 @@ import ./synonym_forms { SynonymButton, SynonymDialog }
 pub view BatchCard(batch: Batch) {
   live title = "{batch.lab.name}, {batch.quarter.label()}"
   live placed = batch.rows.filter(row => row.lineage is not none)
+  live unplaced = batch.rows.size - @placed.size
   live columns = [
-    data_table.column("current", "Species"),
+    data_table.column("current", "Species", cell_class: "wrap"),
     data_table.column("line.assembly", "Assembly", cell_class: "wrap"),
-    data_table.column("line.handed_in", "Handed in"),
+    data_table.column("line.handed_in", "Handed in", cell_class: "wrap"),
     data_table.column("novelty", "Would earn"),
-    data_table.actions_column("Decide", width: 236),
+    data_table.actions_column("Decide"),
   ]
   live table = data_table.table(batch.rows, row => row.line.id, @columns)
 
@@ -31,7 +32,10 @@ pub view BatchCard(batch: Batch) {
     <header class="row">
       <hgroup>
         <h2><LabName lab={batch.lab}/></h2>
-        <p>"{batch.quarter.label()} · {count_species(batch.rows.size)}"</p>
+        <p>
+          "{batch.quarter.label()} · {count_species(batch.rows.size)}"
+          if @unplaced > 0 { " · {@unplaced} not in the tree yet" }
+        </p>
       </hgroup>
       <button
         class="ghost end"
@@ -45,12 +49,12 @@ pub view BatchCard(batch: Batch) {
           if @placed.size == batch.rows.size {
             "Accept all"
           } else {
-            "Accept the {@placed.size} in the tree"
+            "Accept {@placed.size} of {batch.rows.size}"
           }
         </button>
       }
     </header>
-    <data_table.Table table={@table} label={@title}>
+    <data_table.Table table={@table} label={@title} class="in-pane">
       view cell(row, field) {
         match field {
           "current" => <SpeciesName
@@ -63,6 +67,8 @@ pub view BatchCard(batch: Batch) {
           "line.handed_in" => <When at={row.line.handed_in}/>
           "novelty" => if row.novelty is some(novelty) {
             <Earning novelty={novelty} is_forecast={true}/>
+          } else {
+            <span class="muted">"Not known"</span>
           }
           else => <Decision
             row={row}
@@ -123,12 +129,12 @@ view Decision(row: Submitted, on.place, on.rename, on.send_back) {
     "Return"
   </button>
   if row.lineage is none {
-    <button class="small" aria-label="Place the genus of {@species}" on.click={on.place()}>
+    <button class="small go-ahead" aria-label="Place the genus of {@species}" on.click={on.place()}>
       "Place genus"
     </button>
   } else {
     <button
-      class="small"
+      class="small go-ahead"
       aria-label="Accept {@species}"
       on.click={await Server.review.accept(@decision.seen)}
     >
