@@ -67,6 +67,32 @@ fieldset[name=code] { display: contents }
 dialog .alert { margin: 0 }
 .pasted { min-height: 10rem; max-height: 50dvh }
 
+/* On a phone, all that's above a lab's list is compact, and so is each line. */
+@media (max-width: 40rem) {
+  .flow:has(> .list-header) { padding-top: 0.75rem }
+  .flow:has(> .list-header) > * { margin-block: 0 0.5rem }
+  .list-header { gap: 0.25rem 0.5rem }
+  .list-header h1 { font-size: 1.25rem }
+  .list-header hgroup { flex-basis: 100% }
+  .tally { display: grid; grid-template-columns: 1fr 1fr; gap: 0.25rem 0.5rem }
+  .tally > div { display: flex; flex-flow: row wrap; align-items: baseline; gap: 0 0.4rem; padding: 0; border: 0 }
+  .tally dd { margin: 0; font-size: 1rem; line-height: 1.2 }
+  .tally .muted { flex-basis: 100%; font-size: 0.75rem }
+  .hand-in { padding: 0.5rem; --gap: 0.25rem }
+  .hand-in p { flex: 1; margin: 0; font-size: 0.75rem; line-height: 1.2 }
+  .hand-in button { padding-inline: 0.5rem }
+  .list-header ~ .table-layout { gap: 0 }
+  .list-header ~ .table-layout .table-toolbar { flex-wrap: nowrap }
+  .list-header ~ .table-layout .table-toolbar > input { flex: 1 1 0; min-width: 0 }
+  .list-header ~ .table-layout .table-toolbar > button { flex: none }
+  .lines tbody tr { position: relative; display: flex; flex-wrap: wrap; align-items: baseline; gap: 0 0.6rem; padding-block: 0.4rem }
+  .lines td { display: block; flex: 0 1 auto; min-width: 0; margin: 0; padding: 0; font-size: 0.8rem }
+  .lines td:empty, .lines td::before { display: none }
+  .lines td:has(.status, .earning) { order: -1 }
+  .lines td:first-child { order: -2; flex-basis: 100%; padding-inline-end: 5rem; font-size: inherit }
+  .lines td:has(.buttons) { position: absolute; inset: 0.4rem 0 auto auto }
+}
+
 /* A review card's columns don't go by what's in them, so that all the cards line up. */
 .batch table { table-layout: fixed; width: 100% }
 .batch th:nth-child(2) { width: 21% }

@@ -200,3 +200,20 @@ test "a line's time does what its editor says, even if the curator acts while th
     expect (lines_of(all.ann)[0].handed_in != first_time) == foretells_new_time
   })
 }
+
+test "on a phone, a lab sees its list's first three rows without scrolling" {
+  set_time_limit(2m)
+  play(() => {
+    all = founded()
+    hand_in(all.ann, "Felis catus, GCA_000181335.4\nLynx pardinus, GCA_900661375.1")
+    all.accept(all.ann, "Felis catus")
+    draft(all.ann, "Mus musculus, GCA_000001635.9\nCanis lupus")
+    tab = all.ann.open_tab("/lists")
+    for (width, height) in [(390, 740), (360, 740)] {
+      tab.resize(width, height)
+      third = tab.bounding_boxes(css("tbody tr"))[2]
+      expect third.y + third.height <= tab.bounding_box(css("header nav")).y
+      expect not tab.overflows_horizontally(css("main"))
+    }
+  })
+}

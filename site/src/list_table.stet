@@ -23,7 +23,7 @@ pub view ListTable(rows: List<Listed>) {
   // The editor is drawn outside the table, so that it stays if its row is filtered or paged away.
   var editing_id: Text? = none
 
-  <data_table.DataTable table={@table} label="Lines">
+  <data_table.DataTable table={@table} label="Lines" class="lines">
     view cell(row, field) {
       line = row.line
       match field {

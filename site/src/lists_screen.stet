@@ -20,10 +20,10 @@ view ListsScreen(quarter: Quarter? = none) at "/lists" in Shell {
   var is_adding = false
 
   <title>"Our list for {@sheet.quarter.label()}"</title>
-  <header>
+  <header class="list-header">
     <hgroup>
       <h1>"Our list for {@sheet.quarter.label()}"</h1>
-      <p>"Other labs see a species only once it's accepted."</p>
+      <p class="wide-only">"Other labs see a species only once it's accepted."</p>
     </hgroup>
     <QuarterPicker shown={@sheet.quarter} choices={@sheet.choices}/>
     <button class.primary={@drafts.is_empty()} on.click={@is_adding = true}>
@@ -61,7 +61,7 @@ view QuarterPicker(shown: Quarter, choices: [Choice]) {
 }
 
 view Figures(rows: [Listed]) {
-  <dl class="stats">
+  <dl class="stats tally">
     for status in [Status.accepted, Status.waiting, Status.draft] {
       counted = rows.filter(it => it.line.status == status)
       points = counted.sum(it => it.novelty?.points else 0).with_commas()
@@ -83,7 +83,7 @@ view HandInBar(drafts: List<Line>) {
   <div class="hand-in row">
     <p>
       <b>"Drafts hold no place in line."</b>
-      " Priority dates from the moment that you hand them in."
+      <span class="wide-only">" Priority dates from the moment that you hand them in."</span>
     </p>
     <button
       class="ghost end"
