@@ -1,5 +1,5 @@
-"""Hands in and accepts 10,000 species on a tree of 5,000 genera, then has a lab send the most
-that it can, and prints how long calls take."""
+"""Hands in and accepts 10,000 species on a tree of 5,000 genera, chains 10,000 synonyms, then
+has a lab send the most that it can, and prints how long calls take."""
 import json, os, re, socket, subprocess, sys, tempfile, time, urllib.error, urllib.request, uuid
 
 GENERA, FAMILIES, ORDERS, LIST_SIZE = 5000, 500, 50, 2000
@@ -55,15 +55,74 @@ def hand_in(member, index, rows):
     member.call("lists/hand_in", seen=[row["line"] for row in drafts])
 
 
+def points_of(member):
+    return member.call("credit/standings")["rows"][0]["points"]
+
+
+def load_screens(member, curator):
+    """Makes each screen's calls, which together have to take under a second."""
+    for client, calls in [
+        (member, [("coverage/summary", {}), ("credit/standings", {})]),
+        (member, [("coverage/outline", {}), ("register/earliest_in", {"id": first_order(member)})]),
+        (member, [("bare/openings", {})]),
+        (member, [("register/list", {"query": {"search": "genus"}})]),
+        (member, [("synonyms/list", {"query": {"search": "genus", "sort": "new_name"}})]),
+        (member, [("history/list", {})]),
+        (member, [("sheets/sheet", {"wanted": "2000-Q1"})]),
+        (curator, [("queue/waiting", {}), ("queue/returned", {})]),
+    ]:
+        def load():
+            start = time.monotonic()
+            for export, arguments in [("account/me", {})] + calls:
+                client.call(export, **arguments)
+            return time.monotonic() - start
+
+        # The best of three, since the machine may be busy with other tests.
+        assert any(load() < 1 for _ in range(3)), calls
+
+
+def first_order(member):
+    return member.call("tree/orders_and_families")[0]["id"]
+
+
+def chain_synonyms(member, curator):
+    """Joins all the accepted species into one chain, and then cuts it in the middle."""
+    names = [f"{word('Genus', n % GENERA)} {word('species', n)}" for n in range(2 * GENERA)]
+    names.append(f"{word('Genus', 0)} last")
+    rows = [f"{old},{new}" for old, new in zip(names, names[1:])]
+
+    # Each row of the second paste has to look down the whole chain for a loop.
+    for half in [rows[GENERA:], reversed(rows[:GENERA])]:
+        typed = {"paste": "\n".join(half)}
+        before = points_of(member)
+        count, [effect] = curator.call("synonym_edits/preview_record", typed=typed)["allowed"]
+        assert curator.call("synonym_edits/record", typed=typed) == count == GENERA
+        assert points_of(member) == before + effect["points"]
+
+    assert points_of(member) == 100
+    load_screens(member, curator)
+    member.call("register/as_csv")
+    loop = curator.call("synonym_edits/preview_record", typed={"paste": f"{names[-1]},{names[0]}"})
+    assert "back to itself" in str(loop), loop
+
+    middle = {"search": rows[GENERA - 1].replace(",", " ")}
+    [row] = member.call("synonyms/list", query=middle)["rows"]
+    curator.call("synonym_edits/preview_remove", id=row["synonym"]["id"])
+    curator.call("synonym_edits/remove", seen=row["synonym"])
+    assert points_of(member) == 200  # One half ends in the last order, and the other in the first.
+
+
 def flood(member, curator):
-    """Fills list after list with the longest lines, each with three namesakes. The lab and the
-    curator can still work."""
+    """Fills list after list with the longest lines, each with a synonym and three namesakes.
+    The lab and the curator can still work."""
     genus = f"G{'g' * 60} [{'t' * 60}]"
     curator.call("tree_edits/add_rows", text=f"Flood,Flood,{genus}")
     for n in range(3):
         curator.call("tree_edits/place_genus", genus=f"G{'g' * 60} [{word('t' * 56, n)}]",
                      order=word("o" * 57, n), family=word("f" * 57, n))
     rows = [f"{genus} {word('s' * 56, n)},{'🧬' * 100}" for n in range(LIST_SIZE)]
+    longest = (f"{genus} {word('s' * 56, n)},{genus} {word('n' * 56, n)}" for n in range(5000))
+    curator.call("synonym_edits/record", typed={"paste": "\n".join(longest)})
     try:
         for index in range(5, 100):
             hand_in(member, index, rows)
@@ -91,7 +150,8 @@ def send_long_texts(member):
     for piece in ["lab:{},", "word{} ", "Felis {}\n", "ab-cd-ef-gh-"]:
         text = "".join(piece.format(n) for n in range(100_000))
         for export, arguments in [
-            *(("register/list", {"query": {part: text}}) for part in ["search", "filter", "sort"]),
+            *((export, {"query": {part: text}}) for export in ["register/list", "synonyms/list"]
+              for part in ["search", "filter", "sort"]),
             *(("lists/edit_draft", {"id": line["id"], "change": {"was": was, "now": was | {part: text}}})
               for part in was),
             ("lists/add_drafts", {"quarter": quarter, "text": text}),
@@ -131,8 +191,9 @@ def play(base, read_log):
         ann.call(export)
     ann.call("register/list", query={"search": "genus"})
     expected = 100 * ORDERS + 30 * (FAMILIES - ORDERS) + 10 * (GENERA - FAMILIES) + 3 * GENERA
-    points = ann.call("credit/standings")["rows"][0]["points"]
+    points = points_of(ann)
     assert points == expected, (points, expected)
+    chain_synonyms(ann, curator)
     send_long_texts(ann)
     flood(ann, curator)
 

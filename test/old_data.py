@@ -53,5 +53,10 @@ def play(base, _read_log):
     check(listed(),
           [SAVED[0], ("Felis nov", "accepted", HANDED_IN), SAVED[2], ("Lynx lynx", "draft", None)])
 
+    curator.call("synonym_edits/record", typed={"paste": "Lynx lynx, Felis lynx"})
+    check([row["current"] for row in ann.call("sheets/sheet", wanted="2027-Q1")["rows"]],
+          ["Felis indet", "Felis nov", "Felis ssp", "Felis lynx"])
+    check(points(), [("Kew", 103), ("Sanger", 0)])
+
 
 serve(play, unpack)
