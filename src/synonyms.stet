@@ -1,6 +1,5 @@
 // The synonyms, as everyone in the consortium sees them.
 import fields
-import text_search
 import extra/data_table { Query, ServerPage }
 import server/backend { User }
 import ./access
@@ -24,12 +23,13 @@ pub fn shown(saved: naming.Synonym) -> Synonym {
 export query list(user: User, db: State, query: Query) -> ServerPage<Row> {
   access.check_inside(db, user)
   register.check_size(query)
-  (names, words) = (naming.names(db.synonyms), query.search_words())
+  names = naming.names(db.synonyms)
   var found = db.synonyms.all().values().map(saved => {
     Row { synonym: shown(saved), current: names.current(saved.old_name).name() }
   })
 
-  found.retain(it => words.all(word => has_word(it.synonym, word)))
+  words = query.search_words().map(word => word.replace("-", ""))
+  found.retain(it => has_words(it.synonym, words))
 
   // They're already in the order of their old names.
   order = query.order("old_name")
@@ -38,7 +38,8 @@ export query list(user: User, db: State, query: Query) -> ServerPage<Row> {
   query.page_of(found)
 }
 
-fn has_word(synonym: Synonym, word: Str) -> Bool {
-  both = "{synonym.old_name} {synonym.new_name}"
-  text_search.contains(both.replace("-", ""), word.replace("-", ""))
+// The words are in lower case, and have no hyphens.
+fn has_words(synonym: Synonym, words: [Text]) -> Bool {
+  both = "{synonym.old_name} {synonym.new_name}".replace("-", "").lower_ascii()
+  words.all(word => both.contains(word))
 }
