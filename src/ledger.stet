@@ -71,7 +71,23 @@ fn placed(db: State, lines: [OpenLine]) -> List<(OpenLine, Species, Entry)> {
   names = naming.names(db.synonyms)
   var rows = List<(OpenLine, Species, Entry)>()
   for position, found in lines {
+    invariant every row in rows {
+      any i in 0..position { lines[i] == row.0 }
+    }
+
+    invariant if access.is_in_order_of_id(lines) {
+      every j in 0..rows.size {
+        every i in 0..j { rows[i].0.id < rows[j].0.id }
+      }
+    }
+
     species = names.current(found.line.species)
+    prove every other: Species {
+      if naming.is_current_name(db.synonyms, found.line.species, other) { other == species }
+    } by {
+      naming.has_only_one_current_name(db.synonyms, found.line.species, other, species)
+    }
+
     Lineage { order, family } = lineage(db, species.genus) else continue
 
     // A draft is counted as if it were handed in now.

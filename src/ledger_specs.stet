@@ -84,3 +84,56 @@ spec fn are_one_species(name: Species, other: Species) -> Bool {
 }
 
 spec fn letters_of(name: Species) -> Text { name.epithet.replace("-", "") }
+
+// ## Credit depends on which synonyms there are, and not on how they came to be there
+
+// Whether each of these lines is among those, and earns the same there.
+pub spec fn earn_the_same_in(these: [Scored], those: [Scored]) -> Bool {
+  every it in these {
+    any twin in those { twin.found == it.found and twin.novelty == it.novelty }
+  }
+}
+
+spec fn is_ledger_of(scored: [Scored], db: State) -> Bool {
+  has_only_accepted(scored, db) and has_all_accepted(scored, db) and is_ranked(scored)
+}
+
+spec fn count_alike(db: State, other: State) -> Bool {
+  identical(db.lines, other.lines)
+    and identical(db.branches, other.branches)
+    and naming.have_same_steps(db.synonyms, other.synonyms)
+}
+
+pub proof fn ledgers_agree(db: State, these: [Scored], other: State, those: [Scored]) {
+  require count_alike(db, other) and is_ledger_of(these, db) and is_ledger_of(those, other)
+  claim earn_the_same_in(these, those)
+
+  prove every it in these { has_twin(it, those) } by { finds_twin(db, these, other, those, it) }
+  prove every it in those { has_twin(it, these) } by { finds_twin(other, those, db, these, it) }
+
+  (entries, other_entries) = (these.map(it => it.entry), those.map(it => it.entry))
+  prove every entry in entries { other_entries.has(entry) }
+  prove every entry in other_entries { entries.has(entry) }
+  prove every it in these {
+    priority.deserved(it.entry, entries) == priority.deserved(it.entry, other_entries)
+  }
+}
+
+spec fn has_twin(it: Scored, those: [Scored]) -> Bool {
+  any twin in those { twin.found == it.found and twin.entry == it.entry }
+}
+
+proof fn finds_twin(db: State, these: [Scored], other: State, those: [Scored], it: Scored) {
+  require count_alike(db, other) and these.has(it) and has_only_accepted(these, db)
+  require has_only_accepted(those, other) and has_all_accepted(those, other)
+  claim has_twin(it, those)
+
+  written = it.found.line.species
+  naming.only_steps_matter(db.synonyms, other.synonyms, written, it.current)
+  prove is_in_tree(it.found.line, other)
+  prove every twin in those {
+    if twin.found.id == it.found.id { twin.found == it.found and twin.entry == it.entry }
+  } by {
+    naming.has_only_one_current_name(other.synonyms, written, it.current, twin.current)
+  }
+}

@@ -1,5 +1,7 @@
 // Which name a species goes by now. Only the single steps are saved, so that removing one can't
 // leave anything out of date.
+part naming_specs
+
 import server/store
 import ../share/latin { Species }
 
@@ -14,22 +16,44 @@ pub data Names { ends: Map<Text, Species> }
 pub fn Names.current(self, name: Species) -> Species { @ends.get(name.identity()) else name }
 
 pub fn names(synonyms: Synonyms) -> Names {
-  follow_all(synonyms) else panic("no name leads back to itself")
+  claim every name: Species { is_current_name(synonyms, name, result.current(name)) }
+
+  found = follow_all(synonyms) else panic("no name leads back to itself")
+  prove every name: Species { is_current_name(synonyms, name, found.current(name)) } by {
+    leads_on(synonyms, name, found.current(name))
+  }
+
+  found
 }
 
 // Follows each step once, however long the chains are. Returns none if there's a loop.
 pub fn follow_all(synonyms: Synonyms) -> Names? {
+  claim if result is some(found) {
+    are_right(found.ends, synonyms)
+      and every key: Text { synonyms.row(key) is none or found.ends.has(key) }
+  }
+
   var ends = Map<Text, Species>()
-  for start in synonyms.all().keys() {
+  starts = synonyms.all().keys()
+  for done, start in starts {
+    invariant are_right(ends, synonyms)
+    invariant every i in 0..done { ends.has(starts[i]) }
+
     if ends.has(start) { continue }
 
     // Each of these is waiting to hear where the next one ends.
     var trail: List<Text> = [start]
     while trail.last() is some(key) {
+      invariant are_right(ends, synonyms)
+      invariant every i in 0..done { ends.has(starts[i]) }
+      invariant ends.has(start) or trail.first() == start
+
       step = synonyms.get(key) else panic("only old names are on the trail")
       next = step.new_name.identity()
       if ends.has(next) or not synonyms.has(next) {
-        ends[key] = ends.get(next) else step.new_name
+        end = ends.get(next) else step.new_name
+        proof leads_on(synonyms, step.new_name, end)
+        ends[key] = end
         _ = trail.pop()
       } else if trail.size < synonyms.size() {
         trail.push(next)
@@ -40,23 +64,4 @@ pub fn follow_all(synonyms: Synonyms) -> Names? {
   }
 
   Names { ends }
-}
-
-// ## What the claims mean
-
-// Whether the saved steps lead from `name` to `current`, and no further.
-pub spec fn is_current_name(synonyms: Synonyms, name: Species, current: Species) -> Bool {
-  step_from(synonyms, current) is none
-    and any steps: Int { after_steps(synonyms, name, steps) == current }
-}
-
-spec fn after_steps(synonyms: Synonyms, name: Species, steps: Int) -> Species {
-  if steps <= 0 { return name }
-  next = step_from(synonyms, name) else return name
-  after_steps(synonyms, next, steps - 1)
-}
-
-// This doesn't call `identity`, so that a slip there can't change it too.
-spec fn step_from(synonyms: Synonyms, name: Species) -> Species? {
-  synonyms.row("{name.genus} {name.epithet.replace("-", "")}")?.new_name
 }

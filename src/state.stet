@@ -164,6 +164,14 @@ pub const store_options: saved_state.Options = saved_state.Options {
 
 // The genera that accepted lines count in, by their current names.
 pub fn State.reached_genera(self) -> Set<Text> {
+  claim every id: Text {
+    if @line(id) is some(line) and line.status is :accepted {
+      any current: Species {
+        naming.is_current_name(@synonyms, line.species, current) and result.has(current.genus)
+      }
+    }
+  }
+
   names = naming.names(@synonyms)
   Set.of(access.accepted_lines(self).map(it => Text(names.current(it.line.species).genus)))
 }

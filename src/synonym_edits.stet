@@ -17,6 +17,8 @@ pub type Typed = single(old_name: Text, new_name: Text) | paste(Text)
 
 // Returns how many were new. If any row is refused, none is saved.
 export mutation record(_: Staff, edit db: State, edit tx: Tx, typed: Typed) -> Int {
+  claim identical(db.lines, old db.lines)
+
   added = read_new(db, typed)
   if added.is_empty() { return 0 }
 
@@ -28,6 +30,8 @@ export mutation record(_: Staff, edit db: State, edit tx: Tx, typed: Typed) -> I
 }
 
 export mutation remove(_: Staff, edit db: State, edit tx: Tx, seen: Seen<synonyms.Synonym>) {
+  claim identical(db.lines, old db.lines)
+
   found = synonyms.shown(saved(db, seen.value.id))
   seen.check_unchanged(found)
 
@@ -81,6 +85,22 @@ fn take_out(edit db: State, id: Str) {
 fn check_all_are_placed(db: State) {
   genus = db.missing_genus() else return
   fail calls.invalid("{genus} isn't in the tree, and an accepted line would count in it.")
+}
+
+// Nothing calls this. It proves that removing a synonym just after adding it restores all credit.
+pub fn removal_restores_credit(db: State, synonym: Synonym) -> ProofOnly<Bool> {
+  require not db.synonyms.has(synonym.old_name.identity())
+  claim if succeeds { result }
+
+  var trial = copy db
+
+  // allow(lost-edit): This is a dry run.
+  add_all(edit trial, [copy synonym])
+  take_out(edit trial, synonym.old_name.identity())
+  (before, after) = (ledger.accepted(db), ledger.accepted(trial))
+  proof ledger.ledgers_agree(db, before, trial, after)
+  proof ledger.ledgers_agree(trial, after, db, before)
+  proof_only(ledger.earn_the_same_in(before, after) and ledger.earn_the_same_in(after, before))
 }
 
 // ## Reading what was typed

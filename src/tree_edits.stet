@@ -138,6 +138,13 @@ export mutation remove(_: Staff, edit db: State, id: Text, seen: Seen<List<tree.
 
   reached = db.reached_genera()
   for doomed_id in doomed {
+    invariant every key: Text {
+      db.branches.row(key) == (old db).branches.row(key)
+        or (db.branches.row(key) is none
+          and (old db).branches.row(key) is some(was)
+          and (was.rank is not :genus or not reached.has(was.name)))
+    }
+
     branch = access.branch(db, doomed_id)
     if branch.rank is :genus and reached.has(branch.name) {
       fail calls.invalid("{branch.name} has accepted species, so it has to stay in the tree.")

@@ -66,7 +66,9 @@ view SpeciesScreen(
     label="Accepted species"
     empty="Nothing has been accepted yet."
   >
-    view cell(row, field) { <Cell row={row} field={field} on.rename={@renaming = row.species}/> }
+    view cell(row, field) {
+      <Cell row={row} field={field} on.rename={@renaming = row.species}/>
+    }
   </data_table.DataTable>
   if @renaming is some(name) { <SynonymDialog name={name} on.close={@renaming = none}/> }
 }
