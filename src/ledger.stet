@@ -11,8 +11,7 @@ import ./state { State }
 
 pub data Lineage { order: Text, family: Text }
 
-// `current` is the name that the line counts under.
-pub data Scored { found: OpenLine, current: Species, entry: Entry, novelty: Novelty }
+pub data Scored { found: OpenLine, entry: Entry, novelty: Novelty }
 
 // Returns none if the genus isn't in the tree.
 pub fn lineage(db: State, genus: Str) -> Lineage? {
@@ -37,7 +36,7 @@ pub fn accepted(db: State) -> List<Scored> {
   claim is_ranked(result)
 
   // The harm that must never happen. rules.stet proves the condition of all saved data.
-  claim if db.has_no_ties() { pays_for_nothing_twice(result) }
+  claim if db.has_no_ties() { pays_for_nothing_twice(result, db) }
 
   ranked(placed(db, access.accepted_lines(db)))
 }
@@ -52,11 +51,8 @@ pub fn forecast(db: State, pending: [OpenLine]) -> Map<Text, Novelty> {
   )
 }
 
-fn placed(db: State, lines: [OpenLine]) -> List<(OpenLine, Species, Entry)> {
-  claim every (found, current, entry) in result {
-    lines.has(found) and stands_for(entry, found.line, current, db)
-  }
-
+fn placed(db: State, lines: [OpenLine]) -> List<(OpenLine, Entry)> {
+  claim every (found, entry) in result { lines.has(found) and stands_for(entry, found.line, db) }
   claim every found in lines {
     not is_in_tree(found.line, db) or any it in result { it.0 == found }
   }
@@ -69,15 +65,15 @@ fn placed(db: State, lines: [OpenLine]) -> List<(OpenLine, Species, Entry)> {
 
   last_turn = lines.filter_map(it => it.line.stamp?.turn).max() else 0
   names = naming.names(db.synonyms)
-  var rows = List<(OpenLine, Species, Entry)>()
+  var pairs = List<(OpenLine, Entry)>()
   for position, found in lines {
-    invariant every row in rows {
-      any i in 0..position { lines[i] == row.0 }
+    invariant every pair in pairs {
+      any i in 0..position { lines[i] == pair.0 }
     }
 
     invariant if access.is_in_order_of_id(lines) {
-      every j in 0..rows.size {
-        every i in 0..j { rows[i].0.id < rows[j].0.id }
+      every j in 0..pairs.size {
+        every i in 0..j { pairs[i].0.id < pairs[j].0.id }
       }
     }
 
@@ -92,23 +88,23 @@ fn placed(db: State, lines: [OpenLine]) -> List<(OpenLine, Species, Entry)> {
 
     // A draft is counted as if it were handed in now.
     turn = found.line.stamp?.turn else (last_turn + 1 + position)
-    entry = Entry { turn, order, family, genus: species.genus, species: species.identity() }
-    rows.push((found, species, entry))
+    pairs.push(
+      (found, Entry { turn, order, family, genus: species.genus, species: species.identity() })
+    )
   }
 
-  rows
+  pairs
 }
 
-fn ranked(take rows: List<(OpenLine, Species, Entry)>) -> List<Scored> {
-  claim is_permutation(result.map(it => (it.found, it.current, it.entry)), old rows)
+fn ranked(take pairs: List<(OpenLine, Entry)>) -> List<Scored> {
+  claim is_permutation(result.map(it => (it.found, it.entry)), old pairs)
   claim is_ranked(result)
 
-  rows.sort_by(((_, _, entry)) => entry.turn)
-  novelties = priority.novelties(rows.map(((_, _, entry)) => entry))
-  List.filled_by(rows.size, i => Scored {
-    found: rows[i].0,
-    current: rows[i].1,
-    entry: rows[i].2,
+  pairs.sort_by(((_, entry)) => entry.turn)
+  novelties = priority.novelties(pairs.map(((_, entry)) => entry))
+  List.filled_by(pairs.size, i => Scored {
+    found: pairs[i].0,
+    entry: pairs[i].1,
     novelty: novelties[i],
   })
 }

@@ -14,12 +14,22 @@ spec fn is_placed(db: State, id: Text, genus: Str, place: Lineage) -> Bool {
     and order.name == place.order
 }
 
+spec fn counts_as(line: state.Line, name: Species, db: State) -> Bool {
+  naming.is_current_name(db.synonyms, line.species, name)
+}
+
 // Whether the entry has the line's current name and its turn, and its place in the tree as it's
 // now.
-spec fn stands_for(entry: Entry, line: state.Line, current: Species, db: State) -> Bool {
-  naming.is_current_name(db.synonyms, line.species, current)
-    and entry.genus == current.genus
-    and entry.species == "{current.genus} {letters_of(current)}"
+spec fn stands_for(entry: Entry, line: state.Line, db: State) -> Bool {
+  has_current_name = any name: Species { counts_as(line, name, db) }
+  is_named_so = every name: Species {
+    if counts_as(line, name, db) {
+      entry.genus == name.genus and entry.species == "{name.genus} {letters_of(name)}"
+    }
+  }
+
+  has_current_name
+    and is_named_so
     and lineage(db, entry.genus) == Lineage { order: entry.order, family: entry.family }
     and if line.stamp is some(stamp) { entry.turn == stamp.turn }
 }
@@ -28,14 +38,13 @@ spec fn has_only_accepted(scored: [Scored], db: State) -> Bool {
   every it in scored {
     it.found.is_saved_in(db)
       and it.found.line.status is :accepted
-      and stands_for(it.entry, it.found.line, it.current, db)
+      and stands_for(it.entry, it.found.line, db)
   }
 }
 
 spec fn is_in_tree(line: state.Line, db: State) -> Bool {
-  any current: Species {
-    naming.is_current_name(db.synonyms, line.species, current)
-      and lineage(db, current.genus) is not none
+  any name: Species {
+    counts_as(line, name, db) and lineage(db, name.genus) is not none
   }
 }
 
@@ -65,11 +74,11 @@ spec fn is_ranked(scored: [Scored]) -> Bool {
 }
 
 // Of any two on one branch, the second isn't paid for opening it. This doesn't look at their turns.
-spec fn pays_for_nothing_twice(scored: [Scored]) -> Bool {
+spec fn pays_for_nothing_twice(scored: [Scored], db: State) -> Bool {
   every j in 0..scored.size {
     every i in 0..j {
       (first, second, novelty) = (scored[i].entry, scored[j].entry, scored[j].novelty)
-      is_repeat = are_one_species(scored[i].current, scored[j].current)
+      is_repeat = are_one_species(scored[i].found.line, scored[j].found.line, db)
       (first.order != second.order or not novelty.opens(:order))
         and (first.family != second.family or not novelty.opens(:family))
         and (first.genus != second.genus or not novelty.opens(:genus))
@@ -78,9 +87,16 @@ spec fn pays_for_nothing_twice(scored: [Scored]) -> Bool {
   }
 }
 
-// This reads the saved names, so a slip in how the code compares species can't change it too.
-spec fn are_one_species(name: Species, other: Species) -> Bool {
-  name.genus == other.genus and letters_of(name) == letters_of(other)
+// This reads the saved rows, so a slip in how the code compares species can't change it too.
+spec fn are_one_species(line: state.Line, other_line: state.Line, db: State) -> Bool {
+  any name: Species {
+    any other: Species {
+      counts_as(line, name, db)
+        and counts_as(other_line, other, db)
+        and name.genus == other.genus
+        and letters_of(name) == letters_of(other)
+    }
+  }
 }
 
 spec fn letters_of(name: Species) -> Text { name.epithet.replace("-", "") }
@@ -128,12 +144,11 @@ proof fn finds_twin(db: State, these: [Scored], other: State, those: [Scored], i
   require has_only_accepted(those, other) and has_all_accepted(those, other)
   claim has_twin(it, those)
 
-  written = it.found.line.species
-  naming.only_steps_matter(db.synonyms, other.synonyms, written, it.current)
-  prove is_in_tree(it.found.line, other)
-  prove every twin in those {
-    if twin.found.id == it.found.id { twin.found == it.found and twin.entry == it.entry }
+  prove every name: Species {
+    if counts_as(it.found.line, name, db) { counts_as(it.found.line, name, other) }
   } by {
-    naming.has_only_one_current_name(other.synonyms, written, it.current, twin.current)
+    naming.only_steps_matter(db.synonyms, other.synonyms, it.found.line.species, name)
   }
+
+  prove is_in_tree(it.found.line, other)
 }

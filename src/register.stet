@@ -13,6 +13,7 @@ import ./coverage
 import ./labs { LabTag }
 import ./ledger { Lineage, Scored }
 import ./lines { Line }
+import ./naming
 import ./state { State }
 
 // `id` isn't the line's own. Those of one paste are numbered in a row, so their gaps would count
@@ -37,13 +38,13 @@ pub Accepted is fields.Fields
 pub data Register { page: ServerPage<Accepted>, labs: List<LabTag> }
 
 fn described(db: State, user: User, scored: [Scored]) -> List<Accepted> {
-  tags = labs.tags(db)
+  (tags, names) = (labs.tags(db), naming.names(db.synonyms))
   may_undo = access.seat_of(db, user.id, user.role) is :curator
   scored.map(it => {
     (line, written) = (it.found.line, it.found.line.species.name())
     Accepted {
       id: "{it.found.lab_id} {line.quarter} {written}",
-      species: it.current.name(),
+      species: names.current(line.species).name(),
       written,
       assembly: line.assembly,
       quarter: line.quarter,
