@@ -1,7 +1,7 @@
 # Notes
 
 ## Open questions
-There are none.
+- Should a synonym's number of lines include those that its reader may not see? The ticket counts lines that aren't accepted, and shows everyone the column. But one number for all would tell a lab which species a rival is working on, and tell the curator what's drafted. So each person's number leaves out the lines that are hidden from them, and two people may see different numbers. The curator can therefore remove a synonym that only a draft uses without hearing of that draft.
 
 ## Rules that always hold
 Who may see and do what:
@@ -38,6 +38,9 @@ Synonyms:
 - Every line, whenever it was added, counts under its current name. That decides its place in the tree, its credit, repeats, forecasts, namesakes, bare branches and counts of species.
 - The line itself keeps what the lab wrote, its status and its time.
 - Removing a synonym undoes only that step, and removing one just after recording it restores every lab's credit.
+- A line uses each synonym on the way from the name that its lab wrote to its current name. It counts once for each of those, and for no other.
+- A synonym's number of lines counts just those that its reader may see. For a lab, that's every accepted line and all of its own. For a curator, it's every line but the drafts.
+- A synonym's number in the column agrees with its removal dialog.
 
 ## Other rules
 - A species is two Latin words in plain letters, and case, spacing and hyphens are ignored, so "crus-galli" repeats "crusgalli". Subspecies are refused.
@@ -62,6 +65,8 @@ Synonyms:
 - Lists, the queue and the accepted species show a line's current name, with the written one beside it if that differs, and their searches find either. The download's Species column has the current name, and its last, "Written as", has the lab's.
 - A lab's editor shows what the lab wrote, and says that there's no need to correct a synonym. Changing a handed-in line gives it a new time, even to its current name.
 - The search of synonyms looks at each one's own two names, with or without hyphens, and not at the rest of its chain.
+- A synonym's "Lines" counts lines and not species, so repeats and every quarter's lists count. The screen opens in order of old name. Sorted by lines, in either direction, equal counts go by old name from A to Z.
+- The dialog that removes a synonym names the lines that use it, each with its lab, quarter, written name and status, even if the removal is refused. They go by lab name, whatever its case and accents, then oldest quarter, then written name. It names ten at most and says how many more there are, or says that there are none. Being in use doesn't stop a removal.
 - Saving a waiting line without changing it keeps its time. Changing only its assembly gives it a new one, and so does resubmitting a returned line unchanged. The editor says which applies.
 - A lab may hand in a species whose genus isn't in the tree. It keeps its time while the curator places the genus of its current name, or records a synonym. Everyone sees a genus as soon as it's placed, though that may hint at a waiting species.
 - Returning a line takes a reason. Undoing an acceptance or a return puts the line back in the queue, with its time.
