@@ -10,7 +10,8 @@ pub type Synonyms = store.Table<Text, Synonym>
 
 pub data Synonym { old_name: Species, new_name: Species }
 
-// Where each chain of synonyms ends, by the identity of each old name on it.
+// Where each chain of synonyms ends, by the identity of each old name on it. A name comes after the
+// one that it stands for.
 pub data Names { ends: Map<Text, Species> }
 
 pub fn Names.current(self, name: Species) -> Species { @ends.get(name.identity()) else name }
@@ -64,4 +65,24 @@ pub fn follow_all(synonyms: Synonyms) -> Names? {
   }
 
   Names { ends }
+}
+
+// ## Which synonyms a name uses on its way to its current name
+
+// How many of `written` use each synonym, by its key. Takes each step once, for all of them.
+pub fn count_uses(synonyms: Synonyms, written: [Species]) -> Map<Text, Int> {
+  keys = names(synonyms).ends.keys().reversed()
+  var counts = Map.of(keys, key => (Text(key), 0))
+  for name in written {
+    if edit counts.get(name.identity()) is some(count) { count += 1 }
+  }
+
+  // Those that lead to a name come before it, so its count is complete when it's passed on.
+  for key in keys {
+    step = synonyms.get(key) else panic("only old names have an end")
+    passed_on = counts[key]
+    if edit counts.get(step.new_name.identity()) is some(count) { count += passed_on }
+  }
+
+  counts
 }

@@ -53,3 +53,45 @@ test "a chain of 10,000 is followed, whichever way it runs" {
     expect found.current(species(numbered(n))).name() == numbered(end)
   }
 }
+
+test "a name counts once for each synonym on its way, wherever its hyphens are" {
+  var synonyms: Synonyms = store.Table()
+  add(edit synonyms, "Felis un-cia", "Uncia unci-a")
+  add(edit synonyms, "Irbis uncia", "Uncia uncia")
+  add(edit synonyms, "Uncia u-ncia", "Panthera uncia")
+  written = ["Felis uncia", "Felis unc-ia", "Uncia uncia", "Panthera uncia", "Felis catus"]
+  counts = count_uses(synonyms, written.map(species))
+  expect counts.size == 3
+  expect ["Felis uncia", "Irbis uncia", "Uncia uncia"].map(key => counts[key]) == [2, 0, 3]
+}
+
+test "any names are counted as if each were followed by itself" (
+  steps: List<(Few, Few)>,
+  starts: List<Few>,
+) {
+  var synonyms: Synonyms = store.Table(), next = Map<Int, Int>()
+  for (from, to) in steps {
+    if way_from(next, to).has(from) { continue }
+    add(edit synonyms, numbered(from), numbered(to))
+    next[from] = to
+    counts = count_uses(synonyms, starts.map(start => species(numbered(start))))
+    for old_name, _ in next {
+      expect counts[numbered(old_name)] == starts.count(it => way_from(next, it).has(old_name))
+    }
+  }
+}
+
+fn way_from(next: Map<Int, Int>, start: Int) -> List<Int> {
+  to = next.get(start) else return [start]
+  [start] + way_from(next, to)
+}
+
+test "a chain of 10,000 is counted, whichever way it runs" {
+  var synonyms: Synonyms = store.Table()
+  step = each(1, -1)
+  for n in 1..=10_000 { add(edit synonyms, numbered(n), numbered(n + step)) }
+  counts = count_uses(synonyms, List.filled_by(10_000, n => species(numbered(n + 1))))
+  for n in 1..=10_000 {
+    expect counts[numbered(n)] == if step == 1 { n } else { 10_001 - n }
+  }
+}
