@@ -3,6 +3,8 @@
 import calls
 import server/backend { Staff, User }
 import server/private_rows { Private }
+import ../share/latin { Species }
+import ../share/quarter { Quarter }
 import ./roles
 import ./state { Branch, Lab, Line, State, Status }
 
@@ -109,10 +111,12 @@ pub fn line_to_change(db: State, user: User, id: Str) -> OpenLine {
 
 // ## Lines that have been handed in
 
-// Returns none for a draft.
-pub fn read_for_curator(_: Staff, id: Str, stored: Private<Line>) -> OpenLine? {
+// Returns none for a draft, or if the user isn't a curator.
+pub fn read_for_curator(user: User, id: Str, stored: Private<Line>) -> OpenLine? {
   claim result?.line.status != :draft
+  claim if result is not none { roles.is_curator(user.role) }
 
+  if not roles.is_curator(user.role) { return none }
   line = try stored.read(private_rows.read_as(stored.owner))
   if line.status is :draft { none } else { OpenLine { id, lab_id: stored.owner, line } }
 }
@@ -120,7 +124,8 @@ pub fn read_for_curator(_: Staff, id: Str, stored: Private<Line>) -> OpenLine? {
 // In the order that they were handed in.
 pub fn lines_to_review(db: State, staff: Staff, status: Status) -> List<OpenLine> {
   rows = db.lines.all_with_key(it => it.status, Int(status)).to_list()
-  rows.filter_map(((id, stored)) => read_for_curator(staff, id, stored)).sorted_by(it => it.turn())
+  user = User.of_staff(staff)
+  rows.filter_map(((id, stored)) => read_for_curator(user, id, stored)).sorted_by(it => it.turn())
 }
 
 pub fn line_to_review(db: State, staff: Staff, id: Str) -> OpenLine {
@@ -128,7 +133,8 @@ pub fn line_to_review(db: State, staff: Staff, id: Str) -> OpenLine {
     result.id == id and result.is_saved_in(db) and result.line.status is not :draft
   }
 
-  if db.lines.get(id) is some(stored) and read_for_curator(staff, id, stored) is some(found) {
+  user = User.of_staff(staff)
+  if db.lines.get(id) is some(stored) and read_for_curator(user, id, stored) is some(found) {
     return found
   }
 
@@ -196,6 +202,31 @@ fn open_each(
     invariant is_in_order_of_id(lines)
 
     if open(id, stored) is some(found) { lines.push(found) }
+  }
+
+  lines
+}
+
+// ## Every line that someone may see
+
+// A line without its long texts, so that one request has room for those of all the labs.
+pub data BriefLine { id: Text, lab_id: Text, quarter: Quarter, species: Species, status: Status }
+
+fn brief(found: OpenLine) -> BriefLine {
+  Line { quarter, species, status, .. } = found.line
+  BriefLine { id: found.id, lab_id: found.lab_id, quarter, species, status }
+}
+
+// A lab sees the accepted lines and its own, and a curator sees all but the drafts.
+pub fn visible_lines(db: State, user: User) -> List<BriefLine> {
+  if not roles.is_curator(user.role) {
+    unaccepted = own_lines(db, user).filter(it => it.line.status is not :accepted)
+    return accepted_lines(db).map(brief) + unaccepted.map(brief)
+  }
+
+  var lines = List<BriefLine>()
+  for row in db.lines.all() {
+    if read_for_curator(user, row.key(), row.value()) is some(found) { lines.push(brief(found)) }
   }
 
   lines

@@ -1,5 +1,6 @@
 import calls { Edit, Seen }
 import test_tabs
+import extra/data_table { Query }
 import server/access_test { Customer }
 import server/scenarios { Reply, TestClient, anonymous, becomes_true, wait }
 import server/two_worlds
@@ -133,6 +134,43 @@ test "a curator can't tell which species a lab has drafted" with scenarios {
       Server.tree_edits.remove(all.branch("Dugong").id, all.subtree("Dugong"))
     )
   })
+}
+
+test "a rival can't tell from the synonyms' numbers what a lab is working on" with scenarios {
+  set_time_limit(5m)
+  two_worlds.run(play, worlds => {
+    all = founded()
+    for name in ["Felis catus", "Mus musculus", "Canis lupus"] { all.record(name, "{name}a") }
+    _ = worlds.secretly(
+      owner: all.ann,
+      outsiders: [copy all.bo],
+      () => work_on(all, "Felis catus", "Mus musculus", "Canis lupus"),
+    )
+    try_counts(all.bo)
+    try_previews(all, all.bo)
+    try_synonyms(all.bo)
+  })
+}
+
+test "a curator can't tell whether a draft uses a synonym" with scenarios {
+  set_time_limit(5m)
+  two_worlds.run(play, worlds => {
+    all = founded()
+    _ = all.paste_synonyms("Felis catus, Felis silvestris\nMus musculus, Mus domesticus")
+    _ = worlds.secretly_either(
+      owner: all.ann,
+      outsiders: [copy all.curator],
+      () => all.ann.post_call(Server.lists.add_drafts(this_quarter, "Felis catus")),
+      () => all.ann.post_call(Server.lists.add_drafts(this_quarter, "Dugong dugon")),
+    )
+    try_counts(all.curator)
+    try_previews(all, all.curator)
+    try_synonyms(all.curator)
+  })
+}
+
+fn try_counts(reader: TestClient) {
+  for sort in ["", "lines", "-lines"] { _ = reader.post_call(Server.synonyms.list(Query { sort })) }
 }
 
 fn work_on(all: Consortium, returned: Str, waiting: Str, drafted: Str) -> Reply {

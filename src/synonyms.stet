@@ -10,8 +10,9 @@ import ./state { State }
 // The page passes this back to remove it, and the server refuses if it has changed since.
 pub data Synonym { key id: Text, old_name: Text, new_name: Text }
 
-// `current` differs from the new name if that stands for another in its turn.
-pub data Row { synonym: Synonym, current: Text }
+// `current` differs from the new name if that stands for another in its turn. `lines` is how many
+// use it, of those that the reader may see, since a number that had the rest would give them away.
+pub data Row { synonym: Synonym, current: Text, lines: Int }
 
 pub Row is fields.Fields
 
@@ -24,17 +25,24 @@ export query list(user: User, db: State, query: Query) -> ServerPage<Row> {
   access.check_inside(db, user)
   register.check_size(query)
   names = naming.names(db.synonyms)
+  counts = naming.count_uses(db.synonyms, access.visible_lines(db, user).map(it => it.species))
   var found = db.synonyms.all().values().map(saved => {
-    Row { synonym: shown(saved), current: names.current(saved.old_name).name() }
+    synonym = shown(saved)
+    Row { synonym, current: names.current(saved.old_name).name(), lines: counts[synonym.id] }
   })
 
   words = query.search_words().map(word => word.replace("-", ""))
   found.retain(it => has_words(it.synonym, words))
 
-  // They're already in the order of their old names.
+  // They're already in the order of their old names, which equal counts keep in both directions.
   order = query.order("old_name")
-  if order.field == "new_name" { found.sort_by(it => it.synonym.new_name[..]) }
-  if order.is_descending { found.reverse() }
+  if order.field == "lines" {
+    found.sort_by(it => if order.is_descending { -it.lines } else { it.lines })
+  } else {
+    if order.field == "new_name" { found.sort_by(it => it.synonym.new_name[..]) }
+    if order.is_descending { found.reverse() }
+  }
+
   query.page_of(found)
 }
 

@@ -67,6 +67,7 @@ view SynonymsScreen(
             <small class="below">"which is now " <i>{row.current}</i></small>
           }
         </div>
+        "lines" => "{row.lines.with_commas()}"
         else => <button
           class="ghost icon small"
           aria-label="Remove the synonym of {synonym.old_name}"
@@ -77,6 +78,13 @@ view SynonymsScreen(
       }
     }
   </data_table.DataTable>
+  <p class="muted">
+    if @me.is_curator {
+      "“Lines” leaves out drafts, which only their own lab can see."
+    } else {
+      "“Lines” counts your lab's own lines, and other labs' accepted ones."
+    }
+  </p>
   if @open is some(tool) {
     match tool {
       :record => <SynonymDialog on.close={@open = none}/>
@@ -90,6 +98,7 @@ fn columns(is_curator: Bool) -> List<data_table.Column> {
   var all: List<data_table.Column> = [
     data_table.column("old_name", "Old name"),
     data_table.column("new_name", "Stands for"),
+    data_table.column("lines", "Lines", numeric: true),
   ]
   if is_curator { all.push(data_table.actions_column("Remove")) }
   all
