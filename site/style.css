@@ -107,6 +107,11 @@ dialog .alert { margin: 0 }
   .batch th:nth-child(5) { width: 15rem !important }
 }
 
+/* Ten lines that use a synonym have to leave room for their dialog's buttons. */
+.uses :is(h3, ul, p) { margin-block: 0 0.4rem }
+.uses .list > li { align-items: center; min-height: 0; padding-block: 0.25rem }
+.uses li > div { display: flex; flex-flow: row wrap; align-items: baseline; gap: 0 0.6rem; min-width: 0; overflow-wrap: anywhere }
+
 /* Each lab has a color, which marks its name and the branches that it opened. */
 .color-1 { --lab: light-dark(#c2571a, #f0904f) }
 .color-2 { --lab: light-dark(#1f6fc5, #6aaef5) }

@@ -18,6 +18,7 @@ import ./review
 import ./synonym_edits { Typed }
 import ./synonyms { Synonym }
 import ./tree_edits
+import ./synonym_uses
 
 // This fails if a user can see or change what's another's, or use what's only for curators. It
 // finds each export by itself. What the app is meant to share is listed here.
@@ -127,12 +128,7 @@ test "a curator can't tell which species a lab has drafted" with scenarios {
     try_previews(all, all.curator)
     try_synonyms(all.curator)
     all.reopen(all.bo, "Felis catus")
-    all.move("Dugong", "Felidae")
-    renaming = Server.tree_edits.rename(all.branch("Felidae").id, Edit.of("Felidae", "Felinae"))
-    _ = all.curator.post_call(renaming)
-    _ = all.curator.post_call(
-      Server.tree_edits.remove(all.branch("Dugong").id, all.subtree("Dugong"))
-    )
+    try_tree_edits(all)
   })
 }
 
@@ -166,11 +162,22 @@ test "a curator can't tell whether a draft uses a synonym" with scenarios {
     try_counts(all.curator)
     try_previews(all, all.curator)
     try_synonyms(all.curator)
+    try_tree_edits(all)
   })
+}
+
+fn try_tree_edits(all: Consortium) {
+  all.move("Dugong", "Felidae")
+  renaming = Server.tree_edits.rename(all.branch("Felidae").id, Edit.of("Felidae", "Felinae"))
+  _ = all.curator.post_call(renaming)
+  _ = all.curator.post_call(
+    Server.tree_edits.remove(all.branch("Dugong").id, all.subtree("Dugong"))
+  )
 }
 
 fn try_counts(reader: TestClient) {
   for sort in ["", "lines", "-lines"] { _ = reader.post_call(Server.synonyms.list(Query { sort })) }
+  _ = reader.post_call(Server.synonym_uses.lines("Felis catus"))
 }
 
 fn work_on(all: Consortium, returned: Str, waiting: Str, drafted: Str) -> Reply {
@@ -194,6 +201,7 @@ fn try_synonyms(caller: TestClient) {
     _ = caller.post_call(Server.synonym_edits.preview_record(typed))
     _ = caller.post_call(Server.synonym_edits.record(typed))
     _ = caller.post_call(Server.synonym_edits.preview_remove(old_name))
+    _ = caller.post_call(Server.synonym_uses.lines(old_name))
     _ = caller.post_call(Server.synonym_edits.remove(seen))
   }
 }
@@ -305,7 +313,8 @@ fn set_up_users(name: Str) -> Customer {
     staff: [copy curator],
     staff_only: [
       "/_calls/people/*", "/_calls/history/preview_move", "/_calls/labs/*", "/_calls/queue/*",
-      "/_calls/review/*", "/_calls/synonym_edits/*", "/_calls/tree_edits/*",
+      "/_calls/review/*", "/_calls/synonym_edits/*", "/_calls/synonym_uses/*",
+      "/_calls/tree_edits/*",
     ],
     refused: [
       (signed_out, "/_calls/account/my_name"),

@@ -86,3 +86,12 @@ pub fn count_uses(synonyms: Synonyms, written: [Species]) -> Map<Text, Int> {
 
   counts
 }
+
+// Leads each name that uses this synonym to its old name, since the chain is cut there.
+pub fn names_cut_at(synonyms: Synonyms, key: Str) -> Names {
+  var others = copy synonyms
+
+  // allow(lost-edit): This is a dry run.
+  others.remove(key)
+  names(others)
+}

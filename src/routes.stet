@@ -17,6 +17,7 @@ import ./review
 import ./sheets
 import ./state { database }
 import ./synonym_edits
+import ./synonym_uses
 import ./synonyms
 import ./tree
 import ./tree_edits
@@ -45,6 +46,7 @@ pub fn add(edit router: backend.Router) {
   review.add_routes(edit router)
   sheets.add_routes(edit router)
   synonym_edits.add_routes(edit router)
+  synonym_uses.add_routes(edit router)
   synonyms.add_routes(edit router)
   tree.add_routes(edit router)
   tree_edits.add_routes(edit router)

@@ -1,8 +1,6 @@
-// How many lines use each synonym, and which.
-import calls { Seen }
+import calls { Edit, Seen }
 import test_tabs { BrowserTab, css }
 import server/scenarios { TestClient, becomes_true, wait }
-import ../share/quarter { Quarter }
 import ./consortium { Consortium, draft, five_cats, founded, hand_in, line_of, lines_of }
 import ./lists { renamed }
 import ./main { play }
@@ -31,6 +29,17 @@ fn expect_everyone_to_see(all: Consortium, expected: [Text]) {
   }
 }
 
+// What the open dialog says of the lines.
+fn uses_in(tab: BrowserTab) -> List<Text> { tab.texts(css(".uses :is(h3, li, p:not(.muted))")) }
+
+fn dialog_for(all: Consortium, old_name: Str) -> List<Text> {
+  tab = all.curator.open_tab("/synonyms")
+  tab.click("Remove the synonym of {old_name}")
+  found = uses_in(tab)
+  tab.close()
+  found
+}
+
 fn accept_list(all: Consortium, member: TestClient, text: Str, quarter: Quarter) {
   hand_in(member, text, quarter)
   all.curator.send(Server.review.accept(Seen.of(lines_of(member, quarter))))
@@ -41,11 +50,17 @@ test "a line counts if its lab wrote the old name, even as a repeat in another q
     all = founded(five_cats)
     all.record("Felis concolor", "Puma concolor")
     expect_everyone_to_see(all, ["Felis concolor 0"])
+    expect dialog_for(all, "Felis concolor") == ["No line uses it"]
     all.hand_in_and_accept(all.ann, "Felis concolor")
     all.hand_in_and_accept(all.bo, "Puma concolor")
     expect_everyone_to_see(all, ["Felis concolor 1"])
     accept_list(all, all.bo, "Felis con-color", Quarter { year: 2026, number: 4 })
     expect_everyone_to_see(all, ["Felis concolor 2"])
+    expect dialog_for(all, "Felis concolor") == [
+      "2 lines use it",
+      "Felis concolor Kew · Q1 2027 Accepted",
+      "Felis con-color Sanger · Q4 2026 Accepted",
+    ]
   })
 }
 
@@ -57,7 +72,14 @@ test "a line uses each synonym on its way, until one before it is removed" {
     all.hand_in_and_accept(all.bo, "Uncia uncia")
     tab = all.curator.open_tab("/synonyms")
     expect counts(tab) == ["Felis uncia 1", "Uncia uncia 2"]
+    expect dialog_for(all, "Uncia uncia") == [
+      "2 lines use it",
+      "Felis uncia Kew · Q1 2027 Accepted",
+      "Uncia uncia Sanger · Q1 2027 Accepted",
+    ]
+
     tab.click("Remove the synonym of Felis uncia")
+    expect uses_in(tab) == ["1 line uses it", "Felis uncia Kew · Q1 2027 Accepted"]
     tab.click("Remove it")
     expect counts(tab) == ["Uncia uncia 1"]
   })
@@ -69,11 +91,15 @@ test "a waiting or returned line counts for the curator and its own lab, but not
     hand_in(all.ann, "Lnyx pardinus")
     all.record("Lnyx pardinus", "Lynx pardinus")
     tab = all.curator.open_tab("/synonyms")
-    for is_returned in [false, true] {
-      if is_returned { all.send_back(all.ann, "Lnyx pardinus") }
+    for status in ["Waiting", "Returned"] {
+      if status == "Returned" { all.send_back(all.ann, "Lnyx pardinus") }
       tab.reload()
       expect counts(tab) == ["Lnyx pardinus 1"] and counts_for(all.ann) == ["Lnyx pardinus 1"]
       expect counts_for(all.bo) == ["Lnyx pardinus 0"]
+      tab.click("Remove the synonym of Lnyx pardinus")
+      expect tab.is_visible("No change to anyone's credit.") and tab.is_enabled("Remove it")
+      expect uses_in(tab) == ["1 line uses it", "Lnyx pardinus Kew · Q1 2027 {status}"]
+      tab.click("Cancel")
     }
 
     all.ann.send(Server.lists.remove(Seen.of(lines_of(all.ann))))
@@ -90,6 +116,7 @@ test "a draft counts for its own lab alone, until it's corrected" {
     expect counts_for(all.ann) == ["Felis concolor 1"]
     expect counts_for(all.bo) == ["Felis concolor 0"]
     expect counts_for(all.curator) == ["Felis concolor 0"]
+    expect dialog_for(all, "Felis concolor") == ["No line uses it"]
     line = line_of(all.ann, "Felis concolor")
     _ = all.ann.send(Server.lists.edit_draft(line.id, renamed(line, "Puma concolor")))
     expect_everyone_to_see(all, ["Felis concolor 0"])
@@ -141,5 +168,102 @@ test "the column sorts across pages, and a search leaves each number as it was" 
     expect counts(tab)[3..] == ["{numbered(27)} 1", "{numbered(28)} 2", "{numbered(29)} 2"]
     tab.visit("/synonyms?search={numbered(30).cut(' ').1 else ""}")
     expect counts(tab) == ["{numbered(29)} 2"]
+  })
+}
+
+test "the dialog names ten lines, by lab and then quarter, and says how many more there are" {
+  play(() => {
+    all = founded(five_cats)
+    all.record("Felis concolor", "Puma concolor")
+    quarters = List.filled_by(6, n => Quarter { year: 2025 + (n + 2) / 4, number: 1 + (n + 2) % 4 })
+    for member in [copy all.bo, copy all.ann] {
+      for quarter in quarters.reversed() { accept_list(all, member, "Felis concolor", quarter) }
+    }
+
+    named = ["Kew", "Sanger"].flat_map(
+      lab => quarters.map(it => "Felis concolor {lab} · {it.label()} Accepted")
+    )
+    expect named[0].contains("Kew · Q3 2025") and named[9].contains("Sanger · Q2 2026")
+    expect counts_for(all.curator) == ["Felis concolor 12"]
+    expect dialog_for(all, "Felis concolor") == ["12 lines use it"] + named[..10] + ["And 2 more."]
+
+    for line in quarters[4..].flat_map(quarter => lines_of(all.bo, quarter)) {
+      all.curator.send(Server.review.reopen(Seen.of(line)))
+      all.bo.send(Server.lists.remove(Seen.of(lines_of(all.bo, line.quarter))))
+    }
+
+    expect dialog_for(all, "Felis concolor") == ["10 lines use it"] + named[..10]
+  })
+}
+
+test "labs go by their names, whatever the case or accents, and one list's lines by theirs" {
+  play(() => {
+    all = founded(five_cats)
+    hand_in(all.ann, "Uncia uncia\nFelis uncia")
+    hand_in(all.bo, "Uncia uncia")
+    _ = all.paste_synonyms("Felis uncia, Uncia uncia\nUncia uncia, Panthera uncia")
+    name = each("broad", "École")
+    _ = all.curator.send(Server.labs.rename(all.sanger, Edit.of("Sanger", name)))
+    expect dialog_for(all, "Uncia uncia")[1..] == [
+      "Uncia uncia {name} · Q1 2027 Waiting",
+      "Felis uncia Kew · Q1 2027 Waiting",
+      "Uncia uncia Kew · Q1 2027 Waiting",
+    ]
+  })
+}
+
+test "an open dialog follows the lines, and names them even while the removal is refused" {
+  play(() => {
+    all = founded(five_cats)
+    all.record("Lnyx pardinus", "Lynx pardinus")
+    tab = all.curator.open_tab("/synonyms")
+    tab.click("Remove the synonym of Lnyx pardinus")
+    all.hand_in_and_accept(all.ann, "Lnyx pardinus")
+    wait(15s)
+    expect uses_in(tab) == ["1 line uses it", "Lnyx pardinus Kew · Q1 2027 Accepted"]
+    expect counts(tab) == ["Lnyx pardinus 1"] and tab.is_disabled("Remove it")
+
+    all.reopen(all.ann, "Lnyx pardinus")
+    expect becomes_true(15s, () => tab.is_enabled("Remove it"))
+    tab.click("Remove it")
+    expect all.synonyms().is_empty()
+    expect all.curator.send(Server.synonym_uses.lines("Lnyx pardinus")).count == 0
+  })
+}
+
+test "the removal isn't offered until the lines have come" {
+  play(() => {
+    all = founded(five_cats)
+    all.record("Lnyx pardinus", "Lynx pardinus")
+    tab = all.curator.open_tab("/synonyms")
+    tab.set_network(:late_request(5s), only: "/_calls/synonym_uses/lines")
+    tab.click("Remove the synonym of Lnyx pardinus")
+    expect tab.is_visible("No change to anyone's credit.") and tab.is_disabled("Remove it")
+    wait(45s)
+    expect uses_in(tab) == ["No line uses it"] and tab.is_enabled("Remove it")
+  })
+}
+
+test "on a phone, everyone gets the column and can sort by it, and the longest name fits the dialog" {
+  set_time_limit(2m)
+  play(() => {
+    all = founded(five_cats)
+    longest = "F{"f".repeat(60)} {"j".repeat(60)}"
+    _ = all.paste_synonyms("{longest}, Felis lynx\nFelis lynx, Lynx lynx")
+    all.hand_in_and_accept(all.ann, longest)
+    all.hand_in_and_accept(all.bo, "Felis lynx")
+    for reader in [copy all.bo, copy all.curator] {
+      tab = reader.open_tab("/synonyms")
+      tab.resize(360, 740)
+      tab.type("Sort by", "Lines, ascending")
+      expect counts(tab) == ["{longest} 1", "Felis lynx 2"]
+      cells = tab.bounding_boxes(css("tbody td:nth-child(3)"))
+      expect cells.size == 2 and cells.all(box => box.width > 0.0 and box.x + box.width <= 360.0)
+    }
+
+    tab = all.curator.open_tab("/synonyms")
+    tab.resize(360, 740)
+    tab.click("Remove the synonym of Felis lynx")
+    expect uses_in(tab).size == 3 and not tab.overflows_horizontally(css("dialog"))
   })
 }

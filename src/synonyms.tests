@@ -7,6 +7,7 @@ import ./credit { points }
 import ./current_names { names_shown }
 import ./main { play }
 import ./synonym_edits { Typed, history_size }
+import ./synonym_uses
 
 with scenarios, test_tabs
 
@@ -108,6 +109,7 @@ test "after a restart, a lab finds a synonym by either name, and outsiders see n
       all.bo.post_call(Server.synonym_edits.preview_record(typed)),
       all.bo.post_call(Server.synonym_edits.remove(Seen.of(puma))),
       all.bo.post_call(Server.synonym_edits.preview_remove(puma.id)),
+      all.bo.post_call(Server.synonym_uses.lines(puma.id)),
     ] {
       expect reply.status() == 403
     }

@@ -7,7 +7,7 @@ import ../../src/lines { Line }
 import ../../src/lists
 import ../../src/sheets { Listed }
 import ./line_forms { LineEditor }
-import ./parts { Earning, SpeciesName, When }
+import ./parts { Earning, SpeciesName, StatusLabel, When }
 
 pub view ListTable(rows: List<Listed>) {
   live columns = [
@@ -60,14 +60,7 @@ pub view ListTable(rows: List<Listed>) {
 
 view LineStatus(line: Line) {
   <div>
-    <span
-      class="status"
-      class.success={line.status is :accepted}
-      class.warning={line.status is :waiting}
-      class.danger={line.status is :returned}
-    >
-      {line.status.label}
-    </span>
+    <StatusLabel status={line.status}/>
     if line.status is :returned { <small class="below reason">{line.reason}</small> }
   </div>
 }

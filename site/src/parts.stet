@@ -4,6 +4,7 @@ import ../../share/novelty { Novelty }
 import ../../src/labs { LabTag }
 import ../../src/ledger { Lineage }
 import ../../src/namesakes { Namesake }
+import ../../src/state { Status }
 
 // A line's current name, and what its lab wrote if that differs.
 pub view BothNames(name: Str, written: Str) {
@@ -54,6 +55,17 @@ pub view BranchDot(opened_by: LabTag?) {
     class="dot color-{color_number(opened_by?.number else 0)}"
     class.hollow={opened_by is none}
   ></span>
+}
+
+pub view StatusLabel(status: Status) {
+  <span
+    class="status"
+    class.success={status is :accepted}
+    class.warning={status is :waiting}
+    class.danger={status is :returned}
+  >
+    {status.label}
+  </span>
 }
 
 pub view When(at: Moment?) {

@@ -4,9 +4,11 @@ import calls { CallError, Seen }
 import icons { Icon }
 import widgets/toasts
 import ../../src/synonym_edits { Preview, Typed }
+import ../../src/synonym_uses { Uses }
 import ../../src/synonyms { Synonym }
 import ./history_screen { Effects }
 import ./layout { DialogButtons, Field, FormDialog }
+import ./parts { LabName, StatusLabel }
 
 // Goes on a line's row. Its table draws the dialog, so that it stays if the row moves.
 pub view SynonymButton(written: Str, on.press) {
@@ -111,6 +113,10 @@ fn count_new(count: Int) -> Text { count.with_noun("new synonym", "new synonyms"
 
 pub view RemoveSynonymDialog(synonym: Synonym, on.close) {
   live preview = Server.synonym_edits.preview_remove(synonym.id)
+  live uses = Server.synonym_uses.lines(synonym.id)
+
+  // The preview would mislead by itself, since it says nothing of lines that aren't accepted.
+  live is_loading = @uses is none and @uses.failure is none
 
   <FormDialog label="Remove a synonym" on.close={on.close()}>
     <form
@@ -123,12 +129,46 @@ pub view RemoveSynonymDialog(synonym: Synonym, on.close) {
       <h2>"Remove a synonym"</h2>
       <p><i>{synonym.old_name}</i> " will no longer stand for " <i>{synonym.new_name}</i> "."</p>
       <Outcome preview={@preview} failure={@preview.failure}/>
+      if @uses is some(found) {
+        <LinesUsingIt uses={found}/>
+      } else if @uses.failure is some(error) {
+        <p class="alert danger">{error.message}</p>
+      }
       <footer>
         <button type="button" on.click={on.close()}>"Cancel"</button>
-        <button class="danger" disabled={not can_go_ahead(@preview)}>"Remove it"</button>
+        <button class="danger" disabled={@is_loading or not can_go_ahead(@preview)}>"Remove it"</button>
       </footer>
     </form>
   </FormDialog>
+}
+
+view LinesUsingIt(uses: Uses) {
+  live more = uses.count - uses.named.size
+
+  <div class="uses">
+    <h3>
+      match uses.count {
+        0 => "No line uses it"
+        1 => "1 line uses it"
+        else => "{uses.count.with_commas()} lines use it"
+      }
+    </h3>
+    if uses.count > 0 {
+      <ul class="list">
+        for i, line in uses.named key i {
+          <li>
+            <div>
+              <i class="latin">{line.written}</i>
+              <small><LabName lab={line.lab}/> " · {line.quarter.label()}"</small>
+            </div>
+            <StatusLabel status={line.status}/>
+          </li>
+        }
+      </ul>
+    }
+    if @more > 0 { <p>"And {@more.with_commas()} more."</p> }
+    <p class="muted">"This leaves out drafts, which only their own lab can see."</p>
+  </div>
 }
 
 fn can_go_ahead(preview: Preview?) -> Bool { preview is some(:allowed(count, _)) and count > 0 }

@@ -1,0 +1,39 @@
+// The lines that use a synonym, for a curator who is about to remove it.
+import text_search
+import server/backend { Staff, User }
+import ../share/quarter { Quarter }
+import ./access
+import ./labs { LabTag }
+import ./naming
+import ./state { State, Status }
+
+const max_named = 10
+
+pub data Use { lab: LabTag, quarter: Quarter, written: Text, status: Status }
+
+// `named` has the first few of them.
+pub data Uses { count: Int, named: List<Use> }
+
+// There are none if the synonym has been removed.
+export query lines(staff: Staff, db: State, id: Text) -> Uses {
+  if not db.synonyms.has(id) { return Uses { count: 0, named: [] } }
+
+  names = naming.names_cut_at(db.synonyms, id)
+  var found = access.visible_lines(db, User.of_staff(staff))
+  found.retain(it => names.current(it.species).identity() == id)
+  count = found.size
+
+  // Two labs' names may fold alike, so the id keeps each one's lines together.
+  tags = labs.tags(db)
+  folded = Map.of(tags.values(), lab => (Text(lab.id), text_search.fold(lab.name)))
+  found.sort_by(it => (folded[it.lab_id][..], it.lab_id[..], it.quarter, it.species.name()))
+  found.truncate(max_named)
+  named = found.map(it => Use {
+    lab: labs.tag(tags, it.lab_id),
+    quarter: it.quarter,
+    written: it.species.name(),
+    status: it.status,
+  })
+
+  Uses { count, named }
+}
