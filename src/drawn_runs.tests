@@ -21,6 +21,7 @@ import ./register
 import ./review
 import ./sheets
 import ./synonym_edits { Preview }
+import ./synonym_uses
 import ./synonyms
 import ./tree_edits
 
@@ -331,6 +332,10 @@ fn Run.compare(self) {
   compare_register(@all.bo, @model)
   compare_history(@all.ann, @model)
   compare_synonyms(@all.bo, @model)
+  compare_counts(@all.ann, @model, Text("Kew"))
+  compare_counts(@all.bo, @model, Text("Sanger"))
+  compare_counts(@all.curator, @model, none)
+  compare_uses(@all.curator, @model)
   compare_queue(@all.curator, @model)
   for lab in labs {
     for quarter in quarters {
@@ -377,6 +382,26 @@ fn compare_register(reader: TestClient, model: Model) {
 fn compare_synonyms(reader: TestClient, model: Model) {
   rows = reader.send(Server.synonyms.list(Query {})).rows.map(it => it.synonym)
   expect Map.of(rows, it => (it.old_name.replace("-", ""), it.new_name)) == model.synonyms
+}
+
+fn compare_counts(reader: TestClient, model: Model, lab: Text?) {
+  rows = reader.send(Server.synonyms.list(Query { sort: "-lines" })).rows
+  expect rows.map(it => (Text(it.synonym.id), it.lines))
+    == model.synonyms.keys()
+      .map(species => (Text(species), Int(model.lines_using(species, lab).size)))
+      .sorted_by(((species, count)) => (-count, species[..]))
+}
+
+fn compare_uses(curator: TestClient, model: Model) {
+  for species, _ in model.synonyms {
+    (uses, slips) =
+      (curator.send(Server.synonym_uses.lines(species)), model.lines_using(species, none))
+    expect uses.count == slips.size
+    expect uses.named.map(it => "{it.lab.name} {it.quarter} {it.written} {it.status.name}")
+      == slips[..min(slips.size, 10)].map(it => {
+        "{it.sheet.lab} {it.sheet.quarter} {it.written()} {it.stage.name}"
+      })
+  }
 }
 
 fn whole_history(reader: TestClient) -> List<history.Story> {

@@ -43,6 +43,14 @@ fn Model.leads_to(self, from: Str, to: Str) -> Bool {
   from == to or (@synonyms.get(from) is some(next) and @leads_to(next.replace("-", ""), to))
 }
 
+// The lines that use an old species' synonym, of those that a lab or else the curator may see.
+pub fn Model.lines_using(self, species: Str, lab: Text?) -> List<Slip> {
+  @pile
+    .filter(it => it.stage is :accepted or lab == it.sheet.lab or (lab is none and it.stage != :draft))
+    .filter(it => @leads_to(it.species(), species))
+    .sorted_by(it => (it.sheet.lab[..], it.sheet.quarter[..], it.written()))
+}
+
 // Returns false if the row is refused.
 pub fn Model.add_synonym(edit self, from: Slip, to: Slip) -> Bool {
   if @synonyms.get(from.species()) is some(name) { return name.replace("-", "") == to.species() }
