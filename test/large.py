@@ -59,14 +59,19 @@ def points_of(member):
     return member.call("credit/standings")["rows"][0]["points"]
 
 
-def load_screens(member, curator):
-    """Makes each screen's calls, which together have to take under a second."""
+def load_screens(member, curator, synonym):
+    """Makes each screen's calls, and those of the dialog that removes the synonym. Together, each
+    one's have to take under a second."""
     for client, calls in [
         (member, [("coverage/summary", {}), ("credit/standings", {})]),
         (member, [("coverage/outline", {}), ("register/earliest_in", {"id": first_order(member)})]),
         (member, [("bare/openings", {})]),
         (member, [("register/list", {"query": {"search": "genus"}})]),
         (member, [("synonyms/list", {"query": {"search": "genus", "sort": "new_name"}})]),
+        (member, [("synonyms/list", {"query": {"sort": "-lines"}})]),
+        (curator, [("synonyms/list", {"query": {"sort": "-lines"}})]),
+        (curator, [("synonym_edits/preview_remove", {"id": synonym}),
+                   ("synonym_uses/lines", {"id": synonym})]),
         (member, [("history/list", {})]),
         (member, [("sheets/sheet", {"wanted": "2000-Q1"})]),
         (curator, [("queue/waiting", {}), ("queue/returned", {})]),
@@ -85,6 +90,14 @@ def first_order(member):
     return member.call("tree/orders_and_families")[0]["id"]
 
 
+def check_top_synonym(member, curator, sort, old_name, count):
+    for client in [member, curator]:
+        top = client.call("synonyms/list", query={"sort": sort})["rows"][0]
+        assert (top["synonym"]["old_name"], top["lines"]) == (old_name, count), top
+    uses = curator.call("synonym_uses/lines", id=top["synonym"]["id"])
+    assert (uses["count"], len(uses["named"])) == (count, min(count, 10)), uses
+
+
 def chain_synonyms(member, curator):
     """Joins all the accepted species into one chain, and then cuts it in the middle."""
     names = [f"{word('Genus', n % GENERA)} {word('species', n)}" for n in range(2 * GENERA)]
@@ -100,7 +113,9 @@ def chain_synonyms(member, curator):
         assert points_of(member) == before + effect["points"]
 
     assert points_of(member) == 100
-    load_screens(member, curator)
+    check_top_synonym(member, curator, "lines", names[0], 1)
+    check_top_synonym(member, curator, "-lines", names[-2], 10_000)
+    load_screens(member, curator, names[-2])
     member.call("register/as_csv")
     loop = curator.call("synonym_edits/preview_record", typed={"paste": f"{names[-1]},{names[0]}"})
     assert "back to itself" in str(loop), loop
@@ -136,6 +151,11 @@ def flood(member, curator):
         curator.call("review/send_back", seen=[row["line"] for row in batch["rows"]],
                      reason="🧬" * 500)
     assert len(curator.call("queue/returned")) == 5 * LIST_SIZE
+    first = f"{genus} {word('s' * 56, 0)}"
+    assert curator.call("synonym_uses/lines", id=first)["count"] == 5
+    for client in [member, curator]:
+        [row] = client.call("synonyms/list", query={"search": word("s" * 56, 0)})["rows"]
+        assert row["lines"] == 5, row
     returned = member.call("sheets/sheet", wanted=batches[0]["quarter"])["rows"]
     member.call("lists/remove", seen=[row["line"] for row in returned])
     hand_in(member, 100, rows)

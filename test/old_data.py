@@ -56,6 +56,8 @@ def play(base, _read_log):
     curator.call("synonym_edits/record", typed={"paste": "Lynx lynx, Felis lynx"})
     check([row["current"] for row in ann.call("sheets/sheet", wanted="2027-Q1")["rows"]],
           ["Felis indet", "Felis nov", "Felis ssp", "Felis lynx"])
+    check([client.call("synonyms/list", query={})["rows"][0]["lines"] for client in [ann, curator]],
+          [1, 0])
     check(points(), [("Kew", 103), ("Sanger", 0)])
 
 
