@@ -43,6 +43,9 @@ fieldset[name=code] { display: contents }
 .me :is(b, small) { display: block; overflow: hidden; text-overflow: ellipsis; white-space: nowrap }
 .me small { color: var(--muted-foreground) }
 
+/* On a phone, the tabs share what room their labels leave, so the long labels are apart too. */
+@media (max-width: 40rem) { .shell > header > nav > a { flex: 1 1 auto } }
+
 /* Species and what they earn */
 .latin { font-family: var(--font-heading); font-size: 1.1em }
 .clamped { display: -webkit-box; -webkit-box-orient: vertical; -webkit-line-clamp: 2; overflow: hidden }

@@ -46,7 +46,9 @@ fn Model.leads_to(self, from: Str, to: Str) -> Bool {
 // The lines that use an old species' synonym, of those that a lab or else the curator may see.
 pub fn Model.lines_using(self, species: Str, lab: Text?) -> List<Slip> {
   @pile
-    .filter(it => it.stage is :accepted or lab == it.sheet.lab or (lab is none and it.stage != :draft))
+    .filter(
+      it => it.stage is :accepted or lab == it.sheet.lab or (lab is none and it.stage != :draft)
+    )
     .filter(it => @leads_to(it.species(), species))
     .sorted_by(it => (it.sheet.lab[..], it.sheet.quarter[..], it.written()))
 }

@@ -15,18 +15,20 @@ pub view Shell(children: view()) in Layout {
     <header>
       <a class="brand" href="/"><Icon name={icons.sprout}/>"New Branches"</a>
       <nav>
-        <NavLink section=""><Icon name={icons.trophy}/>"Credit"</NavLink>
-        <NavLink section="tree"><Icon name={icons.network}/>"Tree"</NavLink>
-        <NavLink section="bare"><Icon name={icons.circle_dashed}/>"Bare"</NavLink>
-        <NavLink section="species"><Icon name={icons.dna}/>"Species"</NavLink>
-        <NavLink section="synonyms"><Icon name={icons.arrow_right_left}/>"Synonyms"</NavLink>
-        <NavLink section="history"><Icon name={icons.history}/>"History"</NavLink>
+        <NavLink section="" label="Credit"><Icon name={icons.trophy}/></NavLink>
+        <NavLink section="tree" label="Tree"><Icon name={icons.network}/></NavLink>
+        <NavLink section="bare" label="Bare"><Icon name={icons.circle_dashed}/></NavLink>
+        <NavLink section="species" label="Species"><Icon name={icons.dna}/></NavLink>
+        <NavLink section="synonyms" label="Synonyms"><Icon name={icons.arrow_right_left}/></NavLink>
+        <NavLink section="history" label="History"><Icon name={icons.history}/></NavLink>
         if @me.is_curator {
-          <NavLink section="review" count={@me.to_do}><Icon name={icons.inbox}/>"Review"</NavLink>
-          <NavLink section="people"><Icon name={icons.users}/>"Labs"</NavLink>
+          <NavLink section="review" label="Review" count={@me.to_do}>
+            <Icon name={icons.inbox}/>
+          </NavLink>
+          <NavLink section="people" label="Labs"><Icon name={icons.users}/></NavLink>
         } else {
-          <NavLink section="lists" count={@me.to_do}>
-            <Icon name={icons.clipboard_list}/>"Our lists"
+          <NavLink section="lists" label="Our lists" count={@me.to_do}>
+            <Icon name={icons.clipboard_list}/>
           </NavLink>
         }
       </nav>
@@ -49,11 +51,12 @@ pub view Shell(children: view()) in Layout {
   </div>
 }
 
-view NavLink(section: Str, count: Int = 0, children: view()) {
+view NavLink(section: Str, label: Str, count: Int = 0, children: view()) {
   live is_current = (router.segments().first() else "") == section
 
   <a href="/{section}" aria-current={if @is_current { "page" }}>
     children()
+    <span class="tab-label">{label}</span>
     if count > 0 { <span class="badge warning">"{count}"</span> }
   </a>
 }

@@ -136,7 +136,9 @@ pub view RemoveSynonymDialog(synonym: Synonym, on.close) {
       }
       <footer>
         <button type="button" on.click={on.close()}>"Cancel"</button>
-        <button class="danger" disabled={@is_loading or not can_go_ahead(@preview)}>"Remove it"</button>
+        <button class="danger" disabled={@is_loading or not can_go_ahead(@preview)}>
+          "Remove it"
+        </button>
       </footer>
     </form>
   </FormDialog>
