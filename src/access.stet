@@ -212,6 +212,24 @@ fn open_each(
 // A line without its long texts, so that one request has room for those of all the labs.
 pub data BriefLine { id: Text, lab_id: Text, quarter: Quarter, species: Species, status: Status }
 
+spec fn BriefLine.is_saved_in(self, db: State) -> Bool {
+  db.lines.row(@id)?.owner == @lab_id
+    and db.line(@id) is some(line)
+    and (line.quarter, line.species, line.status) == (@quarter, @species, @status)
+}
+
+spec fn may_see(db: State, user: User, id: Text) -> Bool {
+  line = db.line(id) else return false
+  if roles.is_curator(user.role) { return line.status is not :draft }
+  line.status is :accepted or db.seats.row(user.id) == db.lines.row(id)?.owner
+}
+
+spec fn has_no_line_twice(lines: [BriefLine]) -> Bool {
+  every j in 0..lines.size {
+    every i in 0..j { lines[i].id != lines[j].id }
+  }
+}
+
 fn brief(found: OpenLine) -> BriefLine {
   Line { quarter, species, status, .. } = found.line
   BriefLine { id: found.id, lab_id: found.lab_id, quarter, species, status }
@@ -219,14 +237,48 @@ fn brief(found: OpenLine) -> BriefLine {
 
 // A lab sees the accepted lines and its own, and a curator sees all but the drafts.
 pub fn visible_lines(db: State, user: User) -> List<BriefLine> {
-  if not roles.is_curator(user.role) {
-    unaccepted = own_lines(db, user).filter(it => it.line.status is not :accepted)
-    return accepted_lines(db).map(brief) + unaccepted.map(brief)
+  claim if succeeds {
+    every found in result { found.is_saved_in(db) and may_see(db, user, found.id) }
   }
 
+  claim if succeeds {
+    every id: Text {
+      not may_see(db, user, id) or any found in result { found.id == id }
+    }
+  }
+
+  claim if succeeds { has_no_line_twice(result) }
+  claim succeeds == (roles.is_curator(user.role) or db.seats.row(user.id) is not none)
+
+  if roles.is_curator(user.role) { return handed_in_lines(db, user) }
+  seen_by_lab(accepted_lines(db), own_lines(db, user))
+}
+
+fn seen_by_lab(accepted: [OpenLine], own: [OpenLine]) -> List<BriefLine> {
+  accepted.map(brief) + own.filter(it => it.line.status is not :accepted).map(brief)
+}
+
+// Opens one line at a time, since all the labs' whole lines might not fit in memory.
+fn handed_in_lines(db: State, user: User) -> List<BriefLine> {
+  require roles.is_curator(user.role)
+  claim every found in result { found.is_saved_in(db) and may_see(db, user, found.id) }
+  claim every id: Text {
+    not may_see(db, user, id) or any found in result { found.id == id }
+  }
+
+  claim has_no_line_twice(result)
+
   var lines = List<BriefLine>()
-  for row in db.lines.all() {
-    if read_for_curator(user, row.key(), row.value()) is some(found) { lines.push(brief(found)) }
+  ids = db.lines.all().keys()
+  for done, id in ids {
+    invariant every found in lines {
+      every j in done..ids.size { found.id < ids[j] }
+    }
+
+    invariant has_no_line_twice(lines)
+
+    stored = db.lines.get(id) else panic("that's one of the table's keys")
+    if read_for_curator(user, id, stored) is some(found) { lines.push(brief(found)) }
   }
 
   lines

@@ -1,6 +1,7 @@
 // Which name a species goes by now. Only the single steps are saved, so that removing one can't
 // leave anything out of date.
 part naming_specs
+part naming_use_specs
 
 import server/store
 import ../share/latin { Species }
@@ -34,10 +35,13 @@ pub fn follow_all(synonyms: Synonyms) -> Names? {
       and every key: Text { synonyms.row(key) is none or found.ends.has(key) }
   }
 
+  claim if result is some(found) { has_new_names_first(synonyms, found.ends.keys()) }
+
   var ends = Map<Text, Species>()
   starts = synonyms.all().keys()
   for done, start in starts {
     invariant are_right(ends, synonyms)
+    invariant are_in_order(ends, synonyms)
     invariant every i in 0..done { ends.has(starts[i]) }
 
     if ends.has(start) { continue }
@@ -46,6 +50,7 @@ pub fn follow_all(synonyms: Synonyms) -> Names? {
     var trail: List<Text> = [start]
     while trail.last() is some(key) {
       invariant are_right(ends, synonyms)
+      invariant are_in_order(ends, synonyms)
       invariant every i in 0..done { ends.has(starts[i]) }
       invariant ends.has(start) or trail.first() == start
 
@@ -71,27 +76,71 @@ pub fn follow_all(synonyms: Synonyms) -> Names? {
 
 // How many of `written` use each synonym, by its key. Takes each step once, for all of them.
 pub fn count_uses(synonyms: Synonyms, written: [Species]) -> Map<Text, Int> {
-  keys = names(synonyms).ends.keys().reversed()
+  claim every key, count in result { count == written.count(name => uses(synonyms, name, key)) }
+  claim every key: Text { result.has(key) == (synonyms.row(key) is not none) }
+
+  keys = in_chain_order(synonyms)
   var counts = Map.of(keys, key => (Text(key), 0))
-  for name in written {
+  for done, name in written {
+    invariant every key: Text { counts.has(key) == keys.has(key) }
+    invariant every key, count in counts { count == written[..done].count(it => has_key(it, key)) }
+
     if edit counts.get(name.identity()) is some(count) { count += 1 }
   }
 
   // Those that lead to a name come before it, so its count is complete when it's passed on.
-  for key in keys {
+  for done, key in keys {
+    invariant every other: Text { counts.has(other) == keys.has(other) }
+    invariant every i in 0..done {
+      counts.get(keys[i]) == written.count(name => uses(synonyms, name, keys[i]))
+    }
+
+    invariant every i in done..keys.size {
+      counts.get(keys[i]) == count_at(synonyms, keys, done, written, keys[i])
+    }
+
+    proof all_have_come(synonyms, keys, done, written)
     step = synonyms.get(key) else panic("only old names have an end")
     passed_on = counts[key]
     if edit counts.get(step.new_name.identity()) is some(count) { count += passed_on }
+    prove every i in done + 1..keys.size {
+      counts.get(keys[i]) == count_at(synonyms, keys, done + 1, written, keys[i])
+    } by {
+      passes_on(synonyms, keys, done, written, keys[i])
+    }
   }
 
   counts
 }
 
+fn in_chain_order(synonyms: Synonyms) -> List<Text> {
+  claim is_in_chain_order(synonyms, result)
+
+  found = follow_all(synonyms) else panic("no name leads back to itself")
+  found.ends.keys().reversed()
+}
+
 // Leads each name that uses this synonym to its old name, since the chain is cut there.
-pub fn names_cut_at(synonyms: Synonyms, key: Str) -> Names {
+pub fn names_cut_at(synonyms: Synonyms, key: Text) -> Names {
+  require synonyms.has(key)
+  claim every name: Species {
+    (result.current(name).identity() == key) == uses(synonyms, name, key)
+  }
+
   var others = copy synonyms
 
   // allow(lost-edit): This is a dry run.
   others.remove(key)
-  names(others)
+  found = names(others)
+  prove every name: Species {
+    every steps: Steps {
+      if after_steps(others, name, steps.count) == found.current(name) {
+        has_key(found.current(name), key) == uses(synonyms, name, key)
+      }
+    }
+  } by {
+    stops_at_the_cut(synonyms, others, key, name, steps.count)
+  }
+
+  found
 }

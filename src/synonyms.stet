@@ -1,4 +1,5 @@
 // The synonyms, as everyone in the consortium sees them.
+import calls
 import fields
 import extra/data_table { Query, ServerPage }
 import server/backend { User }
@@ -21,7 +22,16 @@ pub fn shown(saved: naming.Synonym) -> Synonym {
   Synonym { id: old_name.identity(), old_name: old_name.name(), new_name: new_name.name() }
 }
 
+// What both the column and the removal dialog have to say.
+pub spec fn lines_using(db: State, user: User, id: Text) -> Int fails calls.CallError {
+  access.visible_lines(db, user).count(line => naming.uses(db.synonyms, line.species, id))
+}
+
 export query list(user: User, db: State, query: Query) -> ServerPage<Row> {
+  claim if succeeds {
+    every row in result.rows { row.lines == lines_using(db, user, row.synonym.id) }
+  }
+
   access.check_inside(db, user)
   register.check_size(query)
   names = naming.names(db.synonyms)
@@ -31,6 +41,7 @@ export query list(user: User, db: State, query: Query) -> ServerPage<Row> {
     Row { synonym, current: names.current(saved.old_name).name(), lines: counts[synonym.id] }
   })
 
+  prove every row in found { row.lines == lines_using(db, user, row.synonym.id) }
   words = query.search_words().map(word => word.replace("-", ""))
   found.retain(it => has_words(it.synonym, words))
 
@@ -43,6 +54,7 @@ export query list(user: User, db: State, query: Query) -> ServerPage<Row> {
     if order.is_descending { found.reverse() }
   }
 
+  prove every row in found { row.lines == lines_using(db, user, row.synonym.id) }
   query.page_of(found)
 }
 
