@@ -14,16 +14,32 @@ To mend a renamed, misspelled or untagged species without costing its lab its pr
 A lab's paste, or one of synonyms, may begin with a heading. Its first row is skipped if the first cell, in any case, is Species, Organism or Taxon, or ends in the word "name", as "Scientific name" does and "organism_name" doesn't. No other heading is recognized, so one such as "Sequenced taxa" is read as a species.
 
 ## What's proved and what's tested
-`stet prove` proves these, taking the store's word for what its tables and indexes do:
-- **What a species earns** (src/priority.stet, src/ledger.stet). Credit is worked out from every accepted line whose current name's genus is in the tree, once each, and from no other line. Each is placed by that name, as the tree is now, and earns by the accepted species that were handed in before it. No two are paid for opening one branch, and of those that share a current name only the earliest earns anything, wherever its epithet's hyphens are. A saved genus has none (share/latin.stet). That a name is always read into one case and spacing, with its genus's hyphens dropped, is only tested.
-- **Synonyms** (src/naming.stet, src/synonym_edits.stet). The name that a line counts under is where its saved synonyms lead, and no name leads to two. That each leads to one at all is checked on every change. Recording or removing a synonym changes no line. If a new one is added and then taken out, every accepted line earns what it did before. That the removal goes through, reading a paste, the refusals, the previews and the names on the screens are only tested.
-- **How many lines use a synonym** (src/synonyms.stet, src/synonym_uses.stet, src/access.stet). Each number in the column is how many lines have that synonym on the way from their written name, of those that the reader may see. Each such line counts once, and no other does. The removal dialog's query gives the curator the same number, and names that many lines or ten, whichever is fewer. Each of those uses the synonym, and has its own lab, quarter, written name and status. Which ten it names, that none is named twice, the column's order, its search and pages, and that these queries answer at all, are only tested.
-- **The standings** (src/credit.stet, src/coverage.stet). Each lab is listed once, with the total that its species earn, in all or in one quarter, and with its place. A branch that's shown has the right count of species. The standings' other columns, who opened a branch, the list of bare branches, and that these queries answer at all, are only tested.
-- **No two lines tie** (src/valid.stet). No mutation makes a tie, whatever the clock says, and a new release doesn't start on data that has one. That lines handed in together keep the order that they were added in is only tested.
-- **Who may change what,** for every mutation (src/rules.stet). Only a line's own lab edits it, and nobody edits or removes it while it's accepted. A line that's edited and still handed in, or is resubmitted, gets the present time and goes behind all that came before. Only a curator accepts or returns a line, and a curator changes nothing of one but its status and its reason, even if they somehow had a seat in its lab. Only a curator changes the tree, the synonyms, the labs or who is in them. That allowed changes do go through is only tested.
-- **The history,** for every mutation (src/rules.stet). One that accepts a line, undoes that, moves a branch or changes the synonyms adds a row, made by comparing the credit before that change with the credit after it. Each new row has the id of the curator who made the change, and the server's time for it. Nobody rewrites a row, and the history's query gives each with its own time and that curator's present name (src/history.stet). The comparing itself, the row's words, and that the query leaves out no row, are only tested. A release that changes how credit is worked out adds no row.
-- **A rival's lines are secret from today's queries** (src/secrecy.stet). For anyone but a curator, no query's reply or refusal depends on another lab's drafts, waiting lines or returned lines, or on whether there are any. The proof covers just the queries that it lists, and says nothing of timing or panics. It takes the tree, the synonyms, the history and the ids of the lines that someone may see as given. It's only tested that no mutation gives hidden lines away, that a rival is sent neither a line's turn nor its id, whose gaps would count them, and that a curator can't tell which species are drafted. A curator does get ids, and so can count the lines of a paste that weren't handed in. While the server's clock is set back, all new ids are numbered in a row, so anyone could count the rows added meanwhile.
-- **Who may open a saved line** (src/access.stet). Apart from the rules, only three functions can. One opens just the caller's own lab's lines, one opens lines only for a curator and never a draft, and one gives only accepted lines. Other code can still count lines, or test a guess at one.
+`stet prove` proves the rules below, and each is followed by what its proof leaves out. They all share three gaps:
+- They're about the server. What the page shows and sends is only tested.
+- They rule out a wrong answer or a forbidden change, but not a refusal. That a screen loads, or that an allowed change goes through, is only tested.
+- They take it as given who is signed in and who is a curator, and that the store's tables and indexes work. Signing in and making someone a curator are only tested.
+
+These are the rules:
+- **What a species earns** (src/priority.stet, src/ledger.stet, share/novelty.stet). Each accepted line counts once, and no other line does. It's placed by its current name in today's tree, and earns by the accepted species that were handed in before it. A new order is worth more than a new family, that more than a new genus, and that more than a familiar one. No two lines are paid for opening one branch, and a repeat earns nothing, wherever its epithet's hyphens are.
+  - Only tested: the points themselves (100, 30, 10 and 3), and that a typed name is always read the same way, whatever its case, its spacing or the hyphens in its genus.
+- **Synonyms** (src/naming.stet, src/synonym_edits.stet). A line earns under the name that its synonyms lead to, and no name leads to two. Recording or removing a synonym changes no line. Adding a new one and taking it out again leaves all credit as it was.
+  - Only tested: that the synonyms which are added or removed are the ones that the curator asked for, the refusals, the previews, and the names that are shown.
+- **How many lines use a synonym** (src/synonyms.stet, src/synonym_uses.stet, src/access.stet). A synonym's number counts each line that uses it once, if the reader may see that line, and counts no other. Its removal dialog gives the curator the same number. The dialog names that many lines, up to ten, and each is a line that uses it, with the right lab, quarter, written name and status.
+  - Only tested: which ten are named, that none is named twice, and the screen's order, search and pages.
+- **The standings** (src/credit.stet, src/coverage.stet). Each lab is listed once, with its place and the total that its species earn, in all or in one quarter. On the Tree screen, a branch's count takes each species that's put on it once, and leaves out repeats.
+  - Only tested: which branches a species is put on for that count, who opened a branch, which are bare, the standings' other figures, and the totals at the top of the first screen. So is each line's own figure on a lab's list, among the accepted species and in the download.
+- **No two lines tie** (src/valid.stet). No change makes a tie, whatever the clock says, and a new release doesn't start on data that has one.
+  - Only tested: that lines handed in together keep the order that they were added in.
+- **Who may change what** (src/rules.stet). Only a line's own lab edits it, and nobody edits or removes it while it's accepted. A line that's resubmitted, or is changed while it's waiting, gets the present time and goes behind all that came before. Only a curator accepts or returns a line, and they change nothing of it but its status and the reason for a return. Only a curator changes the tree, the synonyms, the labs or who is in them.
+  - Only tested: that saving a waiting line unchanged keeps its time. REVIEWS.md has a case where it doesn't.
+- **The history** (src/rules.stet, src/history.stet). Accepting a line, undoing that, moving a branch or changing the synonyms always adds a row, made by comparing the credit before with the credit after. The row records which curator did it and when, and nobody rewrites or removes it. It's shown with that time and that curator's present name, which they can change, even to someone else's.
+  - Only tested: the comparing itself, each lab's gain or loss, the row's words, and that every row is shown.
+  - A release that changes how credit is worked out adds no row.
+- **A lab's unaccepted lines are secret from its rivals** (src/secrecy.stet). Whatever someone who isn't a curator looks up, the answer or refusal is the same whatever other labs have drafted, have waiting or had returned. That covers each of today's queries, and a new one has to be added to the proof.
+  - Only tested: that trying to change something gives no hidden line away, that a rival is sent no id or number by which to count such lines, and that a curator can't tell which species are drafted.
+  - Not covered: how long an answer takes, a request that crashes, and hints in the tree, the synonyms or the history, such as a genus that was placed for a waiting line. A curator can count the lines of a paste that weren't handed in, by the gaps between ids. While the server's clock is set back, anyone in the consortium could count the rows added meanwhile in the same way.
+- **Who may read a line** (src/access.stet, src/main.stet). Apart from checking and indexing what it saves, the server reads a line only for its own lab, for a curator if it isn't a draft, or for anyone once it's accepted.
+  - Not covered: code that counts lines, or tests a guess at one, without reading it.
 
 These are checked on every change, and aren't proved:
 - Each genus is in a family and each family in an order, and no two branches of one rank share a name.
