@@ -32,3 +32,40 @@ I saw each of these. README.md or NOTES.md names the gap, or it could be meant.
 - **Strangers.** A visitor, a newcomer, a rival and a curator couldn't change a lab's draft, and each was refused the queries that I tried and that aren't theirs. A rival's open page was sent nothing when a lab drafted. Someone who was taken out of a lab lost its list.
 - **The page.** I tried double clicks, a reload while typing, a colleague's change under an open dialog, sorting and searching, odd addresses and lab names, a formula in the download, and a phone 360 pixels wide.
 - **Size.** With 10,000 accepted species and a chain of 10,000 synonyms, Chromium loaded the Synonyms screen in 0.2 s and its dialog in 0.1 s. A tree of 105,000 genera opened in 1.6 s. Accepting was refused at 164,000 species, as README.md says, and the screens' queries still answered.
+
+## 2027-01-09, at cf5cc02
+I looked where the review above didn't: accounts and mail, the tree's tools, damaged data, floods and README.md's steps for starting. I found two small bugs, and neither loses data or changes anyone's credit.
+
+### Bug: "Find a branch" can't find some genera, even by their whole name
+**Input.** The tree has Mus, and 30 other branches whose names contain "mus" and that are orders or families, or come before it in the alphabet. A tree of 33 real genera was enough:
+- The order Musophagiformes, and the families Musaceae, Muscicapidae, Muscidae, Musophagidae and Mustelidae.
+- The genera Anastomus, Anostomus, Anthonomus, Apodemus, Aramus, Artamus, Aulostomus, Bromus, Calamus, Callionymus, Carthamus, Catostomus, Chironomus, Dendrocalamus, Elymus, Euonymus, Hippopotamus, Hyoscyamus, Hypostomus, Lagostomus, Leiostomus, Lemmus, Leymus and Mimus.
+
+On the Tree screen, type "Mus" in "Find a branch".
+
+**Right answer.** Mus is offered. NOTES.md says that the tree's pickers find a branch by its name, and there's nothing more to type that would narrow the search.
+
+**What it did.** It offered those 30 and not Mus, with no sign that there were more, so Mus seemed not to be in the tree. Enter opened Musophagiformes. A space after the name gave "No matches", as it does after any name. Mus can still be reached through its order and family.
+
+### Bug: started as README.md says, an invitation's link opens a blank page
+**Input.** Start the app with `stet run --watch`, and sign in at port 8081. Add a lab, invite someone to it, and open the link that's printed.
+
+**Right answer.** The form "Choose a password", since README.md gives these steps for setting up a lab.
+
+**What it did.** The link led to port 8080, where Chromium's page was still blank after eight seconds. A link from "Forgot your password?" did the same. With the port changed to 8081 by hand, the invitation worked. Under plain `stet run` the printed link opened the form, so I saw this only with `--watch`.
+
+### For the owner to decide
+I saw each of these, and each could be meant.
+- **A branch can be moved before its preview has come.** The dialog says "You'll see what this does to each lab's credit before you move it." With replies taking two seconds, it had nothing under "What this would do", and "Move it" worked. Sanger went from 100 to 10. Moving the genus back would undo that, but the history keeps both rows.
+- **An open "Add species" dialog can come to add to another list.** It was opened for Q1, midnight UTC passed on March 31, and the species was saved on Q2's list. The browser's Back button changes its quarter too. The dialog's heading does change.
+- **It can also add to another lab's list.** Ann typed a species for Kew, the curator moved her to Sanger, and she pressed "Add as drafts". Sanger's people could then read it. The dialog doesn't name the lab.
+- **A curator isn't told when an invitation can't be delivered.** The relay refused the address, the call had succeeded, and only the server's log said that it had given up.
+- **A changed save that crosses a return also hides the return.** This is the first review's bug, but with the assembly edited. The new time is then expected, but the line is waiting again and its lab never sees the reason.
+
+### What held
+- **Accounts.** Inviting an existing member, in any case of letters, was refused. A link stopped working once its invitation was withdrawn or its account disabled. A disabled member's open page was hidden, dialog and all.
+- **Mail.** Refused and deferred addresses didn't hold up the rest, and an invitation that was made while the relay was down arrived after a kill and a restart.
+- **Saved data.** With DATA_THERE set, and the file that held the data cut short, altered or missing, the server refused to start and said why. Damage to the other files lost no credit, and a second server on the same folder was refused.
+- **Floods.** With 10,000 species, one lab kept 256 downloads or 256 refused pastes going at once. A rival's hand-in still took under 0.1 s.
+- **Changes under an open dialog.** A removal was refused if its line had been handed in or put back in the queue meanwhile. An unchanged save didn't undo a colleague's edit, and a resubmission that was retried across a return and a restart left the return standing.
+- **Size.** In Chromium, 5,000 rows of the tree, 2,000 lines and 5,000 synonyms were each saved in under a second. With 40,000 species, the six screens that I timed as a lab each loaded in under 0.5 s, and the download had every row. A history of several pages added up to the standings. The review screen took 3 s with 80 lists waiting.
