@@ -47,6 +47,15 @@ pub const five_cats = """
   Carnivora, Felidae, Uncia
   """
 
+// Four orders, with a genus and a species that are often written with a hyphen.
+pub const four_orders = """
+  Sirenia, Dugongidae, Dugong
+  Carnivora, Felidae, Felis
+  Carnivora, Felidae, Puma
+  Poales, Poaceae, Echinochloa
+  Bacillariales, Bacillariaceae, Pseudonitzschia
+  """
+
 pub fn founded(rows: Str = small_tree) -> Consortium {
   curator = signed_in("curator")
   _ = curator.send(Server.tree_edits.add_rows(rows))
@@ -104,8 +113,8 @@ pub fn Consortium.accept(self, member: TestClient, species: Str) {
   @curator.send(Server.review.accept(Seen.of([line_of(member, species)])))
 }
 
-pub fn Consortium.send_back(self, member: TestClient, species: Str) {
-  @curator.send(Server.review.send_back(Seen.of([line_of(member, species)]), "It isn't public."))
+pub fn Consortium.send_back(self, member: TestClient, species: Str, reason: review.Reason = "It isn't public.") {
+  @curator.send(Server.review.send_back(Seen.of([line_of(member, species)]), reason))
 }
 
 pub fn Consortium.reopen(self, member: TestClient, species: Str) {

@@ -145,7 +145,7 @@ test "a list that's being typed isn't lost to a stray key" {
 
 const waiting_warning = "A change gives this line a new time, behind everything handed in so far. Saving it unchanged doesn't."
 
-const returned_warning =
+pub const returned_warning =
   "Resubmitting gives this line a new time, behind everything handed in so far."
 
 test "the editor says that an unchanged line keeps its time, until it's returned" {
