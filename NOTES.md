@@ -16,6 +16,7 @@ Who may see and do what:
 Priority:
 - Priority goes to the earliest submission among accepted species, whatever order the curator checks them in.
 - A line that's changed or resubmitted gets a new time, behind every line handed in before. Nobody can backdate one.
+- A save never undoes a return that its editor hadn't shown.
 - Nothing that a curator does changes a line's time, and that includes recording or removing a synonym.
 - No two lines tie. They rank in the order that the server received them, even if its clock is set back, and lines handed in together rank in the order that they were added.
 
@@ -68,6 +69,7 @@ Synonyms:
 - A synonym's "Lines" counts lines and not species, so repeats and every quarter's lists count. The screen opens in order of old name. Sorted by lines, in either direction, equal counts go by old name from A to Z.
 - The dialog that removes a synonym names the lines that use it, each with its lab, quarter, written name and status, even if the removal is refused. They go by lab name, whatever its case and accents, then oldest quarter, then written name. It names ten at most and says how many more there are, or says that there are none. Being in use doesn't stop a removal.
 - Saving a waiting line without changing it keeps its time. Changing only its assembly gives it a new one, and so does resubmitting a returned line unchanged. The editor says which applies.
+- A save that meets a return which its editor hadn't shown is refused, whether or not it changes anything. The editor stays open with what was typed, shows the reason and offers Resubmit, even if it was opened on a draft. A return that has been undone stops no save, and one that's made again with the same reason counts as shown.
 - A lab may hand in a species whose genus isn't in the tree. It keeps its time while the curator places the genus of its current name, or records a synonym. Everyone sees a genus as soon as it's placed, though that may hint at a waiting species.
 - Returning a line takes a reason. Undoing an acceptance or a return puts the line back in the queue, with its time.
 - A lab's forecast supposes that all its own drafts and waiting lines are accepted, and leaves out other labs'. The curator's supposes that everything waiting is.

@@ -252,7 +252,7 @@ test "someone who has left a lab can't use its lines' ids, and their open page i
     listed = lines_of(all.ann)
     for reply in [
       leaver.post_call(Server.lists.edit_draft(mouse.id, renamed(mouse, "Mus spretus"))),
-      leaver.post_call(Server.lists.resubmit(cat.id, renamed(cat, "Felis chaus"))),
+      leaver.post_call(Server.lists.resubmit(Seen.of(cat), renamed(cat, "Felis chaus"))),
       leaver.post_call(Server.lists.hand_in(Seen.of([copy mouse]))),
       leaver.post_call(Server.lists.remove(Seen.of([cat]))),
     ] {
@@ -279,7 +279,7 @@ test "only its own lab and the curators can tell why a line was returned" with s
 
     // Accepting a line shows it to everyone.
     cat = line_of(all.ann, "Felis catus")
-    _ = all.ann.send(Server.lists.resubmit(cat.id, renamed(cat, "Felis catus")))
+    _ = all.ann.send(Server.lists.resubmit(Seen.of(cat), renamed(cat, "Felis catus")))
     all.accept(all.ann, "Felis catus")
     try_list_calls(all.bo)
     try_curators_calls(all, [copy all.bo], line_of(all.bo, "Felis catus"))
@@ -334,5 +334,5 @@ fn keep_a_list(member: TestClient, name: Str) {
   member.send(Server.lists.remove(Seen.of([line_of(member, "Mus {name}")])))
   member.send(Server.lists.hand_in(Seen.of([line_of(member, "Lynx {name}")])))
   lynx = line_of(member, "Lynx {name}")
-  _ = member.send(Server.lists.resubmit(lynx.id, renamed(lynx, "Ursus {name}")))
+  _ = member.send(Server.lists.resubmit(Seen.of(lynx), renamed(lynx, "Ursus {name}")))
 }

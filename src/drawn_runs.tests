@@ -194,7 +194,7 @@ fn Run.change(edit self, slip: Slip, other: Slip) {
     if attempt(is_allowed, () => _ = member.send(Server.lists.edit_draft(line.id, change))) {
       @model.put_in_place(changed)
     }
-  } else if attempt(is_allowed, () => _ = member.send(Server.lists.resubmit(line.id, change))) {
+  } else if attempt(is_allowed, () => _ = member.send(Server.lists.resubmit(Seen.of(line), change))) {
     if changed != slip or slip.stage is :returned {
       @model.put_last(Slip { ..changed, stage: :waiting })
     }

@@ -82,15 +82,31 @@ export mutation hand_in(user: User, edit db: State, edit tx: Tx, seen: Seen<List
   }
 }
 
+// `seen` is the line as its editor showed it.
 export mutation resubmit(
   user: User,
   edit db: State,
   edit tx: Tx,
-  id: Text,
+  seen: Seen<lines.Line>,
   change: Edit<Details>,
 ) -> Details {
-  OpenLine { lab_id, line, .. } = access.line_to_change(db, user, id)
+  // A returned line stays as it is, unless the editor showed that return.
+  claim every id: Text {
+    if (old db).line(id) is some(was) and was.status is :returned and db.line(id) != was {
+      (seen.value.id, seen.value.status, seen.value.reason, seen.value.handed_in)
+        == (id, was.status, was.reason, was.stamp?.at)
+    }
+  }
+
+  OpenLine { id, lab_id, line } = access.line_to_change(db, user, seen.value.id)
   if line.status is :draft { fail calls.invalid("That line hasn't been handed in yet.") }
+  if line.status is :returned {
+    seen.check_unchanged(
+      lines.shown(id, line),
+      message: "The curator has just returned this line, so nothing was saved. Read why first.",
+    )
+  }
+
   edited = with_change(db, user, line, change)
 
   // Saving a waiting line as it was mustn't cost it its place.

@@ -106,13 +106,13 @@ test "a waiting line gets a new time if it's changed, and keeps its own if it is
     line = line_of(ann, "Felis catus")
     first_time = line.handed_in else panic("it was handed in")
     wait(1h)
-    _ = ann.send(Server.lists.resubmit(line.id, renamed(line, "felis  catus")))
+    _ = ann.send(Server.lists.resubmit(Seen.of(line), renamed(line, "felis  catus")))
     expect line_of(ann, "Felis catus").handed_in == first_time
 
     // This is what an editor sends if it was opened while the line was a draft.
     expect ann.send(Server.lists.edit_draft(line.id, renamed(line, "Felis chaus"))) fails e
       and e.message.contains("would give it a new time")
-    _ = ann.send(Server.lists.resubmit(line.id, renamed(line, "Felis chaus")))
+    _ = ann.send(Server.lists.resubmit(Seen.of(line), renamed(line, "Felis chaus")))
     expect line_of(ann, "Felis chaus").handed_in is some(later) and later >= first_time + 1h
   })
 }
@@ -125,7 +125,7 @@ test "an assembly that's pasted again with a space after it doesn't cost a line 
     line = line_of(ann, "Felis catus")
     wait(1h)
     was = Details { species: "Felis catus", assembly: "GCA_1" }
-    _ = ann.send(Server.lists.resubmit(line.id, Edit.of(was, Details { ..was, assembly })))
+    _ = ann.send(Server.lists.resubmit(Seen.of(line), Edit.of(was, Details { ..was, assembly })))
     expect line_of(ann, "Felis catus") == line
   })
 }

@@ -84,7 +84,7 @@ test "no paste or edit saves an epithet that stands for an unnamed species" {
         for reply in [
           ann.post_call(Server.lists.add_drafts(this_quarter, "Lynx lynx\n{typed}")),
           ann.post_call(Server.lists.edit_draft(drafted.id, renamed(drafted, typed))),
-          ann.post_call(Server.lists.resubmit(waiting.id, renamed(waiting, typed))),
+          ann.post_call(Server.lists.resubmit(Seen.of(waiting), renamed(waiting, typed))),
         ] {
           expect reply.status() == 400 and reply.contains("isn't a genus and a species")
         }

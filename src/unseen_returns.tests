@@ -120,7 +120,7 @@ fn Story.move_line_on(edit self) -> Bool {
       @all.reopen(ann, dugong)
       @undoings += 1
     } else {
-      _ = ann.send(Server.lists.resubmit(line.id, renamed(line, dugong)))
+      _ = ann.send(Server.lists.resubmit(Seen.of(line), renamed(line, dugong)))
     }
   }
 

@@ -34,9 +34,13 @@ def play(base, _read_log):
     def points():
         return [(row["lab"]["name"], row["points"]) for row in ann.call("credit/standings")["rows"]]
 
-    def save(export, line, **changes):
+    def save(line, **changes):
         was = {"species": line["species"], "assembly": line["assembly"]}
-        ann.call(export, id=line["id"], change={"was": was, "now": was | changes})
+        change = {"was": was, "now": was | changes}
+        if line["status"] == "draft":
+            ann.call("lists/edit_draft", id=line["id"], change=change)
+        else:
+            ann.call("lists/resubmit", seen=line, change=change)
 
     check(listed(), SAVED)
     check(points(), [("Kew", 100), ("Sanger", 0)])
@@ -44,11 +48,11 @@ def play(base, _read_log):
           [("Curator", ACCEPTED)])
 
     _, waiting, _, heading, unnamed = lines()
-    save("lists/resubmit", waiting)
+    save(waiting)
     curator.call("review/accept", seen=[waiting])
     check(points(), [("Kew", 103), ("Sanger", 0)])
 
-    save("lists/edit_draft", heading, species="Lynx lynx")
+    save(heading, species="Lynx lynx")
     ann.call("lists/remove", seen=[unnamed])
     check(listed(),
           [SAVED[0], ("Felis nov", "accepted", HANDED_IN), SAVED[2], ("Lynx lynx", "draft", None)])

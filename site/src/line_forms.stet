@@ -1,4 +1,5 @@
 // Adding species to a list, and editing one.
+import calls { Seen }
 import editing { Draft }
 import ../../share/quarter { Quarter }
 import ../../src/lines { Line }
@@ -40,9 +41,10 @@ pub view AddSpeciesDialog(quarter: Quarter, on.close) {
 pub view LineEditor(line: Line, current: Text, on.close) {
   var draft = Draft.of(Details { species: line.species, assembly: line.assembly })
 
-  // This doesn't follow the line. If a colleague hands it in meanwhile, Save is refused, and
-  // doesn't quietly cost the line its place.
-  var is_draft = line.status is :draft
+  // If a colleague hands the line in meanwhile, Save is refused, and doesn't quietly cost the line
+  // its place. Once it's returned, the editor shows why and offers to resubmit it.
+  var was_draft = line.status is :draft
+  live is_draft = @was_draft and line.status is not :returned
 
   <FormDialog label="Edit a line" on.close={on.close()}>
     <form
@@ -52,7 +54,8 @@ pub view LineEditor(line: Line, current: Text, on.close) {
         if @is_draft {
           await Server.lists.edit_draft(line.id, form)
         } else {
-          await Server.lists.resubmit(line.id, form)
+          // allow(unchecked-edit): The editor shows a return as soon as the page hears of it.
+          await Server.lists.resubmit(Seen.of(line), form)
         }
 
         on.close()
