@@ -75,6 +75,7 @@ test "the server agrees with a plain model at each step of a drawn run" (seed: u
       action = run.one_of(actions) else panic("there are some")
       _ = run.take_step(action)
       run.compare()
+      _ = run.search_by_old_name()
     }
   })
 }
@@ -194,7 +195,10 @@ fn Run.change(edit self, slip: Slip, other: Slip) {
     if attempt(is_allowed, () => _ = member.send(Server.lists.edit_draft(line.id, change))) {
       @model.put_in_place(changed)
     }
-  } else if attempt(is_allowed, () => _ = member.send(Server.lists.resubmit(Seen.of(line), change))) {
+  } else if attempt(
+    is_allowed,
+    () => _ = member.send(Server.lists.resubmit(Seen.of(line), change)),
+  ) {
     if changed != slip or slip.stage is :returned {
       @model.put_last(Slip { ..changed, stage: :waiting })
     }
@@ -343,6 +347,17 @@ fn Run.compare(self) {
       compare_sheet(@member(sheet), @model, sheet)
     }
   }
+}
+
+fn Run.search_by_old_name(edit self) -> ()? {
+  species = try @one_of(@model.synonyms.keys())
+  words = species.words().list().map(word => @perhaps_hyphenated(word))
+  typed = words.join(try @one_of([" ", "  ", "\u{a0}"]))
+  search = try @one_of([typed.upper_ascii(), typed.lower_ascii(), " {typed} "])
+  page = @all.bo.send(Server.register.list(Query { search, sort: "handed_in" })).page
+  expect page.rows.map(it => "{it.lab.name} {it.quarter} {it.written}")
+    == @model.found_by(species).map(it => "{it.sheet.lab} {it.sheet.quarter} {it.written()}")
+  some(())
 }
 
 fn compare_standings(reader: TestClient, model: Model, quarter: Text?) {

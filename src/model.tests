@@ -128,6 +128,16 @@ pub fn Model.put_in_place(edit self, slip: Slip) {
   }
 }
 
+// The accepted lines that a search for a synonym's old name finds, earliest first.
+pub fn Model.found_by(self, old_species: Str) -> List<Slip> {
+  @at_stage(:accepted).filter(slip => {
+    current = @current(slip)
+    text = "{slip.species()} {current.species()} {@path(current.genus).join(" ")}".lower_ascii()
+    @leads_to(old_species, current.species())
+      or old_species.lower_ascii().words().list().all(word => text.contains(word))
+  })
+}
+
 // ## Credit
 
 // Goes through the lines from first to last, ticking off what each reaches. Returns their points by

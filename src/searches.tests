@@ -1,9 +1,12 @@
 // A search mustn't say that a species isn't there when it is.
+import calls { Seen }
+import random
 import test_tabs { BrowserTab, css }
 import server/scenarios { wait }
-import ./consortium { draft, drafts_of, founded, four_orders, hand_in }
+import ./consortium { draft, drafts_of, founded, four_orders, hand_in, lines_of }
 import ./lists
 import ./main { play }
+import ./review
 
 with scenarios, test_tabs
 
@@ -60,5 +63,97 @@ test "a bare order is found by a genus that's typed with its hyphen" {
   play(() => {
     tab = founded(four_orders).ann.open_tab("/bare")
     expect found_by(tab, "Pseudo-nitzschia") == ["Bacillariales"]
+  })
+}
+
+// ## Any part of any name, with hyphens anywhere, in every table that has Latin names
+
+// `names` has the Latin names that a row is found by, without hyphens. Hyphens in `other` count.
+data Findable { label: Text, names: Text, other: Text = "" }
+
+const pasted_lines = """
+  Echinochloa crus-galli, ZQ-1
+  Pseudo-nitzschia multi-se-ries, ZQ1
+  Felis con-color, ZQ-12
+  """
+
+const line_rows: List<Findable> = [
+  Findable { label: "Echinochloa crus-galli", names: "echinochloa crusgalli", other: "zq-1" },
+  Findable {
+    label: "Pseudonitzschia multi-se-ries",
+    names: "pseudonitzschia multiseries",
+    other: "zq1",
+  },
+  Findable { label: "Puma cou-guar", names: "puma couguar felis concolor", other: "zq-12" },
+]
+
+const paths: List<Text> = ["poales poaceae", "bacillariales bacillariaceae", "carnivora felidae"]
+
+const bare_rows: List<Findable> = [
+  Findable { label: "Sirenia", names: "sirenia dugong" },
+  Findable { label: "Felis", names: "felis carnivora felidae" },
+]
+
+// Returns a tab on that screen, and the rows that it has.
+fn open_table(screen: Str) -> (BrowserTab, List<Findable>) {
+  all = founded(four_orders)
+  all.record("Felis con-color", "Puma cou-guar")
+  hand_in(all.ann, pasted_lines)
+  seen = Seen.of(lines_of(all.ann))
+  if screen == "/lists" { return (all.ann.open_tab(screen), line_rows) }
+  if screen == "/review?pile=returned" {
+    all.curator.send(Server.review.send_back(seen, "Not ZQ-1"))
+    return (all.curator.open_tab(screen), line_rows.map(it => Findable { ..it, other: "zq-1" }))
+  }
+
+  all.curator.send(Server.review.accept(seen))
+  rows: List<Findable> = match screen {
+    "/bare" => bare_rows
+    "/synonyms" => [Findable { label: "Felis con-color", names: line_rows[2].names }]
+    else =>
+      List.filled_by(3, i => Findable { ..line_rows[i], names: "{line_rows[i].names} {paths[i]}" })
+  }
+
+  (all.bo.open_tab(screen), rows)
+}
+
+// Four or more letters of one of the names, which no status, lab or date has.
+fn part_of(names: Str, edit rng: random.Rng) -> Text {
+  words = names.words().list()
+  word = words[rng.below(words.size)]
+  start = rng.below(word.size - 3)
+  word[start..start + 4 + rng.below(word.size - start - 3)]
+}
+
+// The second is the hyphen that comes with a name that's copied from a paper.
+fn with_hyphens(word: Str, edit rng: random.Rng) -> Text {
+  var typed = ""
+  for at in 0..=word.size {
+    if rng.below(6) == 0 {
+      typed.add(if rng.below(3) > 0 { "-" } else { "\u{2010}" })
+    }
+
+    if at < word.size { typed.add(word[at..at + 1]) }
+  }
+
+  typed
+}
+
+test "a search ignores the hyphens in Latin names, and no others" (seed: u64) {
+  set_time_limit(5m)
+  play(() => {
+    (tab, rows) =
+      open_table(each("/species", "/lists", "/review?pile=returned", "/bare", "/synonyms"))
+    var rng = random.new(seed)
+    for _ in 0..12 {
+      names = rows[rng.below(rows.size)].names
+      parts = List.filled_by(1 + rng.below(2), _ => part_of(names, edit rng))
+      other = ["", "", "", "zq-1", "zq1"][rng.below(5)]
+      search = "{parts.map(part => with_hyphens(part, edit rng)).join(" ")} {other}"
+      wanted = rows.filter(
+        row => parts.all(part => row.names.contains(part)) and row.other.contains(other)
+      )
+      expect found_by(tab, search).sorted() == wanted.map(row => row.label).sorted()
+    }
   })
 }
