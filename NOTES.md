@@ -34,6 +34,9 @@ The tree:
 - No change gives a family two genera, or an order two families, whose names differ only by a tag.
 - Every accepted line has the genus of its current name in the tree.
 
+Searches:
+- Hyphens in a Latin name never keep a search from finding it.
+
 Synonyms:
 - A synonym says that one species name stands for another, and they chain. Each name leads to exactly one current name, so none stands directly for two, or leads back to itself.
 - Every line, whenever it was added, counts under its current name. That decides its place in the tree, its credit, repeats, forecasts, namesakes, bare branches and counts of species.
@@ -46,7 +49,7 @@ Synonyms:
 ## Other rules
 - A species is two Latin words in plain letters, and case, spacing and hyphens are ignored, so "crus-galli" repeats "crusgalli". Subspecies are refused.
 - A paste or an edit refuses the epithets sp, spp, cf, aff, name, species, ssp, indet and nov. A line that already has one still opens and earns, and can be handed in or resubmitted as it is. Any edit of it, even of its assembly, has to correct the name.
-- Wherever a branch's name or a species' genus is entered, a hyphen between two letters is dropped, in a tag too. So "Pseudo-nitzschia" is saved and shown as Pseudonitzschia, and any other hyphen is refused. The tree's pickers and the search of accepted species find it either way, but the search boxes of a lab's list and of returned lines only match what's shown.
+- Wherever a branch's name or a species' genus is entered, a hyphen between two letters is dropped, in a tag too. So "Pseudo-nitzschia" is saved and shown as Pseudonitzschia, and any other hyphen is refused.
 - An assembly is optional. The curator judges whether a species is finished.
 - If two genera or other branches of one rank share a name, one takes a tag, as in "Morus [plant]", and its species are written "Morus [plant] alba".
 - On a lab's list and in the curator's queue, a draft, waiting or returned line names every other genus in the tree that differs from its current name's only by a tag, with its order and family. That stops nobody from handing in or accepting, and changes no forecast.
@@ -55,6 +58,8 @@ Synonyms:
 - A lab can have up to 10,000 lines that aren't accepted, over all its lists. To add more, it removes some or waits for the curator.
 - A quarter isn't a deadline, and only says which list a species is on. A lab may hand in a list late, or in several goes, so a past quarter's standings are never final.
 - Quarters go by UTC. A list can be for any quarter from 2000 to the present one, and the page offers the last eight.
+- The searches of accepted species, a lab's list, returned lines and bare branches ignore hyphens in Latin names, whether typed or saved. In an assembly or a reason they count.
+- If the whole search of the accepted species is a synonym's old name, whatever its case, spacing or hyphens, it also finds the accepted lines that count under its current name. Filters still apply.
 - A search of the accepted species or of the synonyms is refused if it's over 20,000 bytes with its filters.
 - A paste is saved whole or not at all. The tree and the synonyms each take up to 5,000 rows at a time.
 - A synonym is between two species. A whole genus has none, and nothing guesses at spellings.

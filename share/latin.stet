@@ -1,4 +1,5 @@
 // Latin names. A change of case, spacing or hyphens mustn't make a repeated species look new.
+import text_search
 import unicode
 
 pub table Rank | title: Str | plural: Str {
@@ -72,6 +73,9 @@ pub fn drop_hyphens(typed: Str) -> Text {
 }
 
 fn is_letter(byte: u8?) -> Bool { byte is some('a'..='z' | 'A'..='Z') }
+
+// A search compares a name and what's typed in this form, which has no case, accents or hyphens.
+pub fn for_search(text: Str) -> Text { text_search.fold(text).replace("-", "") }
 
 pub fn read_branch_name(typed: Str) -> BranchName? {
   lower = drop_hyphens(tidy(typed))

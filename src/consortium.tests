@@ -113,7 +113,12 @@ pub fn Consortium.accept(self, member: TestClient, species: Str) {
   @curator.send(Server.review.accept(Seen.of([line_of(member, species)])))
 }
 
-pub fn Consortium.send_back(self, member: TestClient, species: Str, reason: review.Reason = "It isn't public.") {
+pub fn Consortium.send_back(
+  self,
+  member: TestClient,
+  species: Str,
+  reason: review.Reason = "It isn't public.",
+) {
   @curator.send(Server.review.send_back(Seen.of([line_of(member, species)]), reason))
 }
 

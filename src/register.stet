@@ -72,7 +72,8 @@ export query list(user: User, db: State, query: Query) -> Register {
   var found = described(db, user, ledger.accepted(db))
   (words, lab_ids, novelties) =
     (query.search_words(), query.filter_values("lab"), query.filter_values("novelty"))
-  found.retain(it => words.all(word => has_word(it, word)))
+  renamed = current_names_of(db, words)
+  found.retain(it => has_words(it, words) or renamed.has(it.species.replace("-", "")))
   found.retain(it => lab_ids.is_empty() or lab_ids.has(it.lab.id))
   found.retain(it => novelties.is_empty() or novelties.has(it.novelty.name))
 
@@ -88,16 +89,24 @@ export query list(user: User, db: State, query: Query) -> Register {
   Register { page: query.page_of(found), labs: labs.tags(db).values() }
 }
 
-// An epithet or an assembly keeps its hyphens, but a branch's name doesn't.
-fn has_word(row: Accepted, word: Str) -> Bool {
+// Hyphens count in an assembly, but not in a Latin name.
+fn has_words(row: Accepted, words: [Text]) -> Bool {
+  if words.is_empty() { return true }
   Lineage { order, family } = row.lineage
-  (genus, written_genus) = (row.species.cut_last(' ').0, row.written.cut_last(' ').0)
-  text_search.contains("{row.species} {row.written} {order} {family} {row.assembly}", word)
-    or (word.has('-')
-      and text_search.contains(
-        "{genus} {written_genus} {order} {family}",
-        latin.drop_hyphens(word),
-      ))
+  names = latin.for_search("{row.species} {row.written} {order} {family}")
+  words.all(
+    word => names.contains(word.replace("-", "")) or text_search.contains(row.assembly, word)
+  )
+}
+
+// The identity of the current name of each old name that the words spell, however they're spaced.
+fn current_names_of(db: State, words: [Text]) -> List<Text> {
+  if words.is_empty() { return [] }
+  sought = latin.for_search(words.join(""))
+  keys = db.synonyms.all().keys().filter(key => key.replace(" ", "").equals_no_case_ascii(sought))
+  if keys.is_empty() { return [] }
+  names = naming.names(db.synonyms)
+  keys.map(key => names.ends[key].identity())
 }
 
 const earliest_shown = 8

@@ -66,6 +66,43 @@ test "a bare order is found by a genus that's typed with its hyphen" {
   })
 }
 
+test "a synonym's old name is found however it's spaced, but only as the whole search" {
+  play(() => {
+    all = founded(four_orders)
+    all.hand_in_and_accept(all.ann, "Echinochloa crus-galli")
+    all.record("Panicum [plant] crusgalli", "Echinochloa crusgalli")
+    tab = all.bo.open_tab("/species")
+    for search in ["Panicum [plant] crus galli", "Panicum[plant]-crus\u{2011}galli"] {
+      expect found_by(tab, search) == ["Echinochloa crus-galli"]
+    }
+
+    for search in [
+      "Panicum crusgalli",
+      "Panicum [plant] crus",
+      "Panicum [plant] crusgalli Poales",
+    ] {
+      expect found_by(tab, search).is_empty()
+    }
+  })
+}
+
+test "what a search with hyphens finds can be filtered, sorted and paged" {
+  play(() => {
+    ann = founded(four_orders).ann
+    names = List.filled_by(26, i => "Pseudonitzschia a{Char('a' + u8(i))}")
+    hand_in(ann, "Pseudonitzschia waiting")
+    draft(ann, "Felis catus\n{names.reversed().join("\n")}")
+    tab = ann.open_tab("/lists")
+    tab.click("Filter by Status")
+    tab.click(css("label", showing: "Draft"))
+    tab.press("escape")
+    tab.click(css("th button", showing: "Species"))
+    expect found_by(tab, "Pseudo-nitzschia") == names[..25]
+    tab.click("Next page")
+    expect tab.texts(css(".latin")) == ["Pseudonitzschia az"]
+  })
+}
+
 // ## Any part of any name, with hyphens anywhere, in every table that has Latin names
 
 // `names` has the Latin names that a row is found by, without hyphens. Hyphens in `other` count.

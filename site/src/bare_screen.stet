@@ -3,6 +3,7 @@ import extra/data_table { FilterOption }
 import ../../share/latin { Rank }
 import ../../share/novelty { opening }
 import ../../src/bare
+import ./latin_search
 import ./parts { Earning, Stat }
 import ./shell { Shell }
 
@@ -10,12 +11,24 @@ view BareScreen() at "/bare" in Shell {
   live rows = await Server.bare.openings()
   live ranks = Rank.all.map(rank => FilterOption { value: rank.name, label: rank.title })
   live columns = [
-    data_table.column("name", "Branch", also_shows: ["within"]),
-    data_table.column("rank", "Rank", options: @ranks),
-    data_table.column("genera", "Genera that would open it", sortable: false, cell_class: "wrap"),
+    data_table.column("record.name", "Branch", also_shows: ["spellings"]),
+    data_table.column("record.rank", "Rank", options: @ranks),
+    data_table.column(
+      "record.genera",
+      "Genera that would open it",
+      sortable: false,
+      cell_class: "wrap",
+    ),
     data_table.column("worth", "First species earns", has_data: false),
   ]
-  live table = data_table.table(@rows, row => row.id, @columns)
+  live search = latin_search.searching(@rows, row => "{row.name} {row.within} {row.genera}")
+  live table = data_table.table(
+    @search.rows,
+    it => it.record.id,
+    @columns,
+    @search.query,
+    on.query: @search.show(value),
+  )
 
   <title>"Bare branches"</title>
   <header>
@@ -31,16 +44,17 @@ view BareScreen() at "/bare" in Shell {
     }
   </dl>
   <data_table.DataTable table={@table} label="Bare branches" empty="The tree has no bare branches.">
-    view cell(row, field) {
+    view cell(spelled, field) {
+      row = spelled.record
       match field {
-        "name" => <div>
+        "record.name" => <div>
           <a href="/tree?branch={row.id}" class.latin={row.rank is :genus} class="branch-link">
             {row.name}
           </a>
           <small class="below">{row.within}</small>
         </div>
-        "rank" => "{row.rank.title}"
-        "genera" => <i class="latin clamped">
+        "record.rank" => "{row.rank.title}"
+        "record.genera" => <i class="latin clamped">
           {if row.rank is :genus { copy row.name } else { copy row.genera }}
         </i>
         else => <Earning novelty={opening(row.rank)}/>

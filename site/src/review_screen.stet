@@ -6,6 +6,7 @@ import ../../src/lines { Line }
 import ../../src/queue { Submitted }
 import ../../src/review
 import ./batch_card { BatchCard }
+import ./latin_search
 import ./parts { LabName, SpeciesName, When }
 import ./shell { Shell }
 import ./synonym_forms { SynonymButton, SynonymDialog }
@@ -53,13 +54,20 @@ view ReviewScreen(edit pile: Pile = :waiting) at "/review" in Shell {
 
 view ReturnedTable(rows: List<Submitted>) {
   live columns = [
-    data_table.column("current", "Species", also_shows: ["line.species"]),
-    data_table.column("lab.name", "Lab", filter: true),
-    data_table.column("line.handed_in", "Handed in"),
-    data_table.column("line.reason", "Reason", cell_class: "wrap"),
+    data_table.column("record.current", "Species", also_shows: ["spellings"]),
+    data_table.column("record.lab.name", "Lab", filter: true),
+    data_table.column("record.line.handed_in", "Handed in"),
+    data_table.column("record.line.reason", "Reason", cell_class: "wrap"),
     data_table.actions_column("Change", width: 166),
   ]
-  live table = data_table.table(rows, row => row.line.id, @columns)
+  live search = latin_search.searching(rows, row => "{row.current} {row.line.species}")
+  live table = data_table.table(
+    @search.rows,
+    it => it.record.line.id,
+    @columns,
+    @search.query,
+    on.query: @search.show(value),
+  )
   var renaming: Text? = none
 
   <data_table.DataTable
@@ -67,17 +75,18 @@ view ReturnedTable(rows: List<Submitted>) {
     label="Returned lines"
     empty="No lines are with their labs to correct."
   >
-    view cell(row, field) {
+    view cell(spelled, field) {
+      row = spelled.record
       match field {
-        "current" => <SpeciesName
+        "record.current" => <SpeciesName
           name={row.current}
           written={row.line.species}
           lineage={row.lineage}
           namesakes={row.namesakes}
         />
-        "lab.name" => <LabName lab={row.lab}/>
-        "line.handed_in" => <When at={row.line.handed_in}/>
-        "line.reason" => "{row.line.reason}"
+        "record.lab.name" => <LabName lab={row.lab}/>
+        "record.line.handed_in" => <When at={row.line.handed_in}/>
+        "record.line.reason" => "{row.line.reason}"
         else => {
           <SynonymButton written={row.line.species} on.press={@renaming = row.current}/>
           <UndoReturn line={row.line}/>
