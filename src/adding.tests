@@ -4,9 +4,11 @@ import test_tabs { BrowserTab, css }
 import time
 import server/scenarios { wait }
 import ../share/quarter { Quarter }
+import ./access { Seat }
 import ./consortium { Consortium, founded, four_orders, lines_of, this_quarter }
 import ./main { play }
-import ./people { id_of }
+import ./people { id_of, invited }
+import ./sheets
 
 with scenarios, test_tabs
 
@@ -67,5 +69,67 @@ test "what's typed for one lab isn't saved once its user has been moved to anoth
     expect lines_of(all.bo).is_empty() and tab.has_text(css("dialog"), left_the_lab)
     all.curator.send(Server.people.set_seat(ann_id, :lab(all.kew)))
     expect lines_of(all.ann).is_empty()
+  })
+}
+
+type Seating = stays | to_sanger | there_and_back | to_no_lab | made_curator
+
+fn reseat(all: Consortium, id: Str, seating: Seating) {
+  seats: List<Seat> = match seating {
+    :stays => []
+    :to_sanger => [:lab(all.sanger)]
+    :there_and_back => [:lab(all.sanger), :lab(all.kew)]
+    :to_no_lab => [:outside]
+    :made_curator => [:curator]
+  }
+
+  for seat in seats { all.curator.send(Server.people.set_seat(id, seat)) }
+}
+
+// Each list that has a line, of either lab.
+fn lists_in_use(all: Consortium) -> List<Text> {
+  var used = List<Text>()
+  for (lab, member) in [("Kew", copy all.ann), ("Sanger", copy all.bo)] {
+    for choice in member.send(Server.sheets.sheet(none)).choices {
+      if not lines_of(member, choice.quarter).is_empty() {
+        used.push("{lab}, {choice.quarter.label()}")
+      }
+    }
+  }
+
+  used
+}
+
+test "whatever changes under the open dialog, its drafts go to its own list or to none" {
+  set_time_limit(5m)
+  play(() => {
+    all = founded_before_midnight()
+    (cy, id) = invited("cy", :lab(all.kew))
+    tab = cy.open_tab("/lists")
+    drift = each("none", "midnight", "back")
+    if drift == "back" { tab.type("Quarter", "Q3 2026") }
+    begin_adding(tab, "Felis catus")
+    if drift == "midnight" { wait(4m) }
+    if drift == "back" { tab.back() }
+
+    seating = each(Seating.stays, :to_sanger, :there_and_back, :to_no_lab, :made_curator)
+    has_heard = each(false, true)
+    add_after(tab, has_heard, () => reseat(all, id, seating))
+    if seating is :stays | :there_and_back {
+      expect lists_in_use(all) == [if drift == "back" { "Kew, Q3 2026" } else { "Kew, Q1 2027" }]
+    } else {
+      expect lists_in_use(all).is_empty()
+
+      // Someone with no lab has no list, so their page says that in place of the dialog.
+      why = if seating is :to_sanger or not has_heard {
+        left_the_lab
+      } else if seating is :to_no_lab {
+        "Now ask the curator to add you to your lab."
+      } else {
+        "Only someone in a lab has lists."
+      }
+
+      expect tab.screen().contains(why)
+    }
   })
 }
