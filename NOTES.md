@@ -9,6 +9,7 @@ Who may see and do what:
 - Everyone in the consortium sees the tree, the synonyms, the accepted species, each lab's credit and its history. A synonym may hint at a waiting species.
 - Only a lab's own people see its drafts. Only they and the curators see what's waiting or was returned, and why.
 - Only a lab's own people add, edit, hand in or remove its lines. A curator is in no lab, and can't.
+- Drafts go only to the lab and quarter that they were typed for.
 - Only a curator accepts or returns a line, or undoes that. An accepted line is locked: its lab can't change or remove it unless a curator undoes the acceptance.
 - Only a curator changes the tree, the synonyms, the labs, or who is in which lab. Only curators see email addresses.
 - Curators are trusted with every lab's lines. So nothing stops one from inviting a second address of their own into a lab, or from accepting the lines of a lab that they used to be in.
@@ -57,6 +58,7 @@ Synonyms:
 - If a new synonym joins two lines of one list, both stay, and the later is a repeat. Either can still be handed in, and have its assembly or its hyphens edited.
 - A lab can have up to 10,000 lines that aren't accepted, over all its lists. To add more, it removes some or waits for the curator.
 - A quarter isn't a deadline, and only says which list a species is on. A lab may hand in a list late, or in several goes, so a past quarter's standings are never final.
+- While "Add species" is open, it keeps the lab and quarter that it was opened for. If its user has left that lab, it saves nothing and says why. Someone who is left in no lab has no list, so their page says that in its place.
 - Quarters go by UTC. A list can be for any quarter from 2000 to the present one, and the page offers the last eight.
 - The searches of accepted species, a lab's list, returned lines and bare branches ignore hyphens in Latin names, whether typed or saved. In an assembly or a reason they count.
 - If the whole search of the accepted species is a synonym's old name, whatever its case, spacing or hyphens, it also finds the accepted lines that count under its current name. Filters still apply.

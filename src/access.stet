@@ -57,6 +57,16 @@ pub fn own_lab(db: State, user: User) -> Text {
   lab_id
 }
 
+// The user may have been moved since they began to type. This says nothing of whether the lab
+// exists.
+pub fn check_still_in(db: State, user: User, lab_id: Text) {
+  if seat_of(db, user.id, user.role) != :lab(lab_id) {
+    fail calls.forbidden(
+      "You're no longer in the lab that these were typed for, so nothing was saved."
+    )
+  }
+}
+
 // Returns none if the line is another lab's.
 pub fn read_for_lab(db: State, user: User, id: Str, stored: Private<Line>) -> OpenLine? {
   claim if result is not none {

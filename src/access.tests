@@ -100,9 +100,15 @@ test "a rival can't tell whether accepted species came with others that are stil
     _ = worlds.secretly_either(
       owner: all.ann,
       outsiders: [copy all.bo],
-      () => all.ann.post_call(Server.lists.add_drafts(this_quarter, "Felis catus\nMus musculus")),
       () => all.ann.post_call(
-        Server.lists.add_drafts(this_quarter, "Canis lupus\nFelis catus\nLynx lynx\nMus musculus")
+        Server.lists.add_drafts(all.kew, this_quarter, "Felis catus\nMus musculus")
+      ),
+      () => all.ann.post_call(
+        Server.lists.add_drafts(
+          all.kew,
+          this_quarter,
+          "Canis lupus\nFelis catus\nLynx lynx\nMus musculus",
+        )
       ),
     )
     all.ann.send(Server.lists.hand_in(drafts_of(all.ann)))
@@ -119,8 +125,8 @@ test "a curator can't tell which species a lab has drafted" with scenarios {
     _ = worlds.secretly_either(
       owner: all.ann,
       outsiders: [copy all.curator],
-      () => all.ann.post_call(Server.lists.add_drafts(this_quarter, "Felis catus")),
-      () => all.ann.post_call(Server.lists.add_drafts(this_quarter, "Dugong dugon")),
+      () => all.ann.post_call(Server.lists.add_drafts(all.kew, this_quarter, "Felis catus")),
+      () => all.ann.post_call(Server.lists.add_drafts(all.kew, this_quarter, "Dugong dugon")),
     )
     hand_in(all.bo, "Felis catus\nMus musculus")
     all.accept(all.bo, "Felis catus")
@@ -156,8 +162,8 @@ test "a curator can't tell whether a draft uses a synonym" with scenarios {
     _ = worlds.secretly_either(
       owner: all.ann,
       outsiders: [copy all.curator],
-      () => all.ann.post_call(Server.lists.add_drafts(this_quarter, "Felis catus")),
-      () => all.ann.post_call(Server.lists.add_drafts(this_quarter, "Dugong dugon")),
+      () => all.ann.post_call(Server.lists.add_drafts(all.kew, this_quarter, "Felis catus")),
+      () => all.ann.post_call(Server.lists.add_drafts(all.kew, this_quarter, "Dugong dugon")),
     )
     try_counts(all.curator)
     try_previews(all, all.curator)
@@ -183,7 +189,7 @@ fn try_counts(reader: TestClient) {
 fn work_on(all: Consortium, returned: Str, waiting: Str, drafted: Str) -> Reply {
   hand_in(all.ann, "{returned}\n{waiting}")
   all.send_back(all.ann, returned)
-  all.ann.post_call(Server.lists.add_drafts(this_quarter, drafted))
+  all.ann.post_call(Server.lists.add_drafts(all.kew, this_quarter, drafted))
 }
 
 // Each of these moves would shift the credit for a secret species, if that were counted.

@@ -89,7 +89,8 @@ pub fn Consortium.move(self, name: Str, parent: Str) {
 }
 
 pub fn draft(member: TestClient, text: Str, quarter: Quarter = this_quarter) {
-  member.send(Server.lists.add_drafts(quarter, text))
+  lab_id = member.send(Server.sheets.sheet(quarter)).lab_id
+  member.send(Server.lists.add_drafts(lab_id, quarter, text))
 }
 
 pub fn lines_of(member: TestClient, quarter: Quarter = this_quarter) -> List<Line> {

@@ -17,8 +17,18 @@ const max_list_size = 2_000
 pub data Details { species: Text, assembly: Text }
 
 // Each row is a species, and perhaps its assembly. If any row is refused, none is saved.
-export mutation add_drafts(user: User, edit db: State, edit tx: Tx, quarter: Quarter, text: Text) {
-  lab_id = access.own_lab(db, user)
+// `lab_id` and `quarter` say which list they were typed for.
+export mutation add_drafts(
+  user: User,
+  edit db: State,
+  edit tx: Tx,
+  lab_id: Text,
+  quarter: Quarter,
+  text: Text,
+) {
+  claim db.has_only_added_drafts(old db, lab_id, quarter)
+
+  access.check_still_in(db, user, lab_id)
   if quarter > containing(tx.now) { fail calls.invalid("{quarter.label()} hasn't begun yet.") }
   rows = pasted.list_rows(text)
   if rows.is_empty() {
@@ -43,7 +53,7 @@ export mutation add_drafts(user: User, edit db: State, edit tx: Tx, quarter: Qua
 
   var listed = Listed.of(db, written)
   for row in rows {
-    invariant db.has_only_added_drafts(old db)
+    invariant db.has_only_added_drafts(old db, lab_id, quarter)
 
     (species, assembly) = read_row(row, listed) catch refusal {
       fail calls.invalid("Line {row.number}: {refusal.message}", field: "text")

@@ -1,5 +1,6 @@
 import tasks
 import server/scenarios { kill, start, wait }
+import ./account { joined }
 import ./consortium { draft, drafts_of, founded, hand_in, line_of, lines_of, this_quarter }
 import ./main { play }
 import ./people { id_of, invited }
@@ -53,7 +54,7 @@ test "two colleagues add one species at the same moment, and it's listed once" {
   play(() => {
     all = founded()
     colleagues = [copy all.ann, invited("cy", :lab(all.kew)).0]
-    adding = Server.lists.add_drafts(this_quarter, "Felis catus")
+    adding = Server.lists.add_drafts(all.kew, this_quarter, "Felis catus")
     simulate(only: [], () => {
       replies = tasks.map_index(2, i => colleagues[i].post_call(adding))
       expect replies.count(it => it.status() == 200) == 1
@@ -142,6 +143,21 @@ test "a list that's sent again after a crash is handed in once, at its first tim
     start([])
     same_call.send(Server.lists.hand_in(seen))
     expect lines_of(ann) == handed_in
+  })
+}
+
+test "naming a lab doesn't let anyone else add to its list, or tell that it exists" {
+  play(() => {
+    all = founded()
+    for other in [copy all.bo, copy all.curator, joined("mal")] {
+      for lab_id in [copy all.kew, "nowhere"] {
+        expect other.send(Server.lists.add_drafts(lab_id, this_quarter, "Felis catus")) fails e
+          and e.kind is :forbidden
+          and e.message.starts_with("You're no longer in the lab")
+      }
+    }
+
+    expect lines_of(all.ann).is_empty() and lines_of(all.bo).is_empty()
   })
 }
 

@@ -75,14 +75,15 @@ test "any other first row is saved or refused, and is never left out" {
 
 test "no paste or edit saves an epithet that stands for an unnamed species" {
   play(() => {
-    ann = founded().ann
+    all = founded()
+    ann = copy all.ann
     hand_in(ann, "Felis catus")
     draft(ann, "Felis chaus")
     [waiting, drafted] = lines_of(ann)[..] else panic("there are two")
     for epithet in ["sp", "spp", "cf", "aff", "name", "species", "ssp", "indet", "nov"] {
       for typed in spellings("Felis {epithet}") + ["Morus [plant] {epithet}"] {
         for reply in [
-          ann.post_call(Server.lists.add_drafts(this_quarter, "Lynx lynx\n{typed}")),
+          ann.post_call(Server.lists.add_drafts(all.kew, this_quarter, "Lynx lynx\n{typed}")),
           ann.post_call(Server.lists.edit_draft(drafted.id, renamed(drafted, typed))),
           ann.post_call(Server.lists.resubmit(Seen.of(waiting), renamed(waiting, typed))),
         ] {

@@ -228,10 +228,20 @@ fn opened(stored: Private<Line>?) -> Line? {
 // ## For the proofs of mutations that change lines
 // Each says what a loop or a helper has done to the lines so far.
 
-pub spec fn State.has_only_added_drafts(self, before: State) -> Bool {
+pub spec fn State.has_only_added_drafts(
+  self,
+  before: State,
+  lab_id: Text,
+  quarter: Quarter,
+) -> Bool {
   every id: Text {
     (earlier, later) = (before.lines.row(id), @lines.row(id))
-    later == earlier or (earlier is none and opened(later)?.status == :draft)
+    later == earlier
+      or (earlier is none
+        and later?.owner == lab_id
+        and opened(later) is some(line)
+        and line.status is :draft
+        and line.quarter == quarter)
   }
 }
 

@@ -26,7 +26,7 @@ pub Listed is fields.Fields
 // `unfinished` counts the list's drafts and returned lines.
 pub data Choice { key quarter: Quarter, unfinished: Int }
 
-pub data Sheet { quarter: Quarter, rows: List<Listed>, choices: List<Choice> }
+pub data Sheet { lab_id: Text, quarter: Quarter, rows: List<Listed>, choices: List<Choice> }
 
 const recent_quarters = 8
 
@@ -48,7 +48,12 @@ export query sheet(user: User, db: State, now: Now, wanted: Quarter?) -> Sheet {
     }
   })
 
-  Sheet { quarter, rows, choices: choices(own, quarter, containing(now)) }
+  Sheet {
+    lab_id: access.own_lab(db, user),
+    quarter,
+    rows,
+    choices: choices(own, quarter, containing(now)),
+  }
 }
 
 // The recent quarters and any other that has lines, newest first.

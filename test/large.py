@@ -48,9 +48,13 @@ def wait_for(find):
     sys.exit("gave up waiting for the server")
 
 
+def lab_of(member):
+    return member.call("sheets/sheet")["lab_id"]
+
+
 def hand_in(member, index, rows):
     quarter = f"{2000 + index // 4}-Q{index % 4 + 1}"
-    member.call("lists/add_drafts", quarter=quarter, text="\n".join(rows))
+    member.call("lists/add_drafts", lab_id=lab_of(member), quarter=quarter, text="\n".join(rows))
     drafts = member.call("sheets/sheet", wanted=quarter)["rows"]
     member.call("lists/hand_in", seen=[row["line"] for row in drafts])
 
@@ -164,7 +168,7 @@ def flood(member, curator):
 def send_long_texts(member):
     """Gives a megabyte to each text that a lab can send. None may exhaust a request's limits."""
     quarter = "2026-Q1"
-    member.call("lists/add_drafts", quarter=quarter, text="Felis catus")
+    member.call("lists/add_drafts", lab_id=lab_of(member), quarter=quarter, text="Felis catus")
     line = member.call("sheets/sheet", wanted=quarter)["rows"][0]["line"]
     was = {"species": line["species"], "assembly": line["assembly"]}
     for piece in ["lab:{},", "word{} ", "Felis {}\n", "ab-cd-ef-gh-"]:
@@ -174,8 +178,9 @@ def send_long_texts(member):
               for part in ["search", "filter", "sort"]),
             *(("lists/edit_draft", {"id": line["id"], "change": {"was": was, "now": was | {part: text}}})
               for part in was),
-            ("lists/add_drafts", {"quarter": quarter, "text": text}),
+            ("lists/add_drafts", {"lab_id": lab_of(member), "quarter": quarter, "text": text}),
             ("lists/hand_in", {"seen": [line | {"id": text}]}),
+            ("lists/resubmit", {"seen": line | {"id": text}, "change": {"was": was, "now": was}}),
             ("register/earliest_in", {"id": text}),
             ("history/list", {"before": text}),
             ("account/set_name", {"change": {"was": "Ann", "now": text}}),

@@ -8,11 +8,11 @@ import ./layout { DialogButtons, Field, FormDialog }
 
 const example = "Lynx pardinus, GCA_900661375.1\nManis javanica"
 
-pub view AddSpeciesDialog(quarter: Quarter, on.close) {
+pub view AddSpeciesDialog(lab_id: Text, quarter: Quarter, on.close) {
   <FormDialog label="Add species" on.close={on.close()}>
     <form
       on.submit={
-        await Server.lists.add_drafts(quarter, form)
+        await Server.lists.add_drafts(lab_id, quarter, form)
         on.close()
       }
     >

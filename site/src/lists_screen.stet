@@ -17,7 +17,9 @@ import ./shell { Shell }
 view ListsScreen(quarter: Quarter? = none) at "/lists" in Shell {
   live sheet = await Server.sheets.sheet(quarter)
   live drafts = @sheet.rows.map(it => it.line).filter(line => line.status is :draft)
-  var is_adding = false
+
+  // The lab and quarter that the dialog was opened for. The screen's may change while it's open.
+  var adding_to: (Text, Quarter)? = none
 
   <title>"Our list for {@sheet.quarter.label()}"</title>
   <header class="list-header">
@@ -26,7 +28,10 @@ view ListsScreen(quarter: Quarter? = none) at "/lists" in Shell {
       <p class="wide-only">"Other labs see a species only once it's accepted."</p>
     </hgroup>
     <QuarterPicker shown={@sheet.quarter} choices={@sheet.choices}/>
-    <button class.primary={@drafts.is_empty()} on.click={@is_adding = true}>
+    <button
+      class.primary={@drafts.is_empty()}
+      on.click={@adding_to = (@sheet.lab_id, @sheet.quarter)}
+    >
       <Icon name={icons.plus}/>
       "Add species"
     </button>
@@ -47,8 +52,8 @@ view ListsScreen(quarter: Quarter? = none) at "/lists" in Shell {
     if not @drafts.is_empty() { <HandInBar drafts={@drafts} key={@sheet.quarter}/> }
     <ListTable rows={@sheet.rows} key={@sheet.quarter}/>
   }
-  if @is_adding {
-    <AddSpeciesDialog quarter={@sheet.quarter} on.close={@is_adding = false}/>
+  if @adding_to is some((lab_id, opened_for)) {
+    <AddSpeciesDialog lab_id={lab_id} quarter={opened_for} on.close={@adding_to = none}/>
   }
 }
 
