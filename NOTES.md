@@ -62,6 +62,7 @@ Synonyms:
 - Quarters go by UTC. A list can be for any quarter from 2000 to the present one, and the page offers the last eight.
 - The searches of accepted species, a lab's list, returned lines and bare branches ignore hyphens in Latin names, whether typed or saved. In an assembly or a reason they count.
 - If the whole search of the accepted species is a synonym's old name, whatever its case, spacing or hyphens, it also finds the accepted lines that count under its current name. Filters still apply.
+- "Find a branch", and the pickers for moving a branch and placing a genus, ignore hyphens and the spaces around what's typed. They offer an exact match, then names that begin with it, and then the rest. Within each group, orders come before families and genera, each by name. "Find a branch" offers 30 and the others 50, and each says so when more match.
 - A search of the accepted species or of the synonyms is refused if it's over 20,000 bytes with its filters.
 - A paste is saved whole or not at all. The tree and the synonyms each take up to 5,000 rows at a time.
 - A synonym is between two species. A whole genus has none, and nothing guesses at spellings.

@@ -61,7 +61,7 @@ pub fn tidy(typed: Str) -> Text {
 }
 
 // Drops each hyphen that's between two letters, since a branch's name is saved without them.
-pub fn drop_hyphens(typed: Str) -> Text {
+fn drop_hyphens(typed: Str) -> Text {
   var kept = ""
   for index, piece in typed.split('-') {
     is_inside_word = is_letter(kept.bytes.last()) and is_letter(piece.bytes.first())

@@ -184,6 +184,7 @@ dialog.confirm p { max-height: 40dvh; overflow: auto }
 }
 .dot { display: inline-block; flex: none; width: 0.65em; height: 0.65em; border-radius: 50%; background: var(--lab) }
 .dot.hollow { border: 1.5px solid var(--input); background: none }
+.more-match { display: block; padding: 0.25rem 0.5rem; color: var(--muted-foreground) }
 .tools { --gap: 0.5rem }
 .detail > header h2 { font: 600 1.9rem var(--font-heading) }
 .detail > header h2.genus { font-style: italic }

@@ -32,6 +32,25 @@ test "Mus is found first, though 40 names that contain it come before it" {
   })
 }
 
+test "a name with spaces round it is the branch of that name, to place a genus in or move it to" {
+  play(() => {
+    all = founded(four_orders)
+    hand_in(all.ann, "Lynx lynx")
+    tab = all.curator.open_tab("/review")
+    tab.click("Place the genus of Lynx lynx")
+    tab.type("Family", " felidae ")
+    expect tab.value("Order") == "Carnivora" and not tab.screen().contains("That name is new")
+    tab.press("enter")
+    expect all.branch("Lynx").parent_id == all.branch("Felidae").id
+
+    tab.visit("/tree?branch={all.branch("Lynx").id}")
+    tab.click("Move")
+    tab.type("Its new family", " poaceae ")
+    tab.press("enter")
+    expect all.branch("Lynx").parent_id == all.branch("Poaceae").id
+  })
+}
+
 // ## Every picker, on a tree whose names are all inside each other
 
 // From "Aa" to "Bbbbbbb", in alphabetical order.

@@ -33,7 +33,7 @@ test "a bare genus is worth as much as the largest bare branch that it's in" {
     tab = under_way().ann.open_tab("/tree")
     for (genus, points) in [("rattus", "10"), ("ursus", "30"), ("dugong", "100")] {
       tab.type("Find a branch", genus)
-      tab.click(css("[role=option]:last-of-type"))
+      tab.press("enter")
       expect tab.texts(css(".verdict b")) == [points]
     }
 

@@ -1,14 +1,12 @@
 // The dialogs in which a curator changes the tree.
 import calls
 import editing { Draft }
-import text_search
-import widgets/combobox
 import widgets/toasts
-import ../../share/latin
 import ../../src/coverage { Node }
 import ../../src/history
 import ../../src/tree { Branch }
 import ../../src/tree_edits
+import ./branch_picker { BranchPicker }
 import ./history_screen { Effects }
 import ./layout { DialogButtons, Field, FormDialog }
 
@@ -79,19 +77,14 @@ pub view RenameDialog(branch: Branch, on.close) {
   </FormDialog>
 }
 
-const max_offered = 50
-
 pub view MoveDialog(branch: Branch, nodes: [Node], on.close) {
   var typed = ""
-  live sought = latin.drop_hyphens(@typed)
   live decision = calls.deciding_on(branch)
-  live homes = nodes.map(it => it.branch).filter(it => {
-    it.rank.below() == branch.rank
-      and branch.parent_id != it.id
-      and text_search.contains(it.name, @sought)
-  })
+  live homes = nodes
+    .map(it => it.branch)
+    .filter(it => { it.rank.below() == branch.rank and branch.parent_id != it.id })
 
-  live chosen = @homes.first_where(it => text_search.equals_no_case(it.name, @sought))
+  live chosen = branch_picker.named(@homes, @typed)
   live label = if branch.rank is :genus { "Its new family" } else { "Its new order" }
 
   <FormDialog label="Move {branch.name}" on.close={on.close()}>
@@ -105,15 +98,13 @@ pub view MoveDialog(branch: Branch, nodes: [Node], on.close) {
       <h2>"Move {branch.name}"</h2>
       <label>
         {@label}
-        <combobox.Combobox
+        <BranchPicker
+          branches={@homes}
           text={@typed}
-          options={@homes[..min(@homes.size, max_offered)]}
           autofocus
           on.input={@typed = value}
           on.pick={@typed = value.name}
-        >
-          view row(home) { "{home.name}" }
-        </combobox.Combobox>
+        />
       </label>
       if @chosen is some(home) {
         <MovePreview id={branch.id} parent_id={home.id}/>

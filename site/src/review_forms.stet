@@ -1,12 +1,10 @@
 // The dialogs of the curator's queue.
 import calls { Seen }
-import text_search
-import widgets/combobox
-import ../../share/latin
 import ../../src/lines { Line }
 import ../../src/review
 import ../../src/tree { Branch }
 import ../../src/tree_edits
+import ./branch_picker { BranchPicker }
 import ./layout { DialogButtons, FormDialog }
 import ./parts { count_species }
 
@@ -38,14 +36,13 @@ pub view ReturnDialog(lines: List<Line>, on.close) {
 pub view PlaceGenusDialog(genus: Text, on.close) {
   live loaded = Server.tree.orders_and_families()
   live known: List<Branch> = @loaded else []
+  live families = @known.filter(it => it.rank is :family)
   var family = ""
   var order = ""
 
   // A family that's in the tree already has its order.
   fn fill_in_order() {
-    name = latin.drop_hyphens(@family)
-    chosen =
-      @known.first_where(it => it.rank is :family and text_search.equals_no_case(it.name, name))
+    chosen = branch_picker.named(@families, @family)
     if @known.first_where(it => chosen?.parent_id == it.id) is some(parent) { @order = parent.name }
   }
 
@@ -57,12 +54,7 @@ pub view PlaceGenusDialog(genus: Text, on.close) {
       }
     >
       <h2>"Place " <i>{genus}</i> " in the tree"</h2>
-      <NameField
-        label="Family"
-        known={@known.filter(it => it.rank is :family)}
-        text={edit @family}
-        on.enter={fill_in_order()}
-      />
+      <NameField label="Family" known={@families} text={edit @family} on.enter={fill_in_order()}/>
       <NameField
         label="Order"
         known={@known.filter(it => it.rank is :order)}
@@ -74,14 +66,9 @@ pub view PlaceGenusDialog(genus: Text, on.close) {
   </FormDialog>
 }
 
-const max_suggestions = 50
-
 // A name that may be one of `known`, or a new one.
 view NameField(label: Str, known: [Branch], edit text: Text, on.enter) {
-  live sought = latin.drop_hyphens(@text)
-  live matches = known.map(it => it.name).filter(name => text_search.contains(name, @sought))
-  live is_new =
-    not @text.is_blank() and not @matches.any(name => text_search.equals_no_case(name, @sought))
+  live is_new = not @text.is_blank() and branch_picker.named(known, @text) is none
 
   fn enter(typed: Text) {
     @text = typed
@@ -90,17 +77,15 @@ view NameField(label: Str, known: [Branch], edit text: Text, on.enter) {
 
   <label>
     {label}
-    <combobox.Combobox
+    <BranchPicker
       aria-label={label}
+      branches={known}
       text={@text}
-      options={@matches[..min(@matches.size, max_suggestions)]}
       no_options=""
       required
       on.input={enter(value)}
-      on.pick={enter(value)}
-    >
-      view row(name) { "{name}" }
-    </combobox.Combobox>
+      on.pick={enter(value.name)}
+    />
     <small>
       if @is_new {
         "That name is new, so it will be added too."

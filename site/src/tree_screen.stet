@@ -1,13 +1,12 @@
 // The tree, to browse a branch at a time.
-import text_search
 import extra/tree_view
 import extra/viewers/trees
-import widgets/combobox
-import ../../share/latin
 import ../../src/account
 import ../../src/coverage { Node }
+import ../../src/tree { Branch }
 import ./branch_detail { BranchDetail }
 import ./branch_forms { AddRowsDialog }
+import ./branch_picker { BranchPicker }
 import ./parts { BranchDot, count_species }
 import ./shell { Shell }
 
@@ -77,28 +76,23 @@ view Outline(nodes: [Node], by_id: Map<Text, Node>, selected: Text, on.select: T
   </tree_view.Rows>
 }
 
-const max_found = 30
-
 view Finder(nodes: [Node], on.find: Text) {
   var typed = ""
-  live sought = latin.drop_hyphens(@typed)
-  live matches =
-    nodes.filter(it => not @typed.is_blank() and text_search.contains(it.branch.name, @sought))
+  live is_blank = @typed.is_blank()
+  live branches: List<Branch> = if @is_blank { [] } else { nodes.map(it => it.branch) }
 
-  <combobox.Combobox
+  <BranchPicker
     aria-label="Find a branch"
     placeholder="Find a branch"
+    branches={@branches}
     text={@typed}
-    options={@matches[..min(@matches.size, max_found)]}
+    limit={30}
+    shows_rank
     mode={:auto_highlight}
     on.input={@typed = value}
     on.pick={
       @typed = ""
-      on.find(value.branch.id)
+      on.find(value.id)
     }
-  >
-    view row(node) {
-      "{node.branch.name} " <small class="muted">{node.branch.rank.name}</small>
-    }
-  </combobox.Combobox>
+  />
 }
