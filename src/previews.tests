@@ -3,7 +3,9 @@ import test_tabs { BrowserTab, css }
 import server/scenarios { wait }
 import ./consortium { Consortium, founded, four_orders }
 import ./credit { points }
+import ./history
 import ./main { play }
+import ./tree_edits
 
 with scenarios, test_tabs
 
@@ -43,5 +45,77 @@ test "a branch isn't moved until the preview for the chosen place has come" {
     expect tab.texts(css("dialog summary")) == ["Sanger −90"] and points(all) == (100, 100)
     tab.click("Move it")
     expect points(all) == (100, 10)
+  })
+}
+
+// ## Every dialog that has a preview, whatever keeps that from showing
+
+table Change | query: Str       | button: Str | refusal: Str {
+  move       | "preview_move"   | "Move it"   | "Felidae already has Dugong [cat]"
+  record     | "preview_record" | "Record"    | "Echinochloa isn't in the tree"
+  remove     | "preview_remove" | "Remove it" | "Felis isn't in the tree"
+}
+
+fn Change.address(self, all: Consortium) -> Text {
+  if self is :move { "/tree?branch={all.branch("Dugong").id}" } else { "/synonyms" }
+}
+
+fn Change.ask_for_preview(self, tab: BrowserTab) {
+  match self {
+    :move => {
+      tab.click("Move")
+      tab.type("Its new family", "Felidae")
+    }
+    :record => {
+      tab.click("Record a synonym")
+      tab.type("Old name", "Dugong dugon")
+      tab.type("Stands for", "Echinochloa dugon")
+      tab.press("enter")
+    }
+    :remove => tab.click("Remove the synonym of Felis catus")
+  }
+}
+
+// What another curator does, so that the change would be refused.
+fn Change.spoil(self, all: Consortium) {
+  match self {
+    :move => all.curator.send(Server.tree_edits.add_child(all.branch("Felidae").id, "Dugong [cat]"))
+    :record => all.remove("Echinochloa")
+    :remove => all.remove("Felis")
+  }
+}
+
+fn count_deeds(all: Consortium) -> Int { all.ann.send(Server.history.list(none)).stories.size }
+
+test "no change goes ahead while its preview is late, lost or refused, and the dialog says why" {
+  set_time_limit(5m)
+  play(() => {
+    all = with_cat_and_dugong()
+    all.record("Felis catus", "Puma catus")
+    (change, trouble) = (each(Change.all), each("late", "lost", "refused", "refused once shown"))
+    tab = all.curator.open_tab(change.address(all))
+    if trouble == "late" { tab.set_network(:late_reply(20s), only: change.query) }
+    if trouble == "lost" { tab.set_network(:lost_reply(100), only: change.query) }
+    if trouble == "refused" { change.spoil(all) }
+    change.ask_for_preview(tab)
+    if trouble == "refused once shown" { change.spoil(all) }
+
+    if trouble != "late" { wait(10s) }
+
+    deeds = count_deeds(all)
+    said = tab.texts(css("dialog [role=status] .danger")).join(" ")
+    press_everything(tab, change.button)
+    expect count_deeds(all) == deeds and tab.is_disabled(change.button)
+    if trouble.starts_with("refused") {
+      expect said.contains(change.refusal)
+      return
+    }
+
+    expect said.contains("reach") == (trouble == "lost")
+    tab.set_network(:ok)
+    wait(30s)
+    expect count_deeds(all) == deeds and tab.is_visible("What this would do")
+    tab.click(change.button)
+    expect count_deeds(all) == deeds + 1
   })
 }
