@@ -82,6 +82,7 @@ Synonyms:
 - Returning a line takes a reason. Undoing an acceptance or a return puts the line back in the queue, with its time.
 - A lab's forecast supposes that all its own drafts and waiting lines are accepted, and leaves out other labs'. The curator's supposes that everything waiting is.
 - A branch is bare until a species on it is accepted. The list of bare branches leaves out those inside a larger bare one.
+- Neither "Move it" nor Enter moves a branch until the preview for the chosen place is showing. If that preview is refused or fails, the dialog says why.
 - A genus can't be renamed, since its name is part of its species' names. A branch can be removed, with all that's in it, while no accepted line counts in it, and only if nothing in it has changed since the curator was asked.
 - A quarter's credit is what the species on that quarter's lists earn now. Labs with the same credit share a place.
 - The history shows each curator's present name. It names a line as its lab wrote it, and keeps that name even after its acceptance is undone.

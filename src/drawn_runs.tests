@@ -10,7 +10,7 @@ import ./bare
 import ./consortium { Consortium, draft, drafts_of, founded, lines_of }
 import ./coverage
 import ./credit
-import ./history
+import ./history { Preview }
 import ./lines { Line }
 import ./lists { renamed }
 import ./main { play }
@@ -20,7 +20,7 @@ import ./queue
 import ./register
 import ./review
 import ./sheets
-import ./synonym_edits { Preview }
+import ./synonym_edits
 import ./synonym_uses
 import ./synonyms
 import ./tree_edits
@@ -235,13 +235,15 @@ fn Run.undo(edit self, slip: Slip) {
 
 // The preview has to foretell what the move does to each lab.
 fn Run.move(edit self, name: Text, parent: Text) {
+  (id, parent_id) = (@all.branch(name).id, @all.branch(parent).id)
+  (preview, earlier) = (@all.curator.send(Server.history.preview_move(id, parent_id)), copy @model)
   if @model.has_namesake_in(parent, name) {
+    expect preview is :refused(_)
     _ = attempt(false, () => @all.move(name, parent))
     return
   }
 
-  preview = Server.history.preview_move(@all.branch(name).id, @all.branch(parent).id)
-  (effects, earlier) = (@all.curator.send(preview), copy @model)
+  :allowed(_, effects) = preview else panic("the move is allowed")
   @all.move(name, parent)
   @model.parents[name] = parent
   for lab in labs {

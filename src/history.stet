@@ -1,5 +1,6 @@
 // Why each lab's credit is what it is. A late acceptance, a move or a synonym can take credit from
 // a lab that did nothing, so each such decision is saved with the species that it affected.
+import calls
 import server/backend { Staff, Tx, User }
 import ../share/novelty { Novelty }
 import ./access
@@ -88,17 +89,24 @@ export query list(user: User, db: State, before: Text?) -> StoryPage {
   StoryPage { stories: page.items, next: page.next }
 }
 
-// What moving a branch would do, without moving it.
-export query preview_move(_: Staff, db: State, id: Text, parent_id: Text) -> List<Effect> {
-  var moved = copy db
+// A refusal is an answer here, since a page that follows a query keeps the old result if it fails.
+// `count` is how many synonyms or branches would be added, removed or moved.
+pub type Preview = refused(why: Text) | allowed(count: Int, effects: List<Effect>)
 
-  // allow(lost-edit): This is a dry run.
-  moved.branches.put(id, tree_edits.moved_to(db, id, parent_id))
-  effects_between(db, moved)
+// What moving a branch would do, without moving it.
+export query preview_move(_: Staff, db: State, id: Text, parent_id: Text) -> Preview {
+  dry_run(db, trial => {
+    trial.branches.put(id, tree_edits.moved_to(db, id, parent_id))
+    1
+  })
 }
 
-pub fn effects_between(db: State, trial: State) -> List<Effect> {
-  effects(db, shifts(ledger.accepted(db), ledger.accepted(trial)))
+pub fn dry_run(db: State, change: fn(edit State) -> Int fails calls.CallError) -> Preview {
+  var trial = copy db
+
+  // allow(lost-edit): This is a dry run.
+  count = change(edit trial) catch refusal { return :refused(refusal.message) }
+  :allowed(count, effects(db, shifts(ledger.accepted(db), ledger.accepted(trial))))
 }
 
 fn effects(db: State, all_shifts: [Shift]) -> List<Effect> {

@@ -40,7 +40,9 @@ test "a preview says what a move would do, and doesn't do it" {
     hand_in(all.ann, "Felis catus\nLynx lynx")
     for species in ["Felis catus", "Lynx lynx"] { all.accept(all.ann, species) }
     preview = Server.history.preview_move(all.branch("Lynx").id, all.branch("Muridae").id)
-    expect all.curator.send(preview).map(it => it.points) == [90] and points(all) == (110, 0)
+    expect all.curator.send(preview) is :allowed(_, effects)
+      and effects.map(it => it.points) == [90]
+    expect points(all) == (110, 0)
     expect all.bo.send(preview) fails e and e.kind is :forbidden
   })
 }

@@ -3,7 +3,7 @@
 import calls { Seen }
 import server/backend { Staff, Tx }
 import ../share/pasted
-import ./history { Effect }
+import ./history { Preview }
 import ./ledger
 import ./lists
 import ./naming { Synonym }
@@ -40,12 +40,8 @@ export mutation remove(_: Staff, edit db: State, edit tx: Tx, seen: Seen<synonym
   history.record(edit db, edit tx, :removed_synonym(found.old_name, found.new_name), before)
 }
 
-// A refusal is an answer here, since a page that follows a query keeps the old result if it fails.
-// `count` is how many synonyms would be added or removed.
-pub type Preview = refused(why: Text) | allowed(count: Int, effects: List<Effect>)
-
 export query preview_record(_: Staff, db: State, typed: Typed) -> Preview {
-  dry_run(db, trial => {
+  history.dry_run(db, trial => {
     added = read_new(trial, typed)
     add_all(edit trial, added)
     added.size
@@ -53,19 +49,11 @@ export query preview_record(_: Staff, db: State, typed: Typed) -> Preview {
 }
 
 export query preview_remove(_: Staff, db: State, id: Text) -> Preview {
-  dry_run(db, trial => {
+  history.dry_run(db, trial => {
     _ = saved(trial, id)
     take_out(edit trial, id)
     1
   })
-}
-
-fn dry_run(db: State, change: fn(edit State) -> Int fails calls.CallError) -> Preview {
-  var trial = copy db
-
-  // allow(lost-edit): This is a dry run.
-  count = change(edit trial) catch refusal { return :refused(refusal.message) }
-  :allowed(count, history.effects_between(db, trial))
 }
 
 fn saved(db: State, id: Str) -> Synonym {

@@ -7,8 +7,8 @@ import ../../src/history
 import ../../src/tree { Branch }
 import ../../src/tree_edits
 import ./branch_picker { BranchPicker }
-import ./history_screen { Effects }
 import ./layout { DialogButtons, Field, FormDialog }
+import ./preview { Outcome, can_go_ahead }
 
 const example = "Carnivora, Felidae, Lynx\nCarnivora, Ursidae\nSirenia"
 
@@ -77,6 +77,8 @@ pub view RenameDialog(branch: Branch, on.close) {
   </FormDialog>
 }
 
+const promise = "You'll see what this does to each lab's credit before you move it."
+
 pub view MoveDialog(branch: Branch, nodes: [Node], on.close) {
   var typed = ""
   live decision = calls.deciding_on(branch)
@@ -107,20 +109,20 @@ pub view MoveDialog(branch: Branch, nodes: [Node], on.close) {
         />
       </label>
       if @chosen is some(home) {
-        <MovePreview id={branch.id} parent_id={home.id}/>
+        <MovePreview id={branch.id} parent_id={home.id} on.cancel={on.close()}/>
       } else {
-        <p class="muted">"You'll see what this does to each lab's credit before you move it."</p>
+        <p class="muted">{promise}</p>
+        <DialogButtons submit="Move it" on.cancel={on.close()}/>
       }
-      <DialogButtons submit="Move it" on.cancel={on.close()}/>
     </form>
   </FormDialog>
 }
 
-view MovePreview(id: Text, parent_id: Text) {
+// Enter doesn't send a form whose button is disabled.
+view MovePreview(id: Text, parent_id: Text, on.cancel) {
   live preview = Server.history.preview_move(id, parent_id)
 
-  <div role="status">
-    <h3>"What this would do"</h3>
-    if @preview is some(effects) { <Effects effects={effects}/> }
-  </div>
+  if @preview is none and @preview.failure is none { <p class="muted">{promise}</p> }
+  <Outcome preview={@preview} failure={@preview.failure}/>
+  <DialogButtons submit="Move it" disabled={not can_go_ahead(@preview)} on.cancel={on.cancel()}/>
 }

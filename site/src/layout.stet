@@ -63,9 +63,9 @@ fn confirm_discard() -> Bool {
 }
 
 // The end of a dialog's form.
-pub view DialogButtons(submit: Str, on.cancel) {
+pub view DialogButtons(submit: Str, disabled: Bool = false, on.cancel) {
   <footer>
     <button type="button" on.click={on.cancel()}>"Cancel"</button>
-    <button class="primary">{submit}</button>
+    <button class="primary" disabled={disabled}>{submit}</button>
   </footer>
 }

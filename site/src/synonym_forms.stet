@@ -1,14 +1,14 @@
 // The dialogs in which a curator changes the synonyms. Each shows what the change would do to the
 // credit before it offers to make it.
-import calls { CallError, Seen }
+import calls { Seen }
 import icons { Icon }
 import widgets/toasts
-import ../../src/synonym_edits { Preview, Typed }
+import ../../src/synonym_edits { Typed }
 import ../../src/synonym_uses { Uses }
 import ../../src/synonyms { Synonym }
-import ./history_screen { Effects }
 import ./layout { DialogButtons, Field, FormDialog }
 import ./parts { LabName, StatusLabel }
+import ./preview { Outcome, can_go_ahead }
 
 // Goes on a line's row. Its table draws the dialog, so that it stays if the row moves.
 pub view SynonymButton(written: Str, on.press) {
@@ -170,21 +170,5 @@ view LinesUsingIt(uses: Uses) {
     }
     if @more > 0 { <p>"And {@more.with_commas()} more."</p> }
     <p class="muted">"This leaves out drafts, which only their own lab can see."</p>
-  </div>
-}
-
-fn can_go_ahead(preview: Preview?) -> Bool { preview is some(:allowed(count, _)) and count > 0 }
-
-view Outcome(preview: Preview?, failure: CallError?, children: view()) {
-  <div role="status">
-    match preview {
-      some(:allowed(_, effects)) => {
-        <h3>"What this would do"</h3>
-        children()
-        <Effects effects={effects}/>
-      }
-      some(:refused(why)) => <p class="alert danger">{why}</p>
-      none => if failure is some(error) { <p class="alert danger">{error.message}</p> }
-    }
   </div>
 }
