@@ -1,8 +1,9 @@
 // What a lab's paste or edit saves, when its names aren't as plain as "Felis catus".
-import calls { Seen }
+import calls { Edit, Seen }
 import server/scenarios { TestClient }
 import ./consortium { draft, founded, hand_in, line_of, lines_of, this_quarter }
-import ./lists { renamed }
+import ./lines { Line }
+import ./lists { Details, renamed }
 import ./main { play }
 
 with scenarios
@@ -93,5 +94,41 @@ test "no paste or edit saves an epithet that stands for an unnamed species" {
     }
 
     expect lines_of(ann) == [waiting, drafted]
+  })
+}
+
+test "a hyphen doesn't get an unnamed species past a paste" {
+  play(() => {
+    ann = founded().ann
+    for typed in ["Felis s-p", "Felis in-det"] {
+      expect draft(ann, typed) fails e
+        and e.message == "Line 1: “{typed}” isn't a genus and a species, such as Lynx pardinus."
+    }
+
+    draft(ann, "Echinochloa crus-galli, GCA_900205405.1")
+    expect lines_of(ann).map(it => "{it.species}|{it.assembly}")
+      == ["Echinochloa crus-galli|GCA_900205405.1"]
+  })
+}
+
+const has_control = "An assembly can't have a control character in it."
+
+fn with_assembly(line: Line, assembly: Str) -> Edit<Details> {
+  was = Details { species: line.species, assembly: line.assembly }
+  Edit.of(was, Details { ..was, assembly })
+}
+
+test "an assembly with a NUL in it is refused, in a paste or an edit" {
+  play(() => {
+    ann = founded().ann
+    expect draft(ann, "Felis catus\nFelis chaus, GCA\u{0}_1") fails e
+      and e.message == "Line 2: {has_control}"
+    expect lines_of(ann).is_empty()
+
+    draft(ann, "Felis chaus")
+    line = line_of(ann, "Felis chaus")
+    expect ann.send(Server.lists.edit_draft(line.id, with_assembly(line, "GCA\u{0}_1"))) fails e
+      and e.message == has_control
+    expect lines_of(ann) == [line]
   })
 }
