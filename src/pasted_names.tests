@@ -1,6 +1,7 @@
 // What a lab's paste or edit saves, when its names aren't as plain as "Felis catus".
 import calls { Edit, Seen }
 import server/scenarios { TestClient }
+import ../share/latin
 import ./consortium { draft, founded, hand_in, line_of, lines_of, this_quarter }
 import ./lines { Line }
 import ./lists { Details, renamed }
@@ -74,6 +75,10 @@ test "any other first row is saved or refused, and is never left out" {
   })
 }
 
+const unnamed_epithets: List<Text> = [
+  "sp", "spp", "cf", "aff", "name", "species", "ssp", "indet", "nov",
+]
+
 test "no paste or edit saves an epithet that stands for an unnamed species" {
   play(() => {
     all = founded()
@@ -81,7 +86,7 @@ test "no paste or edit saves an epithet that stands for an unnamed species" {
     hand_in(ann, "Felis catus")
     draft(ann, "Felis chaus")
     [waiting, drafted] = lines_of(ann)[..] else panic("there are two")
-    for epithet in ["sp", "spp", "cf", "aff", "name", "species", "ssp", "indet", "nov"] {
+    for epithet in unnamed_epithets {
       for typed in spellings("Felis {epithet}") + ["Morus [plant] {epithet}"] {
         for reply in [
           ann.post_call(Server.lists.add_drafts(all.kew, this_quarter, "Lynx lynx\n{typed}")),
@@ -130,5 +135,50 @@ test "an assembly with a NUL in it is refused, in a paste or an edit" {
     expect ann.send(Server.lists.edit_draft(line.id, with_assembly(line, "GCA\u{0}_1"))) fails e
       and e.message == has_control
     expect lines_of(ann) == [line]
+  })
+}
+
+// With and without a hyphen between each two letters.
+fn hyphenations(word: Str) -> List<Text> {
+  var found: List<Text> = [word[..1]]
+  for at in 1..word.size {
+    found = found.flat_map(start => ["", "-"].map(gap => Text("{start}{gap}{word[at..at + 1]}")))
+  }
+
+  found
+}
+
+// Everything that a lab or a curator types as a species is read by this one function.
+test "hyphens never decide whether an epithet is allowed" {
+  for epithet in unnamed_epithets + ["spa", "nova", "noname", "affinis"] {
+    for spelling in hyphenations(epithet) {
+      is_read = latin.read_species("Felis {spelling}") is not none
+      expect is_read == not unnamed_epithets.has(epithet)
+    }
+  }
+}
+
+test "no paste or edit saves an assembly with any control character in it" {
+  play(() => {
+    all = founded()
+    ann = copy all.ann
+    hand_in(ann, "Felis catus")
+    draft(ann, "Felis chaus")
+    [waiting, drafted] = lines_of(ann)[..] else panic("there are two")
+    for code in u8(0)..=0x9f {
+      if 0x20 <= code <= 0x7e { continue }
+      assembly: Text = "GCA{Char(code)}1"
+      for reply in [
+        ann.post_call(Server.lists.add_drafts(all.kew, this_quarter, "Lynx lynx, {assembly}")),
+        ann.post_call(Server.lists.edit_draft(drafted.id, with_assembly(drafted, assembly))),
+        ann.post_call(Server.lists.resubmit(Seen.of(waiting), with_assembly(waiting, assembly))),
+      ] {
+        expect reply.status() == 400
+      }
+    }
+
+    expect lines_of(ann) == [waiting, drafted]
+    draft(ann, "Lynx lynx, mLynx ~1\u{a0}é 🧬")
+    expect line_of(ann, "Lynx lynx").assembly == "mLynx ~1\u{a0}é 🧬"
   })
 }
