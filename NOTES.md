@@ -49,9 +49,10 @@ Synonyms:
 
 ## Other rules
 - A species is two Latin words in plain letters, and case, spacing and hyphens are ignored, so "crus-galli" repeats "crusgalli". Subspecies are refused.
-- A paste or an edit refuses the epithets sp, spp, cf, aff, name, species, ssp, indet and nov. A line that already has one still opens and earns, and can be handed in or resubmitted as it is. Any edit of it, even of its assembly, has to correct the name.
+- A paste or an edit refuses the epithets sp, spp, cf, aff, name, species, ssp, indet and nov, wherever their hyphens are. A line that already has one still opens and earns, and can be handed in or resubmitted as it is. Any edit of it, even of its assembly, has to correct the name.
 - Wherever a branch's name or a species' genus is entered, a hyphen between two letters is dropped, in a tag too. So "Pseudo-nitzschia" is saved and shown as Pseudonitzschia, and any other hyphen is refused.
 - An assembly is optional. The curator judges whether a species is finished.
+- A paste or an edit refuses an assembly that has a control character, once the white space at its ends has been dropped. A line that already has one is treated as an old "Felis indet" is, so any edit of it has to correct the assembly.
 - If two genera or other branches of one rank share a name, one takes a tag, as in "Morus [plant]", and its species are written "Morus [plant] alba".
 - On a lab's list and in the curator's queue, a draft, waiting or returned line names every other genus in the tree that differs from its current name's only by a tag, with its order and family. That stops nobody from handing in or accepting, and changes no forecast.
 - A quarter's list has up to 2,000 lines. A lab can't add a line, or change a line's name, so that a list has one species twice, under one name or two. It may list a species again in another quarter, where it's a repeat.

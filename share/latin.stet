@@ -83,11 +83,14 @@ pub fn read_branch_name(typed: Str) -> BranchName? {
   BranchName.of("{initial.upper_ascii()}{try lower.strip_prefix(initial)}")
 }
 
+// These come from a heading or an unnamed species. Epithet allows some, as saved lines have them.
+const non_epithets: List<Text> = [
+  "sp", "spp", "cf", "aff", "name", "species", "ssp", "indet", "nov",
+]
+
 pub fn read_species(typed: Str) -> Species? {
   lower = tidy(typed)
   (genus, some(epithet)) = lower.cut_last(' ') else return none
-
-  // These come from a heading or an unnamed species. Epithet allows them, as saved lines have them.
-  if epithet is "name" | "species" | "ssp" | "indet" | "nov" { return none }
+  if non_epithets.has(epithet.replace("-", "")) { return none }
   Species { genus: try read_branch_name(genus), epithet: try Epithet.of(Text(epithet)) }
 }

@@ -207,9 +207,14 @@ fn read_row(row: pasted.Row, listed: Listed) -> (Species, Assembly) {
   (species, read_assembly(row.cells.get(1) else ""))
 }
 
+// Assembly allows control characters, as saved lines have them.
 fn read_assembly(typed: Str) -> Assembly {
-  Assembly.of(Text(unicode.trim(typed)))
-    else fail calls.invalid("Keep the assembly to 100 characters.")
+  trimmed = unicode.trim(typed)
+  if trimmed.has_controls() {
+    fail calls.invalid("An assembly can't have a control character in it.")
+  }
+
+  Assembly.of(Text(trimmed)) else fail calls.invalid("Keep the assembly to 100 characters.")
 }
 
 pub fn read_species(typed: Str) -> Species {
