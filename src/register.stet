@@ -72,8 +72,9 @@ export query list(user: User, db: State, query: Query) -> Register {
   var found = described(db, user, ledger.accepted(db))
   (words, lab_ids, novelties) =
     (query.search_words(), query.filter_values("lab"), query.filter_values("novelty"))
+  spellings = words.map(word => (word, latin.for_search(word)))
   renamed = current_names_of(db, words)
-  found.retain(it => has_words(it, words) or renamed.has(it.species.replace("-", "")))
+  found.retain(it => has_words(it, spellings) or renamed.has(it.species.replace("-", "")))
   found.retain(it => lab_ids.is_empty() or lab_ids.has(it.lab.id))
   found.retain(it => novelties.is_empty() or novelties.has(it.novelty.name))
 
@@ -89,14 +90,13 @@ export query list(user: User, db: State, query: Query) -> Register {
   Register { page: query.page_of(found), labs: labs.tags(db).values() }
 }
 
-// Hyphens count in an assembly, but not in a Latin name.
-fn has_words(row: Accepted, words: [Text]) -> Bool {
+// Hyphens count in an assembly, but not in a Latin name, so each word comes with and without its
+// own.
+fn has_words(row: Accepted, words: [(Text, Text)]) -> Bool {
   if words.is_empty() { return true }
   Lineage { order, family } = row.lineage
   names = latin.for_search("{row.species} {row.written} {order} {family}")
-  words.all(
-    word => names.contains(word.replace("-", "")) or text_search.contains(row.assembly, word)
-  )
+  words.all(((typed, plain)) => names.contains(plain) or text_search.contains(row.assembly, typed))
 }
 
 // The identity of the current name of each old name that the words spell, however they're spaced.

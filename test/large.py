@@ -71,6 +71,7 @@ def load_screens(member, curator, synonym):
         (member, [("coverage/outline", {}), ("register/earliest_in", {"id": first_order(member)})]),
         (member, [("bare/openings", {})]),
         (member, [("register/list", {"query": {"search": "genus"}})]),
+        (member, [("register/list", {"query": {"search": synonym.replace("s", "s-")}})]),
         (member, [("synonyms/list", {"query": {"search": "genus", "sort": "new_name"}})]),
         (member, [("synonyms/list", {"query": {"sort": "-lines"}})]),
         (curator, [("synonyms/list", {"query": {"sort": "-lines"}})]),
@@ -120,6 +121,7 @@ def chain_synonyms(member, curator):
     check_top_synonym(member, curator, "lines", names[0], 1)
     check_top_synonym(member, curator, "-lines", names[-2], 10_000)
     load_screens(member, curator, names[-2])
+    assert member.call("register/list", query={"search": names[0]})["page"]["total"] == 10_000
     member.call("register/as_csv")
     loop = curator.call("synonym_edits/preview_record", typed={"paste": f"{names[-1]},{names[0]}"})
     assert "back to itself" in str(loop), loop
