@@ -1,7 +1,7 @@
 # Notes
 
 ## Open questions
-- Should a synonym's number of lines include those that its reader may not see? The ticket counts lines that aren't accepted, and shows everyone the column. But one number for all would tell a lab which species a rival is working on, and tell the curator what's drafted. So each person's number leaves out the lines that are hidden from them, and two people may see different numbers. The curator can therefore remove a synonym that only a draft uses without hearing of that draft.
+None.
 
 ## Rules that always hold
 Who may see and do what:
@@ -44,7 +44,7 @@ Synonyms:
 - The line itself keeps what the lab wrote, its status and its time.
 - Removing a synonym undoes only that step, and removing one just after recording it restores every lab's credit.
 - A line uses each synonym on the way from the name that its lab wrote to its current name. It counts once for each of those, and for no other.
-- A synonym's number of lines counts just those that its reader may see. For a lab, that's every accepted line and all of its own. For a curator, it's every line but the drafts.
+- A synonym's number of lines counts just those that its reader may see. For a lab, that's every accepted line and all of its own. For a curator, it's every line but the drafts, so the curator isn't told that a draft uses it.
 - A synonym's number in the column agrees with its removal dialog.
 
 ## Other rules

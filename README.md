@@ -31,7 +31,11 @@ These are the rules:
 - **No two lines tie** (src/valid.stet). No change makes a tie, whatever the clock says, and a new release doesn't start on data that has one.
   - Only tested: that lines handed in together keep the order that they were added in.
 - **Who may change what** (src/rules.stet). Only a line's own lab edits it, and nobody edits or removes it while it's accepted. A line that's resubmitted, or is changed while it's waiting, gets the present time and goes behind all that came before. Only a curator accepts or returns a line, and they change nothing of it but its status and the reason for a return. Only a curator changes the tree, the synonyms, the labs or who is in them.
-  - Only tested: that saving a waiting line unchanged keeps its time. REVIEWS.md has a case where it doesn't.
+  - Only tested: that saving a waiting line unchanged keeps its time.
+- **A save doesn't hide a return** (src/lists.stet). Resubmitting leaves a returned line as it is, unless the editor says that it showed the line as returned, with that reason and that time.
+  - Only tested: that the editor says what it really showed, that it stays open with the reason, and that a draft's Save leaves a returned line alone.
+- **Drafts go to the list that they were typed for** (src/lists.stet). A paste only adds drafts, and only for the lab and quarter that it names. By the rule on who may change what, that has to be its sender's lab.
+  - Only tested: that the dialog names the lab and quarter that it was opened for, and says why it's refused.
 - **The history** (src/rules.stet, src/history.stet). Accepting a line, undoing that, moving a branch or changing the synonyms always adds a row, made by comparing the credit before with the credit after. The row records which curator did it and when, and nobody rewrites or removes it. It's shown with that time and that curator's present name, which they can change, even to someone else's.
   - Only tested: the comparing itself, each lab's gain or loss, the row's words, and that every row is shown.
   - A release that changes how credit is worked out adds no row.
@@ -51,11 +55,12 @@ These are checked on every change, and aren't proved:
 - A curator is in no lab. Each line and seat has its lab, and no lab is removed.
 - Only a curator sets someone else's name.
 
-The rest is only tested, including the forecasts, the notes that name a line's namesakes, keeping outsiders out, hiding email addresses and all of the page. `stet test` does these:
-- It plays drawn runs of drafting, handing in, resubmitting, accepting, returning, undoing, editing the tree and changing synonyms, with restarts and with the clock set back. After each step it compares the standings, the bare branches, the lists, the queue, the synonyms, each reader's numbers of lines, the lines in each removal dialog and the history with a plain model (src/model.tests).
+The rest is only tested, including the forecasts, the searches, which names and assemblies are refused, the notes that name a line's namesakes, keeping outsiders out, hiding email addresses and all of the page. `stet test` does these:
+- It plays drawn runs of drafting, handing in, resubmitting, accepting, returning, undoing, editing the tree and changing synonyms, with restarts and with the clock set back. After each step it compares the standings, the bare branches, the lists, the queue, the synonyms, each reader's numbers of lines, the lines in each removal dialog, a search by a synonym and the history with a plain model (src/model.tests).
 - It tries every export as each kind of outsider, and plays scenes twice with only a secret changed (src/access.tests).
-- It plays scenes with several people, races, lost replies and restarts.
-- With `--scripts`, it also opens the built app in Chromium, runs it with 10,000 species, a chain of 10,000 synonyms and a lab that sends the most that it can, and starts it on data that an earlier release saved. Those last two need Python 3.
+- It plays scenes with several people, races, lost replies and restarts. Among them are saves that cross returns, changes of lab and quarter under an open dialog, and previews that are late, lost or refused.
+- It types drawn parts of names, with hyphens anywhere, into each table's search and each picker of branches.
+- With `--scripts`, it also opens the built app in Chromium, runs it with 10,000 species, a chain of 10,000 synonyms and a lab that sends the most that it can, and starts it on data that earlier releases saved. Those last two need Python 3.
 
 ## Finding your way
 - src/ is the server. Start with state.stet, rules.stet, access.stet and priority.stet. naming.stet follows the synonyms, and ledger.stet joins the lines to the tree. Credit is worked out for each request, and only its history is saved.
@@ -63,7 +68,7 @@ The rest is only tested, including the forecasts, the notes that name a line's n
 - The page uses Stet's data table, tree view, zoomable frame, dialogs, menus, tabs, comboboxes, tooltips and toasts. It leaves out the tree view's moving by drag, since a move can shift credit between labs, and so needs a preview first. The ten lines in a synonym's removal dialog are a plain list, since they have one order and no pages. The round drawing is its own, since there's no part for charts.
 
 ## How large it can grow
-Each request works out all the credit, within 256 MiB. That takes about 30 ms with 10,000 accepted species and 0.5 s with 160,000, and at about that size accepting more is refused. Each request also follows all the synonyms once or a few times, however they chain. With 10,000 of each, every screen loaded in Chromium in under 0.3 s, and with 100,000 synonyms a lab's list took the server 0.2 s. The Synonyms screen and its removal dialog each go through every line that their reader may see. Their calls took the server under 0.1 s with 10,000 of each, in one chain or all leading to one name, and under 0.2 s with 120,000 of the longest returned lines as well. The review screen loads every waiting and returned line, so it can still fail if many labs are at their limit at once, as it did with 108,000 of the longest lines. Each line carries its namesakes too, so it also failed with 10,000 of those whose genus had 40 namesakes, though not with 20. For more room, raise `memory` in src/routes.stet. Nothing limits how often someone who is signed in may call.
+Each request works out all the credit, within 256 MiB. That takes about 30 ms with 10,000 accepted species and 0.5 s with 160,000, and at about that size accepting more is refused. Each request also follows all the synonyms once or a few times, however they chain. With 10,000 of each, every screen loaded in Chromium in under 0.3 s, and with 100,000 synonyms a lab's list took the server 0.2 s. The Synonyms screen and its removal dialog each go through every line that their reader may see. Their calls took the server under 0.1 s with 10,000 of each, in one chain or all leading to one name, and under 0.2 s with 120,000 of the longest returned lines as well. A search of 10,000 accepted species took the server 0.1 s with 100,000 synonyms. The page searches the returned lines itself, and with 10,000 of them a search that has a hyphen took 0.1 s for each key. The review screen loads every waiting and returned line, so it can still fail if many labs are at their limit at once, as it did with 108,000 of the longest lines. Each line carries its namesakes too, so it also failed with 10,000 of those whose genus had 40 namesakes, though not with 20. For more room, raise `memory` in src/routes.stet. Nothing limits how often someone who is signed in may call.
 
 ## Putting it online
 A release from before synonyms refuses data in which one was ever recorded, so back up before upgrading.
