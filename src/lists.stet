@@ -108,6 +108,8 @@ export mutation resubmit(
     }
   }
 
+  claim db.has_only_resubmitted(old db, tx.now)
+
   OpenLine { id, lab_id, line } = access.line_to_change(db, user, seen.value.id)
   if line.status is :draft { fail calls.invalid("That line hasn't been handed in yet.") }
   if line.status is :returned {

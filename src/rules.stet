@@ -257,6 +257,18 @@ pub spec fn State.has_only_handed_in(self, before: State, now: Moment) -> Bool {
   }
 }
 
+pub spec fn State.has_only_resubmitted(self, before: State, now: Moment) -> Bool {
+  every id: Text {
+    (earlier, later) = (before.lines.row(id), @lines.row(id))
+    later == earlier
+      or (opened(earlier)?.status is some(:waiting | :returned)
+        and opened(later)?.status == :waiting
+        and opened(later)?.stamp is some(stamp)
+        and stamp.at == now
+        and before.last_turn < stamp.turn <= @last_turn)
+  }
+}
+
 pub spec fn State.has_only_decided(self, before: State) -> Bool {
   every id: Text {
     (earlier, later) = (before.lines.row(id), @lines.row(id))
