@@ -95,14 +95,12 @@ fn open_picker(picker: Picker) -> (BrowserTab, List<Text>) {
   (tab, names)
 }
 
-test "a picker offers exact matches, then beginnings, then the rest, and says if it has more" (
-  seed: u64,
-) {
+test "a picker offers exact matches, then beginnings, then the rest, and says if it has more" {
   set_time_limit(5m)
   play(() => {
     picker = each(Picker.all)
     (tab, options) = open_picker(picker)
-    var rng = random.new(seed)
+    var rng = random.new(u64(each(0..3)))
     for size in 1..=7 {
       sought = List.filled_by(size, _ => ["a", "b"][rng.below(2)]).join("")
       at = rng.below(size + 1)

@@ -176,12 +176,12 @@ fn with_hyphens(word: Str, edit rng: random.Rng) -> Text {
   typed
 }
 
-test "a search ignores the hyphens in Latin names, and no others" (seed: u64) {
+test "a search ignores the hyphens in Latin names, and no others" {
   set_time_limit(5m)
   play(() => {
     (tab, rows) =
       open_table(each("/species", "/lists", "/review?pile=returned", "/bare", "/synonyms"))
-    var rng = random.new(seed)
+    var rng = random.new(u64(each(0..4)))
     for _ in 0..12 {
       names = rows[rng.below(rows.size)].names
       parts = List.filled_by(1 + rng.below(2), _ => part_of(names, edit rng))

@@ -60,10 +60,10 @@ test "a changed save that crosses a return stays in the editor, to be resubmitte
 
 const rounds = 12
 
-test "a save resubmits a returned line only if its editor had shown that return" (seed: u64) {
+test "a save resubmits a returned line only if its editor had shown that return" {
   set_time_limit(5m)
   play(() => {
-    var story = Story { all: founded(four_orders), rng: random.new(seed) }
+    var story = Story { all: founded(four_orders), rng: random.new(u64(each(0..10))) }
     tab = story.all.ann.open_tab("/lists")
     for _ in 0..rounds { story.play_round(tab) }
   })
