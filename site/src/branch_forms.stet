@@ -84,7 +84,7 @@ pub view MoveDialog(branch: Branch, nodes: [Node], on.close) {
   live decision = calls.deciding_on(branch)
   live homes = nodes
     .map(it => it.branch)
-    .filter(it => { it.rank.below() == branch.rank and branch.parent_id != it.id })
+    .filter(it => it.rank.below() == branch.rank and branch.parent_id != it.id)
 
   live chosen = branch_picker.named(@homes, @typed)
   live label = if branch.rank is :genus { "Its new family" } else { "Its new order" }

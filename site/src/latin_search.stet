@@ -3,9 +3,9 @@ import fields
 import extra/data_table { Query }
 import ../../share/latin
 
-// The table looks for each word as it's typed. So `spellings` has the record's names without their
-// hyphens, and any typed word that's in those but for its own. A column has to say that it
-// `also_shows` this field.
+// The table looks for each word just as it's typed. So `spellings` has the record's names without
+// their hyphens, and then each typed word that has hyphens and would match without them. The first
+// column has to say that it `also_shows` this field.
 pub data Spelled<T> { record: T, spellings: Text }
 
 pub Spelled<T: fields.Fields> is fields.Fields
