@@ -86,9 +86,9 @@ test "neither a rival nor a newcomer can tell whether a lab has any such lines" 
 
     // A later decision mustn't carry the secret into the history or the standings.
     all.accept(all.bo, "Felis catus")
-    all.move("Felis", "Muridae")
-    all.record("Canis lupus", "Manis lupus")
-    all.record("Mus musculus", "Felis catus")
+    all.move_branch("Felis", "Muridae")
+    all.record_synonym("Canis lupus", "Manis lupus")
+    all.record_synonym("Mus musculus", "Felis catus")
   })
 }
 
@@ -142,7 +142,10 @@ test "a rival can't tell from the synonyms' numbers what a lab is working on" wi
   set_time_limit(5m)
   two_worlds.run(play, worlds => {
     all = founded()
-    for name in ["Felis catus", "Mus musculus", "Canis lupus"] { all.record(name, "{name}a") }
+    for name in ["Felis catus", "Mus musculus", "Canis lupus"] {
+      all.record_synonym(name, "{name}a")
+    }
+
     _ = worlds.secretly(
       owner: all.ann,
       outsiders: [copy all.bo],
@@ -173,7 +176,7 @@ test "a curator can't tell whether a draft uses a synonym" with scenarios {
 }
 
 fn try_tree_edits(all: Consortium) {
-  all.move("Dugong", "Felidae")
+  all.move_branch("Dugong", "Felidae")
   renaming = Server.tree_edits.rename(all.branch("Felidae").id, Edit.of("Felidae", "Felinae"))
   _ = all.curator.post_call(renaming)
   _ = all.curator.post_call(

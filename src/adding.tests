@@ -5,7 +5,7 @@ import time
 import server/scenarios { wait }
 import ../share/quarter { Quarter }
 import ./access { Seat }
-import ./consortium { Consortium, founded, four_orders, lines_of, this_quarter }
+import ./consortium { Consortium, founded, four_orders, lines_of }
 import ./main { play }
 import ./people { id_of, invited }
 import ./sheets

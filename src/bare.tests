@@ -1,6 +1,6 @@
 import test_tabs { css }
 import server/scenarios { wait }
-import ./coverage { under_way }
+import ./consortium { under_way }
 import ./main { play }
 
 test "only the largest bare branches are listed, with what each is worth"
@@ -16,7 +16,7 @@ test "only the largest bare branches are listed, with what each is worth"
       "Rattus Rodentia › Muridae", "Genus", "Rattus", "10 New genus",
     ]
 
-    all.move("Mus", "Felidae")
+    all.move_branch("Mus", "Felidae")
     tab.reload()
     expect tab.texts(css(".branch-link")) == ["Rodentia", "Sirenia", "Ursidae"]
     expect tab.texts(css(".stats dd:first-of-type")) == ["2", "1", "0"]

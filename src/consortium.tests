@@ -1,10 +1,13 @@
-// A small consortium for the scenes to share.
+// A small consortium, and every helper that scenes of more than one feature use.
 import calls { Seen }
+import test_tabs { BrowserTab, css }
 import extra/data_table { Query }
 import server/scenarios { TestClient }
 import ../share/quarter { Quarter }
 import ./account { signed_in }
 import ./coverage
+import ./credit
+import ./history
 import ./labs
 import ./lines { Line }
 import ./lists
@@ -64,6 +67,23 @@ pub fn founded(rows: Str = small_tree) -> Consortium {
   Consortium { curator, ann, bo, kew, sanger }
 }
 
+// Kew has 100 + 3 + 0, and Sanger has 30 + 10 + 100, of which the last is from last year. Sanger's
+// dugong is still waiting.
+pub fn under_way() -> Consortium {
+  all = founded()
+  last_year = Quarter { year: 2026, number: 4 }
+  hand_in(all.ann, "Felis catus\nFelis chaus")
+  hand_in(all.bo, "Canis lupus, GCA_1\nLynx lynx")
+  hand_in(all.bo, "Mus musculus", last_year)
+  hand_in(all.ann, "Canis lupus")
+  lines = lines_of(all.bo) + lines_of(all.bo, last_year) + lines_of(all.ann)
+  all.curator.send(Server.review.accept(Seen.of(lines)))
+  hand_in(all.bo, "Dugong dugon")
+  all
+}
+
+// ## The tree
+
 pub fn Consortium.branch(self, name: Str) -> tree.Branch {
   outline = @curator.send(Server.coverage.outline()).map(it => it.branch)
   copy (outline.first_where(branch => branch.name == name) else panic("it's not in the tree"))
@@ -80,13 +100,15 @@ pub fn Consortium.subtree(self, name: Str) -> Seen<List<tree.Branch>> {
   Seen.of(found.sorted_by(it => it.id[..]))
 }
 
-pub fn Consortium.remove(self, name: Str) {
+pub fn Consortium.remove_branch(self, name: Str) {
   @curator.send(Server.tree_edits.remove(@branch(name).id, @subtree(name)))
 }
 
-pub fn Consortium.move(self, name: Str, parent: Str) {
+pub fn Consortium.move_branch(self, name: Str, parent: Str) {
   @curator.send(Server.tree_edits.move(Seen.of(@branch(name)), @branch(parent).id))
 }
+
+// ## A lab's lines
 
 pub fn draft(member: TestClient, text: Str, quarter: Quarter = this_quarter) {
   lab_id = member.send(Server.sheets.sheet(quarter)).lab_id
@@ -110,6 +132,8 @@ pub fn hand_in(member: TestClient, text: Str, quarter: Quarter = this_quarter) {
   member.send(Server.lists.hand_in(drafts_of(member, quarter)))
 }
 
+// ## The curator's decisions
+
 pub fn Consortium.accept(self, member: TestClient, species: Str) {
   @curator.send(Server.review.accept(Seen.of([line_of(member, species)])))
 }
@@ -132,12 +156,14 @@ pub fn Consortium.hand_in_and_accept(self, member: TestClient, species: Str) {
   @accept(member, species)
 }
 
+// ## The synonyms
+
 // Returns how many were new.
 pub fn Consortium.paste_synonyms(self, text: Str) -> Int {
   @curator.send(Server.synonym_edits.record(:paste(Text(text))))
 }
 
-pub fn Consortium.record(self, old_name: Str, new_name: Str) {
+pub fn Consortium.record_synonym(self, old_name: Str, new_name: Str) {
   _ = @curator.send(Server.synonym_edits.record(:single(Text(old_name), Text(new_name))))
 }
 
@@ -152,3 +178,21 @@ pub fn Consortium.synonym(self, old_name: Str) -> Synonym {
 pub fn Consortium.remove_synonym(self, old_name: Str) {
   @curator.send(Server.synonym_edits.remove(Seen.of(@synonym(old_name))))
 }
+
+// ## What's shown
+
+// Returns Kew's credit and then Sanger's.
+pub fn points(all: Consortium, quarter: Quarter? = none) -> (Int, Int) {
+  rows = all.bo.send(Server.credit.standings(quarter)).rows
+  (points_of(rows, all.kew), points_of(rows, all.sanger))
+}
+
+fn points_of(rows: [credit.Standing], lab_id: Str) -> Int {
+  (rows.first_where(it => it.lab.id == lab_id) else panic("every lab is listed")).points
+}
+
+// This counts only the first page.
+pub fn history_size(all: Consortium) -> Int { all.bo.send(Server.history.list(none)).stories.size }
+
+// Each line's current name, and then what its lab wrote if that differs.
+pub fn names_shown(tab: BrowserTab) -> List<Text> { tab.texts(css("main :is(.latin, .written)")) }

@@ -2,28 +2,11 @@ import calls { Seen }
 import test_tabs { css }
 import server/scenarios { becomes_true }
 import ./account { signed_in }
-import ./consortium { Consortium, founded, hand_in, lines_of }
+import ./consortium { founded, under_way }
 import ./main { play }
-import ./review
 import ./tree_edits
-import ../share/quarter
 
 with scenarios
-
-// Kew has 100 + 3 + 0, and Sanger has 30 + 10 + 100, of which the last is from last year. Sanger's
-// dugong is still waiting.
-pub fn under_way() -> Consortium {
-  all = founded()
-  last_year = quarter.Quarter { year: 2026, number: 4 }
-  hand_in(all.ann, "Felis catus\nFelis chaus")
-  hand_in(all.bo, "Canis lupus, GCA_1\nLynx lynx")
-  hand_in(all.bo, "Mus musculus", last_year)
-  hand_in(all.ann, "Canis lupus")
-  lines = lines_of(all.bo) + lines_of(all.bo, last_year) + lines_of(all.ann)
-  all.curator.send(Server.review.accept(Seen.of(lines)))
-  hand_in(all.bo, "Dugong dugon")
-  all
-}
 
 test "the first screen shows each lab's credit and how much is covered" with test_tabs {
   play(() => {

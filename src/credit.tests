@@ -2,8 +2,7 @@ import calls { Seen }
 import tasks
 import server/scenarios { anonymous, kill, move_clock, start }
 import ./account { joined }
-import ./consortium { draft, drafts_of, founded, hand_in, line_of, lines_of, this_quarter }
-import ./consortium { Consortium }
+import ./consortium { draft, drafts_of, founded, hand_in, line_of, lines_of, points, this_quarter }
 import ./history
 import ./lists { renamed }
 import ./main { play }
@@ -12,16 +11,6 @@ import ./sheets
 import ./tree_edits
 
 with scenarios
-
-// Returns Kew's credit and then Sanger's.
-pub fn points(all: Consortium, quarter: Quarter? = none) -> (Int, Int) {
-  rows = all.bo.send(Server.credit.standings(quarter)).rows
-  (points_of(rows, all.kew), points_of(rows, all.sanger))
-}
-
-fn points_of(rows: [Standing], lab_id: Str) -> Int {
-  (rows.first_where(it => it.lab.id == lab_id) else panic("every lab is listed")).points
-}
 
 test "priority goes to the earliest submission, whatever order the curator checks them in" {
   play(() => {
@@ -149,11 +138,11 @@ test "moving a genus or a family recalculates the credit" {
     hand_in(all.bo, "Lynx lynx")
     all.curator.send(Server.review.accept(Seen.of(lines_of(all.ann) + lines_of(all.bo))))
     expect points(all) == (100, 10)
-    all.move("Lynx", "Ursidae")
+    all.move_branch("Lynx", "Ursidae")
     expect points(all) == (100, 30)
-    all.move("Ursidae", "Sirenia")
+    all.move_branch("Ursidae", "Sirenia")
     expect points(all) == (100, 100)
-    all.move("Felis", "Ursidae")
+    all.move_branch("Felis", "Ursidae")
     expect points(all) == (100, 10)
   })
 }

@@ -3,15 +3,12 @@ import csv
 import test_tabs { BrowserTab, css }
 import server/scenarios { wait }
 import ./bare
-import ./consortium { five_cats, founded, hand_in, line_of }
-import ./credit { points }
+import ./consortium { five_cats, founded, hand_in, line_of, names_shown, points }
 import ./main { play }
 import ./register
 import ./tree_edits
 
 with scenarios, test_tabs
-
-pub fn names_shown(tab: BrowserTab) -> List<Text> { tab.texts(css("main :is(.latin, .written)")) }
 
 test "a synonym mends a forgotten tag, and the download has both names" {
   play(() => {
@@ -21,7 +18,7 @@ test "a synonym mends a forgotten tag, and the download has both names" {
     all.hand_in_and_accept(all.ann, "Morus alba")
     all.hand_in_and_accept(all.bo, "Morus bassanus")
     expect points(all) == (100, 3)
-    all.record("Morus alba", "Morus [plant] alba")
+    all.record_synonym("Morus alba", "Morus [plant] alba")
     expect points(all) == (100, 100)
     expect all.bo.send(Server.bare.openings()).map(it => it.name) == ["Carnivora"]
     sheet = csv.rows(all.bo.send(Server.register.as_csv()), ',')
@@ -38,7 +35,7 @@ test "a line's namesakes, and the genus that it waits for, are those of its curr
     all = founded(five_cats)
     all.curator.send(Server.tree_edits.place_genus("Morus", "Suliformes", "Sulidae"))
     hand_in(all.ann, "Felis alba")
-    all.record("Felis alba", "Morus [plant] alba")
+    all.record_synonym("Felis alba", "Morus [plant] alba")
     (list, queue) = (all.ann.open_tab("/lists"), all.curator.open_tab("/review"))
     for tab in [list, copy queue] {
       expect tab.texts(css(".latin ~ small")) == [
@@ -57,7 +54,7 @@ test "a search finds a line by either name, wherever it's listed" {
   play(() => {
     all = founded(five_cats)
     hand_in(all.ann, "Felis concolor\nLynx lynx")
-    all.record("Felis concolor", "Puma concolor")
+    all.record_synonym("Felis concolor", "Puma concolor")
     address = each("/lists", "/review?pile=returned", "/species")
     for species in ["Felis concolor", "Lynx lynx"] {
       if address == "/species" { all.accept(all.ann, species) }
@@ -82,7 +79,7 @@ test "two accepted lines of one list that share a name are both shown" {
   play(() => {
     all = founded(five_cats)
     hand_in(all.ann, "Felis concolor\nPuma concolor")
-    all.record("Felis concolor", "Puma concolor")
+    all.record_synonym("Felis concolor", "Puma concolor")
     queue = all.curator.open_tab("/review")
     queue.click("Accept Kew, Q1 2027")
     expect queue.has_text(css("dialog"), "Puma concolor (written as Felis concolor) and Puma")
@@ -106,7 +103,7 @@ test "the editor has what the lab wrote, and correcting a synonym still costs a 
     hand_in(all.ann, "Felis concolor")
     first_time = line_of(all.ann, "Felis concolor").handed_in else panic("it was handed in")
     wait(1h)
-    all.record("Felis concolor", "Puma concolor")
+    all.record_synonym("Felis concolor", "Puma concolor")
     tab = all.ann.open_tab("/lists")
     tab.click("Edit Felis concolor")
     expect tab.value("Species") == "Felis concolor" and tab.is_visible(no_need)

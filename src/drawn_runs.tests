@@ -239,12 +239,12 @@ fn Run.move(edit self, name: Text, parent: Text) {
   (preview, earlier) = (@all.curator.send(Server.history.preview_move(id, parent_id)), copy @model)
   if @model.has_namesake_in(parent, name) {
     expect preview is :refused(_)
-    _ = attempt(false, () => @all.move(name, parent))
+    _ = attempt(false, () => @all.move_branch(name, parent))
     return
   }
 
   :allowed(_, effects) = preview else panic("the move is allowed")
-  @all.move(name, parent)
+  @all.move_branch(name, parent)
   @model.parents[name] = parent
   for lab in labs {
     expect gain(effects, lab) == @model.earnings(lab).sum() - earlier.earnings(lab).sum()
@@ -264,7 +264,7 @@ fn Run.plant(edit self, genus: Text, family: Text) {
 
 fn Run.prune(edit self, name: Text) {
   doomed = @model.within(name)
-  if attempt(@model.accepted_on(name).is_empty(), () => @all.remove(name)) {
+  if attempt(@model.accepted_on(name).is_empty(), () => @all.remove_branch(name)) {
     @model.parents.retain((branch, _) => not doomed.has(branch))
   }
 }

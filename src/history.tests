@@ -1,7 +1,6 @@
 import test_tabs { css }
 import server/scenarios { kill, start, wait }
-import ./consortium { Consortium, founded, hand_in }
-import ./credit { points }
+import ./consortium { Consortium, founded, hand_in, points }
 import ./main { play }
 import ./people { invited }
 
@@ -16,8 +15,8 @@ test "a lab can see why its credit went down" with test_tabs {
     hand_in(all.bo, "Lynx lynx")
     all.accept(all.bo, "Lynx lynx")
     all.accept(all.ann, "Felis catus")
-    all.move("Lynx", "Canidae")
-    all.move("Mus", "Dugongidae")
+    all.move_branch("Lynx", "Canidae")
+    all.move_branch("Mus", "Dugongidae")
     all.reopen(all.ann, "Felis catus")
     tab.reload()
     expect tab.texts(css(".stories h2")) == [
@@ -53,7 +52,7 @@ test "the history goes on over pages, and adds up to each lab's credit" {
     hand_in(all.ann, "Felis catus\nLynx lynx")
     for species in ["Lynx lynx", "Felis catus"] { all.accept(all.ann, species) }
     for i in 0..20 {
-      all.move("Lynx", if i % 2 == 0 { "Muridae" } else { "Canidae" })
+      all.move_branch("Lynx", if i % 2 == 0 { "Muridae" } else { "Canidae" })
     }
 
     first = all.bo.send(Server.history.list(none))
@@ -72,7 +71,7 @@ test "each row names the curator who acted and the time, also after a restart" w
     wait(1h)
     ada.accept(all.ann, "Felis catus")
     wait(1h)
-    ben.move("Felis", "Canidae")
+    ben.move_branch("Felis", "Canidae")
     wait(1h)
     ada.reopen(all.ann, "Felis catus")
     if each(false, true) {

@@ -3,8 +3,7 @@ import calls { Edit }
 import test_tabs { css }
 import extra/data_table { Query }
 import server/scenarios
-import ./consortium { draft, founded, hand_in }
-import ./credit { points }
+import ./consortium { draft, founded, hand_in, points }
 import ./main { play }
 import ./register
 import ./tree_edits

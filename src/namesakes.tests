@@ -2,8 +2,7 @@
 import calls { Seen }
 import test_tabs { BrowserTab, css }
 import server/scenarios
-import ./consortium { draft, founded, hand_in, lines_of }
-import ./credit { points }
+import ./consortium { draft, founded, hand_in, lines_of, points }
 import ./main { play }
 import ./review
 import ./tree_edits

@@ -1,9 +1,7 @@
 // A curator sees what a change would do to the credit before they can make it.
 import test_tabs { BrowserTab, css }
 import server/scenarios { wait }
-import ./consortium { Consortium, founded, four_orders }
-import ./credit { points }
-import ./history
+import ./consortium { Consortium, founded, four_orders, history_size, points }
 import ./main { play }
 import ./tree_edits
 
@@ -80,18 +78,16 @@ fn Change.ask_for_preview(self, tab: BrowserTab) {
 fn Change.spoil(self, all: Consortium) {
   match self {
     :move => all.curator.send(Server.tree_edits.add_child(all.branch("Felidae").id, "Dugong [cat]"))
-    :record => all.remove("Echinochloa")
-    :remove => all.remove("Felis")
+    :record => all.remove_branch("Echinochloa")
+    :remove => all.remove_branch("Felis")
   }
 }
-
-fn count_deeds(all: Consortium) -> Int { all.ann.send(Server.history.list(none)).stories.size }
 
 test "no change goes ahead while its preview is late, lost or refused, and the dialog says why" {
   set_time_limit(5m)
   play(() => {
     all = with_cat_and_dugong()
-    all.record("Felis catus", "Puma catus")
+    all.record_synonym("Felis catus", "Puma catus")
     (change, trouble) = (each(Change.all), each("late", "lost", "refused", "refused once shown"))
     tab = all.curator.open_tab(change.address(all))
     if trouble == "late" { tab.set_network(:late_reply(20s), only: change.query) }
@@ -102,10 +98,10 @@ test "no change goes ahead while its preview is late, lost or refused, and the d
 
     if trouble != "late" { wait(10s) }
 
-    deeds = count_deeds(all)
+    rows = history_size(all)
     said = tab.texts(css("dialog [role=status] .danger")).join(" ")
     press_everything(tab, change.button)
-    expect count_deeds(all) == deeds and tab.is_disabled(change.button)
+    expect history_size(all) == rows and tab.is_disabled(change.button)
     if trouble.starts_with("refused") {
       expect said.contains(change.refusal)
       return
@@ -114,8 +110,8 @@ test "no change goes ahead while its preview is late, lost or refused, and the d
     expect said.contains("reach") == (trouble == "lost")
     tab.set_network(:ok)
     wait(30s)
-    expect count_deeds(all) == deeds and tab.is_visible("What this would do")
+    expect history_size(all) == rows and tab.is_visible("What this would do")
     tab.click(change.button)
-    expect count_deeds(all) == deeds + 1
+    expect history_size(all) == rows + 1
   })
 }

@@ -1,8 +1,7 @@
 import calls { Seen }
 import test_tabs { css }
 import server/scenarios { becomes_true, wait }
-import ./consortium { draft, founded, hand_in, line_of, lines_of }
-import ./credit { points }
+import ./consortium { draft, founded, hand_in, line_of, lines_of, points }
 import ./lists { renamed }
 import ./main { play }
 

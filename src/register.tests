@@ -1,8 +1,6 @@
 import test_tabs { css }
 import server/scenarios { wait }
-import ./consortium { founded, hand_in, line_of, lines_of }
-import ./coverage { under_way }
-import ./credit { points }
+import ./consortium { founded, hand_in, line_of, lines_of, points, under_way }
 import ./main { play }
 
 with scenarios

@@ -75,7 +75,7 @@ test "a species is accepted once its genus is in the tree, and then the genus ha
     expect lines_of(all.ann).all(it => it.status is :waiting)
     all.curator.send(Server.tree_edits.place_genus("Manis", "Pholidota", "Manidae"))
     all.accept(all.ann, "Manis javanica")
-    expect all.remove("Pholidota") fails e
+    expect all.remove_branch("Pholidota") fails e
       and e.message == "Manis has accepted species, so it has to stay in the tree."
   })
 }

@@ -23,9 +23,9 @@ test "an accepted species is found with hyphens that it lacks, and by its synony
     all.hand_in_and_accept(all.ann, "Echinochloa crusgalli")
     all.hand_in_and_accept(all.ann, "Puma concolor")
     hand_in(all.ann, "Puma yagouaroundi")
-    all.record("Felis couguar", "Felis concolor")
-    all.record("Felis concolor", "Puma concolor")
-    all.record("Felis yagouaroundi", "Puma yagouaroundi")
+    all.record_synonym("Felis couguar", "Felis concolor")
+    all.record_synonym("Felis concolor", "Puma concolor")
+    all.record_synonym("Felis yagouaroundi", "Puma yagouaroundi")
     tab = all.bo.open_tab("/species")
     expect found_by(tab, "Echinochloa crus-galli") == ["Echinochloa crusgalli"]
     for search in ["Felis", "Felis yagouaroundi"] { expect found_by(tab, search).is_empty() }
@@ -70,7 +70,7 @@ test "a synonym's old name is found however it's spaced, but only as the whole s
   play(() => {
     all = founded(four_orders)
     all.hand_in_and_accept(all.ann, "Echinochloa crus-galli")
-    all.record("Panicum [plant] crusgalli", "Echinochloa crusgalli")
+    all.record_synonym("Panicum [plant] crusgalli", "Echinochloa crusgalli")
     tab = all.bo.open_tab("/species")
     for search in ["Panicum [plant] crus galli", "Panicum[plant]-crus\u{2011}galli"] {
       expect found_by(tab, search) == ["Echinochloa crus-galli"]
@@ -134,7 +134,7 @@ const bare_rows: List<Findable> = [
 // Returns a tab on that screen, and the rows that it has.
 fn open_table(screen: Str) -> (BrowserTab, List<Findable>) {
   all = founded(four_orders)
-  all.record("Felis con-color", "Puma cou-guar")
+  all.record_synonym("Felis con-color", "Puma cou-guar")
   hand_in(all.ann, pasted_lines)
   seen = Seen.of(lines_of(all.ann))
   if screen == "/lists" { return (all.ann.open_tab(screen), line_rows) }

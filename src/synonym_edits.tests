@@ -2,9 +2,8 @@ import tasks
 import test_tabs { css }
 import server/scenarios { wait }
 import ./bare
-import ./consortium { Consortium, five_cats, founded, hand_in, lines_of }
+import ./consortium { Consortium, five_cats, founded, hand_in, history_size, lines_of, points }
 import ./coverage
-import ./credit { points }
 import ./main { play }
 import ./naming { numbered }
 import ./people { invited }
@@ -13,8 +12,6 @@ import ./sheets
 import ./tree_edits
 
 with scenarios
-
-pub fn history_size(all: Consortium) -> Int { all.bo.send(Server.history.list(none)).stories.size }
 
 fn bare_branches(all: Consortium) -> List<Text> {
   all.bo.send(Server.bare.openings()).map(it => it.name)
@@ -46,7 +43,7 @@ test "a synonym makes two names one species, until it's removed" {
       and effects.map(it => "{it.lab.name} {it.points}") == ["Sanger -3"]
     expect points(all) == (100, 13) and history_size(all) == 3
 
-    all.record("Felis concolor", "Puma concolor")
+    all.record_synonym("Felis concolor", "Puma concolor")
     expect points(all) == (100, 10) and history_size(all) == 4
     expect all.bo.send(Server.sheets.sheet(none)).rows.map(it => it.novelty?.points) == [0, 10]
     summary = all.bo.send(Server.coverage.summary())
@@ -99,9 +96,10 @@ test "an accepted line has to count in the tree, once the whole paste is in" {
   play(() => {
     all = founded(five_cats)
     all.hand_in_and_accept(all.ann, "Uncia uncia")
-    all.record("Uncia uncia", "Panthera uncia")
-    all.remove("Uncia")
-    expect all.remove("Panthera") fails e and e.message.starts_with("Panthera has accepted species")
+    all.record_synonym("Uncia uncia", "Panthera uncia")
+    all.remove_branch("Uncia")
+    expect all.remove_branch("Panthera") fails e
+      and e.message.starts_with("Panthera has accepted species")
     expect all.remove_synonym("Uncia uncia") fails e and e.message.starts_with("Uncia isn't in")
 
     rows = "Felis concolor, Puma concolor\nPanthera uncia, Irbis uncia"
@@ -116,7 +114,7 @@ test "a line that isn't accepted may come to count outside the tree, and then ha
   play(() => {
     all = founded(five_cats)
     hand_in(all.ann, "Uncia uncia")
-    all.record("Uncia uncia", "Irbis uncia")
+    all.record_synonym("Uncia uncia", "Irbis uncia")
     expect all.accept(all.ann, "Uncia uncia") fails e and e.message.starts_with("Irbis isn't in")
   })
 }
@@ -158,11 +156,11 @@ test "a paste has up to 5,000 rows, and a loop through all of them is found" {
 test "a synonym that has been replaced since the curator saw it isn't removed" {
   play(() => {
     all = founded(five_cats)
-    all.record("Felis uncia", "Uncia uncia")
+    all.record_synonym("Felis uncia", "Uncia uncia")
     removal = Server.synonym_edits.remove(Seen.of(all.synonym("Felis uncia")))
     all.remove_synonym("Felis uncia")
     expect all.curator.send(removal) fails e and e.kind is :not_found
-    all.record("Felis uncia", "Panthera uncia")
+    all.record_synonym("Felis uncia", "Panthera uncia")
     expect all.curator.send(removal) fails e and e.message.contains("changed since")
     expect all.synonyms().size == 1
   })

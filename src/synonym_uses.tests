@@ -48,7 +48,7 @@ fn accept_list(all: Consortium, member: TestClient, text: Str, quarter: Quarter)
 test "a line counts if its lab wrote the old name, even as a repeat in another quarter" {
   play(() => {
     all = founded(five_cats)
-    all.record("Felis concolor", "Puma concolor")
+    all.record_synonym("Felis concolor", "Puma concolor")
     expect_everyone_to_see(all, ["Felis concolor 0"])
     expect dialog_for(all, "Felis concolor") == ["No line uses it"]
     all.hand_in_and_accept(all.ann, "Felis concolor")
@@ -89,7 +89,7 @@ test "a waiting or returned line counts for the curator and its own lab, but not
   play(() => {
     all = founded(five_cats)
     hand_in(all.ann, "Lnyx pardinus")
-    all.record("Lnyx pardinus", "Lynx pardinus")
+    all.record_synonym("Lnyx pardinus", "Lynx pardinus")
     tab = all.curator.open_tab("/synonyms")
     for status in ["Waiting", "Returned"] {
       if status == "Returned" { all.send_back(all.ann, "Lnyx pardinus") }
@@ -111,7 +111,7 @@ test "a waiting or returned line counts for the curator and its own lab, but not
 test "a draft counts for its own lab alone, until it's corrected" {
   play(() => {
     all = founded(five_cats)
-    all.record("Felis concolor", "Puma concolor")
+    all.record_synonym("Felis concolor", "Puma concolor")
     draft(all.ann, "Felis concolor")
     expect counts_for(all.ann) == ["Felis concolor 1"]
     expect counts_for(all.bo) == ["Felis concolor 0"]
@@ -155,7 +155,7 @@ test "the column sorts across pages, and a search leaves each number as it was" 
   play(() => {
     all = founded(five_cats)
     _ = all.paste_synonyms(List.filled_by(30, n => "{numbered(n)}, {numbered(n + 1)}").join("\n"))
-    all.record("Felis concolor", "Puma concolor")
+    all.record_synonym("Felis concolor", "Puma concolor")
     all.hand_in_and_accept(all.ann, numbered(0))
     all.hand_in_and_accept(all.bo, numbered(28))
     tab = all.bo.open_tab("/synonyms")
@@ -174,7 +174,7 @@ test "the column sorts across pages, and a search leaves each number as it was" 
 test "the dialog names ten lines, by lab and then quarter, and says how many more there are" {
   play(() => {
     all = founded(five_cats)
-    all.record("Felis concolor", "Puma concolor")
+    all.record_synonym("Felis concolor", "Puma concolor")
     quarters = List.filled_by(6, n => Quarter { year: 2025 + (n + 2) / 4, number: 1 + (n + 2) % 4 })
     for member in [copy all.bo, copy all.ann] {
       for quarter in quarters.reversed() { accept_list(all, member, "Felis concolor", quarter) }
@@ -215,7 +215,7 @@ test "labs go by their names, whatever the case or accents, and one list's lines
 test "an open dialog follows the lines, and names them even while the removal is refused" {
   play(() => {
     all = founded(five_cats)
-    all.record("Lnyx pardinus", "Lynx pardinus")
+    all.record_synonym("Lnyx pardinus", "Lynx pardinus")
     tab = all.curator.open_tab("/synonyms")
     tab.click("Remove the synonym of Lnyx pardinus")
     all.hand_in_and_accept(all.ann, "Lnyx pardinus")
@@ -234,7 +234,7 @@ test "an open dialog follows the lines, and names them even while the removal is
 test "the removal isn't offered until the lines have come" {
   play(() => {
     all = founded(five_cats)
-    all.record("Lnyx pardinus", "Lynx pardinus")
+    all.record_synonym("Lnyx pardinus", "Lynx pardinus")
     tab = all.curator.open_tab("/synonyms")
     tab.set_network(:late_request(5s), only: "/_calls/synonym_uses/lines")
     tab.click("Remove the synonym of Lnyx pardinus")

@@ -2,11 +2,11 @@ import calls { Seen }
 import test_tabs { BrowserTab, css, role }
 import server/scenarios { anonymous, becomes_true, kill, start, wait }
 import ./account { joined }
-import ./consortium { five_cats, founded, hand_in, line_of, lines_of }
-import ./credit { points }
-import ./current_names { names_shown }
+import ./consortium {
+  five_cats, founded, hand_in, history_size, line_of, lines_of, names_shown, points,
+}
 import ./main { play }
-import ./synonym_edits { Typed, history_size }
+import ./synonym_edits { Typed }
 import ./synonym_uses
 
 with scenarios, test_tabs
@@ -76,7 +76,7 @@ test "the curator mends a paste that's refused, and it's recorded once, whatever
 test "a preview follows what's accepted while it's open" {
   play(() => {
     all = founded(five_cats)
-    all.record("Lnyx pardinus", "Lynx pardinus")
+    all.record_synonym("Lnyx pardinus", "Lynx pardinus")
     tab = all.curator.open_tab("/synonyms")
     tab.click("Remove the synonym of Lnyx pardinus")
     expect tab.is_enabled("Remove it")
@@ -156,7 +156,7 @@ test "a synonym from a waiting, returned or accepted line starts at its current 
   play(() => {
     all = founded(five_cats)
     hand_in(all.ann, "Felis uncia")
-    all.record("Felis uncia", "Uncia uncia")
+    all.record_synonym("Felis uncia", "Uncia uncia")
     address = each("/review", "/review?pile=returned", "/species")
     if address == "/species" { all.accept(all.ann, "Felis uncia") }
     if address.ends_with("returned") { all.send_back(all.ann, "Felis uncia") }

@@ -2,10 +2,8 @@ import calls { Edit }
 import test_tabs { css }
 import server/scenarios { wait }
 import ./account { signed_in }
-import ./consortium { founded }
+import ./consortium { founded, points, under_way }
 import ./coverage
-import ./coverage { under_way }
-import ./credit { points }
 import ./main { play }
 import ./tree_edits
 
@@ -88,8 +86,8 @@ test "a genus that a colleague has just moved into a branch isn't removed with i
     all = founded()
     tab = all.curator.open_tab("/tree?branch={all.branch("Canidae").id}")
     tab.click("Remove")
-    all.move("Canis", "Ursidae")
-    all.move("Lynx", "Canidae")
+    all.move_branch("Canis", "Ursidae")
+    all.move_branch("Lynx", "Canidae")
     wait(1s)
     tab.click("Remove it")
     expect all.ann.send(Server.coverage.outline()).any(it => it.branch.name == "Lynx")
@@ -105,14 +103,14 @@ test "a branch is removed only if all that's in it is as it was when the curator
     tab.click("Remove")
     (seen, cats) = (all.ann.send(Server.coverage.outline()), all.branch("Felidae").id)
     match each("same", "genus out", "family out") {
-      "genus out" => all.move("Lynx", "Muridae")
-      "family out" => all.move("Ursidae", "Sirenia")
+      "genus out" => all.move_branch("Lynx", "Muridae")
+      "family out" => all.move_branch("Ursidae", "Sirenia")
       else => {}
     }
 
     match each("same", "genus in", "family in", "added", "renamed") {
-      "genus in" => all.move("Mus", "Felidae")
-      "family in" => all.move("Dugongidae", "Carnivora")
+      "genus in" => all.move_branch("Mus", "Felidae")
+      "family in" => all.move_branch("Dugongidae", "Carnivora")
       "added" => all.curator.send(Server.tree_edits.add_child(cats, "Puma"))
       "renamed" => _ = all.curator.send(Server.tree_edits.rename(cats, Edit.of("Felidae", "Cats")))
       else => {}

@@ -42,12 +42,13 @@ test "one bad row refuses them all, and the message says which" {
 test "a genus moves to a family, and a family to an order, and nothing else does" {
   play(() => {
     all = founded()
-    all.move("Lynx", "Canidae")
-    all.move("Ursidae", "Sirenia")
+    all.move_branch("Lynx", "Canidae")
+    all.move_branch("Ursidae", "Sirenia")
     expect children(all, "Canidae") == ["Canis", "Lynx"]
     expect children(all, "Sirenia") == ["Dugongidae", "Ursidae"]
     for (name, parent) in [("Lynx", "Sirenia"), ("Felidae", "Felidae"), ("Sirenia", "Rodentia")] {
-      expect all.move(name, parent) fails e and e.message.starts_with("A genus can only move")
+      expect all.move_branch(name, parent) fails e
+        and e.message.starts_with("A genus can only move")
     }
   })
 }
@@ -56,12 +57,12 @@ test "a branch isn't moved or removed from a screen that's out of date" {
   play(() => {
     all = founded()
     (lynx, dogs) = (Seen.of(all.branch("Lynx")), all.subtree("Canidae"))
-    all.move("Lynx", "Canidae")
+    all.move_branch("Lynx", "Canidae")
     expect all.curator.send(Server.tree_edits.move(lynx, all.branch("Muridae").id)) fails e
       and e.code == "changed_elsewhere"
     expect all.curator.send(Server.tree_edits.remove(all.branch("Canidae").id, dogs)) fails e
       and e.message.contains("has changed since you saw it")
-    all.remove("Canidae")
+    all.remove_branch("Canidae")
     expect all.ann.send(Server.coverage.outline()).size == 12
   })
 }

@@ -2,8 +2,7 @@
 import calls { Edit }
 import server/scenarios { TestClient }
 import ../share/quarter { Quarter }
-import ./consortium { draft, drafts_of, five_cats, founded, line_of, lines_of }
-import ./credit { points }
+import ./consortium { draft, drafts_of, five_cats, founded, line_of, lines_of, points }
 import ./lists { Details, renamed }
 import ./main { play }
 import ./naming { numbered }
@@ -27,7 +26,7 @@ test "two drafts that a synonym joins both stay, and the later is a repeat" {
     draft(all.ann, "Felis concolor\nPuma concolor")
     preview = Server.synonym_edits.preview_record(:single("Felis concolor", "Puma concolor"))
     expect all.curator.send(preview) == :allowed(1, [])
-    all.record("Felis concolor", "Puma concolor")
+    all.record_synonym("Felis concolor", "Puma concolor")
     expect forecasts(all.ann) == [100, 0]
     for line in lines_of(all.ann) {
       was = Details { species: line.species, assembly: "" }
@@ -45,7 +44,7 @@ test "two drafts that a synonym joins both stay, and the later is a repeat" {
 test "a lab can't add a species under a second name, except on another quarter's list" {
   play(() => {
     all = founded(five_cats)
-    all.record("Felis concolor", "Puma concolor")
+    all.record_synonym("Felis concolor", "Puma concolor")
     draft(all.bo, "Puma concolor")
     expect draft(all.bo, "felis con-color") fails e
       and e.message == "Line 1: Felis con-color is already on this list, as Puma concolor."
@@ -77,7 +76,7 @@ test "lines that a synonym has joined each count toward a list's limit" {
   play(() => {
     all = founded(five_cats)
     draft(all.ann, List.filled_by(2_000, n => numbered(n)).join("\n"))
-    all.record(numbered(0), numbered(1))
+    all.record_synonym(numbered(0), numbered(1))
     expect draft(all.ann, "Lynx lynx") fails e and e.message.contains("up to 2,000")
   })
 }

@@ -3,8 +3,7 @@ import calls { Seen }
 import random
 import test_tabs { BrowserTab, css }
 import server/scenarios { wait }
-import ./consortium { Consortium, draft, drafts_of, founded, four_orders, hand_in, line_of }
-import ./credit { points }
+import ./consortium { Consortium, draft, drafts_of, founded, four_orders, hand_in, line_of, points }
 import ./lists { renamed }
 import ./main { play }
 import ./sheets { returned_warning }
