@@ -8,9 +8,10 @@ import ./account { joined, signed_in }
 import ./main { play }
 import ./people { invited }
 import ./consortium {
-  Consortium, draft, drafts_of, founded, hand_in, line_of, lines_of, this_quarter,
+  Consortium, draft, draft_edit, drafts_of, founded, hand_in, line_of, lines_of, resubmission,
+  this_quarter,
 }
-import ./lists { renamed }
+import ./lists
 import ./history
 import ./labs
 import ./lines
@@ -230,7 +231,7 @@ fn try_curators_calls(all: Consortium, outsiders: [TestClient], line: lines.Line
 fn try_list_calls(rival: TestClient) {
   draft(rival, "Felis chaus\nMus musculus\nCanis lupus\nRattus rattus")
   cat = line_of(rival, "Felis chaus")
-  _ = rival.send(Server.lists.edit_draft(cat.id, renamed(cat, "Felis catus")))
+  _ = rival.send(draft_edit(cat, species: "Felis catus"))
   rival.send(Server.lists.remove(Seen.of([line_of(rival, "Rattus rattus")])))
   rival.send(Server.lists.hand_in(drafts_of(rival)))
   _ = lines_of(rival)
@@ -260,8 +261,8 @@ test "someone who has left a lab can't use its lines' ids, and their open page i
     draft(all.ann, "Dugong dugon")
     listed = lines_of(all.ann)
     for reply in [
-      leaver.post_call(Server.lists.edit_draft(mouse.id, renamed(mouse, "Mus spretus"))),
-      leaver.post_call(Server.lists.resubmit(Seen.of(cat), renamed(cat, "Felis chaus"))),
+      leaver.post_call(draft_edit(mouse, species: "Mus spretus")),
+      leaver.post_call(resubmission(cat, species: "Felis chaus")),
       leaver.post_call(Server.lists.hand_in(Seen.of([copy mouse]))),
       leaver.post_call(Server.lists.remove(Seen.of([cat]))),
     ] {
@@ -288,7 +289,7 @@ test "only its own lab and the curators can tell why a line was returned" with s
 
     // Accepting a line shows it to everyone.
     cat = line_of(all.ann, "Felis catus")
-    _ = all.ann.send(Server.lists.resubmit(Seen.of(cat), renamed(cat, "Felis catus")))
+    _ = all.ann.send(resubmission(cat))
     all.accept(all.ann, "Felis catus")
     try_list_calls(all.bo)
     try_curators_calls(all, [copy all.bo], line_of(all.bo, "Felis catus"))
@@ -339,9 +340,9 @@ fn set_up_users(name: Str) -> Customer {
 fn keep_a_list(member: TestClient, name: Str) {
   draft(member, "Felis {name}, GCA_{name}\nMus {name}\nLynx {name}")
   cat = line_of(member, "Felis {name}")
-  _ = member.send(Server.lists.edit_draft(cat.id, renamed(cat, "Canis {name}")))
+  _ = member.send(draft_edit(cat, species: "Canis {name}"))
   member.send(Server.lists.remove(Seen.of([line_of(member, "Mus {name}")])))
   member.send(Server.lists.hand_in(Seen.of([line_of(member, "Lynx {name}")])))
   lynx = line_of(member, "Lynx {name}")
-  _ = member.send(Server.lists.resubmit(Seen.of(lynx), renamed(lynx, "Ursus {name}")))
+  _ = member.send(resubmission(lynx, species: "Ursus {name}"))
 }

@@ -1,5 +1,5 @@
 // A small consortium, and every helper that scenes of more than one feature use.
-import calls { Seen }
+import calls { Edit, ExportCall, Seen }
 import test_tabs { BrowserTab, css }
 import extra/data_table { Query }
 import server/scenarios { TestClient }
@@ -10,7 +10,7 @@ import ./credit
 import ./history
 import ./labs
 import ./lines { Line }
-import ./lists
+import ./lists { Details }
 import ./people { invited }
 import ./review
 import ./sheets
@@ -130,6 +130,24 @@ pub fn drafts_of(member: TestClient, quarter: Quarter = this_quarter) -> Seen<Li
 pub fn hand_in(member: TestClient, text: Str, quarter: Quarter = this_quarter) {
   draft(member, text, quarter)
   member.send(Server.lists.hand_in(drafts_of(member, quarter)))
+}
+
+// The calls that a line's editor makes. Whatever isn't given stays as the line has it.
+pub fn draft_edit(line: Line, species: Str? = none, assembly: Str? = none) -> ExportCall<Details> {
+  Server.lists.edit_draft(line.id, edit_of(line, species, assembly))
+}
+
+pub fn resubmission(
+  line: Line,
+  species: Str? = none,
+  assembly: Str? = none,
+) -> ExportCall<Details> {
+  Server.lists.resubmit(Seen.of(line), edit_of(line, species, assembly))
+}
+
+fn edit_of(line: Line, species: Str?, assembly: Str?) -> Edit<Details> {
+  was = Details { species: line.species, assembly: line.assembly }
+  Edit.of(was, Details { species: species else was.species, assembly: assembly else was.assembly })
 }
 
 // ## The curator's decisions

@@ -2,9 +2,11 @@ import calls { Seen }
 import tasks
 import server/scenarios { anonymous, kill, move_clock, start }
 import ./account { joined }
-import ./consortium { draft, drafts_of, founded, hand_in, line_of, lines_of, points, this_quarter }
+import ./consortium {
+  draft, drafts_of, founded, hand_in, line_of, lines_of, points, resubmission, this_quarter,
+}
 import ./history
-import ./lists { renamed }
+import ./lists
 import ./main { play }
 import ./review
 import ./sheets
@@ -89,7 +91,7 @@ test "a resubmitted line goes behind a rival's, even after a restart" {
     kill()
     start([])
     line = line_of(all.ann, "Felis catus")
-    _ = all.ann.send(Server.lists.resubmit(Seen.of(line), renamed(line, "Felis catus")))
+    _ = all.ann.send(resubmission(line))
     all.accept(all.ann, "Felis catus")
     all.accept(all.bo, "Lynx lynx")
     expect points(all) == (10, 100)
@@ -111,7 +113,7 @@ test "lines rank in the order that they came, even if the clock is set back" {
     draft(all.bo, "Felis chaus")
     all.bo.send(Server.lists.hand_in(drafts_of(all.bo)))
     lynx = line_of(all.bo, "Lynx lynx")
-    _ = all.bo.send(Server.lists.resubmit(Seen.of(lynx), renamed(lynx, "Lynx rufus")))
+    _ = all.bo.send(resubmission(lynx, species: "Lynx rufus"))
     all.curator.send(Server.review.accept(Seen.of(lines_of(all.bo) + lines_of(all.ann))))
     expect points(all) == (100, 43)
     expect all.bo.send(Server.sheets.sheet(none)).rows.map(it => it.novelty?.points else 0)

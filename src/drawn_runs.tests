@@ -7,12 +7,12 @@ import extra/data_table { Query }
 import server/scenarios { TestClient, kill, move_clock, start }
 import ../share/quarter { Quarter }
 import ./bare
-import ./consortium { Consortium, draft, drafts_of, founded, lines_of }
+import ./consortium { Consortium, draft, draft_edit, drafts_of, founded, lines_of, resubmission }
 import ./coverage
 import ./credit
 import ./history { Preview }
 import ./lines { Line }
-import ./lists { renamed }
+import ./lists
 import ./main { play }
 import ./model { Model, Sheet, Slip, Stage }
 import ./namesakes { Namesake }
@@ -188,17 +188,14 @@ fn Run.change(edit self, slip: Slip, other: Slip) {
   }
 
   (member, line) = (@member(slip.sheet), @line(slip))
-  change = renamed(line, @typed(changed))
+  species = @typed(changed)
   is_allowed = slip.stage is not :accepted
     and (changed.species() == slip.species() or not @model.would_repeat(changed))
   if slip.stage is :draft {
-    if attempt(is_allowed, () => _ = member.send(Server.lists.edit_draft(line.id, change))) {
+    if attempt(is_allowed, () => _ = member.send(draft_edit(line, species: species))) {
       @model.put_in_place(changed)
     }
-  } else if attempt(
-    is_allowed,
-    () => _ = member.send(Server.lists.resubmit(Seen.of(line), change)),
-  ) {
+  } else if attempt(is_allowed, () => _ = member.send(resubmission(line, species: species))) {
     if changed != slip or slip.stage is :returned {
       @model.put_last(Slip { ..changed, stage: :waiting })
     }

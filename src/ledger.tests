@@ -1,6 +1,7 @@
 import server/private_rows { Private }
 import ../share/latin { BranchName }
 import ../share/quarter { Quarter }
+import ./sample_names
 import ./state { Branch, Line, Stamp }
 
 // These are all accepted, and were handed in in this order.
@@ -16,7 +17,7 @@ fn cats(names: [Str]) -> State {
   for turn, name in names {
     line = Line {
       quarter: Quarter { year: 2027, number: 1 },
-      species: naming.species(name),
+      species: sample_names.species(name),
       assembly: "",
       status: :accepted,
       stamp: Stamp { turn, at: Moment.epoch() },
@@ -31,7 +32,7 @@ fn cats(names: [Str]) -> State {
 test "a line is placed and paid by its current name" {
   var db = cats(["Felis concolor", "Puma con-color", "Felis catus"])
   expect accepted(db).map(it => it.novelty.points) == [100, 10, 3]
-  naming.add(edit db.synonyms, "Felis concolor", "Puma concolor")
+  sample_names.add_synonym(edit db.synonyms, "Felis concolor", "Puma concolor")
   expect accepted(db).map(it => "{it.entry.genus} {it.novelty.points}")
     == ["Puma 100", "Puma 0", "Felis 10"]
 }

@@ -1,19 +1,13 @@
 import tasks
 import server/scenarios { kill, start, wait }
 import ./account { joined }
-import ./consortium { draft, drafts_of, founded, hand_in, line_of, lines_of, this_quarter }
+import ./consortium {
+  draft, draft_edit, drafts_of, founded, hand_in, line_of, lines_of, resubmission, this_quarter,
+}
 import ./main { play }
 import ./people { id_of, invited }
 
 with scenarios
-
-// An edit that gives the line another species.
-pub fn renamed(line: lines.Line, species: Str) -> Edit<Details> {
-  Edit.of(
-    Details { species: line.species, assembly: line.assembly },
-    Details { species, assembly: line.assembly },
-  )
-}
 
 test "a lab's people share its drafts, which are kept by quarter" {
   play(() => {
@@ -69,13 +63,13 @@ test "a lab edits and removes its own lines, and nobody else can" {
     all = founded()
     draft(all.ann, "Felis catus\nMus musculus")
     line = line_of(all.ann, "Felis catus")
-    editing = Server.lists.edit_draft(line.id, renamed(line, "Felis chaus"))
+    editing = draft_edit(line, species: "Felis chaus")
     for other in [copy all.bo, copy all.curator] {
       expect other.send(editing) fails e and e.kind is :not_found
       expect other.send(Server.lists.remove(Seen.of([copy line]))) fails _
     }
 
-    expect all.ann.send(Server.lists.edit_draft(line.id, renamed(line, "Mus musculus"))) fails e
+    expect all.ann.send(draft_edit(line, species: "Mus musculus")) fails e
       and e.message == "Mus musculus is already on this list."
     _ = all.ann.send(editing)
     expect all.ann.send(Server.lists.remove(Seen.of([line]))) fails e
@@ -107,13 +101,13 @@ test "a waiting line gets a new time if it's changed, and keeps its own if it is
     line = line_of(ann, "Felis catus")
     first_time = line.handed_in else panic("it was handed in")
     wait(1h)
-    _ = ann.send(Server.lists.resubmit(Seen.of(line), renamed(line, "felis  catus")))
+    _ = ann.send(resubmission(line, species: "felis  catus"))
     expect line_of(ann, "Felis catus").handed_in == first_time
 
     // This is what an editor sends if it was opened while the line was a draft.
-    expect ann.send(Server.lists.edit_draft(line.id, renamed(line, "Felis chaus"))) fails e
+    expect ann.send(draft_edit(line, species: "Felis chaus")) fails e
       and e.message.contains("would give it a new time")
-    _ = ann.send(Server.lists.resubmit(Seen.of(line), renamed(line, "Felis chaus")))
+    _ = ann.send(resubmission(line, species: "Felis chaus"))
     expect line_of(ann, "Felis chaus").handed_in is some(later) and later >= first_time + 1h
   })
 }
@@ -125,9 +119,8 @@ test "an assembly that's pasted again with a space after it doesn't cost a line 
     hand_in(ann, "Felis catus, {assembly}")
     line = line_of(ann, "Felis catus")
     wait(1h)
-    was = Details { species: "Felis catus", assembly: "GCA_1" }
-    _ = ann.send(Server.lists.resubmit(Seen.of(line), Edit.of(was, Details { ..was, assembly })))
-    expect line_of(ann, "Felis catus") == line
+    _ = ann.send(resubmission(line, assembly: assembly))
+    expect line.assembly == "GCA_1" and line_of(ann, "Felis catus") == line
   })
 }
 

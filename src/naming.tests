@@ -1,22 +1,9 @@
-import ../share/latin
-
-pub fn species(name: Str) -> Species { latin.read_species(name) else panic("that's a species") }
-
-pub fn add(edit synonyms: Synonyms, old_name: Str, new_name: Str) {
-  synonym = Synonym { old_name: species(old_name), new_name: species(new_name) }
-  synonyms.put(synonym.old_name.identity(), synonym)
-}
-
-// A different species for each number, in the same order.
-pub fn numbered(number: Int) -> Text {
-  letters = number.zero_pad(5).bytes.map(digit => "{Char(digit - '0' + 'a')}").join("")
-  "Felis {letters}"
-}
+import ./sample_names { add_synonym, numbered, species }
 
 test "a chain is followed to its end, wherever its names have hyphens" {
   var synonyms: Synonyms = store.Table()
-  add(edit synonyms, "Felis un-cia", "Uncia unci-a")
-  add(edit synonyms, "Uncia u-ncia", "Panthera uncia")
+  add_synonym(edit synonyms, "Felis un-cia", "Uncia unci-a")
+  add_synonym(edit synonyms, "Uncia u-ncia", "Panthera uncia")
   found = names(synonyms)
   expect found.current(species(each("Felis uncia", "Uncia unc-ia", "Panthera uncia"))).name()
     == "Panthera uncia"
@@ -28,7 +15,7 @@ type Few = Int where 0 <= it < 6
 test "any steps are followed as they would be one at a time" (steps: List<(Few, Few)>) {
   var synonyms: Synonyms = store.Table(), next = Map<Int, Int>()
   for (from, to) in steps {
-    add(edit synonyms, numbered(from), numbered(to))
+    add_synonym(edit synonyms, numbered(from), numbered(to))
     next[from] = to
     ends = List.filled_by(6, start => {
       var at: Int = start
@@ -47,7 +34,7 @@ test "any steps are followed as they would be one at a time" (steps: List<(Few, 
 test "a chain of 10,000 is followed, whichever way it runs" {
   var synonyms: Synonyms = store.Table()
   (step, end) = each((1, 10_001), (-1, 0))
-  for n in 1..=10_000 { add(edit synonyms, numbered(n), numbered(n + step)) }
+  for n in 1..=10_000 { add_synonym(edit synonyms, numbered(n), numbered(n + step)) }
   found = names(synonyms)
   for n in 1..=10_000 {
     expect found.current(species(numbered(n))).name() == numbered(end)
@@ -56,9 +43,9 @@ test "a chain of 10,000 is followed, whichever way it runs" {
 
 test "a name counts once for each synonym on its way, wherever its hyphens are" {
   var synonyms: Synonyms = store.Table()
-  add(edit synonyms, "Felis un-cia", "Uncia unci-a")
-  add(edit synonyms, "Irbis uncia", "Uncia uncia")
-  add(edit synonyms, "Uncia u-ncia", "Panthera uncia")
+  add_synonym(edit synonyms, "Felis un-cia", "Uncia unci-a")
+  add_synonym(edit synonyms, "Irbis uncia", "Uncia uncia")
+  add_synonym(edit synonyms, "Uncia u-ncia", "Panthera uncia")
   written = ["Felis uncia", "Felis unc-ia", "Uncia uncia", "Panthera uncia", "Felis catus"]
   counts = count_uses(synonyms, written.map(species))
   expect counts.size == 3
@@ -72,7 +59,7 @@ test "any names are counted as if each were followed by itself" (
   var synonyms: Synonyms = store.Table(), next = Map<Int, Int>()
   for (from, to) in steps {
     if way_from(next, to).has(from) { continue }
-    add(edit synonyms, numbered(from), numbered(to))
+    add_synonym(edit synonyms, numbered(from), numbered(to))
     next[from] = to
     counts = count_uses(synonyms, starts.map(start => species(numbered(start))))
     for old_name, _ in next {
@@ -89,7 +76,7 @@ fn way_from(next: Map<Int, Int>, start: Int) -> List<Int> {
 test "a chain of 10,000 is counted, whichever way it runs" {
   var synonyms: Synonyms = store.Table()
   step = each(1, -1)
-  for n in 1..=10_000 { add(edit synonyms, numbered(n), numbered(n + step)) }
+  for n in 1..=10_000 { add_synonym(edit synonyms, numbered(n), numbered(n + step)) }
   counts = count_uses(synonyms, List.filled_by(10_000, n => species(numbered(n + 1))))
   for n in 1..=10_000 {
     expect counts[numbered(n)] == if step == 1 { n } else { 10_001 - n }

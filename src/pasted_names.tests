@@ -2,9 +2,10 @@
 import calls { Edit, Seen }
 import server/scenarios { TestClient }
 import ../share/latin
-import ./consortium { draft, founded, hand_in, line_of, lines_of, this_quarter }
-import ./lines { Line }
-import ./lists { Details, renamed }
+import ./consortium {
+  draft, draft_edit, founded, hand_in, line_of, lines_of, resubmission, this_quarter,
+}
+import ./lists
 import ./main { play }
 
 with scenarios
@@ -28,8 +29,7 @@ test "a heading further down, or an unnamed species, is refused" {
 
     draft(ann, "Felis nova")
     line = line_of(ann, "Felis nova")
-    expect ann.send(Server.lists.edit_draft(line.id, renamed(line, "Felis nov"))) fails e
-      and e.kind is :invalid
+    expect ann.send(draft_edit(line, species: "Felis nov")) fails e and e.kind is :invalid
     expect lines_of(ann) == [line]
   })
 }
@@ -90,8 +90,8 @@ test "no paste or edit saves an epithet that stands for an unnamed species" {
       for typed in spellings("Felis {epithet}") + ["Morus [plant] {epithet}"] {
         for reply in [
           ann.post_call(Server.lists.add_drafts(all.kew, this_quarter, "Lynx lynx\n{typed}")),
-          ann.post_call(Server.lists.edit_draft(drafted.id, renamed(drafted, typed))),
-          ann.post_call(Server.lists.resubmit(Seen.of(waiting), renamed(waiting, typed))),
+          ann.post_call(draft_edit(drafted, species: typed)),
+          ann.post_call(resubmission(waiting, species: typed)),
         ] {
           expect reply.status() == 400 and reply.contains("isn't a genus and a species")
         }
@@ -118,11 +118,6 @@ test "a hyphen doesn't get an unnamed species past a paste" {
 
 const has_control = "An assembly can't have a control character in it."
 
-fn with_assembly(line: Line, assembly: Str) -> Edit<Details> {
-  was = Details { species: line.species, assembly: line.assembly }
-  Edit.of(was, Details { ..was, assembly })
-}
-
 test "an assembly with a NUL in it is refused, in a paste or an edit" {
   play(() => {
     ann = founded().ann
@@ -132,8 +127,7 @@ test "an assembly with a NUL in it is refused, in a paste or an edit" {
 
     draft(ann, "Felis chaus")
     line = line_of(ann, "Felis chaus")
-    expect ann.send(Server.lists.edit_draft(line.id, with_assembly(line, "GCA\u{0}_1"))) fails e
-      and e.message == has_control
+    expect ann.send(draft_edit(line, assembly: "GCA\u{0}_1")) fails e and e.message == has_control
     expect lines_of(ann) == [line]
   })
 }
@@ -170,8 +164,8 @@ test "no paste or edit saves an assembly with any control character in it" {
       assembly: Text = "GCA{Char(code)}1"
       for reply in [
         ann.post_call(Server.lists.add_drafts(all.kew, this_quarter, "Lynx lynx, {assembly}")),
-        ann.post_call(Server.lists.edit_draft(drafted.id, with_assembly(drafted, assembly))),
-        ann.post_call(Server.lists.resubmit(Seen.of(waiting), with_assembly(waiting, assembly))),
+        ann.post_call(draft_edit(drafted, assembly: assembly)),
+        ann.post_call(resubmission(waiting, assembly: assembly)),
       ] {
         expect reply.status() == 400
       }

@@ -1,8 +1,6 @@
-import calls { Seen }
 import test_tabs { css }
 import server/scenarios { becomes_true, wait }
-import ./consortium { draft, founded, hand_in, line_of, lines_of, points }
-import ./lists { renamed }
+import ./consortium { draft, founded, hand_in, line_of, lines_of, points, resubmission }
 import ./main { play }
 
 with scenarios, test_tabs
@@ -71,7 +69,7 @@ test "a species that's swapped in as the curator watches isn't accepted unseen" 
     hand_in(all.ann, "Felis catus")
     (tab, line) = (all.curator.open_tab("/review"), line_of(all.ann, "Felis catus"))
     tab.click("Accept Kew, Q1 2027")
-    _ = all.ann.send(Server.lists.resubmit(Seen.of(line), renamed(line, "Dugong dugon")))
+    _ = all.ann.send(resubmission(line, species: "Dugong dugon"))
     expect becomes_true(15s, () => tab.screen().contains("Dugong dugon"))
     tab.click("Accept them")
     wait(1s)

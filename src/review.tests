@@ -1,7 +1,7 @@
 import tasks
 import server/scenarios { wait }
-import ./consortium { draft, founded, hand_in, line_of, lines_of }
-import ./lists { renamed }
+import ./consortium { draft, founded, hand_in, line_of, lines_of, resubmission }
+import ./lists
 import ./main { play }
 import ./tree_edits
 
@@ -20,7 +20,7 @@ test "a decision keeps a line's time, and resubmitting gives it a new one" {
     expect line.status is :returned and line.reason == "It isn't public."
     expect line.handed_in == first_time
 
-    _ = all.ann.send(Server.lists.resubmit(Seen.of(line), renamed(line, "Felis catus")))
+    _ = all.ann.send(resubmission(line))
     again = line_of(all.ann, "Felis catus")
     expect again.status is :waiting and again.handed_in is some(at) and at >= first_time + 1h
   })
@@ -32,7 +32,7 @@ test "a line isn't accepted if it has been changed, withdrawn or decided, or is 
     hand_in(all.ann, "Felis catus\nMus musculus\nLynx lynx")
     draft(all.ann, "Canis lupus")
     [cat, mouse, _, wolf] = lines_of(all.ann)[..] else panic("there are four")
-    _ = all.ann.send(Server.lists.resubmit(Seen.of(cat), renamed(cat, "Dugong dugon")))
+    _ = all.ann.send(resubmission(cat, species: "Dugong dugon"))
     all.ann.send(Server.lists.remove(Seen.of([copy mouse])))
     all.send_back(all.ann, "Lynx lynx")
 
@@ -59,7 +59,7 @@ test "a lab can't decide on a line, or change one that's accepted" {
 
     line = line_of(all.ann, "Felis catus")
     refusal = "Felis catus has been accepted, so it can't be changed."
-    expect all.ann.send(Server.lists.resubmit(Seen.of(line), renamed(line, "Dugong dugon"))) fails e
+    expect all.ann.send(resubmission(line, species: "Dugong dugon")) fails e
       and e.message == refusal
     expect all.ann.send(Server.lists.remove(Seen.of([copy line]))) fails e and e.message == refusal
     expect all.bo.send(Server.review.reopen(Seen.of(line))) fails e and e.kind is :forbidden
@@ -89,7 +89,7 @@ test "if a lab edits a line as the curator accepts it, only one of them succeeds
       replies = tasks.map_index(2, i => if i == 0 {
         all.curator.post_call(Server.review.accept(Seen.of([copy line])))
       } else {
-        all.ann.post_call(Server.lists.resubmit(Seen.of(line), renamed(line, "Dugong dugon")))
+        all.ann.post_call(resubmission(line, species: "Dugong dugon"))
       })
 
       expect replies.count(reply => reply.status() == 200) == 1

@@ -1,5 +1,6 @@
 // These tests break each rule on purpose. The mutations never do, so nothing else would notice if a
 // rule were weakened or removed.
+import ./sample_names { add_synonym, numbered }
 
 const cat = Line {
   quarter: Quarter { year: 2027, number: 1 },
@@ -130,28 +131,28 @@ test "a tag doesn't put one branch in its family or order twice" {
   expect is_allowed("curator", db => db.branches.put("new", namesake))
 }
 
-fn add_synonym(edit db: State, old_name: Str, new_name: Str) {
-  naming.add(edit db.synonyms, old_name, new_name)
-}
-
 test "only a curator changes the synonyms" {
-  expect is_allowed("curator", db => add_synonym(edit db, "Felis uncia", "Uncia uncia"))
-  expect not is_allowed("ann", db => add_synonym(edit db, "Felis uncia", "Uncia uncia"))
+  expect is_allowed("curator", db => add_synonym(edit db.synonyms, "Felis uncia", "Uncia uncia"))
+  expect not is_allowed("ann", db => add_synonym(edit db.synonyms, "Felis uncia", "Uncia uncia"))
 }
 
 test "a name stands directly for only one other" {
   expect not is_allowed("curator", db => {
-    add_synonym(edit db, "Felis uncia", "Uncia uncia")
-    (old_name, new_name) = (naming.species("Felis un-cia"), naming.species("Lynx uncia"))
+    add_synonym(edit db.synonyms, "Felis uncia", "Uncia uncia")
+    (old_name, new_name) =
+      (sample_names.species("Felis un-cia"), sample_names.species("Lynx uncia"))
     db.synonyms.put(old_name.name(), naming.Synonym { old_name, new_name })
   })
 }
 
 test "no name leads back to itself" {
-  expect not is_allowed("curator", db => add_synonym(edit db, "Felis uncia", "Felis un-cia"))
+  expect not is_allowed(
+    "curator",
+    db => add_synonym(edit db.synonyms, "Felis uncia", "Felis un-cia"),
+  )
   expect not is_allowed("curator", db => {
-    add_synonym(edit db, "Felis uncia", "Uncia uncia")
-    add_synonym(edit db, "Uncia uncia", "Felis uncia")
+    add_synonym(edit db.synonyms, "Felis uncia", "Uncia uncia")
+    add_synonym(edit db.synonyms, "Uncia uncia", "Felis uncia")
   })
 }
 
@@ -172,7 +173,7 @@ test "a lab edits only its own lines" {
 // Adds drafts that each have their own species.
 fn add_drafts(edit db: State, lab_id: Str, count: Int) {
   for n in 0..count {
-    species = naming.species(naming.numbered(n))
+    species = sample_names.species(numbered(n))
     db.lines.put("new {n}", Private(Text(lab_id), Line { ..cat, species }))
   }
 }
@@ -277,9 +278,9 @@ test "a curator who somehow had a seat in a lab still couldn't edit its lines" {
 test "an accepted line counts in a genus that's in the tree" {
   expect not is_allowed("curator", db => db.branches.remove("g"))
   expect not is_allowed("curator", db => db.branches.put("g", genus_in("f", "Lynx")))
-  expect not is_allowed("curator", db => add_synonym(edit db, "Felis catus", "Lynx catus"))
+  expect not is_allowed("curator", db => add_synonym(edit db.synonyms, "Felis catus", "Lynx catus"))
   expect is_allowed("curator", db => {
-    add_synonym(edit db, "Felis catus", "Lynx catus")
+    add_synonym(edit db.synonyms, "Felis catus", "Lynx catus")
     db.branches.put("g", genus_in("f", "Lynx"))
   })
 
@@ -290,9 +291,9 @@ test "an accepted line counts in a genus that's in the tree" {
 
 fn may_accept(written: Str, stands_for: Str? = none) -> Bool {
   var before = sample_state(), tx = saved_state.fake_tx("curator", now, Role.curator.rank())
-  stray = Line { ..waiting_cat, species: naming.species(written) }
+  stray = Line { ..waiting_cat, species: sample_names.species(written) }
   before.lines.put("waiting", Private("kew", stray))
-  if stands_for is some(new_name) { add_synonym(edit before, written, new_name) }
+  if stands_for is some(new_name) { add_synonym(edit before.synonyms, written, new_name) }
   var after = copy before
   after.lines.put("waiting", Private("kew", Line { ..stray, status: :accepted }))
   after.history.insert("latest", acceptance("curator"))
@@ -333,7 +334,9 @@ test "accepting a line, or undoing that, adds to the history" {
 }
 
 test "a change of synonyms adds to the history" {
-  expect is_allowed_only_if_recorded(db => add_synonym(edit db, "Felis uncia", "Uncia uncia"))
+  expect is_allowed_only_if_recorded(
+    db => add_synonym(edit db.synonyms, "Felis uncia", "Uncia uncia")
+  )
 }
 
 test "moving a branch adds to the history, however it's done" {

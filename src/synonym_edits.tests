@@ -5,9 +5,9 @@ import ./bare
 import ./consortium { Consortium, five_cats, founded, hand_in, history_size, lines_of, points }
 import ./coverage
 import ./main { play }
-import ./naming { numbered }
 import ./people { invited }
 import ./review
+import ./sample_names { numbered }
 import ./sheets
 import ./tree_edits
 

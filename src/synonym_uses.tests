@@ -1,11 +1,13 @@
 import calls { Edit, Seen }
 import test_tabs { BrowserTab, css }
 import server/scenarios { TestClient, becomes_true, wait }
-import ./consortium { Consortium, draft, five_cats, founded, hand_in, line_of, lines_of }
-import ./lists { renamed }
+import ./consortium {
+  Consortium, draft, draft_edit, five_cats, founded, hand_in, line_of, lines_of,
+}
+import ./lists
 import ./main { play }
-import ./naming { numbered }
 import ./review
+import ./sample_names { numbered }
 
 with scenarios, test_tabs
 
@@ -118,7 +120,7 @@ test "a draft counts for its own lab alone, until it's corrected" {
     expect counts_for(all.curator) == ["Felis concolor 0"]
     expect dialog_for(all, "Felis concolor") == ["No line uses it"]
     line = line_of(all.ann, "Felis concolor")
-    _ = all.ann.send(Server.lists.edit_draft(line.id, renamed(line, "Puma concolor")))
+    _ = all.ann.send(draft_edit(line, species: "Puma concolor"))
     expect_everyone_to_see(all, ["Felis concolor 0"])
   })
 }

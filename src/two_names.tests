@@ -1,11 +1,10 @@
 // A list mustn't gain one species under two names, though a new synonym may join two of its lines.
-import calls { Edit }
 import server/scenarios { TestClient }
 import ../share/quarter { Quarter }
-import ./consortium { draft, drafts_of, five_cats, founded, line_of, lines_of, points }
-import ./lists { Details, renamed }
+import ./consortium { draft, draft_edit, drafts_of, five_cats, founded, line_of, lines_of, points }
+import ./lists
 import ./main { play }
-import ./naming { numbered }
+import ./sample_names { numbered }
 import ./sheets
 import ./synonym_edits
 
@@ -17,7 +16,7 @@ fn forecasts(member: TestClient) -> List<Int?> {
 
 fn rename(member: TestClient, from: Str, to: Str) {
   line = line_of(member, from)
-  _ = member.send(Server.lists.edit_draft(line.id, renamed(line, to)))
+  _ = member.send(draft_edit(line, species: to))
 }
 
 test "two drafts that a synonym joins both stay, and the later is a repeat" {
@@ -28,12 +27,7 @@ test "two drafts that a synonym joins both stay, and the later is a repeat" {
     expect all.curator.send(preview) == :allowed(1, [])
     all.record_synonym("Felis concolor", "Puma concolor")
     expect forecasts(all.ann) == [100, 0]
-    for line in lines_of(all.ann) {
-      was = Details { species: line.species, assembly: "" }
-      change = Edit.of(was, Details { ..was, assembly: "GCA_1" })
-      _ = all.ann.send(Server.lists.edit_draft(line.id, change))
-    }
-
+    for line in lines_of(all.ann) { _ = all.ann.send(draft_edit(line, assembly: "GCA_1")) }
     expect lines_of(all.ann).map(it => it.assembly) == ["GCA_1", "GCA_1"]
     all.ann.send(Server.lists.hand_in(drafts_of(all.ann)))
     for species in ["Puma concolor", "Felis concolor"] { all.accept(all.ann, species) }

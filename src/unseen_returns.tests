@@ -3,8 +3,10 @@ import calls { Seen }
 import random
 import test_tabs { BrowserTab, css }
 import server/scenarios { wait }
-import ./consortium { Consortium, draft, drafts_of, founded, four_orders, hand_in, line_of, points }
-import ./lists { renamed }
+import ./consortium {
+  Consortium, draft, drafts_of, founded, four_orders, hand_in, line_of, points, resubmission,
+}
+import ./lists
 import ./main { play }
 import ./sheets { returned_warning }
 
@@ -119,7 +121,7 @@ fn Story.move_line_on(edit self) -> Bool {
       @all.reopen(ann, dugong)
       @undoings += 1
     } else {
-      _ = ann.send(Server.lists.resubmit(Seen.of(line), renamed(line, dugong)))
+      _ = ann.send(resubmission(line))
     }
   }
 
