@@ -1,4 +1,4 @@
-// Drafts go only to the lab and quarter that they were typed for.
+// The dialog in which a lab adds species to a list.
 import calls
 import test_tabs { BrowserTab, css }
 import time
@@ -11,6 +11,28 @@ import ./people { id_of, invited }
 import ./sheets
 
 with scenarios, test_tabs
+
+// A click outside the dialog sends the same event as Escape.
+test "a list that's being typed isn't lost to a stray key" {
+  play(() => {
+    tab = founded().ann.open_tab("/lists")
+    tab.click("Add species")
+    tab.press("escape")
+    expect tab.count(css("dialog")) == 0
+
+    tab.click("Add species")
+    tab.type("Species, one to a line", "Felis catus\nLynx lynx")
+    tab.press("escape")
+    expect tab.is_visible("Discard what you've typed?")
+    tab.click("Keep it")
+    expect tab.value("Species, one to a line") == "Felis catus\nLynx lynx"
+    tab.press("escape")
+    tab.click("Discard")
+    expect tab.count(css("dialog")) == 0
+  })
+}
+
+// ## Drafts go only to the lab and quarter that they were typed for
 
 const next_quarter = Quarter { year: 2027, number: 2 }
 

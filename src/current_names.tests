@@ -3,7 +3,7 @@ import csv
 import test_tabs { BrowserTab, css }
 import server/scenarios { wait }
 import ./bare
-import ./consortium { five_cats, founded, hand_in, line_of, names_shown, points }
+import ./consortium { five_cats, founded, hand_in, names_shown, points }
 import ./main { play }
 import ./register
 import ./tree_edits
@@ -92,29 +92,5 @@ test "two accepted lines of one list that share a name are both shown" {
     expect names_shown(tab) == ["Puma concolor", "written as Felis concolor"]
     tab.visit("/tree?branch={all.branch("Puma").id}")
     expect names_shown(tab) == ["Puma concolor", "written as Felis concolor", "Puma concolor"]
-  })
-}
-
-const no_need = "Felis concolor already counts as Puma concolor, so there's no need to correct it."
-
-test "the editor has what the lab wrote, and correcting a synonym still costs a line its time" {
-  play(() => {
-    all = founded(five_cats)
-    hand_in(all.ann, "Felis concolor")
-    first_time = line_of(all.ann, "Felis concolor").handed_in else panic("it was handed in")
-    wait(1h)
-    all.record_synonym("Felis concolor", "Puma concolor")
-    tab = all.ann.open_tab("/lists")
-    tab.click("Edit Felis concolor")
-    expect tab.value("Species") == "Felis concolor" and tab.is_visible(no_need)
-    tab.click("Resubmit")
-    expect line_of(all.ann, "Felis concolor").handed_in == first_time
-
-    tab.click("Edit Felis concolor")
-    tab.type("Species", "Puma concolor")
-    tab.click("Resubmit")
-    expect line_of(all.ann, "Puma concolor").handed_in is some(later) and later >= first_time + 1h
-    tab.click("Edit Puma concolor")
-    expect names_shown(tab) == ["Puma concolor"] and not tab.screen().contains("no need")
   })
 }

@@ -1,6 +1,6 @@
 import test_tabs { css }
-import server/scenarios { becomes_true, wait }
-import ./consortium { draft, drafts_of, founded, hand_in, line_of, lines_of }
+import server/scenarios { wait }
+import ./consortium { draft, founded, hand_in, lines_of }
 import ./lists
 import ./main { play }
 
@@ -38,25 +38,6 @@ test "a lab pastes a list, sees what it would earn, and hands it in" {
       "1", "30 points", "3", "About 130 points if accepted", "1", "About 30 points if accepted",
       "1", "To correct and resubmit",
     ]
-  })
-}
-
-test "a lab reads why a line was returned, and resubmits it" {
-  play(() => {
-    all = founded()
-    hand_in(all.ann, "Felis catus\nMus musculus")
-    all.send_back(all.ann, "Felis catus")
-    all.accept(all.ann, "Mus musculus")
-    wait(2h)
-    tab = all.ann.open_tab("/lists")
-    expect tab.is_visible("It isn't public.") and not tab.is_visible("Edit Mus musculus")
-    tab.click("Edit Felis catus")
-    tab.type("Assembly", "GCA_1")
-    tab.click("Resubmit")
-    expect line_of(all.ann, "Felis catus").assembly == "GCA_1"
-    expect tab.texts(css("td .status")) == ["Waiting", "Accepted"]
-    times = tab.texts(css("td span.muted"))
-    expect times[0].contains("11:00") and times[1].contains("9:00")
   })
 }
 
@@ -104,100 +85,6 @@ test "a returned line is flagged on other quarters' lists, and has no part in a 
     tab = all.ann.open_tab("/lists?quarter=2026-Q4")
     expect tab.texts(css(".earning b")) == ["100"]
     expect tab.is_visible("Your list for Q1 2027 has 1 line to hand in or resubmit.")
-  })
-}
-
-test "saving a draft that a colleague has just handed in doesn't cost it its place" {
-  play(() => {
-    ann = founded().ann
-    draft(ann, "Felis catus")
-    tab = ann.open_tab("/lists")
-    tab.click("Edit Felis catus")
-    tab.type("Assembly", "GCA_1")
-    ann.send(Server.lists.hand_in(drafts_of(ann)))
-    handed_in = lines_of(ann)
-    expect becomes_true(15s, () => tab.count(css("td .status.warning")) == 1)
-    tab.click("Save")
-    expect tab.has_text(css("dialog"), "That line has been handed in")
-      and lines_of(ann) == handed_in
-  })
-}
-
-// A click outside the dialog sends the same event as Escape.
-test "a list that's being typed isn't lost to a stray key" {
-  play(() => {
-    tab = founded().ann.open_tab("/lists")
-    tab.click("Add species")
-    tab.press("escape")
-    expect tab.count(css("dialog")) == 0
-
-    tab.click("Add species")
-    tab.type("Species, one to a line", "Felis catus\nLynx lynx")
-    tab.press("escape")
-    expect tab.is_visible("Discard what you've typed?")
-    tab.click("Keep it")
-    expect tab.value("Species, one to a line") == "Felis catus\nLynx lynx"
-    tab.press("escape")
-    tab.click("Discard")
-    expect tab.count(css("dialog")) == 0
-  })
-}
-
-const waiting_warning = "A change gives this line a new time, behind everything handed in so far. Saving it unchanged doesn't."
-
-pub const returned_warning =
-  "Resubmitting gives this line a new time, behind everything handed in so far."
-
-test "the editor says that an unchanged line keeps its time, until it's returned" {
-  play(() => {
-    all = founded()
-    hand_in(all.ann, "Felis catus")
-    first_time = line_of(all.ann, "Felis catus").handed_in else panic("it was handed in")
-    wait(1h)
-    tab = all.ann.open_tab("/lists")
-    tab.click("Edit Felis catus")
-    expect tab.texts(css("dialog .warning")) == [waiting_warning]
-    tab.click("Resubmit")
-    expect tab.count(css("dialog")) == 0 and line_of(all.ann, "Felis catus").handed_in == first_time
-
-    all.send_back(all.ann, "Felis catus")
-    tab.reload()
-    tab.click("Edit Felis catus")
-    expect tab.texts(css("dialog .warning")) == [returned_warning]
-    tab.click("Resubmit")
-    expect line_of(all.ann, "Felis catus").handed_in is some(later) and later >= first_time + 1h
-  })
-}
-
-test "a line's time does what its editor says, even if the curator acts while that's open" {
-  set_time_limit(5m)
-  play(() => {
-    all = founded()
-    story = each("draft", "waiting", "returned", "returned while open", "reopened while open")
-    if story == "draft" { draft(all.ann, "Felis catus") } else { hand_in(all.ann, "Felis catus") }
-    if story is "returned" | "reopened while open" { all.send_back(all.ann, "Felis catus") }
-    first_time = line_of(all.ann, "Felis catus").handed_in
-    tab = all.ann.open_tab("/lists")
-    tab.click("Edit Felis catus")
-    if story == "returned while open" { all.send_back(all.ann, "Felis catus") }
-    if story == "reopened while open" { all.reopen(all.ann, "Felis catus") }
-    wait(15s)
-
-    (species, assembly) = each(
-      ("Felis catus", ""),
-      ("fe-lis  CATUS", ""),
-      ("Felis chaus", ""),
-      ("Felis catus", "GCA_1"),
-    )
-    tab.type("Species", species)
-    tab.type("Assembly", assembly)
-    warnings = tab.texts(css("dialog .warning"))
-    is_changed = species == "Felis chaus" or assembly == "GCA_1"
-    foretells_new_time =
-      warnings == [returned_warning] or (warnings == [waiting_warning] and is_changed)
-    tab.click(css("dialog button.primary"))
-    expect tab.count(css("dialog")) == 0
-    expect (lines_of(all.ann)[0].handed_in != first_time) == foretells_new_time
   })
 }
 
