@@ -50,31 +50,6 @@ test "a line's namesakes, and the genus that it waits for, are those of its curr
   })
 }
 
-test "a search finds a line by either name, wherever it's listed" {
-  play(() => {
-    all = founded(five_cats)
-    hand_in(all.ann, "Felis concolor\nLynx lynx")
-    all.record_synonym("Felis concolor", "Puma concolor")
-    address = each("/lists", "/review?pile=returned", "/species")
-    for species in ["Felis concolor", "Lynx lynx"] {
-      if address == "/species" { all.accept(all.ann, species) }
-      if address.starts_with("/review") { all.send_back(all.ann, species) }
-    }
-
-    tab = if address == "/lists" {
-      all.ann.open_tab(address)
-    } else {
-      all.curator.open_tab(address)
-    }
-
-    for word in ["Felis", "Puma"] {
-      tab.type("Search", word)
-      wait(2s)
-      expect names_shown(tab) == ["Puma concolor", "written as Felis concolor"]
-    }
-  })
-}
-
 test "two accepted lines of one list that share a name are both shown" {
   play(() => {
     all = founded(five_cats)

@@ -33,19 +33,6 @@ test "a lab can see why its credit went down" with test_tabs {
   })
 }
 
-test "a preview says what a move would do, and doesn't do it" {
-  play(() => {
-    all = founded()
-    hand_in(all.ann, "Felis catus\nLynx lynx")
-    for species in ["Felis catus", "Lynx lynx"] { all.accept(all.ann, species) }
-    preview = Server.history.preview_move(all.branch("Lynx").id, all.branch("Muridae").id)
-    expect all.curator.send(preview) is :allowed(_, effects)
-      and effects.map(it => it.points) == [90]
-    expect points(all) == (110, 0)
-    expect all.bo.send(preview) fails e and e.kind is :forbidden
-  })
-}
-
 test "the history goes on over pages, and adds up to each lab's credit" {
   play(() => {
     all = founded()

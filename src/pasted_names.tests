@@ -3,10 +3,11 @@ import calls { Edit, Seen }
 import server/scenarios { TestClient }
 import ../share/latin
 import ./consortium {
-  draft, draft_edit, founded, hand_in, line_of, lines_of, resubmission, this_quarter,
+  draft, draft_edit, founded, hand_in, line_of, lines_of, points, resubmission, this_quarter,
 }
 import ./lists
 import ./main { play }
+import ./tree_edits
 
 with scenarios
 
@@ -113,6 +114,25 @@ test "a hyphen doesn't get an unnamed species past a paste" {
     draft(ann, "Echinochloa crus-galli, GCA_900205405.1")
     expect lines_of(ann).map(it => "{it.species}|{it.assembly}")
       == ["Echinochloa crus-galli|GCA_900205405.1"]
+  })
+}
+
+// A few real genera have a hyphen, which is dropped so that each has just one spelling.
+test "a genus may be written with its hyphen, and is the same genus without it" {
+  play(() => {
+    all = founded()
+    rows = "Bacillariales, Bacillariaceae, Pseudo-nitzschia"
+    _ = all.curator.send(Server.tree_edits.add_rows(rows))
+    expect all.branch("Pseudonitzschia").rank is :genus
+    hand_in(all.ann, "Pseudo-nitzschia multistriata")
+    hand_in(all.bo, "Pseudonitzschia multistriata")
+    all.accept(all.bo, "Pseudonitzschia multistriata")
+    all.accept(all.ann, "Pseudonitzschia multistriata")
+    expect points(all) == (100, 0)
+    for typed in ["Pseudo- multistriata", "Pseudo--nitzschia multistriata"] {
+      expect draft(all.ann, typed) fails e
+        and e.message == "Line 1: “{typed}” isn't a genus and a species, such as Lynx pardinus."
+    }
   })
 }
 

@@ -32,6 +32,27 @@ test "Mus is found first, though 40 names that contain it come before it" {
   })
 }
 
+test "a name with a hyphen finds its branch in each picker" {
+  play(() => {
+    all = founded()
+    hand_in(all.ann, "Puma con-color")
+    tab = all.curator.open_tab("/review")
+    tab.click("Place the genus of Puma con-color")
+    tab.type("Family", "Feli-dae")
+    expect tab.value("Order") == "Carnivora" and not tab.screen().contains("That name is new")
+    tab.click("Add to the tree")
+    tab.click("Accept Puma con-color")
+
+    tab.visit("/tree")
+    tab.type("Find a branch", "Pu-ma")
+    tab.click(css("[role=option]"))
+    tab.click("Move")
+    tab.type("Its new family", "Cani-dae")
+    tab.click("Move it")
+    expect all.branch("Puma").parent_id == all.branch("Canidae").id
+  })
+}
+
 test "a name with spaces round it is the branch of that name, to place a genus in or move it to" {
   play(() => {
     all = founded(four_orders)

@@ -1,7 +1,8 @@
 // A curator sees what a change would do to the credit before they can make it.
 import test_tabs { BrowserTab, css }
-import server/scenarios { wait }
-import ./consortium { Consortium, founded, four_orders, history_size, points }
+import server/scenarios { becomes_true, wait }
+import ./consortium { Consortium, five_cats, founded, four_orders, hand_in, history_size, points }
+import ./history
 import ./main { play }
 import ./tree_edits
 
@@ -19,6 +20,32 @@ fn press_everything(tab: BrowserTab, button: Str) {
   if tab.count(css("dialog input")) > 0 { tab.press("enter") }
   expect tab.is_visible(button)
   if tab.is_enabled(button) { tab.click(button) }
+}
+
+test "a preview says what a move would do, and doesn't do it" {
+  play(() => {
+    all = founded()
+    hand_in(all.ann, "Felis catus\nLynx lynx")
+    for species in ["Felis catus", "Lynx lynx"] { all.accept(all.ann, species) }
+    preview = Server.history.preview_move(all.branch("Lynx").id, all.branch("Muridae").id)
+    expect all.curator.send(preview) is :allowed(_, effects)
+      and effects.map(it => it.points) == [90]
+    expect points(all) == (110, 0)
+    expect all.bo.send(preview) fails e and e.kind is :forbidden
+  })
+}
+
+test "a preview follows what's accepted while it's open" {
+  play(() => {
+    all = founded(five_cats)
+    all.record_synonym("Lnyx pardinus", "Lynx pardinus")
+    tab = all.curator.open_tab("/synonyms")
+    tab.click("Remove the synonym of Lnyx pardinus")
+    expect tab.is_enabled("Remove it")
+    all.hand_in_and_accept(all.ann, "Lnyx pardinus")
+    expect becomes_true(15s, () => tab.is_disabled("Remove it"))
+    expect tab.has_text(css("dialog"), "Lnyx isn't in the tree")
+  })
 }
 
 test "a branch isn't moved until the preview for the chosen place has come" {

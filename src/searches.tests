@@ -2,11 +2,16 @@
 import calls { Seen }
 import random
 import test_tabs { BrowserTab, css }
+import extra/data_table { Query }
 import server/scenarios { wait }
-import ./consortium { draft, drafts_of, founded, four_orders, hand_in, lines_of }
+import ./consortium {
+  draft, drafts_of, five_cats, founded, four_orders, hand_in, lines_of, names_shown,
+}
 import ./lists
 import ./main { play }
+import ./register
 import ./review
+import ./tree_edits
 
 with scenarios, test_tabs
 
@@ -36,6 +41,43 @@ test "an accepted species is found with hyphens that it lacks, and by its synony
 
     all.remove_synonym("Felis couguar")
     expect found_by(tab, "Felis couguar").is_empty()
+  })
+}
+
+test "an accepted species is found by its own name or its family's, typed with hyphens" {
+  play(() => {
+    all = founded()
+    all.curator.send(Server.tree_edits.place_genus("Puma", "Carnivora", "Felidae"))
+    all.hand_in_and_accept(all.ann, "Puma con-color")
+    all.move_branch("Puma", "Canidae")
+    for (search, count) in [("pu-ma con-color", 1), ("Cani-dae", 1), ("Fe-lis", 0)] {
+      expect all.bo.send(Server.register.list(Query { search })).page.total == count
+    }
+  })
+}
+
+test "a search finds a line by either name, wherever it's listed" {
+  play(() => {
+    all = founded(five_cats)
+    hand_in(all.ann, "Felis concolor\nLynx lynx")
+    all.record_synonym("Felis concolor", "Puma concolor")
+    address = each("/lists", "/review?pile=returned", "/species")
+    for species in ["Felis concolor", "Lynx lynx"] {
+      if address == "/species" { all.accept(all.ann, species) }
+      if address.starts_with("/review") { all.send_back(all.ann, species) }
+    }
+
+    tab = if address == "/lists" {
+      all.ann.open_tab(address)
+    } else {
+      all.curator.open_tab(address)
+    }
+
+    for word in ["Felis", "Puma"] {
+      tab.type("Search", word)
+      wait(2s)
+      expect names_shown(tab) == ["Puma concolor", "written as Felis concolor"]
+    }
   })
 }
 

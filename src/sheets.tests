@@ -1,7 +1,6 @@
 import test_tabs { css }
 import server/scenarios { wait }
 import ./consortium { draft, founded, hand_in, lines_of }
-import ./lists
 import ./main { play }
 
 with scenarios, test_tabs

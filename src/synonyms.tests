@@ -1,6 +1,6 @@
 import calls { Seen }
 import test_tabs { BrowserTab, css, role }
-import server/scenarios { anonymous, becomes_true, kill, start, wait }
+import server/scenarios { anonymous, kill, start, wait }
 import ./account { joined }
 import ./consortium {
   five_cats, founded, hand_in, history_size, line_of, lines_of, names_shown, points,
@@ -70,19 +70,6 @@ test "the curator mends a paste that's refused, and it's recorded once, whatever
     tab.click("Preview")
     expect tab.is_visible("That's all recorded already.") and tab.is_disabled("Record")
     expect history_size(all) == 1
-  })
-}
-
-test "a preview follows what's accepted while it's open" {
-  play(() => {
-    all = founded(five_cats)
-    all.record_synonym("Lnyx pardinus", "Lynx pardinus")
-    tab = all.curator.open_tab("/synonyms")
-    tab.click("Remove the synonym of Lnyx pardinus")
-    expect tab.is_enabled("Remove it")
-    all.hand_in_and_accept(all.ann, "Lnyx pardinus")
-    expect becomes_true(15s, () => tab.is_disabled("Remove it"))
-    expect tab.has_text(css("dialog"), "Lnyx isn't in the tree")
   })
 }
 

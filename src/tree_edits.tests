@@ -99,3 +99,21 @@ test "no edit puts a branch beside one whose name differs only by a tag" {
     _ = all.curator.send(Server.tree_edits.rename(cats, Edit.of("Felidae", "Felidae [cat]")))
   })
 }
+
+test "each edit of the tree drops a name's hyphens" {
+  play(() => {
+    all = founded()
+    (cats, dogs) = (all.branch("Felidae").id, all.branch("Canidae").id)
+    _ = all.curator.send(Server.tree_edits.add_rows("Carni-vora, Feli-dae, Pu-ma"))
+    all.curator.send(Server.tree_edits.place_genus("Pan-thera", "Carni-vora", "Feli-dae"))
+    all.curator.send(Server.tree_edits.add_child(cats, "Cara-cal [wild-cat]"))
+    for genus in ["Puma", "Panthera", "Caracal [wildcat]"] {
+      expect all.branch(genus).parent_id == cats
+    }
+
+    expect all.curator.send(Server.tree_edits.add_child(dogs, "Fe-lis")) fails e
+      and e.message == "The genus Felis is already in Felidae."
+    expect all.curator.send(Server.tree_edits.rename(dogs, Edit.of("Canidae", "Cani-nae")))
+      == "Caninae"
+  })
+}
