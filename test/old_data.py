@@ -2,7 +2,7 @@
 heading or an unnamed species for a species, and Kew's list there has the lines in SAVED. The one
 that saved old_oddities.tar.gz took "Felis s-p" and a NUL in an assembly, as in ODDITIES."""
 import os, tarfile
-from large import Client, Refused, serve
+from server import Client, Refused, serve
 
 HANDED_IN, ACCEPTED = "2027-01-09T05:00:22.614Z", "2027-01-09T05:00:22.616Z"
 SAVED = [
