@@ -178,6 +178,29 @@ test "a changed save that crosses a return stays in the editor, to be resubmitte
   })
 }
 
+test "a return that's undone during a save doesn't stop it, nor does one that's made again alike" {
+  play(() => {
+    (all, cat) = (founded(five_cats), "Felis catus")
+    hand_in(all.ann, cat)
+    first_time = line_of(all.ann, cat).handed_in else panic("it was handed in")
+    all.send_back(all.ann, cat, "Wrong assembly")
+    wait(1h)
+    tab = all.ann.open_tab("/lists")
+    tab.click("Edit {cat}")
+    tab.set_network(:late_request(5s))
+    tab.click("Resubmit")
+    all.reopen(all.ann, cat)
+    is_returned_again = each(false, true)
+    if is_returned_again { all.send_back(all.ann, cat, "Wrong assembly") }
+    wait(10s)
+
+    line = line_of(all.ann, cat)
+    time = line.handed_in else panic("it was handed in")
+    expect tab.count(css("dialog")) == 0 and line.status is :waiting
+    expect if is_returned_again { time >= first_time + 1h } else { time == first_time }
+  })
+}
+
 // ## Whatever happens to a line before its editor opens, while that's open, and during the save
 
 const rounds = 12

@@ -1,9 +1,10 @@
 // What a lab's paste or edit saves, when its names aren't as plain as "Felis catus".
 import calls { Edit, Seen }
-import server/scenarios { TestClient }
+import server/scenarios { TestClient, wait }
 import ../share/latin
 import ./consortium {
-  draft, draft_edit, founded, hand_in, line_of, lines_of, points, resubmission, this_quarter,
+  draft, draft_edit, five_cats, founded, hand_in, line_of, lines_of, points, resubmission,
+  this_quarter,
 }
 import ./lists
 import ./main { play }
@@ -149,6 +150,21 @@ test "an assembly with a NUL in it is refused, in a paste or an edit" {
     line = line_of(ann, "Felis chaus")
     expect ann.send(draft_edit(line, assembly: "GCA\u{0}_1")) fails e and e.message == has_control
     expect lines_of(ann) == [line]
+  })
+}
+
+test "a tab or a line break is dropped from an assembly's end, and refused inside it" {
+  play(() => {
+    ann = founded(five_cats).ann
+    hand_in(ann, "Felis catus, GCA_1")
+    line = line_of(ann, "Felis catus")
+    wait(1h)
+    for assembly in ["GCA_1\t", "GCA_1\n", "GCA_1\r\n"] {
+      expect ann.send(resubmission(line, assembly: assembly)).assembly == "GCA_1"
+      expect lines_of(ann) == [copy line]
+    }
+
+    expect ann.send(resubmission(line, assembly: "GCA\t_1")) fails e and e.message == has_control
   })
 }
 

@@ -1,7 +1,12 @@
+import calls { Seen }
 import test_tabs { css }
 import server/scenarios { wait }
-import ./consortium { founded, hand_in, line_of, lines_of, points, under_way }
+import ./consortium {
+  five_cats, founded, hand_in, line_of, lines_of, names_shown, points, under_way,
+}
 import ./main { play }
+import ./people { invited }
+import ./review
 
 with scenarios
 
@@ -22,6 +27,45 @@ test "the accepted species are listed newest first, to search and filter" with t
     expect tab.texts(css(".latin")) == ["Lynx lynx", "Canis lupus", "Mus musculus"]
     tab.visit("/species?filter=novelty:new_order&sort=-species")
     expect tab.texts(css(".latin")) == ["Mus musculus", "Felis catus"]
+  })
+}
+
+test "the accepted species come 25 to a page, and a search starts again from the first"
+    with test_tabs {
+  play(() => {
+    all = founded(five_cats)
+    names = List.filled_by(26, i => "Felis a{Char('a' + u8(i))}")
+    hand_in(all.ann, names.join("\n"))
+    all.curator.send(Server.review.accept(Seen.of(lines_of(all.ann))))
+    tab = all.bo.open_tab("/species")
+    expect names_shown(tab) == names[1..].reversed()
+    tab.click("Next page")
+    expect names_shown(tab) == ["Felis aa"] and tab.texts(css(".earning b")) == ["100"]
+    tab.reload()
+    expect names_shown(tab) == ["Felis aa"] and tab.texts(css(".earning b")) == ["100"]
+    tab.type("Search", "Felis ab")
+    wait(2s)
+    expect names_shown(tab) == ["Felis ab"]
+  })
+}
+
+test "the accepted species sort by lab either way, whatever its case or accents" with test_tabs {
+  play(() => {
+    all = founded(five_cats)
+    all.hand_in_and_accept(all.ann, "Felis catus")
+    all.hand_in_and_accept(all.bo, "Lynx lynx")
+    for (lab, person, species) in [
+      ("École", "cy", "Puma concolor"), ("broad", "di", "Uncia uncia"),
+    ] {
+      (member, _) = invited(person, :lab(all.curator.send(Server.labs.add(lab))))
+      all.hand_in_and_accept(member, species)
+    }
+
+    tab = all.bo.open_tab("/species")
+    tab.click(css("th button", showing: "Lab"))
+    expect tab.texts(css("td .lab")) == ["broad", "École", "Kew", "Sanger"]
+    tab.click(css("th button", showing: "Lab"))
+    expect tab.texts(css("td .lab")) == ["Sanger", "Kew", "École", "broad"]
   })
 }
 

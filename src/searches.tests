@@ -11,6 +11,7 @@ import ./lists
 import ./main { play }
 import ./register
 import ./review
+import ./synonyms
 import ./tree_edits
 
 with scenarios, test_tabs
@@ -125,6 +126,26 @@ test "a synonym's old name is found however it's spaced, but only as the whole s
     ] {
       expect found_by(tab, search).is_empty()
     }
+  })
+}
+
+test "the synonyms and the accepted species are both searched without accents or hyphens" {
+  play(() => {
+    all = founded(five_cats)
+    all.hand_in_and_accept(all.ann, "Puma concolor")
+    all.record_synonym("Felis concolor", "Puma concolor")
+    expect found_by(all.bo.open_tab("/synonyms"), "cón-color") == ["Felis concolor"]
+    expect found_by(all.bo.open_tab("/species"), "cón-color") == ["Puma concolor"]
+  })
+}
+
+test "a search of the synonyms may have 20,000 bytes, and no more" {
+  play(() => {
+    all = founded(five_cats)
+    all.record_synonym("Felis concolor", "Puma concolor")
+    expect all.bo.send(Server.synonyms.list(Query { search: "a".repeat(20_000) })).total == 0
+    expect all.bo.send(Server.synonyms.list(Query { search: "a".repeat(20_001) })) fails e
+      and e.message == "That search is too long."
   })
 }
 

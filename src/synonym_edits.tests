@@ -142,6 +142,20 @@ test "a paste is read as a lab's is, and its first bad row refuses it all" {
   })
 }
 
+test "an unnamed species is refused wherever its hyphens are, with a line's number only in a paste" {
+  play(() => {
+    all = founded(five_cats)
+    expect refusal_of(all, "Felis concolor, Puma concolor\nFelis s-p, Felis catus")
+      == "Line 2: “Felis s-p” isn't a genus and a species, such as Lynx pardinus."
+
+    typed = Typed.single("Felis leo", "Panthera in-det")
+    why = "“Panthera in-det” isn't a genus and a species, such as Lynx pardinus."
+    expect all.curator.send(Server.synonym_edits.preview_record(typed)) == :refused(why)
+    expect all.curator.send(Server.synonym_edits.record(typed)) fails e and e.message == why
+    expect all.synonyms().is_empty()
+  })
+}
+
 test "a paste has up to 5,000 rows, and a loop through all of them is found" {
   set_time_limit(2m)
   play(() => {

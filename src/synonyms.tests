@@ -108,6 +108,19 @@ test "after a restart, a lab finds a synonym by either name, and outsiders see n
   })
 }
 
+test "the synonyms sort from Z to A by either name" {
+  play(() => {
+    all = founded(five_cats)
+    all.record_synonym("Felis concolor", "Puma concolor")
+    all.record_synonym("Felis uncia", "Panthera uncia")
+    all.record_synonym("Leo leo", "Panthera leo")
+    tab = all.bo.open_tab("/synonyms?sort=-old_name")
+    expect tab.texts(css("td:first-child")) == ["Leo leo", "Felis uncia", "Felis concolor"]
+    for _ in 0..2 { tab.click(css("th button", showing: "Stands for")) }
+    expect tab.texts(css("td:first-child")) == ["Felis concolor", "Felis uncia", "Leo leo"]
+  })
+}
+
 test "the curator mends a misspelling from its row in the queue, and the line keeps its priority" {
   play(() => {
     all = founded(five_cats)

@@ -1,7 +1,8 @@
 import server/scenarios
-import ./consortium { Consortium, founded }
+import ./consortium { Consortium, five_cats, founded }
 import ./coverage
 import ./main { play }
+import ./sample_names { numbered }
 
 with scenarios
 
@@ -36,6 +37,23 @@ test "one bad row refuses them all, and the message says which" {
     }
 
     expect all.ann.send(Server.coverage.outline()).size == 15
+  })
+}
+
+test "a paste has up to 5,000 rows, besides its heading" {
+  set_time_limit(2m)
+  play(() => {
+    all = founded(five_cats)
+    orders = List.filled_by(5_001, n => numbered(n).replace(" ", ""))
+    tree_before = all.ann.send(Server.coverage.outline())
+    expect all.curator.send(Server.tree_edits.add_rows(orders.join("\n"))) fails e
+      and e.message == "Enter from 1 to 5,000 rows."
+      and e.field == "text"
+    expect all.ann.send(Server.coverage.outline()) == tree_before
+
+    rows = "Order, Family, Genus\n{orders[..5_000].join("\n")}"
+    expect all.curator.send(Server.tree_edits.add_rows(rows)) == 5_000
+    expect all.ann.send(Server.coverage.outline()).size == tree_before.size + 5_000
   })
 }
 
