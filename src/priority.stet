@@ -2,7 +2,8 @@
 // order in which the curator works can't matter.
 import ../share/novelty { Novelty }
 
-// A species and its place in the tree. A lower `turn` was handed in earlier.
+// A species, by the identity of its current name, and its place in the tree. A lower `turn` was
+// handed in earlier.
 pub data Entry { turn: Int, order: Text, family: Text, genus: Text, species: Text }
 
 // The rule as the consortium would say it, by comparing one entry with every other.

@@ -1,11 +1,10 @@
 // The accepted species, to page through or to download.
-import calls
 import csv
 import fields
 import text_search
 import extra/data_table { Query, ServerPage }
 import server/backend { User }
-import ../share/latin
+import ../share/latin { Species }
 import ../share/novelty { Novelty }
 import ../share/quarter { Quarter }
 import ./access
@@ -14,6 +13,7 @@ import ./labs { LabTag }
 import ./ledger { Lineage, Scored }
 import ./lines { Line }
 import ./naming
+import ./searching { Search }
 import ./state { State }
 
 // `id` isn't the line's own. Those of one paste are numbered in a row, so their gaps would count
@@ -57,27 +57,9 @@ fn described(db: State, user: User, scored: [Scored]) -> List<Accepted> {
   })
 }
 
-// Reading a query takes time that grows with the square of its size. This is room for 500 labs.
-const max_query_size = 20_000
-
-pub fn check_size(query: Query) {
-  if query.search.size + query.filter.size + query.sort.size > max_query_size {
-    fail calls.invalid("That search is too long.")
-  }
-}
-
 export query list(user: User, db: State, query: Query) -> Register {
   access.check_inside(db, user)
-  check_size(query)
-  var found = described(db, user, ledger.accepted(db))
-  (words, lab_ids, novelties) =
-    (query.search_words(), query.filter_values("lab"), query.filter_values("novelty"))
-  spellings = words.map(word => (word, latin.for_search(word)))
-  renamed = current_names_of(db, words)
-  found.retain(it => has_words(it, spellings) or renamed.has(it.species.replace("-", "")))
-  found.retain(it => lab_ids.is_empty() or lab_ids.has(it.lab.id))
-  found.retain(it => novelties.is_empty() or novelties.has(it.novelty.name))
-
+  var found = described(db, user, matching(db, query))
   order = query.order("-handed_in")
   match order.field {
     "species" => found.sort_by(it => it.species[..])
@@ -90,23 +72,35 @@ export query list(user: User, db: State, query: Query) -> Register {
   Register { page: query.page_of(found), labs: labs.tags(db).values() }
 }
 
-// Hyphens count in an assembly, but not in a Latin name, so each word comes with and without its
-// own.
-fn has_words(row: Accepted, words: [(Text, Text)]) -> Bool {
-  if words.is_empty() { return true }
-  Lineage { order, family } = row.lineage
-  names = latin.for_search("{row.species} {row.written} {order} {family}")
-  words.all(((typed, plain)) => names.contains(plain) or text_search.contains(row.assembly, typed))
+// The accepted lines that pass the query's search and its filters.
+fn matching(db: State, query: Query) -> List<Scored> {
+  search = Search.of(query)
+  var found = ledger.accepted(db)
+  if not search.is_empty() {
+    renamed = current_identities(db, search)
+    found.retain(it => {
+      (entry, line) = (it.entry, it.found.line)
+      names = "{entry.species} {line.species.name()} {entry.order} {entry.family}"
+      search.matches(names, other: line.assembly) or renamed.has(entry.species)
+    })
+  }
+
+  (lab_ids, novelties) = (query.filter_values("lab"), query.filter_values("novelty"))
+  found.retain(it => lab_ids.is_empty() or lab_ids.has(it.found.lab_id))
+  found.retain(it => novelties.is_empty() or novelties.has(it.novelty.name))
+  found
 }
 
-// The identity of the current name of each old name that the words spell, however they're spaced.
-fn current_names_of(db: State, words: [Text]) -> List<Text> {
-  if words.is_empty() { return [] }
-  sought = latin.for_search(words.join(""))
-  keys = db.synonyms.all().keys().filter(key => key.replace(" ", "").equals_no_case_ascii(sought))
-  if keys.is_empty() { return [] }
+// For each synonym whose old name is the whole search, the identity of its current name.
+fn current_identities(db: State, search: Search) -> List<Text> {
+  var old_names = List<Species>()
+  for row in db.synonyms.all() {
+    if search.spells(row.value().old_name) { old_names.push(row.value().old_name) }
+  }
+
+  if old_names.is_empty() { return [] }
   names = naming.names(db.synonyms)
-  keys.map(key => names.ends[key].identity())
+  old_names.map(name => names.current(name).identity())
 }
 
 const earliest_shown = 8

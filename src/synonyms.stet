@@ -5,7 +5,7 @@ import extra/data_table { Query, ServerPage }
 import server/backend { User }
 import ./access
 import ./naming
-import ./register
+import ./searching { Search }
 import ./state { State }
 
 // The page passes this back to remove it, and the server refuses if it has changed since.
@@ -33,7 +33,7 @@ export query list(user: User, db: State, query: Query) -> ServerPage<Row> {
   }
 
   access.check_inside(db, user)
-  register.check_size(query)
+  search = Search.of(query)
   names = naming.names(db.synonyms)
   counts = naming.count_uses(db.synonyms, access.visible_lines(db, user).map(it => it.species))
   var found = db.synonyms.all().values().map(saved => {
@@ -42,8 +42,9 @@ export query list(user: User, db: State, query: Query) -> ServerPage<Row> {
   })
 
   prove every row in found { row.lines == lines_using(db, user, row.synonym.id) }
-  words = query.search_words().map(word => word.replace("-", ""))
-  found.retain(it => has_words(it.synonym, words))
+  if not search.is_empty() {
+    found.retain(it => search.matches("{it.synonym.old_name} {it.synonym.new_name}"))
+  }
 
   // They're already in the order of their old names, which equal counts keep in both directions.
   order = query.order("old_name")
@@ -56,10 +57,4 @@ export query list(user: User, db: State, query: Query) -> ServerPage<Row> {
 
   prove every row in found { row.lines == lines_using(db, user, row.synonym.id) }
   query.page_of(found)
-}
-
-// The words are in lower case, and have no hyphens.
-fn has_words(synonym: Synonym, words: [Text]) -> Bool {
-  both = "{synonym.old_name} {synonym.new_name}".replace("-", "").lower_ascii()
-  words.all(word => both.contains(word))
 }
