@@ -6,46 +6,44 @@ import widgets/dialog
 import ../../src/lines { Line }
 import ../../src/lists
 import ../../src/sheets { Listed }
-import ./latin_search
+import ./latin_table { LatinTable }
 import ./line_forms { LineEditor }
 import ./parts { Earning, SpeciesName, StatusLabel, When }
 
 pub view ListTable(rows: List<Listed>) {
   live columns = [
-    data_table.column("record.current", "Species", also_shows: ["spellings"]),
-    data_table.column("record.line.assembly", "Assembly", cell_class: "wrap"),
-    data_table.column("record.line.status", "Status", filter: true, cell_class: "wrap"),
-    data_table.column("record.line.handed_in", "Handed in"),
-    data_table.column("record.novelty", "Credit"),
+    data_table.column("current", "Species"),
+    data_table.column("line.assembly", "Assembly", cell_class: "wrap"),
+    data_table.column("line.status", "Status", filter: true, cell_class: "wrap"),
+    data_table.column("line.handed_in", "Handed in"),
+    data_table.column("novelty", "Credit"),
     data_table.actions_column("Change", width: 96),
   ]
-  live search = latin_search.searching(rows, row => "{row.current} {row.line.species}")
-  live table = data_table.table(
-    @search.rows,
-    it => it.record.line.id,
-    @columns,
-    @search.query,
-    on.query: @search.show(value),
-  )
 
   // The editor is drawn outside the table, so that it stays if its row is filtered or paged away.
   var editing_id: Text? = none
 
-  <data_table.DataTable table={@table} label="Lines" class="lines">
-    view cell(spelled, field) {
-      row = spelled.record
+  <LatinTable
+    rows={rows}
+    id_of={row => row.line.id}
+    names_of={row => "{row.current} {row.line.species}"}
+    columns={@columns}
+    label="Lines"
+    class="lines"
+  >
+    view cell(row, field) {
       line = row.line
       match field {
-        "record.current" => <SpeciesName
+        "current" => <SpeciesName
           name={row.current}
           written={line.species}
           lineage={row.lineage}
           namesakes={row.namesakes}
         />
-        "record.line.assembly" => "{line.assembly}"
-        "record.line.status" => <LineStatus line={line}/>
-        "record.line.handed_in" => <When at={line.handed_in}/>
-        "record.novelty" => if row.novelty is some(novelty) {
+        "line.assembly" => "{line.assembly}"
+        "line.status" => <LineStatus line={line}/>
+        "line.handed_in" => <When at={line.handed_in}/>
+        "novelty" => if row.novelty is some(novelty) {
           <Earning novelty={novelty} is_forecast={line.status is not :accepted}/>
         }
         else => if line.status is not :accepted {
@@ -53,7 +51,7 @@ pub view ListTable(rows: List<Listed>) {
         }
       }
     }
-  </data_table.DataTable>
+  </LatinTable>
   <p class="muted">
     "A dashed figure is a forecast. Another lab may have handed in something earlier that hasn't been checked yet."
   </p>

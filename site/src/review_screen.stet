@@ -6,7 +6,7 @@ import ../../src/lines { Line }
 import ../../src/queue { Submitted }
 import ../../src/review
 import ./batch_card { BatchCard }
-import ./latin_search
+import ./latin_table { LatinTable }
 import ./parts { LabName, SpeciesName, When }
 import ./shell { Shell }
 import ./synonym_forms { SynonymButton, SynonymDialog }
@@ -54,46 +54,40 @@ view ReviewScreen(edit pile: Pile = :waiting) at "/review" in Shell {
 
 view ReturnedTable(rows: List<Submitted>) {
   live columns = [
-    data_table.column("record.current", "Species", also_shows: ["spellings"]),
-    data_table.column("record.lab.name", "Lab", filter: true),
-    data_table.column("record.line.handed_in", "Handed in"),
-    data_table.column("record.line.reason", "Reason", cell_class: "wrap"),
+    data_table.column("current", "Species"),
+    data_table.column("lab.name", "Lab", filter: true),
+    data_table.column("line.handed_in", "Handed in"),
+    data_table.column("line.reason", "Reason", cell_class: "wrap"),
     data_table.actions_column("Change", width: 166),
   ]
-  live search = latin_search.searching(rows, row => "{row.current} {row.line.species}")
-  live table = data_table.table(
-    @search.rows,
-    it => it.record.line.id,
-    @columns,
-    @search.query,
-    on.query: @search.show(value),
-  )
   var renaming: Text? = none
 
-  <data_table.DataTable
-    table={@table}
+  <LatinTable
+    rows={rows}
+    id_of={row => row.line.id}
+    names_of={row => "{row.current} {row.line.species}"}
+    columns={@columns}
     label="Returned lines"
     empty="No lines are with their labs to correct."
   >
-    view cell(spelled, field) {
-      row = spelled.record
+    view cell(row, field) {
       match field {
-        "record.current" => <SpeciesName
+        "current" => <SpeciesName
           name={row.current}
           written={row.line.species}
           lineage={row.lineage}
           namesakes={row.namesakes}
         />
-        "record.lab.name" => <LabName lab={row.lab}/>
-        "record.line.handed_in" => <When at={row.line.handed_in}/>
-        "record.line.reason" => "{row.line.reason}"
+        "lab.name" => <LabName lab={row.lab}/>
+        "line.handed_in" => <When at={row.line.handed_in}/>
+        "line.reason" => "{row.line.reason}"
         else => {
           <SynonymButton written={row.line.species} on.press={@renaming = row.current}/>
           <UndoReturn line={row.line}/>
         }
       }
     }
-  </data_table.DataTable>
+  </LatinTable>
   if @renaming is some(name) { <SynonymDialog name={name} on.close={@renaming = none}/> }
 }
 
