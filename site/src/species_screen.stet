@@ -2,7 +2,7 @@
 import browser
 import calls
 import icons { Icon }
-import extra/data_table { FilterOption, Query }
+import extra/data_table { FilterOption }
 import widgets/dialog
 import ../../share/novelty { Novelty }
 import ../../src/account
@@ -12,6 +12,7 @@ import ../../src/review
 import ./parts { Earning, LabName, SpeciesName, When }
 import ./shell { Shell }
 import ./synonym_forms { SynonymButton, SynonymDialog }
+import ./table_query
 
 view SpeciesScreen(
   edit search: Text = "",
@@ -21,22 +22,11 @@ view SpeciesScreen(
   edit page_size: Int = 25,
 ) at "/species" in Shell {
   live me = await Server.account.me()
-  live found = await Server.register.list(Query {
-    search: @search,
-    filter: @filter,
-    sort: @sort,
-    page: @page,
-    page_size: @page_size,
-  })
+  live found =
+    await Server.register.list(table_query.of(@search, @filter, @sort, @page, @page_size))
 
-  live query = Query {
-    search: @search,
-    filter: @filter,
-    sort: @sort,
-    page: @page,
-    page_size: @page_size,
-  }
-
+  // The awaited call above can't use a live value, so it builds this query for itself.
+  live query = table_query.of(@search, @filter, @sort, @page, @page_size)
   live table = data_table.table(
     @found.page.rows,
     row => row.id,

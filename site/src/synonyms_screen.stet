@@ -1,10 +1,11 @@
 // The names that stand for others.
 import icons { Icon }
-import extra/data_table { Query }
+import extra/data_table
 import ../../src/account
 import ../../src/synonyms { Synonym }
 import ./shell { Shell }
 import ./synonym_forms { PasteSynonymsDialog, RemoveSynonymDialog, SynonymDialog }
+import ./table_query
 
 type Tool = record | paste | remove(Synonym)
 
@@ -16,22 +17,11 @@ view SynonymsScreen(
   edit page_size: Int = 25,
 ) at "/synonyms" in Shell {
   live me = await Server.account.me()
-  live found = await Server.synonyms.list(Query {
-    search: @search,
-    filter: @filter,
-    sort: @sort,
-    page: @page,
-    page_size: @page_size,
-  })
+  live found =
+    await Server.synonyms.list(table_query.of(@search, @filter, @sort, @page, @page_size))
 
-  live query = Query {
-    search: @search,
-    filter: @filter,
-    sort: @sort,
-    page: @page,
-    page_size: @page_size,
-  }
-
+  // The awaited call above can't use a live value, so it builds this query for itself.
+  live query = table_query.of(@search, @filter, @sort, @page, @page_size)
   live table = data_table.table(
     @found.rows,
     row => row.synonym.id,
