@@ -14,6 +14,9 @@ pub table Rank.below(self) -> Rank? {
   :genus  => none
 }
 
+// ## What may be saved
+// Saved data has to go on opening, so these types can't be made any stricter.
+
 // A capitalized word. A plant and an animal may have the same one, so it can be followed by a tag
 // that tells them apart, as in "Morus [plant]".
 pub type BranchName = Text where is_branch_name(it), "Enter one Latin word, such as Felidae."
@@ -55,6 +58,13 @@ fn is_epithet(word: Str) -> Bool {
     and word.split('-').list().all(piece => is_lower_word(piece))
 }
 
+// ## What's searched
+
+// A search compares a name and what's typed in this form, which has no case, accents or hyphens.
+pub fn for_search(text: Str) -> Text { text_search.fold(text).replace("-", "") }
+
+// ## What may be typed now
+
 // Gives lower-case words with one space between. Pasted text often has no-break spaces.
 pub fn tidy(typed: Str) -> Text {
   unicode.trim(typed).replace("\u{a0}", " ").lower_ascii().words().list().join(" ")
@@ -74,23 +84,24 @@ fn drop_hyphens(typed: Str) -> Text {
 
 fn is_letter(byte: u8?) -> Bool { byte is some('a'..='z' | 'A'..='Z') }
 
-// A search compares a name and what's typed in this form, which has no case, accents or hyphens.
-pub fn for_search(text: Str) -> Text { text_search.fold(text).replace("-", "") }
-
 pub fn read_branch_name(typed: Str) -> BranchName? {
   lower = drop_hyphens(tidy(typed))
   initial = lower.first_bytes(1)
   BranchName.of("{initial.upper_ascii()}{try lower.strip_prefix(initial)}")
 }
 
-// These come from a heading or an unnamed species. Epithet allows some, as saved lines have them.
-const non_epithets: List<Text> = [
-  "sp", "spp", "cf", "aff", "name", "species", "ssp", "indet", "nov",
-]
-
 pub fn read_species(typed: Str) -> Species? {
   lower = tidy(typed)
   (genus, some(epithet)) = lower.cut_last(' ') else return none
-  if non_epithets.has(epithet.replace("-", "")) { return none }
+  if not may_be_typed(epithet) { return none }
   Species { genus: try read_branch_name(genus), epithet: try Epithet.of(Text(epithet)) }
+}
+
+// These come from a heading or an unnamed species too. Epithet allows them, and such spellings as
+// "s-p", only because earlier releases saved them.
+const no_longer_allowed: List<Text> = ["name", "species", "ssp", "indet", "nov"]
+
+fn may_be_typed(epithet: Str) -> Bool {
+  letters = epithet.replace("-", "")
+  is_epithet(letters) and not no_longer_allowed.has(letters)
 }

@@ -1,14 +1,14 @@
 // What a lab does to its own quarterly lists.
 import calls { Edit, Seen }
-import unicode
 import server/backend { Tx, User }
 import server/private_rows { Private }
 import ../share/latin { Species }
-import ../share/pasted
 import ../share/quarter { Quarter, containing }
 import ./access { OpenLine }
 import ./lines
 import ./naming { Names }
+import ./pasted
+import ./reading
 import ./state { Assembly, Line, Stamp, State, max_unaccepted }
 
 // A whole list is handed in or accepted by one request, which has to fit in `max_body`.
@@ -51,17 +51,27 @@ export mutation add_drafts(
     )
   }
 
-  var listed = Listed.of(db, written)
+  var repeats = RepeatCheck.of(db, written)
   for row in rows {
     invariant db.has_only_added_drafts(old db, lab_id, quarter)
 
-    (species, assembly) = read_row(row, listed) catch refusal {
+    (species, assembly) = read_row(row, repeats) catch refusal {
       fail calls.invalid("Line {row.number}: {refusal.message}", field: "text")
     }
 
-    listed.add(species)
+    repeats.add(species)
     db.lines.insert(tx.new_id(), Private(lab_id, Line { quarter, species, assembly }))
   }
+}
+
+fn read_row(row: pasted.Row, repeats: RepeatCheck) -> (Species, Assembly) {
+  if row.cells.size > 2 {
+    fail calls.invalid("Give just one species, and perhaps its assembly.")
+  }
+
+  species = reading.species(row.cells[0])
+  repeats.refuse_if_listed(species)
+  (species, reading.assembly(row.cells.get(1) else ""))
 }
 
 export mutation edit_draft(user: User, edit db: State, id: Text, change: Edit<Details>) -> Details {
@@ -150,7 +160,7 @@ fn check_unchanged(db: State, user: User, seen: Seen<List<lines.Line>>) {
   )
 }
 
-// ## Reading what was typed
+// ## Editing a line
 
 fn details_of(line: Line) -> Details {
   Details { species: line.species.name(), assembly: line.assembly }
@@ -166,14 +176,16 @@ fn with_change(db: State, user: User, line: Line, change: Edit<Details>) -> Line
   if typed == details_of(line) { return line }
 
   // A synonym may have joined this line to another, so only a new name is compared with the rest.
-  species = read_species(typed.species)
+  species = reading.species(typed.species)
   if species.identity() != line.species.identity() {
     others = species_listed(db, user, line.quarter).filter(it => it != line.species)
-    Listed.of(db, others).check_lacks(species)
+    RepeatCheck.of(db, others).refuse_if_listed(species)
   }
 
-  Line { ..line, species, assembly: read_assembly(typed.assembly) }
+  Line { ..line, species, assembly: reading.assembly(typed.assembly) }
 }
+
+// ## A species is on a list only once
 
 // As each line has it.
 fn species_listed(db: State, user: User, quarter: Quarter) -> List<Species> {
@@ -181,46 +193,20 @@ fn species_listed(db: State, user: User, quarter: Quarter) -> List<Species> {
 }
 
 // How each species on a list is written there, by the identity of its current name.
-type Listed { names: Names, written: Map<Text, Species> = Map() }
+type RepeatCheck { names: Names, written: Map<Text, Species> = Map() }
 
-fn Listed.of(db: State, written: [Species]) -> Listed {
-  var listed = Listed { names: naming.names(db.synonyms) }
-  for species in written { listed.add(species) }
-  listed
+fn RepeatCheck.of(db: State, written: [Species]) -> RepeatCheck {
+  var repeats = RepeatCheck { names: naming.names(db.synonyms) }
+  for species in written { repeats.add(species) }
+  repeats
 }
 
-fn Listed.add(edit self, species: Species) {
+fn RepeatCheck.add(edit self, species: Species) {
   @written[@names.current(species).identity()] = species
 }
 
-fn Listed.check_lacks(self, species: Species) {
+fn RepeatCheck.refuse_if_listed(self, species: Species) {
   other = @written.get(@names.current(species).identity()) else return
   as_other = if other.identity() == species.identity() { "" } else { ", as {other.name()}" }
   fail calls.invalid("{species.name()} is already on this list{as_other}.")
-}
-
-fn read_row(row: pasted.Row, listed: Listed) -> (Species, Assembly) {
-  if row.cells.size > 2 {
-    fail calls.invalid("Give just one species, and perhaps its assembly.")
-  }
-
-  species = read_species(row.cells[0])
-  listed.check_lacks(species)
-  (species, read_assembly(row.cells.get(1) else ""))
-}
-
-// Assembly allows control characters, as saved lines have them.
-fn read_assembly(typed: Str) -> Assembly {
-  trimmed = unicode.trim(typed)
-  if trimmed.has_controls() {
-    fail calls.invalid("An assembly can't have a control character in it.")
-  }
-
-  Assembly.of(Text(trimmed)) else fail calls.invalid("Keep the assembly to 100 characters.")
-}
-
-pub fn read_species(typed: Str) -> Species {
-  latin.read_species(typed) else fail calls.invalid(
-    "{pasted.quoted(typed)} isn't a genus and a species, such as Lynx pardinus."
-  )
 }

@@ -45,7 +45,8 @@ pub table Status | label: Str {
   returned       | "Returned"
 }
 
-// Where the curator can find the genome, such as its accession. It may be empty.
+// Where the curator can find the genome, such as its accession. It may be empty. One that an
+// earlier release saved may have control characters, which `reading.assembly` now refuses.
 pub type Assembly = Text where it.char_count() <= 100
 
 // When a line was last handed in. Priority goes by `turn`, which counts every line that the server

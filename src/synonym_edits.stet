@@ -2,11 +2,11 @@
 // accepted.
 import calls { Seen }
 import server/backend { Staff, Tx }
-import ../share/pasted
 import ./history { Preview }
 import ./ledger
-import ./lists
 import ./naming { Synonym }
+import ./pasted
+import ./reading
 import ./state { State }
 import ./synonyms
 
@@ -125,7 +125,7 @@ type Reader {
 
 fn Reader.read(edit self, cells: [Text]) {
   [first, second] = cells else fail calls.invalid("Give just the old name, and then the new.")
-  (old_name, new_name) = (lists.read_species(first), lists.read_species(second))
+  (old_name, new_name) = (reading.species(first), reading.species(second))
   key = old_name.identity()
   if @steps.get(key)?.new_name is some(recorded) {
     if recorded.identity() == new_name.identity() { return }

@@ -3,10 +3,11 @@
 import calls { Edit, Seen }
 import server/backend { Staff, Tx }
 import ../share/latin { BranchName, Rank }
-import ../share/pasted
 import ./access
 import ./history
 import ./ledger
+import ./pasted
+import ./reading
 import ./state { Branch, State }
 import ./tree
 
@@ -50,7 +51,8 @@ fn graft(edit db: State, edit tx: Tx, path: [Text]) {
 
   var parent_id: Text? = none
   for depth, typed in path {
-    parent_id = find_or_add(edit db, edit tx, Rank.all[depth], read_name(typed), parent_id)
+    parent_id =
+      find_or_add(edit db, edit tx, Rank.all[depth], reading.branch_name(typed), parent_id)
   }
 }
 
@@ -76,7 +78,7 @@ fn find_or_add(
 export mutation add_child(_: Staff, edit db: State, edit tx: Tx, parent_id: Text, name: Text) {
   rank = access.branch(db, parent_id).rank.below()
     else fail calls.invalid("The tree stops at genera. Labs hand in the species.")
-  new_name = read_name(name)
+  new_name = reading.branch_name(name)
   if db.branch_named(rank, new_name) is some((_, other)) { fail name_taken(db, other) }
   _ = find_or_add(edit db, edit tx, rank, new_name, parent_id)
 }
@@ -87,7 +89,7 @@ export mutation rename(_: Staff, edit db: State, id: Text, change: Edit<Text>) -
     fail calls.invalid("A genus can't be renamed, since its name is part of its species' names.")
   }
 
-  branch.name = read_name(change.over(Text(branch.name)))
+  branch.name = reading.branch_name(change.over(Text(branch.name)))
   if db.branch_named(branch.rank, branch.name) is some((other_id, other)) and other_id != id {
     fail name_taken(db, other)
   }
@@ -152,11 +154,6 @@ export mutation remove(_: Staff, edit db: State, id: Text, seen: Seen<List<tree.
 
     db.branches.remove(doomed_id)
   }
-}
-
-fn read_name(typed: Str) -> BranchName {
-  latin.read_branch_name(typed)
-    else fail calls.invalid("{pasted.quoted(typed)} isn't one Latin word, such as Felidae.")
 }
 
 fn check_has_no_twin(db: State, id: Str, branch: Branch) {

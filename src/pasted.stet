@@ -1,6 +1,6 @@
 // Rows that are typed with commas between their cells, or pasted from a spreadsheet.
 import unicode
-import ./latin
+import ../share/latin
 
 // `number` counts blank lines too, so that it matches what the person sees.
 pub data Row { number: Int, cells: List<Text> }
@@ -40,10 +40,4 @@ fn cells_of(line: Str) -> List<Text> {
   var cells = line.replace("\t", ",").split(',').list().map(cell => Text(unicode.trim(cell)))
   while cells.last() is some(last) and last.is_empty() { _ = cells.pop() }
   cells
-}
-
-// Shortens a cell, to quote it in a message.
-pub fn quoted(cell: Str) -> Text {
-  start = cell.first_bytes(60)
-  if start.size < cell.size { "“{start}…”" } else { "“{cell}”" }
 }

@@ -7,4 +7,3 @@ test "rows keep their line numbers, without the heading or the blanks" {
 
 expect tree_rows(" \n,,\n").is_empty()
 expect tree_rows("Order\nORDER, Family\nTaxon\nOrder").map(row => row.number) == [3, 4]
-expect quoted("x".repeat(61)) == "“{"x".repeat(60)}…”"

@@ -1,4 +1,4 @@
-// What a lab's paste or edit saves, when its names aren't as plain as "Felis catus".
+// What a paste or an edit saves, when what's typed isn't as plain as "Felis catus".
 import calls { Edit, Seen }
 import server/scenarios { TestClient, wait }
 import ../share/latin
@@ -212,3 +212,5 @@ test "no paste or edit saves an assembly with any control character in it" {
     expect line_of(ann, "Lynx lynx").assembly == "mLynx ~1\u{a0}é 🧬"
   })
 }
+
+expect quoted("x".repeat(61)) == "“{"x".repeat(60)}…”"
