@@ -52,26 +52,23 @@ export mutation add_drafts(
   }
 
   var repeats = RepeatCheck.of(db, written)
-  for row in rows {
+  pasted.read_each(rows, field: "text", cells => {
     invariant db.has_only_added_drafts(old db, lab_id, quarter)
 
-    (species, assembly) = read_row(row, repeats) catch refusal {
-      fail calls.invalid("Line {row.number}: {refusal.message}", field: "text")
-    }
-
+    (species, assembly) = read_row(cells, repeats)
     repeats.add(species)
     db.lines.insert(tx.new_id(), Private(lab_id, Line { quarter, species, assembly }))
-  }
+  })
 }
 
-fn read_row(row: pasted.Row, repeats: RepeatCheck) -> (Species, Assembly) {
-  if row.cells.size > 2 {
+fn read_row(cells: [Text], repeats: RepeatCheck) -> (Species, Assembly) {
+  if cells.size > 2 {
     fail calls.invalid("Give just one species, and perhaps its assembly.")
   }
 
-  species = reading.species(row.cells[0])
+  species = reading.species(cells[0])
   repeats.refuse_if_listed(species)
-  (species, reading.assembly(row.cells.get(1) else ""))
+  (species, reading.assembly(cells.get(1) else ""))
 }
 
 export mutation edit_draft(user: User, edit db: State, id: Text, change: Edit<Details>) -> Details {

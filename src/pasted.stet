@@ -1,4 +1,5 @@
 // Rows that are typed with commas between their cells, or pasted from a spreadsheet.
+import calls
 import unicode
 import ../share/latin
 
@@ -18,6 +19,26 @@ pub fn list_rows(text: Str) -> List<Row> {
   var found = rows(text)
   if found.first() is some(row) and is_list_heading(row.cells[0]) { _ = found.remove(0) }
   found
+}
+
+// This is for the tree and the synonyms. A lab's paste is limited by the room on its list.
+const max_rows = 5_000
+
+// `field` names the form's field that a refusal is shown at, here and in `read_each`.
+pub fn check_count(found: [Row], field: Str? = none) {
+  if found.is_empty() or found.size > max_rows {
+    fail calls.invalid("Enter from 1 to {max_rows.with_commas()} rows.", field: field)
+  }
+}
+
+// Gives `read_cells` each row's cells in turn. If it refuses one, the refusal says which line that
+// is.
+pub fn read_each(found: [Row], field: Str? = none, read_cells: fn([Text]) fails calls.CallError) {
+  for row in found {
+    read_cells(row.cells) catch refusal {
+      fail calls.invalid("Line {row.number}: {refusal.message}", field: field)
+    }
+  }
 }
 
 fn is_list_heading(cell: Str) -> Bool {

@@ -10,8 +10,6 @@ import ./reading
 import ./state { State }
 import ./synonyms
 
-const max_pasted_rows = 5_000
-
 // Each pasted row is an old name and then the new.
 pub type Typed = single(old_name: Text, new_name: Text) | paste(Text)
 
@@ -100,15 +98,8 @@ fn read_new(db: State, typed: Typed) -> List<Synonym> {
     :single(old_name, new_name) => reader.read([old_name, new_name])
     :paste(text) => {
       rows = pasted.list_rows(text)
-      if rows.is_empty() or rows.size > max_pasted_rows {
-        fail calls.invalid("Enter from 1 to {max_pasted_rows.with_commas()} rows.")
-      }
-
-      for row in rows {
-        reader.read(row.cells) catch refusal {
-          fail calls.invalid("Line {row.number}: {refusal.message}")
-        }
-      }
+      pasted.check_count(rows)
+      pasted.read_each(rows, cells => reader.read(cells))
     }
   }
 

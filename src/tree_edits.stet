@@ -11,23 +11,13 @@ import ./reading
 import ./state { Branch, State }
 import ./tree
 
-const max_pasted_rows = 5_000
-
 // Each row is an order, and perhaps a family and a genus. Returns how many branches were new. If
 // any row is refused, none is saved.
 export mutation add_rows(_: Staff, edit db: State, edit tx: Tx, text: Text) -> Int {
   rows = pasted.tree_rows(text)
-  if rows.is_empty() or rows.size > max_pasted_rows {
-    fail calls.invalid("Enter from 1 to {max_pasted_rows.with_commas()} rows.", field: "text")
-  }
-
+  pasted.check_count(rows, field: "text")
   size_before = db.branches.size()
-  for row in rows {
-    graft(edit db, edit tx, row.cells) catch refusal {
-      fail calls.invalid("Line {row.number}: {refusal.message}", field: "text")
-    }
-  }
-
+  pasted.read_each(rows, field: "text", cells => graft(edit db, edit tx, cells))
   db.branches.size() - size_before
 }
 
