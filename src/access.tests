@@ -12,7 +12,6 @@ import ./consortium {
   this_quarter,
 }
 import ./lists
-import ./history
 import ./labs
 import ./lines
 import ./review
@@ -199,7 +198,9 @@ fn work_on(all: Consortium, returned: Str, waiting: Str, drafted: Str) -> Reply 
 // Each of these moves would shift the credit for a secret species, if that were counted.
 fn try_previews(all: Consortium, reader: TestClient) {
   for (genus, family) in [("Felis", "Muridae"), ("Mus", "Felidae"), ("Dugong", "Felidae")] {
-    _ = reader.post_call(Server.history.preview_move(all.branch(genus).id, all.branch(family).id))
+    _ = reader.post_call(
+      Server.tree_edits.preview_move(all.branch(genus).id, all.branch(family).id)
+    )
   }
 }
 
@@ -322,7 +323,7 @@ fn set_up_users(name: Str) -> Customer {
     people: [user],
     staff: [copy curator],
     staff_only: [
-      "/_calls/people/*", "/_calls/history/preview_move", "/_calls/labs/*", "/_calls/queue/*",
+      "/_calls/people/*", "/_calls/labs/*", "/_calls/queue/*",
       "/_calls/review/*", "/_calls/synonym_edits/*", "/_calls/synonym_uses/*",
       "/_calls/tree_edits/*",
     ],

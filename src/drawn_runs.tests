@@ -10,12 +10,13 @@ import ./bare
 import ./consortium { Consortium, draft, draft_edit, drafts_of, founded, lines_of, resubmission }
 import ./coverage
 import ./credit
-import ./history { Preview }
+import ./history
 import ./lines { Line }
 import ./lists
 import ./main { play }
 import ./model { Model, Sheet, Slip, Stage }
 import ./namesakes { Namesake }
+import ./previews { Preview }
 import ./queue
 import ./register
 import ./review
@@ -233,7 +234,8 @@ fn Run.undo(edit self, slip: Slip) {
 // The preview has to foretell what the move does to each lab.
 fn Run.move(edit self, name: Text, parent: Text) {
   (id, parent_id) = (@all.branch(name).id, @all.branch(parent).id)
-  (preview, earlier) = (@all.curator.send(Server.history.preview_move(id, parent_id)), copy @model)
+  (preview, earlier) =
+    (@all.curator.send(Server.tree_edits.preview_move(id, parent_id)), copy @model)
   if @model.has_namesake_in(parent, name) {
     expect preview is :refused(_)
     _ = attempt(false, () => @all.move_branch(name, parent))

@@ -1,14 +1,12 @@
 // Why each lab's credit is what it is. A late acceptance, a move or a synonym can take credit from
 // a lab that did nothing, so each such decision is saved with the species that it affected.
-import calls
-import server/backend { Staff, Tx, User }
+import server/backend { Tx, User }
 import ../share/novelty { Novelty }
 import ./access
 import ./account
 import ./labs { LabTag }
 import ./ledger { Scored }
 import ./state { Deed, Event, Shift, State }
-import ./tree_edits
 
 // `before` is the ledger from before the deed was done.
 pub fn record(edit db: State, edit tx: Tx, deed: Deed, before: [Scored]) {
@@ -89,24 +87,9 @@ export query list(user: User, db: State, before: Text?) -> StoryPage {
   StoryPage { stories: page.items, next: page.next }
 }
 
-// A refusal is an answer here, since a page that follows a query keeps the old result if it fails.
-// `count` is how many synonyms or branches would be added, removed or moved.
-pub type Preview = refused(why: Text) | allowed(count: Int, effects: List<Effect>)
-
-// What moving a branch would do, without moving it.
-export query preview_move(_: Staff, db: State, id: Text, parent_id: Text) -> Preview {
-  dry_run(db, trial => {
-    trial.branches.put(id, tree_edits.moved_to(db, id, parent_id))
-    1
-  })
-}
-
-pub fn dry_run(db: State, change: fn(edit State) -> Int fails calls.CallError) -> Preview {
-  var trial = copy db
-
-  // allow(lost-edit): This is a dry run.
-  count = change(edit trial) catch refusal { return :refused(refusal.message) }
-  :allowed(count, effects(db, shifts(ledger.accepted(db), ledger.accepted(trial))))
+// What the history would show for a change from one state to the other.
+pub fn effects_between(before: State, after: State) -> List<Effect> {
+  effects(before, shifts(ledger.accepted(before), ledger.accepted(after)))
 }
 
 fn effects(db: State, all_shifts: [Shift]) -> List<Effect> {

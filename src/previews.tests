@@ -2,7 +2,6 @@
 import test_tabs { BrowserTab, css }
 import server/scenarios { becomes_true, wait }
 import ./consortium { Consortium, five_cats, founded, four_orders, hand_in, history_size, points }
-import ./history
 import ./main { play }
 import ./tree_edits
 
@@ -27,7 +26,7 @@ test "a preview says what a move would do, and doesn't do it" {
     all = founded()
     hand_in(all.ann, "Felis catus\nLynx lynx")
     for species in ["Felis catus", "Lynx lynx"] { all.accept(all.ann, species) }
-    preview = Server.history.preview_move(all.branch("Lynx").id, all.branch("Muridae").id)
+    preview = Server.tree_edits.preview_move(all.branch("Lynx").id, all.branch("Muridae").id)
     expect all.curator.send(preview) is :allowed(_, effects)
       and effects.map(it => it.points) == [90]
     expect points(all) == (110, 0)

@@ -2,10 +2,11 @@
 // accepted.
 import calls { Seen }
 import server/backend { Staff, Tx }
-import ./history { Preview }
+import ./history
 import ./ledger
 import ./naming { Synonym }
 import ./pasted
+import ./previews { Preview }
 import ./reading
 import ./state { State }
 import ./synonyms
@@ -27,6 +28,11 @@ export mutation record(_: Staff, edit db: State, edit tx: Tx, typed: Typed) -> I
   added.size
 }
 
+export query preview_record(_: Staff, db: State, typed: Typed) -> Preview {
+  added = read_new(db, typed) catch refusal { return :refused(refusal.message) }
+  previews.dry_run(db, count: added.size, trial => add_all(edit trial, added))
+}
+
 export mutation remove(_: Staff, edit db: State, edit tx: Tx, seen: Seen<synonyms.Synonym>) {
   claim identical(db.lines, old db.lines)
 
@@ -38,19 +44,10 @@ export mutation remove(_: Staff, edit db: State, edit tx: Tx, seen: Seen<synonym
   history.record(edit db, edit tx, :removed_synonym(found.old_name, found.new_name), before)
 }
 
-export query preview_record(_: Staff, db: State, typed: Typed) -> Preview {
-  history.dry_run(db, trial => {
-    added = read_new(trial, typed)
-    add_all(edit trial, added)
-    added.size
-  })
-}
-
 export query preview_remove(_: Staff, db: State, id: Text) -> Preview {
-  history.dry_run(db, trial => {
+  previews.dry_run(db, trial => {
     _ = saved(trial, id)
     take_out(edit trial, id)
-    1
   })
 }
 

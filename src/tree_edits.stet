@@ -7,6 +7,7 @@ import ./access
 import ./history
 import ./ledger
 import ./pasted
+import ./previews { Preview }
 import ./reading
 import ./state { Branch, State }
 import ./tree
@@ -109,7 +110,11 @@ export mutation move(
   history.record(edit db, edit tx, :moved(branch.name, from, to), before)
 }
 
-pub fn moved_to(db: State, id: Str, parent_id: Str) -> Branch {
+export query preview_move(_: Staff, db: State, id: Text, parent_id: Text) -> Preview {
+  previews.dry_run(db, trial => trial.branches.put(id, moved_to(db, id, parent_id)))
+}
+
+fn moved_to(db: State, id: Str, parent_id: Str) -> Branch {
   branch = access.branch(db, id)
   if access.branch(db, parent_id).rank.below() != branch.rank {
     fail calls.invalid("A genus can only move to a family, and a family to an order.")

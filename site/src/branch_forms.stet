@@ -3,7 +3,6 @@ import calls
 import editing { Draft }
 import widgets/toasts
 import ../../src/coverage { Node }
-import ../../src/history
 import ../../src/tree { Branch }
 import ../../src/tree_edits
 import ./branch_picker { BranchPicker }
@@ -120,7 +119,7 @@ pub view MoveDialog(branch: Branch, nodes: [Node], on.close) {
 
 // Enter doesn't send a form whose button is disabled.
 view MovePreview(id: Text, parent_id: Text, on.cancel) {
-  live preview = Server.history.preview_move(id, parent_id)
+  live preview = Server.tree_edits.preview_move(id, parent_id)
 
   if @preview is none and @preview.failure is none { <p class="muted">{promise}</p> }
   <Outcome preview={@preview} failure={@preview.failure}/>

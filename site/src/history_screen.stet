@@ -1,7 +1,7 @@
 // Every decision that could change someone's credit.
-import ../../share/novelty { Novelty }
-import ../../src/history { Effect, Story }
-import ./parts { Earning, LabName, When, count_species }
+import ../../src/history { Story }
+import ./effects { Effects }
+import ./parts { When, count_species }
 import ./shell { Shell }
 
 view HistoryScreen(before: Text? = none) at "/history" in Shell {
@@ -61,49 +61,4 @@ view PastedNames(pairs: [(Text, Text)]) {
       }
     </ul>
   </details>
-}
-
-// Each lab's gain or loss, which opens to show the species behind it.
-pub view Effects(effects: [Effect]) {
-  if effects.is_empty() { <p class="muted">"No change to anyone's credit."</p> }
-  for effect in effects key effect.lab.id { <LabEffect effect={effect}/> }
-}
-
-view LabEffect(effect: Effect) {
-  // A list may have thousands of species, so they aren't drawn until someone asks.
-  var was_opened = false
-
-  <details class="effect" on.toggle={@was_opened = true}>
-    <summary>
-      <LabName lab={effect.lab}/>
-      " "
-      <b class.success={effect.points > 0} class.danger={effect.points < 0}>
-        {signed(effect.points)}
-      </b>
-    </summary>
-    <ul>
-      for i, shift in effect.shifts if @was_opened key i {
-        <li>
-          <i class="latin">{shift.species}</i>
-          " "
-          <Worth novelty={shift.before}/>
-          " → "
-          <Worth novelty={shift.after}/>
-        </li>
-      }
-    </ul>
-  </details>
-}
-
-view Worth(novelty: Novelty?) {
-  if novelty is some(earned) {
-    <Earning novelty={earned}/>
-  } else {
-    <small class="muted">"waiting"</small>
-  }
-}
-
-fn signed(points: Int) -> Text {
-  sign = if points < 0 { "−" } else { "+" }
-  "{sign}{points.abs().with_commas()}"
 }

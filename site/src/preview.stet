@@ -1,7 +1,7 @@
 // What a change would do to the credit, or why that can't be shown.
 import calls { CallError }
-import ../../src/history { Preview }
-import ./history_screen { Effects }
+import ../../src/previews { Preview }
+import ./effects { Effects }
 
 pub fn can_go_ahead(preview: Preview?) -> Bool { preview is some(:allowed(count, _)) and count > 0 }
 
