@@ -115,6 +115,7 @@ export mutation resubmit(
     }
   }
 
+  // The proofs of rules.stet see only this function's claims, so this one says all that it changes.
   claim db.has_only_resubmitted(old db, tx.now)
 
   OpenLine { id, lab_id, line } = access.line_to_change(db, user, seen.value.id)

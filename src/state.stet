@@ -5,7 +5,7 @@ part valid
 
 import server/members
 import server/private_rows { Private }
-import server/saved_state
+import server/saved_state { Tx }
 import server/store
 import ../share/latin { BranchName, Rank, Species }
 import ../share/novelty { Novelty }
