@@ -209,8 +209,6 @@ fn open_each(
       every j in done..rows.size { found.id < rows[j].0 }
     }
 
-    invariant is_in_order_of_id(lines)
-
     if open(id, stored) is some(found) { lines.push(found) }
   }
 
@@ -284,8 +282,6 @@ fn handed_in_lines(db: State, user: User) -> List<BriefLine> {
     invariant every found in lines {
       every j in done..ids.size { found.id < ids[j] }
     }
-
-    invariant has_no_line_twice(lines)
 
     stored = db.lines.get(id) else panic("that's one of the table's keys")
     if read_for_curator(user, id, stored) is some(found) { lines.push(brief(found)) }

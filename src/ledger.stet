@@ -71,12 +71,6 @@ fn placed(db: State, lines: [OpenLine]) -> List<(OpenLine, Entry)> {
       any i in 0..position { lines[i] == pair.0 }
     }
 
-    invariant if access.is_in_order_of_id(lines) {
-      every j in 0..pairs.size {
-        every i in 0..j { pairs[i].0.id < pairs[j].0.id }
-      }
-    }
-
     species = names.current(found.line.species)
     prove every other: Species {
       if naming.is_current_name(db.synonyms, found.line.species, other) { other == species }

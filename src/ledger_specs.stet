@@ -124,11 +124,14 @@ pub proof fn ledgers_agree(db: State, these: [Scored], other: State, those: [Sco
   require count_alike(db, other) and is_ledger_of(these, db) and is_ledger_of(those, other)
   claim earn_the_same_in(these, those)
 
+  // Each line has a twin in the other ledger, whichever of the two it's in.
   prove every it in these { has_twin(it, those) } by { finds_twin(db, these, other, those, it) }
   prove every it in those { has_twin(it, these) } by { finds_twin(other, those, db, these, it) }
 
   (entries, other_entries) = (these.map(it => it.entry), those.map(it => it.entry))
   prove every entry in entries { other_entries.has(entry) }
+
+  // So the two have the same entries, and what a line deserves depends on nothing else.
   prove every entry in other_entries { entries.has(entry) }
   prove every it in these {
     priority.deserved(it.entry, entries) == priority.deserved(it.entry, other_entries)
@@ -149,6 +152,4 @@ proof fn finds_twin(db: State, these: [Scored], other: State, those: [Scored], i
   } by {
     naming.only_steps_matter(db.synonyms, other.synonyms, it.found.line.species, name)
   }
-
-  prove is_in_tree(it.found.line, other)
 }

@@ -111,7 +111,6 @@ proof fn has_come(synonyms: Synonyms, keys: [Text], done: Int, name: Species) {
 
   at = reached(synonyms, keys, done, name)
   skips_none(synonyms, keys, done, name, done)
-  uses_by_steps(synonyms, at, keys[done])
   if not has_key(at, keys[done]) {
     prove every steps: Steps {
       not has_key(after_steps(synonyms, at, steps.count), keys[done])
@@ -140,10 +139,6 @@ proof fn never_goes_back(synonyms: Synonyms, keys: [Text], done: Int, name: Spec
 
   if count > 0 and step_from(synonyms, name) is some(next) {
     prove keys.has(key_of(name))
-    prove every i in 0..keys.size {
-      has_key(next, keys[i]) == stands_for(synonyms, key_of(name), keys[i])
-    }
-
     never_goes_back(synonyms, keys, done, next, count - 1)
   }
 }

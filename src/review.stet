@@ -57,7 +57,6 @@ fn decide(edit db: State, staff: Staff, chosen: [Line], status: Status, reason: 
 
   for shown in chosen {
     invariant db.has_only_decided(old db)
-    invariant status is :accepted or db.has_same_accepted(old db)
 
     found = access.line_to_review(db, staff, shown.id)
     if found.line.status is not :waiting {

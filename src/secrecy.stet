@@ -155,5 +155,6 @@ proof fn same_lines(these: [OpenLine], those: [OpenLine]) {
   require every found in those { these.has(found) }
   claim identical(these, those)
 
+  // Two sorted lists with the same members are the same list.
   same_members_sorted(these, those, (a, b) => a.id < b.id)
 }
