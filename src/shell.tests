@@ -6,6 +6,21 @@ import ./main { play }
 
 with scenarios, test_tabs
 
+test "each tab leads to its screen, and is then marked as the current one" {
+  set_time_limit(2m)
+  play(() => {
+    all = founded(five_cats)
+    for reader in [copy all.curator, copy all.ann] {
+      tab = reader.open_tab("/account")
+      for label in tab.texts(css(".tab-label")) {
+        tab.click(css(".tab-label", text: label))
+        expect tab.texts(css("[aria-current=page] .tab-label")) == [copy label]
+        expect (tab.address() == "/") == (label == "Credit")
+      }
+    }
+  })
+}
+
 test "on a narrow phone, there's a clear gap between the tabs' labels, whichever is open" {
   set_time_limit(2m)
   play(() => {

@@ -54,7 +54,10 @@ pub view Shell(children: view()) in Layout {
 view NavLink(section: Str, label: Str, count: Int = 0, children: view()) {
   live is_current = (router.segments().first() else "") == section
 
-  <a href="/{section}" aria-current={if @is_current { "page" }}>
+  // An empty hole isn't allowed in a path, and would leave the link dead.
+  live address: Href = if section.is_empty() { "/" } else { "/{section}" }
+
+  <a href={@address} aria-current={if @is_current { "page" }}>
     children()
     <span class="tab-label">{label}</span>
     if count > 0 { <span class="badge warning">"{count}"</span> }
