@@ -22,7 +22,7 @@ import ./synonyms
 import ./tree
 import ./tree_edits
 
-// To keep one user from filling the server, add `calls_per_tenant` (`stet doc OVERLOAD`).
+// To keep one user from filling the server, add `calls_per_tenant`.
 pub fn config() -> http.Config {
   http.Config {
     max_body: 8_000_000,    // Enough for a full list, with a long reason on every line.
